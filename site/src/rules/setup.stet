@@ -1,0 +1,83 @@
+// What's known about a flock before its first day is logged.
+import time { Date }
+import ./feed { Feed, Pounds }
+import ./target { Age, Target, max_age }
+
+pub type Name = Text
+  where not it.is_blank() and it.char_count() <= 40, "Enter a name of up to 40 letters."
+
+pub type FlockSize = Int where 1 <= it <= 200_000, "Enter from 1 to 200,000 birds."
+pub type PickupAge = Int where 1 <= it <= max_age, "Enter an age from 1 to 70 days."
+pub type Volume = Int where 1000 <= it <= 1_000_000, "Enter from 1,000 to 1,000,000 lb."
+pub type PlacementDate = Date where 2000 <= it.year <= 2200, "Enter a date from 2000 to 2200."
+
+pub table Weekday | label: Str {
+  monday          | "Mon"
+  tuesday         | "Tue"
+  wednesday       | "Wed"
+  thursday        | "Thu"
+  friday          | "Fri"
+  saturday        | "Sat"
+  sunday          | "Sun"
+}
+
+pub type MillDays = List<Weekday> where not it.is_empty(), "Tick at least one day."
+
+pub data Setup {
+  name: Name,
+  placed_on: PlacementDate,
+  placed: FlockSize,
+  pickup_age: PickupAge,
+
+  // All of the house's bins together.
+  bin_space: Volume,
+  opening_feed: Pounds,
+  truck: Volume,
+  mill_days: MillDays,
+
+  grower_from: Age,
+  finisher_from: Age,
+
+  // Withdrawal feed is counted back from pickup, so that it moves when pickup does.
+  withdrawal_days: Age,
+  target: Target,
+}
+
+// A house of the usual size, for the first flock's form to start from.
+pub fn Setup.typical(name: Name, placed_on: PlacementDate) -> Setup {
+  Setup {
+    name,
+    placed_on,
+    placed: 24_000,
+    pickup_age: 49,
+    bin_space: 60_000,
+    opening_feed: 0,
+    truck: 48_000,
+    mill_days: [:monday, :tuesday, :wednesday, :thursday, :friday, :saturday],
+    grower_from: 15,
+    finisher_from: 29,
+    withdrawal_days: 7,
+    target: Target.typical(),
+  }
+}
+
+pub fn Setup.date_at(self, age: Age) -> Date { Date.from_day_number(@placed_on.day_number() + age) }
+
+// This is negative before the chicks come, and goes on rising after they've left.
+pub fn Setup.age_on(self, date: Date) -> Int { date.day_number() - @placed_on.day_number() }
+
+pub fn Setup.is_mill_day(self, age: Age) -> Bool {
+  @mill_days.has(Weekday.all[@date_at(age).weekday() - 1])
+}
+
+// The feed that the company's program calls for at an age.
+pub fn Setup.feed_at(self, age: Age) -> Feed {
+  if age >= @pickup_age - @withdrawal_days { return :withdrawal }
+  if age >= @finisher_from { return :finisher }
+  if age >= @grower_from { :grower } else { :starter }
+}
+
+// Whatever days are entered, the program never goes back to an earlier feed.
+pub proof fn program_is_in_order(setup: Setup, earlier: Age, later: Age) {
+  claim if earlier <= later { not setup.feed_at(later).is_before(setup.feed_at(earlier)) }
+}
