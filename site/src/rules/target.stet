@@ -5,7 +5,7 @@ pub const max_age = 70
 // A flock is 0 days old on the day that it's placed.
 pub type Age = Int where 0 <= it <= max_age, "Enter a day from 0 to 70."
 
-type Hundredths = Decimal(2)
+pub type Hundredths = Decimal(2)
 
 // One bird's weight in pounds. Its `units` are hundredths of a pound, which the sums are done in.
 pub type Weight = Hundredths

@@ -1,0 +1,45 @@
+// Flocks for the tests, with figures that are easy to work with by hand.
+import time { Date }
+import ./day { Day }
+import ./feed { Feed, Load }
+import ./flock { Flock }
+import ./setup { Setup }
+import ./target { Target, Week, Weight }
+
+// March 1, 2027 is a Monday.
+pub const monday = Date { year: 2027, month: 3, day: 1 }
+
+// A bird's target is 1 lb at placement and 0.1 lb more each day. It eats 0.2 lb a day throughout.
+pub fn straight_target() -> Target {
+  weeks = List.filled_by(11, i => Week { weight: pounds(100 + 70 * i), intake: 200 })
+  Target { weeks }
+}
+
+pub fn pounds(hundredths: Int) -> Weight { Weight.units(hundredths) }
+
+// 10,000 birds eat 2,000 lb a day, so the bins hold five days' feed and a truck brings four.
+pub fn plain_setup(name: Text = "Plain", placed_on: Date = monday) -> Setup {
+  Setup {
+    ..Setup.typical(name, placed_on),
+    placed: 10_000,
+    pickup_age: 20,
+    bin_space: 10_000,
+    opening_feed: 8000,
+    truck: 8000,
+    grower_from: 6,
+    finisher_from: 12,
+    withdrawal_days: 3,
+    target: straight_target(),
+  }
+}
+
+pub fn logged(days: [(Int, Day)], setup: Setup = plain_setup()) -> Flock {
+  var flock = Flock(setup)
+  for (age, day) in days {
+    flock.record(age, day) catch _ { panic("the example breaks a rule") }
+  }
+
+  flock
+}
+
+pub fn delivery(feed: Feed, pounds: Int) -> Day { Day { loads: [Load { feed, pounds }] } }

@@ -1,0 +1,145 @@
+// A flock and its daily log. The two rules about what may be logged are claims on the type, so no
+// code can make a Flock that breaks them.
+import ./day { Day }
+import ./feed { Feed, Pounds }
+import ./setup { PickupAge, Setup }
+import ./target { Age, Weight, max_age }
+
+// How a flock turned out, from the plant's ticket and a last look in the bins.
+pub data Pickup { weight: Weight, leftover: Pounds }
+
+// `days` has a place for each age, which is none until that day is logged.
+pub type Flock {
+  pub readonly setup: Setup,
+  pub readonly days: List<Day?>,
+  pub readonly pickup: Pickup? = none,
+} where days.size == max_age + 1
+  // No more birds have left the house than were placed in it.
+  claim @days.sum(birds_gone) <= @setup.placed
+
+  // No feed is delivered on a later day than a feed that should follow it.
+  claim every later in 0..=max_age {
+    every earlier in 0..later { are_in_order(@days[earlier], @days[later]) }
+  }
+
+  // Nothing is logged after pickup.
+  claim every age in 0..=max_age { age <= @setup.pickup_age or @days[age] is none }
+
+pub type Refusal =
+  | too_many_birds(most: Int)
+  | feed_out_of_order(other_age: Age)
+  | after_pickup
+  | too_few_placed(gone: Int)
+  | pickup_too_early(last_age: Age)
+
+pub fn birds_gone(day: Day?) -> Int { day?.gone() else 0 }
+
+fn are_in_order(earlier: read Day?, later: read Day?) -> Bool {
+  first = earlier else return true
+  second = later else return true
+  first.loads.all(a => second.loads.all(b => not b.feed.is_before(a.feed)))
+}
+
+pub fn Flock.new(take setup: Setup) -> Flock {
+  Flock { setup, days: List<Day?>.filled(max_age + 1, none) }
+}
+
+// The birds in the house at the end of a day. No count is stored, so it can't drift from the log.
+pub fn Flock.live_at(self, age: Age) -> Int {
+  claim result
+    == @setup.placed - @days[..age + 1].sum(day => {
+      if day is some(page) { page.dead + page.culled + page.removed } else { 0 }
+    })
+
+  claim 0 <= result <= @setup.placed
+
+  @setup.placed - @days[..age + 1].sum(birds_gone)
+}
+
+pub fn Flock.live(self) -> Int { @live_at(max_age) }
+
+// The birds that have died or been culled by the end of a day.
+pub fn Flock.lost_by(self, age: Age) -> Int { @days[..age + 1].sum(day => day?.lost() else 0) }
+
+pub fn Flock.last_logged(self) -> Age? {
+  claim if result is some(last) { @days[last] is not none }
+  claim every age in 0..=max_age { @days[age] is none or (result is some(last) and age <= last) }
+
+  try @days.find_last_where(day => day is not none)
+}
+
+// Writes a day's page, in place of any that it had.
+pub fn Flock.record(edit self, age: Age, day: Day) {
+  spec has_birds = day.gone() <= old @live() + birds_gone(old @days[age])
+  claim succeeds == (has_birds and old @clash(age, day) is none and age <= old @setup.pickup_age)
+  claim if fails { identical(self, old self) } else { @days[age] == day }
+  claim if succeeds {
+    @live() == old @live() + birds_gone(old @days[age]) - day.gone()
+  }
+
+  claim every other in 0..=max_age { other == age or @days[other] == old @days[other] }
+
+  if age > @setup.pickup_age { fail Refusal.after_pickup }
+
+  // Later days count too, since a correction to this one mustn't take birds that they've used.
+  most = @live() + birds_gone(@days[age])
+  if day.gone() > most { fail Refusal.too_many_birds(most) }
+  if @clash(age, day) is some(other_age) { fail Refusal.feed_out_of_order(other_age) }
+  @days[age] = day
+}
+
+// Finds another day whose deliveries would be out of order with this one's.
+fn Flock.clash(self, age: Age, day: Day) -> Age? {
+  spec fits_earlier = every other in 0..age { are_in_order(@days[other], day) }
+  spec fits_later = every other in age + 1..=max_age { are_in_order(day, @days[other]) }
+  claim (result is none) == (fits_earlier and fits_later)
+
+  if @days[..age].find_last_where(other => not are_in_order(other, day)) is some(earlier) {
+    return earlier
+  }
+
+  age + 1 + try @days[age + 1..].find_where(other => not are_in_order(day, other))
+}
+
+pub fn Flock.erase(edit self, age: Age) {
+  claim @days[age] is none and @live() == old @live() + birds_gone(old @days[age])
+  claim every other in 0..=max_age { other == age or @days[other] == old @days[other] }
+
+  @days[age] = none
+}
+
+pub fn Flock.change_setup(edit self, setup: Setup) {
+  claim if fails { identical(self, old self) } else { @setup == setup }
+  claim @days == old @days
+
+  gone = @days.sum(birds_gone)
+  if setup.placed < gone { fail Refusal.too_few_placed(gone) }
+  if @last_logged() is some(last) and last > setup.pickup_age {
+    fail Refusal.pickup_too_early(last)
+  }
+
+  @setup = setup
+}
+
+// Closes the flock, which went to the plant at `age`.
+pub fn Flock.close(edit self, age: PickupAge, pickup: Pickup) {
+  @change_setup(Setup { ..@setup, pickup_age: age })
+  @pickup = pickup
+}
+
+pub fn Flock.reopen(edit self) { @pickup = none }
+
+// The furthest feed in the program that has been delivered.
+pub fn Flock.latest_feed(self) -> Feed {
+  claim every day in @days {
+    if day is some(page) {
+      every load in page.loads { not result.is_before(load.feed) }
+    }
+  }
+
+  Feed.all.last_where(feed => @days.any(day => has_feed(day, feed))) else :starter
+}
+
+fn has_feed(day: Day?, feed: Feed) -> Bool {
+  day is some(page) and page.loads.any(load => load.feed == feed)
+}
