@@ -1,0 +1,158 @@
+// Sizes the deliveries that are still to come. It's told what the birds will eat each day, and
+// knows nothing else about them.
+import ./feed { Feed, Load, total_pounds }
+import ./target { Age }
+
+// The mill fills orders in steps of a quarter ton.
+pub const order_step = 500
+
+// One day that's still to be fed. `feed` is the one that the program calls for.
+pub data Need { age: Age, eats: Size, feed: Feed, is_mill_day: Bool }
+
+// `stock` is what's in the bins on the first morning, and `latest_feed` is the last one delivered.
+pub data Supply { bin_space: Size, truck: Size, stock: Size, latest_feed: Feed }
+
+// A delivery is taken to come in the morning, before the birds have made any room for it.
+pub data PlannedDay { need: Need, opening: Size, loads: List<Load> }
+
+pub fn PlannedDay.delivered(self) -> Int { total_pounds(@loads) }
+
+pub fn PlannedDay.closing(self) -> Int { max(0, @opening + @delivered() - @need.eats) }
+
+pub fn PlannedDay.runs_dry(self) -> Bool { @opening + @delivered() < @need.eats }
+
+pub spec fn fits_the_bins(days: [PlannedDay], bin_space: Int) -> Bool {
+  every day in days {
+    day.loads.is_empty() or day.opening + total_pounds(day.loads) <= bin_space
+  }
+}
+
+pub spec fn keeps_feed_order(days: [PlannedDay], latest_feed: Feed) -> Bool {
+  is_in_order(days.flat_map(day => day.loads), latest_feed)
+}
+
+spec fn is_in_order(loads: [Load], latest_feed: Feed) -> Bool {
+  every later in 0..loads.size {
+    Int(latest_feed) <= Int(loads[later].feed)
+      and every earlier in 0..later { Int(loads[earlier].feed) <= Int(loads[later].feed) }
+  }
+}
+
+// There's enough to last until the mill's first day, and the bins can hold enough to last from each
+// of its days to the next.
+spec fn can_be_fed(needs: [Need], supply: Supply) -> Bool {
+  supply.stock >= eaten_while_closed(needs) and every i in 0..needs.size {
+    needs[i].eats + eaten_while_closed(needs[i + 1..]) <= supply.bin_space - order_step
+  }
+}
+
+// What's eaten from the first of these days until the mill next delivers.
+spec fn eaten_while_closed(needs: [Need]) -> Int {
+  claim 0 <= result <= needs.sum(need => need.eats)
+
+  if needs.is_empty() or needs[0].is_mill_day { return 0 }
+  needs[0].eats + eaten_while_closed(needs[1..])
+}
+
+pub fn plan(needs: [Need], supply: Supply) -> List<PlannedDay> {
+  // Each morning's level follows from the day before.
+  claim result.size == needs.size
+  claim every i, day in result {
+    day.need == needs[i]
+      and day.opening == if i == 0 { supply.stock } else { result[i - 1].closing() }
+  }
+
+  claim fits_the_bins(result, supply.bin_space)
+  claim keeps_feed_order(result, supply.latest_feed)
+  claim every day in result { day.need.is_mill_day or day.loads.is_empty() }
+
+  // These are the two harms: birds that go hungry, and feed that's paid for and never eaten.
+  claim if can_be_fed(needs, supply) {
+    every day in result { not day.runs_dry() }
+  }
+
+  claim if result.any(day => not day.loads.is_empty()) {
+    result[result.size - 1].closing() < order_step
+  }
+
+  var days = List<PlannedDay>(), level = supply.stock, latest_feed = supply.latest_feed
+  for i, need in needs {
+    invariant keeps_feed_order(days, supply.latest_feed)
+    invariant Int(supply.latest_feed) <= Int(latest_feed)
+    invariant every load in days.flat_map(day => day.loads) { Int(load.feed) <= Int(latest_feed) }
+    invariant if can_be_fed(needs, supply) {
+      level >= eaten_while_closed(needs[i..]) and every day in days { not day.runs_dry() }
+    }
+
+    invariant if days.any(day => not day.loads.is_empty()) {
+      level < needs[i..].sum(it => it.eats) + order_step
+    }
+
+    pounds = if need.is_mill_day { order_size(needs[i..], level, supply) } else { 0 }
+    loads = split_by_feed(pounds, needs[i..], level, latest_feed)
+    if loads.last() is some(last) { latest_feed = last.feed }
+    day = PlannedDay { need, opening: level, loads }
+    level = day.closing()
+    days.push(day)
+  }
+
+  days
+}
+
+// How much to order on a mill day, which is the first of `ahead`.
+fn order_size(ahead: [Need], level: Size, supply: Supply) -> Size {
+  require not ahead.is_empty()
+
+  remaining = ahead.sum(need => need.eats)
+  until_next_chance = ahead[0].eats + eaten_before_mill_day(ahead[1..])
+
+  // Waiting leaves room for a fuller truck, but a day's feed is kept spare in case one is late.
+  if level >= min(until_next_chance + ahead[0].eats, remaining) { return 0 }
+
+  room = rounded_down(supply.bin_space - level)
+  to_finish = rounded_up(remaining - level)
+  usual = usual_order(min(room, rounded_down(supply.truck)), to_finish)
+
+  // An order is more than one truckload only if the birds would otherwise go hungry.
+  min(min(room, to_finish), max(usual, rounded_up(until_next_chance - level)))
+}
+
+// Fills the truck, unless that would leave only a dribble for the last one to bring.
+fn usual_order(full_load: Size, to_finish: Size) -> Size {
+  smallest_load = rounded_down(full_load / 4)
+  if full_load < to_finish < full_load + smallest_load {
+    to_finish - smallest_load
+  } else {
+    full_load
+  }
+}
+
+fn eaten_before_mill_day(needs: [Need]) -> Size {
+  claim result == eaten_while_closed(needs)
+
+  first = needs.first() else return 0
+  if first.is_mill_day { 0 } else { first.eats + eaten_before_mill_day(needs[1..]) }
+}
+
+// What's in the bins is eaten first. So each feed gets what's still lacking up to its last day, and
+// a feed that has been passed gets nothing.
+fn split_by_feed(pounds: Size, ahead: [Need], level: Size, latest_feed: Feed) -> List<Load> {
+  claim total_pounds(result) == pounds and result.is_empty() == (pounds == 0)
+  claim is_in_order(result, latest_feed)
+
+  var loads = List<Load>(), left = pounds
+  for feed in [Feed.starter, :grower, :finisher] {
+    if feed.is_before(latest_feed) { continue }
+    due = ahead.sum(need => if feed.is_before(need.feed) { 0 } else { need.eats })
+    share = min(left, rounded_up(due - level - (pounds - left)))
+    if share > 0 { loads.push(Load { feed, pounds: share }) }
+    left -= share
+  }
+
+  if left > 0 { loads.push(Load { feed: :withdrawal, pounds: left }) }
+  loads
+}
+
+fn rounded_down(pounds: Int) -> Size { max(0, pounds) / order_step * order_step }
+
+fn rounded_up(pounds: Int) -> Size { max(0, pounds).ceil_div(order_step) * order_step }
