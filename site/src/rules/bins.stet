@@ -1,0 +1,72 @@
+// Works out what has been in the bins, from the deliveries, the readings and what the birds eat.
+import ./flock { Flock }
+import ./growth
+import ./target { Age }
+
+// What a flock eats, in thousandths of what its number and its size would suggest. The limits keep
+// a delivery that was never logged from wrecking the forecast.
+pub type Appetite = Int where 750 <= it <= 1250
+
+const usual_appetite = 1000
+
+// The pounds that some birds eat in a day. They're taken off feed for the day of pickup.
+pub fn eaten_on(flock: Flock, age: Age, birds: Int, appetite: Appetite) -> Int {
+  if age >= flock.setup.pickup_age { return 0 }
+  by_target = birds * flock.setup.target.intake_at(age)
+  (by_target * growth.bend_at(flock, age) * appetite + 500_000_000) / 1_000_000_000
+}
+
+// Compares the feed that really went, between the first reading and the last one up to `age`, with
+// what was expected to go.
+pub fn appetite_by(flock: Flock, age: Age) -> Appetite {
+  readings = readings_by(flock, age)
+  (first_age, first_level) = readings.first() else return usual_appetite
+  (last_age, last_level) = readings[readings.size - 1]
+
+  var really = first_level - last_level, expected = 0
+  for day in first_age + 1..=last_age {
+    really += delivered_on(flock, day)
+    expected += eaten_on(flock, day, flock.live_at(day), usual_appetite)
+  }
+
+  // Bins are read by eye. Adding half their size to both sides mutes the error in a short stretch.
+  ballast = flock.setup.bin_space / 2
+  ((really + ballast) * usual_appetite / (expected + ballast)).clamp(750, 1250)
+}
+
+fn readings_by(flock: Flock, age: Age) -> List<(Age, Int)> {
+  var readings = List<(Age, Int)>()
+  for day in 0..=age {
+    if flock.days[day]?.bin_reading is some(level) { readings.push((day, level)) }
+  }
+
+  readings
+}
+
+fn delivered_on(flock: Flock, age: Age) -> Int { flock.days[age]?.delivered() else 0 }
+
+// What was in the bins at the end of each day up to `age`.
+pub fn levels_through(flock: Flock, age: Age) -> List<Size> {
+  claim result.size == age + 1
+
+  // A reading always wins over the estimate.
+  claim every day in 0..=age {
+    if flock.days[day]?.bin_reading is some(reading) { result[day] == reading }
+  }
+
+  appetite = appetite_by(flock, age)
+  var levels = List<Size>(), level: Size = flock.setup.opening_feed
+  for day in 0..=age {
+    eaten = eaten_on(flock, day, flock.live_at(day), appetite)
+    level = flock.days[day]?.bin_reading else max(0, level + delivered_on(flock, day) - eaten)
+    levels.push(level)
+  }
+
+  levels
+}
+
+// All the feed that has gone into the bins by the end of a day, less what's still there.
+pub fn eaten_by(flock: Flock, age: Age) -> Int {
+  delivered = flock.days[..age + 1].sum(day => day?.delivered() else 0)
+  flock.setup.opening_feed + delivered - levels_through(flock, age)[age]
+}

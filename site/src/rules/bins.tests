@@ -1,0 +1,33 @@
+import ./day { Day }
+import ./examples { delivery, logged, pounds }
+
+test "the level falls by what's eaten, rises by what's delivered, and stops at empty" {
+  flock = logged([(1, Day { removed: 5000 }), (2, delivery(:starter, 500))])
+  expect levels_through(flock, 8) == [6000, 5000, 4500, 3500, 2500, 1500, 500, 0, 0]
+  expect eaten_by(flock, 3) == 5000
+}
+
+test "a reading resets the level, but one alone says nothing of appetite" {
+  flock = logged([(1, Day { bin_reading: 7000 })])
+  expect levels_through(flock, 2) == [6000, 7000, 5000] and appetite_by(flock, 2) == 1000
+}
+
+test "two readings show that a flock eats more than expected" {
+  // In five days 11,500 lb went where 10,000 were expected, which the ballast makes 16.5 to 15.
+  flock = logged([
+    (0, Day { ..delivery(:starter, 1000), bin_reading: 7000 }),
+    (5, Day { ..delivery(:starter, 9000), bin_reading: 4500 }),
+  ])
+  expect appetite_by(flock, 4) == 1000 and appetite_by(flock, 5) == 1100
+  expect levels_through(flock, 6)[6] == 2300
+}
+
+test "a delivery that was never logged cuts the appetite by no more than a quarter" {
+  flock = logged([(0, Day { bin_reading: 1000 }), (5, Day { bin_reading: 9000 })])
+  expect appetite_by(flock, 5) == 750
+}
+
+test "heavier birds eat more, and none eat on the day of pickup" {
+  flock = logged([(7, Day { sample: pounds(187) })])
+  expect [6, 7, 19, 20].map(age => eaten_on(flock, age, 10_000, 1000)) == [2000, 2140, 2140, 0]
+}
