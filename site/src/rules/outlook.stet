@@ -1,0 +1,107 @@
+// Looks ahead from a flock's log to its pickup.
+import time { Date }
+import ./bins
+import ./flock { Flock }
+import ./growth
+import ./orders { Need, PlannedDay, Supply }
+import ./target { Age }
+
+pub data Outlook {
+  // The level at the end of each day that's past. The plan takes over on the next.
+  levels: List<Size>,
+  stock: Size,
+  plan: List<PlannedDay>,
+
+  // One bird's, in hundredths of a pound.
+  pickup_weight: Int,
+  pickup_birds: Int,
+}
+
+pub fn Outlook.of(flock: Flock, today: Date) -> Outlook {
+  claim orders.fits_the_bins(result.plan, flock.setup.bin_space)
+  claim orders.keeps_feed_order(result.plan, flock.latest_feed())
+
+  // The plan never goes back before today, or on past pickup.
+  claim every day in result.plan {
+    flock.setup.age_on(today) <= day.need.age < flock.setup.pickup_age
+  }
+
+  setup = flock.setup
+  start = first_day_to_plan(flock, today)
+  levels: List<Size> = if start > 0 { bins.levels_through(flock, start - 1) } else { [] }
+  stock = levels.last() else setup.opening_feed
+  supply = Supply {
+    bin_space: setup.bin_space,
+    truck: setup.truck,
+    stock,
+    latest_feed: flock.latest_feed(),
+  }
+
+  Outlook {
+    levels,
+    stock,
+    plan: orders.plan(needs_from(flock, start), supply),
+    pickup_weight: growth.weight_at(flock, setup.pickup_age),
+    pickup_birds: birds_expected(flock, setup.pickup_age),
+  }
+}
+
+// Today stays in the plan until its page has a delivery or a bin reading, so that logging the
+// morning's losses doesn't cancel the afternoon's truck.
+fn first_day_to_plan(flock: Flock, today: Date) -> Int {
+  past_pickup = flock.setup.pickup_age + 1
+  age = max(flock.setup.age_on(today), flock.last_logged() else 0)
+  if flock.pickup is not none or age >= past_pickup { return past_pickup }
+  is_settled =
+    flock.days[age] is some(day) and (day.bin_reading is not none or not day.loads.is_empty())
+  if is_settled { age + 1 } else { age }
+}
+
+fn needs_from(flock: Flock, start: Int) -> List<Need> {
+  setup = flock.setup
+  appetite = bins.appetite_by(flock, setup.pickup_age)
+  var needs = List<Need>()
+  for age in start..setup.pickup_age {
+    eats = bins.eaten_on(flock, age, birds_expected(flock, age), appetite)
+    needs.push(Need { age, eats, feed: setup.feed_at(age), is_mill_day: setup.is_mill_day(age) })
+  }
+
+  needs
+}
+
+fn birds_expected(flock: Flock, age: Age) -> Int {
+  days_ahead = max(0, age - (flock.last_logged() else 0))
+  max(0, flock.live() - usual_daily_loss(flock) * days_ahead)
+}
+
+// The middle one of the last seven pages' losses. It's held to 2 birds in 1,000, since a disaster
+// that was carried forward would leave the survivors with no feed on order.
+fn usual_daily_loss(flock: Flock) -> Int {
+  losses = flock.days.filter_map(day => day?.lost())
+  recent = losses[max(0, losses.size - 7)..].sorted()
+  min(recent.get(recent.size / 2) else 0, flock.live() / 500)
+}
+
+pub fn Outlook.deliveries(self) -> List<PlannedDay> {
+  @plan.filter(day => not day.loads.is_empty())
+}
+
+pub fn Outlook.still_to_order(self) -> Int { @plan.sum(day => day.delivered()) }
+
+pub fn Outlook.leftover(self) -> Int { @plan.last()?.closing() else @stock }
+
+pub fn Outlook.first_dry_day(self) -> Age? { @plan.first_where(day => day.runs_dry())?.need.age }
+
+// How many whole days the feed that's there now would last, or none if it lasts until pickup.
+pub fn Outlook.days_of_feed(self) -> Int? {
+  var left: Int = @stock
+  for days, day in @plan {
+    left -= day.need.eats
+    if left < 0 { return days }
+  }
+
+  none
+}
+
+// All of the birds together, in pounds.
+pub fn Outlook.live_weight(self) -> Int { (@pickup_birds * @pickup_weight + 50) / 100 }

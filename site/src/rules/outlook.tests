@@ -1,0 +1,77 @@
+import ./day { Day }
+import ./examples { delivery, logged, monday, plain_setup, pounds }
+import ./feed { Feed }
+import ./flock { Pickup }
+import ./setup { Setup }
+
+fn on_day(flock: Flock, age: Int) -> Outlook {
+  Outlook.of(flock, Date.from_day_number(monday.day_number() + age))
+}
+
+fn first_planned(outlook: Outlook) -> Int? { outlook.plan.first()?.need.age }
+
+test "a new flock is planned from its first day, even before it's placed" {
+  outlook = on_day(logged([]), -5)
+  expect outlook.plan.size == 20 and outlook.stock == 8000
+  expect outlook.still_to_order() == 32_000 and outlook.leftover() == 0
+  expect outlook.days_of_feed() == 4 and outlook.first_dry_day() is none
+}
+
+test "today stays in the plan until it has a delivery or a reading" {
+  expect first_planned(on_day(logged([(3, Day { dead: 4 })]), 3)) == 3
+  expect first_planned(on_day(logged([(3, delivery(:starter, 500))]), 3)) == 4
+  expect first_planned(on_day(logged([(3, Day { bin_reading: 500 })]), 3)) == 4
+}
+
+test "the birds go on eating on days that weren't logged" {
+  expect on_day(logged([(0, Day {})]), 3).stock == 2000
+}
+
+test "a clock that has been set back doesn't plan for days that are logged" {
+  expect first_planned(on_day(logged([(5, delivery(:starter, 500))]), 2)) == 6
+}
+
+test "nothing is planned once pickup has passed, or the flock is closed" {
+  expect on_day(logged([]), 20).plan == [] and on_day(logged([]), 9000).plan == []
+  var flock = logged([])
+  flock.close(10, Pickup { weight: pounds(200), leftover: 0 })
+  expect on_day(flock, 5).plan == []
+}
+
+test "the pickup forecast bends the weight, and carries the usual losses forward" {
+  flock = logged([
+    (5, Day { dead: 90 }),
+    (6, Day { dead: 3, culled: 1 }),
+    (7, Day { dead: 2, removed: 904, sample: pounds(187) }),
+  ])
+  outlook = on_day(flock, 7)
+  expect outlook.pickup_weight == 321 and outlook.pickup_birds == 9000 - 4 * 13
+  expect outlook.live_weight() == 28_723
+}
+
+test "one terrible day isn't carried forward" {
+  expect on_day(logged([(0, Day { dead: 5000 })]), 0).pickup_birds == 5000 - 10 * 20
+}
+
+test "bins that are empty on a Sunday are shown to run dry" {
+  expect on_day(logged([(5, Day { bin_reading: 1000 })]), 6).first_dry_day() == 6
+}
+
+type HouseSize = Int where 5000 <= it <= 30_000
+type DayOfWeek = Int where 0 <= it <= 6
+
+test "a grower who logs just what's suggested never runs dry, and ends with next to nothing" (
+  placed: HouseSize,
+  weekday: DayOfWeek,
+) {
+  placed_on = Date.from_day_number(monday.day_number() + weekday)
+  var flock = Flock(Setup { ..Setup.typical("Any", placed_on), placed, opening_feed: 5000 })
+  for age in 0..49 {
+    today = on_day(flock, weekday + age).plan[0]
+    expect not today.runs_dry() and today.opening + today.delivered() <= 60_000
+    flock.record(age, Day { loads: today.loads })
+  }
+
+  expect on_day(flock, weekday + 49).leftover() < 500
+  expect flock.latest_feed() == Feed.withdrawal
+}
