@@ -1,0 +1,64 @@
+// Holds a flock against earlier ones. Every figure is for one age, and a flock that wasn't logged
+// that far has no figure, rather than its last one.
+import ./bins
+import ./flock { Flock }
+import ./growth
+import ./target { Age }
+
+pub type Measure = weight | losses | water | feed
+
+// The age that a flock's log runs to.
+pub fn age_reached(flock: Flock) -> Age? {
+  if flock.pickup is none { flock.last_logged() } else { flock.setup.pickup_age }
+}
+
+// One measure of a flock at one age:
+// - weight is a bird's, in hundredths of a pound;
+// - losses are those so far, in hundredths of a percent of the birds placed;
+// - water is that day's, in tenths of a gallon for a thousand birds;
+// - feed is what's been eaten so far, in hundredths of a pound for each bird placed.
+pub fn figure(flock: Flock, measure: Measure, age: Age) -> Int? {
+  spec is_logged_that_far = any later in age..flock.days.size { flock.days[later] is not none }
+  spec was_raised_that_far = flock.pickup is not none and age <= flock.setup.pickup_age
+  claim if result is not none { is_logged_that_far or was_raised_that_far }
+  claim if measure is :losses and (is_logged_that_far or was_raised_that_far) {
+    result
+      == share(flock.days[..age + 1].sum(day => day?.lost() else 0), flock.setup.placed, 10_000)
+  }
+
+  if age > try age_reached(flock) { return none }
+  match measure {
+    :weight => if growth.is_weighed_by(flock, age) { growth.weight_at(flock, age) } else { none }
+    :losses => share(flock.lost_by(age), flock.setup.placed, 10_000)
+    :water => share(try flock.days[age]?.water, flock.live_at(age), 10_000)
+    :feed => {
+      eaten = bins.eaten_by(flock, age)
+      if eaten > 0 { share(eaten, flock.setup.placed, 100) } else { none }
+    }
+  }
+}
+
+fn share(part: Int, whole: Int, scale: Int) -> Int? {
+  if whole > 0 { (part * scale + whole / 2) / whole } else { none }
+}
+
+// `earlier` has a figure, or none, for each of the earlier flocks in turn.
+pub data Comparison { own: Int?, earlier: List<Int?> }
+
+pub fn compare(flock: Flock, earlier: [Flock], measure: Measure, age: Age) -> Comparison {
+  claim result.own == figure(flock, measure, age) and result.earlier.size == earlier.size
+  claim every i, other in earlier { result.earlier[i] == figure(other, measure, age) }
+
+  Comparison {
+    own: figure(flock, measure, age),
+    earlier: earlier.map(other => figure(other, measure, age)),
+  }
+}
+
+// The average of the earlier flocks that have a figure.
+pub fn Comparison.average(self) -> Int? {
+  known = @earlier.filter_map(figure => figure)
+  share(known.sum(), known.size, 1)
+}
+
+pub fn Comparison.difference(self) -> Int? { (try @own) - (try @average()) }

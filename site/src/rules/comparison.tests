@@ -1,0 +1,54 @@
+import ./day { Day }
+import ./examples { delivery, logged, pounds }
+import ./feed { Load }
+import ./flock { Pickup }
+
+test "each measure is taken at the age that's asked for" {
+  flock = logged([
+    (2, Day { dead: 100, culled: 25, removed: 1875, water: 400 }),
+    (3, delivery(:starter, 5000)),
+    (7, Day { dead: 500, sample: pounds(187) }),
+  ])
+  expect Measure.all.map(measure => figure(flock, measure, 2)) == [none, 125, 500, 56]
+  expect figure(flock, :weight, 7) == 182 and figure(flock, :losses, 7) == 625
+  expect figure(flock, :water, 7) is none
+}
+
+test "a flock that left younger has no figure, and isn't in the average" {
+  var short = logged([(1, Day { dead: 900 })])
+  short.close(9, Pickup { weight: pounds(200), leftover: 0 })
+  earlier = [short, logged([(2, Day { dead: 100 }), (15, Day { dead: 700 })])]
+  flock = logged([(10, Day { dead: 40 })])
+
+  expect compare(flock, earlier, :losses, 9).average() == 500
+  expect compare(flock, earlier, :losses, 10) == Comparison { own: 40, earlier: [none, 100] }
+  expect compare(flock, earlier, :losses, 10).difference() == -60
+  expect compare(flock, [], :losses, 10).difference() is none
+}
+
+type EarlyAge = Int where 0 <= it <= 19
+type Amount = Int where 1 <= it <= 400
+
+data Entry { age: EarlyAge, amount: Amount, has_sample: Bool, has_reading: Bool }
+
+fn page_for(entry: Entry) -> (Int, Day) {
+  day = Day {
+    dead: entry.amount,
+    water: entry.amount,
+    sample: if entry.has_sample { pounds(entry.amount) } else { none },
+    loads: [Load { feed: :starter, pounds: entry.amount * 10 }],
+    bin_reading: if entry.has_reading { entry.amount * 20 } else { none },
+  }
+
+  (entry.age, day)
+}
+
+test "nothing that's logged after an age changes a figure for that age" (
+  entries: List<Entry>,
+  last: Entry,
+  measure: Measure,
+) {
+  pages = entries.map(page_for) + [page_for(last)]
+  so_far = pages.filter(((age, _)) => age <= last.age)
+  expect figure(logged(pages), measure, last.age) == figure(logged(so_far), measure, last.age)
+}
