@@ -1,5 +1,6 @@
 // A flock and its daily log. The two rules about what may be logged are claims on the type, so no
 // code can make a Flock that breaks them.
+import json { Json }
 import ./day { Day }
 import ./feed { Feed, Pounds }
 import ./setup { PickupAge, Setup }
@@ -24,6 +25,8 @@ pub type Flock {
 
   // Nothing is logged after pickup.
   claim every age in 0..=max_age { age <= @setup.pickup_age or @days[age] is none }
+
+pub Flock is Json
 
 pub type Refusal =
   | too_many_birds(most: Int)

@@ -1,0 +1,44 @@
+import time { Date }
+import ./day { Day }
+import ./examples { delivery, logged, plain_setup, pounds }
+import ./flock { Pickup }
+
+fn placed_in(month: Int) -> Flock {
+  Flock(plain_setup(name: "{month}", placed_on: Date { year: 2026, month, day: 1 }))
+}
+
+fn book_of(flocks: [Flock]) -> Book {
+  var book = Book()
+  for flock in flocks { _ = book.add(flock) }
+  book
+}
+
+test "earlier flocks go by the day they were placed, and not by when they were entered" {
+  book = book_of([9, 2, 12, 1, 8, 7, 3, 5, 4].map(placed_in))
+  expect book.earlier_than(placed_in(9)).map(it => it.setup.name) == ["8", "7", "5", "4", "3", "2"]
+  expect book.earlier_than(placed_in(1)) == []
+}
+
+test "the book opens at the newest flock that's still in the house" {
+  var book = book_of([3, 5, 1].map(placed_in))
+  expect book.current() == 2
+  book.change(2, flock => flock.close(20, Pickup { weight: pounds(300), leftover: 0 }))
+  expect book.current() == 1 and Book().current() is none
+}
+
+test "a deleted flock can't be changed, and its id isn't used again" {
+  var book = book_of([placed_in(1)])
+  book.remove(1)
+  expect book.change(1, flock => flock.erase(0)) fails NoSuchFlock {}
+  expect book.add(placed_in(2)) == 2
+}
+
+test "a saved book reads back, unless it has been made to break a rule" {
+  book = book_of([
+    logged([(1, Day { dead: 77 }), (2, delivery(:grower, 500)), (3, delivery(:finisher, 500))]),
+  ])
+  saved = json.encode(book)
+  expect json.try_decode<Book>(saved) == book
+  expect json.try_decode<Book>(saved.replace(`"dead":77`, `"dead":10001`)) is none
+  expect json.try_decode<Book>(saved.replace(`"feed":"finisher"`, `"feed":"starter"`)) is none
+}
