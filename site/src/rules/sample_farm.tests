@@ -1,0 +1,11 @@
+import ./outlook { Outlook }
+import ./water
+
+test "on any day of the week, the sample has one drop in drinking and a plan that works" {
+  today = Date { year: 2027, month: 3, day: each(1..8) }
+  book = sample_book(today)
+  flock = book.flocks[book.current() else panic("there's no flock")]
+  expect flock.last_logged() == 30 and book.earlier_than(flock).size == 3
+  expect water.drops(flock).map(drop => drop.age) == [30]
+  expect Outlook.of(flock, today).first_dry_day() is none
+}
