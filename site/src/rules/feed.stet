@@ -2,10 +2,10 @@
 
 // These are in the order that they're fed.
 pub table Feed | label: Str {
-  starter    | "Starter"
-  grower     | "Grower"
-  finisher   | "Finisher"
-  withdrawal | "Withdrawal"
+  starter      | "Starter"
+  grower       | "Grower"
+  finisher     | "Finisher"
+  withdrawal   | "Withdrawal"
 }
 
 pub fn Feed.is_before(self, other: Feed) -> Bool { Int(self) < Int(other) }

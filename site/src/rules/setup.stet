@@ -77,6 +77,11 @@ pub fn Setup.feed_at(self, age: Age) -> Feed {
   if age >= @grower_from { :grower } else { :starter }
 }
 
+// The days before pickup on which a feed is due.
+pub fn Setup.ages_on(self, feed: Feed) -> List<Int> {
+  List.filled_by(@pickup_age, age => age).filter(age => @feed_at(age) == feed)
+}
+
 // Whatever days are entered, the program never goes back to an earlier feed.
 pub proof fn program_is_in_order(setup: Setup, earlier: Age, later: Age) {
   claim if earlier <= later { not setup.feed_at(later).is_before(setup.feed_at(earlier)) }

@@ -1,0 +1,26 @@
+// The grower's book, which is kept in the browser, and the flock that she's looking at.
+import storage
+import ./calendar
+import ./rules/book { Book }
+import ./rules/flock { Flock }
+import ./rules/outlook { Outlook }
+import ./rules/sample_farm
+
+// Nothing else has a copy of this, so it goes in the area that outlasts a crash.
+live saved = storage.slot("book", Book(), area: :unsent)
+
+// The sample stands in while the book is empty. It's never saved, so it can't mix with real flocks.
+var sample = sample_farm.sample_book(calendar.today)
+
+pub live is_sample = @saved.value.flocks.is_empty()
+pub live book = if @is_sample { @sample } else { @saved.value }
+
+pub live flock_id = @book.current() else panic("the sample has no flocks")
+pub live flock: Flock = @book.flocks[@flock_id]
+pub live outlook = Outlook.of(@flock, calendar.today)
+
+// The flock's age today, which is negative before it's placed.
+pub live age_today = @flock.setup.age_on(calendar.today)
+
+// The last day of the flock that has begun.
+pub live latest_age = @age_today.clamp(0, @flock.setup.pickup_age)

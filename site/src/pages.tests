@@ -1,0 +1,45 @@
+// What the page tests share. A test's clock starts on the morning of Monday, March 1, 2027.
+import json
+import test_tabs { BrowserTab, css, open_tab }
+import time { Date }
+import ./rules/book { Book }
+import ./rules/day { Day }
+import ./rules/examples { delivery, logged, monday, plain_setup, pounds }
+import ./rules/flock { Flock }
+import ./rules/setup { Setup }
+
+pub fn placed_days_ago(days: Int, name: Text = "Plain") -> Setup {
+  plain_setup(name: name, placed_on: Date.from_day_number(monday.day_number() - days))
+}
+
+// Today is day 10 of 20. There are 9,000 birds, which are 7% over target and eat 1,926 lb a day,
+// and last night the bins had 5,000 lb. The mill is closed on day 16.
+pub fn ten_day_flock() -> Flock {
+  days = [
+    (1, Day { dead: 60, culled: 20 }),
+    (2, Day { ..delivery(:starter, 4000), removed: 900 }),
+    (5, delivery(:grower, 7000)),
+    (7, Day { dead: 20, sample: pounds(187), water: 450 }),
+    (8, Day { water: 450, note: "Fan 2 is noisy" }),
+    (9, Day { water: 441, bin_reading: 5000 }),
+  ]
+  logged(days, setup: placed_days_ago(10))
+}
+
+pub fn book_of(flocks: [Flock]) -> Book {
+  var book = Book()
+  for flock in flocks { _ = book.add(flock) }
+  book
+}
+
+pub fn open_with(flocks: [Flock], address: Str = "/") -> BrowserTab {
+  tab = open_tab(address)
+  tab.store(:unsent, "book", json.encode(book_of(flocks)))
+  tab.reload()
+  tab
+}
+
+// Each headline's label, value and detail.
+pub fn figures(tab: BrowserTab) -> List<Text> {
+  tab.texts(css(".figures dt, .figures dd")).chunks(3).map(parts => parts.join(" | "))
+}

@@ -1,0 +1,52 @@
+// The four figures at the top of the Today screen.
+import ../calendar
+import ../parts/figure { Figure }
+import ../rules/comparison
+import ../rules/flock { Flock }
+import ../rules/growth
+import ../rules/outlook { Outlook }
+import ../rules/target { Age }
+import ../words
+
+pub view Headlines(flock: Flock, outlook: Outlook, age: Age) {
+  <dl class="figures">
+    <Figure label="Live birds" value={flock.live().with_commas()} detail={losses(flock)}/>
+    <Figure
+      label="Weight on day {age}"
+      value={words.weight(growth.weight_at(flock, age))}
+      detail={
+        if growth.is_weighed_by(flock, age) {
+          words.against_target(growth.bend_at(flock, age))
+        } else {
+          "The target, until you weigh some"
+        }
+      }
+    />
+    <Figure
+      label="Pickup forecast"
+      value={words.weight(outlook.pickup_weight)}
+      detail="{words.birds(outlook.pickup_birds)}, {words.pounds(outlook.live_weight())}"
+    />
+    <NextDelivery flock={flock} outlook={outlook}/>
+  </dl>
+}
+
+view NextDelivery(flock: Flock, outlook: Outlook) {
+  if outlook.deliveries().first() is some(next) {
+    <Figure
+      label="Next delivery"
+      value={words.near_day(flock.setup.date_at(next.need.age), calendar.today)}
+      detail={words.loads(next.loads)}
+    />
+  } else {
+    <Figure label="Next delivery" value="None" detail="There's no more to order"/>
+  }
+}
+
+fn losses(flock: Flock) -> Text {
+  lost = flock.lost_by(flock.setup.pickup_age)
+  removed = flock.setup.placed - flock.live() - lost
+  percent = comparison.figure(flock, :losses, flock.last_logged() else 0) else 0
+  text = "{lost.with_commas()} lost ({words.fixed(percent, 2)}%)"
+  if removed > 0 { "{text}, {removed.with_commas()} removed" } else { text }
+}

@@ -1,0 +1,32 @@
+// The screen that she opens each day.
+import ../farm
+import ../layout { Layout }
+import ../parts/timeline { Timeline }
+import ../rules/flock { Flock }
+import ../words
+import ./headlines { Headlines }
+
+pub view Today() at "/" in Layout {
+  flock = farm.flock
+  setup = flock.setup
+
+  <title>"Chicken House Daily Book"</title>
+  <header>
+    <hgroup>
+      <h1>"{setup.name}, {stage(flock, farm.age_today)}"</h1>
+      <p>
+        "{words.birds(setup.placed)} placed {words.day(setup.placed_on)}"
+        " · Pickup {words.day(setup.date_at(setup.pickup_age))}"
+      </p>
+    </hgroup>
+  </header>
+  <Timeline flock={flock} age_today={farm.age_today}/>
+  <Headlines flock={flock} outlook={farm.outlook} age={farm.latest_age}/>
+}
+
+fn stage(flock: Flock, age: Int) -> Text {
+  pickup_age = flock.setup.pickup_age
+  if flock.pickup is not none { return "picked up on day {pickup_age}" }
+  if age < 0 { return "due in {(-age).with_noun("day", "days")}" }
+  if age > pickup_age { "past its pickup" } else { "day {age} of {pickup_age}" }
+}
