@@ -17,6 +17,12 @@
 .feed-finisher { --feed: #b4602f }
 .feed-withdrawal { --feed: #85629b }
 
+.tone-flock { --tone: var(--flock); --thickness: 3px }
+.tone-guide { --tone: var(--input); --thickness: 1.5px }
+.tone-measured { --tone: var(--foreground) }
+.tone-water { --tone: var(--water) }
+.tone-alarm { --tone: var(--alarm) }
+
 body, .shell { background: var(--paper) }
 main.flow { max-width: 76rem }
 h1 { font-size: 2rem }
@@ -42,6 +48,8 @@ h2 { font-size: 1.2rem }
 .panel > header { display: flex; flex-wrap: wrap; align-items: start; justify-content: space-between; gap: 0.5rem }
 .panel :is(h2, p) { margin: 0 }
 .panel hgroup p { color: var(--muted-foreground); font-size: 0.875rem }
+
+.water { --chart-height: 9rem }
 
 .figures { display: grid; grid-template-columns: repeat(4, minmax(0, 1fr)); gap: 1rem }
 .figures > .panel { gap: 0.15rem; padding: 1rem 1.25rem }

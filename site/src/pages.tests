@@ -43,3 +43,19 @@ pub fn open_with(flocks: [Flock], address: Str = "/") -> BrowserTab {
 pub fn figures(tab: BrowserTab) -> List<Text> {
   tab.texts(css(".figures dt, .figures dd")).chunks(3).map(parts => parts.join(" | "))
 }
+
+// A line's corners, each as "age,-value".
+pub fn line(tab: BrowserTab, label: Str) -> List<Text> {
+  corners = tab.attribute(css("[data-series='{label}'] polyline"), "points") else panic("no line")
+  corners.words().list().map(corner => "{corner}")
+}
+
+// Where each dot or bar is, as percentages across and up its chart.
+pub fn marks(tab: BrowserTab, label: Str) -> List<Text> {
+  selector = "[data-series='{label}'] span"
+  List.filled_by(tab.count(css(selector)), i => {
+    style = tab.attribute(css("{selector}:nth-child({i + 1})"), "style") else panic("no style")
+    values = style.split(';').list().filter_map(rule => rule.cut(':').1?.trim())
+    "{values[0]} {values[1]}"
+  })
+}

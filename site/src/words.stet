@@ -19,6 +19,7 @@ pub fn loads(delivery: [Load]) -> Text {
 
 // Writes a count of tenths or hundredths as a decimal.
 pub fn fixed(units: Int, places: Int) -> Text {
+  if places == 0 { return units.with_commas() }
   scale = Int(10).pow(places)
   sign = if units < 0 { "−" } else { "" }
   "{sign}{(units.abs() / scale).with_commas()}.{(units.abs() % scale).zero_pad(places)}"

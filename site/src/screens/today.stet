@@ -4,7 +4,9 @@ import ../layout { Layout }
 import ../parts/timeline { Timeline }
 import ../rules/flock { Flock }
 import ../words
+import ./growth_panel { GrowthPanel }
 import ./headlines { Headlines }
+import ./water_panel { WaterPanel }
 
 pub view Today() at "/" in Layout {
   flock = farm.flock
@@ -22,6 +24,12 @@ pub view Today() at "/" in Layout {
   </header>
   <Timeline flock={flock} age_today={farm.age_today}/>
   <Headlines flock={flock} outlook={farm.outlook} age={farm.latest_age}/>
+  <div class="beside">
+    <div class="stack">
+      <GrowthPanel flock={flock} age={farm.latest_age}/>
+      <WaterPanel flock={flock} age={farm.latest_age}/>
+    </div>
+  </div>
 }
 
 fn stage(flock: Flock, age: Int) -> Text {
