@@ -26,7 +26,7 @@
 body, .shell { background: var(--paper) }
 main.flow { max-width: 76rem }
 h1 { font-size: 2rem }
-h2 { font-size: 1.2rem }
+h2 { font: 600 1.3rem/1.3 var(--font-heading) }
 
 /* The bar along the top is the book's cloth cover. */
 .shell > header { background: var(--cover); color: #fdf8ec; border: 0 }
@@ -46,8 +46,16 @@ h2 { font-size: 1.2rem }
 }
 
 .panel > header { display: flex; flex-wrap: wrap; align-items: start; justify-content: space-between; gap: 0.5rem }
-.panel :is(h2, p) { margin: 0 }
+.panel > *, .panel :is(h2, hgroup, p) { margin: 0 }
 .panel hgroup p { color: var(--muted-foreground); font-size: 0.875rem }
+
+.beside { display: grid; grid-template-columns: 25rem minmax(0, 1fr); gap: 1rem; align-items: start }
+.beside > .stack { --gap: 1rem }
+
+.fields { display: grid; grid-template-columns: repeat(var(--across, 3), minmax(0, 1fr)); gap: 0.75rem; align-items: start }
+.fields.two { --across: 2 }
+.fields input { width: 100%; min-width: 0 }
+.fields label { margin: 0 }
 
 .water { --chart-height: 9rem }
 
@@ -67,6 +75,7 @@ h2 { font-size: 1.2rem }
 }
 
 @media (max-width: 56rem) {
+  .beside { grid-template-columns: minmax(0, 1fr) }
   .figures { grid-template-columns: repeat(2, minmax(0, 1fr)); gap: 0.6rem }
   .figures dt + dd { font-size: 1.35rem }
   .panel, .figures > .panel { padding: 0.9rem }

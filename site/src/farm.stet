@@ -1,8 +1,10 @@
 // The grower's book, which is kept in the browser, and the flock that she's looking at.
+import calls
 import storage
 import ./calendar
-import ./rules/book { Book }
-import ./rules/flock { Flock }
+import ./refusals
+import ./rules/book { Book, NoSuchFlock }
+import ./rules/flock { Flock, Refusal }
 import ./rules/outlook { Outlook }
 import ./rules/sample_farm
 
@@ -24,3 +26,22 @@ pub live age_today = @flock.setup.age_on(calendar.today)
 
 // The last day of the flock that has begun.
 pub live latest_age = @age_today.clamp(0, @flock.setup.pickup_age)
+
+// Tells one flock's forms from another's, since the sample's ids are the same as real ones.
+pub live flock_key = "{if @is_sample { "sample" } else { "flock" }} {@flock_id}"
+
+// Changes the newest saved copy of a flock. A refusal is put into words for the form to show.
+pub fn change_flock(id: Int, make_change: pure fn(edit Flock) fails Refusal) {
+  {
+    if @is_sample {
+      @sample.change(id, make_change)
+    } else {
+      @saved.change(book => book.change(id, make_change))
+    }
+  } catch error {
+    match error {
+      Refusal(refusal) => fail refusals.explain(refusal)
+      NoSuchFlock(_) => fail calls.invalid("That flock has been deleted.")
+    }
+  }
+}

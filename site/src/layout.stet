@@ -1,6 +1,8 @@
 // The frame round every screen.
 import icons { Icon }
 import router
+import widgets/dialog
+import widgets/toasts
 
 pub view Layout(children: view()) {
   <div class="shell">
@@ -13,6 +15,8 @@ pub view Layout(children: view()) {
       </nav>
     </header>
     <main class="flow">children()</main>
+    <toasts.ToastList/>
+    <dialog.ConfirmDialog/>
   </div>
 }
 

@@ -1,6 +1,7 @@
 // Looks ahead from a flock's log to its pickup.
 import time { Date }
 import ./bins
+import ./feed { Load }
 import ./flock { Flock }
 import ./growth
 import ./orders { Need, PlannedDay, Supply }
@@ -105,3 +106,7 @@ pub fn Outlook.days_of_feed(self) -> Int? {
 
 // All of the birds together, in pounds.
 pub fn Outlook.live_weight(self) -> Int { (@pickup_birds * @pickup_weight + 50) / 100 }
+
+pub fn Outlook.loads_on(self, age: Age) -> List<Load> {
+  @plan.first_where(day => day.need.age == age)?.loads else []
+}

@@ -4,11 +4,12 @@ import ../layout { Layout }
 import ../parts/timeline { Timeline }
 import ../rules/flock { Flock }
 import ../words
+import ./day_page { DayPage }
 import ./growth_panel { GrowthPanel }
 import ./headlines { Headlines }
 import ./water_panel { WaterPanel }
 
-pub view Today() at "/" in Layout {
+pub view Today(edit day: Int? = none) at "/" in Layout {
   flock = farm.flock
   setup = flock.setup
 
@@ -25,6 +26,7 @@ pub view Today() at "/" in Layout {
   <Timeline flock={flock} age_today={farm.age_today}/>
   <Headlines flock={flock} outlook={farm.outlook} age={farm.latest_age}/>
   <div class="beside">
+    <DayPage age={(@day else farm.latest_age).clamp(0, farm.latest_age)} on.turn={@day = value}/>
     <div class="stack">
       <GrowthPanel flock={flock} age={farm.latest_age}/>
       <WaterPanel flock={flock} age={farm.latest_age}/>

@@ -1,0 +1,31 @@
+// Says why a change was refused, and what to do about it.
+import calls { CallError }
+import ./rules/entry { Slip }
+import ./rules/flock { Flock, Refusal }
+import ./rules/target { Age }
+import ./words
+
+pub fn explain(refusal: Refusal) -> CallError {
+  calls.invalid(match refusal {
+    :too_many_birds(most) =>
+      "That's more birds than the flock has. There are {most.with_commas()} at most for this day."
+    :feed_out_of_order(age) => "That feed is out of order with the delivery on day {age}. Feeds go Starter, Grower, Finisher, Withdrawal."
+    :after_pickup => "That day is after the pickup."
+    :too_few_placed(gone) =>
+      "The log already has {words.birds(gone)} lost or removed, so at least that many were placed."
+    :pickup_too_early(age) => "The log runs to day {age}, so the pickup can't be before that."
+  })
+}
+
+pub fn explain_slip(slip: Slip, flock: Flock, age: Age) -> CallError {
+  target = words.weight(flock.setup.target.weight_at(age))
+  too_much = "The bins hold only {words.pounds(flock.setup.bin_space)}."
+  match slip {
+    :odd_sample => calls.invalid(
+      "That's far from the target of {target}. Enter one bird's average.",
+      field: "sample",
+    )
+    :overfull_bins => calls.invalid(too_much, field: "bin_reading")
+    :oversized_load(feed) => calls.invalid(too_much, field: feed.name)
+  }
+}

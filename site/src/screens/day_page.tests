@@ -1,0 +1,117 @@
+import test_tabs { BrowserTab, css, open_tab, role, wait }
+import ../pages { figures, open_with, placed_days_ago, ten_day_flock }
+import ../rules/flock { Flock }
+
+with test_tabs
+
+fn live_birds(tab: BrowserTab) -> Text { figures(tab)[0] }
+
+const sample_field = "Sample weight (lb) Per bird. Target 2.00 lb"
+const bins_field = "Bin level (lb) All bins, at day's end"
+const untouched = "Live birds | 9,000 | 100 lost (1.00%), 900 removed"
+
+test "a saved day changes the figures, and is there after a reload" {
+  tab = open_with([ten_day_flock()])
+  expect tab.is_visible("Day 10: Today") and tab.is_visible("Not logged yet")
+  tab.type("Dead", "12")
+  tab.type("Culled", "3")
+  tab.type("Removed", "1,000")
+  tab.type("Water drunk (gal)", "430")
+  tab.type(sample_field, "2.3")
+  tab.click("Save day 10")
+  tab.reload()
+  expect live_birds(tab) == "Live birds | 7,985 | 115 lost (1.15%), 1,900 removed"
+  expect figures(tab)[1] == "Weight on day 10 | 2.22 lb | 11.0% over target"
+  expect tab.is_visible("Logged") and tab.value("Water drunk (gal)") == "430"
+}
+
+test "saving twice counts the birds once" {
+  tab = open_with([ten_day_flock()])
+  tab.type("Dead", "10")
+  tab.double_click("Save day 10")
+  tab.click("Save day 10")
+  expect live_birds(tab) == "Live birds | 8,990 | 110 lost (1.10%), 900 removed"
+}
+
+test "an earlier day can be corrected, or erased once that's confirmed" {
+  tab = open_with([ten_day_flock()], address: "/?day=2")
+  tab.click("Day before")
+  expect tab.is_visible("Day 1: Sat, Feb 20") and tab.value("Dead") == "60"
+  tab.type("Dead", "6")
+  tab.click("Save day 1")
+  expect live_birds(tab) == "Live birds | 9,054 | 46 lost (0.46%), 900 removed"
+  tab.click("Erase")
+  tab.click("Cancel")
+  expect tab.value("Dead") == "6"
+  tab.click("Erase")
+  tab.click("Erase it")
+  expect live_birds(tab) == "Live birds | 9,080 | 20 lost (0.20%), 900 removed"
+  expect tab.value("Dead") == ""
+}
+
+test "no page can be turned to before the first, or after today's" {
+  expect open_with([ten_day_flock()], address: "/?day=-4").is_disabled("Day before")
+  tab = open_with([ten_day_flock()], address: "/?day=15")
+  expect tab.is_visible("Day 10: Today") and tab.is_disabled("Day after")
+  expect open_with([Flock(placed_days_ago(-1))]).count(css("form")) == 0
+}
+
+test "a half-written page survives turning away and a reload, and isn't counted" {
+  tab = open_with([ten_day_flock()])
+  tab.type("Dead", "14")
+  tab.click("Day before")
+  expect tab.value("Dead") == ""
+  tab.click("Day after")
+  expect tab.value("Dead") == "14"
+  wait(2s)
+  tab.reload()
+  expect tab.value("Dead") == "14" and live_birds(tab) == untouched
+}
+
+test "a mistake is explained, and nothing is saved" {
+  (field, typed, message) = each(
+    ("Dead", "9001", "There are 9,000 at most"),
+    ("Culled", "-1", "Enter from 0 to 200,000 birds."),
+    ("Starter", "500", "out of order with the delivery on day 5"),
+    ("Grower", "65000", "The bins hold only 10,000 lb."),
+    (bins_field, "10001", "The bins hold only 10,000 lb."),
+    (sample_field, "4.01", "far from the target of 2.00 lb"),
+    (sample_field, "0.99", "far from the target of 2.00 lb"),
+  )
+  tab = open_with([ten_day_flock()])
+  tab.type(field, typed)
+  tab.click("Save day 10")
+  expect tab.has_text(css("form"), message) and tab.value(field) == typed
+  expect tab.is_visible("Not logged yet") and live_birds(tab) == untouched
+}
+
+test "one press fills in the planned delivery, and saving it moves the plan on" {
+  tab = open_with([ten_day_flock()])
+  wait(24h)
+  expect tab.is_visible("Planned: 6,500 lb Finisher")
+  tab.click("It came")
+  expect tab.value("Finisher") == "6500"
+  tab.click("Save day 11")
+  expect figures(tab)[3] == "Next delivery | Fri, Mar 5 | 2,000 lb Finisher + 4,000 lb Withdrawal"
+}
+
+test "two tabs that log different days both keep theirs" {
+  first = open_with([ten_day_flock()])
+  second = open_tab("/?day=3")
+  first.type("Dead", "1")
+  second.type("Dead", "20")
+  first.click("Save day 10")
+  second.click("Save day 3")
+  expect live_birds(first) == "Live birds | 8,979 | 121 lost (1.21%), 900 removed"
+  expect live_birds(second) == live_birds(first)
+}
+
+test "the sample can be written in, but isn't saved" {
+  tab = open_tab("/")
+  before = live_birds(tab)
+  tab.type("Dead", "50")
+  tab.click("Save day 31")
+  expect live_birds(tab) != before
+  tab.reload()
+  expect live_birds(tab) == before
+}
