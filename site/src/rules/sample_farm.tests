@@ -6,6 +6,7 @@ test "on any day of the week, the sample has one drop in drinking and a plan tha
   book = sample_book(today)
   flock = book.flocks[book.current() else panic("there's no flock")]
   expect flock.last_logged() == 30 and book.earlier_than(flock).size == 3
-  expect water.drops(flock).map(drop => drop.age) == [30]
+  expect water.current_drop(flock)?.age == 30
+  for age in 0..30 { expect water.drop_at(flock, age) is none }
   expect Outlook.of(flock, today).first_dry_day() is none
 }

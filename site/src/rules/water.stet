@@ -26,13 +26,10 @@ pub fn drop_at(flock: Flock, age: Age) -> Drop? {
   Drop { age, gallons, expected, percent: ((expected - gallons) * 100 + expected / 2) / expected }
 }
 
-pub fn drops(flock: Flock) -> List<Drop> {
-  var found = List<Drop>()
-  for age in 0..=flock.setup.pickup_age {
-    if drop_at(flock, age) is some(drop) { found.push(drop) }
-  }
-
-  found
+// A drop is still news until a later reading shows that the birds are drinking again.
+pub fn current_drop(flock: Flock) -> Drop? {
+  if flock.pickup is not none { return none }
+  drop_at(flock, try flock.days.find_last_where(day => day?.water is not none))
 }
 
 // Each of the last few readings is scaled to today's birds, for their number and their appetite.

@@ -7,6 +7,10 @@ fn metered(readings: [Int]) -> Flock {
   logged(List.filled_by(readings.size, age => (age, Day { water: readings[age] })))
 }
 
+fn drops(flock: Flock) -> List<Drop> {
+  List.filled_by(flock.days.size, age => drop_at(flock, age)).filter_map(drop => drop)
+}
+
 fn flagged(flock: Flock) -> List<Int> { drops(flock).map(drop => drop.age) }
 
 test "a fall of a tenth is flagged, and a smaller one isn't" {

@@ -4,6 +4,7 @@ import ../layout { Layout }
 import ../parts/timeline { Timeline }
 import ../rules/flock { Flock }
 import ../words
+import ./alerts { FeedAlerts, WaterAlert }
 import ./day_page { DayPage }
 import ./growth_panel { GrowthPanel }
 import ./headlines { Headlines }
@@ -24,6 +25,8 @@ pub view Today(edit day: Int? = none) at "/" in Layout {
     </hgroup>
   </header>
   <Timeline flock={flock} age_today={farm.age_today}/>
+  <WaterAlert flock={flock}/>
+  <FeedAlerts flock={flock} outlook={farm.outlook}/>
   <Headlines flock={flock} outlook={farm.outlook} age={farm.latest_age}/>
   <div class="beside">
     <DayPage age={(@day else farm.latest_age).clamp(0, farm.latest_age)} on.turn={@day = value}/>

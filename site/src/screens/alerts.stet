@@ -1,0 +1,48 @@
+// What needs her attention today.
+import icons { Drawing, Icon }
+import ../rules/flock { Flock }
+import ../rules/orders
+import ../rules/outlook { Outlook }
+import ../rules/water
+import ../words
+
+pub view WaterAlert(flock: Flock) {
+  drop = water.current_drop(flock) else return
+
+  <Alert
+    tone="danger"
+    icon={icons.droplets}
+    title="Drinking fell {drop.percent}% on day {drop.age}."
+  >
+    "They drank {words.gallons(drop.gallons)}, where about {words.gallons(drop.expected)} was expected. "
+    "Check the lines and the pressure, then look for sick birds."
+  </Alert>
+}
+
+pub view FeedAlerts(flock: Flock, outlook: Outlook) {
+  if outlook.first_dry_day() is some(age) {
+    <Alert
+      tone="danger"
+      icon={icons.triangle_alert}
+      title="The bins will run dry on {words.day(flock.setup.date_at(age))}."
+    >
+      "The mill's usual days can't cover it. Check the bins, and ask for an extra delivery."
+    </Alert>
+  }
+  if not outlook.plan.is_empty() and outlook.leftover() >= orders.order_step {
+    <Alert
+      tone="warning"
+      icon={icons.wheat}
+      title="About {words.pounds(outlook.leftover())} of feed will be left over."
+    >
+      "There's more in the bins than the birds will eat by pickup. Cancel anything that's on order."
+    </Alert>
+  }
+}
+
+view Alert(tone: Literal, icon: Drawing, title: Str, children: view()) {
+  <div class="notice {tone}" role="status">
+    <Icon name={icon}/>
+    <p><strong>{title}</strong> " " children()</p>
+  </div>
+}

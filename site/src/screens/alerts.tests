@@ -1,0 +1,34 @@
+import test_tabs { BrowserTab, css, wait }
+import ../pages { open_with, placed_days_ago, ten_day_flock }
+import ../rules/day { Day }
+import ../rules/examples { logged }
+import ../rules/setup { Setup }
+
+with test_tabs
+
+fn alerts(tab: BrowserTab) -> List<Text> { tab.texts(css(".notice strong")) }
+
+test "a drop in drinking is flagged as it's logged, and clears when they drink again" {
+  tab = open_with([ten_day_flock()])
+  expect alerts(tab) == []
+  tab.type("Water drunk (gal)", "360")
+  tab.click("Save day 10")
+  expect alerts(tab) == ["Drinking fell 20% on day 10."]
+  expect tab.has_text(css(".notice"), "They drank 360 gal, where about 450 gal was expected.")
+  wait(24h)
+  expect alerts(tab) == ["Drinking fell 20% on day 10."]
+  tab.type("Water drunk (gal)", "445")
+  tab.click("Save day 11")
+  expect alerts(tab) == []
+}
+
+test "bins that won't last until the mill's next day are flagged" {
+  setup = Setup { ..placed_days_ago(10), mill_days: [:thursday, :saturday] }
+  tab = open_with([logged([(9, Day { bin_reading: 5000 })], setup: setup)])
+  expect alerts(tab) == ["The bins will run dry on Wed, Mar 3."]
+}
+
+test "more feed than the birds will eat is flagged" {
+  tab = open_with([logged([(17, Day { bin_reading: 9000 })], setup: placed_days_ago(18))])
+  expect alerts(tab) == ["About 5,000 lb of feed will be left over."]
+}
