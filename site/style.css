@@ -20,6 +20,7 @@
 .tone-flock { --tone: var(--flock); --thickness: 3px }
 .tone-guide { --tone: var(--input); --thickness: 1.5px }
 .tone-measured { --tone: var(--foreground) }
+.tone-feed { --tone: #d58a28 }
 .tone-water { --tone: var(--water) }
 .tone-alarm { --tone: var(--alarm) }
 

@@ -3,6 +3,7 @@
 import calls { CallError }
 import site
 import ./layout { Layout }
+import ./screens/feed_plan
 import ./screens/today
 
 // A half-written page is kept even if the tab is closed.

@@ -1,5 +1,5 @@
 // The frame round every screen.
-import icons { Icon }
+import icons { Drawing, Icon }
 import router
 import widgets/dialog
 import widgets/toasts
@@ -9,9 +9,8 @@ pub view Layout(children: view()) {
     <header>
       <a class="brand" href="/"><img src="/icon.svg" alt=""/>"Daily Book"</a>
       <nav>
-        <a href="/" aria-current={if is_at("") { "page" }}>
-          <Icon name={icons.sunrise}/>"Today"
-        </a>
+        <NavLink to="/" icon={icons.sunrise} label="Today"/>
+        <NavLink to="/feed" icon={icons.wheat} label="Feed"/>
       </nav>
     </header>
     <main class="flow">children()</main>
@@ -20,4 +19,10 @@ pub view Layout(children: view()) {
   </div>
 }
 
-fn is_at(screen: Str) -> Bool { (router.segments().first() else "") == screen }
+view NavLink(to: Href, icon: Drawing, label: Str) {
+  is_current = "/{router.segments().first() else ""}" == "{to}"
+
+  <a href={to} aria-current={if is_current { "page" }}>
+    <Icon name={icon}/>{label}
+  </a>
+}

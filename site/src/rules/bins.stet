@@ -1,4 +1,5 @@
 // Works out what has been in the bins, from the deliveries, the readings and what the birds eat.
+import ./feed { Feed, Load }
 import ./flock { Flock }
 import ./growth
 import ./target { Age }
@@ -69,4 +70,29 @@ pub fn levels_through(flock: Flock, age: Age) -> List<Size> {
 pub fn eaten_by(flock: Flock, age: Age) -> Int {
   delivered = flock.days[..age + 1].sum(day => day?.delivered() else 0)
   flock.setup.opening_feed + delivered - levels_through(flock, age)[age]
+}
+
+// Which feeds make up what's in the bins, from the bottom up. The oldest feed is eaten first, so
+// what's left is the newest.
+pub fn contents(flock: Flock, stock: Size) -> List<Load> {
+  claim feed.total_pounds(result) == stock
+
+  var layers = List<Load>(), left = stock
+  for kind in [Feed.withdrawal, :finisher, :grower] {
+    pounds = min(left, delivered_of(flock, kind))
+    if pounds > 0 {
+      layers.insert(0, Load { feed: kind, pounds })
+      left -= pounds
+    }
+  }
+
+  if left > 0 { layers.insert(0, Load { feed: :starter, pounds: left }) }
+  layers
+}
+
+// What the bins had at placement counts as Starter.
+pub fn delivered_of(flock: Flock, kind: Feed) -> Int {
+  loads = flock.days.flat_map(day => day?.loads else [])
+  opening = if kind is :starter { flock.setup.opening_feed } else { 0 }
+  opening + feed.total_pounds(loads.filter(load => load.feed == kind))
 }

@@ -1,7 +1,7 @@
 // Looks ahead from a flock's log to its pickup.
 import time { Date }
 import ./bins
-import ./feed { Load }
+import ./feed { Feed, Load }
 import ./flock { Flock }
 import ./growth
 import ./orders { Need, PlannedDay, Supply }
@@ -109,4 +109,8 @@ pub fn Outlook.live_weight(self) -> Int { (@pickup_birds * @pickup_weight + 50) 
 
 pub fn Outlook.loads_on(self, age: Age) -> List<Load> {
   @plan.first_where(day => day.need.age == age)?.loads else []
+}
+
+pub fn Outlook.to_order_of(self, feed: Feed) -> Int {
+  @plan.sum(day => day.loads.sum(load => if load.feed == feed { load.pounds } else { 0 }))
 }
