@@ -32,6 +32,12 @@ h2 { font: 600 1.3rem/1.3 var(--font-heading) }
 /* The bar along the top is the book's cloth cover. */
 .shell > header { background: var(--cover); color: #fdf8ec; border: 0 }
 .shell > header .brand { color: inherit; font: 600 1.1rem var(--font-heading) }
+@media (min-width: 48rem) {
+  .shell > header nav a { color: #d5e2d3 }
+  .shell > header nav a:is(:hover, [aria-current]) { background: #ffffff24; color: #fff }
+  .shell > header nav a svg { color: inherit }
+}
+
 .brand img { width: 2rem; height: 2rem }
 
 .panel {
@@ -46,11 +52,14 @@ h2 { font: 600 1.3rem/1.3 var(--font-heading) }
   background: var(--card);
 }
 
+.panel tr { --row-background: var(--card) }
+.panel th { background: var(--card) }
 .panel > header { display: flex; flex-wrap: wrap; align-items: start; justify-content: space-between; gap: 0.5rem }
 .panel > *, .panel :is(h2, hgroup, p) { margin: 0 }
 .panel hgroup p { color: var(--muted-foreground); font-size: 0.875rem }
 
 .beside { display: grid; grid-template-columns: 25rem minmax(0, 1fr); gap: 1rem; align-items: start }
+.beside.side-last { grid-template-columns: minmax(0, 1fr) 22rem }
 .beside > .stack { --gap: 1rem }
 
 .fields { display: grid; grid-template-columns: repeat(var(--across, 3), minmax(0, 1fr)); gap: 0.75rem; align-items: start }
@@ -76,7 +85,7 @@ h2 { font: 600 1.3rem/1.3 var(--font-heading) }
 }
 
 @media (max-width: 56rem) {
-  .beside { grid-template-columns: minmax(0, 1fr) }
+  .beside, .beside.side-last { grid-template-columns: minmax(0, 1fr) }
   .figures { grid-template-columns: repeat(2, minmax(0, 1fr)); gap: 0.6rem }
   .figures dt + dd { font-size: 1.35rem }
   .panel, .figures > .panel { padding: 0.9rem }

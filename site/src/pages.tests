@@ -59,3 +59,8 @@ pub fn marks(tab: BrowserTab, label: Str) -> List<Text> {
     "{values[0]} {values[1]}"
   })
 }
+
+// A table's rows, with a bar between their cells.
+pub fn rows(tab: BrowserTab, within: Str, columns: Int) -> List<Text> {
+  tab.texts(css("{within} tbody :is(td, th)")).chunks(columns).map(cells => cells.join(" | "))
+}

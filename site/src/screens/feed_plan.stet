@@ -10,6 +10,7 @@ import ../rules/outlook { Outlook }
 import ../words
 import ./alerts { FeedAlerts }
 import ./bin_levels { BinLevels }
+import ./deliveries { Deliveries, FeedTotals }
 
 pub view FeedPlan() at "/feed" in Layout {
   flock = farm.flock
@@ -24,12 +25,18 @@ pub view FeedPlan() at "/feed" in Layout {
   </header>
   <FeedAlerts flock={flock} outlook={outlook}/>
   <FeedFigures flock={flock} outlook={outlook}/>
-  <div class="beside">
-    <section class="panel">
-      <hgroup><h2>"In the bins"</h2><p>{basis(flock)}</p></hgroup>
-      <BinDrawing layers={bins.contents(flock, outlook.stock)} bin_space={flock.setup.bin_space}/>
-    </section>
-    <BinLevels flock={flock} outlook={outlook} age={farm.latest_age}/>
+  <div class="beside side-last">
+    <div class="stack">
+      <Deliveries flock={flock} outlook={outlook}/>
+      <BinLevels flock={flock} outlook={outlook} age={farm.latest_age}/>
+    </div>
+    <div class="stack">
+      <section class="panel">
+        <hgroup><h2>"In the bins"</h2><p>{basis(flock)}</p></hgroup>
+        <BinDrawing layers={bins.contents(flock, outlook.stock)} bin_space={flock.setup.bin_space}/>
+      </section>
+      <FeedTotals flock={flock} outlook={outlook}/>
+    </div>
   </div>
 }
 

@@ -1,0 +1,39 @@
+import test_tabs { css }
+import ../pages { open_with, placed_days_ago, rows, ten_day_flock }
+
+with test_tabs
+
+test "each delivery is listed beside the space that's expected for it" {
+  tab = open_with([ten_day_flock()], address: "/feed")
+  expect rows(tab, ".deliveries", 5) == [
+    "Tue, Mar 2 | 11 | Finisher | 6,500 | 6,926",
+    "Fri, Mar 5 | 14 | 2,000 lb Finisher + 4,000 lb Withdrawal | 6,000 | 6,204",
+    "Tue, Mar 9 | 18 | Withdrawal | 2,000 | 7,908",
+  ]
+}
+
+test "the order can be copied for the mill" {
+  tab = open_with([ten_day_flock()], address: "/feed")
+  tab.click("Copy for the mill")
+  expect tab.copied()?.lines() == [
+    "Feed order for Plain",
+    "Tue, Mar 2: 6,500 lb Finisher",
+    "Fri, Mar 5: 2,000 lb Finisher + 4,000 lb Withdrawal",
+    "Tue, Mar 9: 2,000 lb Withdrawal",
+  ]
+}
+
+test "each feed has its days, what has come and what's to come" {
+  tab = open_with([ten_day_flock()], address: "/feed")
+  expect tab.texts(css(".totals span, .totals small")).chunks(4).map(it => it.join(" | ")) == [
+    "Starter | Days 0 to 5 | 12,000 lb delivered | 0 lb to order",
+    "Grower | Days 6 to 11 | 7,000 lb delivered | 0 lb to order",
+    "Finisher | Days 12 to 16 | 0 lb delivered | 8,500 lb to order",
+    "Withdrawal | Days 17 to 19 | 0 lb delivered | 6,000 lb to order",
+  ]
+}
+
+test "with nothing to order, there's nothing to copy" {
+  tab = open_with([Flock(placed_days_ago(20))], address: "/feed")
+  expect tab.is_visible("There's no more to order.") and tab.is_disabled("Copy for the mill")
+}
