@@ -1,6 +1,8 @@
 // The page of the book for one day, where everything gets logged.
+import calls { Edit }
 import drafts
 import editing { Draft }
+import form_state
 import icons { Icon }
 import widgets/dialog
 import widgets/toasts
@@ -130,8 +132,9 @@ view DeliveryFields(edit draft: Draft<Entry>, planned: List<Load>) {
   </fieldset>
 }
 
-fn save(id: Int, age: Age, typed: Entry) {
-  day = typed.day()
+// Taking an Edit makes the form stop and ask if another tab has changed this page meanwhile.
+fn save(id: Int, age: Age, change: Edit<Entry>) {
+  day = form_state.typed(change).day()
   if entry.find_slip(day, farm.flock.setup, age) is some(slip) {
     fail refusals.explain_slip(slip, farm.flock, age)
   }

@@ -106,6 +106,19 @@ test "two tabs that log different days both keep theirs" {
   expect live_birds(second) == live_birds(first)
 }
 
+test "a page that another tab has changed isn't overwritten unseen" {
+  first = open_with([ten_day_flock()])
+  second = open_tab("/")
+  first.type("Dead", "1")
+  second.type("Culled", "20")
+  second.click("Save day 10")
+  first.click("Save day 10")
+  expect live_birds(first) == "Live birds | 8,980 | 120 lost (1.20%), 900 removed"
+  expect first.value("Dead") == "1" and first.value("Culled") == "20"
+  first.click("Save day 10")
+  expect live_birds(first) == "Live birds | 8,979 | 121 lost (1.21%), 900 removed"
+}
+
 test "the sample can be written in, but isn't saved" {
   tab = open_tab("/")
   before = live_birds(tab)
