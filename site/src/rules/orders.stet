@@ -111,9 +111,12 @@ fn order_size(ahead: [Need], level: Size, supply: Supply) -> Size {
 
   room = rounded_down(supply.bin_space - level)
   to_finish = rounded_up(remaining - level)
-  usual = usual_order(min(room, rounded_down(supply.truck)), to_finish)
 
-  // An order is more than one truckload only if the birds would otherwise go hungry.
+  // The top twentieth of the bins is left free, in case the birds eat less than was forecast.
+  headroom = rounded_down(supply.bin_space / 20)
+  usual = usual_order(rounded_down(min(room - headroom, supply.truck)), to_finish)
+
+  // An order takes that room, or a second truck, only if the birds would otherwise go hungry.
   min(min(room, to_finish), max(usual, rounded_up(until_next_chance - level)))
 }
 

@@ -1,4 +1,5 @@
-const roomy = Supply { bin_space: 10_000, truck: 8000, stock: 0, latest_feed: :starter }
+// These bins are usually filled to 10,000 lb at most.
+const roomy = Supply { bin_space: 10_500, truck: 8000, stock: 0, latest_feed: :starter }
 
 // Each letter is a day on which 2,000 lb of that feed is due. The mill is closed on a capital.
 fn days_of(letters: Str) -> List<Need> {
@@ -50,6 +51,10 @@ test "the last truck isn't left with a dribble" {
 
 test "more than a truckload is ordered if one wouldn't last" {
   expect orders("sSSS", Supply { ..roomy, truck: 3000 }) == ["day 0: 8000 starter"]
+}
+
+test "the bins are filled to the brim if less wouldn't last" {
+  expect orders("sSSSSs", Supply { ..roomy, bin_space: 10_000 })[0] == "day 0: 10000 starter"
 }
 
 test "bins that are too small, or empty while the mill is closed, are shown to run dry" {

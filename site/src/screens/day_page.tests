@@ -88,11 +88,11 @@ test "a mistake is explained, and nothing is saved" {
 test "one press fills in the planned delivery, and saving it moves the plan on" {
   tab = open_with([ten_day_flock()])
   wait(24h)
-  expect tab.is_visible("Planned: 6,500 lb Finisher")
+  expect tab.is_visible("Planned: 6,000 lb Finisher")
   tab.click("It came")
-  expect tab.value("Finisher") == "6500"
+  expect tab.value("Finisher") == "6000"
   tab.click("Save day 11")
-  expect figures(tab)[3] == "Next delivery | Fri, Mar 5 | 2,000 lb Finisher + 4,000 lb Withdrawal"
+  expect figures(tab)[3] == "Next delivery | Fri, Mar 5 | 2,500 lb Finisher + 3,500 lb Withdrawal"
 }
 
 test "two tabs that log different days both keep theirs" {

@@ -6,9 +6,9 @@ with test_tabs
 test "each delivery is listed beside the space that's expected for it" {
   tab = open_with([ten_day_flock()], address: "/feed")
   expect rows(tab, ".deliveries", 5) == [
-    "Tue, Mar 2 | 11 | Finisher | 6,500 | 6,926",
-    "Fri, Mar 5 | 14 | 2,000 lb Finisher + 4,000 lb Withdrawal | 6,000 | 6,204",
-    "Tue, Mar 9 | 18 | Withdrawal | 2,000 | 7,908",
+    "Tue, Mar 2 | 11 | Finisher | 6,000 | 6,926",
+    "Fri, Mar 5 | 14 | 2,500 lb Finisher + 3,500 lb Withdrawal | 6,000 | 6,704",
+    "Mon, Mar 8 | 17 | Withdrawal | 2,500 | 6,482",
   ]
 }
 
@@ -17,9 +17,9 @@ test "the order can be copied for the mill" {
   tab.click("Copy for the mill")
   expect tab.copied()?.lines() == [
     "Feed order for Plain",
-    "Tue, Mar 2: 6,500 lb Finisher",
-    "Fri, Mar 5: 2,000 lb Finisher + 4,000 lb Withdrawal",
-    "Tue, Mar 9: 2,000 lb Withdrawal",
+    "Tue, Mar 2: 6,000 lb Finisher",
+    "Fri, Mar 5: 2,500 lb Finisher + 3,500 lb Withdrawal",
+    "Mon, Mar 8: 2,500 lb Withdrawal",
   ]
 }
 

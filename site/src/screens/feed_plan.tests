@@ -35,7 +35,7 @@ test "the chart steps up at each delivery, and the plan starts where the past en
   expect past[..5] == ["0,-8000", "1,-6000", "2,-4016", "2,-8016", "3,-6212"]
   expect past[past.size - 3] == "10,-5000"
   plan = line(tab, "Planned")
-  expect plan[..4] == ["10,-5000", "11,-3074", "11,-9574", "12,-7648"]
+  expect plan[..4] == ["10,-5000", "11,-3074", "11,-9074", "12,-7148"]
   expect plan[plan.size - 3] == "20,-240"
   expect line(tab, "Full").first() == "0,-10000"
 }
