@@ -28,7 +28,7 @@ figcaption b { color: var(--foreground); font-variant-numeric: tabular-nums }
 .marks, .marks svg { position: absolute; inset: 0; width: 100%; height: 100%; overflow: visible }
 polyline { fill: none; stroke: var(--tone); stroke-width: var(--thickness, 2.5px); stroke-linejoin: round; vector-effect: non-scaling-stroke }
 .dashed polyline { stroke-dasharray: 6 5 }
-.area polyline { fill: var(--tone); fill-opacity: 0.2 }
+polygon { fill: var(--tone); fill-opacity: 0.2 }
 
 .marks span { position: absolute; bottom: 0; translate: -50% }
 .bars span { border-radius: 3px 3px 0 0; background: var(--tone) }

@@ -60,6 +60,7 @@ view Marks(series: Series, top: Int, last_age: Int) {
     match series.shape {
       :line | :dashed | :area => {
         <svg viewBox="0 {-top} {last_age} {top}" preserveAspectRatio="none">
+          if series.shape is :area { <polygon points={series.region()}/> }
           <polyline points={series.outline()}/>
         </svg>
       }

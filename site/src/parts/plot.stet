@@ -35,13 +35,12 @@ pub fn Series.value_at(self, age: Int) -> Int? {
 }
 
 // The points as SVG wants them. Its y runs down the page, so the values are negated.
-pub fn Series.outline(self) -> Text {
-  var corners = @points.map(point => "{point.age},{-point.value}")
-  if @shape is :area and @points.first() is some(first) and @points.last() is some(last) {
-    corners.extend(["{last.age},0", "{first.age},0"])
-  }
+pub fn Series.outline(self) -> Text { @points.map(point => "{point.age},{-point.value}").join(" ") }
 
-  corners.join(" ")
+// The outline, closed along the bottom of the chart.
+pub fn Series.region(self) -> Text {
+  first = @points.first() else return ""
+  "{first.age},0 {@outline()} {@points[@points.size - 1].age},0"
 }
 
 // The vertical axis runs from 0 to `top`, with a gridline at each `step`.

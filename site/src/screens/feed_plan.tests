@@ -33,10 +33,10 @@ test "the chart steps up at each delivery, and the plan starts where the past en
   tab = open_with([ten_day_flock()], address: "/feed")
   past = line(tab, "So far")
   expect past[..5] == ["0,-8000", "1,-6000", "2,-4016", "2,-8016", "3,-6212"]
-  expect past[past.size - 3] == "10,-5000"
+  expect past.last() == "10,-5000"
   plan = line(tab, "Planned")
   expect plan[..4] == ["10,-5000", "11,-3074", "11,-9074", "12,-7148"]
-  expect plan[plan.size - 3] == "20,-240"
+  expect plan.last() == "20,-240"
   expect line(tab, "Full").first() == "0,-10000"
 }
 
