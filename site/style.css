@@ -23,9 +23,16 @@
 .tone-feed { --tone: #d58a28 }
 .tone-water { --tone: var(--water) }
 .tone-alarm { --tone: var(--alarm) }
+.tone-1 { --tone: #dd9326; --thickness: 1.75px }
+.tone-2 { --tone: #4a90c4; --thickness: 1.75px }
+.tone-3 { --tone: #9a72b5; --thickness: 1.75px }
+.tone-4 { --tone: #d0604c; --thickness: 1.75px }
+.tone-5 { --tone: #3aa8a8; --thickness: 1.75px }
+.tone-6 { --tone: #94897a; --thickness: 1.75px }
 
 body, .shell { background: var(--paper) }
 main.flow { max-width: 76rem }
+main.flow > * { margin-block: 0 1rem }
 h1 { font-size: 2rem }
 h2 { font: 600 1.3rem/1.3 var(--font-heading) }
 
@@ -45,7 +52,7 @@ h2 { font: 600 1.3rem/1.3 var(--font-heading) }
   grid-template-columns: minmax(0, 1fr);
   align-content: start;
   gap: 0.9rem;
-  margin: 0;
+  margin-inline: 0;
   padding: 1.25rem;
   border: 1px solid var(--border);
   border-radius: calc(var(--radius) + 4px);

@@ -3,6 +3,7 @@
 import calls { CallError }
 import site
 import ./layout { Layout }
+import ./screens/compare
 import ./screens/feed_plan
 import ./screens/today
 

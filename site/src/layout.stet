@@ -11,6 +11,7 @@ pub view Layout(children: view()) {
       <nav>
         <NavLink to="/" icon={icons.sunrise} label="Today"/>
         <NavLink to="/feed" icon={icons.wheat} label="Feed"/>
+        <NavLink to="/compare" icon={icons.chart_line} label="Compare"/>
       </nav>
     </header>
     <main class="flow">children()</main>

@@ -24,7 +24,7 @@ pub view Chart(label: Str, series: List<Series>, unit: Unit, last_age: Int, mark
       on.pointerleave={@pointed_age = none}
     >
       <Grid axis={@axis} unit={unit} last_age={last_age}/>
-      for one in series {
+      for i, one in series key i {
         <Marks series={one} top={@axis.top} last_age={last_age}/>
       }
       <div class="cursor" style.left="{percent(@read_age, last_age)}%"></div>
@@ -35,7 +35,7 @@ pub view Chart(label: Str, series: List<Series>, unit: Unit, last_age: Int, mark
 view Legend(series: List<Series>, unit: Unit, age: Int) {
   <figcaption>
     <b>"Day {age}"</b>
-    for one in series if not one.points.is_empty() {
+    for i, one in series if not one.points.is_empty() key i {
       <span class="entry {one.tone} {one.shape.name}">
         {one.label}
         if one.value_at(age) is some(value) { " " <b>{unit.show(value)}</b> }

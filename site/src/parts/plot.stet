@@ -6,7 +6,7 @@ pub data Point { age: Int, value: Int }
 pub type Shape = line | dashed | area | dots | bars
 
 // `tone` is a class in style.css that gives the series its color.
-pub data Series { key label: Text, shape: Shape, tone: Literal, points: List<Point> }
+pub data Series { label: Text, shape: Shape, tone: Literal, points: List<Point> }
 
 // Values are whole numbers of the unit's tenths or hundredths, as `places` says.
 pub data Unit { places: Int, suffix: Text }

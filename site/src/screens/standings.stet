@@ -1,0 +1,64 @@
+// A table of the flocks' figures at one age.
+import fields
+import locale
+import extra/data_table
+import ../rules/comparison
+import ../rules/flock { Flock }
+import ../rules/target { Age }
+import ./measures { tones }
+
+data Standing {
+  place: Int,
+  name: Text,
+  placed: Text,
+  weight: Int?,
+  losses: Int?,
+  water: Int?,
+  feed: Int?,
+}
+
+Standing is fields.Fields
+
+pub view Standings(flocks: List<Flock>, age: Age) {
+  live rows = List.filled_by(flocks.size, place => standing_of(flocks[place], place, age))
+  live columns = [
+    data_table.column("name", "Flock"),
+    data_table.column("placed", "Placed", sortable: false),
+    data_table.column("weight", "Weight"),
+    data_table.column("losses", "Losses"),
+    data_table.column("water", "Water per 1,000"),
+    data_table.column("feed", "Feed per bird"),
+  ]
+  live table = data_table.table(@rows, row => "{row.place}", @columns, is_paged: false)
+
+  <section class="panel standings">
+    <hgroup>
+      <h2>"Side by side on day {age}"</h2>
+      <p>"A dash means that the flock has no figure for that age."</p>
+    </hgroup>
+    <data_table.Table table={@table} label="Flocks on day {age}">
+      view cell(row, field) {
+        match field {
+          "name" => <span class="flock-name {tones[row.place]}">{row.name}</span>
+          "weight" => "{measures.show(:weight, row.weight)}"
+          "losses" => "{measures.show(:losses, row.losses)}"
+          "water" => "{measures.show(:water, row.water)}"
+          "feed" => "{measures.show(:feed, row.feed)}"
+          else => "{row.placed}"
+        }
+      }
+    </data_table.Table>
+  </section>
+}
+
+fn standing_of(flock: Flock, place: Int, age: Age) -> Standing {
+  Standing {
+    place,
+    name: flock.setup.name,
+    placed: locale.date(flock.setup.placed_on),
+    weight: comparison.figure(flock, :weight, age),
+    losses: comparison.figure(flock, :losses, age),
+    water: comparison.figure(flock, :water, age),
+    feed: comparison.figure(flock, :feed, age),
+  }
+}
