@@ -5,6 +5,7 @@ import site
 import ./layout { Layout }
 import ./screens/compare
 import ./screens/feed_plan
+import ./screens/log
 import ./screens/today
 
 // A half-written page is kept even if the tab is closed.

@@ -12,6 +12,7 @@ pub view Layout(children: view()) {
         <NavLink to="/" icon={icons.sunrise} label="Today"/>
         <NavLink to="/feed" icon={icons.wheat} label="Feed"/>
         <NavLink to="/compare" icon={icons.chart_line} label="Compare"/>
+        <NavLink to="/log" icon={icons.book_open} label="Log"/>
       </nav>
     </header>
     <main class="flow">children()</main>
