@@ -5,6 +5,7 @@ import site
 import ./layout { Layout }
 import ./screens/compare
 import ./screens/feed_plan
+import ./screens/flock_setup
 import ./screens/log
 import ./screens/today
 

@@ -7,6 +7,7 @@ import ./rules/book { Book, NoSuchFlock }
 import ./rules/flock { Flock, Refusal }
 import ./rules/outlook { Outlook }
 import ./rules/sample_farm
+import ./rules/setup { Setup }
 
 // Nothing else has a copy of this, so it goes in the area that outlasts a crash.
 live saved = storage.slot("book", Book(), area: :unsent)
@@ -17,7 +18,15 @@ var sample = sample_farm.sample_book(calendar.today)
 pub live is_sample = @saved.value.flocks.is_empty()
 pub live book = if @is_sample { @sample } else { @saved.value }
 
-pub live flock_id = @book.current() else panic("the sample has no flocks")
+// Each tab has its own, so that two houses can be open side by side.
+live chosen = storage.slot<Int?>("chosen flock", none, area: :session)
+
+pub live flock_id: Int = if @chosen.value is some(id) and @book.flocks.has(id) {
+  id
+} else {
+  @book.current() else panic("the sample has no flocks")
+}
+
 pub live flock: Flock = @book.flocks[@flock_id]
 pub live outlook = Outlook.of(@flock, calendar.today)
 
@@ -29,6 +38,10 @@ pub live latest_age = @age_today.clamp(0, @flock.setup.pickup_age)
 
 // Tells one flock's forms from another's, since the sample's ids are the same as real ones.
 pub live flock_key = "{if @is_sample { "sample" } else { "flock" }} {@flock_id}"
+
+pub fn choose_flock(id: Int) { @chosen.set(id) }
+
+pub fn start_flock(setup: Setup) { choose_flock(@saved.change(book => book.add(Flock(setup)))) }
 
 // Changes the newest saved copy of a flock. A refusal is put into words for the form to show.
 pub fn change_flock(id: Int, make_change: pure fn(edit Flock) fails Refusal) {

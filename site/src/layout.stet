@@ -3,6 +3,7 @@ import icons { Drawing, Icon }
 import router
 import widgets/dialog
 import widgets/toasts
+import ./farm
 
 pub view Layout(children: view()) {
   <div class="shell">
@@ -15,10 +16,20 @@ pub view Layout(children: view()) {
         <NavLink to="/log" icon={icons.book_open} label="Log"/>
       </nav>
     </header>
-    <main class="flow">children()</main>
+    <main class="flow">
+      if farm.is_sample and router.segments().first() != "new" { <SampleBanner/> }
+      children()
+    </main>
     <toasts.ToastList/>
     <dialog.ConfirmDialog/>
   </div>
+}
+
+view SampleBanner() {
+  <aside class="sample-banner">
+    <p><strong>"This is a sample farm."</strong> " Try anything you like, since it isn't saved."</p>
+    <a class="button primary small" href="/new">"Start your own flock"</a>
+  </aside>
 }
 
 view NavLink(to: Href, icon: Drawing, label: Str) {

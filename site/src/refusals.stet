@@ -2,6 +2,7 @@
 import calls { CallError }
 import ./rules/entry { Slip }
 import ./rules/flock { Flock, Refusal }
+import ./rules/setup { Conflict }
 import ./rules/target { Age }
 import ./words
 
@@ -27,5 +28,16 @@ pub fn explain_slip(slip: Slip, flock: Flock, age: Age) -> CallError {
     )
     :overfull_bins => calls.invalid(too_much, field: "bin_reading")
     :oversized_load(feed) => calls.invalid(too_much, field: feed.name)
+  }
+}
+
+pub fn explain_conflict(conflict: Conflict) -> CallError {
+  match conflict {
+    :overfull_at_placement =>
+      calls.invalid("That's more than the bins hold.", field: "opening_feed")
+    :finisher_before_grower =>
+      calls.invalid("Finisher can't start before Grower.", field: "finisher_from")
+    :weight_falls(week) =>
+      calls.invalid("The target weight for day {week * 7} is less than the week before.")
   }
 }

@@ -86,3 +86,27 @@ pub fn Setup.ages_on(self, feed: Feed) -> List<Int> {
 pub proof fn program_is_in_order(setup: Setup, earlier: Age, later: Age) {
   claim if earlier <= later { not setup.feed_at(later).is_before(setup.feed_at(earlier)) }
 }
+
+// Figures that are each in range, but can't be right together.
+pub type Conflict = overfull_at_placement | finisher_before_grower | weight_falls(week: Int)
+
+pub fn Setup.find_conflict(self) -> Conflict? {
+  if @opening_feed > @bin_space { return :overfull_at_placement }
+  if @finisher_from < @grower_from { return :finisher_before_grower }
+  for week in 1..@target.weeks.size {
+    if @target.weeks[week].weight < @target.weeks[week - 1].weight { return :weight_falls(week) }
+  }
+
+  none
+}
+
+// The next flock in the same house has the same bins and program, and the next number.
+pub fn Setup.for_next_flock(self, placed_on: PlacementDate) -> Setup {
+  Setup { ..self, name: next_name(@name), placed_on, opening_feed: 0 }
+}
+
+fn next_name(name: Name) -> Name {
+  (words, some(last_word)) = name.cut_last(' ') else return name
+  number = last_word.parse_digits(10) else return name
+  Name.of("{words} {number.checked_add(1) else return name}") else name
+}

@@ -19,3 +19,11 @@ test "each feed starts on its day, and withdrawal follows the pickup" {
     == [:starter, :grower, :grower, :finisher, :finisher, :withdrawal]
   expect Setup { ..setup, pickup_age: 52 }.feed_at(44) == :finisher
 }
+
+test "the next flock's name counts on, if it ends in a number" {
+  names = ["House 2, flock 9", "Spring", "Spring flock"].map(name => {
+    Setup { ..from_monday(), name }.for_next_flock(from_monday().placed_on).name
+  })
+
+  expect names == ["House 2, flock 10", "Spring", "Spring flock"]
+}

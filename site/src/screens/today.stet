@@ -1,4 +1,5 @@
 // The screen that she opens each day.
+import icons { Icon }
 import ../farm
 import ../layout { Layout }
 import ../parts/timeline { Timeline }
@@ -23,6 +24,9 @@ pub view Today(edit day: Int? = none) at "/" in Layout {
         " · Pickup {words.day(setup.date_at(setup.pickup_age))}"
       </p>
     </hgroup>
+    <div class="row">
+      <a class="button" href="/setup"><Icon name={icons.settings_2}/>"Setup"</a>
+    </div>
   </header>
   <Timeline flock={flock} age_today={farm.age_today}/>
   <WaterAlert flock={flock}/>

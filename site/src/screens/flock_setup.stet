@@ -1,0 +1,88 @@
+// The screens that start a flock and that change its setup.
+import calls { Edit }
+import editing { Draft }
+import form_state
+import router
+import ../calendar
+import ../farm
+import ../layout { Layout }
+import ../refusals
+import ../rules/setup { Setup }
+import ./setup_fields { SetupFields }
+
+pub view NewFlock() at "/new" in Layout {
+  var draft = Draft<Setup>.blank().preset((edit new) => new.set(suggested_setup()))
+
+  <title>"Start a flock"</title>
+  <header>
+    <hgroup>
+      <h1>"Start a flock"</h1>
+      <p>
+        if farm.is_sample {
+          "These figures are for a typical house. Change them to yours and your company's."
+        } else {
+          "The house and the program are copied from {farm.flock.setup.name}."
+        }
+      </p>
+    </hgroup>
+  </header>
+  <form class="setup" edits={edit @draft} key={1} on.submit={start(form)}>
+    <SetupFields draft={edit @draft}/>
+    <footer>
+      <a class="button ghost" href="/">"Cancel"</a>
+      <button class="primary">"Start the flock"</button>
+    </footer>
+  </form>
+}
+
+fn suggested_setup() -> Setup {
+  if farm.is_sample { return Setup.typical("Flock 1", calendar.today) }
+  farm.flock.setup.for_next_flock(calendar.today)
+}
+
+fn start(setup: Setup) {
+  refuse_conflicts(setup)
+  farm.start_flock(setup)
+  router.push("/")
+}
+
+pub view ChangeSetup() at "/setup" in Layout {
+  var draft = Draft.of(farm.flock.setup)
+
+  <title>"Setup of {farm.flock.setup.name}"</title>
+  <header>
+    <hgroup>
+      <h1>"Setup of {farm.flock.setup.name}"</h1>
+      <p>"The forecast and the deliveries follow any change. Logged pages keep their ages."</p>
+    </hgroup>
+  </header>
+  <form
+    class="setup"
+    edits={edit @draft}
+    key={farm.flock_key}
+    on.submit={save(farm.flock_id, form)}
+  >
+    <SetupFields draft={edit @draft}/>
+    <footer>
+      <a class="button ghost" href="/">"Cancel"</a><button class="primary">"Save the setup"</button>
+    </footer>
+  </form>
+}
+
+fn save(id: Int, change: Edit<Setup>) {
+  setup = form_state.typed(change)
+  refuse_conflicts(setup)
+  if farm.flock.last_logged() is some(last) and last > setup.age_on(calendar.today) {
+    fail calls.invalid(
+      "Day {last} is logged, and this would put it in the future.",
+      field: "placed_on",
+    )
+  }
+
+  farm.change_flock(id, flock => flock.change_setup(setup))
+  router.push("/")
+}
+
+fn refuse_conflicts(setup: Setup) {
+  if setup.find_conflict() is some(conflict) { fail refusals.explain_conflict(conflict) }
+}

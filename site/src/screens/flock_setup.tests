@@ -1,0 +1,66 @@
+import test_tabs { css, open_tab }
+import ../pages { figures, open_with, ten_day_flock }
+
+with test_tabs
+
+test "her first flock takes the sample's place, and is kept" {
+  tab = open_tab("/")
+  tab.click("Start your own flock")
+  tab.type("Name", "House 2")
+  tab.type("Birds placed", "20,000")
+  tab.type("Placed on", "2027-02-27")
+  tab.type("Pickup age (days)", "42")
+  tab.type("Starter on hand (lb)", "25000")
+  tab.type("Weight on day 42", "6.5")
+  tab.double_click("Start the flock")
+  tab.reload()
+  expect tab.texts(css("h1")) == ["House 2, day 2 of 42"]
+  expect figures(tab)[2] == "Pickup forecast | 6.50 lb | 20,000 birds, 130,000 lb"
+  expect not tab.is_visible("Start your own flock")
+}
+
+test "the next flock starts from this one's house, with empty bins" {
+  tab = open_with([ten_day_flock()], address: "/new")
+  expect tab.value("All bins hold (lb)") == "10000" and tab.value("Starter on hand (lb)") == "0"
+  expect tab.value("Placed on") == "2027-03-01"
+  tab.click("Start the flock")
+  expect figures(tab)[3] == "Next delivery | Today | 8,000 lb Starter"
+}
+
+test "a later pickup and a closed mill day change the forecast and the plan" {
+  tab = open_with([ten_day_flock()])
+  tab.click("Setup")
+  tab.type("Pickup age (days)", "22")
+  tab.click("Tue")
+  tab.click("Save the setup")
+  expect figures(tab)[2..] == [
+    "Pickup forecast | 3.42 lb | 9,000 birds, 30,780 lb",
+    "Next delivery | Today | 4,500 lb Finisher",
+  ]
+}
+
+test "a setup that doesn't fit is explained, and isn't saved" {
+  (field, typed, message) = each(
+    ("Name", " ", "Enter a name"),
+    ("Birds placed", "999", "The log already has 1,000 birds lost or removed"),
+    ("Pickup age (days)", "8", "The log runs to day 9"),
+    ("Placed on", "2027-02-21", "Day 9 is logged, and this would put it in the future."),
+    ("Starter on hand (lb)", "10001", "That's more than the bins hold."),
+    ("Finisher from day", "5", "Finisher can't start before Grower."),
+    ("Weight on day 14", "1.5", "The target weight for day 14 is less than the week before."),
+  )
+  tab = open_with([ten_day_flock()], address: "/setup")
+  tab.type(field, typed)
+  tab.click("Save the setup")
+  expect tab.has_text(css("form"), message)
+  tab.click("Cancel")
+  expect tab.texts(css("h1")) == ["Plain, day 10 of 20"]
+  expect figures(tab)[0].starts_with("Live birds | 9,000")
+}
+
+test "the mill has to deliver on some day" {
+  tab = open_tab("/new")
+  for day in ["Mon", "Tue", "Wed", "Thu", "Fri", "Sat"] { tab.click(day) }
+  tab.click("Start the flock")
+  expect tab.has_text(css("form"), "Tick at least one day.")
+}
