@@ -2,6 +2,7 @@
 import locale
 import time { Date }
 import ./rules/feed { Load }
+import ./rules/flock { Flock }
 
 pub fn pounds(amount: Int) -> Text { "{amount.with_commas()} lb" }
 
@@ -16,6 +17,16 @@ pub fn weight(hundredths: Int) -> Text { "{fixed(hundredths, 2)} lb" }
 pub fn loads(delivery: [Load]) -> Text {
   delivery.map(load => "{pounds(load.pounds)} {load.feed.label}").join(" + ")
 }
+
+pub fn losses(flock: Flock) -> Text {
+  lost = flock.lost_by(flock.setup.pickup_age)
+  removed = flock.setup.placed - flock.live() - lost
+  text = "{lost.with_commas()} lost ({ratio(100 * lost, flock.setup.placed)}%)"
+  if removed > 0 { "{text}, {removed.with_commas()} removed" } else { text }
+}
+
+// One number divided by another, to two places.
+pub fn ratio(part: Int, whole: Int) -> Text { fixed((part * 100 + whole / 2) / whole, 2) }
 
 // Writes a count of tenths or hundredths as a decimal.
 pub fn fixed(units: Int, places: Int) -> Text {

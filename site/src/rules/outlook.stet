@@ -30,7 +30,8 @@ pub fn Outlook.of(flock: Flock, today: Date) -> Outlook {
   setup = flock.setup
   start = first_day_to_plan(flock, today)
   levels: List<Size> = if start > 0 { bins.levels_through(flock, start - 1) } else { [] }
-  stock = levels.last() else setup.opening_feed
+  estimate = levels.last() else setup.opening_feed
+  stock: Size = flock.pickup?.leftover else estimate
   supply = Supply {
     bin_space: setup.bin_space,
     truck: setup.truck,

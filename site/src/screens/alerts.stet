@@ -6,6 +6,18 @@ import ../rules/outlook { Outlook }
 import ../rules/water
 import ../words
 
+pub view PickupAlert(flock: Flock, age: Int) {
+  if flock.pickup is none and age >= flock.setup.pickup_age {
+    <Alert
+      tone="warning"
+      icon={icons.truck}
+      title="The planned pickup has come, and no more feed is planned."
+    >
+      "Record the pickup. If the birds are staying longer, move it in Setup."
+    </Alert>
+  }
+}
+
 pub view WaterAlert(flock: Flock) {
   drop = water.current_drop(flock) else return
 

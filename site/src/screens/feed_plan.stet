@@ -74,6 +74,7 @@ view FeedFigures(flock: Flock, outlook: Outlook) {
 }
 
 fn basis(flock: Flock) -> Text {
+  if flock.pickup is not none { return "As you recorded it at pickup." }
   match flock.days.find_last_where(day => day?.bin_reading is not none) {
     some(age) => "Estimated from your reading on day {age}."
     none => "Estimated from the deliveries. Log a bin level to correct it."

@@ -1,7 +1,6 @@
 // The four figures at the top of the Today screen.
 import ../calendar
 import ../parts/figure { Figure }
-import ../rules/comparison
 import ../rules/flock { Flock }
 import ../rules/growth
 import ../rules/outlook { Outlook }
@@ -10,7 +9,7 @@ import ../words
 
 pub view Headlines(flock: Flock, outlook: Outlook, age: Age) {
   <dl class="figures">
-    <Figure label="Live birds" value={flock.live().with_commas()} detail={losses(flock)}/>
+    <Figure label="Live birds" value={flock.live().with_commas()} detail={words.losses(flock)}/>
     <Figure
       label="Weight on day {age}"
       value={words.weight(growth.weight_at(flock, age))}
@@ -41,12 +40,4 @@ view NextDelivery(flock: Flock, outlook: Outlook) {
   } else {
     <Figure label="Next delivery" value="None" detail="There's no more to order"/>
   }
-}
-
-fn losses(flock: Flock) -> Text {
-  lost = flock.lost_by(flock.setup.pickup_age)
-  removed = flock.setup.placed - flock.live() - lost
-  percent = comparison.figure(flock, :losses, flock.last_logged() else 0) else 0
-  text = "{lost.with_commas()} lost ({words.fixed(percent, 2)}%)"
-  if removed > 0 { "{text}, {removed.with_commas()} removed" } else { text }
 }

@@ -5,10 +5,11 @@ import ../layout { Layout }
 import ../parts/timeline { Timeline }
 import ../rules/flock { Flock }
 import ../words
-import ./alerts { FeedAlerts, WaterAlert }
+import ./alerts { FeedAlerts, PickupAlert, WaterAlert }
 import ./day_page { DayPage }
 import ./growth_panel { GrowthPanel }
 import ./headlines { Headlines }
+import ./pickup { PickupButton, Results }
 import ./water_panel { WaterPanel }
 
 pub view Today(edit day: Int? = none) at "/" in Layout {
@@ -26,12 +27,18 @@ pub view Today(edit day: Int? = none) at "/" in Layout {
     </hgroup>
     <div class="row">
       <a class="button" href="/setup"><Icon name={icons.settings_2}/>"Setup"</a>
+      <PickupButton key={farm.flock_key} id={farm.flock_id}/>
     </div>
   </header>
   <Timeline flock={flock} age_today={farm.age_today}/>
+  <PickupAlert flock={flock} age={farm.age_today}/>
   <WaterAlert flock={flock}/>
   <FeedAlerts flock={flock} outlook={farm.outlook}/>
-  <Headlines flock={flock} outlook={farm.outlook} age={farm.latest_age}/>
+  if flock.pickup is some(pickup) {
+    <Results flock={flock} pickup={pickup}/>
+  } else {
+    <Headlines flock={flock} outlook={farm.outlook} age={farm.latest_age}/>
+  }
   <div class="beside">
     <DayPage age={(@day else farm.latest_age).clamp(0, farm.latest_age)} on.turn={@day = value}/>
     <div class="stack">

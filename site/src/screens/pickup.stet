@@ -1,0 +1,98 @@
+// Closing a flock once it has gone to the plant, and how it turned out.
+import calls
+import icons { Icon }
+import widgets/dialog
+import ../farm
+import ../parts/figure { Figure }
+import ../rules/bins
+import ../rules/feed { Feed, Pounds }
+import ../rules/flock { Flock, Pickup }
+import ../rules/growth
+import ../rules/setup { PickupAge }
+import ../rules/target { Weight }
+import ../words
+
+pub view PickupButton(id: Int) {
+  var is_asking = false
+
+  if farm.flock.pickup is not none {
+    <button on.click={reopen(id)}><Icon name={icons.undo_2}/>"Reopen"</button>
+  } else if farm.age_today >= 1 {
+    <button on.click={@is_asking = true}><Icon name={icons.truck}/>"Record pickup"</button>
+    if @is_asking { <PickupDialog id={id} on.close={@is_asking = false}/> }
+  }
+}
+
+view PickupDialog(id: Int, on.close) {
+  <dialog.Dialog aria-label="Record pickup" on.close={on.close()}>
+    <form
+      on.submit={
+        close(id, form)
+        on.close()
+      }
+    >
+      <h2>"{farm.flock.setup.name} has gone to the plant"</h2>
+      <label>
+        "Age at pickup (days)" <input name="age" inputmode="numeric" value={farm.latest_age}/>
+      </label>
+      <label>"Average weight (lb)" <input name="weight" inputmode="decimal" autofocus/></label>
+      <label>"Feed left in the bins (lb)" <input name="leftover" inputmode="numeric"/></label>
+      <footer>
+        <button type="button" class="ghost" on.click={on.close()}>"Cancel"</button>
+        <button class="primary">"Close the flock"</button>
+      </footer>
+    </form>
+  </dialog.Dialog>
+}
+
+fn close(id: Int, age: PickupAge, weight: Weight, leftover: Pounds) {
+  if age > farm.age_today {
+    fail calls.invalid(
+      "The flock is only {farm.age_today.with_noun("day", "days")} old.",
+      field: "age",
+    )
+  }
+
+  if leftover > farm.flock.setup.bin_space {
+    fail calls.invalid("That's more than the bins hold.", field: "leftover")
+  }
+
+  farm.change_flock(id, flock => flock.close(age, Pickup { weight, leftover }))
+}
+
+fn reopen(id: Int) { farm.change_flock(id, flock => flock.reopen()) }
+
+// These take the place of the forecast's headlines.
+pub view Results(flock: Flock, pickup: Pickup) {
+  live_weight = flock.live() * pickup.weight.units / 100
+  used = max(0, Feed.all.sum(feed => bins.delivered_of(flock, feed)) - pickup.leftover)
+
+  <dl class="figures">
+    <Figure
+      label="Birds picked up"
+      value={flock.live().with_commas()}
+      detail={words.losses(flock)}
+    />
+    <Figure
+      label="Weight at pickup"
+      value={words.weight(pickup.weight.units)}
+      detail="The curve said {words.weight(growth.weight_at(flock, flock.setup.pickup_age))}"
+    />
+    <Figure
+      label="Feed used"
+      value={words.pounds(used)}
+      detail={
+        if live_weight > 0 {
+          "{words.ratio(used, live_weight)} lb for each lb picked up"
+        } else {
+          ""
+        }
+      }
+    />
+    <Figure
+      label="Feed left over"
+      value={words.pounds(pickup.leftover)}
+      detail="{words.ratio(pickup.leftover, 2000)} tons"
+    />
+  </dl>
+}

@@ -1,0 +1,54 @@
+import test_tabs { BrowserTab, css }
+import ../pages { figures, open_with, placed_days_ago, ten_day_flock }
+
+with test_tabs
+
+fn record_pickup(tab: BrowserTab, age: Str, leftover: Str) {
+  tab.click("Record pickup")
+  tab.type("Age at pickup (days)", age)
+  tab.type("Average weight (lb)", "2.2")
+  tab.type("Feed left in the bins (lb)", leftover)
+  tab.click("Close the flock")
+}
+
+test "a closed flock shows how it turned out, and can be reopened" {
+  tab = open_with([ten_day_flock()])
+  record_pickup(tab, "10", "3000")
+  expect tab.texts(css("h1")) == ["Plain, picked up on day 10"]
+  expect figures(tab) == [
+    "Birds picked up | 9,000 | 100 lost (1.00%), 900 removed",
+    "Weight at pickup | 2.20 lb | The curve said 2.14 lb",
+    "Feed used | 16,000 lb | 0.81 lb for each lb picked up",
+    "Feed left over | 3,000 lb | 1.50 tons",
+  ]
+  tab.click("Reopen")
+  expect figures(tab)[0].starts_with("Live birds") and tab.count(css("dialog")) == 0
+}
+
+test "a closed flock's bins have what she recorded" {
+  tab = open_with([ten_day_flock()])
+  record_pickup(tab, "10", "3000")
+  tab.click("Feed")
+  expect tab.texts(css(".bin figcaption span")) == ["3,000 lb Grower"]
+}
+
+test "a pickup that can't be right is refused, and Escape leaves the flock open" {
+  (age, leftover, message) = each(
+    ("11", "0", "The flock is only 10 days old."),
+    ("8", "0", "The log runs to day 9"),
+    ("10", "10001", "That's more than the bins hold."),
+  )
+  tab = open_with([ten_day_flock()])
+  record_pickup(tab, age, leftover)
+  expect tab.has_text(css("dialog"), message)
+  tab.press("escape")
+  expect tab.texts(css("h1")) == ["Plain, day 10 of 20"]
+}
+
+test "an open flock that's past its pickup asks to be closed" {
+  tab = open_with([Flock(placed_days_ago(22))])
+  expect tab.texts(css("h1")) == ["Plain, past its pickup"]
+  expect tab.has_text(css(".notice"), "The planned pickup has come")
+  record_pickup(tab, "22", "0")
+  expect tab.texts(css("h1")) == ["Plain, picked up on day 22"] and tab.count(css(".notice")) == 0
+}
