@@ -6,6 +6,7 @@ import ./layout { Layout }
 import ./screens/compare
 import ./screens/feed_plan
 import ./screens/flock_setup
+import ./screens/flocks
 import ./screens/log
 import ./screens/today
 

@@ -24,7 +24,7 @@ live chosen = storage.slot<Int?>("chosen flock", none, area: :session)
 pub live flock_id: Int = if @chosen.value is some(id) and @book.flocks.has(id) {
   id
 } else {
-  @book.current() else panic("the sample has no flocks")
+  @book.current(calendar.today) else panic("the sample has no flocks")
 }
 
 pub live flock: Flock = @book.flocks[@flock_id]
@@ -42,6 +42,8 @@ pub live flock_key = "{if @is_sample { "sample" } else { "flock" }} {@flock_id}"
 pub fn choose_flock(id: Int) { @chosen.set(id) }
 
 pub fn start_flock(setup: Setup) { choose_flock(@saved.change(book => book.add(Flock(setup)))) }
+
+pub fn delete_flock(id: Int) { @saved.change(book => book.remove(id)) }
 
 // Changes the newest saved copy of a flock. A refusal is put into words for the form to show.
 pub fn change_flock(id: Int, make_change: pure fn(edit Flock) fails Refusal) {

@@ -14,7 +14,9 @@ pub view Layout(children: view()) {
         <NavLink to="/feed" icon={icons.wheat} label="Feed"/>
         <NavLink to="/compare" icon={icons.chart_line} label="Compare"/>
         <NavLink to="/log" icon={icons.book_open} label="Log"/>
+        <NavLink to="/flocks" icon={icons.warehouse} label="Flocks"/>
       </nav>
+      <FlockPicker/>
     </header>
     <main class="flow">
       if farm.is_sample and router.segments().first() != "new" { <SampleBanner/> }
@@ -23,6 +25,14 @@ pub view Layout(children: view()) {
     <toasts.ToastList/>
     <dialog.ConfirmDialog/>
   </div>
+}
+
+view FlockPicker() {
+  <select aria-label="Flock" value={farm.flock_id} on.change={farm.choose_flock(value)}>
+    for id in farm.book.newest_first() {
+      <option value={id}>{farm.book.flocks[id].setup.name}</option>
+    }
+  </select>
 }
 
 view SampleBanner() {

@@ -18,6 +18,14 @@ pub fn loads(delivery: [Load]) -> Text {
   delivery.map(load => "{pounds(load.pounds)} {load.feed.label}").join(" + ")
 }
 
+pub fn stage(flock: Flock, today: Date) -> Text {
+  age = flock.setup.age_on(today)
+  pickup_age = flock.setup.pickup_age
+  if flock.pickup is not none { return "picked up on day {pickup_age}" }
+  if age < 0 { return "due in {(-age).with_noun("day", "days")}" }
+  if age > pickup_age { "past its pickup" } else { "day {age} of {pickup_age}" }
+}
+
 pub fn losses(flock: Flock) -> Text {
   lost = flock.lost_by(flock.setup.pickup_age)
   removed = flock.setup.placed - flock.live() - lost

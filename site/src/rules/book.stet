@@ -1,5 +1,6 @@
 // All of a grower's flocks. This is what's saved, and what a backup holds.
 import json { Json }
+import time { Date }
 import ./flock { Flock }
 
 // A flock's id is never given to another, even after it has been deleted.
@@ -33,10 +34,12 @@ pub fn Book.newest_first(self) -> List<Int> {
   @flocks.keys().sorted_by(id => (-@flocks[id].setup.placed_on.day_number(), -id))
 }
 
-// The flock to open at: the newest that's still in the house, or else the newest of all.
-pub fn Book.current(self) -> Int? {
+// The flock to open at: the newest that's in the house today, or else the newest of all.
+pub fn Book.current(self, today: Date) -> Int? {
   ids = @newest_first()
-  ids.first_where(id => @flocks[id].pickup is none) else try ids.first()
+  in_house =
+    ids.first_where(id => @flocks[id].pickup is none and @flocks[id].setup.placed_on <= today)
+  in_house else try ids.first()
 }
 
 // About a year's worth, so that the same season is among them.

@@ -1,4 +1,3 @@
-import time { Date }
 import ./day { Day }
 import ./examples { delivery, logged, plain_setup, pounds }
 import ./flock { Pickup }
@@ -19,11 +18,12 @@ test "earlier flocks go by the day they were placed, and not by when they were e
   expect book.earlier_than(placed_in(1)) == []
 }
 
-test "the book opens at the newest flock that's still in the house" {
-  var book = book_of([3, 5, 1].map(placed_in))
-  expect book.current() == 2
+test "the book opens at the newest flock that's in the house, and not at one that's still to come" {
+  var book = book_of([3, 5, 1, 7].map(placed_in))
+  today = Date { year: 2026, month: 6, day: 1 }
+  expect book.current(today) == 2
   book.change(2, flock => flock.close(20, Pickup { weight: pounds(300), leftover: 0 }))
-  expect book.current() == 1 and Book().current() is none
+  expect book.current(today) == 1 and Book().current(today) is none
 }
 
 test "a deleted flock can't be changed, and its id isn't used again" {

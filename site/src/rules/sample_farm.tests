@@ -4,7 +4,7 @@ import ./water
 test "on any day of the week, the sample has one drop in drinking and a plan that works" {
   today = Date { year: 2027, month: 3, day: each(1..8) }
   book = sample_book(today)
-  flock = book.flocks[book.current() else panic("there's no flock")]
+  flock = book.flocks[book.current(today) else panic("there's no flock")]
   expect flock.last_logged() == 30 and book.earlier_than(flock).size == 3
   expect water.current_drop(flock)?.age == 30
   for age in 0..30 { expect water.drop_at(flock, age) is none }

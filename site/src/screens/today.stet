@@ -1,9 +1,9 @@
 // The screen that she opens each day.
 import icons { Icon }
+import ../calendar
 import ../farm
 import ../layout { Layout }
 import ../parts/timeline { Timeline }
-import ../rules/flock { Flock }
 import ../words
 import ./alerts { FeedAlerts, PickupAlert, WaterAlert }
 import ./day_page { DayPage }
@@ -19,7 +19,7 @@ pub view Today(edit day: Int? = none) at "/" in Layout {
   <title>"Chicken House Daily Book"</title>
   <header>
     <hgroup>
-      <h1>"{setup.name}, {stage(flock, farm.age_today)}"</h1>
+      <h1>"{setup.name}, {words.stage(flock, calendar.today)}"</h1>
       <p>
         "{words.birds(setup.placed)} placed {words.day(setup.placed_on)}"
         " · Pickup {words.day(setup.date_at(setup.pickup_age))}"
@@ -46,11 +46,4 @@ pub view Today(edit day: Int? = none) at "/" in Layout {
       <WaterPanel flock={flock} age={farm.latest_age}/>
     </div>
   </div>
-}
-
-fn stage(flock: Flock, age: Int) -> Text {
-  pickup_age = flock.setup.pickup_age
-  if flock.pickup is not none { return "picked up on day {pickup_age}" }
-  if age < 0 { return "due in {(-age).with_noun("day", "days")}" }
-  if age > pickup_age { "past its pickup" } else { "day {age} of {pickup_age}" }
 }

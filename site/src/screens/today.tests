@@ -1,4 +1,5 @@
 import test_tabs { css, open_tab, wait }
+import ../rules/flock { Flock }
 import ../pages { figures, open_with, placed_days_ago, ten_day_flock }
 
 with test_tabs
