@@ -15,6 +15,7 @@ live saved = storage.slot("book", Book(), area: :unsent)
 // The sample stands in while the book is empty. It's never saved, so it can't mix with real flocks.
 var sample = sample_farm.sample_book(calendar.today)
 
+pub live is_unreadable = @saved.is_unreadable
 pub live is_sample = @saved.value.flocks.is_empty()
 pub live book = if @is_sample { @sample } else { @saved.value }
 
@@ -44,6 +45,11 @@ pub fn choose_flock(id: Int) { @chosen.set(id) }
 pub fn start_flock(setup: Setup) { choose_flock(@saved.change(book => book.add(Flock(setup)))) }
 
 pub fn delete_flock(id: Int) { @saved.change(book => book.remove(id)) }
+
+pub fn replace_book(backup: Book) {
+  @saved.set(backup)
+  @chosen.set(none)
+}
 
 // Changes the newest saved copy of a flock. A refusal is put into words for the form to show.
 pub fn change_flock(id: Int, make_change: pure fn(edit Flock) fails Refusal) {

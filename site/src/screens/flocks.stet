@@ -11,6 +11,7 @@ import ../farm
 import ../layout { Layout }
 import ../rules/flock { Flock }
 import ../words
+import ./backup { BackupPanel }
 
 // There's no weight here, since flocks that left at different ages mustn't be compared.
 data FlockRow { id: Int, name: Text, placed_on: Date, placed: Int, stage: Text, leftover: Int? }
@@ -49,6 +50,7 @@ pub view Flocks() at "/flocks" in Layout {
       }
     </data_table.Table>
   </section>
+  <BackupPanel/>
 }
 
 fn row_for(id: Int, flock: Flock, today: Date) -> FlockRow {

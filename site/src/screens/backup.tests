@@ -1,0 +1,49 @@
+import test_tabs { BrowserTab, css, open_tab }
+import ../pages { book_of, figures, open_with, placed_days_ago, ten_day_flock }
+import ../rules/flock { Flock }
+
+with test_tabs
+
+fn restore_from(tab: BrowserTab, contents: [u8]) {
+  tab.add_file("backup.json", "application/json", contents)
+  tab.type(css("input[type=file]"), "backup.json")
+}
+
+test "a backup takes the book to another device" {
+  tab = open_with([ten_day_flock()], address: "/flocks")
+  tab.click("Download a backup")
+  phone = open_tab("/flocks", browser: "phone")
+  expect phone.is_disabled("Download a backup")
+  restore_from(phone, tab.downloads()[0].body)
+  expect phone.is_visible("Restored 1 flock.")
+  phone.visit("/")
+  tab.visit("/")
+  expect figures(phone) == figures(tab) and phone.texts(css("option")) == ["Plain"]
+}
+
+test "a book that has flocks is replaced only once that's confirmed" {
+  tab = open_with([ten_day_flock()], address: "/flocks")
+  other = json.encode(book_of([Flock(placed_days_ago(2, name: "Other"))]))
+  restore_from(tab, other.bytes)
+  tab.click("Cancel")
+  expect tab.texts(css("option")) == ["Plain"]
+  restore_from(tab, other.bytes)
+  tab.click("Replace")
+  expect tab.texts(css("option")) == ["Other"]
+}
+
+test "a file that isn't a backup, or that breaks a rule, changes nothing" {
+  good = json.encode(book_of([ten_day_flock()]))
+  bad = each("hello", `{"name":"something else"}`, good.replace(`"dead":60`, `"dead":9999`))
+  tab = open_with([ten_day_flock()], address: "/flocks")
+  restore_from(tab, bad.bytes)
+  expect tab.is_visible("That file isn't a backup of this book. Nothing was changed.")
+  expect tab.texts(css("option")) == ["Plain"]
+}
+
+test "a saved book that can't be read is reported" {
+  tab = open_tab("/")
+  tab.store(:unsent, "book", "\{ damaged")
+  tab.reload()
+  expect tab.has_text(css(".alert"), "can't be read")
+}
