@@ -33,6 +33,7 @@
 body, .shell { background: var(--paper) }
 main.flow { max-width: 76rem }
 main.flow > * { margin-block: 0 1rem }
+main.flow > header :is(button, .button):not(dialog *):not(.primary) { border: 1px solid var(--border); background: var(--card) }
 h1 { font-size: 2rem }
 h2 { font: 600 1.3rem/1.3 var(--font-heading) }
 
@@ -60,21 +61,24 @@ h2 { font: 600 1.3rem/1.3 var(--font-heading) }
 }
 
 .panel tr { --row-background: var(--card) }
-.panel th { background: var(--card) }
+.panel thead th { background: var(--card) }
 .panel > header { display: flex; flex-wrap: wrap; align-items: start; justify-content: space-between; gap: 0.5rem }
 .panel > *, .panel :is(h2, hgroup, p) { margin: 0 }
 .panel hgroup p { color: var(--muted-foreground); font-size: 0.875rem }
 
-.beside { display: grid; grid-template-columns: 25rem minmax(0, 1fr); gap: 1rem; align-items: start }
+.beside { display: grid; grid-template-columns: 25rem minmax(0, 1fr); gap: 1rem }
 .beside.side-last { grid-template-columns: minmax(0, 1fr) 22rem }
 .beside > .stack { --gap: 1rem }
+.beside > .stack > :last-child { flex-grow: 1 }
+.beside .panel { margin: 0 }
 
 .fields { display: grid; grid-template-columns: repeat(var(--across, 3), minmax(0, 1fr)); gap: 0.75rem; align-items: start }
 .fields.two { --across: 2 }
 .fields input { width: 100%; min-width: 0 }
 .fields label { margin: 0 }
 
-.water { --chart-height: 9rem }
+.growth { --chart-height: 13rem }
+.water { --chart-height: 7.5rem }
 
 .figures { display: grid; grid-template-columns: repeat(4, minmax(0, 1fr)); gap: 1rem }
 .figures > .panel { gap: 0.15rem; padding: 1rem 1.25rem }

@@ -20,7 +20,9 @@ pub view Layout(children: view()) {
     </header>
     <main class="flow">
       if farm.is_unreadable {
-        <p class="alert danger">"The book that's saved in this browser can't be read. If you have a backup, restore it under Flocks."</p>
+        <p class="alert danger">
+          "The book that's saved in this browser can't be read. If you have a backup, restore it under Flocks."
+        </p>
       }
       if farm.is_sample and router.segments().first() != "new" { <SampleBanner/> }
       children()

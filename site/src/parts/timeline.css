@@ -9,4 +9,5 @@
 @media (max-width: 56rem) {
   .timeline, .days { gap: 1px }
   .name { font-size: 0.65rem }
+  li:last-child .name { float: inline-end }
 }

@@ -24,7 +24,7 @@ pub view WaterAlert(flock: Flock) {
   <Alert
     tone="danger"
     icon={icons.droplets}
-    title="Drinking fell {drop.percent}% on day {drop.age}."
+    title="Drinking fell {drop.percent}% short on day {drop.age}."
   >
     "They drank {words.gallons(drop.gallons)}, where about {words.gallons(drop.expected)} was expected. "
     "Check the lines and the pressure, then look for sick birds."

@@ -13,10 +13,10 @@ test "a drop in drinking is flagged as it's logged, and clears when they drink a
   expect alerts(tab) == []
   tab.type("Water drunk (gal)", "360")
   tab.click("Save day 10")
-  expect alerts(tab) == ["Drinking fell 20% on day 10."]
+  expect alerts(tab) == ["Drinking fell 20% short on day 10."]
   expect tab.has_text(css(".notice"), "They drank 360 gal, where about 450 gal was expected.")
   wait(24h)
-  expect alerts(tab) == ["Drinking fell 20% on day 10."]
+  expect alerts(tab) == ["Drinking fell 20% short on day 10."]
   tab.type("Water drunk (gal)", "445")
   tab.click("Save day 11")
   expect alerts(tab) == []

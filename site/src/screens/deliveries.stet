@@ -8,10 +8,13 @@ import ../rules/feed { Feed, Load }
 import ../rules/flock { Flock }
 import ../rules/orders { PlannedDay }
 import ../rules/outlook { Outlook }
+import ../rules/target
 import ../words
 
 data Delivery { age: Int, day: Text, loads: List<Load>, pounds: Int, room: Int }
 Delivery is fields.Fields
+
+const one_page = data_table.Query { page_size: target.max_age }
 
 pub view Deliveries(flock: Flock, outlook: Outlook) {
   live rows = outlook.deliveries().map(planned => row_for(flock, planned))
@@ -22,7 +25,7 @@ pub view Deliveries(flock: Flock, outlook: Outlook) {
     data_table.column("pounds", "Order (lb)", sortable: false),
     data_table.column("room", "Bin space (lb)", sortable: false),
   ]
-  live table = data_table.table(@rows, row => "{row.age}", @columns, is_paged: false)
+  live table = data_table.table(@rows, row => "{row.age}", @columns, query: one_page)
 
   <section class="panel deliveries">
     <header>

@@ -15,7 +15,7 @@ test "her first flock takes the sample's place, and is kept" {
   tab.double_click("Start the flock")
   tab.reload()
   expect tab.texts(css("h1")) == ["House 2, day 2 of 42"]
-  expect figures(tab)[2] == "Pickup forecast | 6.50 lb | 20,000 birds, 130,000 lb"
+  expect figures(tab)[2] == "Pickup forecast | 6.50 lb | 20,000 birds, 130,000 lb in all"
   expect not tab.is_visible("Start your own flock")
 }
 
@@ -34,7 +34,7 @@ test "a later pickup and a closed mill day change the forecast and the plan" {
   tab.click("Tue")
   tab.click("Save the setup")
   expect figures(tab)[2..] == [
-    "Pickup forecast | 3.42 lb | 9,000 birds, 30,780 lb",
+    "Pickup forecast | 3.42 lb | 9,000 birds, 30,780 lb in all",
     "Next delivery | Today | 4,500 lb Finisher",
   ]
 }

@@ -27,7 +27,7 @@ pub view Flocks() at "/flocks" in Layout {
     data_table.column("leftover", "Feed left over"),
     data_table.actions_column("Delete"),
   ]
-  live table = data_table.table(@rows, row => "{row.id}", @columns, is_paged: false)
+  live table = data_table.table(@rows, row => "{row.id}", @columns)
 
   <title>"Flocks"</title>
   <header>
@@ -49,6 +49,7 @@ pub view Flocks() at "/flocks" in Layout {
         }
       }
     </data_table.Table>
+    if @table.page_count > 1 { <data_table.Footer table={@table}/> }
   </section>
   <BackupPanel/>
 }

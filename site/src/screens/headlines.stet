@@ -24,7 +24,7 @@ pub view Headlines(flock: Flock, outlook: Outlook, age: Age) {
     <Figure
       label="Pickup forecast"
       value={words.weight(outlook.pickup_weight)}
-      detail="{words.birds(outlook.pickup_birds)}, {words.pounds(outlook.live_weight())}"
+      detail="{words.birds(outlook.pickup_birds)}, {words.pounds(outlook.live_weight())} in all"
     />
     <NextDelivery flock={flock} outlook={outlook}/>
   </dl>

@@ -5,9 +5,11 @@ import extra/data_table
 import ../farm
 import ../layout { Layout }
 import ../rules/log_rows { LogRow }
+import ../rules/target
 import ../words
 
 pub view DailyLog() at "/log" in Layout {
+  var query = data_table.Query { page_size: target.max_age + 1 }
   live rows = log_rows.rows_of(farm.flock)
   live columns = [
     data_table.column("age", "Day"),
@@ -22,8 +24,14 @@ pub view DailyLog() at "/log" in Layout {
     data_table.column("delivered", "Delivered", has_data: false),
     data_table.column("note", "Note", sortable: false, cell_class: "wrap"),
   ]
-  live table =
-    data_table.table(@rows, row => "{row.age}", @columns, default_sort: "-age", is_paged: false)
+  live table = data_table.table(
+    @rows,
+    row => "{row.age}",
+    @columns,
+    query: @query,
+    default_sort: "-age",
+    on.query: @query = value,
+  )
 
   <title>"Log of {farm.flock.setup.name}"</title>
   <header>

@@ -29,7 +29,7 @@ pub view Standings(flocks: List<Flock>, age: Age) {
     data_table.column("water", "Water per 1,000"),
     data_table.column("feed", "Feed per bird"),
   ]
-  live table = data_table.table(@rows, row => "{row.place}", @columns, is_paged: false)
+  live table = data_table.table(@rows, row => "{row.place}", @columns)
 
   <section class="panel standings">
     <hgroup>

@@ -11,7 +11,7 @@ test "the headlines have the count, the weight, the forecast and the next delive
   expect figures(tab) == [
     "Live birds | 9,000 | 100 lost (1.00%), 900 removed",
     "Weight on day 10 | 2.14 lb | 7.0% over target",
-    "Pickup forecast | 3.21 lb | 9,000 birds, 28,890 lb",
+    "Pickup forecast | 3.21 lb | 9,000 birds, 28,890 lb in all",
     "Next delivery | Tomorrow | 6,000 lb Finisher",
   ]
 }
