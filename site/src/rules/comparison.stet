@@ -7,11 +7,6 @@ import ./target { Age }
 
 pub type Measure = weight | losses | water | feed
 
-// The age that a flock's log runs to.
-pub fn age_reached(flock: Flock) -> Age? {
-  if flock.pickup is none { flock.last_logged() } else { flock.setup.pickup_age }
-}
-
 // One measure of a flock at one age:
 // - weight is a bird's, in hundredths of a pound;
 // - losses are those so far, in hundredths of a percent of the birds placed;
@@ -19,14 +14,13 @@ pub fn age_reached(flock: Flock) -> Age? {
 // - feed is what's been eaten so far, in hundredths of a pound for each bird placed.
 pub fn figure(flock: Flock, measure: Measure, age: Age) -> Int? {
   spec is_logged_that_far = any later in age..flock.days.size { flock.days[later] is not none }
-  spec was_raised_that_far = flock.pickup is not none and age <= flock.setup.pickup_age
-  claim if result is not none { is_logged_that_far or was_raised_that_far }
-  claim if measure is :losses and (is_logged_that_far or was_raised_that_far) {
+  claim is_logged_that_far or result is none
+  claim if measure is :losses and is_logged_that_far {
     result
       == share(flock.days[..age + 1].sum(day => day?.lost() else 0), flock.setup.placed, 10_000)
   }
 
-  if age > try age_reached(flock) { return none }
+  if age > try flock.last_logged() { return none }
   match measure {
     :weight => if growth.is_weighed_by(flock, age) { growth.weight_at(flock, age) } else { none }
     :losses => share(flock.lost_by(age), flock.setup.placed, 10_000)

@@ -14,9 +14,9 @@ test "each measure is taken at the age that's asked for" {
   expect figure(flock, :water, 7) is none
 }
 
-test "a flock that left younger has no figure, and isn't in the average" {
-  var short = logged([(1, Day { dead: 900 })])
-  short.close(9, Pickup { weight: pounds(200), leftover: 0 })
+test "a flock whose log stops sooner has no figure, and isn't in the average" {
+  var short = logged([(1, Day { dead: 900 }), (9, Day {})])
+  short.close(12, Pickup { weight: pounds(200), leftover: 0 })
   earlier = [short, logged([(2, Day { dead: 100 }), (15, Day { dead: 700 })])]
   flock = logged([(10, Day { dead: 40 })])
 

@@ -25,7 +25,7 @@ pub view Compare() at "/compare" in Layout {
     <p class="empty">
       "No flock in the book was placed before this one. Your next will be compared with it."
     </p>
-  } else if comparison.age_reached(farm.flock) is some(reached) {
+  } else if farm.flock.last_logged() is some(reached) {
     <AtOneAge key={farm.flock_key} flock={farm.flock} earlier={@earlier} reached={reached}/>
   } else {
     <p class="empty">"Log this flock's first day, and it'll be compared here."</p>
@@ -35,6 +35,7 @@ pub view Compare() at "/compare" in Layout {
 view AtOneAge(flock: Flock, earlier: List<Flock>, reached: Age) {
   var chosen_age: Int? = none
   var measure = Measure.weight
+  live flocks = [flock] + earlier
   live age: Int = (@chosen_age else reached).clamp(0, reached)
 
   <div class="age">
@@ -69,10 +70,10 @@ view AtOneAge(flock: Flock, earlier: List<Flock>, reached: Age) {
       view label(tab) { "{measures.label(tab)}" }
     </tabs.Tabs>
     <tabs.Panel id="measure">
-      <Curves flocks={[flock] + earlier} measure={@measure} age={@age}/>
+      <Curves flocks={@flocks} measure={@measure} age={@age}/>
     </tabs.Panel>
   </section>
-  <Standings flocks={[flock] + earlier} age={@age}/>
+  <Standings flocks={@flocks} age={@age}/>
 }
 
 view Curves(flocks: List<Flock>, measure: Measure, age: Age) {

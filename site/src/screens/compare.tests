@@ -6,7 +6,7 @@ import ../rules/flock { Pickup }
 
 with test_tabs
 
-// "Long" was logged to day 15, and "Short" left on day 8. "Next" is later than the open flock.
+// "Long" was logged to day 15, and "Short" to day 7. "Next" is later than the open flock.
 fn open_comparison() -> BrowserTab {
   long = logged(
     [
@@ -52,11 +52,11 @@ test "the slider moves every flock to the same age" {
   expect figures(tab)[0] == "Weight | – | Nothing to compare"
 }
 
-test "each flock's line stops at the age that it reached" {
+test "each flock's line stops where its log does" {
   tab = open_comparison()
   tab.click(role(:tab, name: "Losses"))
   expect line(tab, "Plain").last() == "9,-100"
-  expect line(tab, "Long").last() == "15,-2300" and line(tab, "Short").last() == "8,-500"
+  expect line(tab, "Long").last() == "15,-2300" and line(tab, "Short").last() == "7,-500"
 }
 
 test "with nothing to compare, the screen says why" {
