@@ -16,6 +16,7 @@ live saved = storage.slot("book", Book(), area: :unsent)
 var sample = sample_farm.sample_book(calendar.today)
 
 pub live is_unreadable = @saved.is_unreadable
+pub live has_save_failed = @saved.has_failed
 pub live is_sample = @saved.value.flocks.is_empty()
 pub live book = if @is_sample { @sample } else { @saved.value }
 

@@ -140,7 +140,9 @@ fn save(id: Int, age: Age, change: Edit<Entry>) {
   }
 
   farm.change_flock(id, flock => flock.record(age, day))
-  toasts.show("Day {age} is saved.", kind: :success)
+
+  // If the browser wouldn't store it, the page already has a notice that says so.
+  if not farm.has_save_failed { toasts.show("Day {age} is saved.", kind: :success) }
 }
 
 action erase(id: Int, age: Age) {

@@ -119,6 +119,20 @@ test "a page that another tab has changed isn't overwritten unseen" {
   expect live_birds(first) == "Live birds | 8,979 | 121 lost (1.21%), 900 removed"
 }
 
+test "a day that the browser couldn't store isn't said to be saved" {
+  tab = open_with([ten_day_flock()])
+  tab.set_storage_full(true)
+  tab.type("Dead", "5")
+  tab.click("Save day 10")
+  expect tab.is_visible("Your changes couldn't be saved on this device.")
+  expect not tab.is_visible("Day 10 is saved.")
+  tab.set_storage_full(false)
+  tab.click("Save day 10")
+  expect tab.is_visible("Day 10 is saved.")
+  tab.reload()
+  expect tab.value("Dead") == "5"
+}
+
 test "the sample can be written in, but isn't saved" {
   tab = open_tab("/")
   before = live_birds(tab)
