@@ -92,6 +92,9 @@ pub fn Outlook.still_to_order(self) -> Int { @plan.sum(day => day.delivered()) }
 
 pub fn Outlook.leftover(self) -> Int { @plan.last()?.closing() else @stock }
 
+// Bins that are empty before the chicks come haven't run out.
+pub fn Outlook.has_run_out(self) -> Bool { @levels.last() == 0 and @days_of_feed() == 0 }
+
 pub fn Outlook.first_dry_day(self) -> Age? { @plan.first_where(day => day.runs_dry())?.need.age }
 
 // How many whole days the feed that's there now would last, or none if it lasts until pickup.

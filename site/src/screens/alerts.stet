@@ -32,7 +32,12 @@ pub view WaterAlert(flock: Flock) {
 }
 
 pub view FeedAlerts(flock: Flock, outlook: Outlook) {
-  if outlook.first_dry_day() is some(age) {
+  if outlook.has_run_out() {
+    <Alert tone="danger" icon={icons.triangle_alert} title="By the book, the bins are empty.">
+      "If they are, call the mill now. If they aren't, log any missing delivery or today's bin "
+      "level before you order."
+    </Alert>
+  } else if outlook.first_dry_day() is some(age) {
     <Alert
       tone="danger"
       icon={icons.triangle_alert}

@@ -28,6 +28,14 @@ test "bins that won't last until the mill's next day are flagged" {
   expect alerts(tab) == ["The bins will run dry on Wed, Mar 3."]
 }
 
+test "a book that's started partway through a flock asks for a bin level" {
+  tab = open_with([Flock(placed_days_ago(10))])
+  expect alerts(tab) == ["By the book, the bins are empty."]
+  tab.type("Bin level (lb) All bins, at day's end", "6000")
+  tab.click("Save day 10")
+  expect alerts(tab) == []
+}
+
 test "more feed than the birds will eat is flagged" {
   tab = open_with([logged([(17, Day { bin_reading: 9000 })], setup: placed_days_ago(18))])
   expect alerts(tab) == ["About 5,000 lb of feed will be left over."]
