@@ -41,4 +41,6 @@ test "a saved book reads back, unless it has been made to break a rule" {
   expect json.try_decode<Book>(saved) == book
   expect json.try_decode<Book>(saved.replace(`"dead":77`, `"dead":10001`)) is none
   expect json.try_decode<Book>(saved.replace(`"feed":"finisher"`, `"feed":"starter"`)) is none
+  expect json.try_decode<Book>(saved.replace(`:500}`, `:9000000}`)) is none
+  expect json.try_decode<Book>(saved.replace(`:500}`, `:500},{"feed":"grower","pounds":1}`)) is none
 }

@@ -5,6 +5,11 @@ import ./target { Weight }
 pub type Birds = Int where 0 <= it <= 200_000, "Enter from 0 to 200,000 birds."
 pub type Gallons = Int where 0 <= it <= 100_000, "Enter from 0 to 100,000 gallons."
 
+// A day's deliveries have each feed once at most, in the order that they're fed.
+pub type Loads = List<Load>
+  where it.all(load => load.pounds <= 1_000_000)
+    and every i in 1..it.size { it[i - 1].feed.is_before(it[i].feed) }
+
 pub data Day {
   dead: Birds = 0,
   culled: Birds = 0,
@@ -13,7 +18,7 @@ pub data Day {
   removed: Birds = 0,
   water: Gallons? = none,
   sample: Weight? = none,
-  loads: List<Load> = [],
+  loads: Loads = [],
 
   // What was in the bins, counting the day's own deliveries.
   bin_reading: Pounds? = none,

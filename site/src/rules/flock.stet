@@ -38,6 +38,12 @@ pub type Refusal =
 pub fn birds_gone(day: Day?) -> Int { day?.gone() else 0 }
 
 fn are_in_order(earlier: read Day?, later: read Day?) -> Bool {
+  claim if earlier is some(before) and later is some(after) {
+    result == every a in before.loads {
+      every b in after.loads { Int(a.feed) <= Int(b.feed) }
+    }
+  }
+
   first = earlier else return true
   second = later else return true
   first.loads.all(a => second.loads.all(b => not b.feed.is_before(a.feed)))

@@ -21,6 +21,7 @@ pub data Outlook {
 pub fn Outlook.of(flock: Flock, today: Date) -> Outlook {
   claim orders.fits_the_bins(result.plan, flock.setup.bin_space)
   claim orders.keeps_feed_order(result.plan, flock.latest_feed())
+  claim if result.plan.first() is some(day) { day.opening == result.stock }
 
   // The plan never goes back before today, or on past pickup.
   claim every day in result.plan {

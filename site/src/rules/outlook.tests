@@ -1,8 +1,10 @@
 import ./day { Day }
+import ./entry { Entry }
 import ./examples { delivery, logged, monday, plain_setup, pounds }
 import ./feed { Feed }
 import ./flock { Pickup }
-import ./setup { Setup }
+import ./setup { FlockSize, PickupAge, Setup, Volume }
+import ./target { Intake, Target, Week }
 
 fn on_day(flock: Flock, age: Int) -> Outlook {
   Outlook.of(flock, Date.from_day_number(monday.day_number() + age))
@@ -74,4 +76,24 @@ test "a grower who logs just what's suggested never runs dry, and ends with next
 
   expect on_day(flock, weekday + 49).leftover() < 500
   expect flock.latest_feed() == Feed.withdrawal
+}
+
+test "any log that's accepted has an outlook, however odd its figures" (
+  pages: List<(Age, Entry)>,
+  placed: FlockSize,
+  pickup_age: PickupAge,
+  bin_space: Volume,
+  truck: Volume,
+  intake: Intake,
+  today: Age,
+) {
+  target = Target { weeks: List.filled(11, Week { weight: pounds(intake), intake }) }
+  var flock = Flock(Setup { ..plain_setup(), placed, pickup_age, bin_space, truck, target })
+  for (age, entry) in pages {
+    flock.record(age, entry.day()) catch _ { continue }
+  }
+
+  outlook = on_day(flock, today)
+  expect 0 <= outlook.pickup_birds <= flock.live()
+  expect outlook.plan.all(day => day.delivered() % 500 == 0)
 }

@@ -9,7 +9,7 @@ pub type Name = Text
 pub type FlockSize = Int where 1 <= it <= 200_000, "Enter from 1 to 200,000 birds."
 pub type PickupAge = Int where 1 <= it <= max_age, "Enter an age from 1 to 70 days."
 pub type Volume = Int where 1000 <= it <= 1_000_000, "Enter from 1,000 to 1,000,000 lb."
-pub type PlacementDate = Date where 2000 <= it.year <= 2200, "Enter a date from 2000 to 2200."
+pub type PlacementDate = Date where 1900 <= it.year <= 2200, "Enter a date from 1900 to 2200."
 
 pub table Weekday | label: Str {
   monday          | "Mon"
