@@ -75,18 +75,21 @@ pub fn eaten_by(flock: Flock, age: Age) -> Int {
 // Which feeds make up what's in the bins, from the bottom up. The oldest feed is eaten first, so
 // what's left is the newest.
 pub fn contents(flock: Flock, stock: Size) -> List<Load> {
-  claim feed.total_pounds(result) == stock
+  claim result.sum(layer => layer.pounds) == stock
 
   var layers = List<Load>(), left = stock
   for kind in [Feed.withdrawal, :finisher, :grower] {
+    invariant layers.sum(layer => layer.pounds) + left == stock
+
     pounds = min(left, delivered_of(flock, kind))
     if pounds > 0 {
-      layers.insert(0, Load { feed: kind, pounds })
+      layers.push(Load { feed: kind, pounds })
       left -= pounds
     }
   }
 
-  if left > 0 { layers.insert(0, Load { feed: :starter, pounds: left }) }
+  if left > 0 { layers.push(Load { feed: :starter, pounds: left }) }
+  layers.reverse()
   layers
 }
 

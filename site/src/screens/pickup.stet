@@ -25,6 +25,7 @@ pub view PickupButton(id: Int) {
 
 view PickupDialog(id: Int, on.close) {
   <dialog.Dialog aria-label="Record pickup" on.close={on.close()}>
+    // allow(unchecked-edit): The flock has no pickup yet, and the form only suggests today's age.
     <form
       on.submit={
         close(id, form)
