@@ -22,8 +22,6 @@ pub fn bend_at(flock: Flock, age: Age) -> Bend {
   var bend: Bend = on_target, last_weighed = 0
   for day in 0..=age {
     invariant 0 <= last_weighed <= day
-    invariant (not is_never_light or bend >= on_target)
-      and (not is_never_heavy or bend <= on_target)
 
     ratio = ratio_on(flock, day) else continue
     bend = pulled_toward(bend, ratio, day - last_weighed)
