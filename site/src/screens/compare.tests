@@ -3,6 +3,7 @@ import ../pages { figures, line, open_with, placed_days_ago, rows, ten_day_flock
 import ../rules/day { Day }
 import ../rules/examples { logged, pounds }
 import ../rules/flock { Pickup }
+import ../rules/setup { Setup }
 
 with test_tabs
 
@@ -45,6 +46,7 @@ test "the slider moves every flock to the same age" {
   tab = open_comparison()
   tab.type("Age", "7")
   expect tab.is_visible("Side by side on day 7")
+  expect tab.texts(css("figcaption > *")) == ["Day 7", "Plain 1.82 lb", "Long 1.58 lb"]
   expect rows(tab, ".standings", 6)[2] == "Short | Dec 1, 2026 | – | 5.00% | 60.0 gal | 0.80 lb"
   expect figures(tab)[1] == "Losses | 1.00% | 3.00 points below their average"
   expect figures(tab)[2] == "Water | 50.0 gal | The same as their average"
@@ -64,4 +66,20 @@ test "with nothing to compare, the screen says why" {
   expect alone.has_text(css("main"), "No flock in the book was placed before this one.")
   unlogged = open_with([ten_day_flock(), Flock(placed_days_ago(0))], address: "/compare")
   expect unlogged.has_text(css("main"), "Log this flock's first day")
+}
+
+test "seven flocks of the longest life can be compared by every measure" {
+  pages = List.filled_by(
+    71,
+    age => (age, Day { water: 500, sample: pounds(100 + 10 * age), bin_reading: 7000 - 100 * age }),
+  )
+  flocks = List.filled_by(8, i => {
+    logged(pages, setup: Setup { ..placed_days_ago(70 + 80 * i, name: "F{i}"), pickup_age: 70 })
+  })
+
+  tab = open_with(flocks, address: "/compare")
+  for measure in ["Weight", "Losses", "Water", "Feed eaten"] {
+    tab.click(role(:tab, name: measure))
+    expect tab.count(css("polyline")) == 7 and line(tab, "F6").size == 71
+  }
 }

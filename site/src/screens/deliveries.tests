@@ -1,5 +1,6 @@
 import test_tabs { css }
 import ../pages { open_with, placed_days_ago, rows, ten_day_flock }
+import ../rules/setup { Setup, Weekday }
 
 with test_tabs
 
@@ -36,4 +37,16 @@ test "each feed has its days, what has come and what's to come" {
 test "with nothing to order, there's nothing to copy" {
   tab = open_with([Flock(placed_days_ago(20))], address: "/feed")
   expect tab.is_visible("There's no more to order.") and tab.is_disabled("Copy for the mill")
+}
+
+test "bins that need a truck every day have every delivery listed" {
+  setup = Setup {
+    ..placed_days_ago(0),
+    pickup_age: 70,
+    bin_space: 2000,
+    opening_feed: 0,
+    mill_days: Weekday.all,
+  }
+
+  expect open_with([Flock(setup)], address: "/feed").count(css(".deliveries tbody tr")) == 70
 }

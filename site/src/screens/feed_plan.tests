@@ -27,6 +27,7 @@ test "the bin is drawn with the newest feed on top" {
   expect tab.is_visible(role(:img, name: "The bins are 50% full"))
   expect tab.attribute(css(".layer.feed-grower"), "y") == "179"
   expect tab.attribute(css(".layer.feed-finisher"), "y") == "145"
+  expect tab.attribute(css(".layer.feed-finisher"), "height") == "35"
 }
 
 test "the chart steps up at each delivery, and the plan starts where the past ends" {

@@ -1,5 +1,7 @@
 import test_tabs { css, open_tab }
-import ../pages { figures, open_with, ten_day_flock }
+import ../pages { figures, open_with, placed_days_ago, ten_day_flock }
+import ../rules/flock { Flock }
+import ../rules/target { Target }
 
 with test_tabs
 
@@ -63,4 +65,23 @@ test "the mill has to deliver on some day" {
   for day in ["Mon", "Tue", "Wed", "Thu", "Fri", "Sat"] { tab.click(day) }
   tab.click("Start the flock")
   expect tab.has_text(css("form"), "Tick at least one day.")
+}
+
+test "each field shows its own part of the setup" {
+  setup = Setup { ..placed_days_ago(2), placed: 9100, opening_feed: 7200, target: Target.typical() }
+  tab = open_with([Flock(setup)], address: "/setup")
+  for (field, expected) in [
+    ("Birds placed", "9100"),
+    ("Pickup age (days)", "20"),
+    ("Grower from day", "6"),
+    ("Finisher from day", "12"),
+    ("Withdrawal days", "3"),
+    ("All bins hold (lb)", "10000"),
+    ("Starter on hand (lb)", "7200"),
+    ("A truck holds (lb)", "8000"),
+    ("Weight on day 21", "2.12"),
+    ("Feed on day 21", "227"),
+  ] {
+    expect tab.value(field) == expected
+  }
 }

@@ -7,6 +7,7 @@ test "the curve leaves the target at the sample, and goes on to pickup as a fore
   tab = open_with([ten_day_flock()])
   expect tab.texts(css(".growth .gridline")) == ["0", "1", "2", "3", "4"]
   expect tab.attribute(css("[data-series='Target'] svg"), "viewBox") == "0 -400 20 400"
+  expect tab.has_text(css(".growth .week[style*='left: 70%']"), "14")
   expect line(tab, "Target").last() == "20,-300"
   expect line(tab, "This flock")[6..] == ["6,-160", "7,-182", "8,-193", "9,-203", "10,-214"]
   expect line(tab, "Forecast").first() == "10,-214" and line(tab, "Forecast").last() == "20,-321"

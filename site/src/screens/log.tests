@@ -1,7 +1,9 @@
-import test_tabs
+import test_tabs { css }
 import ../pages { open_with, placed_days_ago, rows, ten_day_flock }
 import ../rules/day { Day }
+import ../rules/examples { logged }
 import ../rules/flock { Flock }
+import ../rules/setup { Setup }
 
 with test_tabs
 
@@ -30,4 +32,10 @@ test "a row opens its page, and the log can be downloaded" {
 test "an empty log says so" {
   tab = open_with([Flock(placed_days_ago(2))], address: "/log")
   expect tab.is_visible("No day has been logged yet.") and tab.is_disabled("Download as CSV")
+}
+
+test "the longest log is shown whole" {
+  setup = Setup { ..placed_days_ago(70), pickup_age: 70 }
+  flock = logged(List.filled_by(71, age => (age, Day { dead: 1 })), setup: setup)
+  expect open_with([flock], address: "/log").count(css(".log tbody tr")) == 71
 }
