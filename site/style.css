@@ -77,6 +77,9 @@ h2 { font: 600 1.3rem/1.3 var(--font-heading) }
 .fields input { width: 100%; min-width: 0 }
 .fields label { margin: 0 }
 
+/* A field's message goes under the whole group, so that it doesn't take another field's place. */
+.fields > .field-error { grid-column: 1 / -1; order: 1; margin: 0 }
+
 .growth { --chart-height: 13rem }
 .water { --chart-height: 7.5rem }
 
