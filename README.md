@@ -51,7 +51,7 @@ These are proved too:
 
 - If the birds eat what's forecast, the plan never lets the bins run dry, provided that there's
   enough until the mill's next day, and that the bins hold each stretch between its days with 500 lb
-  to spare.
+  to spare. Listing the days to be fed, and the mill's among them, is only tested.
 - A plan that orders anything expects less than 500 lb to be left at pickup.
 - Samples that are all at or over target never bend the curve under it, nor the other way round.
 - A day is flagged just when its water is 10% or more below what was expected, unless it's the day

@@ -40,6 +40,14 @@ fn pulled_toward(bend: Bend, ratio: Bend, days_since: Age) -> Bend {
 }
 
 fn ratio_on(flock: Flock, age: Age) -> Bend? {
+  spec target = flock.setup.target.weight_at(age)
+  claim (result is none) == (flock.days[age]?.sample is none)
+  claim if flock.days[age]?.sample is some(weight) and result is some(ratio) {
+    if weight.units >= target { ratio >= on_target } else { ratio < on_target }
+  }
+
+  claim if flock.days[age]?.sample?.units == target { result == on_target }
+
   sample = try flock.days[age]?.sample
   (sample.units * on_target / flock.setup.target.weight_at(age)).clamp(500, 1500)
 }

@@ -12,7 +12,10 @@ pub data Drop { age: Age, gallons: Int, expected: Int, percent: Int }
 // Finds whether a day's drinking fell suddenly. Birds leave partway through the day of pickup, so
 // that one is never flagged.
 pub fn drop_at(flock: Flock, age: Age) -> Drop? {
-  claim if result is some(drop) { drop.gallons == flock.days[age]?.water }
+  claim if result is some(drop) {
+    drop.gallons == flock.days[age]?.water and drop.expected == expected_gallons(flock, age)
+  }
+
   claim if expected_gallons(flock, age) is some(expected)
       and flock.days[age]?.water is some(drunk) {
     (result is not none)
