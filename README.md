@@ -69,6 +69,8 @@ the screens show are only tested, mostly against figures that were worked out by
   move it.
 - Expected water is the middle of the last three days' readings, scaled for the birds' number and
   growth.
+- A drop's alert stays until a reading is less than 10% short of what was expected when it began,
+  scaled in the same way, or is as many gallons as were expected then.
 - The forecast carries the usual daily loss forward, up to 2 birds in 1,000. It doesn't know of a
   thinning until that's logged. Birds aren't fed on the day of pickup.
 - A delivery comes in the morning, in steps of 500 lb, and may have several feeds. It's timed to

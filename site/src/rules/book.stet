@@ -1,7 +1,9 @@
 // All of a grower's flocks. This is what's saved, and what a backup holds.
 import json { Json }
 import time { Date }
+import ./day { Day }
 import ./flock { Flock }
+import ./target { Age }
 
 // A flock's id is never given to another, even after it has been deleted.
 pub type Book { pub readonly flocks: Map<Int, Flock> = Map(), next_id: Int = 1 }
@@ -16,18 +18,46 @@ pub fn Book.new() -> Book { Book {} }
 
 pub fn Book.add(edit self, take flock: Flock) -> Int {
   claim every id, other in old @flocks { @flocks.get(id) == other }
+  claim not (old @flocks).has(result) and @flocks.get(result) == flock
+  claim @flocks.size == old @flocks.size + 1
 
   @flocks[@next_id] = flock
   @next_id += 1
   @next_id - 1
 }
 
-pub fn Book.remove(edit self, id: Int) { @flocks.retain((other, _) => other != id) }
+pub fn Book.remove(edit self, id: Int) {
+  claim not @flocks.has(id) and differs_only_at(self, old self, id)
+
+  @flocks.retain((other, _) => other != id)
+}
 
 pub fn Book.change<E>(edit self, id: Int, make_change: fn(edit Flock) fails E)
     fails E | NoSuchFlock {
+  claim differs_only_at(self, old self, id)
+  claim @flocks.keys() == old @flocks.keys() and @next_id == old @next_id
+  claim if not (old @flocks).has(id) { fails }
+
   edit flock = @flocks.get(id) else fail NoSuchFlock {}
   make_change(edit flock)
+}
+
+spec fn differs_only_at(book: Book, other: Book, id: Int) -> Bool {
+  every each_id: Int {
+    each_id == id or book.flocks.get(each_id) == other.flocks.get(each_id)
+  }
+}
+
+// A claim can't name what its function's closure does. So this shows, for one change that can be
+// refused, that the book ends up with just the flock that the change left. Nothing calls it.
+pub fn keeps_the_change(take book: Book, id: Int, age: Age, day: Day) -> Bool {
+  claim result
+
+  var alone = copy (book.flocks.get(id) else return true)
+  var is_refused = false, is_refused_in_book = false
+  alone.record(age, day) catch _ { is_refused = true }
+  book.change(id, flock => flock.record(age, day)) catch _ { is_refused_in_book = true }
+  book.flocks.get(id) == alone and is_refused_in_book == is_refused
 }
 
 pub fn Book.newest_first(self) -> List<Int> {

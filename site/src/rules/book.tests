@@ -44,3 +44,14 @@ test "a saved book reads back, unless it has been made to break a rule" {
   expect json.try_decode<Book>(saved.replace(`:500}`, `:9000000}`)) is none
   expect json.try_decode<Book>(saved.replace(`:500}`, `:500},{"feed":"grower","pounds":1}`)) is none
 }
+
+test "closing and reopening a flock leaves its pages and the other flocks alone" {
+  first = logged([(1, Day { dead: 7 })])
+  second = logged([(2, Day { dead: 30 }), (12, Day { removed: 500 })])
+  var book = book_of([first, second, first])
+  book.change(2, flock => flock.close(12, Pickup { weight: pounds(200), leftover: 0 }))
+  expect book.flocks.values().map(flock => flock.live()) == [9993, 9470, 9993]
+  expect book.flocks.values().map(flock => flock.pickup is none) == [true, false, true]
+  book.change(2, flock => flock.reopen())
+  expect book.flocks[2].days == second.days and book.flocks[2].pickup is none
+}

@@ -50,6 +50,9 @@ fn are_in_order(earlier: read Day?, later: read Day?) -> Bool {
 }
 
 pub fn Flock.new(take setup: Setup) -> Flock {
+  claim result.setup == setup and result.pickup is none
+  claim every day in result.days { day is none }
+
   Flock { setup, days: List<Day?>.filled(max_age + 1, none) }
 }
 
@@ -87,6 +90,7 @@ pub fn Flock.record(edit self, age: Age, day: Day) {
   }
 
   claim every other in 0..=max_age { other == age or @days[other] == old @days[other] }
+  claim identical(self, Flock { ..old self, days: @days })
 
   if age > @setup.pickup_age { fail Refusal.after_pickup }
 
@@ -113,13 +117,17 @@ fn Flock.clash(self, age: Age, day: Day) -> Age? {
 pub fn Flock.erase(edit self, age: Age) {
   claim @days[age] is none and @live() == old @live() + birds_gone(old @days[age])
   claim every other in 0..=max_age { other == age or @days[other] == old @days[other] }
+  claim identical(self, Flock { ..old self, days: @days })
 
   @days[age] = none
 }
 
 pub fn Flock.change_setup(edit self, setup: Setup) {
+  claim succeeds
+    == (old @days.sum(birds_gone) <= setup.placed and ends_by(old @days, setup.pickup_age))
+
   claim if fails { identical(self, old self) } else { @setup == setup }
-  claim @days == old @days
+  claim @days == old @days and @pickup == old @pickup
 
   gone = @days.sum(birds_gone)
   if setup.placed < gone { fail Refusal.too_few_placed(gone) }
@@ -130,13 +138,26 @@ pub fn Flock.change_setup(edit self, setup: Setup) {
   @setup = setup
 }
 
+spec fn ends_by(days: [Day?], age: Age) -> Bool {
+  every later in age + 1..days.size { days[later] is none }
+}
+
 // Closes the flock, which went to the plant at `age`.
 pub fn Flock.close(edit self, age: PickupAge, pickup: Pickup) {
+  claim succeeds == ends_by(old @days, age)
+  claim if fails { identical(self, old self) } else { @pickup == pickup }
+  claim if succeeds { @setup == Setup { ..old @setup, pickup_age: age } }
+  claim @days == old @days and @live() == old @live()
+
   @change_setup(Setup { ..@setup, pickup_age: age })
   @pickup = pickup
 }
 
-pub fn Flock.reopen(edit self) { @pickup = none }
+pub fn Flock.reopen(edit self) {
+  claim @pickup is none and @days == old @days and @setup == old @setup
+
+  @pickup = none
+}
 
 // The furthest feed in the program that has been delivered.
 pub fn Flock.latest_feed(self) -> Feed {

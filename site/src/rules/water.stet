@@ -1,6 +1,6 @@
 // Watches the water meter. Birds that are falling ill drink less a day or two before it shows.
 import ./flock { Flock }
-import ./target { Age }
+import ./target { Age, max_age }
 
 pub const alarming_percent = 10
 
@@ -13,7 +13,9 @@ pub data Drop { age: Age, gallons: Int, expected: Int, percent: Int }
 // that one is never flagged.
 pub fn drop_at(flock: Flock, age: Age) -> Drop? {
   claim if result is some(drop) {
-    drop.gallons == flock.days[age]?.water and drop.expected == expected_gallons(flock, age)
+    drop.age == age
+      and drop.gallons == flock.days[age]?.water
+      and drop.expected == expected_gallons(flock, age)
   }
 
   claim if expected_gallons(flock, age) is some(expected)
@@ -24,20 +26,90 @@ pub fn drop_at(flock: Flock, age: Age) -> Drop? {
 
   gallons = try flock.days[age]?.water
   expected = try expected_gallons(flock, age)
-  if age >= flock.setup.pickup_age or expected <= 0 { return none }
-  if (expected - gallons) * 100 < expected * alarming_percent { return none }
+  if age >= flock.setup.pickup_age { return none }
+  shortfall(age, gallons, expected)
+}
+
+fn shortfall(age: Age, gallons: Int, expected: Int) -> Drop? {
+  if expected <= 0 or (expected - gallons) * 100 < expected * alarming_percent { return none }
   Drop { age, gallons, expected, percent: ((expected - gallons) * 100 + expected / 2) / expected }
 }
 
-// A drop is still news until a later reading shows that the birds are drinking again.
+// A drop is still news until a later reading shows that the birds are drinking again. The result
+// is their latest reading, held against the days before the drop began.
 pub fn current_drop(flock: Flock) -> Drop? {
+  claim (result is not none)
+    == (flock.pickup is none and any began in 0..=max_age { is_unanswered(flock, began) })
+
+  claim if result is some(drop) {
+    drop.age < flock.setup.pickup_age
+      and drop.gallons == flock.days[drop.age]?.water
+      and drop.gallons * 10 <= drop.expected * 9
+      and every later in drop.age + 1..flock.setup.pickup_age { flock.days[later]?.water is none }
+  }
+
   if flock.pickup is not none { return none }
-  drop_at(flock, try flock.days.find_last_where(day => day?.water is not none))
+  for began in 0..flock.setup.pickup_age {
+    if lasting_drop(flock, began) is some(drop) { return drop }
+  }
+
+  none
+}
+
+// Follows one day's drop through the later readings. drop_at won't do for those, since after two
+// low days it expects no more.
+fn lasting_drop(flock: Flock, began: Age) -> Drop? {
+  claim (result is not none) == is_unanswered(flock, began)
+
+  first = try drop_at(flock, began)
+  var latest = first
+  for age in began + 1..flock.days.size {
+    gallons = flock.days[age]?.water else continue
+
+    // Without this, the end of a hot spell or of a leak would be an alert until pickup.
+    if gallons >= first.expected { return none }
+    drop = try shortfall(age, gallons, first.expected * thirst(flock, age) / thirst(flock, began))
+    if age < flock.setup.pickup_age { latest = drop }
+  }
+
+  latest
+}
+
+// That day was flagged, and no reading since has shown the birds drinking again.
+spec fn is_unanswered(flock: Flock, began: Age) -> Bool {
+  drop_at(flock, began) is some(drop)
+    and every later in began + 1..=max_age { not is_drinking_again(flock, drop, later) }
+}
+
+// They drank all that was expected on the day of the drop, or over nine tenths of what that comes
+// to for their number and age now. A house that has been emptied needs no water.
+spec fn is_drinking_again(flock: Flock, drop: Drop, age: Age) -> Bool {
+  gallons = flock.days[age]?.water else return false
+  due = drop.expected * thirst(flock, age) / max(1, thirst(flock, drop.age))
+  gallons >= drop.expected or gallons * 10 > due * 9 or due == 0
+}
+
+// The harm would be an alert that goes away while the same birds drink no more than when it came.
+pub proof fn alert_stays_while_no_better(flock: Flock, began: Age, drop: Drop) {
+  require flock.pickup is none and drop_at(flock, began) == drop
+  require every later in began + 1..=max_age {
+    if flock.days[later]?.water is some(gallons) {
+      gallons <= drop.gallons and thirst(flock, later) >= thirst(flock, began)
+    }
+  }
+
+  claim current_drop(flock) is not none
+
+  prove thirst(flock, began) > 0
+  prove is_unanswered(flock, began)
 }
 
 // Each of the last few readings is scaled to today's birds, for their number and their appetite.
 // Taking the middle one means that a single hot day doesn't make the next look like a drop.
 pub fn expected_gallons(flock: Flock, age: Age) -> Int? {
+  // An empty house is expected to drink nothing, so it's never flagged.
+  claim if result is some(expected) and flock.live_at(age) == 0 { expected == 0 }
+
   var scaled = List<Int>()
   for earlier in max(0, age - days_looked_back)..age {
     gallons = flock.days[earlier]?.water else continue

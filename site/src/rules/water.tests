@@ -1,5 +1,6 @@
 import ./day { Day }
-import ./examples { logged, plain_setup }
+import ./examples { logged, plain_setup, pounds }
+import ./flock { Pickup }
 import ./setup { Setup }
 import ./target { Target }
 
@@ -47,4 +48,58 @@ test "chicks that drink no more than yesterday have fallen behind" {
   setup = Setup { ..plain_setup(), target: Target.typical() }
   flock = logged([(3, Day { water: 120 }), (4, Day { water: 120 })], setup: setup)
   expect drops(flock) == [Drop { age: 4, gallons: 120, expected: 140, percent: 14 }]
+}
+
+test "a drop stays while the birds drink as little, though it's no longer sudden" {
+  flock = metered([450, 450, 450, 300, 300, 290])
+  expect flagged(flock) == [3, 4]
+  expect current_drop(flock) == Drop { age: 5, gallons: 290, expected: 450, percent: 36 }
+}
+
+test "a drop ends once they're less than a tenth short, and doesn't come back" {
+  expect current_drop(metered([450, 450, 450, 300, 300, 290, 405]))?.percent == 10
+  expect current_drop(metered([450, 450, 450, 300, 300, 290, 406])) is none
+  expect current_drop(metered([450, 450, 450, 300, 300, 290, 406, 400])) is none
+}
+
+test "getting over a second drop doesn't end the first" {
+  expect current_drop(metered([450, 450, 450, 300, 300, 300, 100, 300]))
+    == Drop { age: 7, gallons: 300, expected: 450, percent: 33 }
+}
+
+// The birds drank 300 gal on day 2, where 500 was expected.
+fn after_a_drop(age: Int, day: Day) -> Flock {
+  logged([(1, Day { water: 500 }), (2, Day { water: 300 }), (age, day)])
+}
+
+test "days without a reading don't end a drop" {
+  expect current_drop(after_a_drop(9, Day { dead: 1 }))?.age == 2
+  expect current_drop(after_a_drop(9, Day { water: 300 }))?.age == 9
+}
+
+test "a drop that lasts allows for birds that have left" {
+  expect current_drop(after_a_drop(9, Day { removed: 5000, water: 150 }))?.expected == 250
+  expect current_drop(after_a_drop(9, Day { removed: 5000, water: 250 })) is none
+  expect current_drop(after_a_drop(9, Day { removed: 10_000, water: 0 })) is none
+}
+
+test "the day of pickup can end a drop, but its reading is never the one that's shown" {
+  expect current_drop(after_a_drop(20, Day { water: 500 })) is none
+  var flock = after_a_drop(20, Day { water: 100 })
+  expect current_drop(flock)?.age == 2
+  flock.close(20, Pickup { weight: pounds(300), leftover: 0 })
+  expect current_drop(flock) is none
+}
+
+test "a mended leak is an alert only until the birds have grown into the old reading" {
+  // They drink a gallon for each pound of the target, and 40 more leak until day 23.
+  setup = Setup { ..plain_setup(), pickup_age: 49, target: Target.typical() }
+  var flock = Flock(setup), alerted = List<Int>()
+  for age in 20..49 {
+    flock.record(age, Day { water: setup.target.intake_at(age) + if age < 23 { 40 } else { 0 } })
+    if current_drop(flock) is not none { alerted.push(age) }
+  }
+
+  // 307 gal was expected on day 24. They drink 299 on day 27, and 311 on day 28.
+  expect flagged(flock) == [23, 24] and alerted == [23, 24, 25, 26, 27]
 }

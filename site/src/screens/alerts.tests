@@ -22,6 +22,16 @@ test "a drop in drinking is flagged as it's logged, and clears when they drink a
   expect alerts(tab) == []
 }
 
+test "the alert stays while the birds go on drinking too little" {
+  readings = [450, 450, 450, 300, 300]
+  pages = List.filled_by(5, age => (age, Day { water: readings[age], bin_reading: 8000 }))
+  tab = open_with([logged(pages, setup: placed_days_ago(5))])
+  tab.type("Water drunk (gal)", "290")
+  tab.click("Save day 5")
+  expect alerts(tab) == ["Drinking fell 36% short on day 5."]
+  expect tab.has_text(css(".notice"), "They drank 290 gal, where about 450 gal was expected.")
+}
+
 test "bins that won't last until the mill's next day are flagged" {
   setup = Setup { ..placed_days_ago(10), mill_days: [:thursday, :saturday] }
   tab = open_with([logged([(9, Day { bin_reading: 5000 })], setup: setup)])
