@@ -8,7 +8,16 @@ pub table Feed | label: Str {
   withdrawal   | "Withdrawal"
 }
 
-pub fn Feed.is_before(self, other: Feed) -> Bool { Int(self) < Int(other) }
+pub fn Feed.is_before(self, other: Feed) -> Bool {
+  claim result == match self {
+    :starter => other is :grower | :finisher | :withdrawal
+    :grower => other is :finisher | :withdrawal
+    :finisher => other is :withdrawal
+    :withdrawal => false
+  }
+
+  Int(self) < Int(other)
+}
 
 pub type Pounds = Int where 0 <= it <= 1_000_000, "Enter a weight from 0 to 1,000,000 lb."
 

@@ -167,6 +167,10 @@ pub fn Flock.latest_feed(self) -> Feed {
     }
   }
 
+  claim result is :starter or any day in @days {
+    day is some(page) and any load in page.loads { load.feed == result }
+  }
+
   Feed.all.last_where(feed => @days.any(day => has_feed(day, feed))) else :starter
 }
 

@@ -38,6 +38,39 @@ spec fn is_in_order(loads: [Load], latest_feed: Feed) -> Bool {
   }
 }
 
+// No feed is ordered for the days after its own. With what's in the bins, it comes to no more than
+// the birds will eat by its last day, rounded up to the mill's step.
+pub spec fn has_no_feed_late(loads: [Load], level: Int, ahead: [Need]) -> Bool {
+  every load in loads {
+    level + pounds_through(loads, load.feed) < due_through(ahead, load.feed) + order_step
+  }
+}
+
+// No feed is ordered until there's enough for all the days before its own. That leaves out the days
+// of a feed that the log has already gone past.
+pub spec fn has_no_feed_early(loads: [Load], level: Int, ahead: [Need], latest_feed: Feed) -> Bool {
+  every feed: Feed {
+    if not feed.is_before(latest_feed) and any load in loads { feed.is_before(load.feed) } {
+      level + pounds_through(loads, feed) >= due_through(ahead, feed)
+    }
+  }
+}
+
+// These two count a feed together with those before it.
+spec fn pounds_through(loads: [Load], feed: Feed) -> Int {
+  loads.sum(load => if feed.is_before(load.feed) { 0 } else { load.pounds })
+}
+
+spec fn due_through(needs: [Need], feed: Feed) -> Int {
+  needs.sum(need => if feed.is_before(need.feed) { 0 } else { need.eats })
+}
+
+pub spec fn are_due_in_order(needs: [Need]) -> Bool {
+  every later in 0..needs.size {
+    every earlier in 0..later { not needs[later].feed.is_before(needs[earlier].feed) }
+  }
+}
+
 // There's enough to last until the mill's first day, and the bins can hold enough to last from each
 // of its days to the next.
 spec fn can_be_fed(needs: [Need], supply: Supply) -> Bool {
@@ -66,6 +99,13 @@ pub fn plan(needs: [Need], supply: Supply) -> List<PlannedDay> {
   claim keeps_feed_order(result, supply.latest_feed)
   claim every day in result { day.need.is_mill_day or day.loads.is_empty() }
 
+  claim every i, day in result { has_no_feed_late(day.loads, day.opening, needs[i..]) }
+  claim if are_due_in_order(needs) {
+    every i, day in result {
+      has_no_feed_early(day.loads, day.opening, needs[i..], supply.latest_feed)
+    }
+  }
+
   // These are the two harms: birds that go hungry, and feed that's paid for and never eaten.
   claim if can_be_fed(needs, supply) {
     every day in result { not day.runs_dry() }
@@ -86,6 +126,20 @@ pub fn plan(needs: [Need], supply: Supply) -> List<PlannedDay> {
 
     invariant if days.any(day => not day.loads.is_empty()) {
       level < needs[i..].sum(it => it.eats) + order_step
+    }
+
+    invariant every j, day in days { has_no_feed_late(day.loads, day.opening, needs[j..]) }
+    invariant if are_due_in_order(needs) {
+      every j, day in days {
+        has_no_feed_early(day.loads, day.opening, needs[j..], supply.latest_feed)
+      }
+    }
+
+    // The plan goes past a feed only once the bins have enough for its days.
+    invariant every feed: Feed {
+      if are_due_in_order(needs) and Int(supply.latest_feed) <= Int(feed) < Int(latest_feed) {
+        level >= due_through(needs[i..], feed)
+      }
     }
 
     pounds = if need.is_mill_day { order_size(needs[i..], level, supply) } else { 0 }
@@ -142,6 +196,10 @@ fn eaten_before_mill_day(needs: [Need]) -> Size {
 fn split_by_feed(pounds: Size, ahead: [Need], level: Size, latest_feed: Feed) -> List<Load> {
   claim total_pounds(result) == pounds and result.is_empty() == (pounds == 0)
   claim is_in_order(result, latest_feed)
+  claim has_no_feed_early(result, level, ahead, latest_feed)
+  claim if level + pounds < ahead.sum(need => need.eats) + order_step {
+    has_no_feed_late(result, level, ahead)
+  }
 
   var loads = List<Load>(), left = pounds
   for feed in [Feed.starter, :grower, :finisher] {

@@ -67,3 +67,15 @@ test "nothing is ordered while there's too much already, or no day is left" {
   expect orders("sss", Supply { ..roomy, stock: 12_000 }) == []
   expect orders("", roomy) == []
 }
+
+test "a feed is rounded up to the mill's step, and the next one makes up the rest" {
+  expect orders("ffww", Supply { ..roomy, stock: 499 })
+    == ["day 0: 4000 finisher", "day 0: 4000 withdrawal"]
+  expect orders("ffww", Supply { ..roomy, stock: 500 })
+    == ["day 0: 3500 finisher", "day 0: 4000 withdrawal"]
+}
+
+test "only Withdrawal is ordered for the withdrawal days, whatever came last" {
+  latest_feed = each(Feed.starter, Feed.grower, Feed.finisher, Feed.withdrawal)
+  expect orders("ww", Supply { ..roomy, latest_feed }) == ["day 0: 4000 withdrawal"]
+}

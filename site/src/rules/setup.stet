@@ -72,6 +72,11 @@ pub fn Setup.is_mill_day(self, age: Age) -> Bool {
 
 // The feed that the company's program calls for at an age.
 pub fn Setup.feed_at(self, age: Age) -> Feed {
+  spec is_near_pickup = @pickup_age - age <= @withdrawal_days
+  claim (result is :withdrawal) == is_near_pickup
+  claim (result is :finisher) == (@finisher_from <= age and not is_near_pickup)
+  claim (result is :grower) == (@grower_from <= age < @finisher_from and not is_near_pickup)
+
   if age >= @pickup_age - @withdrawal_days { return :withdrawal }
   if age >= @finisher_from { return :finisher }
   if age >= @grower_from { :grower } else { :starter }
