@@ -25,3 +25,8 @@ test "a slipped decimal point counts as no more than half again the target" {
   expect bend_at(logged([(7, weighed(1870))]), 20) == 1350
   expect bend_at(logged([(7, weighed(17))]), 20) == 650
 }
+
+test "a sample on the day of placement doesn't move the curve, nor weaken the next" {
+  expect bend_at(logged([(0, weighed(140))]), 20) == 1000
+  expect bend_at(logged([(0, weighed(140)), (7, weighed(187))]), 20) == 1070
+}

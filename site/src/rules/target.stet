@@ -32,14 +32,25 @@ pub fn Target.typical() -> Target {
 pub fn Target.weight_at(self, age: Age) -> Int {
   claim 1 <= result <= 2000
   claim if age % 7 == 0 { result == @weeks[age / 7].weight.units }
+  claim is_on_the_line(result, age, @weeks.map(week => week.weight.units))
 
   between(@weeks[age / 7].weight.units, @weeks[age.ceil_div(7)].weight.units, age % 7)
 }
 
 pub fn Target.intake_at(self, age: Age) -> Intake {
   claim if age % 7 == 0 { result == @weeks[age / 7].intake }
+  claim is_on_the_line(result, age, @weeks.map(week => Int(week.intake)))
 
   between(@weeks[age / 7].intake, @weeks[age.ceil_div(7)].intake, age % 7)
+}
+
+// It's within a half of the straight line from the week before to the week after.
+spec fn is_on_the_line(value: Int, age: Age, weekly: [Int]) -> Bool {
+  every week in 1..weekly.size {
+    if 7 * (week - 1) < age <= 7 * week {
+      (7 * (weekly[week] - value) - (weekly[week] - weekly[week - 1]) * (7 * week - age)).abs() <= 3
+    }
+  }
 }
 
 fn between(start: Int, end: Int, days_into_week: Int) -> Int {
