@@ -12,6 +12,13 @@ const usual_appetite = 1000
 
 // The pounds that some birds eat in a day. They're taken off feed for the day of pickup.
 pub fn eaten_on(flock: Flock, age: Age, birds: Int, appetite: Appetite) -> Int {
+  // The intake is for a thousand birds, and the bend and the appetite are in thousandths.
+  spec exact = birds * flock.setup.target.intake_at(age) * growth.bend_at(flock, age) * appetite
+  claim if age >= flock.setup.pickup_age { result == 0 }
+  claim if age < flock.setup.pickup_age and birds >= 0 {
+    (result * 1_000_000_000 - exact).abs() <= 500_000_000
+  }
+
   if age >= flock.setup.pickup_age { return 0 }
   by_target = birds * flock.setup.target.intake_at(age)
   (by_target * growth.bend_at(flock, age) * appetite + 500_000_000) / 1_000_000_000
@@ -48,7 +55,7 @@ fn delivered_on(flock: Flock, age: Age) -> Int { flock.days[age]?.delivered() el
 
 // What was in the bins at the end of each day up to `age`.
 pub fn levels_through(flock: Flock, age: Age) -> List<Size> {
-  claim result.size == age + 1
+  claim result.size == age + 1 and follows_the_log(result, flock)
 
   // A reading always wins over the estimate.
   claim every day in 0..=age {
@@ -58,12 +65,30 @@ pub fn levels_through(flock: Flock, age: Age) -> List<Size> {
   appetite = appetite_by(flock, age)
   var levels = List<Size>(), level: Size = flock.setup.opening_feed
   for day in 0..=age {
+    invariant level == (levels.last() else flock.setup.opening_feed)
+    invariant every past, closing in levels { closing == level_by_log(flock, past, appetite) }
+
     eaten = eaten_on(flock, day, flock.live_at(day), appetite)
     level = flock.days[day]?.bin_reading else max(0, level + delivered_on(flock, day) - eaten)
     levels.push(level)
   }
 
   levels
+}
+
+pub spec fn follows_the_log(levels: [Size], flock: Flock) -> Bool {
+  levels.size <= flock.days.size and every age, level in levels {
+    level == level_by_log(flock, age, appetite_by(flock, levels.size - 1))
+  }
+}
+
+// A day ends at its reading. With none, it ends at the night before's level, plus its deliveries
+// and less what that day's birds ate, or else empty.
+spec fn level_by_log(flock: Flock, age: Age, appetite: Appetite) -> Int {
+  if flock.days[age]?.bin_reading is some(reading) { return reading }
+  before = if age == 0 { flock.setup.opening_feed } else { level_by_log(flock, age - 1, appetite) }
+  came = if flock.days[age] is some(page) { page.loads.sum(load => load.pounds) } else { 0 }
+  max(0, before + came - eaten_on(flock, age, flock.live_at(age), appetite))
 }
 
 // All the feed that has gone into the bins by the end of a day, less what's still there.

@@ -17,9 +17,25 @@ pub data PlannedDay { need: Need, opening: Size, loads: List<Load> }
 
 pub fn PlannedDay.delivered(self) -> Int { total_pounds(@loads) }
 
-pub fn PlannedDay.closing(self) -> Int { max(0, @opening + @delivered() - @need.eats) }
+pub fn PlannedDay.closing(self) -> Int {
+  claim result == max(0, @opening + @loads.sum(load => load.pounds) - @need.eats)
 
-pub fn PlannedDay.runs_dry(self) -> Bool { @opening + @delivered() < @need.eats }
+  max(0, @opening + @delivered() - @need.eats)
+}
+
+pub fn PlannedDay.runs_dry(self) -> Bool {
+  // The birds got less than they needed.
+  claim result == (@opening + @loads.sum(load => load.pounds) - @closing() < @need.eats)
+
+  @opening + @delivered() < @need.eats
+}
+
+// Each morning's level follows from the day before.
+pub spec fn levels_follow(days: [PlannedDay], stock: Int) -> Bool {
+  every i, day in days {
+    day.opening == if i == 0 { stock } else { days[i - 1].closing() }
+  }
+}
 
 pub spec fn fits_the_bins(days: [PlannedDay], bin_space: Int) -> Bool {
   every day in days {
@@ -73,9 +89,9 @@ pub spec fn are_due_in_order(needs: [Need]) -> Bool {
 
 // There's enough to last until the mill's first day, and the bins can hold enough to last from each
 // of its days to the next.
-spec fn can_be_fed(needs: [Need], supply: Supply) -> Bool {
-  supply.stock >= eaten_while_closed(needs) and every i in 0..needs.size {
-    needs[i].eats + eaten_while_closed(needs[i + 1..]) <= supply.bin_space - order_step
+pub spec fn can_be_fed(needs: [Need], stock: Int, bin_space: Int) -> Bool {
+  stock >= eaten_while_closed(needs) and every i in 0..needs.size {
+    needs[i].eats + eaten_while_closed(needs[i + 1..]) <= bin_space - order_step
   }
 }
 
@@ -88,13 +104,8 @@ spec fn eaten_while_closed(needs: [Need]) -> Int {
 }
 
 pub fn plan(needs: [Need], supply: Supply) -> List<PlannedDay> {
-  // Each morning's level follows from the day before.
-  claim result.size == needs.size
-  claim every i, day in result {
-    day.need == needs[i]
-      and day.opening == if i == 0 { supply.stock } else { result[i - 1].closing() }
-  }
-
+  claim result.map(day => day.need) == needs
+  claim levels_follow(result, supply.stock)
   claim fits_the_bins(result, supply.bin_space)
   claim keeps_feed_order(result, supply.latest_feed)
   claim every day in result { day.need.is_mill_day or day.loads.is_empty() }
@@ -107,7 +118,7 @@ pub fn plan(needs: [Need], supply: Supply) -> List<PlannedDay> {
   }
 
   // These are the two harms: birds that go hungry, and feed that's paid for and never eaten.
-  claim if can_be_fed(needs, supply) {
+  claim if can_be_fed(needs, supply.stock, supply.bin_space) {
     every day in result { not day.runs_dry() }
   }
 
@@ -120,7 +131,7 @@ pub fn plan(needs: [Need], supply: Supply) -> List<PlannedDay> {
     invariant keeps_feed_order(days, supply.latest_feed)
     invariant Int(supply.latest_feed) <= Int(latest_feed)
     invariant every load in days.flat_map(day => day.loads) { Int(load.feed) <= Int(latest_feed) }
-    invariant if can_be_fed(needs, supply) {
+    invariant if can_be_fed(needs, supply.stock, supply.bin_space) {
       level >= eaten_while_closed(needs[i..]) and every day in days { not day.runs_dry() }
     }
 

@@ -5,7 +5,7 @@ import ./feed { Feed, Load }
 import ./flock { Flock }
 import ./growth
 import ./orders { Need, PlannedDay, Supply }
-import ./target { Age }
+import ./target { Age, max_age }
 
 pub data Outlook {
   // The level at the end of each day that's past. The plan takes over on the next.
@@ -19,9 +19,39 @@ pub data Outlook {
 }
 
 pub fn Outlook.of(flock: Flock, today: Date) -> Outlook {
+  spec needs = result.plan.map(day => day.need)
+
+  // Each day that's past has a level, and the plan has every other day before pickup, in turn.
+  claim every age in 0..=max_age { (age < result.levels.size) == is_past(flock, today, age) }
+  claim result.plan.size == max(0, flock.setup.pickup_age - result.levels.size)
+  claim every i, need in needs {
+    need.age == result.levels.size + i and is_need_of(flock, need)
+  }
+
+  // The levels run unbroken from placement, through the log, and on through the plan.
+  claim bins.follows_the_log(result.levels, flock)
+  claim result.stock
+    == (flock.pickup?.leftover else result.levels.last() else flock.setup.opening_feed)
+
+  claim orders.levels_follow(result.plan, result.stock)
+
   claim orders.fits_the_bins(result.plan, flock.setup.bin_space)
+  claim every day in result.plan {
+    day.loads.is_empty() or flock.setup.is_mill_day(day.need.age)
+  }
+
   claim orders.keeps_feed_order(result.plan, flock.latest_feed())
-  claim if result.plan.first() is some(day) { day.opening == result.stock }
+  claim every i, day in result.plan {
+    orders.has_no_feed_late(day.loads, day.opening, needs[i..])
+      and orders.has_no_feed_early(day.loads, day.opening, needs[i..], flock.latest_feed())
+  }
+
+  // These are the two harms, as the screens ask about them.
+  claim if orders.can_be_fed(needs, result.stock, flock.setup.bin_space) {
+    result.first_dry_day() is none
+  }
+
+  claim if result.plan.any(day => not day.loads.is_empty()) { result.leftover() < 500 }
 
   // The plan never goes back before today, or on past pickup.
   claim every day in result.plan {
@@ -49,6 +79,23 @@ pub fn Outlook.of(flock: Flock, today: Date) -> Outlook {
   }
 }
 
+// One of the flock's days is past once the flock is closed, the date has gone by, a later day is
+// logged, or its own page has a delivery or a bin reading.
+spec fn is_past(flock: Flock, today: Date, age: Age) -> Bool {
+  if age > flock.setup.pickup_age { return false }
+  flock.pickup is not none
+    or age < flock.setup.age_on(today)
+    or (any later in age + 1..=max_age { flock.days[later] is not none })
+    or (flock.days[age] is some(page) and (page.loads.size > 0 or page.bin_reading is not none))
+}
+
+spec fn is_need_of(flock: Flock, need: Need) -> Bool {
+  appetite = bins.appetite_by(flock, flock.setup.pickup_age)
+  need.feed == flock.setup.feed_at(need.age)
+    and need.is_mill_day == flock.setup.is_mill_day(need.age)
+    and need.eats == bins.eaten_on(flock, need.age, birds_expected(flock, need.age), appetite)
+}
+
 // Today stays in the plan until its page has a delivery or a bin reading, so that logging the
 // morning's losses doesn't cancel the afternoon's truck.
 fn first_day_to_plan(flock: Flock, today: Date) -> Int {
@@ -61,6 +108,10 @@ fn first_day_to_plan(flock: Flock, today: Date) -> Int {
 }
 
 fn needs_from(flock: Flock, start: Int) -> List<Need> {
+  claim result.size == max(0, flock.setup.pickup_age - start)
+  claim every i, need in result { need.age == start + i and is_need_of(flock, need) }
+  claim orders.are_due_in_order(result)
+
   setup = flock.setup
   appetite = bins.appetite_by(flock, setup.pickup_age)
   var needs = List<Need>()
@@ -73,6 +124,9 @@ fn needs_from(flock: Flock, start: Int) -> List<Need> {
 }
 
 fn birds_expected(flock: Flock, age: Age) -> Int {
+  // Feed is never ordered for birds that have gone, nor cut by more than 2 birds in 1,000 a day.
+  claim max(0, flock.live() - flock.live() / 500 * age) <= result <= flock.live()
+
   days_ahead = max(0, age - (flock.last_logged() else 0))
   max(0, flock.live() - usual_daily_loss(flock) * days_ahead)
 }
@@ -86,17 +140,27 @@ fn usual_daily_loss(flock: Flock) -> Int {
 }
 
 pub fn Outlook.deliveries(self) -> List<PlannedDay> {
+  claim result == @plan.filter(day => day.loads.size > 0)
+
   @plan.filter(day => not day.loads.is_empty())
 }
 
 pub fn Outlook.still_to_order(self) -> Int { @plan.sum(day => day.delivered()) }
 
-pub fn Outlook.leftover(self) -> Int { @plan.last()?.closing() else @stock }
+pub fn Outlook.leftover(self) -> Int {
+  claim result == if @plan.is_empty() { @stock } else { @plan[@plan.size - 1].closing() }
+
+  @plan.last()?.closing() else @stock
+}
 
 // Bins that are empty before the chicks come haven't run out.
 pub fn Outlook.has_run_out(self) -> Bool { @levels.last() == 0 and @days_of_feed() == 0 }
 
-pub fn Outlook.first_dry_day(self) -> Age? { @plan.first_where(day => day.runs_dry())?.need.age }
+pub fn Outlook.first_dry_day(self) -> Age? {
+  claim (result is none) == every day in @plan { not day.runs_dry() }
+
+  @plan.first_where(day => day.runs_dry())?.need.age
+}
 
 // How many whole days the feed that's there now would last, or none if it lasts until pickup.
 pub fn Outlook.days_of_feed(self) -> Int? {

@@ -97,3 +97,22 @@ test "any log that's accepted has an outlook, however odd its figures" (
   expect 0 <= outlook.pickup_birds <= flock.live()
   expect outlook.plan.all(day => day.delivered() % 500 == 0)
 }
+
+test "the plan opens at the log's last level, and has each day up to pickup with its own feed" {
+  outlook = on_day(logged([(13, Day { bin_reading: 5000 }), (14, delivery(:finisher, 3000))]), 15)
+  expect outlook.levels[13..] == [5000, 6000] and outlook.stock == 6000
+  expect outlook.plan.map(day => "{day.need.age} {day.need.feed.name} {day.opening}") == [
+    "15 finisher 6000",
+    "16 finisher 4000",
+    "17 withdrawal 2000",
+    "18 withdrawal 4000",
+    "19 withdrawal 2000",
+  ]
+  expect outlook.loads_on(17) == [Load { feed: :withdrawal, pounds: 4000 }]
+}
+
+test "day-old chicks get Starter first" {
+  outlook = on_day(Flock(Setup { ..plain_setup(), opening_feed: 0 }), 0)
+  expect outlook.loads_on(0) == [Load { feed: :starter, pounds: 8000 }]
+  expect Feed.all.map(feed => outlook.to_order_of(feed)) == [12_000, 12_000, 10_000, 6000]
+}
