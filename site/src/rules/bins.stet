@@ -1,8 +1,11 @@
 // Works out what has been in the bins, from the deliveries, the readings and what the birds eat.
+import ./day { Day }
 import ./feed { Feed, Load }
-import ./flock { Flock }
+import ./flock { Flock, agree_through }
 import ./growth
-import ./target { Age }
+import ./target { Age, max_age }
+
+part proofs/bins
 
 // What a flock eats, in thousandths of what its number and its size would suggest. The limits keep
 // a delivery that was never logged from wrecking the forecast.
@@ -19,6 +22,8 @@ pub fn eaten_on(flock: Flock, age: Age, birds: Int, appetite: Appetite) -> Int {
     (result * 1_000_000_000 - exact).abs() <= 500_000_000
   }
 
+  claim if 0 <= birds <= 200_000 { 0 <= result <= 750_000 }
+
   if age >= flock.setup.pickup_age { return 0 }
   by_target = birds * flock.setup.target.intake_at(age)
   (by_target * growth.bend_at(flock, age) * appetite + 500_000_000) / 1_000_000_000
@@ -27,12 +32,18 @@ pub fn eaten_on(flock: Flock, age: Age, birds: Int, appetite: Appetite) -> Int {
 // Compares the feed that really went, between the first reading and the last one up to `age`, with
 // what was expected to go.
 pub fn appetite_by(flock: Flock, age: Age) -> Appetite {
+  claim result == appetite_by_log(flock, age)
+  claim never panics
+
   readings = readings_by(flock, age)
   (first_age, first_level) = readings.first() else return usual_appetite
   (last_age, last_level) = readings[readings.size - 1]
 
   var really = first_level - last_level, expected = 0
-  for day in first_age + 1..=last_age {
+  for day in first_age + 1..last_age + 1 {
+    invariant really == first_level - last_level + delivered_between(flock, first_age, day - 1)
+    invariant expected == expected_between(flock, first_age, day - 1)
+
     really += delivered_on(flock, day)
     expected += eaten_on(flock, day, flock.live_at(day), usual_appetite)
   }
@@ -43,8 +54,12 @@ pub fn appetite_by(flock: Flock, age: Age) -> Appetite {
 }
 
 fn readings_by(flock: Flock, age: Age) -> List<(Age, Int)> {
+  claim result == readings_in(flock.days[..age + 1])
+
   var readings = List<(Age, Int)>()
-  for day in 0..=age {
+  for day in 0..age + 1 {
+    invariant readings == readings_in(flock.days[..day])
+
     if flock.days[day]?.bin_reading is some(level) { readings.push((day, level)) }
   }
 
@@ -56,6 +71,8 @@ fn delivered_on(flock: Flock, age: Age) -> Int { flock.days[age]?.delivered() el
 // What was in the bins at the end of each day up to `age`.
 pub fn levels_through(flock: Flock, age: Age) -> List<Size> {
   claim result.size == age + 1 and follows_the_log(result, flock)
+  claim never panics
+  claim every level in result { level <= 1_000_000 + 4_000_000 * (age + 1) }
 
   // A reading always wins over the estimate.
   claim every day in 0..=age {
@@ -65,6 +82,7 @@ pub fn levels_through(flock: Flock, age: Age) -> List<Size> {
   appetite = appetite_by(flock, age)
   var levels = List<Size>(), level: Size = flock.setup.opening_feed
   for day in 0..=age {
+    invariant level <= 1_000_000 + 4_000_000 * day
     invariant level == (levels.last() else flock.setup.opening_feed)
     invariant every past, closing in levels { closing == level_by_log(flock, past, appetite) }
 
@@ -87,12 +105,17 @@ pub spec fn follows_the_log(levels: [Size], flock: Flock) -> Bool {
 spec fn level_by_log(flock: Flock, age: Age, appetite: Appetite) -> Int {
   if flock.days[age]?.bin_reading is some(reading) { return reading }
   before = if age == 0 { flock.setup.opening_feed } else { level_by_log(flock, age - 1, appetite) }
-  came = if flock.days[age] is some(page) { page.loads.sum(load => load.pounds) } else { 0 }
-  max(0, before + came - eaten_on(flock, age, flock.live_at(age), appetite))
+  max(0, before + came_on(flock.days[age]) - eaten_on(flock, age, flock.live_at(age), appetite))
 }
 
 // All the feed that has gone into the bins by the end of a day, less what's still there.
 pub fn eaten_by(flock: Flock, age: Age) -> Int {
+  spec came = flock.days[..age + 1].sum(came_on)
+  claim result + level_by_log(flock, age, appetite_by(flock, age))
+    == flock.setup.opening_feed + came
+
+  claim never panics
+
   delivered = flock.days[..age + 1].sum(day => day?.delivered() else 0)
   flock.setup.opening_feed + delivered - levels_through(flock, age)[age]
 }
@@ -123,4 +146,49 @@ pub fn delivered_of(flock: Flock, kind: Feed) -> Int {
   loads = flock.days.flat_map(day => day?.loads else [])
   opening = if kind is :starter { flock.setup.opening_feed } else { 0 }
   opening + feed.total_pounds(loads.filter(load => load.feed == kind))
+}
+
+// appetite_by again, without its loops, so that a proof can hold one flock's against another's.
+spec fn appetite_by_log(flock: Flock, age: Age) -> Int {
+  readings = readings_in(flock.days[..age + 1])
+  if readings.size < 2 { return 1000 }
+  (first, opening) = readings[0]
+  (last, closing) = readings[readings.size - 1]
+  went = opening + delivered_between(flock, first, last) - closing
+  half = flock.setup.bin_space / 2
+  (1000 * (went + half) / (expected_between(flock, first, last) + half)).clamp(750, 1250)
+}
+
+spec fn readings_in(days: [Day?]) -> [(Age, Int)] {
+  require days.size <= max_age + 1
+  claim every reading in result { reading.0 < days.size }
+
+  if days.is_empty() { return [] }
+  age: Age = days.size - 1
+  level: Int = days[age]?.bin_reading else return readings_in(days[..age])
+  readings_in(days[..age]) + [(age, level)]
+}
+
+// These two go from the end of one day to the end of another.
+spec fn delivered_between(flock: Flock, first: Age, last: Age) -> Int {
+  claim 0 <= result <= 4_000_000 * last
+
+  if last <= first {
+    0
+  } else {
+    delivered_between(flock, first, last - 1) + came_on(flock.days[last])
+  }
+}
+
+spec fn expected_between(flock: Flock, first: Age, last: Age) -> Int {
+  claim 0 <= result <= 750_000 * last
+
+  if last <= first { return 0 }
+  expected_between(flock, first, last - 1) + eaten_on(flock, last, flock.live_at(last), 1000)
+}
+
+spec fn came_on(day: Day?) -> Int {
+  claim result == (day?.delivered() else 0) and 0 <= result <= 4_000_000
+
+  if day is some(page) { page.loads.sum(load => load.pounds) } else { 0 }
 }

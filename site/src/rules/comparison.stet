@@ -1,7 +1,7 @@
 // Holds a flock against earlier ones. Every figure is for one age, and a flock that wasn't logged
 // that far has no figure, rather than its last one.
 import ./bins
-import ./flock { Flock }
+import ./flock { Flock, agree_through }
 import ./growth
 import ./target { Age }
 
@@ -13,11 +13,31 @@ pub type Measure = weight | losses | water | feed
 // - water is that day's, in tenths of a gallon for a thousand birds;
 // - feed is what's been eaten so far, in hundredths of a pound for each bird placed.
 pub fn figure(flock: Flock, measure: Measure, age: Age) -> Int? {
-  spec is_logged_that_far = any later in age..flock.days.size { flock.days[later] is not none }
-  claim is_logged_that_far or result is none
-  claim if measure is :losses and is_logged_that_far {
+  claim is_logged_as_far_as(flock, age) or result is none
+  claim if measure is :losses and is_logged_as_far_as(flock, age) {
     result
       == share(flock.days[..age + 1].sum(day => day?.lost() else 0), flock.setup.placed, 10_000)
+  }
+
+  claim if measure is :weight and is_logged_as_far_as(flock, age) {
+    if any day in 0..=age { flock.days[day]?.sample is not none } {
+      result == growth.weight_at(flock, age)
+    } else {
+      result is none
+    }
+  }
+
+  claim if measure is :water {
+    if flock.days[age]?.water is some(gallons) {
+      result == share(gallons, flock.live_at(age), 10_000)
+    } else {
+      result is none
+    }
+  }
+
+  claim if measure is :feed and is_logged_as_far_as(flock, age) {
+    eaten = bins.eaten_by(flock, age)
+    if eaten > 0 { result == share(eaten, flock.setup.placed, 100) } else { result is none }
   }
 
   if age > try flock.last_logged() { return none }
@@ -32,7 +52,26 @@ pub fn figure(flock: Flock, measure: Measure, age: Age) -> Int? {
   }
 }
 
+spec fn is_logged_as_far_as(flock: Flock, age: Age) -> Bool {
+  any later in age..flock.days.size { flock.days[later] is not none }
+}
+
+// The harm would be a flock that looks better or worse at one age for what it did later.
+pub proof fn later_pages_are_ignored(a: Flock, b: Flock, measure: Measure, age: Age) {
+  require agree_through(a, b, age) and is_logged_as_far_as(a, age) and is_logged_as_far_as(b, age)
+
+  claim figure(a, measure, age) == figure(b, measure, age)
+
+  growth.bend_ignores_later_pages(a, b, age)
+  bins.eaten_ignores_later_pages(a, b, age)
+}
+
 fn share(part: Int, whole: Int, scale: Int) -> Int? {
+  claim (result is none) == (whole <= 0)
+  claim if result is some(nearest) and part * scale >= 0 {
+    2 * (nearest * whole - part * scale).abs() <= whole
+  }
+
   if whole > 0 { (part * scale + whole / 2) / whole } else { none }
 }
 

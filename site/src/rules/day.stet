@@ -29,4 +29,11 @@ pub fn Day.lost(self) -> Int { @dead + @culled }
 
 pub fn Day.gone(self) -> Int { @dead + @culled + @removed }
 
-pub fn Day.delivered(self) -> Int { total_pounds(@loads) }
+pub fn Day.delivered(self) -> Int {
+  claim never panics
+  claim result == @loads.sum(load => load.pounds) and 0 <= result <= 4_000_000
+
+  prove every i, load in @loads { i <= Int(load.feed) }
+  prove @loads.size <= 4
+  total_pounds(@loads)
+}

@@ -73,6 +73,11 @@ pub fn Flock.live(self) -> Int { @live_at(max_age) }
 // The birds that have died or been culled by the end of a day.
 pub fn Flock.lost_by(self, age: Age) -> Int { @days[..age + 1].sum(day => day?.lost() else 0) }
 
+// Two flocks that differ only in their pages after an age, and in how they turned out.
+pub spec fn agree_through(a: Flock, b: Flock, age: Age) -> Bool {
+  a.setup == b.setup and a.days[..age + 1] == b.days[..age + 1]
+}
+
 pub fn Flock.last_logged(self) -> Age? {
   claim if result is some(last) { @days[last] is not none }
   claim every age in 0..=max_age { @days[age] is none or (result is some(last) and age <= last) }

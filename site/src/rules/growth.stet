@@ -1,5 +1,5 @@
 // Bends the company's target curve to one flock's sample weights.
-import ./flock { Flock }
+import ./flock { Flock, agree_through }
 import ./target { Age }
 
 // A flock's weight in thousandths of its target. The limits keep one mistyped sample from wrecking
@@ -97,4 +97,13 @@ pub fn weight_at(flock: Flock, age: Age) -> Int {
 
 pub fn is_weighed_by(flock: Flock, age: Age) -> Bool {
   flock.days[..age + 1].any(day => day?.sample is not none)
+}
+
+pub proof fn bend_ignores_later_pages(a: Flock, b: Flock, age: Age) {
+  require agree_through(a, b, age)
+
+  claim bend_at(a, age) == bend_at(b, age)
+  claim last_weighed_before(a, age) == last_weighed_before(b, age)
+
+  if age > 0 { bend_ignores_later_pages(a, b, age - 1) }
 }

@@ -1,0 +1,49 @@
+// Shows that the feed eaten by an age doesn't depend on any later page.
+part of bins
+
+pub proof fn eaten_ignores_later_pages(a: Flock, b: Flock, age: Age) {
+  require agree_through(a, b, age)
+
+  claim eaten_by(a, age) == eaten_by(b, age)
+
+  appetite_ignores_later_pages(a, b, age)
+  level_ignores_later_pages(a, b, age, appetite_by(a, age))
+}
+
+proof fn appetite_ignores_later_pages(a: Flock, b: Flock, age: Age) {
+  require agree_through(a, b, age)
+
+  claim appetite_by(a, age) == appetite_by(b, age)
+
+  spec readings = readings_in(a.days[..age + 1])
+  if readings.size >= 2 {
+    stretch_ignores_later_pages(a, b, readings[0].0, readings[readings.size - 1].0)
+  }
+}
+
+proof fn stretch_ignores_later_pages(a: Flock, b: Flock, first: Age, last: Age) {
+  require agree_through(a, b, last)
+
+  claim delivered_between(a, first, last) == delivered_between(b, first, last)
+  claim expected_between(a, first, last) == expected_between(b, first, last)
+
+  meal_ignores_later_pages(a, b, last, usual_appetite)
+  if first < last { stretch_ignores_later_pages(a, b, first, last - 1) }
+}
+
+proof fn level_ignores_later_pages(a: Flock, b: Flock, age: Age, appetite: Appetite) {
+  require agree_through(a, b, age)
+
+  claim level_by_log(a, age, appetite) == level_by_log(b, age, appetite)
+
+  meal_ignores_later_pages(a, b, age, appetite)
+  if age > 0 { level_ignores_later_pages(a, b, age - 1, appetite) }
+}
+
+proof fn meal_ignores_later_pages(a: Flock, b: Flock, age: Age, appetite: Appetite) {
+  require agree_through(a, b, age)
+
+  claim eaten_on(a, age, a.live_at(age), appetite) == eaten_on(b, age, b.live_at(age), appetite)
+
+  growth.bend_ignores_later_pages(a, b, age)
+}
