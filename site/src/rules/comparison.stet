@@ -1,5 +1,6 @@
 // Holds a flock against earlier ones. Every figure is for one age, and a flock that wasn't logged
 // that far has no figure, rather than its last one.
+import time { Date }
 import ./bins
 import ./flock { Flock, agree_through }
 import ./growth
@@ -90,8 +91,55 @@ pub fn compare(flock: Flock, earlier: [Flock], measure: Measure, age: Age) -> Co
 
 // The average of the earlier flocks that have a figure.
 pub fn Comparison.average(self) -> Int? {
+  spec total = @earlier.sum(figure => figure else 0)
+  spec count = @earlier.count(figure => figure is not none)
+  claim (result is none) == (count == 0)
+  claim if result is some(mean) and total >= 0 { 2 * (mean * count - total).abs() <= count }
+
   known = @earlier.filter_map(figure => figure)
   share(known.sum(), known.size, 1)
 }
 
-pub fn Comparison.difference(self) -> Int? { (try @own) - (try @average()) }
+pub fn Comparison.difference(self) -> Int? {
+  claim if @own is some(own) and @average() is some(mean) { result == own - mean } else { result is none }
+
+  (try @own) - (try @average())
+}
+
+// One flock's row in the side-by-side table.
+pub data Standing { name: Text, placed_on: Date, weight: Int?, losses: Int?, water: Int?, feed: Int? }
+
+// The flock's own row comes first, and then one for each earlier flock in turn.
+pub fn side_by_side(flock: Flock, earlier: [Flock], age: Age) -> List<Standing> {
+  claim result.size == 1 + earlier.size and is_standing_of(result[0], flock, age)
+  claim every i, other in earlier { is_standing_of(result[1 + i], other, age) }
+
+  weight = compare(flock, earlier, :weight, age)
+  losses = compare(flock, earlier, :losses, age)
+  water = compare(flock, earlier, :water, age)
+  feed = compare(flock, earlier, :feed, age)
+  List.filled_by(1 + earlier.size, place => {
+    setup = if place == 0 { flock.setup } else { earlier[place - 1].setup }
+    Standing {
+      name: setup.name,
+      placed_on: setup.placed_on,
+      weight: weight.figure_at(place),
+      losses: losses.figure_at(place),
+      water: water.figure_at(place),
+      feed: feed.figure_at(place),
+    }
+  })
+}
+
+fn Comparison.figure_at(self, place: Int) -> Int? {
+  if place == 0 { @own } else { @earlier[place - 1] }
+}
+
+spec fn is_standing_of(row: Standing, flock: Flock, age: Age) -> Bool {
+  row.name == flock.setup.name
+    and row.placed_on == flock.setup.placed_on
+    and row.weight == figure(flock, :weight, age)
+    and row.losses == figure(flock, :losses, age)
+    and row.water == figure(flock, :water, age)
+    and row.feed == figure(flock, :feed, age)
+}

@@ -73,7 +73,7 @@ view AtOneAge(flock: Flock, earlier: List<Flock>, reached: Age) {
       <Curves flocks={@flocks} measure={@measure} age={@age}/>
     </tabs.Panel>
   </section>
-  <Standings flocks={@flocks} age={@age}/>
+  <Standings flock={flock} earlier={earlier} age={@age}/>
 }
 
 view Curves(flocks: List<Flock>, measure: Measure, age: Age) {

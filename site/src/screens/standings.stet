@@ -2,12 +2,12 @@
 import fields
 import locale
 import extra/data_table
-import ../rules/comparison
+import ../rules/comparison { Standing }
 import ../rules/flock { Flock }
 import ../rules/target { Age }
 import ./measures { tones }
 
-data Standing {
+data Row {
   place: Int,
   name: Text,
   placed: Text,
@@ -17,10 +17,11 @@ data Standing {
   feed: Int?,
 }
 
-Standing is fields.Fields
+Row is fields.Fields
 
-pub view Standings(flocks: List<Flock>, age: Age) {
-  live rows = List.filled_by(flocks.size, place => standing_of(flocks[place], place, age))
+pub view Standings(flock: Flock, earlier: List<Flock>, age: Age) {
+  live standings = comparison.side_by_side(flock, earlier, age)
+  live rows = List.filled_by(@standings.size, place => row_for(@standings[place], place))
   live columns = [
     data_table.column("name", "Flock"),
     data_table.column("placed", "Placed", sortable: false),
@@ -51,14 +52,14 @@ pub view Standings(flocks: List<Flock>, age: Age) {
   </section>
 }
 
-fn standing_of(flock: Flock, place: Int, age: Age) -> Standing {
-  Standing {
+fn row_for(standing: Standing, place: Int) -> Row {
+  Row {
     place,
-    name: flock.setup.name,
-    placed: locale.date(flock.setup.placed_on),
-    weight: comparison.figure(flock, :weight, age),
-    losses: comparison.figure(flock, :losses, age),
-    water: comparison.figure(flock, :water, age),
-    feed: comparison.figure(flock, :feed, age),
+    name: standing.name,
+    placed: locale.date(standing.placed_on),
+    weight: standing.weight,
+    losses: standing.losses,
+    water: standing.water,
+    feed: standing.feed,
   }
 }
