@@ -77,8 +77,19 @@ pub const most_compared = 6
 
 // The latest flocks that were placed before this one, newest first.
 pub fn Book.earlier_than(self, flock: Flock) -> List<Flock> {
+  spec candidates = @flocks.values().filter(other => other.setup.placed_on < flock.setup.placed_on)
+  claim result.size == min(candidates.size, 6)
+  claim every other in result { candidates.has(other) }
+
   var earlier = @newest_first().map(id => @flocks[id])
+  prove is_permutation(@newest_first(), @flocks.keys())
+  prove @flocks.keys().map(id => @flocks[id]) == @flocks.values()
+  proof permutation_map(@newest_first(), @flocks.keys(), id => @flocks.get(id) else flock)
+  prove @newest_first().map(id => @flocks.get(id) else flock) == earlier
+  prove @flocks.keys().map(id => @flocks.get(id) else flock) == @flocks.values()
+  prove is_permutation(earlier, @flocks.values())
   earlier.retain(other => other.setup.placed_on < flock.setup.placed_on)
+  prove is_permutation(earlier, candidates)
   earlier.truncate(most_compared)
   earlier
 }

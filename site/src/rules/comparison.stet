@@ -41,6 +41,8 @@ pub fn figure(flock: Flock, measure: Measure, age: Age) -> Int? {
     if eaten > 0 { result == share(eaten, flock.setup.placed, 100) } else { result is none }
   }
 
+  claim never panics
+
   if age > try flock.last_logged() { return none }
   match measure {
     :weight => if growth.is_weighed_by(flock, age) { growth.weight_at(flock, age) } else { none }
@@ -101,13 +103,24 @@ pub fn Comparison.average(self) -> Int? {
 }
 
 pub fn Comparison.difference(self) -> Int? {
-  claim if @own is some(own) and @average() is some(mean) { result == own - mean } else { result is none }
+  claim if @own is some(own) and @average() is some(mean) {
+    result == own - mean
+  } else {
+    result is none
+  }
 
   (try @own) - (try @average())
 }
 
 // One flock's row in the side-by-side table.
-pub data Standing { name: Text, placed_on: Date, weight: Int?, losses: Int?, water: Int?, feed: Int? }
+pub data Standing {
+  name: Text,
+  placed_on: Date,
+  weight: Int?,
+  losses: Int?,
+  water: Int?,
+  feed: Int?,
+}
 
 // The flock's own row comes first, and then one for each earlier flock in turn.
 pub fn side_by_side(flock: Flock, earlier: [Flock], age: Age) -> List<Standing> {

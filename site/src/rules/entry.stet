@@ -45,6 +45,18 @@ pub fn pounds_of(loads: [Load], feed: Feed) -> Pounds? {
 
 pub fn Entry.day(self) -> Day {
   claim result.gone() == (@dead else 0) + (@culled else 0) + (@removed else 0)
+  claim result.lost() == (@dead else 0) + (@culled else 0)
+  claim result.water == @water and result.sample == @sample and result.bin_reading == @bin_reading
+  claim every feed: Feed {
+    typed = match feed {
+      :starter => @starter
+      :grower => @grower
+      :finisher => @finisher
+      :withdrawal => @withdrawal
+    }
+
+    result.loads.sum(load => if load.feed == feed { load.pounds } else { 0 }) == (typed else 0)
+  }
 
   var loads = List<Load>()
   for (feed, amount) in [

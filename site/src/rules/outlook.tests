@@ -116,3 +116,20 @@ test "day-old chicks get Starter first" {
   expect outlook.loads_on(0) == [Load { feed: :starter, pounds: 8000 }]
   expect Feed.all.map(feed => outlook.to_order_of(feed)) == [12_000, 12_000, 10_000, 6000]
 }
+
+test "the largest figures that a book can hold have an outlook" {
+  setup = Setup {
+    ..plain_setup(),
+    placed: 200_000,
+    pickup_age: 70,
+    bin_space: each(1000, 1_000_000),
+    opening_feed: 1_000_000,
+    truck: 1_000_000,
+    target: Target { weeks: List.filled(11, Week { weight: pounds(1), intake: 2000 }) },
+  }
+
+  today = each(0, 35, 71)
+  page = Day { ..delivery(:starter, 1_000_000), sample: pounds(2000) }
+  outlook = on_day(logged(List.filled_by(today, age => (age, page)), setup: setup), today)
+  expect outlook.levels.size == today and outlook.pickup_birds == 200_000
+}

@@ -6,6 +6,9 @@ pub const alarming_percent = 10
 
 const days_looked_back = 3
 
+// The largest reading, scaled from the smallest intake to the largest.
+const most_expected = 100_000 * 2000
+
 // A day's drinking, and what the days before it would have led her to expect.
 pub data Drop { age: Age, gallons: Int, expected: Int, percent: Int }
 
@@ -47,6 +50,8 @@ pub fn current_drop(flock: Flock) -> Drop? {
       and drop.gallons * 10 <= drop.expected * 9
       and every later in drop.age + 1..flock.setup.pickup_age { flock.days[later]?.water is none }
   }
+
+  claim never panics
 
   if flock.pickup is not none { return none }
   for began in 0..flock.setup.pickup_age {
@@ -109,11 +114,17 @@ pub proof fn alert_stays_while_no_better(flock: Flock, began: Age, drop: Drop) {
 pub fn expected_gallons(flock: Flock, age: Age) -> Int? {
   // An empty house is expected to drink nothing, so it's never flagged.
   claim if result is some(expected) and flock.live_at(age) == 0 { expected == 0 }
+  claim if result is some(expected) { 0 <= expected <= most_expected }
 
   var scaled = List<Int>()
   for earlier in max(0, age - days_looked_back)..age {
+    invariant every reading in scaled { 0 <= reading <= most_expected }
+
     gallons = flock.days[earlier]?.water else continue
     thirst_then = thirst(flock, earlier)
+    prove flock.live_at(age) <= flock.live_at(earlier)
+    prove thirst(flock, age) <= 2000 * thirst_then
+    prove gallons * thirst(flock, age) <= most_expected * thirst_then
     if thirst_then > 0 { scaled.push(gallons * thirst(flock, age) / thirst_then) }
   }
 
