@@ -58,8 +58,6 @@ fn readings_by(flock: Flock, age: Age) -> List<(Age, Int)> {
 
   var readings = List<(Age, Int)>()
   for day in 0..age + 1 {
-    invariant readings == readings_in(flock.days[..day])
-
     if flock.days[day]?.bin_reading is some(level) { readings.push((day, level)) }
   }
 

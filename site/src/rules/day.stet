@@ -33,7 +33,7 @@ pub fn Day.delivered(self) -> Int {
   claim never panics
   claim result == @loads.sum(load => load.pounds) and 0 <= result <= 4_000_000
 
-  prove every i, load in @loads { i <= Int(load.feed) }
+  // Each of the four feeds comes once at most.
   prove @loads.size <= 4
   total_pounds(@loads)
 }

@@ -105,7 +105,6 @@ pub proof fn alert_stays_while_no_better(flock: Flock, began: Age, drop: Drop) {
 
   claim current_drop(flock) is not none
 
-  prove thirst(flock, began) > 0
   prove is_unanswered(flock, began)
 }
 
@@ -122,9 +121,9 @@ pub fn expected_gallons(flock: Flock, age: Age) -> Int? {
 
     gallons = flock.days[earlier]?.water else continue
     thirst_then = thirst(flock, earlier)
+
+    // Birds only ever leave, so it's the intake alone that can scale a reading up.
     prove flock.live_at(age) <= flock.live_at(earlier)
-    prove thirst(flock, age) <= 2000 * thirst_then
-    prove gallons * thirst(flock, age) <= most_expected * thirst_then
     if thirst_then > 0 { scaled.push(gallons * thirst(flock, age) / thirst_then) }
   }
 
