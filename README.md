@@ -14,6 +14,15 @@ real farm.
 
 Serve site/dist at the top of a site, with index.html for any address that isn't a file.
 
+## Open questions
+
+- May Finisher run a little way into the withdrawal days? Each feed is rounded up to the mill's
+  step, so up to 499 lb can. If the pickup is moved earlier, more may already be in the bins, and
+  nothing warns of that. It matters if Finisher is medicated.
+- Should she be able to dismiss a water alert? The book can't tell sick birds from a mended leak or
+  the end of a hot spell, so those keep it up too, until the birds grow into the old figure. Late in
+  a flock, that can be until pickup.
+
 ## Using it
 
 It opens on a sample farm, which isn't saved. **Start your own flock** asks for the birds, the bins,
@@ -30,35 +39,52 @@ the mill's days and the company's curve. The curve that's filled in is only a ty
 
 **Live birds equal those placed, less all recorded losses and removals.** It's proved that the count
 on any day is just that sum and is never negative, and that a corrected or erased page changes it by
-exactly the difference. A page is refused only if it takes more birds than there are, has a feed out
-of order or is after pickup. The form also refuses figures that can only be slips, which is only
-tested.
+exactly the difference. Closing or reopening a flock keeps its pages and its count, and adding,
+changing or deleting one leaves the others alone. A page is refused only if it takes more birds than
+there are, has a feed out of order or is after pickup. The form also refuses figures that can only
+be slips, which is only tested.
 
-**A suggested delivery never exceeds the bin space expected that day.** It's proved that each one
-fits on top of that morning's expected level, and that each level follows from the day before. What
-the birds will eat, and so what's in the bins now, are estimates that are only tested.
+**A suggested delivery never exceeds the bin space expected that day.** It's proved, of the plan
+that the screens use, that each one fits on top of that morning's expected level. The plan has every
+day that's left before pickup, and opens at the level that the log's readings and deliveries give,
+less what the birds are reckoned to have eaten. Each later level follows from the day before.
 
 **Feeds stay in their proper order:** Starter, Grower, Finisher, Withdrawal. It's proved that the
 log never has a feed on a later day than one that should follow it, and that the suggestions go on
-in order from the last feed delivered. How much of each feed is suggested is only tested.
+in order from the last feed delivered. No feed is suggested until there's enough for the days before
+its own, apart from those of a feed that the log has already gone past. Nor does a suggested feed
+run on past its own days by as much as 500 lb.
 
-**Flocks are compared only at equal ages.** It's proved that the flock's figure and those that it's
-averaged against are all asked for at one age, that a flock which wasn't logged that far has none,
-and that its losses are those up to that age. That later pages don't affect the other three measures
-is tested on generated logs. The table and the chart beside them are only tested.
+**Flocks are compared only at equal ages.** It's proved that the flock's figure, those that it's
+averaged against and the side-by-side rows are all taken at one age, and that a flock which wasn't
+logged that far has no figure and isn't in the average. For one that was, nothing on a later page
+changes its weight, losses, water or feed at that age. Only flocks that were placed earlier are
+compared. That they're the latest six is only tested, and so is the chart.
 
 These are proved too:
 
 - If the birds eat what's forecast, the plan never lets the bins run dry, provided that there's
   enough until the mill's next day, and that the bins hold each stretch between its days with 500 lb
-  to spare. Listing the days to be fed, and the mill's among them, is only tested.
+  to spare. It orders only for the mill's days. Finding those from the calendar is only tested.
 - A plan that orders anything expects less than 500 lb to be left at pickup.
+- A day's feed is the company's figure for that many birds, scaled by the curve's bend and by the
+  appetite that the bin readings show. The birds that are forecast are no more than are alive, and
+  no fewer than a loss of 2 in 1,000 for each day of age would leave. Their exact number is only
+  tested.
+- The curve starts on target, and its bend changes only on a day with a sample. One that's taken n
+  days after the last, or after placement, closes n parts in n + 3 of the gap. So after day 0 it
+  pulls at least a quarter of the way, rounded down, and never past itself. A sample counts as
+  50% to 150% of target.
 - Samples that are all at or over target never bend the curve under it, nor the other way round.
 - A day is flagged just when its water is 10% or more below what was expected, unless it's the day
-  of pickup or none was expected. Working out what to expect is only tested.
+  of pickup or none was expected. An open flock has an alert just when some flagged day has no later
+  reading that shows the birds drinking again, as defined below. Working out what to expect, and
+  scaling that to a later day, are only tested.
 
-The proofs say nothing about a call that panics. The pickup forecast, saving, backups and all that
-the screens show are only tested, mostly against figures that were worked out by hand.
+It's proved that working out the bins' past levels, a flock's figure or the water alert can't panic.
+The other proofs, including the plan's, say nothing about a call that panics. No proof says that
+real birds will eat or grow as forecast. The pickup forecast, saving, backups, and what the screens
+pass to the rules and show are only tested, mostly against figures that were worked out by hand.
 
 ## Where the brief was silent
 
@@ -70,7 +96,8 @@ the screens show are only tested, mostly against figures that were worked out by
 - Expected water is the middle of the last three days' readings, scaled for the birds' number and
   growth.
 - A drop's alert stays until a reading is less than 10% short of what was expected when it began,
-  scaled in the same way, or is as many gallons as were expected then.
+  scaled in the same way, or is as many gallons as were expected then. Meanwhile it shows the latest
+  reading before the day of pickup. A reading from an emptied house ends it too.
 - The forecast carries the usual daily loss forward, up to 2 birds in 1,000. It doesn't know of a
   thinning until that's logged. Birds aren't fed on the day of pickup.
 - A delivery comes in the morning, in steps of 500 lb, and may have several feeds. It's timed to

@@ -6,6 +6,9 @@ import ./target { Age }
 // The mill fills orders in steps of a quarter ton.
 pub const order_step = 500
 
+// The claims have their own figure, so that a larger step can't loosen them unnoticed.
+const promised_margin = 500
+
 // One day that's still to be fed. `feed` is the one that the program calls for.
 pub data Need { age: Age, eats: Size, feed: Feed, is_mill_day: Bool }
 
@@ -58,7 +61,7 @@ spec fn is_in_order(loads: [Load], latest_feed: Feed) -> Bool {
 // the birds will eat by its last day, rounded up to the mill's step.
 pub spec fn has_no_feed_late(loads: [Load], level: Int, ahead: [Need]) -> Bool {
   every load in loads {
-    level + pounds_through(loads, load.feed) < due_through(ahead, load.feed) + order_step
+    level + pounds_through(loads, load.feed) < due_through(ahead, load.feed) + promised_margin
   }
 }
 
@@ -91,7 +94,7 @@ pub spec fn are_due_in_order(needs: [Need]) -> Bool {
 // of its days to the next.
 pub spec fn can_be_fed(needs: [Need], stock: Int, bin_space: Int) -> Bool {
   stock >= eaten_while_closed(needs) and every i in 0..needs.size {
-    needs[i].eats + eaten_while_closed(needs[i + 1..]) <= bin_space - order_step
+    needs[i].eats + eaten_while_closed(needs[i + 1..]) <= bin_space - promised_margin
   }
 }
 
@@ -123,7 +126,7 @@ pub fn plan(needs: [Need], supply: Supply) -> List<PlannedDay> {
   }
 
   claim if result.any(day => not day.loads.is_empty()) {
-    result[result.size - 1].closing() < order_step
+    result[result.size - 1].closing() < promised_margin
   }
 
   var days = List<PlannedDay>(), level = supply.stock, latest_feed = supply.latest_feed
