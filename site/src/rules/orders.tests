@@ -79,3 +79,14 @@ test "only Withdrawal is ordered for the withdrawal days, whatever came last" {
   latest_feed = each(Feed.starter, Feed.grower, Feed.finisher, Feed.withdrawal)
   expect orders("ww", Supply { ..roomy, latest_feed }) == ["day 0: 4000 withdrawal"]
 }
+
+test "rounding to the mill's step never carries an earlier feed into the withdrawal days" {
+  expect orders("ffww", Supply { ..roomy, stock: 499 })
+    == ["day 0: 3500 finisher", "day 0: 4500 withdrawal"]
+  expect orders("ssww", Supply { ..roomy, stock: 499 })
+    == ["day 0: 3500 starter", "day 0: 4500 withdrawal"]
+}
+
+test "a program with no withdrawal days gets no Withdrawal" {
+  expect orders("ffff", Supply { ..roomy, stock: 499 }) == ["day 0: 8000 finisher"]
+}
