@@ -65,6 +65,16 @@ pub spec fn has_no_feed_late(loads: [Load], level: Int, ahead: [Need]) -> Bool {
   }
 }
 
+// The other feeds may be medicated, so not a pound of them is ordered for the withdrawal days.
+pub spec fn keeps_withdrawal_clear(loads: [Load], level: Int, ahead: [Need]) -> Bool {
+  if ahead.any(need => need.feed is :withdrawal) {
+    every load in loads {
+      load.feed is :withdrawal
+        or level + pounds_through(loads, :finisher) <= due_through(ahead, :finisher)
+    }
+  }
+}
+
 // No feed is ordered until there's enough for all the days before its own. That leaves out the days
 // of a feed that the log has already gone past.
 pub spec fn has_no_feed_early(loads: [Load], level: Int, ahead: [Need], latest_feed: Feed) -> Bool {
@@ -114,6 +124,7 @@ pub fn plan(needs: [Need], supply: Supply) -> List<PlannedDay> {
   claim every day in result { day.need.is_mill_day or day.loads.is_empty() }
 
   claim every i, day in result { has_no_feed_late(day.loads, day.opening, needs[i..]) }
+  claim every i, day in result { keeps_withdrawal_clear(day.loads, day.opening, needs[i..]) }
   claim if are_due_in_order(needs) {
     every i, day in result {
       has_no_feed_early(day.loads, day.opening, needs[i..], supply.latest_feed)
@@ -143,6 +154,7 @@ pub fn plan(needs: [Need], supply: Supply) -> List<PlannedDay> {
     }
 
     invariant every j, day in days { has_no_feed_late(day.loads, day.opening, needs[j..]) }
+    invariant every j, day in days { keeps_withdrawal_clear(day.loads, day.opening, needs[j..]) }
     invariant if are_due_in_order(needs) {
       every j, day in days {
         has_no_feed_early(day.loads, day.opening, needs[j..], supply.latest_feed)
@@ -211,6 +223,7 @@ fn split_by_feed(pounds: Size, ahead: [Need], level: Size, latest_feed: Feed) ->
   claim total_pounds(result) == pounds and result.is_empty() == (pounds == 0)
   claim is_in_order(result, latest_feed)
   claim has_no_feed_early(result, level, ahead, latest_feed)
+  claim keeps_withdrawal_clear(result, level, ahead)
   claim if level + pounds < ahead.sum(need => need.eats) + order_step {
     has_no_feed_late(result, level, ahead)
   }

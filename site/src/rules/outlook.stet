@@ -44,6 +44,7 @@ pub fn Outlook.of(flock: Flock, today: Date) -> Outlook {
   claim every i, day in result.plan {
     orders.has_no_feed_late(day.loads, day.opening, needs[i..])
       and orders.has_no_feed_early(day.loads, day.opening, needs[i..], flock.latest_feed())
+      and orders.keeps_withdrawal_clear(day.loads, day.opening, needs[i..])
   }
 
   // These are the two harms, as the screens ask about them.
