@@ -67,7 +67,7 @@ pub spec fn has_no_feed_late(loads: [Load], level: Int, ahead: [Need]) -> Bool {
 
 // The other feeds may be medicated, so not a pound of them is ordered for the withdrawal days.
 pub spec fn keeps_withdrawal_clear(loads: [Load], level: Int, ahead: [Need]) -> Bool {
-  if ahead.any(need => need.feed is :withdrawal) {
+  if has_withdrawal_days(ahead) {
     every load in loads {
       load.feed is :withdrawal
         or level + pounds_through(loads, :finisher) <= due_through(ahead, :finisher)
@@ -79,10 +79,22 @@ pub spec fn keeps_withdrawal_clear(loads: [Load], level: Int, ahead: [Need]) -> 
 // of a feed that the log has already gone past.
 pub spec fn has_no_feed_early(loads: [Load], level: Int, ahead: [Need], latest_feed: Feed) -> Bool {
   every feed: Feed {
-    if not feed.is_before(latest_feed) and any load in loads { feed.is_before(load.feed) } {
-      level + pounds_through(loads, feed) >= due_through(ahead, feed)
+    every load in loads {
+      if not feed.is_before(latest_feed) and feed.is_before(load.feed) {
+        level + pounds_through(loads, feed) + head_start(load.feed, ahead)
+          >= due_through(ahead, feed)
+      }
     }
   }
+}
+
+// Withdrawal alone may start early, by less than a step, since the feed before it is rounded down.
+spec fn head_start(feed: Feed, ahead: [Need]) -> Int {
+  if feed is :withdrawal and has_withdrawal_days(ahead) { promised_margin - 1 } else { 0 }
+}
+
+spec fn has_withdrawal_days(needs: [Need]) -> Bool {
+  any need in needs { need.feed is :withdrawal }
 }
 
 // These two count a feed together with those before it.
@@ -164,7 +176,7 @@ pub fn plan(needs: [Need], supply: Supply) -> List<PlannedDay> {
     // The plan goes past a feed only once the bins have enough for its days.
     invariant every feed: Feed {
       if are_due_in_order(needs) and Int(supply.latest_feed) <= Int(feed) < Int(latest_feed) {
-        level >= due_through(needs[i..], feed)
+        level + head_start(latest_feed, needs[i..]) >= due_through(needs[i..], feed)
       }
     }
 
@@ -228,17 +240,30 @@ fn split_by_feed(pounds: Size, ahead: [Need], level: Size, latest_feed: Feed) ->
     has_no_feed_late(result, level, ahead)
   }
 
-  var loads = List<Load>(), left = pounds
-  for feed in [Feed.starter, :grower, :finisher] {
-    if feed.is_before(latest_feed) { continue }
-    due = ahead.sum(need => if feed.is_before(need.feed) { 0 } else { need.eats })
-    share = min(left, rounded_up(due - level - (pounds - left)))
-    if share > 0 { loads.push(Load { feed, pounds: share }) }
-    left -= share
+  // The other feeds are rounded up, but never into the withdrawal days.
+  most = if ahead.any(need => need.feed is :withdrawal) {
+    min(pounds, rounded_down(eaten_through(ahead, :finisher) - level))
+  } else {
+    pounds
   }
 
-  if left > 0 { loads.push(Load { feed: :withdrawal, pounds: left }) }
+  var loads = List<Load>(), given: Size = 0
+  for feed in [Feed.starter, :grower, :finisher] {
+    if feed.is_before(latest_feed) { continue }
+    share = min(most - given, rounded_up(eaten_through(ahead, feed) - level - given))
+    if share > 0 { loads.push(Load { feed, pounds: share }) }
+    given += share
+  }
+
+  if given < pounds {
+    loads.push(Load { feed: :withdrawal, pounds: pounds - given })
+  }
+
   loads
+}
+
+fn eaten_through(needs: [Need], feed: Feed) -> Int {
+  needs.sum(need => if feed.is_before(need.feed) { 0 } else { need.eats })
 }
 
 fn rounded_down(pounds: Int) -> Size { max(0, pounds) / order_step * order_step }

@@ -69,8 +69,8 @@ test "nothing is ordered while there's too much already, or no day is left" {
 }
 
 test "a feed is rounded up to the mill's step, and the next one makes up the rest" {
-  expect orders("ffww", Supply { ..roomy, stock: 499 })
-    == ["day 0: 4000 finisher", "day 0: 4000 withdrawal"]
+  expect orders("ggff", Supply { ..roomy, stock: 499 })
+    == ["day 0: 4000 grower", "day 0: 4000 finisher"]
   expect orders("ffww", Supply { ..roomy, stock: 500 })
     == ["day 0: 3500 finisher", "day 0: 4000 withdrawal"]
 }

@@ -8,7 +8,7 @@ test "each delivery is listed beside the space that's expected for it" {
   tab = open_with([ten_day_flock()], address: "/feed")
   expect rows(tab, ".deliveries", 5) == [
     "Tue, Mar 2 | 11 | Finisher | 6,000 | 6,926",
-    "Fri, Mar 5 | 14 | 2,500 lb Finisher + 3,500 lb Withdrawal | 6,000 | 6,704",
+    "Fri, Mar 5 | 14 | 2,000 lb Finisher + 4,000 lb Withdrawal | 6,000 | 6,704",
     "Mon, Mar 8 | 17 | Withdrawal | 2,500 | 6,482",
   ]
 }
@@ -19,7 +19,7 @@ test "the order can be copied for the mill" {
   expect tab.copied()?.lines() == [
     "Feed order for Plain",
     "Tue, Mar 2: 6,000 lb Finisher",
-    "Fri, Mar 5: 2,500 lb Finisher + 3,500 lb Withdrawal",
+    "Fri, Mar 5: 2,000 lb Finisher + 4,000 lb Withdrawal",
     "Mon, Mar 8: 2,500 lb Withdrawal",
   ]
 }
@@ -29,8 +29,8 @@ test "each feed has its days, what has come and what's to come" {
   expect tab.texts(css(".totals span, .totals small")).chunks(4).map(it => it.join(" | ")) == [
     "Starter | Days 0 to 5 | 12,000 lb delivered | 0 lb to order",
     "Grower | Days 6 to 11 | 7,000 lb delivered | 0 lb to order",
-    "Finisher | Days 12 to 16 | 0 lb delivered | 8,500 lb to order",
-    "Withdrawal | Days 17 to 19 | 0 lb delivered | 6,000 lb to order",
+    "Finisher | Days 12 to 16 | 0 lb delivered | 8,000 lb to order",
+    "Withdrawal | Days 17 to 19 | 0 lb delivered | 6,500 lb to order",
   ]
 }
 
