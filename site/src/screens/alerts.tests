@@ -1,7 +1,7 @@
 import test_tabs { BrowserTab, css, wait }
 import ../pages { open_with, placed_days_ago, ten_day_flock }
 import ../rules/day { Day }
-import ../rules/examples { logged }
+import ../rules/examples { delivery, logged }
 import ../rules/setup { Setup }
 
 with test_tabs
@@ -49,4 +49,16 @@ test "a book that's started partway through a flock asks for a bin level" {
 test "more feed than the birds will eat is flagged" {
   tab = open_with([logged([(17, Day { bin_reading: 9000 })], setup: placed_days_ago(18))])
   expect alerts(tab) == ["About 5,000 lb of feed will be left over."]
+}
+
+test "a pickup that's moved earlier warns of the Finisher that's already in the bins" {
+  page = Day { ..delivery(:finisher, 7000), bin_reading: 7000 }
+  tab = open_with([logged([(11, page)], setup: placed_days_ago(12))])
+  expect alerts(tab) == []
+  tab.click("Setup")
+  tab.type("Pickup age (days)", "17")
+  tab.click("Save the setup")
+
+  // Withdrawal now starts on day 14, and the two days before it take 4,000 lb.
+  expect alerts(tab) == ["About 3,000 lb of earlier feed will run into the withdrawal days."]
 }
