@@ -62,3 +62,31 @@ test "a pickup that's moved earlier warns of the Finisher that's already in the 
   // Withdrawal now starts on day 14, and the two days before it take 4,000 lb.
   expect alerts(tab) == ["About 3,000 lb of earlier feed will run into the withdrawal days."]
 }
+
+type HalfBin = Int where 1 <= it <= 5000
+type FewDays = Int where 0 <= it <= 4
+
+test "earlier feed that will be there on a withdrawal day is flagged, and only that" (
+  finisher: HalfBin,
+  withdrawal: HalfBin,
+  days_left: FewDays,
+  withdrawal_days: FewDays,
+) {
+  setup = Setup { ..placed_days_ago(12), pickup_age: 12 + days_left, withdrawal_days }
+  last_night = Day { ..delivery(:withdrawal, withdrawal), bin_reading: finisher + withdrawal }
+  tab = open_with([logged([(10, delivery(:finisher, 9000)), (11, last_night)], setup: setup)])
+
+  var left: Int = finisher, expected = List<Text>()
+  for days_to_pickup in reverse 1..=days_left {
+    if days_to_pickup <= withdrawal_days and left > 0 {
+      expected.push(
+        "About {left.with_commas()} lb of earlier feed will run into the withdrawal days."
+      )
+      break
+    }
+
+    left -= 2000
+  }
+
+  expect alerts(tab).filter(alert => alert.contains("withdrawal")) == expected
+}
