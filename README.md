@@ -16,9 +16,9 @@ Serve site/dist at the top of a site, with index.html for any address that isn't
 
 ## Open questions
 
-- May Finisher run a little way into the withdrawal days? Each feed is rounded up to the mill's
-  step, so up to 499 lb can. If the pickup is moved earlier, more may already be in the bins, and
-  nothing warns of that. It matters if Finisher is medicated.
+- Should the plan keep a margin before the withdrawal days? It orders Finisher to run out just
+  before them, so birds that eat a little less leave some over. The page warns of any amount, but
+  by then it's in the bins. Starting Withdrawal a day early would mostly prevent that.
 - Should she be able to dismiss a water alert? The book can't tell sick birds from a mended leak or
   the end of a hot spell, so those keep it up too, until the birds grow into the old figure. Late in
   a flock, that can be until pickup.
@@ -54,7 +54,8 @@ log never has a feed on a later day than one that should follow it, and that the
 in order from the last feed delivered. No feed is suggested until there's enough for the days before
 its own, apart from those of a feed that the log has already gone past. Withdrawal alone may start
 early, by less than 500 lb. No suggested feed runs on past its own days by as much as 500 lb, and
-none runs into the withdrawal days at all, if the birds eat what's forecast.
+none runs into the withdrawal days at all, if the birds eat what's forecast. The warning about feed
+that's already in the bins and will run into them is only tested.
 
 **Flocks are compared only at equal ages.** It's proved that the flock's figure, those that it's
 averaged against and the side-by-side rows are all taken at one age, and that a flock which wasn't

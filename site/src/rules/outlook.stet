@@ -163,6 +163,13 @@ pub fn Outlook.first_dry_day(self) -> Age? {
   @plan.first_where(day => day.runs_dry())?.need.age
 }
 
+// The pounds of other feeds that are in the bins now, and will still be there on a withdrawal day.
+pub fn Outlook.late_for_withdrawal(self, flock: Flock) -> Int {
+  first = @plan.find_where(day => day.need.feed is :withdrawal) else return 0
+  earlier = bins.contents(flock, @stock).filter(layer => layer.feed is not :withdrawal)
+  max(0, earlier.sum(layer => layer.pounds) - @plan[..first].sum(day => day.need.eats))
+}
+
 // How many whole days the feed that's there now would last, or none if it lasts until pickup.
 pub fn Outlook.days_of_feed(self) -> Int? {
   var left: Int = @stock

@@ -32,6 +32,8 @@ pub view WaterAlert(flock: Flock) {
 }
 
 pub view FeedAlerts(flock: Flock, outlook: Outlook) {
+  late = outlook.late_for_withdrawal(flock)
+
   if outlook.has_run_out() {
     <Alert tone="danger" icon={icons.triangle_alert} title="By the book, the bins are empty.">
       "If they are, call the mill now. If they aren't, log any missing delivery or today's bin "
@@ -44,6 +46,15 @@ pub view FeedAlerts(flock: Flock, outlook: Outlook) {
       title="The bins will run dry on {words.day(flock.setup.date_at(age))}."
     >
       "The mill's usual days can't cover it. Check the bins, and ask for an extra delivery."
+    </Alert>
+  }
+  if late > 0 {
+    <Alert
+      tone="warning"
+      icon={icons.triangle_alert}
+      title="About {words.pounds(late)} of earlier feed will run into the withdrawal days."
+    >
+      "It's already in the bins, and isn't logged as Withdrawal. If it's medicated, call your company."
     </Alert>
   }
   if not outlook.plan.is_empty() and outlook.leftover() >= orders.order_step {

@@ -48,7 +48,10 @@ test "a book that's started partway through a flock asks for a bin level" {
 
 test "more feed than the birds will eat is flagged" {
   tab = open_with([logged([(17, Day { bin_reading: 9000 })], setup: placed_days_ago(18))])
-  expect alerts(tab) == ["About 5,000 lb of feed will be left over."]
+  expect alerts(tab) == [
+    "About 9,000 lb of earlier feed will run into the withdrawal days.",
+    "About 5,000 lb of feed will be left over.",
+  ]
 }
 
 test "a pickup that's moved earlier warns of the Finisher that's already in the bins" {
