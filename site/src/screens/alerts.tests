@@ -93,3 +93,13 @@ test "earlier feed that will be there on a withdrawal day is flagged, and only t
 
   expect alerts(tab).filter(alert => alert.contains("withdrawal")) == expected
 }
+
+test "a delivery that the bins couldn't have held is flagged, until a level is logged" {
+  tab = open_with([ten_day_flock()])
+  tab.type("Finisher", "16000")
+  tab.click("Save day 10")
+  expect alerts(tab) == ["By the book, the bins had more than they hold on day 10."]
+  tab.type("Bin level (lb) All bins, at day's end", "9000")
+  tab.click("Save day 10")
+  expect alerts(tab) == []
+}
