@@ -103,3 +103,25 @@ test "a delivery that the bins couldn't have held is flagged, until a level is l
   tab.click("Save day 10")
   expect alerts(tab) == []
 }
+
+type Truckload = Int where 1 <= it <= 20_000
+type Truckloads = List<Truckload> where 1 <= it.size <= 6
+
+test "a level that can't be right is flagged for as long as the plan rests on it" (
+  loads: Truckloads,
+  days_since: FewDays,
+) {
+  pages = List.filled_by(loads.size, age => (age, delivery(:starter, loads[age])))
+  tab = open_with([logged(pages, setup: placed_days_ago(loads.size + days_since))])
+
+  var level = 8000, expected = List<Text>()
+  for age, pounds in loads {
+    level = max(0, level + pounds - 2000)
+    if level > 10_000 {
+      expected.push("By the book, the bins had more than they hold on day {age}.")
+      break
+    }
+  }
+
+  expect alerts(tab).filter(alert => alert.contains("more than they hold")) == expected
+}
