@@ -163,6 +163,14 @@ pub fn Outlook.first_dry_day(self) -> Age? {
   @plan.first_where(day => day.runs_dry())?.need.age
 }
 
+// The first day since the last reading that ended with more in the bins than they hold. Every level
+// after it is too high, so the plan orders too little.
+pub fn Outlook.overfull_day(self, flock: Flock) -> Int? {
+  if @plan.is_empty() { return none }
+  since = flock.days.find_last_where(day => day?.bin_reading is not none) else 0
+  since + try @levels[since..].find_where(level => level > flock.setup.bin_space)
+}
+
 // The pounds of other feeds that are in the bins now, and will still be there on a withdrawal day.
 pub fn Outlook.late_for_withdrawal(self, flock: Flock) -> Int {
   first = @plan.find_where(day => day.need.feed is :withdrawal) else return 0

@@ -32,8 +32,6 @@ pub view WaterAlert(flock: Flock) {
 }
 
 pub view FeedAlerts(flock: Flock, outlook: Outlook) {
-  late = outlook.late_for_withdrawal(flock)
-
   if outlook.has_run_out() {
     <Alert tone="danger" icon={icons.triangle_alert} title="By the book, the bins are empty.">
       "If they are, call the mill now. If they aren't, log any missing delivery or today's bin "
@@ -48,6 +46,22 @@ pub view FeedAlerts(flock: Flock, outlook: Outlook) {
       "The mill's usual days can't cover it. Check the bins, and ask for an extra delivery."
     </Alert>
   }
+  if outlook.overfull_day(flock) is some(age) {
+    <Alert
+      tone="danger"
+      icon={icons.triangle_alert}
+      title="By the book, the bins had more than they hold on day {age}."
+    >
+      "The plan may be short of feed. Check the deliveries in the log, or log today's bin level."
+    </Alert>
+  } else {
+    <SurplusAlerts flock={flock} outlook={outlook}/>
+  }
+}
+
+view SurplusAlerts(flock: Flock, outlook: Outlook) {
+  late = outlook.late_for_withdrawal(flock)
+
   if late > 0 {
     <Alert
       tone="warning"
