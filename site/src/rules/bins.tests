@@ -31,3 +31,19 @@ test "heavier birds eat more, and none eat on the day of pickup" {
   flock = logged([(7, Day { sample: pounds(187) })])
   expect [6, 7, 19, 20].map(age => eaten_on(flock, age, 10_000, 1000)) == [2000, 2140, 2140, 0]
 }
+
+test "birds that had nothing to eat aren't taken to have a small appetite" {
+  // The 6,000 lb lasted three of these five days.
+  flock = logged([(0, Day { bin_reading: 6000 }), (5, Day { bin_reading: 0 })])
+  expect appetite_by(flock, 5) == 1000
+}
+
+test "bins that emptied sooner than expected still show a large appetite" {
+  // 11,500 lb went where 10,000 were expected.
+  flock = logged([
+    (0, Day { bin_reading: 6000 }),
+    (3, delivery(:starter, 5500)),
+    (5, Day { bin_reading: 0 }),
+  ])
+  expect appetite_by(flock, 5) == 1100
+}
