@@ -47,3 +47,23 @@ test "bins that emptied sooner than expected still show a large appetite" {
   ])
   expect appetite_by(flock, 5) == 1100
 }
+
+type Truckload = Int where 1 <= it <= 4000
+data FarmDay { truck: Truckload?, is_read: Bool }
+type FarmDays = List<FarmDay> where it.size <= 20
+
+test "birds that eat just what's expected whenever there's feed have the usual appetite" (
+  days: FarmDays,
+) {
+  var level = 8000, pages = List<(Int, Day)>()
+  for age, day in days {
+    level = max(0, level + (day.truck else 0) - 2000)
+    page = if day.truck is some(pounds) { delivery(:starter, pounds) } else { Day {} }
+
+    // She logs the level now and then, and whenever the bins are empty.
+    is_read = day.is_read or level == 0
+    pages.push((age, Day { ..page, bin_reading: if is_read { level } else { none } }))
+  }
+
+  expect appetite_by(logged(pages), 20) == 1000
+}
