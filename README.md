@@ -93,6 +93,7 @@ pass to the rules and show are only tested, mostly against figures that were wor
 - Weights are in pounds and water is in gallons. The day of placement is day 0, and the last is 70.
 - A house's bins count as one store, whose oldest feed is eaten first. A bin level is for the end of
   its day, and replaces the estimate. Two of them also adjust the flock's appetite, by up to 25%.
+  The days next to a level of 0 can raise it but not lower it, since the birds may have gone without.
 - A log that puts more in the bins than they hold gets a warning, until it's corrected or a level is
   logged. Meanwhile the warnings about too much feed are held back.
 - A sample pulls the curve 70% of the way after a week, and 25% after a day. One on day 0 doesn't

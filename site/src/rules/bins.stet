@@ -1,6 +1,6 @@
 // Works out what has been in the bins, from the deliveries, the readings and what the birds eat.
 import ./day { Day }
-import ./feed { Feed, Load }
+import ./feed { Feed, Load, Pounds }
 import ./flock { Flock, agree_through }
 import ./growth
 import ./target { Age, max_age }
@@ -12,6 +12,8 @@ part proofs/bins
 pub type Appetite = Int where 750 <= it <= 1250
 
 const usual_appetite = 1000
+
+data Reading { age: Age, level: Pounds }
 
 // The pounds that some birds eat in a day. They're taken off feed for the day of pickup.
 pub fn eaten_on(flock: Flock, age: Age, birds: Int, appetite: Appetite) -> Int {
@@ -36,16 +38,16 @@ pub fn appetite_by(flock: Flock, age: Age) -> Appetite {
   claim never panics
 
   readings = readings_by(flock, age)
-  (first_age, first_level) = readings.first() else return usual_appetite
-  (last_age, last_level) = readings[readings.size - 1]
+  if readings.size < 2 { return usual_appetite }
 
-  var really = first_level - last_level, expected = 0
-  for day in first_age + 1..last_age + 1 {
-    invariant really == first_level - last_level + delivered_between(flock, first_age, day - 1)
-    invariant expected == expected_between(flock, first_age, day - 1)
+  var really = 0, expected = 0
+  for i in 1..readings.size {
+    invariant really == went_over(flock, readings[..i])
+    invariant expected == expected_over(flock, readings[..i])
 
-    really += delivered_on(flock, day)
-    expected += eaten_on(flock, day, flock.live_at(day), usual_appetite)
+    (went, due) = stretch(flock, readings[i - 1], readings[i])
+    really += went
+    expected += due
   }
 
   // Bins are read by eye. Adding half their size to both sides mutes the error in a short stretch.
@@ -53,12 +55,29 @@ pub fn appetite_by(flock: Flock, age: Age) -> Appetite {
   ((really + ballast) * usual_appetite / (expected + ballast)).clamp(750, 1250)
 }
 
-fn readings_by(flock: Flock, age: Age) -> List<(Age, Int)> {
+// The feed that went from one reading to the next, and the feed that was expected to.
+fn stretch(flock: Flock, from: Reading, to: Reading) -> (Int, Int) {
+  claim result == (went_between(flock, from, to), expected_between(flock, from.age, to.age))
+
+  var went = from.level - to.level, expected = 0
+  for day in from.age + 1..to.age + 1 {
+    invariant went == from.level - to.level + delivered_between(flock, from.age, day - 1)
+    invariant expected == expected_between(flock, from.age, day - 1)
+
+    went += delivered_on(flock, day)
+    expected += eaten_on(flock, day, flock.live_at(day), usual_appetite)
+  }
+
+  // Birds that ran out may have wanted more than they got.
+  (if from.level == 0 or to.level == 0 { max(went, expected) } else { went }, expected)
+}
+
+fn readings_by(flock: Flock, age: Age) -> List<Reading> {
   claim result == readings_in(flock.days[..age + 1])
 
-  var readings = List<(Age, Int)>()
+  var readings = List<Reading>()
   for day in 0..age + 1 {
-    if flock.days[day]?.bin_reading is some(level) { readings.push((day, level)) }
+    if flock.days[day]?.bin_reading is some(level) { readings.push(Reading { age: day, level }) }
   }
 
   readings
@@ -150,21 +169,46 @@ pub fn delivered_of(flock: Flock, kind: Feed) -> Int {
 spec fn appetite_by_log(flock: Flock, age: Age) -> Int {
   readings = readings_in(flock.days[..age + 1])
   if readings.size < 2 { return 1000 }
-  (first, opening) = readings[0]
-  (last, closing) = readings[readings.size - 1]
-  went = opening + delivered_between(flock, first, last) - closing
   half = flock.setup.bin_space / 2
-  (1000 * (went + half) / (expected_between(flock, first, last) + half)).clamp(750, 1250)
+  (1000 * (went_over(flock, readings) + half) / (expected_over(flock, readings) + half)).clamp(
+    750,
+    1250,
+  )
 }
 
-spec fn readings_in(days: [Day?]) -> [(Age, Int)] {
+// These two add up the stretches from each reading to the next.
+spec fn went_over(flock: Flock, readings: [Reading]) -> Int {
+  claim result.abs() <= 300_000_000 * readings.size
+
+  last = readings.size - 1
+  if last < 1 { return 0 }
+  went_over(flock, readings[..last]) + went_between(flock, readings[last - 1], readings[last])
+}
+
+spec fn expected_over(flock: Flock, readings: [Reading]) -> Int {
+  claim 0 <= result <= 60_000_000 * readings.size
+
+  last = readings.size - 1
+  if last < 1 { return 0 }
+  expected_over(flock, readings[..last])
+    + expected_between(flock, readings[last - 1].age, readings[last].age)
+}
+
+// A stretch that begins or ends with the bins empty never counts for less than was expected.
+spec fn went_between(flock: Flock, from: Reading, to: Reading) -> Int {
+  went = from.level + delivered_between(flock, from.age, to.age) - to.level
+  if from.level > 0 and to.level > 0 { return went }
+  max(went, expected_between(flock, from.age, to.age))
+}
+
+spec fn readings_in(days: [Day?]) -> [Reading] {
   require days.size <= max_age + 1
-  claim every reading in result { reading.0 < days.size }
+  claim result.size <= days.size and every reading in result { reading.age < days.size }
 
   if days.is_empty() { return [] }
   age: Age = days.size - 1
-  level: Int = days[age]?.bin_reading else return readings_in(days[..age])
-  readings_in(days[..age]) + [(age, level)]
+  level = days[age]?.bin_reading else return readings_in(days[..age])
+  readings_in(days[..age]) + [Reading { age, level }]
 }
 
 // These two go from the end of one day to the end of another.

@@ -15,9 +15,19 @@ proof fn appetite_ignores_later_pages(a: Flock, b: Flock, age: Age) {
 
   claim appetite_by(a, age) == appetite_by(b, age)
 
-  spec readings = readings_in(a.days[..age + 1])
-  if readings.size >= 2 {
-    stretch_ignores_later_pages(a, b, readings[0].0, readings[readings.size - 1].0)
+  stretches_ignore_later_pages(a, b, age, readings_in(a.days[..age + 1]))
+}
+
+proof fn stretches_ignore_later_pages(a: Flock, b: Flock, age: Age, readings: [Reading]) {
+  require agree_through(a, b, age) and every reading in readings { reading.age <= age }
+
+  claim went_over(a, readings) == went_over(b, readings)
+  claim expected_over(a, readings) == expected_over(b, readings)
+
+  spec last = readings.size - 1
+  if last >= 1 {
+    stretch_ignores_later_pages(a, b, readings[last - 1].age, readings[last].age)
+    stretches_ignore_later_pages(a, b, age, readings[..last])
   }
 }
 
