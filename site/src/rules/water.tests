@@ -103,3 +103,12 @@ test "a mended leak is an alert only until the birds have grown into the old rea
   // 307 gal was expected on day 24. They drink 299 on day 27, and 311 on day 28.
   expect flagged(flock) == [23, 24] and alerted == [23, 24, 25, 26, 27]
 }
+
+test "a drop is flagged after a long weekend with no readings" {
+  expect flagged(logged([(1, Day { water: 500 }), (5, Day { water: 100 })])) == [5]
+}
+
+test "the day after a hot one isn't a drop when a reading was missed either" {
+  readings = [(1, 500), (2, 500), (4, 700), (5, 500)]
+  expect flagged(logged(readings.map(((age, water)) => (age, Day { water })))) == []
+}
