@@ -115,6 +115,15 @@ pub fn expected_gallons(flock: Flock, age: Age) -> Int? {
   claim if result is some(expected) and flock.live_at(age) == 0 { expected == 0 }
   claim if result is some(expected) { 0 <= expected <= most_expected }
 
+  // Any reading in the last week is enough to go by, and what's expected is one of those.
+  claim (result is none) == every earlier in max(0, age - 7)..age {
+    flock.days[earlier]?.water is none or flock.live_at(earlier) == 0
+  }
+
+  claim if result is some(expected) {
+    any earlier in max(0, age - 7)..age { is_scaled_from(flock, earlier, age, expected) }
+  }
+
   var scaled = List<Int>()
   for earlier in max(0, age - days_looked_back)..age {
     invariant every reading in scaled { 0 <= reading <= most_expected }
@@ -129,6 +138,11 @@ pub fn expected_gallons(flock: Flock, age: Age) -> Int? {
 
   scaled.sort()
   scaled.get(scaled.size / 2)
+}
+
+spec fn is_scaled_from(flock: Flock, earlier: Age, age: Age, expected: Int) -> Bool {
+  gallons = flock.days[earlier]?.water else return false
+  flock.live_at(earlier) > 0 and expected == gallons * thirst(flock, age) / thirst(flock, earlier)
 }
 
 // Birds drink in step with what they eat. This has no unit, and is only for comparing two days.

@@ -112,3 +112,18 @@ test "the day after a hot one isn't a drop when a reading was missed either" {
   readings = [(1, 500), (2, 500), (4, 700), (5, 500)]
   expect flagged(logged(readings.map(((age, water)) => (age, Day { water })))) == []
 }
+
+type Gap = Int where 1 <= it <= 2
+type Gaps = List<Gap> where 4 <= it.size <= 9
+type HotDay = Int where 500 <= it <= 2000
+
+test "one hot day in a steady flock is never a drop, though she reads every other day or so" (
+  gaps: Gaps,
+  hot: HotDay,
+) {
+  pages = List.filled_by(gaps.size, i => {
+    (gaps[..i].sum(gap => Int(gap)), Day { water: if i == 2 { hot } else { 500 } })
+  })
+
+  expect flagged(logged(pages)) == []
+}
