@@ -79,9 +79,9 @@ These are proved too:
   50% to 150% of target.
 - Samples that are all at or over target never bend the curve under it, nor the other way round.
 - A day is flagged just when its water is 10% or more below what was expected, unless it's the day
-  of pickup or none was expected. An open flock has an alert just when some flagged day has no later
-  reading that shows the birds drinking again, as defined below. Working out what to expect, and
-  scaling that to a later day, are only tested.
+  of pickup or none was expected. What's expected is one of the last week's readings, if there's
+  any. An open flock has an alert just when some flagged day has no later reading that shows the
+  birds drinking again, as defined below. Picking the reading, and scaling it, are only tested.
 
 It's proved that working out the bins' past levels, a flock's figure or the water alert can't panic.
 The other proofs, including the plan's, say nothing about a call that panics. No proof says that
@@ -98,8 +98,8 @@ pass to the rules and show are only tested, mostly against figures that were wor
   logged. Meanwhile the warnings about too much feed are held back.
 - A sample pulls the curve 70% of the way after a week, and 25% after a day. One on day 0 doesn't
   move it.
-- Expected water is the middle of the last three days' readings, scaled for the birds' number and
-  growth.
+- Expected water is the middle of the last three readings, or the higher of two, scaled for the
+  birds' number and growth. A reading that's over a week old isn't used.
 - A drop's alert stays until a reading is less than 10% short of what was expected when it began,
   scaled in the same way, or is as many gallons as were expected then. Meanwhile it shows the latest
   reading before the day of pickup. A reading from an emptied house ends it too.

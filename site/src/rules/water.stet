@@ -4,7 +4,8 @@ import ./target { Age, max_age }
 
 pub const alarming_percent = 10
 
-const days_looked_back = 3
+const days_looked_back = 7
+const readings_used = 3
 
 // The largest reading, scaled from the smallest intake to the largest.
 const most_expected = 100_000 * 2000
@@ -109,7 +110,8 @@ pub proof fn alert_stays_while_no_better(flock: Flock, began: Age, drop: Drop) {
 }
 
 // Each of the last few readings is scaled to today's birds, for their number and their appetite.
-// Taking the middle one means that a single hot day doesn't make the next look like a drop.
+// Taking the middle one means that a single hot day doesn't make the next look like a drop. Of two,
+// it's the higher, since a false alarm costs less than a missed one.
 pub fn expected_gallons(flock: Flock, age: Age) -> Int? {
   // An empty house is expected to drink nothing, so it's never flagged.
   claim if result is some(expected) and flock.live_at(age) == 0 { expected == 0 }
@@ -127,6 +129,9 @@ pub fn expected_gallons(flock: Flock, age: Age) -> Int? {
   var scaled = List<Int>()
   for earlier in max(0, age - days_looked_back)..age {
     invariant every reading in scaled { 0 <= reading <= most_expected }
+    invariant every reading in scaled {
+      any day in max(0, age - 7)..earlier { is_scaled_from(flock, day, age, reading) }
+    }
 
     gallons = flock.days[earlier]?.water else continue
     thirst_then = thirst(flock, earlier)
@@ -136,8 +141,9 @@ pub fn expected_gallons(flock: Flock, age: Age) -> Int? {
     if thirst_then > 0 { scaled.push(gallons * thirst(flock, age) / thirst_then) }
   }
 
-  scaled.sort()
-  scaled.get(scaled.size / 2)
+  latest = scaled[max(0, scaled.size - readings_used)..].sorted()
+  prove every reading in latest { scaled.has(reading) }
+  latest.get(latest.size / 2)
 }
 
 spec fn is_scaled_from(flock: Flock, earlier: Age, age: Age, expected: Int) -> Bool {

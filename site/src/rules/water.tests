@@ -32,9 +32,9 @@ test "a dry meter is flagged, but a reading that's missing isn't" {
   expect flagged(logged([(1, Day { water: 500 }), (2, Day {}), (3, Day { water: 0 })])) == [3]
 }
 
-test "a reading has nothing to be held against after three days without one" {
-  expect flagged(logged([(1, Day { water: 500 }), (4, Day { water: 100 })])) == [4]
-  expect flagged(logged([(1, Day { water: 500 }), (5, Day { water: 100 })])) == []
+test "a reading has nothing to be held against after a week without one" {
+  expect flagged(logged([(1, Day { water: 500 }), (8, Day { water: 100 })])) == [8]
+  expect flagged(logged([(1, Day { water: 500 }), (9, Day { water: 100 })])) == []
 }
 
 test "thinning the house isn't a drop, and nor is emptying it or the day of pickup" {
