@@ -52,3 +52,8 @@ test "nothing that's logged after an age changes a figure for that age" (
   so_far = pages.filter(((age, _)) => age <= last.age)
   expect figure(logged(pages), measure, last.age) == figure(logged(so_far), measure, last.age)
 }
+
+test "a flock that was weighed only at placement isn't compared at its target weight" {
+  flock = logged([(0, Day { sample: pounds(60) }), (6, Day {})])
+  expect figure(flock, :weight, 6) is none
+}
