@@ -99,6 +99,20 @@ pub fn is_weighed_by(flock: Flock, age: Age) -> Bool {
   flock.days[..age + 1].any(day => day?.sample is not none)
 }
 
+// The harm would be a flock that's said to have been weighed and found on target, when every sample
+// was at least 1% light, or every one was as heavy.
+pub proof fn weighing_shows_on_the_curve(flock: Flock, age: Age) {
+  spec is_always_light = every day in 0..=age { (ratio_on(flock, day) else 990) <= 990 }
+  spec is_always_heavy = every day in 0..=age { (ratio_on(flock, day) else 1010) >= 1010 }
+  claim if is_weighed_by(flock, age) and is_always_light { bend_at(flock, age) < 1000 }
+  claim if is_weighed_by(flock, age) and is_always_heavy { bend_at(flock, age) > 1000 }
+
+  if age > 0 {
+    weighing_shows_on_the_curve(flock, age - 1)
+    if ratio_on(flock, age) is some(ratio) { sample_pulls_the_curve(flock, age, ratio) }
+  }
+}
+
 pub proof fn bend_ignores_later_pages(a: Flock, b: Flock, age: Age) {
   require agree_through(a, b, age)
 
