@@ -78,6 +78,7 @@ These are proved too:
   pulls at least a quarter of the way, rounded down, and never past itself. A sample counts as
   50% to 150% of target.
 - Samples that are all at or over target never bend the curve under it, nor the other way round.
+  A flock that's been weighed isn't on target if every sample was 1% or more light, or as heavy.
 - A day is flagged just when its water is 10% or more below what was expected, unless it's the day
   of pickup or none was expected. What's expected is one of the last week's readings, if there's
   any. An open flock has an alert just when some flagged day has no later reading that shows the
@@ -97,7 +98,7 @@ pass to the rules and show are only tested, mostly against figures that were wor
 - A log that puts more in the bins than they hold gets a warning, until it's corrected or a level is
   logged. Meanwhile the warnings about too much feed are held back.
 - A sample pulls the curve 70% of the way after a week, and 25% after a day. One on day 0 doesn't
-  move it.
+  move it, so a flock has no weight to compare until it's weighed after that.
 - Expected water is the middle of the last three readings, or the higher of two, scaled for the
   birds' number and growth. A reading that's over a week old isn't used.
 - A drop's alert stays until a reading is less than 10% short of what was expected when it began,

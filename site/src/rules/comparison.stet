@@ -21,7 +21,7 @@ pub fn figure(flock: Flock, measure: Measure, age: Age) -> Int? {
   }
 
   claim if measure is :weight and is_logged_as_far_as(flock, age) {
-    if any day in 0..=age { flock.days[day]?.sample is not none } {
+    if any day in 1..=age { flock.days[day]?.sample is not none } {
       result == growth.weight_at(flock, age)
     } else {
       result is none

@@ -95,8 +95,9 @@ pub fn weight_at(flock: Flock, age: Age) -> Int {
   (flock.setup.target.weight_at(age) * bend_at(flock, age) + on_target / 2) / on_target
 }
 
+// A sample on day 0 doesn't count, since it leaves the curve at the company's figures.
 pub fn is_weighed_by(flock: Flock, age: Age) -> Bool {
-  flock.days[..age + 1].any(day => day?.sample is not none)
+  flock.days[1..age + 1].any(day => day?.sample is not none)
 }
 
 // The harm would be a flock that's said to have been weighed and found on target, when every sample

@@ -78,8 +78,8 @@ test "seven flocks of the longest life can be compared by every measure" {
   })
 
   tab = open_with(flocks, address: "/compare")
-  for measure in ["Weight", "Losses", "Water", "Feed eaten"] {
+  for (measure, days) in [("Weight", 70), ("Losses", 71), ("Water", 71), ("Feed eaten", 71)] {
     tab.click(role(:tab, name: measure))
-    expect tab.count(css("polyline")) == 7 and line(tab, "F6").size == 71
+    expect tab.count(css("polyline")) == 7 and line(tab, "F6").size == days
   }
 }

@@ -16,6 +16,8 @@ pub view Headlines(flock: Flock, outlook: Outlook, age: Age) {
       detail={
         if growth.is_weighed_by(flock, age) {
           words.against_target(growth.bend_at(flock, age))
+        } else if flock.days[0]?.sample is not none {
+          "The target, until you weigh them again"
         } else {
           "The target, until you weigh some"
         }
