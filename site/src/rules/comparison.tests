@@ -57,3 +57,12 @@ test "a flock that was weighed only at placement isn't compared at its target we
   flock = logged([(0, Day { sample: pounds(60) }), (6, Day {})])
   expect figure(flock, :weight, 6) is none
 }
+
+test "the few hours before a flock left aren't compared with another's whole day" {
+  var gone = logged([(3, Day { water: 100 })])
+  gone.close(3, Pickup { weight: pounds(130), leftover: 2000 })
+  flock = logged([(3, Day { water: 500 })])
+  expect compare(flock, [gone], :water, 3).difference() is none
+  expect compare(flock, [gone], :feed, 3).difference() is none
+  expect compare(flock, [gone], :losses, 3).difference() == 0
+}
