@@ -66,3 +66,24 @@ test "the few hours before a flock left aren't compared with another's whole day
   expect compare(flock, [gone], :feed, 3).difference() is none
   expect compare(flock, [gone], :losses, 3).difference() == 0
 }
+
+type LeavingAge = Int where 1 <= it <= 19
+
+test "two flocks that are alike until one leaves never differ, and are compared until then" (
+  leaves_at: LeavingAge,
+  last_gallons: Amount,
+  measure: Measure,
+) {
+  page = Day { ..delivery(:starter, 2000), dead: 5, water: 500, sample: pounds(150) }
+  stays = logged(List.filled_by(20, age => (age, page)))
+  var leaves = logged(
+    List.filled_by(leaves_at, age => (age, page))
+      + [(Int(leaves_at), Day { ..page, water: last_gallons })]
+  )
+  leaves.close(leaves_at, Pickup { weight: pounds(150), leftover: 0 })
+
+  for age in 1..20 {
+    difference = compare(stays, [leaves], measure, age).difference()
+    expect difference == 0 or (difference is none and age >= leaves_at)
+  }
+}
