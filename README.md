@@ -106,6 +106,7 @@ pass to the rules and show are only tested, mostly against figures that were wor
   reading before the day of pickup. A reading from an emptied house ends it too.
 - The forecast carries the usual daily loss forward, up to 2 birds in 1,000. It doesn't know of a
   thinning until that's logged. Birds aren't fed on the day of pickup.
+- The day of pickup is only part of a day, so its water and feed aren't compared.
 - A delivery comes in the morning, in steps of 500 lb, and may have several feeds. It's timed to
   keep a day's feed spare. It leaves the top twentieth of the bins free and is one truck at most,
   unless the birds would otherwise go hungry.

@@ -13,6 +13,8 @@ pub type Measure = weight | losses | water | feed
 // - losses are those so far, in hundredths of a percent of the birds placed;
 // - water is that day's, in tenths of a gallon for a thousand birds;
 // - feed is what's been eaten so far, in hundredths of a pound for each bird placed.
+//
+// The birds leave partway through the day of pickup, unfed, so it has no figure for water or feed.
 pub fn figure(flock: Flock, measure: Measure, age: Age) -> Int? {
   claim is_logged_as_far_as(flock, age) or result is none
   claim if measure is :losses and is_logged_as_far_as(flock, age) {
@@ -29,7 +31,7 @@ pub fn figure(flock: Flock, measure: Measure, age: Age) -> Int? {
   }
 
   claim if measure is :water {
-    if flock.days[age]?.water is some(gallons) {
+    if flock.days[age]?.water is some(gallons) and age < flock.setup.pickup_age {
       result == share(gallons, flock.live_at(age), 10_000)
     } else {
       result is none
@@ -38,7 +40,11 @@ pub fn figure(flock: Flock, measure: Measure, age: Age) -> Int? {
 
   claim if measure is :feed and is_logged_as_far_as(flock, age) {
     eaten = bins.eaten_by(flock, age)
-    if eaten > 0 { result == share(eaten, flock.setup.placed, 100) } else { result is none }
+    if eaten > 0 and age < flock.setup.pickup_age {
+      result == share(eaten, flock.setup.placed, 100)
+    } else {
+      result is none
+    }
   }
 
   claim never panics
@@ -47,6 +53,7 @@ pub fn figure(flock: Flock, measure: Measure, age: Age) -> Int? {
   match measure {
     :weight => if growth.is_weighed_by(flock, age) { growth.weight_at(flock, age) } else { none }
     :losses => share(flock.lost_by(age), flock.setup.placed, 10_000)
+    :water | :feed if age == flock.setup.pickup_age => none
     :water => share(try flock.days[age]?.water, flock.live_at(age), 10_000)
     :feed => {
       eaten = bins.eaten_by(flock, age)

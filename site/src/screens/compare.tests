@@ -78,7 +78,7 @@ test "seven flocks of the longest life can be compared by every measure" {
   })
 
   tab = open_with(flocks, address: "/compare")
-  for (measure, days) in [("Weight", 70), ("Losses", 71), ("Water", 71), ("Feed eaten", 71)] {
+  for (measure, days) in [("Weight", 70), ("Losses", 71), ("Water", 70), ("Feed eaten", 70)] {
     tab.click(role(:tab, name: measure))
     expect tab.count(css("polyline")) == 7 and line(tab, "F6").size == days
   }
