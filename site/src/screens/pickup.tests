@@ -52,3 +52,9 @@ test "an open flock that's past its pickup asks to be closed" {
   record_pickup(tab, "22", "0")
   expect tab.texts(css("h1")) == ["Plain, picked up on day 22"] and tab.count(css(".notice")) == 0
 }
+
+test "closing one house's flock shows its results, and not the other house" {
+  tab = open_with([ten_day_flock(), Flock(placed_days_ago(12, name: "House 2"))])
+  record_pickup(tab, "10", "3000")
+  expect tab.texts(css("h1")) == ["Plain, picked up on day 10"]
+}
