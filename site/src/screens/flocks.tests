@@ -1,5 +1,7 @@
-import test_tabs { BrowserTab, css, open_tab }
+import json
+import test_tabs { BrowserTab, css, open_tab, wait }
 import ../pages { figures, open_with, placed_days_ago, rows, ten_day_flock }
+import ../rules/book { Book }
 import ../rules/examples { pounds }
 import ../rules/flock { Pickup }
 
@@ -52,4 +54,46 @@ test "deleting the last flock brings back the sample" {
   tab.click("Delete Plain")
   tab.click(css("dialog button", text: "Delete"))
   expect tab.is_visible("This is a sample farm.")
+}
+
+type Event = close_it | reopen_another | start_another | move_it_back | next_day
+type Events = List<Event> where it.size <= 3
+
+test "whatever happens to the book, a tab stays on its flock until she picks another" (
+  events: Events,
+) {
+  var newer = Flock(placed_days_ago(4, name: "Newer"))
+  newer.close(3, Pickup { weight: pounds(130), leftover: 0 })
+  others = [Flock(placed_days_ago(12, name: "Older")), Flock(placed_days_ago(-1, name: "Due"))]
+  tab = open_with([ten_day_flock(), newer] + others)
+  other = open_tab("/")
+
+  for event in events {
+    match event {
+      :close_it => if tab.is_visible("Record pickup") {
+        tab.click("Record pickup")
+        tab.type("Average weight (lb)", "2.2")
+        tab.type("Feed left in the bins (lb)", "0")
+        tab.click("Close the flock")
+      }
+      :reopen_another => {
+        var book = json.decode<Book>(other.stored(:unsent, "book") else panic("there's no book"))
+        book.change(2, flock => flock.reopen())
+        other.store(:unsent, "book", json.encode(book))
+      }
+      :start_another => {
+        other.visit("/new")
+        other.type("Name", "Next")
+        other.click("Start the flock")
+      }
+      :move_it_back => {
+        tab.click("Setup")
+        tab.type("Placed on", "2027-02-15")
+        tab.click("Save the setup")
+      }
+      :next_day => wait(24h)
+    }
+
+    expect tab.texts(css("h1"))[0].starts_with("Plain,")
+  }
 }
