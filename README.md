@@ -114,6 +114,7 @@ pass to the rules and show are only tested, mostly against figures that were wor
   a delivery or a bin level.
 - A delivery that's out of order is refused, even if the mill really sent it. Log it as the feed
   that was due, with a note.
+- A tab opens at the newest flock that's in the house, and stays on it until she picks another.
 - Reopening a flock keeps the pickup age that was recorded, which Setup can change.
 
 ## The code

@@ -29,6 +29,14 @@ pub live flock_id: Int = if @chosen.value is some(id) and @book.flocks.has(id) {
   @book.current(calendar.today) else panic("the sample has no flocks")
 }
 
+// The flock that a tab opens at counts as chosen. Otherwise a pickup or a new flock would move the
+// tab to another house, and her next figures would go in the wrong log.
+task stay_on_the_flock {
+  run while not @is_sample and @chosen.value != @flock_id
+
+  choose_flock(@flock_id)
+}
+
 pub live flock: Flock = @book.flocks[@flock_id]
 pub live outlook = Outlook.of(@flock, calendar.today)
 
@@ -45,7 +53,10 @@ pub fn choose_flock(id: Int) { @chosen.set(id) }
 
 pub fn start_flock(setup: Setup) { choose_flock(@saved.change(book => book.add(Flock(setup)))) }
 
-pub fn delete_flock(id: Int) { @saved.change(book => book.remove(id)) }
+pub fn delete_flock(id: Int) {
+  @saved.change(book => book.remove(id))
+  if @chosen.value == id { @chosen.set(none) }
+}
 
 pub fn replace_book(backup: Book) {
   @saved.set(backup)

@@ -64,7 +64,9 @@ test "each flock's line stops where its log does" {
 test "with nothing to compare, the screen says why" {
   alone = open_with([ten_day_flock()], address: "/compare")
   expect alone.has_text(css("main"), "No flock in the book was placed before this one.")
-  unlogged = open_with([ten_day_flock(), Flock(placed_days_ago(0))], address: "/compare")
+  unlogged =
+    open_with([ten_day_flock(), Flock(placed_days_ago(0, name: "New"))], address: "/compare")
+  unlogged.type("Flock", "New")
   expect unlogged.has_text(css("main"), "Log this flock's first day")
 }
 
