@@ -47,3 +47,13 @@ test "a saved book that can't be read is reported" {
   tab.reload()
   expect tab.has_text(css(".alert"), "can't be read")
 }
+
+test "a half-written page doesn't turn up in a flock that was restored" {
+  tab = open_with([ten_day_flock()])
+  tab.type("Dead", "44")
+  tab.click("Flocks")
+  restore_from(tab, json.encode(book_of([Flock(placed_days_ago(10, name: "Other"))])).bytes)
+  tab.click("Replace")
+  tab.click("Today")
+  expect tab.texts(css("h1")) == ["Other, day 10 of 20"] and tab.value("Dead") == ""
+}
