@@ -59,7 +59,7 @@ pub fn delete_flock(id: Int) {
 }
 
 pub fn replace_book(backup: Book) {
-  @saved.set(backup)
+  @saved.change(book => book.restore(backup))
   @chosen.set(none)
 }
 

@@ -8,6 +8,13 @@ import ./target { Age }
 // A flock's id is never given to another, even after it has been deleted.
 pub type Book { pub readonly flocks: Map<Int, Flock> = Map(), next_id: Int = 1 }
   claim every id, _ in @flocks { id < @next_id }
+  claim every method { uses_no_id_again(old self, self) }
+
+// Drafts and open tabs know a flock by its id, so each id is either one that's in use or a new one.
+spec fn uses_no_id_again(before: Book, after: Book) -> Bool {
+  before.next_id <= after.next_id
+    and every id, _ in after.flocks { before.flocks.has(id) or id >= before.next_id }
+}
 
 pub Book is Json
 
@@ -30,6 +37,14 @@ pub fn Book.remove(edit self, id: Int) {
   claim not @flocks.has(id) and differs_only_at(self, old self, id)
 
   @flocks.retain((other, _) => other != id)
+}
+
+// Puts a backup's flocks in place of these.
+pub fn Book.restore(edit self, backup: Book) {
+  claim @flocks.values() == backup.flocks.values()
+  claim every id, _ in @flocks { id >= old @next_id }
+
+  self = backup
 }
 
 pub fn Book.change<E>(edit self, id: Int, make_change: fn(edit Flock) fails E)
