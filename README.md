@@ -40,9 +40,10 @@ the mill's days and the company's curve. The curve that's filled in is only a ty
 **Live birds equal those placed, less all recorded losses and removals.** It's proved that the count
 on any day is just that sum and is never negative, and that a corrected or erased page changes it by
 exactly the difference. Closing or reopening a flock keeps its pages and its count, and adding,
-changing or deleting one leaves the others alone. A page is refused only if it takes more birds than
-there are, has a feed out of order or is after pickup. The form also refuses figures that can only
-be slips, which is only tested.
+changing or deleting one leaves the others alone. A restore keeps each of the backup's flocks as it
+is, under an id that the book hasn't used. A page is refused only if it takes more birds than there
+are, has a feed out of order or is after pickup. The form also refuses figures that can only be
+slips, which is only tested.
 
 **A suggested delivery never exceeds the bin space expected that day.** It's proved, of the plan
 that the screens use, that each one fits on top of that morning's expected level. The plan has every

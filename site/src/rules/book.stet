@@ -39,12 +39,13 @@ pub fn Book.remove(edit self, id: Int) {
   @flocks.retain((other, _) => other != id)
 }
 
-// Puts a backup's flocks in place of these.
+// Puts a backup's flocks in place of these. They get new ids, since theirs are another book's.
 pub fn Book.restore(edit self, backup: Book) {
   claim @flocks.values() == backup.flocks.values()
   claim every id, _ in @flocks { id >= old @next_id }
 
-  self = backup
+  @flocks.clear()
+  for flock in backup.flocks.values() { _ = @add(flock) }
 }
 
 pub fn Book.change<E>(edit self, id: Int, make_change: fn(edit Flock) fails E)

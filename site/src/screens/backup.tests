@@ -41,11 +41,15 @@ test "a file that isn't a backup, or that breaks a rule, changes nothing" {
   expect tab.texts(css("option")) == ["Plain"]
 }
 
-test "a saved book that can't be read is reported" {
+test "a saved book that can't be read is reported, and a backup can take its place" {
   tab = open_tab("/")
   tab.store(:unsent, "book", "\{ damaged")
   tab.reload()
   expect tab.has_text(css(".alert"), "can't be read")
+  tab.visit("/flocks")
+  restore_from(tab, json.encode(book_of([ten_day_flock()])).bytes)
+  tab.reload()
+  expect tab.texts(css("option")) == ["Plain"] and tab.count(css(".alert")) == 0
 }
 
 test "a half-written page doesn't turn up in a flock that was restored" {
