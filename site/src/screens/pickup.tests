@@ -58,3 +58,13 @@ test "closing one house's flock shows its results, and not the other house" {
   record_pickup(tab, "10", "3000")
   expect tab.texts(css("h1")) == ["Plain, picked up on day 10"]
 }
+
+test "reopening asks first, since the plant's figures go with it" {
+  tab = open_with([ten_day_flock()])
+  record_pickup(tab, "10", "3000")
+  tab.click("Reopen")
+  expect figures(tab)[1].starts_with("Weight at pickup | 2.20 lb")
+  expect tab.has_text(css("dialog"), "The weight of 2.20 lb and the 3,000 lb left over")
+  tab.click("Cancel")
+  expect tab.texts(css("h1")) == ["Plain, picked up on day 10"]
+}
