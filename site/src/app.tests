@@ -1,6 +1,9 @@
-import test_tabs { css, open_tab }
+import json
+import test_tabs { BrowserTab, css, open_tab, role }
 import ./pages { open_with, placed_days_ago, ten_day_flock }
-import ./rules/flock { Flock }
+import ./rules/book { Book }
+import ./rules/examples { pounds }
+import ./rules/flock { Flock, Pickup }
 
 with test_tabs
 
@@ -26,4 +29,26 @@ test "an address that isn't a screen leads back to today" {
   tab = open_tab("/nowhere")
   tab.click("Go to today's page")
   expect tab.texts(css("h1")) == ["Flock 24, day 31 of 49"]
+}
+
+// The screen shows each button and link that can be pressed as [its label].
+fn controls(tab: BrowserTab) -> List<Text> {
+  labels: List<Text> = tab.screen().split('[').list()[1..].map(rest => "{rest.cut(']').0}")
+  labels.filter(label => tab.count(role(:button, label)) == 1)
+}
+
+test "no one press of any button changes a flock that's finished" {
+  var flock = ten_day_flock()
+  flock.close(9, Pickup { weight: pounds(200), leftover: 3000 })
+  address = each("/", "/feed", "/log", "/flocks", "/new", "/setup")
+  tab = open_with([flock], address: address)
+  buttons = controls(tab)
+  expect not buttons.is_empty()
+
+  for label in buttons {
+    tab.visit(address)
+    tab.click(role(:button, label))
+    book = json.decode<Book>(tab.stored(:unsent, "book") else panic("there's no book"))
+    expect book.flocks.get(1) == flock
+  }
 }
