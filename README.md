@@ -116,7 +116,8 @@ pass to the rules and show are only tested, mostly against figures that were wor
 - A delivery that's out of order is refused, even if the mill really sent it. Log it as the feed
   that was due, with a note.
 - A tab opens at the newest flock that's in the house, and stays on it until she picks another.
-- Reopening a flock keeps the pickup age that was recorded, which Setup can change.
+- Reopening a flock erases its pickup weight and leftover, and so asks first. It keeps the pickup
+  age that was recorded, which Setup can change.
 
 ## The code
 

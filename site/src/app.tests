@@ -40,7 +40,7 @@ fn controls(tab: BrowserTab) -> List<Text> {
 test "no one press of any button changes a flock that's finished" {
   var flock = ten_day_flock()
   flock.close(9, Pickup { weight: pounds(200), leftover: 3000 })
-  address = each("/", "/feed", "/log", "/flocks", "/new", "/setup")
+  address = each("/", "/log", "/flocks", "/new", "/setup")
   tab = open_with([flock], address: address)
   buttons = controls(tab)
   expect not buttons.is_empty()

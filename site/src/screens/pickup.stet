@@ -15,8 +15,8 @@ import ../words
 pub view PickupButton(id: Int) {
   var is_asking = false
 
-  if farm.flock.pickup is not none {
-    <button on.click={reopen(id)}><Icon name={icons.undo_2}/>"Reopen"</button>
+  if farm.flock.pickup is some(pickup) {
+    <button on.click={reopen(id, pickup)}><Icon name={icons.undo_2}/>"Reopen"</button>
   } else if farm.age_today >= 1 {
     <button on.click={@is_asking = true}><Icon name={icons.truck}/>"Record pickup"</button>
     if @is_asking { <PickupDialog id={id} on.close={@is_asking = false}/> }
@@ -61,7 +61,19 @@ fn close(id: Int, age: PickupAge, weight: Weight, leftover: Pounds) {
   farm.change_flock(id, flock => flock.close(age, Pickup { weight, leftover }))
 }
 
-fn reopen(id: Int) { farm.change_flock(id, flock => flock.reopen()) }
+action reopen(id: Int, pickup: Pickup) {
+  skip if running
+
+  weight = words.weight(pickup.weight.units)
+  if await dialog.confirm(
+    "Reopen {farm.flock.setup.name}?",
+    detail: "The weight of {weight} and the {words.pounds(pickup.leftover)} left over will be erased.",
+    accept: "Reopen it",
+    is_destructive: true,
+  ) {
+    farm.change_flock(id, flock => flock.reopen())
+  }
+}
 
 // These take the place of the forecast's headlines.
 pub view Results(flock: Flock, pickup: Pickup) {

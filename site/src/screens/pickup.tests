@@ -22,6 +22,7 @@ test "a closed flock shows how it turned out, and can be reopened" {
     "Feed left over | 3,000 lb | 1.50 tons",
   ]
   tab.click("Reopen")
+  tab.click("Reopen it")
   expect figures(tab)[0].starts_with("Live birds") and tab.count(css("dialog")) == 0
 }
 
