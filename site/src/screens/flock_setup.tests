@@ -85,3 +85,11 @@ test "each field shows its own part of the setup" {
     expect tab.value(field) == expected
   }
 }
+
+test "a curve that's half typed in survives a look at another screen" {
+  tab = open_tab("/new")
+  tab.type("Weight on day 42", "6.5")
+  tab.click("Feed")
+  tab.back()
+  expect tab.value("Weight on day 42") == "6.5"
+}
