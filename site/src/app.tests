@@ -1,5 +1,5 @@
 import json
-import test_tabs { BrowserTab, css, open_tab, role }
+import test_tabs { BrowserTab, css, open_tab, role, wait }
 import ./pages { open_with, placed_days_ago, ten_day_flock }
 import ./rules/book { Book }
 import ./rules/examples { pounds }
@@ -51,4 +51,34 @@ test "no one press of any button changes a flock that's finished" {
     book = json.decode<Book>(tab.stored(:unsent, "book") else panic("there's no book"))
     expect book.flocks.get(1) == flock
   }
+}
+
+type Interruption = reload | another_screen | another_flock
+
+test "every form keeps what's typed until it's saved, and has nothing left over after that" {
+  (address, field, button) = each(
+    ("/", "Dead", "Save day 10"),
+    ("/new", "Starter on hand (lb)", "Start the flock"),
+    ("/setup", "Starter on hand (lb)", "Save the setup"),
+  )
+  tab = open_with([ten_day_flock(), Flock(placed_days_ago(15, name: "Other"))], address: address)
+  tab.type(field, "777")
+  wait(2s)
+  match each(Interruption.reload, Interruption.another_screen, Interruption.another_flock) {
+    :reload => tab.reload()
+    :another_screen => {
+      tab.click("Log")
+      tab.back()
+    }
+    :another_flock => {
+      tab.type("Flock", "Other")
+      tab.type("Flock", "Plain")
+    }
+  }
+
+  expect tab.value(field) == "777"
+  tab.click(button)
+  expect (tab.stored(:unsent, "book") else "").contains(":777")
+  tab.visit(address)
+  expect not tab.has_text(css("main"), "Discard")
 }
