@@ -1,5 +1,6 @@
 // The screens that start a flock and that change its setup.
 import calls { Edit }
+import drafts
 import editing { Draft }
 import form_state
 import router
@@ -26,10 +27,29 @@ pub view NewFlock() at "/new" in Layout {
       </p>
     </hgroup>
   </header>
-  <form class="setup" edits={edit @draft} key={1} on.submit={start(form)}>
+  <form
+    class="setup"
+    edits={edit @draft}
+    key={1}
+    on.submit={
+      start(form)
+      form.reset()
+      router.push("/")
+    }
+  >
+    <drafts.Autosave name="new flock"/>
     <SetupFields draft={edit @draft}/>
     <footer>
-      <a class="button ghost" href="/">"Cancel"</a>
+      <button
+        type="button"
+        class="ghost"
+        on.click={
+          form.reset()
+          router.push("/")
+        }
+      >
+        "Cancel"
+      </button>
       <button class="primary">"Start the flock"</button>
     </footer>
   </form>
@@ -43,7 +63,6 @@ fn suggested_setup() -> Setup {
 fn start(setup: Setup) {
   refuse_conflicts(setup)
   farm.start_flock(setup)
-  router.push("/")
 }
 
 pub view ChangeSetup() at "/setup" in Layout {
@@ -60,11 +79,26 @@ pub view ChangeSetup() at "/setup" in Layout {
     class="setup"
     edits={edit @draft}
     key={farm.flock_key}
-    on.submit={save(farm.flock_id, form)}
+    on.submit={
+      save(farm.flock_id, form)
+      form.reset()
+      router.push("/")
+    }
   >
+    <drafts.Autosave name="{farm.flock_key}, setup"/>
     <SetupFields draft={edit @draft}/>
     <footer>
-      <a class="button ghost" href="/">"Cancel"</a><button class="primary">"Save the setup"</button>
+      <button
+        type="button"
+        class="ghost"
+        on.click={
+          form.reset()
+          router.push("/")
+        }
+      >
+        "Cancel"
+      </button>
+      <button class="primary">"Save the setup"</button>
     </footer>
   </form>
 }
@@ -80,7 +114,6 @@ fn save(id: Int, change: Edit<Setup>) {
   }
 
   farm.change_flock(id, flock => flock.change_setup(setup))
-  router.push("/")
 }
 
 fn refuse_conflicts(setup: Setup) {

@@ -92,4 +92,7 @@ test "a curve that's half typed in survives a look at another screen" {
   tab.click("Feed")
   tab.back()
   expect tab.value("Weight on day 42") == "6.5"
+  tab.click("Cancel")
+  tab.click("Start your own flock")
+  expect tab.value("Weight on day 42") == "6.25"
 }
