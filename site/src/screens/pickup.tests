@@ -69,3 +69,12 @@ test "reopening asks first, since the plant's figures go with it" {
   tab.click("Cancel")
   expect tab.texts(css("h1")) == ["Plain, picked up on day 10"]
 }
+
+test "Setup can't move a recorded pickup into the future" {
+  tab = open_with([ten_day_flock()])
+  record_pickup(tab, "10", "3000")
+  tab.click("Setup")
+  tab.type("Pickup age (days)", "30")
+  tab.click("Save the setup")
+  expect tab.has_text(css("form"), "this would put the pickup in the future")
+}
