@@ -1,6 +1,7 @@
 import test_tabs { css, open_tab }
 import ../pages { figures, open_with, placed_days_ago, ten_day_flock }
-import ../rules/flock { Flock }
+import ../rules/examples { pounds }
+import ../rules/flock { Flock, Pickup }
 import ../rules/target { Target }
 
 with test_tabs
@@ -95,4 +96,17 @@ test "a curve that's half typed in survives a look at another screen" {
   tab.click("Cancel")
   tab.click("Start your own flock")
   expect tab.value("Weight on day 42") == "6.25"
+}
+
+test "a setup is saved just when all that has happened stays in the past" {
+  (days_ago, pickup_age, is_closed) = (each(8..12), each(9..12), each(false, true))
+  var flock = ten_day_flock()
+  if is_closed { flock.close(10, Pickup { weight: pounds(200), leftover: 0 }) }
+  tab = open_with([flock], address: "/setup")
+  tab.type("Placed on", "{placed_days_ago(days_ago).placed_on}")
+  tab.type("Pickup age (days)", "{pickup_age}")
+  tab.click("Save the setup")
+
+  // The log runs to day 9.
+  expect (tab.address() == "/") == (days_ago >= if is_closed { pickup_age } else { 9 })
 }
