@@ -113,6 +113,13 @@ fn save(id: Int, change: Edit<Setup>) {
     )
   }
 
+  if farm.flock.pickup is not none and setup.pickup_age > setup.age_on(calendar.today) {
+    fail calls.invalid(
+      "The flock is closed, and this would put the pickup in the future.",
+      field: "pickup_age",
+    )
+  }
+
   farm.change_flock(id, flock => flock.change_setup(setup))
 }
 
