@@ -61,3 +61,11 @@ test "a half-written page doesn't turn up in a flock that was restored" {
   tab.click("Today")
   expect tab.texts(css("h1")) == ["Other, day 10 of 20"] and tab.value("Dead") == ""
 }
+
+test "a backup that the browser couldn't store isn't said to be restored" {
+  tab = open_tab("/flocks")
+  tab.set_storage_full(true)
+  restore_from(tab, json.encode(book_of([ten_day_flock()])).bytes)
+  expect tab.is_visible("Your changes couldn't be saved on this device.")
+  expect not tab.is_visible("Restored 1 flock.")
+}
