@@ -1,6 +1,6 @@
 import json
 import test_tabs { BrowserTab, css, open_tab, role, wait }
-import ./pages { open_with, placed_days_ago, ten_day_flock }
+import ./pages { book_of, open_with, placed_days_ago, ten_day_flock }
 import ./rules/book { Book }
 import ./rules/examples { pounds }
 import ./rules/flock { Flock, Pickup }
@@ -81,4 +81,24 @@ test "every form keeps what's typed until it's saved, and has nothing left over 
   expect (tab.stored(:unsent, "book") else "").contains(":777")
   tab.visit(address)
   expect not tab.has_text(css("main"), "Discard")
+}
+
+test "any change that the browser can't store is reported, and never as a success" {
+  (address, presses) = each(
+    ("/", "Save day 10"),
+    ("/?day=9", "Erase, Erase it"),
+    ("/new", "Start the flock"),
+    ("/flocks", "Replace"),
+  )
+  tab = open_with([ten_day_flock()], address: address)
+  if address == "/flocks" {
+    backup = json.encode(book_of([ten_day_flock(), ten_day_flock()]))
+    tab.add_file("backup.json", "application/json", backup.bytes)
+    tab.type(css("input[type=file]"), "backup.json")
+  }
+
+  tab.set_storage_full(true)
+  for button in presses.split_text(", ") { tab.click(button) }
+  expect tab.is_visible("Your changes couldn't be saved on this device.")
+  expect tab.count(css("[data-kind=success]")) == 0
 }
