@@ -1,6 +1,7 @@
 // The grower's book, which is kept in the browser, and the flock that she's looking at.
 import calls
 import storage
+import widgets/toasts
 import ./calendar
 import ./refusals
 import ./rules/book { Book, NoSuchFlock }
@@ -16,7 +17,6 @@ live saved = storage.slot("book", Book(), area: :unsent)
 var sample = sample_farm.sample_book(calendar.today)
 
 pub live is_unreadable = @saved.is_unreadable
-pub live has_save_failed = @saved.has_failed
 pub live is_sample = @saved.value.flocks.is_empty()
 pub live book = if @is_sample { @sample } else { @saved.value }
 
@@ -61,6 +61,11 @@ pub fn delete_flock(id: Int) {
 pub fn replace_book(backup: Book) {
   @saved.change(book => book.restore(backup))
   @chosen.set(none)
+}
+
+// If the browser wouldn't store the last change, the page already has a notice that says so.
+pub fn report_saved(message: Str) {
+  if not @saved.has_failed { toasts.show(message, kind: :success) }
 }
 
 // Changes the newest saved copy of a flock. A refusal is put into words for the form to show.

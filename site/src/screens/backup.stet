@@ -74,7 +74,7 @@ view ReplaceDialog(backup: Book) {
 
 fn restore(backup: Book) {
   farm.replace_book(backup)
-  toasts.show("Restored {flocks_in(backup)}.", kind: :success)
+  farm.report_saved("Restored {flocks_in(backup)}.")
   @waiting = none
 }
 

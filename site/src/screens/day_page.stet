@@ -5,7 +5,6 @@ import editing { Draft }
 import form_state
 import icons { Icon }
 import widgets/dialog
-import widgets/toasts
 import ../calendar
 import ../farm
 import ../refusals
@@ -140,9 +139,7 @@ fn save(id: Int, age: Age, change: Edit<Entry>) {
   }
 
   farm.change_flock(id, flock => flock.record(age, day))
-
-  // If the browser wouldn't store it, the page already has a notice that says so.
-  if not farm.has_save_failed { toasts.show("Day {age} is saved.", kind: :success) }
+  farm.report_saved("Day {age} is saved.")
 }
 
 action erase(id: Int, age: Age) {
