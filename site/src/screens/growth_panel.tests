@@ -23,3 +23,13 @@ test "pointing at a day reads it out, and moving away goes back to today" {
   tab.hover(css("h1"))
   expect tab.texts(css(".growth figcaption > b")) == ["Day 10"]
 }
+
+test "the arrow keys read out other days, and leaving goes back to today" {
+  tab = open_with([ten_day_flock()])
+  tab.focus(css(".growth .plot"))
+  for _ in 0..3 { tab.press("left") }
+  expect tab.texts(css(".growth figcaption > *"))
+    == ["Day 7", "Target 1.70 lb", "This flock 1.82 lb", "Forecast", "Sample 1.87 lb"]
+  tab.focus("Dead")
+  expect tab.texts(css(".growth figcaption > b")) == ["Day 10"]
+}
