@@ -102,3 +102,21 @@ test "any change that the browser can't store is reported, and never as a succes
   expect tab.is_visible("Your changes couldn't be saved on this device.")
   expect tab.count(css("[data-kind=success]")) == 0
 }
+
+test "the keyboard reaches every day of every chart, and stops at each end" {
+  address = each("/", "/feed", "/compare")
+  tab = open_with([ten_day_flock(), Flock(placed_days_ago(40, name: "Old"))], address: address)
+  charts = ["Growth", "Water", "Bin level", "Weight"]
+    .map(label => ".chart[aria-label='{label}']")
+    .filter(chart => tab.count(css(chart)) == 1)
+  expect charts.size == tab.count(css(".chart")) and not charts.is_empty()
+
+  for chart in charts {
+    tab.focus(css("{chart} .plot"))
+    for _ in 0..12 { tab.press("left") }
+    for age in 0..=21 {
+      expect tab.texts(css("{chart} figcaption > b")) == ["Day {min(age, 20)}"]
+      tab.press("right")
+    }
+  }
+}
