@@ -129,6 +129,7 @@ The page uses Stet's look, data tables, dialogs, toasts, tabs, icons, drafts and
 leaves out these parts:
 
 - data_table's grid, since a day's figures are checked and saved together, in a form.
-- Tooltips, since a chart reads out a day in its legend, which works under a finger too.
+- Tooltips, since a chart reads out a day in its legend, which works under a finger and with the
+  arrow keys too.
 - extra/zoomable, since a chart has 70 days at most, and they all fit.
 - extra/undo, since any page can be corrected, and deleting asks first.

@@ -1,4 +1,5 @@
-// Draws some series against the flock's age. Pointing at a day puts its values in the legend.
+// Draws some series against the flock's age. Pointing at a day, or moving to it with the arrow
+// keys, puts its values in the legend.
 //
 // The SVG is in the data's own units and is stretched to fit. Text and dots would stretch with it,
 // so they're HTML, placed by percentages.
@@ -18,7 +19,15 @@ pub view Chart(label: Str, series: List<Series>, unit: Unit, last_age: Int, mark
     <Legend series={series} unit={unit} age={@read_age}/>
     <div
       class="plot"
-      aria-hidden="true"
+      role="slider"
+      tabindex="0"
+      aria-label="{label}: day to read"
+      aria-valuemin="0"
+      aria-valuemax={last_age}
+      aria-valuenow={@read_age}
+      on.keydown.left.prevent={@pointed_age = max(0, @read_age - 1)}
+      on.keydown.right.prevent={@pointed_age = min(last_age, @read_age + 1)}
+      on.blur={@pointed_age = none}
       on.pointerdown={point_at(event)}
       on.pointermove={point_at(event)}
       on.pointerleave={@pointed_age = none}
