@@ -19,9 +19,16 @@ Serve site/dist at the top of a site, with index.html for any address that isn't
 - Should the plan keep a margin before the withdrawal days? It orders Finisher to run out just
   before them, so birds that eat a little less leave some over. The page warns of any amount, but
   by then it's in the bins. Starting Withdrawal a day early would mostly prevent that.
-- Should she be able to dismiss a water alert? The book can't tell sick birds from a mended leak or
-  the end of a hot spell, so those keep it up too, until the birds grow into the old figure. Late in
-  a flock, that can be until pickup.
+- Should a water alert stay until she dismisses it? The book can't tell sick birds from a mended
+  leak or the end of a hot spell, so it ends the alert once they drink the old figure, and that errs
+  both ways. Three hot days to day 40 leave a false alert until pickup. Birds that drink a quarter
+  too little from day 14 lose theirs on day 20, just by growing.
+- Should a feed that's logged far too early be queried? Withdrawal that's typed in the wrong field
+  on day 2 is accepted, and every later suggestion is then Withdrawal, with no warning.
+- Should the plan suggest a delivery before the chicks come? It starts on day 0, so if the mill is
+  closed then and no Starter is on hand, it only warns that the bins will run dry.
+- Should birds that were removed count in a flock's results? They don't, so a thinning makes the
+  feed for each pound look worse, and logging the pickup itself as Removed shows 0 birds picked up.
 
 ## Using it
 
@@ -79,7 +86,8 @@ These are proved too:
   pulls at least a quarter of the way, rounded down, and never past itself. A sample counts as
   50% to 150% of target.
 - Samples that are all at or over target never bend the curve under it, nor the other way round.
-  A flock that's been weighed isn't on target if every sample was 1% or more light, or as heavy.
+  Once a flock is weighed after day 0, it isn't on target if every sample was 1% or more light, or
+  if every one was as heavy.
 - A day is flagged just when its water is 10% or more below what was expected, unless it's the day
   of pickup or none was expected. What's expected is one of the last week's readings, if there's
   any. An open flock has an alert just when some flagged day has no later reading that shows the
@@ -87,8 +95,9 @@ These are proved too:
 
 It's proved that working out the bins' past levels, a flock's figure or the water alert can't panic.
 The other proofs, including the plan's, say nothing about a call that panics. No proof says that
-real birds will eat or grow as forecast. The pickup forecast, saving, backups, and what the screens
-pass to the rules and show are only tested, mostly against figures that were worked out by hand.
+real birds will eat or grow as forecast. The pickup forecast, the warning of a level that the bins
+can't hold, saving, backup files, and what the screens pass to the rules and show are only tested,
+mostly against figures that were worked out by hand.
 
 ## Where the brief was silent
 
@@ -115,6 +124,8 @@ pass to the rules and show are only tested, mostly against figures that were wor
   a delivery or a bin level.
 - A delivery that's out of order is refused, even if the mill really sent it. Log it as the feed
   that was due, with a note.
+- A half-filled day's page or setup is kept until it's saved, but counts for nothing and has no
+  reminder. Restoring a backup leaves those of the old flocks behind.
 - A tab opens at the newest flock that's in the house, and stays on it until she picks another.
 - Reopening a flock erases its pickup weight and leftover, and so asks first. It keeps the pickup
   age that was recorded, which Setup can change.
