@@ -45,13 +45,7 @@ pub fn current_drop(flock: Flock) -> Drop? {
   claim (result is not none)
     == (flock.pickup is none and any began in 0..=max_age { is_unanswered(flock, began) })
 
-  claim if result is some(drop) {
-    drop.age < flock.setup.pickup_age
-      and drop.gallons == flock.days[drop.age]?.water
-      and drop.gallons * 10 <= drop.expected * 9
-      and every later in drop.age + 1..flock.setup.pickup_age { flock.days[later]?.water is none }
-  }
-
+  claim if result is some(drop) { is_latest_and_short(flock, drop, flock.setup.pickup_age) }
   claim never panics
 
   if flock.pickup is not none { return none }
@@ -66,10 +60,13 @@ pub fn current_drop(flock: Flock) -> Drop? {
 // low days it expects no more.
 fn lasting_drop(flock: Flock, began: Age) -> Drop? {
   claim (result is not none) == is_unanswered(flock, began)
+  claim if result is some(drop) { is_latest_and_short(flock, drop, flock.setup.pickup_age) }
 
   first = try drop_at(flock, began)
   var latest = first
   for age in began + 1..flock.days.size {
+    invariant is_latest_and_short(flock, latest, min(age, flock.setup.pickup_age))
+
     gallons = flock.days[age]?.water else continue
 
     // Without this, the end of a hot spell or of a leak would be an alert until pickup.
@@ -79,6 +76,14 @@ fn lasting_drop(flock: Flock, began: Age) -> Drop? {
   }
 
   latest
+}
+
+// It has the last reading before the day `end`, and that's a tenth or more short.
+spec fn is_latest_and_short(flock: Flock, drop: Drop, end: Age) -> Bool {
+  drop.age < end
+    and drop.gallons == flock.days[drop.age]?.water
+    and drop.gallons * 10 <= drop.expected * 9
+    and every later in drop.age + 1..end { flock.days[later]?.water is none }
 }
 
 // That day was flagged, and no reading since has shown the birds drinking again.
