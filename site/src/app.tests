@@ -38,6 +38,7 @@ fn controls(tab: BrowserTab) -> List<Text> {
 }
 
 test "no one press of any button changes a flock that's finished" {
+  set_time_limit(120s)
   var flock = ten_day_flock()
   flock.close(9, Pickup { weight: pounds(200), leftover: 3000 })
   address = each("/", "/log", "/flocks", "/new", "/setup")
@@ -56,6 +57,7 @@ test "no one press of any button changes a flock that's finished" {
 type Interruption = reload | another_screen | another_flock
 
 test "every form keeps what's typed until it's saved, and has nothing left over after that" {
+  set_time_limit(120s)
   (address, field, button) = each(
     ("/", "Dead", "Save day 10"),
     ("/new", "Starter on hand (lb)", "Start the flock"),

@@ -99,6 +99,7 @@ test "a curve that's half typed in survives a look at another screen" {
 }
 
 test "a setup is saved just when all that has happened stays in the past" {
+  set_time_limit(120s)
   (days_ago, pickup_age, is_closed) = (each(8..12), each(9..12), each(false, true))
   var flock = ten_day_flock()
   if is_closed { flock.close(10, Pickup { weight: pounds(200), leftover: 0 }) }

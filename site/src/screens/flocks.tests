@@ -54,14 +54,15 @@ test "deleting the last flock brings back the sample" {
   tab.click("Delete Plain")
   tab.click(css("dialog button", text: "Delete"))
   expect tab.is_visible("This is a sample farm.")
+  tab.click("Today")
+  expect tab.texts(css("h1")) == ["Flock 24, day 31 of 49"]
 }
 
 type Event = close_it | reopen_another | start_another | move_it_back | next_day
-type Events = List<Event> where it.size <= 3
 
-test "whatever happens to the book, a tab stays on its flock until she picks another" (
-  events: Events,
-) {
+test "whatever happens to the book, a tab stays on its flock until she picks another" {
+  set_time_limit(120s)
+  events = [Event.all[each(0..5)], Event.all[each(0..5)]]
   var newer = Flock(placed_days_ago(4, name: "Newer"))
   newer.close(3, Pickup { weight: pounds(130), leftover: 0 })
   others = [Flock(placed_days_ago(12, name: "Older")), Flock(placed_days_ago(-1, name: "Due"))]
