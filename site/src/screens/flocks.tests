@@ -62,7 +62,7 @@ type Event = close_it | reopen_another | start_another | move_it_back | next_day
 
 test "whatever happens to the book, a tab stays on its flock until she picks another" {
   set_time_limit(120s)
-  events = [Event.all[each(0..5)], Event.all[each(0..5)]]
+  events = (Event.all.map(event => [event].list()) + [Event.all.reversed()])[each(0..6)]
   var newer = Flock(placed_days_ago(4, name: "Newer"))
   newer.close(3, Pickup { weight: pounds(130), leftover: 0 })
   others = [Flock(placed_days_ago(12, name: "Older")), Flock(placed_days_ago(-1, name: "Due"))]
