@@ -16,17 +16,12 @@ Serve site/dist at the top of a site, with index.html for any address that isn't
 
 ## Open questions
 
-- Should the plan keep a margin before the withdrawal days? It orders Finisher to run out just
-  before them, so birds that eat a little less leave some over. The page warns of any amount, but
-  by then it's in the bins. Starting Withdrawal a day early would mostly prevent that.
 - Should a water alert stay until she dismisses it? The book can't tell sick birds from a mended
   leak or the end of a hot spell, so it ends the alert once they drink the old figure, and that errs
   both ways. Three hot days to day 40 leave a false alert until pickup. Birds that drink a quarter
   too little from day 14 lose theirs on day 20, just by growing.
 - Should a feed that's logged far too early be queried? Withdrawal that's typed in the wrong field
   on day 2 is accepted, and every later suggestion is then Withdrawal, with no warning.
-- Should the plan suggest a delivery before the chicks come? It starts on day 0, so if the mill is
-  closed then and no Starter is on hand, it only warns that the bins will run dry.
 - Should birds that were removed count in a flock's results? They don't, so a thinning makes the
   feed for each pound look worse, and logging the pickup itself as Removed shows 0 birds picked up.
 
@@ -120,12 +115,20 @@ mostly against figures that were worked out by hand.
 - A delivery comes in the morning, in steps of 500 lb, and may have several feeds. It's timed to
   keep a day's feed spare. It leaves the top twentieth of the bins free and is one truck at most,
   unless the birds would otherwise go hungry.
+- Earlier feed may be medicated, so it's ordered to run out a day before the withdrawal days, rounded
+  down, and Withdrawal makes up the difference. With no withdrawal days there's no margin. The
+  warning of earlier feed in the bins counts from the real first withdrawal day.
+- No delivery is planned before day 0. Until the chicks come, if the feed on hand won't last to the
+  mill's first day, the warning says to have Starter brought beforehand and to enter it in Setup.
 - A suggestion counts for nothing until its delivery is logged. Today's stays until today's page has
   a delivery or a bin level.
 - A delivery that's out of order is refused, even if the mill really sent it. Log it as the feed
   that was due, with a note.
-- A half-filled day's page or setup is kept until it's saved, but counts for nothing and has no
-  reminder. Restoring a backup leaves those of the old flocks behind.
+- A half-filled day's page or setup is kept until it's saved, but counts for nothing. Today lists
+  each of the flock's earlier days that has such a page, until it's saved or discarded. Restoring a
+  backup leaves those of the old flocks behind.
+- A saved book that can't be read is kept, even after a new flock or a restore, and Flocks offers to
+  download it exactly as it was stored.
 - A tab opens at the newest flock that's in the house, and stays on it until she picks another.
 - Reopening a flock erases its pickup weight and leftover, and so asks first. It keeps the pickup
   age that was recorded, which Setup can change.
