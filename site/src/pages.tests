@@ -12,6 +12,11 @@ pub fn placed_days_ago(days: Int, name: Text = "Plain") -> Setup {
   plain_setup(name: name, placed_on: Date.from_day_number(monday.day_number() - days))
 }
 
+// A house of the usual size, with 24,000 birds on the typical curve until day 49.
+pub fn typical_house(days_ago: Int) -> Setup {
+  Setup.typical("Typical", placed_days_ago(days_ago).placed_on)
+}
+
 // Today is day 10 of 20. There are 9,000 birds, which are 7% over target and eat 1,926 lb a day,
 // and last night the bins had 5,000 lb. The mill is closed on day 16.
 pub fn ten_day_flock() -> Flock {

@@ -1,5 +1,5 @@
 import test_tabs { BrowserTab, css, wait }
-import ../pages { open_with, placed_days_ago, ten_day_flock }
+import ../pages { open_with, placed_days_ago, ten_day_flock, typical_house }
 import ../rules/day { Day }
 import ../rules/examples { delivery, logged }
 import ../rules/setup { Setup }
@@ -30,6 +30,29 @@ test "the alert stays while the birds go on drinking too little" {
   tab.click("Save day 5")
   expect alerts(tab) == ["Drinking fell 36% short on day 5."]
   expect tab.has_text(css(".notice"), "They drank 290 gal, where about 450 gal was expected.")
+}
+
+// The readings run from `first_day` to today.
+fn metered_house(first_day: Int, readings: [Int]) -> Flock {
+  pages = List.filled_by(readings.size, i => (first_day + i, Day { water: readings[i] }))
+  logged(pages, setup: typical_house(first_day + readings.size - 1))
+}
+
+fn water_alerts(tab: BrowserTab) -> List<Text> {
+  alerts(tab).filter(alert => alert.starts_with("Drinking"))
+}
+
+test "birds that go on drinking a quarter too little don't grow out of their alert" {
+  flock = metered_house(10, [581, 634, 686, 739, 594, 638, 681, 725, 768, 812, 855, 899])
+  expect water_alerts(open_with([flock])) == ["Drinking fell 25% short on day 15."]
+}
+
+fn after_a_hot_spell() -> Flock {
+  metered_house(36, [2000, 2030, 2600, 2650, 2700, 2150, 2170, 2190, 2210, 2230, 2250])
+}
+
+test "the end of a hot spell doesn't make the days after it look short" {
+  expect water_alerts(open_with([after_a_hot_spell()])) == ["Drinking fell 23% short on day 42."]
 }
 
 test "bins that won't last until the mill's next day are flagged" {
