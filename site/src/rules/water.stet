@@ -46,6 +46,15 @@ pub fn current_drop(flock: Flock) -> Drop? {
     == (flock.pickup is none and any began in 0..=max_age { is_unanswered(flock, began) })
 
   claim if result is some(drop) { is_latest_and_short(flock, drop, flock.setup.pickup_age) }
+
+  // The harms would be a flagged day that she's no longer told of, and an alert with no such day.
+  claim every age in 0..=max_age {
+    if flock.pickup is none and drop_at(flock, age) is not none {
+      result is some(shown) and shown.age >= age
+    }
+  }
+
+  claim if result is some(shown) { drop_at(flock, shown.age) == shown }
   claim never panics
 
   if flock.pickup is not none { return none }
