@@ -16,10 +16,6 @@ Serve site/dist at the top of a site, with index.html for any address that isn't
 
 ## Open questions
 
-- Should a water alert stay until she dismisses it? The book can't tell sick birds from a mended
-  leak or the end of a hot spell, so it ends the alert once they drink the old figure, and that errs
-  both ways. Three hot days to day 40 leave a false alert until pickup. Birds that drink a quarter
-  too little from day 14 lose theirs on day 20, just by growing.
 - Should a feed that's logged far too early be queried? Withdrawal that's typed in the wrong field
   on day 2 is accepted, and every later suggestion is then Withdrawal, with no warning.
 - Should birds that were removed count in a flock's results? They don't, so a thinning makes the
@@ -85,8 +81,10 @@ These are proved too:
   if every one was as heavy.
 - A day is flagged just when its water is 10% or more below what was expected, unless it's the day
   of pickup or none was expected. What's expected is one of the last week's readings, if there's
-  any. An open flock has an alert just when some flagged day has no later reading that shows the
-  birds drinking again, as defined below. Picking the reading, and scaling it, are only tested.
+  any. Picking the reading, and scaling it, are only tested.
+- An open flock has a water alert just while some flagged day hasn't been dismissed, and it has the
+  latest such day's own figures. Dismissing adds just the days that are flagged. A change to a day's
+  water undoes that day's dismissal, and no other change to the log or the setup does.
 
 It's proved that working out the bins' past levels, a flock's figure or the water alert can't panic.
 The other proofs, including the plan's, say nothing about a call that panics. No proof says that
@@ -106,9 +104,10 @@ mostly against figures that were worked out by hand.
   move it, so a flock has no weight to compare until it's weighed after that.
 - Expected water is the middle of the last three readings, or the higher of two, scaled for the
   birds' number and growth. A reading that's over a week old isn't used.
-- A drop's alert stays until a reading is less than 10% short of what was expected when it began,
-  scaled in the same way, or is as many gallons as were expected then. Meanwhile it shows the latest
-  reading before the day of pickup. A reading from an emptied house ends it too.
+- A drop's alert stays until she dismisses it, whatever the birds drink later. Dismissing covers the
+  days that are flagged just then, in that flock, and they stay flagged in the log and the chart. A
+  day stays dismissed until its own water is changed or erased, even if a correction to another day
+  takes its flag away and puts it back. Dismissals are part of the book, and so of a backup.
 - The forecast carries the usual daily loss forward, up to 2 birds in 1,000. It doesn't know of a
   thinning until that's logged. Birds aren't fed on the day of pickup.
 - The day of pickup is only part of a day, so its water and feed aren't compared.

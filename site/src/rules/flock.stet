@@ -5,6 +5,7 @@ import ./day { Day }
 import ./feed { Feed, Pounds }
 import ./setup { PickupAge, Setup }
 import ./target { Age, Weight, max_age }
+import ./water
 
 // How a flock turned out, from the plant's ticket and a last look in the bins.
 pub data Pickup { weight: Weight, leftover: Pounds }
@@ -14,6 +15,9 @@ pub type Flock {
   pub readonly setup: Setup,
   pub readonly days: List<Day?>,
   pub readonly pickup: Pickup? = none,
+
+  // The days whose drop in drinking she has seen and put away.
+  pub readonly dismissed: List<Age> = [],
 } where days.size == max_age + 1
   // No more birds have left the house than were placed in it.
   claim @days.sum(birds_gone) <= @setup.placed
@@ -25,6 +29,13 @@ pub type Flock {
 
   // Nothing is logged after pickup.
   claim every age in 0..=max_age { age <= @setup.pickup_age or @days[age] is none }
+
+  claim every method { dismisses_no_new_reading(old self, self) }
+
+// A dismissal is of the reading that she saw, so it never outlasts a change to that day's water.
+spec fn dismisses_no_new_reading(before: Flock, after: Flock) -> Bool {
+  every age in after.dismissed { after.days[age]?.water == before.days[age]?.water }
+}
 
 pub Flock is Json
 
@@ -50,7 +61,7 @@ fn are_in_order(earlier: read Day?, later: read Day?) -> Bool {
 }
 
 pub fn Flock.new(take setup: Setup) -> Flock {
-  claim result.setup == setup and result.pickup is none
+  claim result.setup == setup and result.pickup is none and result.dismissed.is_empty()
   claim every day in result.days { day is none }
 
   Flock { setup, days: List<Day?>.filled(max_age + 1, none) }
@@ -95,7 +106,8 @@ pub fn Flock.record(edit self, age: Age, day: Day) {
   }
 
   claim every other in 0..=max_age { other == age or @days[other] == old @days[other] }
-  claim identical(self, Flock { ..old self, days: @days })
+  claim keeps_other_dismissals(old self, self)
+  claim identical(self, Flock { ..old self, days: @days, dismissed: @dismissed })
 
   if age > @setup.pickup_age { fail Refusal.after_pickup }
 
@@ -103,7 +115,16 @@ pub fn Flock.record(edit self, age: Age, day: Day) {
   most = @live() + birds_gone(@days[age])
   if day.gone() > most { fail Refusal.too_many_birds(most) }
   if @clash(age, day) is some(other_age) { fail Refusal.feed_out_of_order(other_age) }
+  if day.water != @days[age]?.water { @dismissed.retain(other => other != age) }
   @days[age] = day
+}
+
+// A day whose water is as it was stays dismissed, and no other day becomes so.
+spec fn keeps_other_dismissals(before: Flock, after: Flock) -> Bool {
+  every age in 0..=max_age {
+    after.dismissed.has(age)
+      == (before.dismissed.has(age) and after.days[age]?.water == before.days[age]?.water)
+  }
 }
 
 // Finds another day whose deliveries would be out of order with this one's.
@@ -122,9 +143,22 @@ fn Flock.clash(self, age: Age, day: Day) -> Age? {
 pub fn Flock.erase(edit self, age: Age) {
   claim @days[age] is none and @live() == old @live() + birds_gone(old @days[age])
   claim every other in 0..=max_age { other == age or @days[other] == old @days[other] }
-  claim identical(self, Flock { ..old self, days: @days })
+  claim keeps_other_dismissals(old self, self)
+  claim identical(self, Flock { ..old self, days: @days, dismissed: @dismissed })
 
+  if @days[age]?.water is not none { @dismissed.retain(other => other != age) }
   @days[age] = none
+}
+
+// Dismisses the days that are flagged now.
+pub fn Flock.dismiss_drops(edit self) {
+  claim every age in 0..=max_age {
+    @dismissed.has(age) == (old @dismissed.has(age) or water.drop_at(old self, age) is not none)
+  }
+
+  claim identical(self, Flock { ..old self, dismissed: @dismissed })
+
+  @dismissed += water.undismissed_days(self)
 }
 
 pub fn Flock.change_setup(edit self, setup: Setup) {
@@ -132,7 +166,7 @@ pub fn Flock.change_setup(edit self, setup: Setup) {
     == (old @days.sum(birds_gone) <= setup.placed and ends_by(old @days, setup.pickup_age))
 
   claim if fails { identical(self, old self) } else { @setup == setup }
-  claim @days == old @days and @pickup == old @pickup
+  claim @days == old @days and @pickup == old @pickup and @dismissed == old @dismissed
 
   gone = @days.sum(birds_gone)
   if setup.placed < gone { fail Refusal.too_few_placed(gone) }
@@ -152,7 +186,7 @@ pub fn Flock.close(edit self, age: PickupAge, pickup: Pickup) {
   claim succeeds == ends_by(old @days, age)
   claim if fails { identical(self, old self) } else { @pickup == pickup }
   claim if succeeds { @setup == Setup { ..old @setup, pickup_age: age } }
-  claim @days == old @days and @live() == old @live()
+  claim @days == old @days and @live() == old @live() and @dismissed == old @dismissed
 
   @change_setup(Setup { ..@setup, pickup_age: age })
   @pickup = pickup
@@ -160,6 +194,7 @@ pub fn Flock.close(edit self, age: PickupAge, pickup: Pickup) {
 
 pub fn Flock.reopen(edit self) {
   claim @pickup is none and @days == old @days and @setup == old @setup
+  claim @dismissed == old @dismissed
 
   @pickup = none
 }

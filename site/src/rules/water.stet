@@ -39,88 +39,39 @@ fn shortfall(age: Age, gallons: Int, expected: Int) -> Drop? {
   Drop { age, gallons, expected, percent: ((expected - gallons) * 100 + expected / 2) / expected }
 }
 
-// A drop is still news until a later reading shows that the birds are drinking again. The result
-// is their latest reading, held against the days before the drop began.
+// The drop that the alert shows. The book can't tell sick birds from a mended leak or the end of a
+// hot spell, so no later reading ends it, and only she can.
 pub fn current_drop(flock: Flock) -> Drop? {
-  claim (result is not none)
-    == (flock.pickup is none and any began in 0..=max_age { is_unanswered(flock, began) })
-
-  claim if result is some(drop) { is_latest_and_short(flock, drop, flock.setup.pickup_age) }
-
   // The harms would be a flagged day that she's no longer told of, and an alert with no such day.
   claim every age in 0..=max_age {
-    if flock.pickup is none and drop_at(flock, age) is not none {
+    if flock.pickup is none and drop_at(flock, age) is not none and not flock.dismissed.has(age) {
       result is some(shown) and shown.age >= age
     }
   }
 
-  claim if result is some(shown) { drop_at(flock, shown.age) == shown }
+  claim if result is some(shown) {
+    drop_at(flock, shown.age) == shown and not flock.dismissed.has(shown.age)
+  }
+
+  claim flock.pickup is none or result is none
   claim never panics
 
   if flock.pickup is not none { return none }
-  for began in 0..flock.setup.pickup_age {
-    if lasting_drop(flock, began) is some(drop) { return drop }
+  drop_at(flock, try undismissed_days(flock).max())
+}
+
+// The flagged days that she hasn't dismissed.
+pub fn undismissed_days(flock: Flock) -> List<Age> {
+  claim every age in 0..=max_age {
+    result.has(age) == (drop_at(flock, age) is not none and not flock.dismissed.has(age))
   }
 
-  none
-}
-
-// Follows one day's drop through the later readings. drop_at won't do for those, since after two
-// low days it expects no more.
-fn lasting_drop(flock: Flock, began: Age) -> Drop? {
-  claim (result is not none) == is_unanswered(flock, began)
-  claim if result is some(drop) { is_latest_and_short(flock, drop, flock.setup.pickup_age) }
-
-  first = try drop_at(flock, began)
-  var latest = first
-  for age in began + 1..flock.days.size {
-    invariant is_latest_and_short(flock, latest, min(age, flock.setup.pickup_age))
-
-    gallons = flock.days[age]?.water else continue
-
-    // Without this, the end of a hot spell or of a leak would be an alert until pickup.
-    if gallons >= first.expected { return none }
-    drop = try shortfall(age, gallons, first.expected * thirst(flock, age) / thirst(flock, began))
-    if age < flock.setup.pickup_age { latest = drop }
+  var ages = List<Age>()
+  for age in 0..=max_age {
+    if drop_at(flock, age) is not none and not flock.dismissed.has(age) { ages.push(age) }
   }
 
-  latest
-}
-
-// It has the last reading before the day `end`, and that's a tenth or more short.
-spec fn is_latest_and_short(flock: Flock, drop: Drop, end: Age) -> Bool {
-  drop.age < end
-    and drop.gallons == flock.days[drop.age]?.water
-    and drop.gallons * 10 <= drop.expected * 9
-    and every later in drop.age + 1..end { flock.days[later]?.water is none }
-}
-
-// That day was flagged, and no reading since has shown the birds drinking again.
-spec fn is_unanswered(flock: Flock, began: Age) -> Bool {
-  drop_at(flock, began) is some(drop)
-    and every later in began + 1..=max_age { not is_drinking_again(flock, drop, later) }
-}
-
-// They drank all that was expected on the day of the drop, or over nine tenths of what that comes
-// to for their number and age now. A house that has been emptied needs no water.
-spec fn is_drinking_again(flock: Flock, drop: Drop, age: Age) -> Bool {
-  gallons = flock.days[age]?.water else return false
-  due = drop.expected * thirst(flock, age) / max(1, thirst(flock, drop.age))
-  gallons >= drop.expected or gallons * 10 > due * 9 or due == 0
-}
-
-// The harm would be an alert that goes away while the same birds drink no more than when it came.
-pub proof fn alert_stays_while_no_better(flock: Flock, began: Age, drop: Drop) {
-  require flock.pickup is none and drop_at(flock, began) == drop
-  require every later in began + 1..=max_age {
-    if flock.days[later]?.water is some(gallons) {
-      gallons <= drop.gallons and thirst(flock, later) >= thirst(flock, began)
-    }
-  }
-
-  claim current_drop(flock) is not none
-
-  prove is_unanswered(flock, began)
+  ages
 }
 
 // Each of the last few readings is scaled to today's birds, for their number and their appetite.

@@ -50,21 +50,15 @@ test "chicks that drink no more than yesterday have fallen behind" {
   expect drops(flock) == [Drop { age: 4, gallons: 120, expected: 140, percent: 14 }]
 }
 
-test "a drop stays while the birds drink as little, though it's no longer sudden" {
-  flock = metered([450, 450, 450, 300, 300, 290])
+test "the alert has the latest flagged day's own figures, whatever they drink after it" {
+  flock = metered([450, 450, 450, 300, 310, each(290, 450, 900)])
   expect flagged(flock) == [3, 4]
-  expect current_drop(flock) == Drop { age: 5, gallons: 290, expected: 450, percent: 36 }
+  expect current_drop(flock) == Drop { age: 4, gallons: 310, expected: 450, percent: 31 }
 }
 
-test "a drop ends once they're less than a tenth short, and doesn't come back" {
-  expect current_drop(metered([450, 450, 450, 300, 300, 290, 405]))?.percent == 10
-  expect current_drop(metered([450, 450, 450, 300, 300, 290, 406])) is none
-  expect current_drop(metered([450, 450, 450, 300, 300, 290, 406, 400])) is none
-}
-
-test "getting over a second drop doesn't end the first" {
+test "a second drop takes the first one's place in the alert" {
   expect current_drop(metered([450, 450, 450, 300, 300, 300, 100, 300]))
-    == Drop { age: 7, gallons: 300, expected: 450, percent: 33 }
+    == Drop { age: 6, gallons: 100, expected: 300, percent: 67 }
 }
 
 // The birds drank 300 gal on day 2, where 500 was expected.
@@ -72,36 +66,83 @@ fn after_a_drop(age: Int, day: Day) -> Flock {
   logged([(1, Day { water: 500 }), (2, Day { water: 300 }), (age, day)])
 }
 
-test "days without a reading don't end a drop" {
-  expect current_drop(after_a_drop(9, Day { dead: 1 }))?.age == 2
-  expect current_drop(after_a_drop(9, Day { water: 300 }))?.age == 9
+test "days without a reading don't end a drop, and nor do birds that leave or the day of pickup" {
+  (age, day) = each(
+    (9, Day { dead: 1 }),
+    (9, Day { removed: 5000, water: 250 }),
+    (9, Day { removed: 10_000, water: 0 }),
+    (20, Day { water: 500 }),
+    (20, Day { water: 100 }),
+  )
+  expect current_drop(after_a_drop(age, day))?.age == 2
 }
 
-test "a drop that lasts allows for birds that have left" {
-  expect current_drop(after_a_drop(9, Day { removed: 5000, water: 150 }))?.expected == 250
-  expect current_drop(after_a_drop(9, Day { removed: 5000, water: 250 })) is none
-  expect current_drop(after_a_drop(9, Day { removed: 10_000, water: 0 })) is none
-}
-
-test "the day of pickup can end a drop, but its reading is never the one that's shown" {
-  expect current_drop(after_a_drop(20, Day { water: 500 })) is none
+test "a closed flock has no alert, until it's reopened" {
   var flock = after_a_drop(20, Day { water: 100 })
-  expect current_drop(flock)?.age == 2
   flock.close(20, Pickup { weight: pounds(300), leftover: 0 })
   expect current_drop(flock) is none
+  flock.reopen()
+  expect current_drop(flock)?.age == 2
 }
 
-test "a mended leak is an alert only until the birds have grown into the old reading" {
+test "a mended leak is an alert until it's dismissed" {
   // They drink a gallon for each pound of the target, and 40 more leak until day 23.
   setup = Setup { ..plain_setup(), pickup_age: 49, target: Target.typical() }
   var flock = Flock(setup), alerted = List<Int>()
   for age in 20..49 {
     flock.record(age, Day { water: setup.target.intake_at(age) + if age < 23 { 40 } else { 0 } })
     if current_drop(flock) is not none { alerted.push(age) }
+    if age == 29 { flock.dismiss_drops() }
   }
 
-  // 307 gal was expected on day 24. They drink 299 on day 27, and 311 on day 28.
-  expect flagged(flock) == [23, 24] and alerted == [23, 24, 25, 26, 27]
+  expect flagged(flock) == [23, 24] and alerted == [23, 24, 25, 26, 27, 28, 29]
+}
+
+test "an earlier day that's flagged after a dismissal alerts" {
+  var flock = metered([500, 500, 500, 500, 500, 500, 300])
+  flock.dismiss_drops()
+  flock.record(2, Day { water: 400 })
+  expect flagged(flock) == [2, 6] and current_drop(flock)?.age == 2
+}
+
+test "a dismissed day alerts again if its water is changed or erased, but not for a note" {
+  var flock = metered([500, 500, 500, 300])
+  flock.dismiss_drops()
+  flock.record(3, Day { water: 300, note: "Line 2 was shut" })
+  expect current_drop(flock) is none
+  if each(false, true) { flock.erase(3) } else { flock.record(3, Day { water: 310 }) }
+  flock.record(3, Day { water: 300 })
+  expect current_drop(flock)?.age == 3
+}
+
+type FirstDays = Int where 0 <= it <= 5
+type Hundreds = Int where 3 <= it <= 5
+type Step = read_meter(FirstDays, Hundreds) | erase(FirstDays) | dismiss
+
+test "whatever she logs and dismisses, the alert is for the latest flagged day that's news to her" (
+  steps: List<Step>,
+) {
+  var flock = metered([500, 500, 500, 300, 500, 300]), is_seen = List.filled(6, false)
+  for step in steps {
+    match step {
+      :read_meter(age, hundreds) => {
+        if flock.days[age]?.water != 100 * hundreds { is_seen[age] = false }
+        flock.record(age, Day { water: 100 * hundreds })
+      }
+      :erase(age) => {
+        is_seen[age] = false
+        flock.erase(age)
+      }
+      :dismiss => {
+        before = drops(flock)
+        for drop in before { is_seen[drop.age] = true }
+        flock.dismiss_drops()
+        expect drops(flock) == before
+      }
+    }
+
+    expect current_drop(flock) == drops(flock).last_where(drop => not is_seen[drop.age])
+  }
 }
 
 test "a drop is flagged after a long weekend with no readings" {

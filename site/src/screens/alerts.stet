@@ -18,7 +18,7 @@ pub view PickupAlert(flock: Flock, age: Int) {
   }
 }
 
-pub view WaterAlert(flock: Flock) {
+pub view WaterAlert(flock: Flock, on.dismiss) {
   drop = water.current_drop(flock) else return
 
   <Alert
@@ -28,6 +28,7 @@ pub view WaterAlert(flock: Flock) {
   >
     "They drank {words.gallons(drop.gallons)}, where about {words.gallons(drop.expected)} was expected. "
     "Check the lines and the pressure, then look for sick birds."
+    <button class="small" on.click={on.dismiss()}>"Dismiss"</button>
   </Alert>
 }
 

@@ -1,5 +1,5 @@
-import test_tabs { BrowserTab, css, wait }
-import ../pages { open_with, placed_days_ago, ten_day_flock, typical_house }
+import test_tabs { BrowserTab, css, open_tab, wait }
+import ../pages { marks, open_with, placed_days_ago, ten_day_flock, typical_house }
 import ../rules/day { Day }
 import ../rules/examples { delivery, logged }
 import ../rules/setup { Setup }
@@ -8,7 +8,7 @@ with test_tabs
 
 fn alerts(tab: BrowserTab) -> List<Text> { tab.texts(css(".notice strong")) }
 
-test "a drop in drinking is flagged as it's logged, and clears when they drink again" {
+test "a drop in drinking is flagged as it's logged, and stays until it's dismissed" {
   tab = open_with([ten_day_flock()])
   expect alerts(tab) == []
   tab.type("Water drunk (gal)", "360")
@@ -19,6 +19,8 @@ test "a drop in drinking is flagged as it's logged, and clears when they drink a
   expect alerts(tab) == ["Drinking fell 20% short on day 10."]
   tab.type("Water drunk (gal)", "445")
   tab.click("Save day 11")
+  expect alerts(tab) == ["Drinking fell 20% short on day 10."]
+  tab.click(css(".notice button", text: "Dismiss"))
   expect alerts(tab) == []
 }
 
@@ -28,8 +30,8 @@ test "the alert stays while the birds go on drinking too little" {
   tab = open_with([logged(pages, setup: placed_days_ago(5))])
   tab.type("Water drunk (gal)", "290")
   tab.click("Save day 5")
-  expect alerts(tab) == ["Drinking fell 36% short on day 5."]
-  expect tab.has_text(css(".notice"), "They drank 290 gal, where about 450 gal was expected.")
+  expect alerts(tab) == ["Drinking fell 33% short on day 4."]
+  expect tab.has_text(css(".notice"), "They drank 300 gal, where about 450 gal was expected.")
 }
 
 // The readings run from `first_day` to today.
@@ -53,6 +55,33 @@ fn after_a_hot_spell() -> Flock {
 
 test "the end of a hot spell doesn't make the days after it look short" {
   expect water_alerts(open_with([after_a_hot_spell()])) == ["Drinking fell 23% short on day 42."]
+}
+
+test "dismissed days stay flagged after a reload, and a new drop alerts again" {
+  tab = open_with([after_a_hot_spell()])
+  tab.click("Dismiss")
+  tab.reload()
+  expect water_alerts(tab) == [] and marks(tab, "Sudden drop").size == 2
+  tab.click("Log")
+  expect tab.texts(css(".log tr:has(.badge) .row-link")) == ["42", "41"]
+  tab.click("Open day 46")
+  tab.type("Water drunk (gal)", "1,500")
+  tab.click("Save day 46")
+  expect water_alerts(tab) == ["Drinking fell 34% short on day 46."]
+}
+
+test "a dismissal is for that flock alone, in every tab, and keeps what another tab has typed" {
+  var twin = after_a_hot_spell()
+  twin.change_setup(Setup { ..twin.setup, name: "Twin" })
+  tab = open_with([twin, after_a_hot_spell()])
+  other = open_tab("/")
+  other.type("Dead", "5")
+  tab.click("Dismiss")
+  other.click("Save day 46")
+  expect other.is_visible("Day 46 is saved.")
+  expect water_alerts(tab) == [] and water_alerts(other) == []
+  tab.type("Flock", "Twin")
+  expect water_alerts(tab) == ["Drinking fell 23% short on day 42."]
 }
 
 test "bins that won't last until the mill's next day are flagged" {

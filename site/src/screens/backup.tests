@@ -1,5 +1,6 @@
 import test_tabs { BrowserTab, css, open_tab }
 import ../pages { book_of, figures, open_with, placed_days_ago, ten_day_flock }
+import ../rules/day { Day }
 import ../rules/flock { Flock }
 
 with test_tabs
@@ -19,6 +20,25 @@ test "a backup takes the book to another device" {
   phone.visit("/")
   tab.visit("/")
   expect figures(phone) == figures(tab) and phone.texts(css("option")) == ["Plain"]
+}
+
+test "a backup keeps what was dismissed, and one from before there were dismissals has none" {
+  var flock = ten_day_flock()
+  flock.record(10, Day { water: 300 })
+  tab = open_with([flock])
+  tab.click("Dismiss")
+  tab.click("Flocks")
+  tab.click("Download a backup")
+  backup = tab.downloads()[0].body.utf8_lossy()
+  is_older = each(false, true)
+  older = backup.replace(`,"dismissed":[10]`, "")
+  expect not older.contains("dismissed")
+
+  phone = open_tab("/flocks", browser: "phone")
+  restore_from(phone, if is_older { older.bytes } else { backup.bytes })
+  phone.click("Today")
+  expect phone.texts(css("h1")) == ["Plain, day 10 of 20"]
+  expect phone.is_visible("Drinking fell 33% short on day 10.") == is_older
 }
 
 test "a book that has flocks is replaced only once that's confirmed" {

@@ -32,7 +32,10 @@ pub view Today(edit day: Int? = none) at "/" in Layout {
   </header>
   <Timeline flock={flock} age_today={farm.age_today}/>
   <PickupAlert flock={flock} age={farm.age_today}/>
-  <WaterAlert flock={flock}/>
+  <WaterAlert
+    flock={flock}
+    on.dismiss={farm.change_flock(farm.flock_id, it => it.dismiss_drops())}
+  />
   <FeedAlerts flock={flock} outlook={farm.outlook}/>
   if flock.pickup is some(pickup) {
     <Results flock={flock} pickup={pickup}/>
