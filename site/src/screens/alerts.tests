@@ -177,3 +177,19 @@ test "a level that can't be right is flagged for as long as the plan rests on it
 
   expect alerts(tab).filter(alert => alert.contains("more than they hold")) == expected
 }
+
+test "Withdrawal that's typed in Starter's place is queried, until it's corrected" {
+  setup = Setup { ..typical_house(3), opening_feed: 20_000 }
+  tab = open_with([logged([(2, delivery(:withdrawal, 20_000))], setup: setup)])
+  for address in ["/feed", "/"] {
+    tab.visit(address)
+    expect alerts(tab) == ["Withdrawal was first logged on day 2, and will be eaten too early."]
+    expect tab.has_text(css(".notice"), "If that was a slip, correct the page for day 2.")
+  }
+
+  tab.click("Open day 2")
+  tab.type("Withdrawal", "")
+  tab.type("Starter", "20,000")
+  tab.click("Save day 2")
+  expect alerts(tab) == []
+}
