@@ -2,6 +2,7 @@ import test_tabs { BrowserTab, css, open_tab, wait }
 import ../pages { marks, open_with, placed_days_ago, ten_day_flock, typical_house }
 import ../rules/day { Day }
 import ../rules/examples { delivery, logged }
+import ../rules/feed { Feed }
 import ../rules/setup { Setup }
 
 with test_tabs
@@ -192,4 +193,20 @@ test "Withdrawal that's typed in Starter's place is queried, until it's correcte
   tab.type("Starter", "20,000")
   tab.click("Save day 2")
   expect alerts(tab) == []
+}
+
+test "any feed is queried just while it's still to be eaten over three days before it's due" {
+  set_time_limit(120s)
+  (feed, due) = each((Feed.grower, 6), (Feed.finisher, 12), (Feed.withdrawal, 17))
+  reached = due - each(3, 4)
+  today = each(1, reached, reached + 1)
+
+  // The Starter lasts until the day `reached`. A bin level takes today out of the plan.
+  setup = Setup { ..placed_days_ago(today), bin_space: 50_000, opening_feed: 2000 * reached }
+  var flock = logged([(0, delivery(feed, 8000))], setup: setup)
+  level = setup.opening_feed + 8000 - 2000 * (today + 1)
+  if each(false, true) { flock.record(today, Day { bin_reading: level }) }
+
+  warning = "{feed.label} was first logged on day 0, and will be eaten too early."
+  expect alerts(open_with([flock])).has(warning) == (due - max(today, reached) > 3)
 }
