@@ -16,8 +16,6 @@ Serve site/dist at the top of a site, with index.html for any address that isn't
 
 ## Open questions
 
-- Should a feed that's logged far too early be queried? Withdrawal that's typed in the wrong field
-  on day 2 is accepted, and every later suggestion is then Withdrawal, with no warning.
 - Should birds that were removed count in a flock's results? They don't, so a thinning makes the
   feed for each pound look worse, and logging the pickup itself as Removed shows 0 birds picked up.
 
@@ -53,8 +51,9 @@ log never has a feed on a later day than one that should follow it, and that the
 in order from the last feed delivered. No feed is suggested until there's enough for the days before
 its own, apart from those of a feed that the log has already gone past. Withdrawal alone may start
 early, by less than 500 lb. No suggested feed runs on past its own days by as much as 500 lb, and
-none runs into the withdrawal days at all, if the birds eat what's forecast. The warning about feed
-that's already in the bins and will run into them is only tested.
+none runs into the withdrawal days at all, if the birds eat what's forecast. The warnings about feed
+that's already in the bins and will run into them, and about a feed that was logged too early, are
+only tested.
 
 **Flocks are compared only at equal ages.** It's proved that the flock's figure, those that it's
 averaged against and the side-by-side rows are all taken at one age, and that a flock which wasn't
@@ -123,6 +122,10 @@ mostly against figures that were worked out by hand.
   a delivery or a bin level.
 - A delivery that's out of order is refused, even if the mill really sent it. Log it as the feed
   that was due, with a note.
+- A feed that's logged too early is accepted. Today and Feed warn of it while the birds are forecast
+  to eat it, today or later, more than three days before it's due. That counts the loads of it that
+  the plan goes on to suggest. A feed with no days in the program counts as due when the next feed
+  is, or else at pickup.
 - A half-filled day's page or setup is kept until it's saved, but counts for nothing. Today lists
   each of the flock's earlier days that has such a page, until it's saved or discarded. Restoring a
   backup leaves those of the old flocks behind.

@@ -214,6 +214,15 @@ pub fn Flock.latest_feed(self) -> Feed {
   Feed.all.last_where(feed => @days.any(day => has_feed(day, feed))) else :starter
 }
 
+pub fn Flock.first_delivery_of(self, feed: Feed) -> Age? {
+  claim if result is some(first) { has_feed(@days[first], feed) }
+  claim every age in 0..=max_age {
+    if has_feed(@days[age], feed) { result is some(first) and first <= age }
+  }
+
+  try @days.find_where(day => has_feed(day, feed))
+}
+
 fn has_feed(day: Day?, feed: Feed) -> Bool {
   day is some(page) and page.loads.any(load => load.feed == feed)
 }

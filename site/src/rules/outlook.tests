@@ -1,4 +1,5 @@
 import ./day { Day }
+import ./early_feed
 import ./entry { Entry }
 import ./examples { delivery, logged, monday, plain_setup, pounds }
 import ./feed { Feed }
@@ -69,7 +70,9 @@ test "a grower who logs just what's suggested never runs dry, and ends with next
   placed_on = Date.from_day_number(monday.day_number() + weekday)
   var flock = Flock(Setup { ..Setup.typical("Any", placed_on), placed, opening_feed: 5000 })
   for age in 0..49 {
-    today = on_day(flock, weekday + age).plan[0]
+    outlook = on_day(flock, weekday + age)
+    expect early_feed.find_all(flock, outlook, age) == []
+    today = outlook.plan[0]
     expect not today.runs_dry() and today.opening + today.delivered() <= 60_000
     flock.record(age, Day { loads: today.loads })
   }
@@ -96,6 +99,7 @@ test "any log that's accepted has an outlook, however odd its figures" (
   outlook = on_day(flock, today)
   expect 0 <= outlook.pickup_birds <= flock.live()
   expect outlook.plan.all(day => day.delivered() % 500 == 0)
+  expect early_feed.find_all(flock, outlook, today).all(early => early.feed is not :starter)
 }
 
 test "the plan opens at the log's last level, and has each day up to pickup with its own feed" {

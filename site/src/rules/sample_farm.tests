@@ -1,3 +1,4 @@
+import ./early_feed
 import ./outlook { Outlook }
 import ./water
 
@@ -10,5 +11,5 @@ test "on any day of the week, the sample has one drop in drinking and a plan tha
   for age in 0..30 { expect water.drop_at(flock, age) is none }
   outlook = Outlook.of(flock, today)
   expect outlook.first_dry_day() is none and outlook.overfull_day(flock) is none
-  expect outlook.late_for_withdrawal(flock) == 0
+  expect outlook.late_for_withdrawal(flock) == 0 and early_feed.find_all(flock, outlook, 31) == []
 }

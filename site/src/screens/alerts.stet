@@ -1,5 +1,6 @@
 // What needs her attention today.
 import icons { Drawing, Icon }
+import ../rules/early_feed
 import ../rules/flock { Flock }
 import ../rules/orders
 import ../rules/outlook { Outlook }
@@ -32,7 +33,7 @@ pub view WaterAlert(flock: Flock, on.dismiss) {
   </Alert>
 }
 
-pub view FeedAlerts(flock: Flock, outlook: Outlook) {
+pub view FeedAlerts(flock: Flock, outlook: Outlook, age_today: Int) {
   if outlook.has_run_out() {
     <Alert tone="danger" icon={icons.triangle_alert} title="By the book, the bins are empty.">
       "If they are, call the mill now. If they aren't, log any missing delivery or today's bin "
@@ -47,6 +48,7 @@ pub view FeedAlerts(flock: Flock, outlook: Outlook) {
       "The mill's usual days can't cover it. Check the bins, and ask for an extra delivery."
     </Alert>
   }
+  <EarlyFeedAlerts flock={flock} outlook={outlook} age_today={age_today}/>
   if outlook.overfull_day(flock) is some(age) {
     <Alert
       tone="danger"
@@ -58,6 +60,26 @@ pub view FeedAlerts(flock: Flock, outlook: Outlook) {
   } else {
     <SurplusAlerts flock={flock} outlook={outlook}/>
   }
+}
+
+view EarlyFeedAlerts(flock: Flock, outlook: Outlook, age_today: Int) {
+  for early in early_feed.find_all(flock, outlook, age_today) key early.feed {
+    age = early.first_logged
+
+    <Alert
+      tone="warning"
+      icon={icons.triangle_alert}
+      title="{early.feed.label} was first logged on day {age}, and will be eaten too early."
+    >
+      "The birds are forecast to eat it more than {early_feed.days_allowed} days before it's due. "
+      "If that was a slip, correct the page for day {age}."
+      <DayLink age={age}/>
+    </Alert>
+  }
+}
+
+view DayLink(age: Int) {
+  <a class="button small" href="/?day={age}">"Open day {age}"</a>
 }
 
 view SurplusAlerts(flock: Flock, outlook: Outlook) {

@@ -23,7 +23,7 @@ pub view FeedPlan() at "/feed" in Layout {
       <p>"Enough to last until pickup, and as little as possible after it."</p>
     </hgroup>
   </header>
-  <FeedAlerts flock={flock} outlook={outlook}/>
+  <FeedAlerts flock={flock} outlook={outlook} age_today={farm.age_today}/>
   <FeedFigures flock={flock} outlook={outlook}/>
   <div class="beside side-last">
     <div class="stack">

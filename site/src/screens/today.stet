@@ -36,7 +36,7 @@ pub view Today(edit day: Int? = none) at "/" in Layout {
     flock={flock}
     on.dismiss={farm.change_flock(farm.flock_id, it => it.dismiss_drops())}
   />
-  <FeedAlerts flock={flock} outlook={farm.outlook}/>
+  <FeedAlerts flock={flock} outlook={farm.outlook} age_today={farm.age_today}/>
   if flock.pickup is some(pickup) {
     <Results flock={flock} pickup={pickup}/>
   } else {
