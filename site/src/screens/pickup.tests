@@ -1,5 +1,7 @@
 import test_tabs { BrowserTab, css }
-import ../pages { figures, open_with, placed_days_ago, ten_day_flock }
+import ../pages { figures, open_with, placed_days_ago, ten_day_flock, typical_house }
+import ../rules/day { Day }
+import ../rules/examples { delivery, logged, pounds }
 
 with test_tabs
 
@@ -77,4 +79,24 @@ test "Setup can't move a recorded pickup into the future" {
   tab.type("Pickup age (days)", "30")
   tab.click("Save the setup")
   expect tab.has_text(css("form"), "this would put the pickup in the future")
+}
+
+fn results_with_birds_removed_on(age: Int) -> List<Text> {
+  pages = [(1, Day { ..delivery(:starter, 219_000), dead: 1000 }), (age, Day { removed: 7000 })]
+  var flock = logged(pages, setup: typical_house(50))
+  flock.close(49, Pickup { weight: pounds(700), leftover: 0 })
+  figures(open_with([flock]))
+}
+
+test "birds that were thinned count in the feed for each pound, at the curve's weight" {
+  results = results_with_birds_removed_on(42)
+  expect results[0] == "Birds picked up | 16,000 | 1,000 lost (4.17%), 7,000 removed"
+  expect results[2]
+    == "Feed used | 219,000 lb | 1.41 lb for each lb picked up or removed, partly estimated"
+}
+
+test "birds that were removed on the day of pickup were picked up" {
+  results = results_with_birds_removed_on(49)
+  expect results[0] == "Birds picked up | 23,000 | 1,000 lost (4.17%)"
+  expect results[2] == "Feed used | 219,000 lb | 1.36 lb for each lb picked up"
 }
