@@ -8,6 +8,7 @@ import ../rules/bins
 import ../rules/feed { Feed, Pounds }
 import ../rules/flock { Flock, Pickup }
 import ../rules/growth
+import ../rules/harvest { Harvest }
 import ../rules/setup { PickupAge }
 import ../rules/target { Weight }
 import ../words
@@ -77,13 +78,14 @@ action reopen(id: Int, pickup: Pickup) {
 
 // These take the place of the forecast's headlines.
 pub view Results(flock: Flock, pickup: Pickup) {
-  live_weight = flock.live() * pickup.weight.units / 100
+  raised = Harvest.of(flock, pickup)
+  live_weight = raised.weight / 100
   used = max(0, Feed.all.sum(feed => bins.delivered_of(flock, feed)) - pickup.leftover)
 
   <dl class="figures">
     <Figure
       label="Birds picked up"
-      value={flock.live().with_commas()}
+      value={raised.picked_up.with_commas()}
       detail={words.losses(flock)}
     />
     <Figure
