@@ -14,11 +14,6 @@ real farm.
 
 Serve site/dist at the top of a site, with index.html for any address that isn't a file.
 
-## Open questions
-
-- Should birds that were removed count in a flock's results? They don't, so a thinning makes the
-  feed for each pound look worse, and logging the pickup itself as Removed shows 0 birds picked up.
-
 ## Using it
 
 It opens on a sample farm, which isn't saved. **Start your own flock** asks for the birds, the bins,
@@ -84,6 +79,10 @@ These are proved too:
 - An open flock has a water alert just while some flagged day hasn't been dismissed, and it has the
   latest such day's own figures. Dismissing adds just the days that are flagged. A change to a day's
   water undoes that day's dismissal, and no other change to the log or the setup does.
+- In a closed flock's results, each bird that was placed is counted once, as lost, removed earlier or
+  picked up. Those removed on the day of pickup were picked up, and weigh what the plant says. Those
+  removed earlier weigh what this flock's curve says for their day. Dividing the feed by that weight
+  is only tested.
 
 It's proved that working out the bins' past levels, a flock's figure or the water alert can't panic.
 The other proofs, including the plan's, say nothing about a call that panics. No proof says that
@@ -109,6 +108,8 @@ mostly against figures that were worked out by hand.
   takes its flag away and puts it back. Dismissals are part of the book, and so of a backup.
 - The forecast carries the usual daily loss forward, up to 2 birds in 1,000. It doesn't know of a
   thinning until that's logged. Birds aren't fed on the day of pickup.
+- If birds were removed before the day of pickup, the feed for each pound says that it's partly
+  estimated.
 - The day of pickup is only part of a day, so its water and feed aren't compared.
 - A delivery comes in the morning, in steps of 500 lb, and may have several feeds. It's timed to
   keep a day's feed spare. It leaves the top twentieth of the bins free and is one truck at most,

@@ -26,9 +26,10 @@ pub fn stage(flock: Flock, today: Date) -> Text {
   if age > pickup_age { "past its pickup" } else { "day {age} of {pickup_age}" }
 }
 
-pub fn losses(flock: Flock) -> Text {
+// What became of the rest, when `counted` birds are in the house or were picked up.
+pub fn losses(flock: Flock, counted: Int) -> Text {
   lost = flock.lost_by(flock.setup.pickup_age)
-  removed = flock.setup.placed - flock.live() - lost
+  removed = flock.setup.placed - counted - lost
   text = "{lost.with_commas()} lost ({ratio(100 * lost, flock.setup.placed)}%)"
   if removed > 0 { "{text}, {removed.with_commas()} removed" } else { text }
 }

@@ -17,5 +17,15 @@ pub fn Harvest.of(flock: Flock, pickup: Pickup) -> Harvest {
   claim result.picked_up + result.thinned + flock.lost_by(flock.setup.pickup_age)
     == flock.setup.placed
 
-  Harvest { picked_up: flock.live(), thinned: 0, weight: flock.live() * pickup.weight.units }
+  // The plant never weighed the thinned birds, so the flock's own curve stands in.
+  last = flock.setup.pickup_age
+  var thinned = 0, thinned_weight = 0
+  for age in 0..last {
+    removed = flock.days[age]?.removed else continue
+    thinned += removed
+    thinned_weight += removed * growth.weight_at(flock, age)
+  }
+
+  picked_up = flock.live() + (flock.days[last]?.removed else 0)
+  Harvest { picked_up, thinned, weight: picked_up * pickup.weight.units + thinned_weight }
 }

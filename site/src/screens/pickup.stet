@@ -79,14 +79,13 @@ action reopen(id: Int, pickup: Pickup) {
 // These take the place of the forecast's headlines.
 pub view Results(flock: Flock, pickup: Pickup) {
   raised = Harvest.of(flock, pickup)
-  live_weight = raised.weight / 100
   used = max(0, Feed.all.sum(feed => bins.delivered_of(flock, feed)) - pickup.leftover)
 
   <dl class="figures">
     <Figure
       label="Birds picked up"
       value={raised.picked_up.with_commas()}
-      detail={words.losses(flock)}
+      detail={words.losses(flock, raised.picked_up)}
     />
     <Figure
       label="Weight at pickup"
@@ -96,13 +95,7 @@ pub view Results(flock: Flock, pickup: Pickup) {
     <Figure
       label="Feed used"
       value={words.pounds(used)}
-      detail={
-        if live_weight > 0 {
-          "{words.ratio(used, live_weight)} lb for each lb picked up"
-        } else {
-          ""
-        }
-      }
+      detail={feed_for_each_pound(used, raised)}
     />
     <Figure
       label="Feed left over"
@@ -110,4 +103,11 @@ pub view Results(flock: Flock, pickup: Pickup) {
       detail="{words.ratio(pickup.leftover, 2000)} tons"
     />
   </dl>
+}
+
+fn feed_for_each_pound(used: Int, raised: Harvest) -> Text {
+  live_weight = raised.weight / 100
+  if live_weight == 0 { return "" }
+  text = "{words.ratio(used, live_weight)} lb for each lb picked up"
+  if raised.thinned > 0 { "{text} or removed, partly estimated" } else { text }
 }

@@ -17,10 +17,12 @@ test "a closed flock shows how it turned out, and can be reopened" {
   tab = open_with([ten_day_flock()])
   record_pickup(tab, "10", "3000")
   expect tab.texts(css("h1")) == ["Plain, picked up on day 10"]
+
+  // The 900 that were removed on day 2 weighed 1.20 lb each, which makes 20,880 lb in all.
   expect figures(tab) == [
     "Birds picked up | 9,000 | 100 lost (1.00%), 900 removed",
     "Weight at pickup | 2.20 lb | The curve said 2.14 lb",
-    "Feed used | 16,000 lb | 0.81 lb for each lb picked up",
+    "Feed used | 16,000 lb | 0.77 lb for each lb picked up or removed, partly estimated",
     "Feed left over | 3,000 lb | 1.50 tons",
   ]
   tab.click("Reopen")
