@@ -45,10 +45,10 @@ less what the birds are reckoned to have eaten. Each later level follows from th
 log never has a feed on a later day than one that should follow it, and that the suggestions go on
 in order from the last feed delivered. No feed is suggested until there's enough for the days before
 its own, apart from those of a feed that the log has already gone past. Withdrawal alone may start
-early, by less than 500 lb. No suggested feed runs on past its own days by as much as 500 lb, and
-none runs into the withdrawal days at all, if the birds eat what's forecast. The warnings about feed
-that's already in the bins and will run into them, and about a feed that was logged too early, are
-only tested.
+early, by a day and less than 500 lb. If the birds eat what's forecast, no suggested feed runs on
+past its own days by as much as 500 lb, and none but Withdrawal is left for the withdrawal days or
+the day before them. The warnings about feed that's already in the bins and will run into the
+withdrawal days, and about a feed that was logged too early, are only tested.
 
 **Flocks are compared only at equal ages.** It's proved that the flock's figure, those that it's
 averaged against and the side-by-side rows are all taken at one age, and that a flock which wasn't

@@ -65,12 +65,12 @@ pub spec fn has_no_feed_late(loads: [Load], level: Int, ahead: [Need]) -> Bool {
   }
 }
 
-// The other feeds may be medicated, so not a pound of them is ordered for the withdrawal days.
+// The other feeds may be medicated, so not a pound of them is ordered for a withdrawal day, or for
+// the day before one. With what's in the bins, they've all been eaten by then.
 pub spec fn keeps_withdrawal_clear(loads: [Load], level: Int, ahead: [Need]) -> Bool {
-  if has_withdrawal_days(ahead) {
-    every load in loads {
-      load.feed is :withdrawal
-        or level + pounds_through(loads, :finisher) <= due_through(ahead, :finisher)
+  every i, need in ahead {
+    if need.feed is :withdrawal and loads.any(load => load.feed is not :withdrawal) {
+      level + pounds_through(loads, :finisher) <= ahead[..max(0, i - 1)].sum(it => it.eats)
     }
   }
 }
@@ -88,13 +88,12 @@ pub spec fn has_no_feed_early(loads: [Load], level: Int, ahead: [Need], latest_f
   }
 }
 
-// Withdrawal alone may start early, by less than a step, since the feed before it is rounded down.
+// Withdrawal alone may start early. That's by a day, and by less than a step more, since the feed
+// before it is rounded down.
 spec fn head_start(feed: Feed, ahead: [Need]) -> Int {
-  if feed is :withdrawal and has_withdrawal_days(ahead) { promised_margin - 1 } else { 0 }
-}
-
-spec fn has_withdrawal_days(needs: [Need]) -> Bool {
-  any need in needs { need.feed is :withdrawal }
+  if feed is not :withdrawal { return 0 }
+  first = ahead.find_where(need => need.feed is :withdrawal) else return 0
+  promised_margin - 1 + if first > 0 { ahead[first - 1].eats } else { 0 }
 }
 
 // These two count a feed together with those before it.
@@ -234,15 +233,15 @@ fn eaten_before_mill_day(needs: [Need]) -> Size {
 fn split_by_feed(pounds: Size, ahead: [Need], level: Size, latest_feed: Feed) -> List<Load> {
   claim total_pounds(result) == pounds and result.is_empty() == (pounds == 0)
   claim is_in_order(result, latest_feed)
-  claim has_no_feed_early(result, level, ahead, latest_feed)
+  claim if are_due_in_order(ahead) { has_no_feed_early(result, level, ahead, latest_feed) }
   claim keeps_withdrawal_clear(result, level, ahead)
   claim if level + pounds < ahead.sum(need => need.eats) + order_step {
     has_no_feed_late(result, level, ahead)
   }
 
-  // The other feeds are rounded up, but never into the withdrawal days.
-  most = if ahead.any(need => need.feed is :withdrawal) {
-    min(pounds, rounded_down(eaten_through(ahead, :finisher) - level))
+  // The other feeds are rounded up, but never into the day before the withdrawal days.
+  most = if eaten_before_margin(ahead) is some(eaten) {
+    min(pounds, rounded_down(eaten - level))
   } else {
     pounds
   }
@@ -260,6 +259,24 @@ fn split_by_feed(pounds: Size, ahead: [Need], level: Size, latest_feed: Feed) ->
   }
 
   loads
+}
+
+// What's eaten until a day before the withdrawal days, if there are any. That day is a margin for
+// birds that eat less than was forecast.
+fn eaten_before_margin(ahead: [Need]) -> Int? {
+  claim (result is none) == every need in ahead { need.feed is not :withdrawal }
+  claim every i, need in ahead {
+    if need.feed is :withdrawal and result is some(eaten) {
+      eaten <= ahead[..max(0, i - 1)].sum(it => it.eats)
+    }
+  }
+
+  claim if result is some(eaten) and are_due_in_order(ahead) {
+    eaten + head_start(:withdrawal, ahead) == due_through(ahead, :finisher) + promised_margin - 1
+  }
+
+  first = try ahead.find_where(need => need.feed is :withdrawal)
+  ahead[..max(0, first - 1)].sum(need => need.eats)
 }
 
 fn eaten_through(needs: [Need], feed: Feed) -> Int {

@@ -32,11 +32,11 @@ test "an order comes early when the mill will be closed" {
 }
 
 test "a load is split where the program changes feed" {
-  expect orders("ssggfw", Supply { ..roomy, stock: 2000 }) == [
+  expect orders("ssggffw", Supply { ..roomy, stock: 2000 }) == [
     "day 0: 2000 starter",
     "day 0: 4000 grower",
     "day 0: 2000 finisher",
-    "day 4: 2000 withdrawal",
+    "day 4: 4000 withdrawal",
   ]
 }
 
@@ -72,19 +72,19 @@ test "a feed is rounded up to the mill's step, and the next one makes up the res
   expect orders("ggff", Supply { ..roomy, stock: 499 })
     == ["day 0: 4000 grower", "day 0: 4000 finisher"]
   expect orders("ffww", Supply { ..roomy, stock: 500 })
-    == ["day 0: 3500 finisher", "day 0: 4000 withdrawal"]
+    == ["day 0: 1500 finisher", "day 0: 6000 withdrawal"]
 }
 
-test "only Withdrawal is ordered for the withdrawal days, whatever came last" {
+test "only Withdrawal is ordered for its days and the day before, whatever came last" {
   latest_feed = each(Feed.starter, Feed.grower, Feed.finisher, Feed.withdrawal)
-  expect orders("ww", Supply { ..roomy, latest_feed }) == ["day 0: 4000 withdrawal"]
+  expect orders(each("ww", "fw"), Supply { ..roomy, latest_feed }) == ["day 0: 4000 withdrawal"]
 }
 
-test "rounding to the mill's step never carries an earlier feed into the withdrawal days" {
+test "rounding to the mill's step never carries an earlier feed into the day before withdrawal" {
   expect orders("ffww", Supply { ..roomy, stock: 499 })
-    == ["day 0: 3500 finisher", "day 0: 4500 withdrawal"]
+    == ["day 0: 1500 finisher", "day 0: 6500 withdrawal"]
   expect orders("ssww", Supply { ..roomy, stock: 499 })
-    == ["day 0: 3500 starter", "day 0: 4500 withdrawal"]
+    == ["day 0: 1500 starter", "day 0: 6500 withdrawal"]
 }
 
 test "a program with no withdrawal days gets no Withdrawal" {

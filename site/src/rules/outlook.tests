@@ -118,7 +118,7 @@ test "the plan opens at the log's last level, and has each day up to pickup with
 test "day-old chicks get Starter first" {
   outlook = on_day(Flock(Setup { ..plain_setup(), opening_feed: 0 }), 0)
   expect outlook.loads_on(0) == [Load { feed: :starter, pounds: 8000 }]
-  expect Feed.all.map(feed => outlook.to_order_of(feed)) == [12_000, 12_000, 10_000, 6000]
+  expect Feed.all.map(feed => outlook.to_order_of(feed)) == [12_000, 12_000, 8000, 8000]
 }
 
 test "the largest figures that a book can hold have an outlook" {

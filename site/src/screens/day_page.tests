@@ -92,11 +92,11 @@ test "one press fills in the planned delivery, and saving it moves the plan on" 
   tab.click("It came")
   expect tab.value("Finisher") == "6000"
   tab.click("Save day 11")
-  expect figures(tab)[3] == "Next delivery | Fri, Mar 5 | 2,000 lb Finisher + 4,000 lb Withdrawal"
+  expect figures(tab)[3] == "Next delivery | Fri, Mar 5 | 500 lb Finisher + 5,500 lb Withdrawal"
   wait(72h)
   tab.click("It came")
   expect ["Starter", "Grower", "Finisher", "Withdrawal"].map(feed => tab.value(feed))
-    == ["", "", "2000", "4000"]
+    == ["", "", "500", "5500"]
 }
 
 test "two tabs that log different days both keep theirs" {

@@ -1,14 +1,17 @@
-import test_tabs { css }
-import ../pages { open_with, placed_days_ago, rows, ten_day_flock }
+import test_tabs { BrowserTab, css }
+import ../pages { open_with, placed_days_ago, rows, ten_day_flock, typical_house }
+import ../rules/day { Day }
+import ../rules/examples { delivery, logged }
 import ../rules/setup { Setup, Weekday }
 
 with test_tabs
 
+// Finisher is for days up to 15, which take 11,556 lb. The bins have 5,000 lb of that.
 test "each delivery is listed beside the space that's expected for it" {
   tab = open_with([ten_day_flock()], address: "/feed")
   expect rows(tab, ".deliveries", 5) == [
     "Tue, Mar 2 | 11 | Finisher | 6,000 | 6,926",
-    "Fri, Mar 5 | 14 | 2,000 lb Finisher + 4,000 lb Withdrawal | 6,000 | 6,704",
+    "Fri, Mar 5 | 14 | 500 lb Finisher + 5,500 lb Withdrawal | 6,000 | 6,704",
     "Mon, Mar 8 | 17 | Withdrawal | 2,500 | 6,482",
   ]
 }
@@ -19,7 +22,7 @@ test "the order can be copied for the mill" {
   expect tab.copied()?.lines() == [
     "Feed order for Plain",
     "Tue, Mar 2: 6,000 lb Finisher",
-    "Fri, Mar 5: 2,000 lb Finisher + 4,000 lb Withdrawal",
+    "Fri, Mar 5: 500 lb Finisher + 5,500 lb Withdrawal",
     "Mon, Mar 8: 2,500 lb Withdrawal",
   ]
 }
@@ -29,8 +32,8 @@ test "each feed has its days, what has come and what's to come" {
   expect tab.texts(css(".totals span, .totals small")).chunks(4).map(it => it.join(" | ")) == [
     "Starter | Days 0 to 5 | 12,000 lb delivered | 0 lb to order",
     "Grower | Days 6 to 11 | 7,000 lb delivered | 0 lb to order",
-    "Finisher | Days 12 to 16 | 0 lb delivered | 8,000 lb to order",
-    "Withdrawal | Days 17 to 19 | 0 lb delivered | 6,500 lb to order",
+    "Finisher | Days 12 to 16 | 0 lb delivered | 6,500 lb to order",
+    "Withdrawal | Days 17 to 19 | 0 lb delivered | 8,000 lb to order",
   ]
 }
 
@@ -49,4 +52,23 @@ test "bins that need a truck every day have every delivery listed" {
   }
 
   expect open_with([Flock(setup)], address: "/feed").count(css(".deliveries tbody tr")) == 70
+}
+
+// Days 38 to 40 need 30,528 lb, and day 41 needs 10,608 lb. Withdrawal is due on day 42.
+fn open_on_day_38(level: Int) -> BrowserTab {
+  last_night = Day { ..delivery(:finisher, 42_000), bin_reading: level }
+  open_with([logged([(37, last_night)], setup: typical_house(38))], address: "/feed")
+}
+
+test "Finisher is ordered to run out a day early, and the program's days don't move" {
+  tab = open_on_day_38(15_000)
+  expect rows(tab, ".deliveries", 5)[0]
+    == "Mon, Mar 1 | 38 | 15,500 lb Finisher + 26,500 lb Withdrawal | 42,000 | 45,000"
+  expect tab.is_visible("Days 29 to 41") and tab.is_visible("Days 42 to 48")
+}
+
+test "the warning of earlier feed still counts from the first withdrawal day" {
+  expect open_on_day_38(41_000).texts(css(".notice strong")) == []
+  expect open_on_day_38(42_000).texts(css(".notice strong"))
+    == ["About 864 lb of earlier feed will run into the withdrawal days."]
 }

@@ -9,7 +9,11 @@ import ../words
 
 pub view Headlines(flock: Flock, outlook: Outlook, age: Age) {
   <dl class="figures">
-    <Figure label="Live birds" value={flock.live().with_commas()} detail={words.losses(flock, flock.live())}/>
+    <Figure
+      label="Live birds"
+      value={flock.live().with_commas()}
+      detail={words.losses(flock, flock.live())}
+    />
     <Figure
       label="Weight on day {age}"
       value={words.weight(growth.weight_at(flock, age))}
