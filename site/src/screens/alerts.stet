@@ -28,8 +28,19 @@ pub view WaterAlert(flock: Flock, on.dismiss) {
     title="Drinking fell {drop.percent}% short on day {drop.age}."
   >
     "They drank {words.gallons(drop.gallons)}, where about {words.gallons(drop.expected)} was expected. "
-    "Check the lines and the pressure, then look for sick birds."
+    "Check the lines and the pressure, then look for sick birds. "
     <button class="small" on.click={on.dismiss()}>"Dismiss"</button>
+  </Alert>
+}
+
+pub view UnsavedAlert(ages: List<Int>) {
+  if ages.is_empty() { return }
+
+  pages = if ages.size == 1 { "Day {ages[0]} has" } else { "{ages.size} earlier days have" }
+
+  <Alert tone="warning" icon={icons.pencil} title="{pages} unsaved changes.">
+    "They count for nothing until they're saved. "
+    for age in ages { <DayLink age={age}/> " " }
   </Alert>
 }
 
@@ -72,14 +83,15 @@ view EarlyFeedAlerts(flock: Flock, outlook: Outlook, age_today: Int) {
       title="{early.feed.label} was first logged on day {age}, and will be eaten too early."
     >
       "The birds are forecast to eat it more than {early_feed.days_allowed} days before it's due. "
-      "If that was a slip, correct the page for day {age}."
+      "If that was a slip, correct the page for day {age}. "
       <DayLink age={age}/>
     </Alert>
   }
 }
 
+// On a phone, the day's page is out of sight below the alerts.
 view DayLink(age: Int) {
-  <a class="button small" href="/?day={age}">"Open day {age}"</a>
+  <a class="button small" href="/?day={age}#day-page">"Open day {age}"</a>
 }
 
 view SurplusAlerts(flock: Flock, outlook: Outlook) {

@@ -14,7 +14,7 @@ import ../rules/target { Age }
 import ../words
 
 pub view DayPage(age: Age, on.turn: Int) {
-  <section class="panel day-page">
+  <section id="day-page" class="panel day-page">
     <header>
       <hgroup>
         <h2>"Day {age}: {words.near_day(farm.flock.setup.date_at(age), calendar.today)}"</h2>
@@ -84,7 +84,7 @@ view DayForm(id: Int, age: Age) {
     </div>
     <DeliveryFields draft={edit @draft} planned={farm.outlook.loads_on(age)}/>
     <label>"Note" <textarea rows="1" value={edit @draft.note}></textarea></label>
-    <drafts.Autosave name="{farm.flock_key}, day {age}"/>
+    <drafts.Autosave name={draft_name(age)}/>
     <footer>
       <button class="primary">"Save day {age}"</button>
       if farm.flock.days[age] is not none {
@@ -92,6 +92,14 @@ view DayForm(id: Int, age: Age) {
       }
     </footer>
   </form>
+}
+
+fn draft_name(age: Int) -> Text { "{farm.flock_key}, day {age}" }
+
+// The flock's days before today whose pages have changes that were typed and not saved.
+pub fn unsaved_days() -> List<Int> {
+  earlier_days = farm.age_today.clamp(0, farm.flock.setup.pickup_age + 1)
+  List.filled_by(earlier_days, age => age).filter(age => drafts.exists(draft_name(age)))
 }
 
 view DeliveryFields(edit draft: Draft<Entry>, planned: List<Load>) {

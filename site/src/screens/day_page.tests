@@ -1,6 +1,7 @@
 import test_tabs { BrowserTab, css, open_tab, role, wait }
-import ../pages { figures, open_with, placed_days_ago, ten_day_flock }
-import ../rules/flock { Flock }
+import ../pages { figures, open_with, placed_days_ago, ten_day_flock, typical_house }
+import ../rules/examples { pounds }
+import ../rules/flock { Flock, Pickup }
 
 with test_tabs
 
@@ -66,6 +67,70 @@ test "a half-written page survives turning away and a reload, and isn't counted"
   wait(2s)
   tab.reload()
   expect tab.value("Dead") == "14" and live_birds(tab) == untouched
+}
+
+fn reminders(tab: BrowserTab) -> List<Text> { tab.texts(css(".notice a")) }
+
+test "an earlier day that wasn't saved has a reminder, and counts for nothing until it is" {
+  tab = open_with([Flock(typical_house(10))])
+  tab.click("Day before")
+  tab.type("Dead", "300")
+  tab.reload()
+  expect tab.is_visible("Day 9 has unsaved changes.")
+  expect live_birds(tab) == "Live birds | 24,000 | 0 lost (0.00%)"
+  tab.click("Today")
+  tab.click("Open day 9")
+  tab.click("Save day 9")
+  expect reminders(tab) == [] and live_birds(tab) == "Live birds | 23,700 | 300 lost (1.25%)"
+}
+
+test "each unsaved day is listed until it's discarded, and today's joins them next morning" {
+  tab = open_with([ten_day_flock()])
+  for address in ["/?day=0", "/?day=1", "/"] {
+    tab.visit(address)
+    tab.type("Note", "Half done")
+  }
+
+  expect reminders(tab) == ["Open day 0", "Open day 1"]
+  wait(24h)
+  expect tab.is_visible("3 earlier days have unsaved changes.")
+  tab.click("Open day 10")
+  tab.click("Discard")
+  expect reminders(tab) == ["Open day 0", "Open day 1"] and tab.value("Note") == ""
+}
+
+test "a reminder outlasts its tab, and is for its own flock alone" {
+  first =
+    open_with([ten_day_flock(), Flock(placed_days_ago(12, name: "Other"))], address: "/?day=9")
+  second = open_tab("/")
+  first.type("Dead", "4")
+  wait(2s)
+  expect reminders(second) == ["Open day 9"]
+  first.close()
+  second.type("Flock", "Other")
+  expect reminders(second) == []
+  second.type("Flock", "Plain")
+  second.click("Open day 9")
+  second.click("Continue here")
+  expect second.value("Dead") == "4"
+  second.click("Save day 9")
+  expect reminders(second) == []
+}
+
+test "a change that's taken back leaves no reminder" {
+  tab = open_with([ten_day_flock()], address: "/?day=1")
+  tab.type("Dead", "61")
+  expect reminders(tab) == ["Open day 1"]
+  tab.type("Dead", "60")
+  expect reminders(tab) == []
+}
+
+test "the day of pickup has a reminder too, once it has gone by" {
+  var flock = ten_day_flock()
+  flock.close(9, Pickup { weight: pounds(200), leftover: 0 })
+  tab = open_with([flock])
+  tab.type("Dead", "4")
+  expect reminders(tab) == ["Open day 9"]
 }
 
 test "a mistake is explained, and nothing is saved" {
