@@ -1,5 +1,6 @@
 // The grower's book, which is kept in the browser, and the flock that she's looking at.
 import calls
+import json
 import storage
 import widgets/toasts
 import ./calendar
@@ -10,8 +11,10 @@ import ./rules/outlook { Outlook }
 import ./rules/sample_farm
 import ./rules/setup { Setup }
 
+pub const book_key = "book"
+
 // Nothing else has a copy of this, so it goes in the area that outlasts a crash.
-live saved = storage.slot("book", Book(), area: :unsent)
+live saved = storage.slot(book_key, Book(), area: :unsent)
 
 // The sample stands in while the book is empty. It's never saved, so it can't mix with real flocks.
 var sample = sample_farm.sample_book(calendar.today)
@@ -61,6 +64,19 @@ pub fn delete_flock(id: Int) {
 pub fn replace_book(backup: Book) {
   @saved.change(book => book.restore(backup))
   @chosen.set(none)
+}
+
+// Each stored book that can't be read. Before the slot saves over one, it copies it to the key
+// "book.unread", or to "book.unread.2" and so on.
+pub fn unreadable_books() -> List<Text> {
+  var texts = List<Text>()
+  for key in Storage.keys(:unsent) {
+    text = Storage.get(:unsent, key) else continue
+    is_in_place = key == book_key and json.try_decode<Book>(text) is none
+    if is_in_place or key.starts_with("{book_key}.unread") { texts.push(text) }
+  }
+
+  texts
 }
 
 // If the browser wouldn't store the last change, the page already has a notice that says so.

@@ -1,7 +1,8 @@
-// Saves the whole book to a file, and reads one back.
+// Saves the whole book to a file, and reads one back. A book that can't be read is saved as it is.
 import browser
 import icons { Icon }
 import json
+import storage
 import uploads
 import widgets/dialog
 import widgets/toasts
@@ -40,6 +41,30 @@ pub view BackupPanel() {
 
 fn download() {
   Files.download(File([json.encode(farm.book)], "daily-book-{calendar.today}.json"))
+}
+
+pub view UnreadablePanel() {
+  var texts = farm.unreadable_books()
+  live other_tabs =
+    storage.watch(farm.book_key, on.outside_change: @texts = farm.unreadable_books())
+
+  if @texts.is_empty() { return }
+  <section class="panel unreadable">
+    <header>
+      <hgroup>
+        <h2>"{if @texts.size == 1 { "A book" } else { "Books" }} that can't be read"</h2>
+        <p>"A download has just what this browser stored, in case someone can mend it."</p>
+      </hgroup>
+      <div class="row">
+        for i, text in @texts key i {
+          name = if @texts.size == 1 { "the unreadable book" } else { "unreadable book {i + 1}" }
+          <button on.click={Files.download(File([text], "daily-book-unreadable-{i + 1}.txt"))}>
+            <Icon name={icons.download}/>"Download {name}"
+          </button>
+        }
+      </div>
+    </header>
+  </section>
 }
 
 action open_backup(file: File) {

@@ -72,6 +72,56 @@ test "a saved book that can't be read is reported, and a backup can take its pla
   expect tab.texts(css("option")) == ["Plain"] and tab.count(css(".alert")) == 0
 }
 
+// Presses each button that offers an unreadable book, and gives what it downloaded.
+fn rescued(tab: BrowserTab) -> List<List<u8>> {
+  before = tab.downloads().size
+  for label in tab.texts(css(".unreadable button")) { tab.click(label) }
+  tab.downloads()[before..].map(file => file.body)
+}
+
+test "a book that can't be read downloads as it was stored, even once it has been replaced" {
+  broken_rule = json.encode(book_of([ten_day_flock()])).replace(`"dead":60`, `"dead":9999`)
+  damaged = each("\{ damaged", "\u{feff} é🐔\r\n\n", "", broken_rule)
+  tab = open_tab("/flocks")
+  tab.store(:unsent, "book", damaged)
+  tab.reload()
+  expect rescued(tab) == [damaged.bytes.list()]
+
+  if each(false, true) {
+    restore_from(tab, json.encode(book_of([ten_day_flock()])).bytes)
+  } else {
+    tab.click("Start a flock")
+    tab.click("Start the flock")
+    tab.click("Flocks")
+  }
+
+  expect rescued(tab) == [damaged.bytes.list()]
+  tab.reload()
+  expect rescued(tab) == [damaged.bytes.list()] and not tab.is_visible("This is a sample farm.")
+}
+
+test "a browser that never had an unreadable book is offered none" {
+  tab = if each(false, true) {
+    open_tab("/flocks")
+  } else {
+    open_with([ten_day_flock()], address: "/flocks")
+  }
+
+  expect tab.is_visible("Backups") and tab.count(css(".unreadable")) == 0
+}
+
+test "each book that's damaged is offered, as soon as it happens" {
+  tab = open_tab("/flocks")
+  backup = json.encode(book_of([ten_day_flock()]))
+  tab.store(:unsent, "book", "first")
+  restore_from(tab, backup.bytes)
+  tab.store(:unsent, "book", "second")
+  restore_from(tab, backup.bytes)
+  tab.click("Replace")
+  tab.store(:unsent, "book", "third")
+  expect rescued(tab).map(body => body.utf8_lossy()).sorted() == ["first", "second", "third"]
+}
+
 test "a half-written page doesn't turn up in a flock that was restored" {
   tab = open_with([ten_day_flock()])
   tab.type("Dead", "44")

@@ -11,7 +11,7 @@ import ../farm
 import ../layout { Layout }
 import ../rules/flock { Flock }
 import ../words
-import ./backup { BackupPanel }
+import ./backup { BackupPanel, UnreadablePanel }
 
 // There's no weight here, since flocks that left at different ages mustn't be compared.
 data FlockRow { id: Int, name: Text, placed_on: Date, placed: Int, stage: Text, leftover: Int? }
@@ -52,6 +52,7 @@ pub view Flocks() at "/flocks" in Layout {
     if @table.page_count > 1 { <data_table.Footer table={@table}/> }
   </section>
   <BackupPanel/>
+  <UnreadablePanel/>
 }
 
 fn row_for(id: Int, flock: Flock, today: Date) -> FlockRow {
