@@ -163,6 +163,16 @@ pub fn Outlook.first_dry_day(self) -> Age? {
   @plan.first_where(day => day.runs_dry())?.need.age
 }
 
+// The feed that's there now won't last until the mill next delivers.
+pub fn Outlook.runs_dry_before_mill_day(self) -> Bool {
+  claim result == any i, day in @plan {
+    day.runs_dry() and every earlier in 0..=i { not @plan[earlier].need.is_mill_day }
+  }
+
+  closed_days = @plan.find_where(day => day.need.is_mill_day) else @plan.size
+  @plan[..closed_days].any(day => day.runs_dry())
+}
+
 // The first day since the last reading that ended with more in the bins than they hold. Every level
 // after it is too high, so the plan orders too little.
 pub fn Outlook.overfull_day(self, flock: Flock) -> Int? {

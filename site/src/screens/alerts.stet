@@ -56,7 +56,12 @@ pub view FeedAlerts(flock: Flock, outlook: Outlook, age_today: Int) {
       icon={icons.triangle_alert}
       title="The bins will run dry on {words.day(flock.setup.date_at(age))}."
     >
-      "The mill's usual days can't cover it. Check the bins, and ask for an extra delivery."
+      if age_today < 0 and outlook.runs_dry_before_mill_day() {
+        "The feed on hand won't last until the mill's first day. Have Starter brought beforehand, "
+        "and enter it in Setup as Starter on hand."
+      } else {
+        "The mill's usual days can't cover it. Check the bins, and ask for an extra delivery."
+      }
     </Alert>
   }
   <EarlyFeedAlerts flock={flock} outlook={outlook} age_today={age_today}/>

@@ -91,6 +91,30 @@ test "bins that won't last until the mill's next day are flagged" {
   expect alerts(tab) == ["The bins will run dry on Wed, Mar 3."]
 }
 
+const bring_starter = "Have Starter brought beforehand, and enter it in Setup"
+
+test "chicks that come while the mill is closed need Starter beforehand, until it's in Setup" {
+  tab = open_with([Flock(typical_house(-6))], address: "/feed")
+  expect tab.has_text(css(".notice"), bring_starter)
+  expect tab.texts(css(".deliveries tbody :is(td, th)"))[..2] == ["Mon, Mar 8", "1"]
+  tab.click("Today")
+  expect alerts(tab) == ["The bins will run dry on Sun, Mar 7."]
+  expect tab.has_text(css(".notice"), bring_starter)
+  tab.click("Setup")
+  tab.type("Starter on hand (lb)", "5,000")
+  tab.click("Save the setup")
+  expect alerts(tab) == [] and tab.texts(css("h1")) == ["Typical, due in 6 days"]
+}
+
+test "Starter is asked for only before the chicks come, and only for the days before the mill's" {
+  // The birds eat 2,000 lb a day, and the bins can't hold a week's feed.
+  (days_ago, opening_feed, is_asked) = each((-1, 3999, true), (-1, 4000, false), (0, 3999, false))
+  setup = Setup { ..placed_days_ago(days_ago), opening_feed, mill_days: [:thursday] }
+  tab = open_with([Flock(setup)])
+  expect tab.has_text(css(".notice"), bring_starter) == is_asked
+  expect tab.has_text(css(".notice"), "ask for an extra delivery") != is_asked
+}
+
 test "a book that's started partway through a flock asks for a bin level" {
   tab = open_with([Flock(placed_days_ago(10))])
   expect alerts(tab) == ["By the book, the bins are empty."]
