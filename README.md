@@ -79,16 +79,17 @@ These are proved too:
 - An open flock has a water alert just while some flagged day hasn't been dismissed, and it has the
   latest such day's own figures. Dismissing adds just the days that are flagged. A change to a day's
   water undoes that day's dismissal, and no other change to the log or the setup does.
-- In a closed flock's results, each bird that was placed is counted once, as lost, removed earlier or
-  picked up. Those removed on the day of pickup were picked up, and weigh what the plant says. Those
-  removed earlier weigh what this flock's curve says for their day. Dividing the feed by that weight
-  is only tested.
+- In a closed flock's results, each bird that was placed is counted once, as lost, removed earlier
+  or picked up. Those removed on the day of pickup were picked up, and weigh what the plant says.
+  Those removed earlier weigh what this flock's curve says for their day. Dividing the feed by that
+  weight is only tested.
 
 It's proved that working out the bins' past levels, a flock's figure or the water alert can't panic.
 The other proofs, including the plan's, say nothing about a call that panics. No proof says that
 real birds will eat or grow as forecast. The pickup forecast, the warning of a level that the bins
-can't hold, saving, backup files, and what the screens pass to the rules and show are only tested,
-mostly against figures that were worked out by hand.
+can't hold, the reminder of unsaved pages, saving, backup files, the download of an unreadable book,
+and what the screens pass to the rules and show are only tested, mostly against figures that were
+worked out by hand.
 
 ## Where the brief was silent
 
@@ -109,14 +110,14 @@ mostly against figures that were worked out by hand.
 - The forecast carries the usual daily loss forward, up to 2 birds in 1,000. It doesn't know of a
   thinning until that's logged. Birds aren't fed on the day of pickup.
 - If birds were removed before the day of pickup, the feed for each pound says that it's partly
-  estimated.
+  estimated. The pickup forecast counts only live birds, even on the day of pickup.
 - The day of pickup is only part of a day, so its water and feed aren't compared.
 - A delivery comes in the morning, in steps of 500 lb, and may have several feeds. It's timed to
   keep a day's feed spare. It leaves the top twentieth of the bins free and is one truck at most,
   unless the birds would otherwise go hungry.
-- Earlier feed may be medicated, so it's ordered to run out a day before the withdrawal days, rounded
-  down, and Withdrawal makes up the difference. With no withdrawal days there's no margin. The
-  warning of earlier feed in the bins counts from the real first withdrawal day.
+- Earlier feed may be medicated, so it's ordered to run out a day before the withdrawal days,
+  rounded down, and Withdrawal makes up the difference. With no withdrawal days there's no margin.
+  The warning of earlier feed in the bins counts from the real first withdrawal day.
 - No delivery is planned before day 0. Until the chicks come, if the feed on hand won't last to the
   mill's first day, the warning says to have Starter brought beforehand and to enter it in Setup.
 - A suggestion counts for nothing until its delivery is logged. Today's stays until today's page has
