@@ -120,8 +120,8 @@ worked out by hand.
   The warning of earlier feed in the bins counts from the real first withdrawal day.
 - No delivery is planned before day 0. Until the chicks come, if the feed on hand won't last to the
   mill's first day, the warning says to have Starter brought beforehand and to enter it in Setup.
-- A suggestion counts for nothing until its delivery is logged. Today's stays until today's page has
-  a delivery or a bin level.
+- A suggestion counts for nothing until it's booked or its delivery is logged. Today's stays until
+  today's page has a delivery or a bin level.
 - A delivery that's out of order is refused, even if the mill really sent it. Log it as the feed
   that was due, with a note.
 - A feed that's logged too early is accepted. Today and Feed warn of it while the birds are forecast
@@ -136,6 +136,37 @@ worked out by hand.
 - A tab opens at the newest flock that's in the house, and stays on it until she picks another.
 - Reopening a flock erases its pickup weight and leftover, and so asks first. It keeps the pickup
   age that was recorded, which Setup can change.
+
+## The mill's notice, and bookings
+
+- The notice is from 0 to 7 calendar days, and the next flock inherits it. Nothing is suggested
+  sooner than that from today. With a notice, each suggestion shows its last day to order, and Today
+  says what must be ordered today. If the bins run dry inside it, she's told to call the mill now.
+- A booking is a date and whole pounds of one or more feeds, and only she changes it. It may be for
+  any day from today, or day 0, until the day before pickup. It's refused if it has no feed, if it's
+  out of order with the log or with a booking that counts, or if its day has a booking, a delivery
+  or a bin level. One that won't fit is accepted, with a warning.
+- The plan counts each booking in full on its morning. No suggestion falls on its day, takes space
+  that it needs or is out of order with it. Booked feed counts toward each feed's days and the
+  withdrawal margin. Within those limits the birds are kept fed, and less than 500 lb is left at
+  pickup beyond what the bins or the bookings force.
+- A booking is filled just while its own day's page has a saved delivery, of any feed or size. Then
+  only the log counts, and Feed doesn't list it. **A delivery on another day doesn't fill it.** So
+  if a load comes early she has to cancel its booking, or the plan expects a second load.
+- An unfilled booking is set aside while its date has gone by, its page has a bin level, it's out of
+  order with the log, or it's before day 0 or on or after pickup. It keeps its date and counts for
+  nothing, so a suggestion may fall on its day. Today and Feed say why, unless the flock is closed.
+- Two bookings can come to be out of order, if one was made while the other was set aside. Then the
+  later one is set aside, as it would be once the earlier one was logged.
+- To last until a booking, Starter or Grower may be suggested past its own days, since nothing later
+  would be in order. But no earlier feed is suggested for the withdrawal days or the day before them,
+  even then. She gets the dry warning instead.
+- Nor does a suggestion push booked earlier feed into those days, except by the part of 500 lb that's
+  rounded up so that the birds last until that booking.
+- On the mill's last day before a booking of a later feed, the earlier feeds are topped up if they're
+  short by more than a day.
+- The warning of leftover feed names the last booking, and that of earlier feed in the withdrawal
+  days names the last booking of such feed. That of feed eaten too early names the feed's first.
 
 ## The code
 
