@@ -5,6 +5,7 @@ import time { Date }
 import ./rules/book { Book }
 import ./rules/day { Day }
 import ./rules/examples { delivery, logged, monday, plain_setup, pounds }
+import ./rules/feed { Feed }
 import ./rules/flock { Flock }
 import ./rules/setup { Setup }
 
@@ -15,6 +16,13 @@ pub fn placed_days_ago(days: Int, name: Text = "Plain") -> Setup {
 // A house of the usual size, with 24,000 birds on the typical curve until day 49.
 pub fn typical_house(days_ago: Int) -> Setup {
   Setup.typical("Typical", placed_days_ago(days_ago).placed_on)
+}
+
+// The typical house on Monday, with one bin level, which is last night's. Days 42 to 44 need
+// 32,904 lb, and days 42 to 48 need 78,792 lb.
+pub fn house_on_day(age: Int, last_feed: Feed, level: Int, notice: Int = 0) -> Flock {
+  days = [(age - 5, delivery(last_feed, 48_000)), (age - 1, Day { bin_reading: level })]
+  logged(days, setup: Setup { ..typical_house(age), notice })
 }
 
 // Today is day 10 of 20. There are 9,000 birds, which are 7% over target and eat 1,926 lb a day,

@@ -10,7 +10,16 @@ pub const order_step = 500
 const promised_margin = 500
 
 // One day that's still to be fed. `feed` is the one that the program calls for.
-pub data Need { age: Age, eats: Size, feed: Feed, is_mill_day: Bool }
+pub data Need {
+  age: Age,
+  eats: Size,
+  feed: Feed,
+  is_mill_day: Bool,
+  is_inside_notice: Bool = false,
+}
+
+// A delivery can be suggested for this day.
+pub fn Need.is_open(self) -> Bool { @is_mill_day and not @is_inside_notice }
 
 // `stock` is what's in the bins on the first morning, and `latest_feed` is the last one delivered.
 pub data Supply { bin_space: Size, truck: Size, stock: Size, latest_feed: Feed }
@@ -111,19 +120,19 @@ pub spec fn are_due_in_order(needs: [Need]) -> Bool {
   }
 }
 
-// There's enough to last until the mill's first day, and the bins can hold enough to last from each
-// of its days to the next.
+// There's enough to last until the first open day, and the bins can hold enough to last from each
+// open day to the next.
 pub spec fn can_be_fed(needs: [Need], stock: Int, bin_space: Int) -> Bool {
   stock >= eaten_while_closed(needs) and every i in 0..needs.size {
     needs[i].eats + eaten_while_closed(needs[i + 1..]) <= bin_space - promised_margin
   }
 }
 
-// What's eaten from the first of these days until the mill next delivers.
+// What's eaten from the first of these days until one that's open.
 spec fn eaten_while_closed(needs: [Need]) -> Int {
   claim 0 <= result <= needs.sum(need => need.eats)
 
-  if needs.is_empty() or needs[0].is_mill_day { return 0 }
+  if needs.is_empty() or needs[0].is_open() { return 0 }
   needs[0].eats + eaten_while_closed(needs[1..])
 }
 
@@ -132,7 +141,7 @@ pub fn plan(needs: [Need], supply: Supply) -> List<PlannedDay> {
   claim levels_follow(result, supply.stock)
   claim fits_the_bins(result, supply.bin_space)
   claim keeps_feed_order(result, supply.latest_feed)
-  claim every day in result { day.need.is_mill_day or day.loads.is_empty() }
+  claim every day in result { day.need.is_open() or day.loads.is_empty() }
 
   claim every i, day in result { has_no_feed_late(day.loads, day.opening, needs[i..]) }
   claim every i, day in result { keeps_withdrawal_clear(day.loads, day.opening, needs[i..]) }
@@ -179,7 +188,7 @@ pub fn plan(needs: [Need], supply: Supply) -> List<PlannedDay> {
       }
     }
 
-    pounds = if need.is_mill_day { order_size(needs[i..], level, supply) } else { 0 }
+    pounds = if need.is_open() { order_size(needs[i..], level, supply) } else { 0 }
     loads = split_by_feed(pounds, needs[i..], level, latest_feed)
     if loads.last() is some(last) { latest_feed = last.feed }
     day = PlannedDay { need, opening: level, loads }
@@ -190,12 +199,12 @@ pub fn plan(needs: [Need], supply: Supply) -> List<PlannedDay> {
   days
 }
 
-// How much to order on a mill day, which is the first of `ahead`.
+// How much to order on an open day, which is the first of `ahead`.
 fn order_size(ahead: [Need], level: Size, supply: Supply) -> Size {
   require not ahead.is_empty()
 
   remaining = ahead.sum(need => need.eats)
-  until_next_chance = ahead[0].eats + eaten_before_mill_day(ahead[1..])
+  until_next_chance = ahead[0].eats + eaten_before_open_day(ahead[1..])
 
   // Waiting leaves room for a fuller truck, but a day's feed is kept spare in case one is late.
   if level >= min(until_next_chance + ahead[0].eats, remaining) { return 0 }
@@ -221,11 +230,11 @@ fn usual_order(full_load: Size, to_finish: Size) -> Size {
   }
 }
 
-fn eaten_before_mill_day(needs: [Need]) -> Size {
+fn eaten_before_open_day(needs: [Need]) -> Size {
   claim result == eaten_while_closed(needs)
 
   first = needs.first() else return 0
-  if first.is_mill_day { 0 } else { first.eats + eaten_before_mill_day(needs[1..]) }
+  if first.is_open() { 0 } else { first.eats + eaten_before_open_day(needs[1..]) }
 }
 
 // What's in the bins is eaten first. So each feed gets what's still lacking up to its last day, and

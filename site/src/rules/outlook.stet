@@ -25,7 +25,7 @@ pub fn Outlook.of(flock: Flock, today: Date) -> Outlook {
   claim every age in 0..=max_age { (age < result.levels.size) == is_past(flock, today, age) }
   claim result.plan.size == max(0, flock.setup.pickup_age - result.levels.size)
   claim every i, need in needs {
-    need.age == result.levels.size + i and is_need_of(flock, need)
+    need.age == result.levels.size + i and is_need_of(flock, today, need)
   }
 
   // The levels run unbroken from placement, through the log, and on through the plan.
@@ -38,6 +38,10 @@ pub fn Outlook.of(flock: Flock, today: Date) -> Outlook {
   claim orders.fits_the_bins(result.plan, flock.setup.bin_space)
   claim every day in result.plan {
     day.loads.is_empty() or flock.setup.is_mill_day(day.need.age)
+  }
+
+  claim every day in result.plan {
+    day.loads.is_empty() or day.need.age - flock.setup.age_on(today) >= flock.setup.notice
   }
 
   claim orders.keeps_feed_order(result.plan, flock.latest_feed())
@@ -74,7 +78,7 @@ pub fn Outlook.of(flock: Flock, today: Date) -> Outlook {
   Outlook {
     levels,
     stock,
-    plan: orders.plan(needs_from(flock, start), supply),
+    plan: orders.plan(needs_from(flock, today, start), supply),
     pickup_weight: growth.weight_at(flock, setup.pickup_age),
     pickup_birds: birds_expected(flock, setup.pickup_age),
   }
@@ -90,10 +94,11 @@ spec fn is_past(flock: Flock, today: Date, age: Age) -> Bool {
     or (flock.days[age] is some(page) and (page.loads.size > 0 or page.bin_reading is not none))
 }
 
-spec fn is_need_of(flock: Flock, need: Need) -> Bool {
+spec fn is_need_of(flock: Flock, today: Date, need: Need) -> Bool {
   appetite = bins.appetite_by(flock, flock.setup.pickup_age)
   need.feed == flock.setup.feed_at(need.age)
     and need.is_mill_day == flock.setup.is_mill_day(need.age)
+    and need.is_inside_notice == (need.age < flock.setup.age_on(today) + flock.setup.notice)
     and need.eats == bins.eaten_on(flock, need.age, birds_expected(flock, need.age), appetite)
 }
 
@@ -108,17 +113,22 @@ fn first_day_to_plan(flock: Flock, today: Date) -> Int {
   if is_settled { age + 1 } else { age }
 }
 
-fn needs_from(flock: Flock, start: Int) -> List<Need> {
+fn needs_from(flock: Flock, today: Date, start: Int) -> List<Need> {
   claim result.size == max(0, flock.setup.pickup_age - start)
-  claim every i, need in result { need.age == start + i and is_need_of(flock, need) }
+  claim every i, need in result { need.age == start + i and is_need_of(flock, today, need) }
   claim orders.are_due_in_order(result)
 
   setup = flock.setup
   appetite = bins.appetite_by(flock, setup.pickup_age)
   var needs = List<Need>()
   for age in start..setup.pickup_age {
-    eats = bins.eaten_on(flock, age, birds_expected(flock, age), appetite)
-    needs.push(Need { age, eats, feed: setup.feed_at(age), is_mill_day: setup.is_mill_day(age) })
+    needs.push(Need {
+      age,
+      eats: bins.eaten_on(flock, age, birds_expected(flock, age), appetite),
+      feed: setup.feed_at(age),
+      is_mill_day: setup.is_mill_day(age),
+      is_inside_notice: age - setup.age_on(today) < setup.notice,
+    })
   }
 
   needs
@@ -173,6 +183,10 @@ pub fn Outlook.runs_dry_before_mill_day(self) -> Bool {
   @plan[..closed_days].any(day => day.runs_dry())
 }
 
+pub fn Outlook.runs_dry_inside_notice(self) -> Bool {
+  @plan.any(day => day.runs_dry() and day.need.is_inside_notice)
+}
+
 // The first day since the last reading that ended with more in the bins than they hold. Every level
 // after it is too high, so the plan orders too little.
 pub fn Outlook.overfull_day(self, flock: Flock) -> Int? {
@@ -202,7 +216,7 @@ pub fn Outlook.days_of_feed(self) -> Int? {
 // All of the birds together, in pounds.
 pub fn Outlook.live_weight(self) -> Int { (@pickup_birds * @pickup_weight + 50) / 100 }
 
-pub fn Outlook.loads_on(self, age: Age) -> List<Load> {
+pub fn Outlook.loads_on(self, age: Int) -> List<Load> {
   @plan.first_where(day => day.need.age == age)?.loads else []
 }
 

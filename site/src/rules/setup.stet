@@ -9,6 +9,7 @@ pub type Name = Text
 pub type FlockSize = Int where 1 <= it <= 200_000, "Enter from 1 to 200,000 birds."
 pub type PickupAge = Int where 1 <= it <= max_age, "Enter an age from 1 to 70 days."
 pub type Volume = Int where 1000 <= it <= 1_000_000, "Enter from 1,000 to 1,000,000 lb."
+pub type Notice = Int where 0 <= it <= 7, "Enter from 0 to 7 days."
 pub type PlacementDate = Date where 1900 <= it.year <= 2200, "Enter a date from 1900 to 2200."
 
 pub table Weekday | label: Str {
@@ -34,6 +35,9 @@ pub data Setup {
   opening_feed: Pounds,
   truck: Volume,
   mill_days: MillDays,
+
+  // The calendar days that the mill wants between an order and its delivery.
+  notice: Notice = 0,
 
   grower_from: Age,
   finisher_from: Age,
@@ -68,6 +72,10 @@ pub fn Setup.age_on(self, date: Date) -> Int { date.day_number() - @placed_on.da
 
 pub fn Setup.is_mill_day(self, age: Age) -> Bool {
   @mill_days.has(Weekday.all[@date_at(age).weekday() - 1])
+}
+
+pub fn Setup.last_day_to_order(self, age: Age) -> Date {
+  Date.from_day_number(@placed_on.day_number() + age - @notice)
 }
 
 // The feed that the company's program calls for at an age.

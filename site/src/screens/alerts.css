@@ -4,3 +4,4 @@
 .notice :is(button, .button) { margin: 0.1rem; border: 1px solid var(--border); background: var(--card) }
 .danger { background: var(--destructive-soft); color: var(--destructive) }
 .warning { background: var(--warning-soft); color: var(--warning) }
+.reminder { background: var(--selected); color: var(--flock) }

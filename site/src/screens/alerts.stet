@@ -44,6 +44,17 @@ pub view UnsavedAlert(ages: List<Int>) {
   </Alert>
 }
 
+pub view OrderAlert(flock: Flock, outlook: Outlook, age_today: Int) {
+  notice = flock.setup.notice
+  loads = outlook.loads_on(age_today + notice)
+  if notice == 0 or loads.is_empty() { return }
+
+  <Alert tone="reminder" icon={icons.phone} title="Order {words.loads(loads)} today.">
+    "It's for {words.day(flock.setup.date_at(age_today + notice))}, "
+    "and the mill wants {notice.with_noun("day", "days")} of notice."
+  </Alert>
+}
+
 pub view FeedAlerts(flock: Flock, outlook: Outlook, age_today: Int) {
   if outlook.has_run_out() {
     <Alert tone="danger" icon={icons.triangle_alert} title="By the book, the bins are empty.">
@@ -56,10 +67,11 @@ pub view FeedAlerts(flock: Flock, outlook: Outlook, age_today: Int) {
       icon={icons.triangle_alert}
       title="The bins will run dry on {words.day(flock.setup.date_at(age))}."
     >
+      if outlook.runs_dry_inside_notice() { "That's inside the mill's notice, so call the mill now. " }
       if age_today < 0 and outlook.runs_dry_before_mill_day() {
         "The feed on hand won't last until the mill's first day. Have Starter brought beforehand, "
         "and enter it in Setup as Starter on hand."
-      } else {
+      } else if not outlook.runs_dry_inside_notice() {
         "The mill's usual days can't cover it. Check the bins, and ask for an extra delivery."
       }
     </Alert>

@@ -1,5 +1,5 @@
 import test_tabs { BrowserTab, css, open_tab, wait }
-import ../pages { marks, open_with, placed_days_ago, ten_day_flock, typical_house }
+import ../pages { house_on_day, marks, open_with, placed_days_ago, ten_day_flock, typical_house }
 import ../rules/day { Day }
 import ../rules/examples { delivery, logged }
 import ../rules/feed { Feed }
@@ -89,6 +89,25 @@ test "bins that won't last until the mill's next day are flagged" {
   setup = Setup { ..placed_days_ago(10), mill_days: [:thursday, :saturday] }
   tab = open_with([logged([(9, Day { bin_reading: 5000 })], setup: setup)])
   expect alerts(tab) == ["The bins will run dry on Wed, Mar 3."]
+}
+
+test "Today says what has to be ordered today, and only if the mill wants notice" {
+  tab = open_with([house_on_day(42, :withdrawal, 45_000, notice: 3)])
+  expect tab.texts(css(".notice")) == [
+    "Order 34,000 lb Withdrawal today. It's for Thu, Mar 4, and the mill wants 3 days of notice."
+  ]
+  expect alerts(open_with([house_on_day(42, :withdrawal, 45_000, notice: 2)])) == []
+  expect alerts(open_with([house_on_day(42, :withdrawal, 15_000, notice: 0)])) == []
+}
+
+test "she's told to call the mill now just if the bins run dry inside its notice" {
+  // The bins run dry on Wednesday, and the mill's first day is Thursday.
+  notice = each(0, 2, 3, 7)
+  setup = Setup { ..placed_days_ago(10), mill_days: [:thursday, :saturday], notice }
+  tab = open_with([logged([(9, Day { bin_reading: 5000 })], setup: setup)], address: "/feed")
+  expect alerts(tab) == ["The bins will run dry on Wed, Mar 3."]
+  expect tab.has_text(css(".notice"), "call the mill now") == (notice >= 3)
+  expect tab.has_text(css(".notice"), "ask for an extra delivery") == (notice < 3)
 }
 
 const bring_starter = "Have Starter brought beforehand, and enter it in Setup"

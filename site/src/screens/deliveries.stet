@@ -11,7 +11,7 @@ import ../rules/outlook { Outlook }
 import ../rules/target
 import ../words
 
-data Delivery { age: Int, day: Text, loads: List<Load>, pounds: Int, room: Int }
+data Delivery { age: Int, day: Text, loads: List<Load>, pounds: Int, room: Int, order_by: Text? }
 Delivery is fields.Fields
 
 const one_page = data_table.Query { page_size: target.max_age }
@@ -40,6 +40,7 @@ pub view Deliveries(flock: Flock, outlook: Outlook) {
     <data_table.Table table={@table} label="Suggested deliveries" empty="There's no more to order.">
       view cell(row, field) {
         match field {
+          "day" => <Arrival row={row}/>
           "feeds" => <Loads loads={row.loads}/>
           "pounds" => <strong>{row.pounds.with_commas()}</strong>
           "room" => "{row.room.with_commas()}"
@@ -48,6 +49,13 @@ pub view Deliveries(flock: Flock, outlook: Outlook) {
       }
     </data_table.Table>
   </section>
+}
+
+view Arrival(row: Delivery) {
+  <div>
+    {row.day}
+    if row.order_by is some(day) { " " <small class="remark">"Order by {day}"</small> }
+  </div>
 }
 
 // A truck that brings just one feed needs no amount beside its name.
@@ -61,12 +69,14 @@ view Loads(loads: List<Load>) {
 }
 
 fn row_for(flock: Flock, planned: PlannedDay) -> Delivery {
+  last_day = flock.setup.last_day_to_order(planned.need.age)
   Delivery {
     age: planned.need.age,
     day: words.day(flock.setup.date_at(planned.need.age)),
     loads: planned.loads,
     pounds: planned.delivered(),
     room: flock.setup.bin_space - planned.opening,
+    order_by: if flock.setup.notice > 0 { words.day(last_day) } else { none },
   }
 }
 

@@ -1,5 +1,5 @@
 import test_tabs { BrowserTab, css }
-import ../pages { open_with, placed_days_ago, rows, ten_day_flock, typical_house }
+import ../pages { house_on_day, open_with, placed_days_ago, rows, ten_day_flock, typical_house }
 import ../rules/day { Day }
 import ../rules/examples { delivery, logged }
 import ../rules/setup { Setup, Weekday }
@@ -14,6 +14,16 @@ test "each delivery is listed beside the space that's expected for it" {
     "Fri, Mar 5 | 14 | 500 lb Finisher + 5,500 lb Withdrawal | 6,000 | 6,704",
     "Mon, Mar 8 | 17 | Withdrawal | 2,500 | 6,482",
   ]
+}
+
+test "with a notice, nothing is suggested sooner, and each suggestion has its last day to order" {
+  (level, notice, expected) = each(
+    (45_000, 3, "Thu, Mar 4 Order by Mon, Mar 1 | 45 | Withdrawal | 34,000 | 47,904"),
+    (45_000, 2, "Thu, Mar 4 Order by Tue, Mar 2 | 45 | Withdrawal | 34,000 | 47,904"),
+    (15_000, 3, "Thu, Mar 4 Order by Mon, Mar 1 | 45 | Withdrawal | 46,000 | 60,000"),
+  )
+  tab = open_with([house_on_day(42, :withdrawal, level, notice: notice)], address: "/feed")
+  expect rows(tab, ".deliveries", 5) == [expected]
 }
 
 test "the order can be copied for the mill" {

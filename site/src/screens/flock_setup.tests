@@ -30,6 +30,16 @@ test "the next flock starts from this one's house, with empty bins" {
   expect figures(tab)[3] == "Next delivery | Today | 8,000 lb Starter"
 }
 
+test "the mill's notice holds back the plan, and the next flock inherits it" {
+  tab = open_with([ten_day_flock()], address: "/setup")
+  expect tab.value("Mill's notice (days)") == "0"
+  tab.type("Mill's notice (days)", "2")
+  tab.click("Save the setup")
+  expect figures(tab)[3].starts_with("Next delivery | Wed, Mar 3")
+  tab.visit("/new")
+  expect tab.value("Mill's notice (days)") == "2"
+}
+
 test "a later pickup and a closed mill day change the forecast and the plan" {
   tab = open_with([ten_day_flock()])
   tab.click("Setup")
@@ -49,6 +59,7 @@ test "a setup that doesn't fit is explained, and isn't saved" {
     ("Pickup age (days)", "8", "The log runs to day 9"),
     ("Placed on", "2027-02-21", "Day 9 is logged, and this would put it in the future."),
     ("Starter on hand (lb)", "10001", "That's more than the bins hold."),
+    ("Mill's notice (days)", "8", "Enter from 0 to 7 days."),
     ("Finisher from day", "5", "Finisher can't start before Grower."),
     ("Weight on day 14", "1.5", "The target weight for day 14 is less than the week before."),
   )

@@ -41,6 +41,10 @@ pub view SetupFields(edit draft: Draft<Setup>) {
         }
       </div>
     </fieldset>
+    <div class="fields">
+      <label>"Mill's notice (days)" <input inputmode="numeric" value={edit @draft.notice}/></label>
+    </div>
+    <p class="muted">"The notice is in calendar days. Nothing is suggested sooner than that."</p>
   </section>
   <TargetFields draft={edit @draft}/>
 }

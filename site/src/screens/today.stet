@@ -5,7 +5,7 @@ import ../farm
 import ../layout { Layout }
 import ../parts/timeline { Timeline }
 import ../words
-import ./alerts { FeedAlerts, PickupAlert, UnsavedAlert, WaterAlert }
+import ./alerts { FeedAlerts, OrderAlert, PickupAlert, UnsavedAlert, WaterAlert }
 import ./day_page { DayPage }
 import ./growth_panel { GrowthPanel }
 import ./headlines { Headlines }
@@ -37,6 +37,7 @@ pub view Today(edit day: Int? = none) at "/" in Layout {
     on.dismiss={farm.change_flock(farm.flock_id, it => it.dismiss_drops())}
   />
   <FeedAlerts flock={flock} outlook={farm.outlook} age_today={farm.age_today}/>
+  <OrderAlert flock={flock} outlook={farm.outlook} age_today={farm.age_today}/>
   <UnsavedAlert ages={day_page.unsaved_days()}/>
   if flock.pickup is some(pickup) {
     <Results flock={flock} pickup={pickup}/>
