@@ -1,5 +1,6 @@
 // Says why a change was refused, and what to do about it.
 import calls { CallError }
+import ./rules/bookings { Obstacle }
 import ./rules/entry { Slip }
 import ./rules/flock { Flock, Refusal }
 import ./rules/setup { Conflict }
@@ -10,12 +11,32 @@ pub fn explain(refusal: Refusal) -> CallError {
   calls.invalid(match refusal {
     :too_many_birds(most) =>
       "That's more birds than the flock has. There are {most.with_commas()} at most for this day."
-    :feed_out_of_order(age) => "That feed is out of order with the delivery on day {age}. Feeds go Starter, Grower, Finisher, Withdrawal."
+    :feed_out_of_order(age) => "That feed is out of order with the delivery on day {age}. {feed_order}"
     :after_pickup => "That day is after the pickup."
     :too_few_placed(gone) =>
       "The log already has {words.birds(gone)} lost or removed, so at least that many were placed."
     :pickup_too_early(age) => "The log runs to day {age}, so the pickup can't be before that."
+    :no_feed => "Enter the pounds of at least one feed."
+    :day_is_booked => "That day already has a booking. Change or cancel that one first."
+    :would_not_count(obstacle) => why_not(obstacle)
+    :no_such_booking => "That booking has been moved, canceled or logged meanwhile."
   })
+}
+
+const feed_order = "Feeds go Starter, Grower, Finisher, Withdrawal."
+
+// Why a booking is refused, or is set aside.
+pub fn why_not(obstacle: Obstacle) -> Text {
+  match obstacle {
+    :filled => "That day already has a delivery."
+    :before_placement => "That day is before the chicks come."
+    :not_before_pickup => "That day is on or after the pickup."
+    :has_bin_level => "That day already has a bin level."
+    :gone_by => "That day has gone by."
+    :behind_the_log(latest) => "It's out of order with the {latest.label} in the log. {feed_order}"
+    :out_of_order_with(other) =>
+      "It's out of order with the booking for {words.day(other)}. {feed_order}"
+  }
 }
 
 pub fn explain_slip(slip: Slip, flock: Flock, age: Age) -> CallError {

@@ -43,3 +43,8 @@ pub fn logged(days: [(Int, Day)], setup: Setup = plain_setup()) -> Flock {
 }
 
 pub fn delivery(feed: Feed, pounds: Int) -> Day { Day { loads: [Load { feed, pounds }] } }
+
+// A day of a flock that's placed on `monday`.
+pub fn date_of(age: Int) -> Date { Date.from_day_number(monday.day_number() + age) }
+
+pub fn load_of(feed: Feed, pounds: Int) -> List<Load> { [Load { feed, pounds }] }

@@ -1,7 +1,9 @@
 // A flock and its daily log. The two rules about what may be logged are claims on the type, so no
 // code can make a Flock that breaks them.
 import json { Json }
-import ./day { Day }
+import time { Date }
+import ./bookings { BookedLoads, Obstacle }
+import ./day { Day, Loads }
 import ./feed { Feed, Pounds }
 import ./setup { PickupAge, Setup }
 import ./target { Age, Weight, max_age }
@@ -18,6 +20,9 @@ pub type Flock {
 
   // The days whose drop in drinking she has seen and put away.
   pub readonly dismissed: List<Age> = [],
+
+  // These go by date and not by age, since the mill's truck doesn't move when the setup does.
+  pub readonly bookings: Map<Date, BookedLoads> = Map(),
 } where days.size == max_age + 1
   // No more birds have left the house than were placed in it.
   claim @days.sum(birds_gone) <= @setup.placed
@@ -45,6 +50,10 @@ pub type Refusal =
   | after_pickup
   | too_few_placed(gone: Int)
   | pickup_too_early(last_age: Age)
+  | no_feed
+  | day_is_booked
+  | would_not_count(Obstacle)
+  | no_such_booking
 
 pub fn birds_gone(day: Day?) -> Int { day?.gone() else 0 }
 
@@ -62,7 +71,7 @@ fn are_in_order(earlier: read Day?, later: read Day?) -> Bool {
 
 pub fn Flock.new(take setup: Setup) -> Flock {
   claim result.setup == setup and result.pickup is none and result.dismissed.is_empty()
-  claim every day in result.days { day is none }
+  claim result.bookings.is_empty() and every day in result.days { day is none }
 
   Flock { setup, days: List<Day?>.filled(max_age + 1, none) }
 }
@@ -167,6 +176,7 @@ pub fn Flock.change_setup(edit self, setup: Setup) {
 
   claim if fails { identical(self, old self) } else { @setup == setup }
   claim @days == old @days and @pickup == old @pickup and @dismissed == old @dismissed
+  claim @bookings == old @bookings
 
   gone = @days.sum(birds_gone)
   if setup.placed < gone { fail Refusal.too_few_placed(gone) }
@@ -187,6 +197,7 @@ pub fn Flock.close(edit self, age: PickupAge, pickup: Pickup) {
   claim if fails { identical(self, old self) } else { @pickup == pickup }
   claim if succeeds { @setup == Setup { ..old @setup, pickup_age: age } }
   claim @days == old @days and @live() == old @live() and @dismissed == old @dismissed
+  claim @bookings == old @bookings
 
   @change_setup(Setup { ..@setup, pickup_age: age })
   @pickup = pickup
@@ -194,9 +205,55 @@ pub fn Flock.close(edit self, age: PickupAge, pickup: Pickup) {
 
 pub fn Flock.reopen(edit self) {
   claim @pickup is none and @days == old @days and @setup == old @setup
-  claim @dismissed == old @dismissed
+  claim @dismissed == old @dismissed and @bookings == old @bookings
 
   @pickup = none
+}
+
+// Books a load. To change or move a booking, give its date as `replacing`.
+pub fn Flock.book(edit self, date: Date, loads: Loads, today: Date, replacing: Date? = none) {
+  spec age = (old @setup).age_on(date)
+  claim succeeds
+    == (not loads.is_empty()
+      and (replacing == date or not (old @bookings).has(date))
+      and (replacing is not some(was) or not bookings.unfilled_on(old self, was).is_empty())
+      and bookings.can_count(old self, age, loads, today)
+      and bookings.find_clash(old self, age, loads, today, replacing) is none)
+
+  claim if fails { identical(self, old self) } else { @bookings.get(date) == loads }
+  claim every other: Date {
+    if succeeds and other != date {
+      @bookings.get(other) == if replacing == other { none } else { (old @bookings).get(other) }
+    }
+  }
+
+  claim identical(self, Flock { ..old self, bookings: @bookings })
+
+  // Another tab may have logged it meanwhile, and then moving it would count the load twice.
+  if replacing is some(was) and bookings.unfilled_on(self, was).is_empty() {
+    fail Refusal.no_such_booking
+  }
+
+  if loads.is_empty() { fail Refusal.no_feed }
+  if bookings.find_obstacle(self, @setup.age_on(date), loads, today) is some(obstacle) {
+    fail Refusal.would_not_count(obstacle)
+  }
+
+  if @bookings.has(date) and replacing != date { fail Refusal.day_is_booked }
+  if bookings.find_clash(self, @setup.age_on(date), loads, today, replacing) is some(other) {
+    fail Refusal.would_not_count(:out_of_order_with(other))
+  }
+
+  if replacing is some(was) { @cancel_booking(was) }
+  @bookings[date] = loads
+}
+
+pub fn Flock.cancel_booking(edit self, date: Date) {
+  claim not @bookings.has(date)
+  claim every other: Date { other == date or @bookings.get(other) == (old @bookings).get(other) }
+  claim identical(self, Flock { ..old self, bookings: @bookings })
+
+  _ = @bookings.swap_remove(date)
 }
 
 // The furthest feed in the program that has been delivered.

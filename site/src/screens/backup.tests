@@ -1,6 +1,9 @@
 import test_tabs { BrowserTab, css, open_tab }
+import ../rules/book { Book }
+import ../rules/setup { Setup }
 import ../pages { book_of, figures, open_with, placed_days_ago, ten_day_flock }
 import ../rules/day { Day }
+import ../rules/examples { date_of, load_of, monday }
 import ../rules/flock { Flock }
 
 with test_tabs
@@ -39,6 +42,25 @@ test "a backup keeps what was dismissed, and one from before there were dismissa
   phone.click("Today")
   expect phone.texts(css("h1")) == ["Plain, day 10 of 20"]
   expect phone.is_visible("Drinking fell 33% short on day 10.") == is_older
+}
+
+test "a backup keeps the notice and the bookings, and one from before there were any has neither" {
+  var flock = ten_day_flock()
+  is_older = each(false, true)
+  flock.change_setup(Setup { ..flock.setup, notice: 3 })
+  flock.book(date_of(1), load_of(:finisher, 6001), monday)
+  tab = open_with([flock], address: "/flocks")
+  tab.click("Download a backup")
+  backup = tab.downloads()[0].body.utf8_lossy()
+  older = backup
+    .replace(`,"notice":3`, "")
+    .replace(`,"bookings":{"2027-03-02":[{"feed":"finisher","pounds":6001}]}`, "")
+  expect not older.contains("notice") and not older.contains("bookings")
+
+  phone = open_tab("/flocks", browser: "phone")
+  restore_from(phone, if is_older { older.bytes } else { backup.bytes })
+  book = json.decode<Book>(phone.stored(:unsent, "book") else panic("there's no book"))
+  expect book.flocks.values() == [if is_older { ten_day_flock() } else { flock }]
 }
 
 test "a book that has flocks is replaced only once that's confirmed" {
