@@ -61,13 +61,13 @@ pub fn are_in_order(earlier: [Load], later: [Load]) -> Bool {
 }
 
 // For each day before pickup, the loads of the booking that counts on it, if there is one.
-pub fn counted(flock: Flock, today: Date) -> List<List<Load>> {
+pub fn counted(flock: Flock, today: Date) -> List<Loads> {
   claim result.size == flock.setup.pickup_age
   claim every age, loads in result { loads == counted_on(flock, today, age, result[..age]) }
 
-  var days = List<List<Load>>()
+  var days = List<Loads>()
   for age in 0..flock.setup.pickup_age {
-    loads: List<Load> = flock.bookings.get(flock.setup.date_at(age)) else []
+    loads: Loads = flock.bookings.get(flock.setup.date_at(age)) else []
     counts = find_obstacle(flock, age, loads, today) is none
       and days.all(earlier => are_in_order(earlier, loads))
     days.push(if counts { loads } else { [] })
@@ -77,7 +77,7 @@ pub fn counted(flock: Flock, today: Date) -> List<List<Load>> {
 }
 
 // A booking counts in full or not at all.
-spec fn counted_on(flock: Flock, today: Date, age: Age, days_before: [List<Load>]) -> [Load] {
+spec fn counted_on(flock: Flock, today: Date, age: Age, days_before: [Loads]) -> [Load] {
   loads = flock.bookings.get(flock.setup.date_at(age)) else return []
   is_in_order = every earlier in days_before { are_in_order(earlier, loads) }
   if can_count(flock, age, loads, today) and is_in_order { loads } else { [] }

@@ -1,5 +1,6 @@
-// Sizes the deliveries that are still to come. It's told what the birds will eat each day, and
-// knows nothing else about them.
+// Sizes the deliveries that are still to come. It's told what the birds will eat each day and
+// what's booked, and knows nothing else about them.
+import ./day { Loads }
 import ./feed { Feed, Load, total_pounds }
 import ./target { Age }
 
@@ -16,31 +17,45 @@ pub data Need {
   feed: Feed,
   is_mill_day: Bool,
   is_inside_notice: Bool = false,
+  booked: Loads = [],
 }
 
 // A delivery can be suggested for this day.
-pub fn Need.is_open(self) -> Bool { @is_mill_day and not @is_inside_notice }
+pub fn Need.is_open(self) -> Bool {
+  @is_mill_day and not @is_inside_notice and @booked.is_empty()
+}
+
+pub fn Need.has_booked(self, feed: Feed) -> Bool { @booked.any(load => load.feed == feed) }
+
+pub fn Need.has_earlier_feed_booked(self) -> Bool {
+  @booked.any(load => load.feed is not :withdrawal)
+}
 
 // `stock` is what's in the bins on the first morning, and `latest_feed` is the last one delivered.
 pub data Supply { bin_space: Size, truck: Size, stock: Size, latest_feed: Feed }
 
-// A delivery is taken to come in the morning, before the birds have made any room for it.
+// A delivery is taken to come in the morning, before the birds have made any room for it. `loads`
+// has only what's suggested.
 pub data PlannedDay { need: Need, opening: Size, loads: List<Load> }
 
-pub fn PlannedDay.delivered(self) -> Int { total_pounds(@loads) }
+pub fn PlannedDay.arriving(self) -> List<Load> { @need.booked + @loads }
+
+pub fn PlannedDay.delivered(self) -> Int { total_pounds(@need.booked) + total_pounds(@loads) }
 
 pub fn PlannedDay.closing(self) -> Int {
-  claim result == max(0, @opening + @loads.sum(load => load.pounds) - @need.eats)
+  claim result == max(0, @opening + pounds_in(@need.booked) + pounds_in(@loads) - @need.eats)
 
   max(0, @opening + @delivered() - @need.eats)
 }
 
 pub fn PlannedDay.runs_dry(self) -> Bool {
   // The birds got less than they needed.
-  claim result == (@opening + @loads.sum(load => load.pounds) - @closing() < @need.eats)
+  claim result == (@opening + pounds_in(@need.booked) + pounds_in(@loads) - @closing() < @need.eats)
 
   @opening + @delivered() < @need.eats
 }
+
+spec fn pounds_in(loads: [Load]) -> Int { loads.sum(load => load.pounds) }
 
 // Each morning's level follows from the day before.
 pub spec fn levels_follow(days: [PlannedDay], stock: Int) -> Bool {
@@ -188,9 +203,10 @@ pub fn plan(needs: [Need], supply: Supply) -> List<PlannedDay> {
       }
     }
 
-    pounds = if need.is_open() { order_size(needs[i..], level, supply) } else { 0 }
+    pounds = if need.is_open() { order_size(needs[i..], level, supply, latest_feed) } else { 0 }
     loads = split_by_feed(pounds, needs[i..], level, latest_feed)
     if loads.last() is some(last) { latest_feed = last.feed }
+    if need.booked.last() is some(last) { latest_feed = last.feed }
     day = PlannedDay { need, opening: level, loads }
     level = day.closing()
     days.push(day)
@@ -200,24 +216,34 @@ pub fn plan(needs: [Need], supply: Supply) -> List<PlannedDay> {
 }
 
 // How much to order on an open day, which is the first of `ahead`.
-fn order_size(ahead: [Need], level: Size, supply: Supply) -> Size {
+fn order_size(ahead: [Need], level: Size, supply: Supply, latest_feed: Feed) -> Size {
   require not ahead.is_empty()
 
-  remaining = ahead.sum(need => need.eats)
-  until_next_chance = ahead[0].eats + eaten_before_open_day(ahead[1..])
+  remaining = level_to_last(ahead)
+  until_next_chance = ahead[0].eats + level_to_open_day(ahead[1..])
 
   // Waiting leaves room for a fuller truck, but a day's feed is kept spare in case one is late.
-  if level >= min(until_next_chance + ahead[0].eats, remaining) { return 0 }
+  is_low = level < min(until_next_chance + ahead[0].eats, remaining)
+  shut_out = shut_out_by_booking(ahead, level, latest_feed)
+  if not is_low and shut_out == 0 { return 0 }
 
-  room = rounded_down(supply.bin_space - level)
+  room = rounded_down(highest_level(ahead, supply.bin_space) - level)
   to_finish = rounded_up(remaining - level)
+  most = min(min(room, to_finish), limit_of_earlier_feed(ahead, level) else room)
 
   // The top twentieth of the bins is left free, in case the birds eat less than was forecast.
   headroom = rounded_down(supply.bin_space / 20)
-  usual = usual_order(rounded_down(min(room - headroom, supply.truck)), to_finish)
+  full_load = rounded_down(min(rounded_down(supply.bin_space - level) - headroom, supply.truck))
+  usual = min(
+    usual_order(full_load, to_finish),
+    usual_before_booking(ahead, level, room - headroom) else most,
+  )
 
   // An order takes that room, or a second truck, only if the birds would otherwise go hungry.
-  min(min(room, to_finish), max(usual, rounded_up(until_next_chance - level)))
+  pounds = min(most, max(usual, rounded_up(until_next_chance - level)))
+
+  // Less than a day of an earlier feed isn't worth a truck of its own.
+  if is_low or min(pounds, shut_out) > ahead[0].eats { pounds } else { 0 }
 }
 
 // Fills the truck, unless that would leave only a dribble for the last one to bring.
@@ -230,15 +256,75 @@ fn usual_order(full_load: Size, to_finish: Size) -> Size {
   }
 }
 
-fn eaten_before_open_day(needs: [Need]) -> Size {
-  claim result == eaten_while_closed(needs)
+// Ahead of a booking, an order leaves `room` for it and counts it toward its feed's days. But it
+// may always be enough to last past that booking, or a dribble would have to follow.
+fn usual_before_booking(ahead: [Need], level: Size, room: Int) -> Size? {
+  if ahead.all(need => need.booked.is_empty()) { return none }
+  feed = earliest_booked(ahead)
+  lacking = rounded_up(eaten_through(ahead, feed) - booked_through(ahead, feed) - level)
+  max(min(room, lacking), rounded_up(level_past_booking(ahead) - level))
+}
 
+// While earlier feed is booked, only earlier feed can come before it. The two together have to be
+// eaten before the margin, but feed that just lasts until the booking doesn't hold that back.
+fn limit_of_earlier_feed(ahead: [Need], level: Size) -> Size? {
+  last = try ahead.find_last_where(need => need.has_earlier_feed_booked())
+  margin = max(0, (try ahead.find_where(need => need.feed is :withdrawal)) - 1)
+  space = (try eaten_before_margin(ahead)) - level
+  beside_bookings = rounded_down(space - booked_through(ahead, :finisher))
+  until_booking = rounded_up(level_to_last(ahead[..min(last, margin)]) - level)
+  min(rounded_down(space), max(beside_bookings, until_booking))
+}
+
+// What the earlier feeds lack, if a later one is booked to come before the next open day.
+fn shut_out_by_booking(ahead: [Need], level: Size, latest_feed: Feed) -> Int {
+  require not ahead.is_empty()
+
+  next = ahead[1..].find_where(need => need.is_open() or not need.booked.is_empty()) else return 0
+  feed = ahead[1 + next].booked.first()?.feed else return 0
+  if not latest_feed.is_before(feed) { return 0 }
+  due = ahead.sum(need => if need.feed.is_before(feed) { need.eats } else { 0 })
+  max(0, min(due, eaten_before_margin(ahead) else due) - level)
+}
+
+// The least that the bins can open with, if they and the bookings are to feed all these days.
+fn level_to_last(needs: [Need]) -> Size {
   first = needs.first() else return 0
-  if first.is_open() { 0 } else { first.eats + eaten_before_open_day(needs[1..]) }
+  max(0, first.eats - total_pounds(first.booked) + level_to_last(needs[1..]))
+}
+
+// The same, but only until the first open day.
+fn level_to_open_day(needs: [Need]) -> Size {
+  first = needs.first() else return 0
+  if first.is_open() { return 0 }
+  max(0, first.eats - total_pounds(first.booked) + level_to_open_day(needs[1..]))
+}
+
+// The same, but until the first open day that follows a booking.
+fn level_past_booking(needs: [Need]) -> Size {
+  first = needs.first() else return 0
+  if first.booked.is_empty() {
+    first.eats + level_past_booking(needs[1..])
+  } else {
+    level_to_open_day(needs)
+  }
+}
+
+// The most that the bins can open with, and take no space that a booking needs.
+fn highest_level(needs: [Need], bin_space: Size) -> Size {
+  first = needs.first() else return bin_space
+  filled = min(bin_space, first.eats + highest_level(needs[1..], bin_space))
+  max(0, filled - total_pounds(first.booked))
+}
+
+// No suggestion may go past this feed.
+fn earliest_booked(needs: [Need]) -> Feed {
+  Feed.all.first_where(feed => needs.any(need => need.has_booked(feed))) else :withdrawal
 }
 
 // What's in the bins is eaten first. So each feed gets what's still lacking up to its last day, and
-// a feed that has been passed gets nothing.
+// a feed that has been passed gets nothing. The last that's in order with the bookings gets the
+// rest.
 fn split_by_feed(pounds: Size, ahead: [Need], level: Size, latest_feed: Feed) -> List<Load> {
   claim total_pounds(result) == pounds and result.is_empty() == (pounds == 0)
   claim is_in_order(result, latest_feed)
@@ -247,6 +333,9 @@ fn split_by_feed(pounds: Size, ahead: [Need], level: Size, latest_feed: Feed) ->
   claim if level + pounds < ahead.sum(need => need.eats) + order_step {
     has_no_feed_late(result, level, ahead)
   }
+
+  if pounds == 0 { return [] }
+  last_feed = earliest_booked(ahead)
 
   // The other feeds are rounded up, but never into the day before the withdrawal days.
   most = if eaten_before_margin(ahead) is some(eaten) {
@@ -257,15 +346,13 @@ fn split_by_feed(pounds: Size, ahead: [Need], level: Size, latest_feed: Feed) ->
 
   var loads = List<Load>(), given: Size = 0
   for feed in [Feed.starter, :grower, :finisher] {
-    if feed.is_before(latest_feed) { continue }
+    if feed.is_before(latest_feed) or not feed.is_before(last_feed) { continue }
     share = min(most - given, rounded_up(eaten_through(ahead, feed) - level - given))
     if share > 0 { loads.push(Load { feed, pounds: share }) }
     given += share
   }
 
-  if given < pounds {
-    loads.push(Load { feed: :withdrawal, pounds: pounds - given })
-  }
+  if given < pounds { loads.push(Load { feed: last_feed, pounds: pounds - given }) }
 
   loads
 }
@@ -290,6 +377,14 @@ fn eaten_before_margin(ahead: [Need]) -> Int? {
 
 fn eaten_through(needs: [Need], feed: Feed) -> Int {
   needs.sum(need => if feed.is_before(need.feed) { 0 } else { need.eats })
+}
+
+fn booked_through(needs: [Need], feed: Feed) -> Int {
+  needs.sum(need => need.booked.sum(load => if feed.is_before(load.feed) {
+    0
+  } else {
+    load.pounds
+  }))
 }
 
 fn rounded_down(pounds: Int) -> Size { max(0, pounds) / order_step * order_step }

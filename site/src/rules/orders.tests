@@ -90,3 +90,73 @@ test "rounding to the mill's step never carries an earlier feed into the day bef
 test "a program with no withdrawal days gets no Withdrawal" {
   expect orders("ffff", Supply { ..roomy, stock: 499 }) == ["day 0: 8000 finisher"]
 }
+
+// Each booking is a day, a feed and its pounds.
+fn booked_days(letters: Str, booked: [(Int, Feed, Int)]) -> List<Need> {
+  var needs = days_of(letters)
+  for (age, feed, pounds) in booked {
+    needs[age].booked = needs[age].booked + [Load { feed, pounds }]
+  }
+
+  needs
+}
+
+fn around(letters: Str, booked: [(Int, Feed, Int)], supply: Supply) -> List<Text> {
+  plan(booked_days(letters, booked), supply).flat_map(day => {
+    day.loads.map(load => "day {day.need.age}: {load.pounds} {load.feed.name}")
+      + if day.runs_dry() { ["day {day.need.age}: dry"].list() } else { [] }
+  })
+}
+
+test "a booking counts in full, and nothing is suggested on its day even if it's too small" {
+  expect around("ssss", [(0, :starter, 4300)], roomy) == ["day 1: 4000 starter"]
+  expect around("sss", [(0, :starter, 1000)], roomy) == ["day 0: dry", "day 1: 4000 starter"]
+  expect around("sss", [(1, :starter, 1000)], Supply { ..roomy, stock: 2000 })
+    == ["day 0: 3000 starter"]
+}
+
+test "an order leaves a booking its space, and its headroom unless the birds would go hungry" {
+  expect around("ssssssss", [(2, :starter, 8000)], roomy)[0] == "day 0: 6000 starter"
+  expect around("sssssss", [(2, :starter, 10_400)], roomy) == ["day 0: 4000 starter"]
+}
+
+test "the birds go a little short before a booking that needs every pound of space" {
+  expect around("sssssss", [(2, :starter, 10_400)], Supply { ..roomy, stock: 300 })
+    == ["day 0: 3500 starter", "day 1: dry"]
+}
+
+test "the birds are fed until a booking that's too big, though the total is more than they'll eat" {
+  expect around("ssss", [(3, :starter, 20_000)], roomy) == ["day 0: 6000 starter"]
+}
+
+test "an order counts the feed that's booked toward its days, and doesn't go past that feed" {
+  expect around("ssgggfff", [(3, :grower, 2000)], roomy)
+    == ["day 0: 4000 starter", "day 0: 4000 grower", "day 4: 6000 finisher"]
+}
+
+test "Grower runs past its days if only that will last until a booking of it" {
+  expect around("gfff", [(2, :grower, 1000)], Supply { ..roomy, latest_feed: :grower })
+    == ["day 0: 5000 grower", "day 3: 2000 finisher"]
+}
+
+test "booked Finisher counts toward the withdrawal margin" {
+  expect around("fffffww", [(1, :finisher, 3100)], roomy)
+    == ["day 0: 4500 finisher", "day 2: 5000 withdrawal", "day 5: 1500 withdrawal"]
+}
+
+test "the birds are fed until booked Finisher that's late, but not by more Finisher in the margin" {
+  expect around("fffffww", [(2, :finisher, 9000)], roomy)
+    == ["day 0: 4000 finisher", "day 5: 1000 withdrawal"]
+  expect around("fffww", [(3, :finisher, 4000)], roomy) == ["day 0: 4000 finisher", "day 2: dry"]
+}
+
+test "an order doesn't push booked Finisher into the withdrawal days to outlast a closed mill" {
+  expect around("fFFFWw", [(1, :finisher, 2000)], roomy)
+    == ["day 0: 4000 finisher", "day 3: dry", "day 4: dry", "day 5: 2000 withdrawal"]
+}
+
+test "an earlier feed is topped up before a later one is booked, if it's over a day short" {
+  supply = Supply { ..roomy, bin_space: 20_000, stock: 6000, latest_feed: :grower }
+  expect around("gggggff", [(2, :finisher, 4000)], supply) == ["day 1: 4000 grower"]
+  expect around("ggggfff", [(2, :finisher, 8000)], supply) == []
+}

@@ -1,7 +1,8 @@
 // Looks ahead from a flock's log to its pickup.
 import time { Date }
 import ./bins
-import ./feed { Feed, Load }
+import ./bookings
+import ./feed { Feed, Load, total_pounds }
 import ./flock { Flock }
 import ./growth
 import ./orders { Need, PlannedDay, Supply }
@@ -120,6 +121,7 @@ fn needs_from(flock: Flock, today: Date, start: Int) -> List<Need> {
 
   setup = flock.setup
   appetite = bins.appetite_by(flock, setup.pickup_age)
+  booked = bookings.counted(flock, today)
   var needs = List<Need>()
   for age in start..setup.pickup_age {
     needs.push(Need {
@@ -128,6 +130,7 @@ fn needs_from(flock: Flock, today: Date, start: Int) -> List<Need> {
       feed: setup.feed_at(age),
       is_mill_day: setup.is_mill_day(age),
       is_inside_notice: age - setup.age_on(today) < setup.notice,
+      booked: booked[age],
     })
   }
 
@@ -156,7 +159,7 @@ pub fn Outlook.deliveries(self) -> List<PlannedDay> {
   @plan.filter(day => not day.loads.is_empty())
 }
 
-pub fn Outlook.still_to_order(self) -> Int { @plan.sum(day => day.delivered()) }
+pub fn Outlook.still_to_order(self) -> Int { @plan.sum(day => total_pounds(day.loads)) }
 
 pub fn Outlook.leftover(self) -> Int {
   claim result == if @plan.is_empty() { @stock } else { @plan[@plan.size - 1].closing() }

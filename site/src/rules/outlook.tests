@@ -1,10 +1,10 @@
 import ./day { Day }
 import ./early_feed
 import ./entry { Entry }
-import ./examples { delivery, logged, monday, plain_setup, pounds }
+import ./examples { date_of, delivery, logged, monday, plain_setup, pounds }
 import ./feed { Feed }
 import ./flock { Pickup }
-import ./setup { FlockSize, PickupAge, Setup, Volume }
+import ./setup { FlockSize, Notice, PickupAge, Setup, Volume }
 import ./target { Intake, Target, Week }
 
 fn on_day(flock: Flock, age: Int) -> Outlook {
@@ -79,6 +79,32 @@ test "a grower who logs just what's suggested never runs dry, and ends with next
 
   expect on_day(flock, weekday + 49).leftover() < 500
   expect flock.latest_feed() == Feed.withdrawal
+}
+
+test "a grower who books each suggestion on its last day to order is never short" (
+  placed: HouseSize,
+  weekday: DayOfWeek,
+  notice: Notice,
+) {
+  set_time_limit(120s)
+  var flock =
+    Flock(Setup { ..Setup.typical("Any", date_of(weekday)), placed, opening_feed: 5000, notice })
+  for age in -notice..49 {
+    today = date_of(weekday + age)
+    outlook = Outlook.of(flock, today)
+    expect outlook.first_dry_day() is none and outlook.leftover() < 500
+    expect outlook.plan.all(day => day.opening + day.delivered() <= 60_000)
+    expect outlook.late_for_withdrawal(flock) == 0
+      and early_feed.find_all(flock, outlook, age) == []
+
+    due = outlook.loads_on(age + notice)
+    if not due.is_empty() { flock.book(date_of(weekday + age + notice), due, today) }
+    if age >= 0 {
+      flock.record(age, Day { loads: bookings.unfilled_on(flock, today) })
+    }
+  }
+
+  expect on_day(flock, weekday + 49).leftover() < 500
 }
 
 test "any log that's accepted has an outlook, however odd its figures" (

@@ -1,0 +1,126 @@
+// Holds the plan against every way of ordering around the same bookings, in small houses. This is
+// written from the rules in README.md, and shares nothing with the planner.
+import ./feed { Feed, Load }
+import ./orders { Need, Supply }
+
+type Hundreds = Int where 1 <= it <= 20
+type Tenths = Int where 0 <= it <= 10
+type Die = Int where 0 <= it <= 5
+
+// A day is closed on a roll of 0, and booked on a 1 or a 2.
+data Roll { eats: Hundreds, kind: Die, booked: Hundreds, feed_step: Die, is_split: Bool }
+type Rolls = List<Roll> where 3 <= it.size <= 10
+
+fn feed_after(feed: Feed) -> Feed { Feed.all[min(3, Int(feed) + 1)] }
+
+fn needs_of(rolls: [Roll], latest_feed: Feed, withdrawal_days: Int) -> List<Need> {
+  var needs = List<Need>(), feed = latest_feed
+  for age, roll in rolls {
+    var booked = List<Load>()
+    if roll.kind is 1 | 2 {
+      if roll.feed_step >= 4 { feed = feed_after(feed) }
+      booked.push(Load { feed, pounds: 150 * roll.kind * roll.booked })
+      if roll.is_split and feed is :finisher {
+        feed = :withdrawal
+        booked.push(Load { feed, pounds: 700 })
+      }
+    }
+
+    due = if rolls.size - age <= withdrawal_days { 3 } else { min(2, age / 2) }
+    needs.push(Need {
+      age,
+      eats: 100 * roll.eats,
+      feed: Feed.all[due],
+      is_mill_day: roll.kind != 0,
+      booked,
+    })
+  }
+
+  needs
+}
+
+fn booked_on(need: Need) -> Int { need.booked.sum(load => load.pounds) }
+
+// What's left after these days, if only their bookings come.
+fn coast(level: Int, days: [Need]) -> Int {
+  var left = level
+  for day in days { left = max(0, left + booked_on(day) - day.eats) }
+  left
+}
+
+// Each later booking still fits, or else finds no more in the bins than it would have.
+fn leaves_room(level: Int, pounds: Int, ahead: [Need], bin_space: Int) -> Bool {
+  for i, day in ahead {
+    found = coast(level + pounds, ahead[..i])
+    is_crowded = found + booked_on(day) > bin_space and found > coast(level, ahead[..i])
+    if booked_on(day) > 0 and is_crowded { return false }
+  }
+
+  level + pounds <= bin_space
+}
+
+// An order that comes before a booking of earlier feed has to be earlier feed too. It must be eaten
+// before the margin, and may push no more than `slack` of the booked feed into it.
+fn keeps_margin(level: Int, pounds: Int, ahead: [Need], slack: Int) -> Bool {
+  first = ahead.find_where(day => day.feed is :withdrawal) else return true
+  medicated =
+    ahead.map(day => Need { ..day, booked: day.booked.filter(it => it.feed != :withdrawal) })
+  if medicated.sum(booked_on) == 0 { return true }
+  before = medicated[..max(0, first - 1)]
+  level + pounds <= before.sum(day => day.eats)
+    and coast(level + pounds, before) <= coast(level, before) + slack
+}
+
+// For each day that the birds can be kept fed through, the lowest level that it can end at.
+fn best_levels(needs: [Need], supply: Supply) -> List<Int> {
+  var levels: List<Int> = [supply.stock], lowest = List<Int>()
+  for i, need in needs {
+    var next = List<Int>()
+    for level in levels {
+      for pounds in 0..=supply.bin_space by 500 {
+        closing = level + pounds + booked_on(need) - need.eats
+        if closing < 0 or next.has(closing) { continue }
+        if pounds == 0
+            or (need.is_mill_day
+              and need.booked.is_empty()
+              and leaves_room(level, pounds, needs[i..], supply.bin_space)
+              and keeps_margin(level, pounds, needs[i..], 0)) {
+          next.push(closing)
+        }
+      }
+    }
+
+    lowest.push(next.min() else break)
+    levels = next
+  }
+
+  lowest
+}
+
+test "the plan keeps every limit, and no other way of ordering feeds them longer or leaves less" (
+  rolls: Rolls,
+  latest_feed: Feed,
+  withdrawal_days: Die,
+  bins: Tenths,
+  stock: Hundreds,
+) {
+  needs = needs_of(rolls, latest_feed, withdrawal_days)
+  supply = Supply { bin_space: 2000 + 430 * bins, truck: 3000, stock: 170 * stock, latest_feed }
+  days = orders.plan(needs, supply)
+
+  for i, day in days {
+    pounds = day.loads.sum(load => load.pounds)
+    if pounds == 0 { continue }
+    expect day.need.is_mill_day and day.need.booked.is_empty() and pounds % 500 == 0
+    expect leaves_room(day.opening, pounds, needs[i..], supply.bin_space)
+    expect keeps_margin(day.opening, pounds, needs[i..], 499)
+  }
+
+  feeds =
+    [Int(latest_feed)].list() + days.flat_map(day => day.arriving()).map(load => Int(load.feed))
+  expect feeds == feeds.sorted()
+
+  best = best_levels(needs, supply)
+  expect (days.find_where(day => day.runs_dry()) else days.size) >= best.size
+  if best.size == days.size { expect days[days.size - 1].closing() == best[best.size - 1] }
+}
