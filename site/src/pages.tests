@@ -4,7 +4,7 @@ import test_tabs { BrowserTab, css, open_tab }
 import time { Date }
 import ./rules/book { Book }
 import ./rules/day { Day }
-import ./rules/examples { delivery, logged, monday, plain_setup, pounds }
+import ./rules/examples { date_of, delivery, load_of, logged, monday, plain_setup, pounds }
 import ./rules/feed { Feed }
 import ./rules/flock { Flock }
 import ./rules/setup { Setup }
@@ -37,6 +37,13 @@ pub fn ten_day_flock() -> Flock {
     (9, Day { water: 441, bin_reading: 5000 }),
   ]
   logged(days, setup: placed_days_ago(10))
+}
+
+// Books a load for some days from today, which may have gone by.
+pub fn with_booking(take flock: Flock, in_days: Int, feed: Feed, amount: Int) -> Flock {
+  booked_on = date_of(min(0, in_days))
+  flock.book(date_of(in_days), load_of(feed, amount), booked_on) catch _ { panic("it was refused") }
+  flock
 }
 
 pub fn book_of(flocks: [Flock]) -> Book {

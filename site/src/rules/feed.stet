@@ -25,5 +25,9 @@ pub data Load { feed: Feed, pounds: Int } where pounds > 0
 
 pub fn total_pounds(loads: [Load]) -> Int { loads.sum(load => load.pounds) }
 
+pub fn total_of(loads: [Load], feed: Feed) -> Int {
+  loads.sum(load => if load.feed == feed { load.pounds } else { 0 })
+}
+
 expect Feed.all == [:starter, :grower, :finisher, :withdrawal]
 expect Feed.grower.is_before(:finisher) and not Feed.grower.is_before(:grower)

@@ -38,6 +38,8 @@ pub data Supply { bin_space: Size, truck: Size, stock: Size, latest_feed: Feed }
 // has only what's suggested.
 pub data PlannedDay { need: Need, opening: Size, loads: List<Load> }
 
+pub fn PlannedDay.is_booked(self) -> Bool { not @need.booked.is_empty() }
+
 pub fn PlannedDay.arriving(self) -> List<Load> { @need.booked + @loads }
 
 pub fn PlannedDay.delivered(self) -> Int { total_pounds(@need.booked) + total_pounds(@loads) }

@@ -2,7 +2,7 @@
 import time { Date }
 import ./bins
 import ./bookings
-import ./feed { Feed, Load, total_pounds }
+import ./feed { Feed, Load, total_of, total_pounds }
 import ./flock { Flock }
 import ./growth
 import ./orders { Need, PlannedDay, Supply }
@@ -153,7 +153,14 @@ fn usual_daily_loss(flock: Flock) -> Int {
   min(recent.get(recent.size / 2) else 0, flock.live() / 500)
 }
 
+// These are both booked and suggested.
 pub fn Outlook.deliveries(self) -> List<PlannedDay> {
+  claim result == @plan.filter(day => day.loads.size > 0 or day.need.booked.size > 0)
+
+  @plan.filter(day => not day.loads.is_empty() or day.is_booked())
+}
+
+pub fn Outlook.suggestions(self) -> List<PlannedDay> {
   claim result == @plan.filter(day => day.loads.size > 0)
 
   @plan.filter(day => not day.loads.is_empty())
@@ -223,6 +230,6 @@ pub fn Outlook.loads_on(self, age: Int) -> List<Load> {
   @plan.first_where(day => day.need.age == age)?.loads else []
 }
 
-pub fn Outlook.to_order_of(self, feed: Feed) -> Int {
-  @plan.sum(day => day.loads.sum(load => if load.feed == feed { load.pounds } else { 0 }))
-}
+pub fn Outlook.to_order_of(self, feed: Feed) -> Int { @plan.sum(day => total_of(day.loads, feed)) }
+
+pub fn Outlook.booked_of(self, feed: Feed) -> Int { @plan.sum(day => total_of(day.need.booked, feed)) }

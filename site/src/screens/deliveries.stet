@@ -1,49 +1,70 @@
-// The suggested deliveries, and how each feed's total stands.
+// The booked and suggested deliveries, and how each feed's total stands.
 import fields
 import icons { Icon }
+import time { Date }
 import extra/data_table
 import widgets/toasts
+import ../calendar
 import ../rules/bins
-import ../rules/feed { Feed, Load }
+import ../rules/bookings
+import ../rules/feed { Feed, Load, total_pounds }
 import ../rules/flock { Flock }
 import ../rules/orders { PlannedDay }
 import ../rules/outlook { Outlook }
-import ../rules/target
 import ../words
 
-data Delivery { age: Int, day: Text, loads: List<Load>, pounds: Int, room: Int, order_by: Text? }
+table Status | label: Str  | tone: Literal {
+  suggested  | "Suggested" | "suggested"
+  booked     | "Booked"    | "success"
+  set_aside  | "Set aside" | "warning"
+}
+
+data Delivery {
+  date: Date,
+  age: Int,
+  status: Status,
+  loads: List<Load>,
+  room: Int? = none,
+  order_by: Date? = none,
+}
+
 Delivery is fields.Fields
 
-const one_page = data_table.Query { page_size: target.max_age }
-
 pub view Deliveries(flock: Flock, outlook: Outlook) {
-  live rows = outlook.deliveries().map(planned => row_for(flock, planned))
+  live rows = rows_of(flock, outlook, calendar.today)
   live columns = [
-    data_table.column("day", "Arrives", sortable: false),
+    data_table.column("date", "Arrives", sortable: false),
     data_table.column("age", "Day", sortable: false),
     data_table.column("feeds", "Feed", has_data: false),
-    data_table.column("pounds", "Order (lb)", sortable: false),
+    data_table.column("pounds", "Load (lb)", numeric: true, has_data: false),
     data_table.column("room", "Bin space (lb)", sortable: false),
+    data_table.column("status", "Status", sortable: false),
   ]
-  live table = data_table.table(@rows, row => "{row.age}", @columns, query: one_page)
+  live one_page = data_table.Query { page_size: max(1, @rows.size) }
+  live table =
+    data_table.table(@rows, row => "{row.date} {row.status.name}", @columns, query: @one_page)
 
   <section class="panel deliveries">
     <header>
       <hgroup>
-        <h2>"Suggested deliveries"</h2>
-        <p>"Each fits the space that's expected that morning. They're resized as you log."</p>
+        <h2>"Deliveries to come"</h2>
+        <p>"Suggestions are resized as you log. A booking stays as you made it."</p>
       </hgroup>
-      <button disabled={@rows.is_empty()} on.click={copy_order(order_text(flock, @rows))}>
+      <button
+        disabled={outlook.suggestions().is_empty()}
+        on.click={copy_order(order_text(flock, outlook))}
+      >
         <Icon name={icons.clipboard_list}/>"Copy for the mill"
       </button>
     </header>
-    <data_table.Table table={@table} label="Suggested deliveries" empty="There's no more to order.">
+    <data_table.Table table={@table} label="Deliveries to come" empty="There's no more to order.">
       view cell(row, field) {
         match field {
-          "day" => <Arrival row={row}/>
+          "date" => <Arrival row={row}/>
           "feeds" => <Loads loads={row.loads}/>
-          "pounds" => <strong>{row.pounds.with_commas()}</strong>
-          "room" => "{row.room.with_commas()}"
+          "pounds" => <strong>{total_pounds(row.loads).with_commas()}</strong>
+          "room" => "{row.room?.with_commas() else ""}"
+          "status" => <span class="badge {row.status.tone}">{row.status.label}</span>
           else => "{@table.cell_text(row, field)}"
         }
       }
@@ -53,8 +74,10 @@ pub view Deliveries(flock: Flock, outlook: Outlook) {
 
 view Arrival(row: Delivery) {
   <div>
-    {row.day}
-    if row.order_by is some(day) { " " <small class="remark">"Order by {day}"</small> }
+    {words.day(row.date)}
+    if row.order_by is some(day) {
+      " " <small class="remark">"Order by {words.day(day)}"</small>
+    }
   </div>
 }
 
@@ -68,20 +91,39 @@ view Loads(loads: List<Load>) {
   }
 }
 
+fn rows_of(flock: Flock, outlook: Outlook, today: Date) -> List<Delivery> {
+  set_aside = bookings.set_aside(flock, today).map(it => {
+    Delivery {
+      date: it.date,
+      age: flock.setup.age_on(it.date),
+      status: :set_aside,
+      loads: it.loads,
+    }
+  })
+
+  (set_aside + outlook.deliveries().map(planned => row_for(flock, planned))).sorted_by(
+    it => it.date
+  )
+}
+
 fn row_for(flock: Flock, planned: PlannedDay) -> Delivery {
-  last_day = flock.setup.last_day_to_order(planned.need.age)
+  (setup, age) = (flock.setup, planned.need.age)
+  has_deadline = setup.notice > 0 and not planned.is_booked()
   Delivery {
-    age: planned.need.age,
-    day: words.day(flock.setup.date_at(planned.need.age)),
-    loads: planned.loads,
-    pounds: planned.delivered(),
-    room: flock.setup.bin_space - planned.opening,
-    order_by: if flock.setup.notice > 0 { words.day(last_day) } else { none },
+    date: setup.date_at(age),
+    age,
+    status: if planned.is_booked() { :booked } else { :suggested },
+    loads: planned.arriving(),
+    room: max(0, setup.bin_space - planned.opening),
+    order_by: if has_deadline { setup.last_day_to_order(age) } else { none },
   }
 }
 
-fn order_text(flock: Flock, rows: [Delivery]) -> Text {
-  lines = rows.map(row => "{row.day}: {words.loads(row.loads)}")
+fn order_text(flock: Flock, outlook: Outlook) -> Text {
+  lines = outlook.suggestions().map(planned => {
+    "{words.day(flock.setup.date_at(planned.need.age))}: {words.loads(planned.loads)}"
+  })
+
   "Feed order for {flock.setup.name}\n{lines.join("\n")}"
 }
 
@@ -107,6 +149,9 @@ pub view FeedTotals(flock: Flock, outlook: Outlook) {
           </div>
           <div class="amounts">
             <span>"{words.pounds(bins.delivered_of(flock, feed))} delivered"</span>
+            if outlook.booked_of(feed) > 0 {
+              <small>"{words.pounds(outlook.booked_of(feed))} booked"</small>
+            }
             <small>"{words.pounds(outlook.to_order_of(feed))} to order"</small>
           </div>
         </li>

@@ -1,5 +1,8 @@
 import test_tabs { BrowserTab, css }
-import ../pages { house_on_day, open_with, placed_days_ago, rows, ten_day_flock, typical_house }
+import ../pages {
+  figures, line, with_booking, house_on_day, open_with, placed_days_ago, rows, ten_day_flock,
+  typical_house,
+}
 import ../rules/day { Day }
 import ../rules/examples { delivery, logged }
 import ../rules/setup { Setup, Weekday }
@@ -9,21 +12,21 @@ with test_tabs
 // Finisher is for days up to 15, which take 11,556 lb. The bins have 5,000 lb of that.
 test "each delivery is listed beside the space that's expected for it" {
   tab = open_with([ten_day_flock()], address: "/feed")
-  expect rows(tab, ".deliveries", 5) == [
-    "Tue, Mar 2 | 11 | Finisher | 6,000 | 6,926",
-    "Fri, Mar 5 | 14 | 500 lb Finisher + 5,500 lb Withdrawal | 6,000 | 6,704",
-    "Mon, Mar 8 | 17 | Withdrawal | 2,500 | 6,482",
+  expect rows(tab, ".deliveries", 6) == [
+    "Tue, Mar 2 | 11 | Finisher | 6,000 | 6,926 | Suggested",
+    "Fri, Mar 5 | 14 | 500 lb Finisher + 5,500 lb Withdrawal | 6,000 | 6,704 | Suggested",
+    "Mon, Mar 8 | 17 | Withdrawal | 2,500 | 6,482 | Suggested",
   ]
 }
 
 test "with a notice, nothing is suggested sooner, and each suggestion has its last day to order" {
   (level, notice, expected) = each(
-    (45_000, 3, "Thu, Mar 4 Order by Mon, Mar 1 | 45 | Withdrawal | 34,000 | 47,904"),
-    (45_000, 2, "Thu, Mar 4 Order by Tue, Mar 2 | 45 | Withdrawal | 34,000 | 47,904"),
-    (15_000, 3, "Thu, Mar 4 Order by Mon, Mar 1 | 45 | Withdrawal | 46,000 | 60,000"),
+    (45_000, 3, "Thu, Mar 4 Order by Mon, Mar 1 | 45 | Withdrawal | 34,000 | 47,904 | Suggested"),
+    (45_000, 2, "Thu, Mar 4 Order by Tue, Mar 2 | 45 | Withdrawal | 34,000 | 47,904 | Suggested"),
+    (15_000, 3, "Thu, Mar 4 Order by Mon, Mar 1 | 45 | Withdrawal | 46,000 | 60,000 | Suggested"),
   )
   tab = open_with([house_on_day(42, :withdrawal, level, notice: notice)], address: "/feed")
-  expect rows(tab, ".deliveries", 5) == [expected]
+  expect rows(tab, ".deliveries", 6) == [expected]
 }
 
 test "the order can be copied for the mill" {
@@ -72,8 +75,8 @@ fn open_on_day_38(level: Int) -> BrowserTab {
 
 test "Finisher is ordered to run out a day early, and the program's days don't move" {
   tab = open_on_day_38(15_000)
-  expect rows(tab, ".deliveries", 5)[0]
-    == "Mon, Mar 1 | 38 | 15,500 lb Finisher + 26,500 lb Withdrawal | 42,000 | 45,000"
+  expect rows(tab, ".deliveries", 6)[0]
+    == "Mon, Mar 1 | 38 | 15,500 lb Finisher + 26,500 lb Withdrawal | 42,000 | 45,000 | Suggested"
   expect tab.is_visible("Days 29 to 41") and tab.is_visible("Days 42 to 48")
 }
 
@@ -81,4 +84,50 @@ test "the warning of earlier feed still counts from the first withdrawal day" {
   expect open_on_day_38(41_000).texts(css(".notice strong")) == []
   expect open_on_day_38(42_000).texts(css(".notice strong"))
     == ["About 864 lb of earlier feed will run into the withdrawal days."]
+}
+
+// The Grower for day 12 is out of order with today's delivery.
+fn with_two_bookings() -> Flock {
+  var flock = with_booking(with_booking(ten_day_flock(), 2, :grower, 900), 5, :withdrawal, 4100)
+  flock.record(10, delivery(:finisher, 3000)) catch _ { panic("it was refused") }
+  flock
+}
+
+test "bookings and suggestions are listed together by date, and told apart" {
+  tab = open_with([with_two_bookings()], address: "/feed")
+  expect rows(tab, ".deliveries", 6) == [
+    "Wed, Mar 3 | 12 | Grower | 900 |  | Set aside",
+    "Thu, Mar 4 | 13 | 3,500 lb Finisher + 2,500 lb Withdrawal | 6,000 | 7,778 | Suggested",
+    "Sat, Mar 6 | 15 | Withdrawal | 4,100 | 5,630 | Booked",
+    "Tue, Mar 9 | 18 | Withdrawal | 1,500 | 7,308 | Suggested",
+  ]
+}
+
+test "what's still to order leaves the bookings out, and the totals give them apart" {
+  tab = open_with([with_two_bookings()], address: "/feed")
+  expect figures(tab)[2] == "Still to order | 7,500 lb | In 2 deliveries"
+  tab.click("Copy for the mill")
+  expect tab.copied()?.lines() == [
+    "Feed order for Plain",
+    "Thu, Mar 4: 3,500 lb Finisher + 2,500 lb Withdrawal",
+    "Tue, Mar 9: 1,500 lb Withdrawal",
+  ]
+  expect tab.texts(css(".totals .amounts > *"))[2..] == [
+    "7,000 lb delivered",
+    "0 lb to order",
+    "3,000 lb delivered",
+    "3,500 lb to order",
+    "0 lb delivered",
+    "4,100 lb booked",
+    "4,000 lb to order",
+  ]
+}
+
+test "the chart and the next delivery include a booking, and there's nothing to copy" {
+  flock = with_booking(house_on_day(42, :withdrawal, 45_000, notice: 3), 3, :withdrawal, 34_000)
+  tab = open_with([flock], address: "/feed")
+  expect line(tab, "Planned")[3..5] == ["45,-12096", "45,-46096"]
+  expect tab.is_disabled("Copy for the mill")
+  tab.click("Today")
+  expect figures(tab)[3] == "Next delivery | Thu, Mar 4 | 34,000 lb Withdrawal, booked"
 }

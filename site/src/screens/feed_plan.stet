@@ -43,7 +43,7 @@ pub view FeedPlan() at "/feed" in Layout {
 view FeedFigures(flock: Flock, outlook: Outlook) {
   next = outlook.plan.first() else return
   day = words.near_day(flock.setup.date_at(next.need.age), calendar.today)
-  trips = outlook.deliveries().size
+  trips = outlook.suggestions().size
 
   <dl class="figures">
     <Figure

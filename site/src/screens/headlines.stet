@@ -41,7 +41,7 @@ view NextDelivery(flock: Flock, outlook: Outlook) {
     <Figure
       label="Next delivery"
       value={words.near_day(flock.setup.date_at(next.need.age), calendar.today)}
-      detail={words.loads(next.loads)}
+      detail="{words.loads(next.arriving())}{if next.is_booked() { ", booked" } else { "" }}"
     />
   } else {
     <Figure label="Next delivery" value="None" detail="There's no more to order"/>
