@@ -80,6 +80,12 @@ pub fn marks(tab: BrowserTab, label: Str) -> List<Text> {
   })
 }
 
+// The rows of Feed's deliveries, without their buttons.
+pub fn deliveries(tab: BrowserTab) -> List<Text> {
+  cells = tab.texts(css(".deliveries tbody :is(td, th):not(:last-child)"))
+  cells.chunks(6).map(row => row.join(" | "))
+}
+
 // A table's rows, with a bar between their cells.
 pub fn rows(tab: BrowserTab, within: Str, columns: Int) -> List<Text> {
   tab.texts(css("{within} tbody :is(td, th)")).chunks(columns).map(cells => cells.join(" | "))

@@ -1,5 +1,6 @@
-// A day's page as its form has it, with a field for each feed and with blanks for zeros.
-import ./day { Birds, Day, Gallons }
+// A day's page or a booking as its form has it, with a field for each feed and with blanks for zeros.
+import time { Date }
+import ./day { Birds, Day, Gallons, Loads }
 import ./feed { Feed, Load, Pounds }
 import ./setup { Setup }
 import ./target { Age, Weight }
@@ -78,6 +79,29 @@ pub fn Entry.day(self) -> Day {
     bin_reading: @bin_reading,
     note: @note.trim(),
   }
+}
+
+pub data BookingEntry {
+  date: Date,
+  starter: Pounds? = none,
+  grower: Pounds? = none,
+  finisher: Pounds? = none,
+  withdrawal: Pounds? = none,
+}
+
+pub fn BookingEntry.of(date: Date, loads: [Load]) -> BookingEntry {
+  BookingEntry {
+    date,
+    starter: pounds_of(loads, :starter),
+    grower: pounds_of(loads, :grower),
+    finisher: pounds_of(loads, :finisher),
+    withdrawal: pounds_of(loads, :withdrawal),
+  }
+}
+
+pub fn BookingEntry.loads(self) -> Loads {
+  page = Entry { starter: @starter, grower: @grower, finisher: @finisher, withdrawal: @withdrawal }
+  page.day().loads
 }
 
 // A figure that breaks no rule of the log, but can only be a slip of the finger.

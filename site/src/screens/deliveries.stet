@@ -12,6 +12,7 @@ import ../rules/flock { Flock }
 import ../rules/orders { PlannedDay }
 import ../rules/outlook { Outlook }
 import ../words
+import ./booking_form { BookingDialog, Proposal }
 
 table Status | label: Str  | tone: Literal {
   suggested  | "Suggested" | "suggested"
@@ -30,7 +31,8 @@ data Delivery {
 
 Delivery is fields.Fields
 
-pub view Deliveries(flock: Flock, outlook: Outlook) {
+pub view Deliveries(id: Int, flock: Flock, outlook: Outlook) {
+  var proposal: Proposal? = none
   live rows = rows_of(flock, outlook, calendar.today)
   live columns = [
     data_table.column("date", "Arrives", sortable: false),
@@ -39,6 +41,7 @@ pub view Deliveries(flock: Flock, outlook: Outlook) {
     data_table.column("pounds", "Load (lb)", numeric: true, has_data: false),
     data_table.column("room", "Bin space (lb)", sortable: false),
     data_table.column("status", "Status", sortable: false),
+    data_table.actions_column("Actions", width: 96),
   ]
   live one_page = data_table.Query { page_size: max(1, @rows.size) }
   live table =
@@ -50,12 +53,19 @@ pub view Deliveries(flock: Flock, outlook: Outlook) {
         <h2>"Deliveries to come"</h2>
         <p>"Suggestions are resized as you log. A booking stays as you made it."</p>
       </hgroup>
-      <button
-        disabled={outlook.suggestions().is_empty()}
-        on.click={copy_order(order_text(flock, outlook))}
-      >
-        <Icon name={icons.clipboard_list}/>"Copy for the mill"
-      </button>
+      <div class="row">
+        if outlook.plan.first() is some(first) {
+          <button on.click={@proposal = Proposal { date: flock.setup.date_at(first.need.age) }}>
+            <Icon name={icons.plus}/>"Book a load"
+          </button>
+        }
+        <button
+          disabled={outlook.suggestions().is_empty()}
+          on.click={copy_order(order_text(flock, outlook))}
+        >
+          <Icon name={icons.clipboard_list}/>"Copy for the mill"
+        </button>
+      </div>
     </header>
     <data_table.Table table={@table} label="Deliveries to come" empty="There's no more to order.">
       view cell(row, field) {
@@ -65,11 +75,43 @@ pub view Deliveries(flock: Flock, outlook: Outlook) {
           "pounds" => <strong>{total_pounds(row.loads).with_commas()}</strong>
           "room" => "{row.room?.with_commas() else ""}"
           "status" => <span class="badge {row.status.tone}">{row.status.label}</span>
+          "actions" => <Actions id={id} row={row} on.open={@proposal = value}/>
           else => "{@table.cell_text(row, field)}"
         }
       }
     </data_table.Table>
   </section>
+  if @proposal is some(opened) {
+    <BookingDialog id={id} proposal={opened} on.close={@proposal = none}/>
+  }
+}
+
+view Actions(id: Int, row: Delivery, on.open: Proposal) {
+  day = words.day(row.date)
+  proposal = Proposal { date: row.date, loads: row.loads, is_booked: row.status is not :suggested }
+
+  <div class="actions">
+    if proposal.is_booked {
+      <button
+        class="icon small"
+        aria-label="Change {day}"
+        title="Change or move"
+        on.click={on.open(proposal)}
+      >
+        <Icon name={icons.pencil}/>
+      </button>
+      <button
+        class="icon small"
+        aria-label="Cancel {day}"
+        title="Cancel"
+        on.click={booking_form.cancel(id, row.date)}
+      >
+        <Icon name={icons.x}/>
+      </button>
+    } else {
+      <button class="small" aria-label="Book {day}" on.click={on.open(proposal)}>"Book"</button>
+    }
+  </div>
 }
 
 view Arrival(row: Delivery) {

@@ -1,6 +1,6 @@
 import test_tabs { BrowserTab, css }
 import ../pages {
-  figures, line, with_booking, house_on_day, open_with, placed_days_ago, rows, ten_day_flock,
+  figures, line, with_booking, house_on_day, open_with, placed_days_ago, deliveries, ten_day_flock,
   typical_house,
 }
 import ../rules/day { Day }
@@ -12,7 +12,7 @@ with test_tabs
 // Finisher is for days up to 15, which take 11,556 lb. The bins have 5,000 lb of that.
 test "each delivery is listed beside the space that's expected for it" {
   tab = open_with([ten_day_flock()], address: "/feed")
-  expect rows(tab, ".deliveries", 6) == [
+  expect deliveries(tab) == [
     "Tue, Mar 2 | 11 | Finisher | 6,000 | 6,926 | Suggested",
     "Fri, Mar 5 | 14 | 500 lb Finisher + 5,500 lb Withdrawal | 6,000 | 6,704 | Suggested",
     "Mon, Mar 8 | 17 | Withdrawal | 2,500 | 6,482 | Suggested",
@@ -26,7 +26,7 @@ test "with a notice, nothing is suggested sooner, and each suggestion has its la
     (15_000, 3, "Thu, Mar 4 Order by Mon, Mar 1 | 45 | Withdrawal | 46,000 | 60,000 | Suggested"),
   )
   tab = open_with([house_on_day(42, :withdrawal, level, notice: notice)], address: "/feed")
-  expect rows(tab, ".deliveries", 6) == [expected]
+  expect deliveries(tab) == [expected]
 }
 
 test "the order can be copied for the mill" {
@@ -75,7 +75,7 @@ fn open_on_day_38(level: Int) -> BrowserTab {
 
 test "Finisher is ordered to run out a day early, and the program's days don't move" {
   tab = open_on_day_38(15_000)
-  expect rows(tab, ".deliveries", 6)[0]
+  expect deliveries(tab)[0]
     == "Mon, Mar 1 | 38 | 15,500 lb Finisher + 26,500 lb Withdrawal | 42,000 | 45,000 | Suggested"
   expect tab.is_visible("Days 29 to 41") and tab.is_visible("Days 42 to 48")
 }
@@ -95,7 +95,7 @@ fn with_two_bookings() -> Flock {
 
 test "bookings and suggestions are listed together by date, and told apart" {
   tab = open_with([with_two_bookings()], address: "/feed")
-  expect rows(tab, ".deliveries", 6) == [
+  expect deliveries(tab) == [
     "Wed, Mar 3 | 12 | Grower | 900 |  | Set aside",
     "Thu, Mar 4 | 13 | 3,500 lb Finisher + 2,500 lb Withdrawal | 6,000 | 7,778 | Suggested",
     "Sat, Mar 6 | 15 | Withdrawal | 4,100 | 5,630 | Booked",

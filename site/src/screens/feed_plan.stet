@@ -27,7 +27,7 @@ pub view FeedPlan() at "/feed" in Layout {
   <FeedFigures flock={flock} outlook={outlook}/>
   <div class="beside side-last">
     <div class="stack">
-      <Deliveries flock={flock} outlook={outlook}/>
+      <Deliveries key={farm.flock_key} id={farm.flock_id} flock={flock} outlook={outlook}/>
       <BinLevels flock={flock} outlook={outlook} age={farm.latest_age}/>
     </div>
     <div class="stack">
