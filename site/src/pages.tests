@@ -59,6 +59,8 @@ pub fn open_with(flocks: [Flock], address: Str = "/") -> BrowserTab {
   tab
 }
 
+pub fn alerts(tab: BrowserTab) -> List<Text> { tab.texts(css(".notice strong")) }
+
 // Each headline's label, value and detail.
 pub fn figures(tab: BrowserTab) -> List<Text> {
   tab.texts(css(".figures dt, .figures dd")).chunks(3).map(parts => parts.join(" | "))

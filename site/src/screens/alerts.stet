@@ -1,5 +1,8 @@
 // What needs her attention today.
 import icons { Drawing, Icon }
+import ../calendar
+import ../refusals
+import ../rules/bookings
 import ../rules/early_feed
 import ../rules/flock { Flock }
 import ../rules/orders
@@ -76,6 +79,7 @@ pub view FeedAlerts(flock: Flock, outlook: Outlook, age_today: Int) {
       }
     </Alert>
   }
+  <SetAsideAlerts flock={flock}/>
   <EarlyFeedAlerts flock={flock} outlook={outlook} age_today={age_today}/>
   if outlook.overfull_day(flock) is some(age) {
     <Alert
@@ -87,6 +91,23 @@ pub view FeedAlerts(flock: Flock, outlook: Outlook, age_today: Int) {
     </Alert>
   } else {
     <SurplusAlerts flock={flock} outlook={outlook}/>
+  }
+}
+
+view SetAsideAlerts(flock: Flock) {
+  for booking in bookings.set_aside(flock, calendar.today) key booking.date {
+    may_have_come = booking.why is :gone_by | :has_bin_level
+    state = if may_have_come { "hasn't been logged" } else { "is set aside" }
+
+    <Alert tone="warning" icon={icons.calendar_x} title="The load booked for {words.day(booking.date)} {state}.">
+      "{refusals.why_not(booking.why)} The plan doesn't count its {words.loads(booking.loads)}. "
+      if may_have_come {
+        "If it came that day, log it. Otherwise move or cancel it on Feed. "
+        <DayLink age={flock.setup.age_on(booking.date)}/>
+      } else {
+        "Change or cancel it on Feed."
+      }
+    </Alert>
   }
 }
 

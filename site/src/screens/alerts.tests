@@ -1,13 +1,11 @@
 import test_tabs { BrowserTab, css, open_tab, wait }
-import ../pages { house_on_day, marks, open_with, placed_days_ago, ten_day_flock, typical_house }
+import ../pages { alerts, house_on_day, marks, open_with, placed_days_ago, ten_day_flock, typical_house }
 import ../rules/day { Day }
 import ../rules/examples { delivery, logged }
 import ../rules/feed { Feed }
 import ../rules/setup { Setup }
 
 with test_tabs
-
-fn alerts(tab: BrowserTab) -> List<Text> { tab.texts(css(".notice strong")) }
 
 test "a drop in drinking is flagged as it's logged, and stays until it's dismissed" {
   tab = open_with([ten_day_flock()])

@@ -1,12 +1,10 @@
 import test_tabs { BrowserTab, css, open_tab }
-import ../pages { deliveries, figures, house_on_day, open_with, with_booking }
+import ../pages { alerts, deliveries, figures, house_on_day, open_with, with_booking }
 import ../rules/examples { pounds }
 import ../rules/flock { Flock, Pickup }
 import ../rules/setup { Setup }
 
 with test_tabs
-
-fn alerts(tab: BrowserTab) -> List<Text> { tab.texts(css(".notice strong")) }
 
 fn book(tab: BrowserTab, date: Str, feed: Str, amount: Str) {
   tab.click("Book a load")

@@ -8,6 +8,7 @@ import widgets/dialog
 import ../calendar
 import ../farm
 import ../refusals
+import ../rules/bookings
 import ../rules/entry { Entry }
 import ../rules/feed { Load }
 import ../rules/target { Age }
@@ -82,7 +83,11 @@ view DayForm(id: Int, age: Age) {
         <small>"All bins, at day's end"</small>
       </label>
     </div>
-    <DeliveryFields draft={edit @draft} planned={farm.outlook.loads_on(age)}/>
+    <DeliveryFields
+      draft={edit @draft}
+      booked={bookings.unfilled_on(farm.flock, farm.flock.setup.date_at(age))}
+      suggested={farm.outlook.loads_on(age)}
+    />
     <label>"Note" <textarea rows="1" value={edit @draft.note}></textarea></label>
     <drafts.Autosave name={draft_name(age)}/>
     <footer>
@@ -102,19 +107,23 @@ pub fn unsaved_days() -> List<Int> {
   List.filled_by(earlier_days, age => age).filter(age => drafts.exists(draft_name(age)))
 }
 
-view DeliveryFields(edit draft: Draft<Entry>, planned: List<Load>) {
+view DeliveryFields(edit draft: Draft<Entry>, booked: List<Load>, suggested: List<Load>) {
+  live planned = if booked.is_empty() { suggested } else { booked }
+
   fn fill_in() {
-    @draft.starter.set(entry.pounds_of(planned, :starter))
-    @draft.grower.set(entry.pounds_of(planned, :grower))
-    @draft.finisher.set(entry.pounds_of(planned, :finisher))
-    @draft.withdrawal.set(entry.pounds_of(planned, :withdrawal))
+    @draft.starter.set(entry.pounds_of(@planned, :starter))
+    @draft.grower.set(entry.pounds_of(@planned, :grower))
+    @draft.finisher.set(entry.pounds_of(@planned, :finisher))
+    @draft.withdrawal.set(entry.pounds_of(@planned, :withdrawal))
   }
 
   <fieldset>
     <legend>"Feed delivered (lb)"</legend>
-    if not planned.is_empty() {
+    if not @planned.is_empty() {
       <p class="planned">
-        <span>"Planned: {words.loads(planned)}"</span>
+        <span>
+          "{if booked.is_empty() { "Planned" } else { "Booked" }}: {words.loads(@planned)}"
+        </span>
         <button type="button" class="small" on.click={fill_in()}>"It came"</button>
       </p>
     }

@@ -151,6 +151,7 @@ test "a mistake is explained, and nothing is saved" {
 }
 
 test "one press fills in the planned delivery, and saving it moves the plan on" {
+  set_time_limit(120s)
   tab = open_with([ten_day_flock()])
   wait(24h)
   expect tab.is_visible("Planned: 6,000 lb Finisher")

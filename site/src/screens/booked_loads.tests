@@ -1,0 +1,121 @@
+// What becomes of a booking once it's made.
+import test_tabs { BrowserTab, css, wait }
+import ../pages {
+  alerts, deliveries, figures, house_on_day, open_with, typical_house, with_booking,
+}
+import ../rules/day { Day }
+import ../rules/examples { delivery, logged }
+import ../rules/flock { Flock }
+
+with test_tabs
+
+// Today and Feed have the same warnings. This ends on Feed.
+fn warnings(tab: BrowserTab) -> List<Text> {
+  tab.click("Today")
+  on_today = tab.texts(css(".notice:not(.reminder) strong"))
+  tab.click("Feed")
+  expect alerts(tab) == on_today
+  on_today
+}
+
+fn booked_for_thursday(level: Int) -> Flock {
+  with_booking(house_on_day(42, :withdrawal, level, notice: 3), 3, :withdrawal, 34_000)
+}
+
+test "once a booked load is logged only the log counts, and erasing the page brings it back" {
+  tab = open_with([with_booking(house_on_day(42, :withdrawal, 15_000), 0, :withdrawal, 34_000)])
+  expect tab.is_visible("Booked: 34,000 lb Withdrawal")
+  tab.click("It came")
+  expect tab.value("Withdrawal") == "34000"
+  tab.type("Withdrawal", "33,640")
+  tab.click("Save day 42")
+  expect not tab.is_visible("It came") and warnings(tab) == []
+  expect figures(tab)[0].starts_with("Tomorrow, first thing | 37,816 lb")
+  expect deliveries(tab).all(row => row.ends_with("Suggested"))
+  expect not tab.has_text(css(".totals"), "booked")
+
+  tab.click("Today")
+  tab.click("Erase")
+  tab.click("Erase it")
+  tab.click("Feed")
+  expect deliveries(tab)[0] == "Mon, Mar 1 | 42 | Withdrawal | 34,000 | 45,000 | Booked"
+}
+
+fn missed_on_saturday() -> Flock {
+  days = [(37, delivery(:withdrawal, 30_000)), (39, Day { bin_reading: 25_000 })]
+  with_booking(logged(days, setup: typical_house(42)), -2, :withdrawal, 34_000)
+}
+
+test "a booking that has gone by unlogged counts for nothing, until it's moved" {
+  tab = open_with([missed_on_saturday()])
+  expect warnings(tab) == ["The load booked for Sat, Feb 27 hasn't been logged."]
+  expect figures(tab)[0].starts_with("Today, first thing | 4,000 lb")
+  expect deliveries(tab)[..2] == [
+    "Sat, Feb 27 | 40 | Withdrawal | 34,000 |  | Set aside",
+    "Mon, Mar 1 | 42 | Withdrawal | 48,000 | 56,000 | Suggested",
+  ]
+  tab.click("Change Sat, Feb 27")
+  tab.type("Arrives on", "2027-03-01")
+  tab.click("Save the booking")
+  expect warnings(tab) == []
+  expect deliveries(tab).filter(row => row.starts_with("Mon"))
+    == ["Mon, Mar 1 | 42 | Withdrawal | 34,000 | 56,000 | Booked"]
+}
+
+test "a booking that has gone by can be logged on its own day, or canceled" {
+  tab = open_with([missed_on_saturday()], address: "/feed")
+  is_logged = each(false, true)
+  presses = if is_logged {
+    "Open day 40; It came; Save day 40"
+  } else {
+    "Cancel Sat, Feb 27; Cancel it"
+  }
+
+  for button in presses.split_text("; ") { tab.click(button) }
+  expect warnings(tab) == []
+  expect figures(tab)[0].contains(if is_logged { "| 38,000 lb" } else { "| 4,000 lb" })
+}
+
+test "today's booking is set aside by a bin level, or at midnight" {
+  tab = open_with([with_booking(house_on_day(42, :withdrawal, 25_000), 0, :withdrawal, 30_000)])
+  is_read = each(false, true)
+  if is_read {
+    tab.type("Bin level (lb) All bins, at day's end", "14,000")
+    tab.click("Save day 42")
+  } else {
+    wait(16h)
+  }
+
+  expect warnings(tab) == ["The load booked for Mon, Mar 1 hasn't been logged."]
+  expect tab.has_text(css(".notice"), if is_read { "has a bin level" } else { "has gone by" })
+}
+
+test "a pickup that's moved before a booking sets it aside, until it's moved back" {
+  tab = open_with([booked_for_thursday(40_000)])
+  for (pickup, status) in [("45", "Set aside"), ("49", "Booked")] {
+    tab.visit("/setup")
+    tab.type("Pickup age (days)", pickup)
+    tab.click("Save the setup")
+    expect warnings(tab).has("The load booked for Thu, Mar 4 is set aside.") == (pickup == "45")
+    expect tab.has_text(css("main"), "on or after the pickup") == (pickup == "45")
+    expect deliveries(tab)[0].ends_with(status)
+  }
+}
+
+test "a delivery that's out of order with a booking is accepted, and sets it aside" {
+  tab = open_with([with_booking(house_on_day(24, :grower, 30_000), 4, :finisher, 30_000)])
+  tab.type("Withdrawal", "5,000")
+  tab.click("Save day 24")
+  expect warnings(tab).has("The load booked for Fri, Mar 5 is set aside.")
+  expect tab.has_text(css("main"), "It's out of order with the Withdrawal in the log.")
+  expect not tab.has_text(css(".totals"), "booked")
+}
+
+test "a pickup is recorded despite a booking, and then nothing is said of it" {
+  tab = open_with([booked_for_thursday(45_000)])
+  tab.click("Record pickup")
+  tab.type("Average weight (lb)", "6")
+  tab.type("Feed left in the bins (lb)", "8,000")
+  tab.click("Close the flock")
+  expect figures(tab)[2].starts_with("Feed used | 40,000 lb") and warnings(tab) == []
+}
