@@ -21,7 +21,7 @@ pub fn typical_house(days_ago: Int) -> Setup {
 // The typical house on Monday, with one bin level, which is last night's. Days 42 to 44 need
 // 32,904 lb, and days 42 to 48 need 78,792 lb.
 pub fn house_on_day(age: Int, last_feed: Feed, level: Int, notice: Int = 0) -> Flock {
-  days = [(age - 5, delivery(last_feed, 48_000)), (age - 1, Day { bin_reading: level })]
+  days = [(age - 5, delivery(last_feed, 60_000)), (age - 1, Day { bin_reading: level })]
   logged(days, setup: Setup { ..typical_house(age), notice })
 }
 

@@ -1,6 +1,7 @@
 import time { Date }
 import ./day { Day }
-import ./examples { delivery, logged, monday, plain_setup }
+import ./examples { date_of, delivery, load_of, logged, monday, plain_setup }
+import ./feed { Load }
 import ./setup { Setup, Weekday }
 
 fn outlook_on(flock: Flock, today: Int) -> Outlook {
@@ -8,7 +9,13 @@ fn outlook_on(flock: Flock, today: Int) -> Outlook {
 }
 
 fn queried(flock: Flock, today: Int) -> List<Text> {
-  find_all(flock, outlook_on(flock, today), today).map(it => "{it.feed.name} {it.first_logged}")
+  found = find_all(flock, outlook_on(flock, today), today)
+  found.filter_map(it => it.first_logged.map(age => "{it.feed.name} {age}"))
+}
+
+fn queried_bookings(flock: Flock, today: Int) -> List<Text> {
+  found = find_all(flock, outlook_on(flock, today), today)
+  found.filter_map(it => it.booked.map(age => "{it.feed.name} {age}"))
 }
 
 test "a feed is still queried once its load is gone, since the plan goes on ordering it" {
@@ -41,8 +48,9 @@ test "nothing is queried before the chicks come, or after they should have left"
 type FedDay = Int where 0 <= it <= 19
 type Sacks = Int where 1 <= it <= 16
 
-test "the feeds that are queried are those that a line of sacks would bring out too early" (
+test "the feeds that are queried are those that a line of sacks would bring out too early or late" (
   trucks: List<(FedDay, Feed, Sacks)>,
+  booked: List<(FedDay, Feed, Sacks)>,
   today: FedDay,
 ) {
   var flock = logged([])
@@ -50,22 +58,46 @@ test "the feeds that are queried are those that a line of sacks would bring out 
     flock.record(min(age, today), delivery(feed, 500 * sacks)) catch _ { continue }
   }
 
-  // A sack has 500 lb, and the birds eat the four oldest each day.
+  for (age, feed, sacks) in booked {
+    flock.book(date_of(age), load_of(feed, 500 * sacks), date_of(today)) catch _ { continue }
+  }
+
+  // A sack has 500 lb, and the birds eat the four oldest each day. It's marked if it came with its
+  // feed's first booking, or after that.
   outlook = outlook_on(flock, today)
-  var line = List.filled(16, Feed.starter), early = Set<Feed>(), first_days = Map<Feed, Int>()
+  var line = List.filled(16, (Feed.starter, false)), late_sacks = 0
+  var early = Set<Feed>(), first_days = Map<Feed, Int>()
+  var early_booked = Set<Feed>(), first_bookings = Map<Feed, Int>()
   for age in 0..20 {
     came = flock.days[age]?.loads else []
+    on_order: List<Load> = flock.bookings.get(date_of(age)) else []
     for load in came { _ = first_days.get_or_insert(load.feed, age) }
-    for load in came + outlook.loads_on(age) {
-      line.append(List.filled(load.pounds / 500, load.feed))
+    for load in on_order { _ = first_bookings.get_or_insert(load.feed, age) }
+    if age == max(17, outlook.levels.size) {
+      late_sacks = line.count(sack => sack.0 != :withdrawal)
+    }
+
+    for load in came + on_order + outlook.loads_on(age) {
+      line.append(List.filled(load.pounds / 500, (load.feed, first_bookings.has(load.feed))))
+      if age >= 17 and load.feed != :withdrawal { late_sacks += load.pounds / 500 }
     }
 
     for _ in 0..min(4, line.size) {
-      feed = line.remove(0)
-      if age >= today and [0, 6, 12, 17][Int(feed)] - age > 3 { early.add(feed) }
+      (feed, is_marked) = line.remove(0)
+      if age >= today and [0, 6, 12, 17][Int(feed)] - age > 3 {
+        early.add(feed)
+        if is_marked { early_booked.add(feed) }
+      }
     }
   }
 
-  expect queried(flock, today)
-    == first_days.filter((feed, _) => early.has(feed)).map((feed, age) => "{feed.name} {age}")
+  expect queried(flock, today) == named(first_days, early)
+  expect queried_bookings(flock, today) == named(first_bookings, early_booked)
+  if not outlook.plan.is_empty() {
+    expect outlook.late_for_withdrawal(flock) == 500 * late_sacks
+  }
+}
+
+fn named(first_days: Map<Feed, Int>, early: Set<Feed>) -> List<Text> {
+  first_days.filter((feed, _) => early.has(feed)).map((feed, age) => "{feed.name} {age}")
 }

@@ -205,11 +205,34 @@ pub fn Outlook.overfull_day(self, flock: Flock) -> Int? {
   since + try @levels[since..].find_where(level => level > flock.setup.bin_space)
 }
 
-// The pounds of other feeds that are in the bins now, and will still be there on a withdrawal day.
+// The pounds of other feeds that will still be there on a withdrawal day, or are booked for one.
 pub fn Outlook.late_for_withdrawal(self, flock: Flock) -> Int {
-  first = @plan.find_where(day => day.need.feed is :withdrawal) else return 0
-  earlier = bins.contents(flock, @stock).filter(layer => layer.feed is not :withdrawal)
-  max(0, earlier.sum(layer => layer.pounds) - @plan[..first].sum(day => day.need.eats))
+  if @plan.all(day => day.need.feed is not :withdrawal) { return 0 }
+  var left = earlier_feed_in(bins.contents(flock, @stock))
+  for day in @plan {
+    left += earlier_feed_in(day.arriving())
+    if day.need.feed is not :withdrawal { left = max(0, left - day.need.eats) }
+  }
+
+  left
+}
+
+fn earlier_feed_in(loads: [Load]) -> Int { total_pounds(loads) - total_of(loads, :withdrawal) }
+
+// The newest feed is eaten last, so these are the bookings to cut if there's too much.
+pub fn Outlook.last_booking(self) -> Age? { @plan.last_where(day => day.is_booked())?.need.age }
+
+pub fn Outlook.last_booking_of_earlier_feed(self) -> Age? {
+  @plan.last_where(day => day.need.has_earlier_feed_booked())?.need.age
+}
+
+pub data Overflow { age: Age, pounds: Int }
+
+// The bookings that won't fit the bins, and by how much.
+pub fn Outlook.overflows(self, bin_space: Int) -> List<Overflow> {
+  @plan
+    .filter(day => day.is_booked() and day.opening + day.delivered() > bin_space)
+    .map(day => Overflow { age: day.need.age, pounds: day.opening + day.delivered() - bin_space })
 }
 
 // How many whole days the feed that's there now would last, or none if it lasts until pickup.
@@ -232,4 +255,6 @@ pub fn Outlook.loads_on(self, age: Int) -> List<Load> {
 
 pub fn Outlook.to_order_of(self, feed: Feed) -> Int { @plan.sum(day => total_of(day.loads, feed)) }
 
-pub fn Outlook.booked_of(self, feed: Feed) -> Int { @plan.sum(day => total_of(day.need.booked, feed)) }
+pub fn Outlook.booked_of(self, feed: Feed) -> Int {
+  @plan.sum(day => total_of(day.need.booked, feed))
+}

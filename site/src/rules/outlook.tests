@@ -107,6 +107,26 @@ test "a grower who books each suggestion on its last day to order is never short
   expect on_day(flock, weekday + 49).leftover() < 500
 }
 
+test "booking some of the suggestions, in any order, never calls for a warning" (
+  placed: HouseSize,
+  weekday: DayOfWeek,
+  picks: List<Age>,
+) {
+  today = date_of(weekday)
+  var flock = Flock(Setup { ..Setup.typical("Any", today), placed, opening_feed: 5000 })
+  for pick in picks {
+    suggestions = Outlook.of(flock, today).suggestions()
+    if suggestions.is_empty() { break }
+    day = suggestions[pick % suggestions.size]
+    flock.book(flock.setup.date_at(day.need.age), day.loads, today)
+
+    outlook = Outlook.of(flock, today)
+    expect outlook.first_dry_day() is none and outlook.leftover() < 500
+    expect outlook.overflows(60_000) == [] and outlook.late_for_withdrawal(flock) == 0
+    expect early_feed.find_all(flock, outlook, 0) == []
+  }
+}
+
 test "any log that's accepted has an outlook, however odd its figures" (
   pages: List<(Age, Entry)>,
   placed: FlockSize,

@@ -7,6 +7,7 @@ import ../rules/early_feed
 import ../rules/flock { Flock }
 import ../rules/orders
 import ../rules/outlook { Outlook }
+import ../rules/target { Age }
 import ../rules/water
 import ../words
 
@@ -53,7 +54,7 @@ pub view OrderAlert(flock: Flock, outlook: Outlook, age_today: Int) {
   if notice == 0 or loads.is_empty() { return }
 
   <Alert tone="reminder" icon={icons.phone} title="Order {words.loads(loads)} today.">
-    "It's for {words.day(flock.setup.date_at(age_today + notice))}, "
+    "It's for {date_of(flock, age_today + notice)}, "
     "and the mill wants {notice.with_noun("day", "days")} of notice."
   </Alert>
 }
@@ -68,14 +69,19 @@ pub view FeedAlerts(flock: Flock, outlook: Outlook, age_today: Int) {
     <Alert
       tone="danger"
       icon={icons.triangle_alert}
-      title="The bins will run dry on {words.day(flock.setup.date_at(age))}."
+      title="The bins will run dry on {date_of(flock, age)}."
     >
       if outlook.runs_dry_inside_notice() { "That's inside the mill's notice, so call the mill now. " }
       if age_today < 0 and outlook.runs_dry_before_mill_day() {
         "The feed on hand won't last until the mill's first day. Have Starter brought beforehand, "
         "and enter it in Setup as Starter on hand."
       } else if not outlook.runs_dry_inside_notice() {
-        "The mill's usual days can't cover it. Check the bins, and ask for an extra delivery."
+        if outlook.last_booking() is none {
+          "The mill's usual days can't cover it. Check the bins, and ask for an extra delivery."
+        } else {
+          "No suggestion can cover it around what's booked. Check the bins, and change a booking or "
+          "ask for an extra delivery."
+        }
       }
     </Alert>
   }
@@ -113,18 +119,34 @@ view SetAsideAlerts(flock: Flock) {
 
 view EarlyFeedAlerts(flock: Flock, outlook: Outlook, age_today: Int) {
   for early in early_feed.find_all(flock, outlook, age_today) key early.feed {
-    age = early.first_logged
+    why = "The birds are forecast to eat it more than {early_feed.days_allowed} days before it's due. "
 
-    <Alert
-      tone="warning"
-      icon={icons.triangle_alert}
-      title="{early.feed.label} was first logged on day {age}, and will be eaten too early."
-    >
-      "The birds are forecast to eat it more than {early_feed.days_allowed} days before it's due. "
-      "If that was a slip, correct the page for day {age}. "
-      <DayLink age={age}/>
-    </Alert>
+    if early.first_logged is some(age) {
+      <Alert
+        tone="warning"
+        icon={icons.triangle_alert}
+        title="{early.feed.label} was first logged on day {age}, and will be eaten too early."
+      >
+        "{why}If that was a slip, correct the page for day {age}. "
+        <DayLink age={age}/>
+      </Alert>
+    }
+    if early.booked is some(age) {
+      <Alert
+        tone="warning"
+        icon={icons.triangle_alert}
+        title="The {early.feed.label} booked for {date_of(flock, age)} will be eaten too early."
+      >
+        "{why}{change_booking(flock, age)}"
+      </Alert>
+    }
   }
+}
+
+fn date_of(flock: Flock, age: Age) -> Text { words.day(flock.setup.date_at(age)) }
+
+fn change_booking(flock: Flock, age: Age) -> Text {
+  "Call the mill, and change the booking for {date_of(flock, age)}."
 }
 
 // On a phone, the day's page is out of sight below the alerts.
@@ -135,13 +157,26 @@ view DayLink(age: Int) {
 view SurplusAlerts(flock: Flock, outlook: Outlook) {
   late = outlook.late_for_withdrawal(flock)
 
+  for overflow in outlook.overflows(flock.setup.bin_space) key overflow.age {
+    <Alert
+      tone="warning"
+      icon={icons.truck}
+      title="The load booked for {date_of(flock, overflow.age)} is {words.pounds(overflow.pounds)} too big."
+    >
+      "It won't fit the space that's expected that morning. {change_booking(flock, overflow.age)}"
+    </Alert>
+  }
   if late > 0 {
     <Alert
       tone="warning"
       icon={icons.triangle_alert}
       title="About {words.pounds(late)} of earlier feed will run into the withdrawal days."
     >
-      "It's already in the bins, and isn't logged as Withdrawal. If it's medicated, call your company."
+      if outlook.last_booking_of_earlier_feed() is some(age) {
+        "That counts what's booked, and it may be medicated. {change_booking(flock, age)}"
+      } else {
+        "It's already in the bins, and isn't logged as Withdrawal. If it's medicated, call your company."
+      }
     </Alert>
   }
   if not outlook.plan.is_empty() and outlook.leftover() >= orders.order_step {
@@ -150,7 +185,11 @@ view SurplusAlerts(flock: Flock, outlook: Outlook) {
       icon={icons.wheat}
       title="About {words.pounds(outlook.leftover())} of feed will be left over."
     >
-      "There's more in the bins than the birds will eat by pickup. Cancel anything that's on order."
+      if outlook.last_booking() is some(age) {
+        "That counts what's booked. {change_booking(flock, age)}"
+      } else {
+        "There's more in the bins than the birds will eat by pickup. Cancel anything that's on order."
+      }
     </Alert>
   }
 }

@@ -117,5 +117,66 @@ test "a pickup is recorded despite a booking, and then nothing is said of it" {
   tab.type("Average weight (lb)", "6")
   tab.type("Feed left in the bins (lb)", "8,000")
   tab.click("Close the flock")
-  expect figures(tab)[2].starts_with("Feed used | 40,000 lb") and warnings(tab) == []
+  expect figures(tab)[2].starts_with("Feed used | 52,000 lb") and warnings(tab) == []
+}
+
+fn names(tab: BrowserTab, day: Str) -> List<Bool> {
+  tab.texts(css(".notice")).map(text => text.ends_with("change the booking for {day}."))
+}
+
+test "a booking keeps its size when the level is corrected, and the warnings name it" {
+  tab = open_with([booked_for_thursday(45_000)])
+  corrections: List<(Text, List<Text>)> = [
+    ("50,000", ["About 5,208 lb of feed will be left over."]),
+    ("58,904", ["About 14,112 lb of feed will be left over."]),
+    (
+      "60,000",
+      [
+        "The load booked for Thu, Mar 4 is 1,096 lb too big.",
+        "About 15,208 lb of feed will be left over.",
+      ],
+    ),
+    ("40,000", []),
+  ]
+  for (level, expected) in corrections {
+    tab.visit("/?day=41")
+    tab.type("Bin level (lb) All bins, at day's end", level)
+    tab.click("Save day 41")
+    expect warnings(tab) == expected and not names(tab, "Thu, Mar 4").has(false)
+    expect deliveries(tab)[0].starts_with("Thu, Mar 4 | 45 | Withdrawal | 34,000")
+  }
+
+  expect deliveries(tab)[1..]
+    == ["Sat, Mar 6 Order by Wed, Mar 3 | 47 | Withdrawal | 5,000 | 41,560 | Suggested"]
+}
+
+test "booked Finisher that will run into the withdrawal days is named, until it's changed" {
+  tab = open_with([with_booking(house_on_day(38, :finisher, 15_000), 0, :finisher, 30_000)])
+  expect warnings(tab) == ["About 3,864 lb of earlier feed will run into the withdrawal days."]
+  expect names(tab, "Mon, Mar 1") == [true]
+  expect tab.texts(css(".deliveries tr:has(.suggested) .feed-name")) == ["Withdrawal", "Withdrawal"]
+  tab.click("Change Mon, Mar 1")
+  tab.type("Finisher", "15,500")
+  tab.type("Withdrawal", "26,500")
+  tab.click("Save the booking")
+  expect warnings(tab) == []
+}
+
+test "each warning names its own booking, and a dry one says that a booking may be the cause" {
+  late = with_booking(house_on_day(38, :finisher, 15_000), 4, :finisher, 2000)
+  tab = open_with([with_booking(late, 9, :withdrawal, 30_000)])
+  expect warnings(tab) == [
+    "The bins will run dry on Wed, Mar 3.",
+    "About 2,000 lb of earlier feed will run into the withdrawal days.",
+    "About 7,032 lb of feed will be left over.",
+  ]
+  expect tab.has_text(css("main"), "No suggestion can cover it around what's booked.")
+  expect names(tab, "Fri, Mar 5") == [false, true, false]
+  expect names(tab, "Wed, Mar 10") == [false, false, true]
+}
+
+test "a booking that will be eaten too early is named" {
+  tab = open_with([with_booking(house_on_day(24, :grower, 30_000), 4, :withdrawal, 30_000)])
+  expect warnings(tab) == ["The Withdrawal booked for Fri, Mar 5 will be eaten too early."]
+  expect names(tab, "Fri, Mar 5") == [true]
 }

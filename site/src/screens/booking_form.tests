@@ -37,7 +37,7 @@ test "a suggestion is booked with its figures filled in, and is still booked aft
     "Still to order | 0 lb | In 0 deliveries",
     "Left at pickup | 208 lb | If the forecast holds",
   ]
-  expect tab.is_visible("48,000 lb delivered") and tab.is_visible("34,000 lb booked")
+  expect tab.is_visible("60,000 lb delivered") and tab.is_visible("34,000 lb booked")
   tab.click("Today")
   expect alerts(tab) == []
 }
