@@ -6,6 +6,7 @@ import ./book { Book }
 import ./day { Day }
 import ./flock { Flock, Pickup }
 import ./orders { Need, PlannedDay, Supply }
+import ./outlook { Outlook }
 import ./setup { Setup }
 import ./target { Age, Weight }
 
@@ -26,6 +27,8 @@ const stories = [
   Story { number: 23, days_ago: 97, pickup_age: 51, pace: 985, frailty: 12, leftover: 1500 },
   Story { number: 24, days_ago: 31, pickup_age: 49, pace: 1055, frailty: 9, dry_line_on: 30 },
 ]
+
+const mill_notice = 3
 
 pub fn sample_book(today: Date) -> Book {
   var book = Book()
@@ -56,6 +59,12 @@ fn raise(story: Story, today: Date) -> Flock {
     flock.close(story.pickup_age, Pickup { weight, leftover: story.leftover })
   }
 
+  // The next truck is booked before the notice is set, as if she had ordered it days ago.
+  if Outlook.of(flock, today).suggestions().first() is some(next) {
+    flock.book(setup.date_at(next.need.age), next.loads, today)
+  }
+
+  flock.change_setup(Setup { ..flock.setup, notice: mill_notice })
   flock
 }
 

@@ -12,4 +12,6 @@ test "on any day of the week, the sample has one drop in drinking and a plan tha
   outlook = Outlook.of(flock, today)
   expect outlook.first_dry_day() is none and outlook.overfull_day(flock) is none
   expect outlook.late_for_withdrawal(flock) == 0 and early_feed.find_all(flock, outlook, 31) == []
+  expect flock.setup.notice == 3 and outlook.deliveries().count(day => day.is_booked()) == 1
+  expect outlook.overflows(flock.setup.bin_space) == [] and outlook.leftover() < 500
 }
