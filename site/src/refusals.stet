@@ -11,7 +11,8 @@ pub fn explain(refusal: Refusal) -> CallError {
   calls.invalid(match refusal {
     :too_many_birds(most) =>
       "That's more birds than the flock has. There are {most.with_commas()} at most for this day."
-    :feed_out_of_order(age) => "That feed is out of order with the delivery on day {age}. {feed_order}"
+    :feed_out_of_order(age) =>
+      "That feed is out of order with the delivery on day {age}. {feed_order}"
     :after_pickup => "That day is after the pickup."
     :too_few_placed(gone) =>
       "The log already has {words.birds(gone)} lost or removed, so at least that many were placed."

@@ -1,4 +1,5 @@
-// A day's page or a booking as its form has it, with a field for each feed and with blanks for zeros.
+// A day's page or a booking as its form has it, with a field for each feed and with blanks for
+// zeros.
 import time { Date }
 import ./day { Birds, Day, Gallons, Loads }
 import ./feed { Feed, Load, Pounds }

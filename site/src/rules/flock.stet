@@ -250,7 +250,10 @@ pub fn Flock.book(edit self, date: Date, loads: Loads, today: Date, replacing: D
 
 pub fn Flock.cancel_booking(edit self, date: Date) {
   claim not @bookings.has(date)
-  claim every other: Date { other == date or @bookings.get(other) == (old @bookings).get(other) }
+  claim every other: Date {
+    other == date or @bookings.get(other) == (old @bookings).get(other)
+  }
+
   claim identical(self, Flock { ..old self, bookings: @bookings })
 
   _ = @bookings.swap_remove(date)

@@ -51,11 +51,12 @@ pub view UnsavedAlert(ages: List<Int>) {
 pub view OrderAlert(flock: Flock, outlook: Outlook, age_today: Int) {
   notice = flock.setup.notice
   loads = outlook.loads_on(age_today + notice)
+
   if notice == 0 or loads.is_empty() { return }
 
   <Alert tone="reminder" icon={icons.phone} title="Order {words.loads(loads)} today.">
     "It's for {date_of(flock, age_today + notice)}, "
-    "and the mill wants {notice.with_noun("day", "days")} of notice."
+    "and the mill wants {notice.with_noun("day", "days")} of notice. Then book it on Feed."
   </Alert>
 }
 
@@ -71,7 +72,9 @@ pub view FeedAlerts(flock: Flock, outlook: Outlook, age_today: Int) {
       icon={icons.triangle_alert}
       title="The bins will run dry on {date_of(flock, age)}."
     >
-      if outlook.runs_dry_inside_notice() { "That's inside the mill's notice, so call the mill now. " }
+      if outlook.runs_dry_inside_notice() {
+        "That's inside the mill's notice, so call the mill now. "
+      }
       if age_today < 0 and outlook.runs_dry_before_mill_day() {
         "The feed on hand won't last until the mill's first day. Have Starter brought beforehand, "
         "and enter it in Setup as Starter on hand."
@@ -105,7 +108,11 @@ view SetAsideAlerts(flock: Flock) {
     may_have_come = booking.why is :gone_by | :has_bin_level
     state = if may_have_come { "hasn't been logged" } else { "is set aside" }
 
-    <Alert tone="warning" icon={icons.calendar_x} title="The load booked for {words.day(booking.date)} {state}.">
+    <Alert
+      tone="warning"
+      icon={icons.calendar_x}
+      title="The load booked for {words.day(booking.date)} {state}."
+    >
       "{refusals.why_not(booking.why)} The plan doesn't count its {words.loads(booking.loads)}. "
       if may_have_come {
         "If it came that day, log it. Otherwise move or cancel it on Feed. "
@@ -119,7 +126,8 @@ view SetAsideAlerts(flock: Flock) {
 
 view EarlyFeedAlerts(flock: Flock, outlook: Outlook, age_today: Int) {
   for early in early_feed.find_all(flock, outlook, age_today) key early.feed {
-    why = "The birds are forecast to eat it more than {early_feed.days_allowed} days before it's due. "
+    why =
+      "The birds are forecast to eat it more than {early_feed.days_allowed} days before it's due. "
 
     if early.first_logged is some(age) {
       <Alert

@@ -1,5 +1,7 @@
 import test_tabs { BrowserTab, css, open_tab, wait }
-import ../pages { alerts, house_on_day, marks, open_with, placed_days_ago, ten_day_flock, typical_house }
+import ../pages {
+  alerts, house_on_day, marks, open_with, placed_days_ago, ten_day_flock, typical_house,
+}
 import ../rules/day { Day }
 import ../rules/examples { delivery, logged }
 import ../rules/feed { Feed }
@@ -92,7 +94,7 @@ test "bins that won't last until the mill's next day are flagged" {
 test "Today says what has to be ordered today, and only if the mill wants notice" {
   tab = open_with([house_on_day(42, :withdrawal, 45_000, notice: 3)])
   expect tab.texts(css(".notice")) == [
-    "Order 34,000 lb Withdrawal today. It's for Thu, Mar 4, and the mill wants 3 days of notice."
+    "Order 34,000 lb Withdrawal today. It's for Thu, Mar 4, and the mill wants 3 days of notice. Then book it on Feed.",
   ]
   expect alerts(open_with([house_on_day(42, :withdrawal, 45_000, notice: 2)])) == []
   expect alerts(open_with([house_on_day(42, :withdrawal, 15_000, notice: 0)])) == []

@@ -67,7 +67,12 @@ pub view Deliveries(id: Int, flock: Flock, outlook: Outlook) {
         </button>
       </div>
     </header>
-    <data_table.Table table={@table} label="Deliveries to come" empty="There's no more to order.">
+    <data_table.Table
+      table={@table}
+      class="in-pane"
+      label="Deliveries to come"
+      empty="There's no more to order."
+    >
       view cell(row, field) {
         match field {
           "date" => <Arrival row={row}/>
@@ -126,7 +131,7 @@ view Arrival(row: Delivery) {
 // A truck that brings just one feed needs no amount beside its name.
 view Loads(loads: List<Load>) {
   for i, load in loads key i {
-    if i > 0 { " + " }
+    if i > 0 { " + " <br/> }
     <span class="feed-name feed-{load.feed.name}">
       if loads.size > 1 { {words.loads([load])} } else { {load.feed.label} }
     </span>

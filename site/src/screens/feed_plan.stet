@@ -25,19 +25,15 @@ pub view FeedPlan() at "/feed" in Layout {
   </header>
   <FeedAlerts flock={flock} outlook={outlook} age_today={farm.age_today}/>
   <FeedFigures flock={flock} outlook={outlook}/>
+  <Deliveries key={farm.flock_key} id={farm.flock_id} flock={flock} outlook={outlook}/>
   <div class="beside side-last">
-    <div class="stack">
-      <Deliveries key={farm.flock_key} id={farm.flock_id} flock={flock} outlook={outlook}/>
-      <BinLevels flock={flock} outlook={outlook} age={farm.latest_age}/>
-    </div>
-    <div class="stack">
-      <section class="panel">
-        <hgroup><h2>"In the bins"</h2><p>{basis(flock)}</p></hgroup>
-        <BinDrawing layers={bins.contents(flock, outlook.stock)} bin_space={flock.setup.bin_space}/>
-      </section>
-      <FeedTotals flock={flock} outlook={outlook}/>
-    </div>
+    <BinLevels flock={flock} outlook={outlook} age={farm.latest_age}/>
+    <section class="panel">
+      <hgroup><h2>"In the bins"</h2><p>{basis(flock)}</p></hgroup>
+      <BinDrawing layers={bins.contents(flock, outlook.stock)} bin_space={flock.setup.bin_space}/>
+    </section>
   </div>
+  <FeedTotals flock={flock} outlook={outlook}/>
 }
 
 view FeedFigures(flock: Flock, outlook: Outlook) {
