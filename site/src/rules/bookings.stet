@@ -64,6 +64,10 @@ pub fn are_in_order(earlier: [Load], later: [Load]) -> Bool {
 pub fn counted(flock: Flock, today: Date) -> List<Loads> {
   claim result.size == flock.setup.pickup_age
   claim every age, loads in result { loads == counted_on(flock, today, age, result[..age]) }
+  claim every age, loads in result { loads.is_empty() or can_count(flock, age, loads, today) }
+  claim every later in 0..result.size {
+    every earlier in 0..later { are_in_order(result[earlier], result[later]) }
+  }
 
   var days = List<Loads>()
   for age in 0..flock.setup.pickup_age {

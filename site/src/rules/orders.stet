@@ -1,5 +1,6 @@
 // Sizes the deliveries that are still to come. It's told what the birds will eat each day and
 // what's booked, and knows nothing else about them.
+import ./bookings
 import ./day { Loads }
 import ./feed { Feed, Load, total_pounds }
 import ./target { Age }
@@ -83,12 +84,74 @@ spec fn is_in_order(loads: [Load], latest_feed: Feed) -> Bool {
   }
 }
 
-// No feed is ordered for the days after its own. With what's in the bins, it comes to no more than
-// the birds will eat by its last day, rounded up to the mill's step.
+// A booking that doesn't fit finds no more in the bins than it would if nothing were suggested.
+pub spec fn crowds_no_booking(
+  days: [PlannedDay],
+  needs: [Need],
+  stock: Int,
+  bin_space: Int,
+) -> Bool {
+  every i, day in days {
+    day.need.booked.is_empty()
+      or day.opening + pounds_in(day.need.booked) <= bin_space
+      or day.opening == level_unaided(needs[..i], stock)
+  }
+}
+
+// What's in the bins after these days, if only their bookings come.
+pub spec fn level_unaided(needs: [Need], stock: Int) -> Int {
+  claim if stock >= 0 { result >= 0 }
+  claim if stock == 0 and are_unbooked(needs) { result == 0 }
+
+  last = needs.last() else return stock
+  max(0, level_unaided(needs[..needs.size - 1], stock) + pounds_in(last.booked) - last.eats)
+}
+
+spec fn are_unbooked(needs: [Need]) -> Bool {
+  every need in needs { need.booked.is_empty() }
+}
+
+pub spec fn are_booked_in_order(needs: [Need], latest_feed: Feed) -> Bool {
+  is_not_past_bookings(latest_feed, needs) and every later in 0..needs.size {
+    every earlier in 0..later {
+      bookings.are_in_order(needs[earlier].booked, needs[later].booked)
+    }
+  }
+}
+
+// Suggestions are in order with the bookings before them, and with those after them.
+pub spec fn fits_between_bookings(loads: [Load], before: [Need], ahead: [Need]) -> Bool {
+  every load in loads {
+    is_past_bookings(load.feed, before) and is_not_past_bookings(load.feed, ahead)
+  }
+}
+
+spec fn is_past_bookings(feed: Feed, needs: [Need]) -> Bool {
+  every need in needs {
+    every booked in need.booked { Int(booked.feed) <= Int(feed) }
+  }
+}
+
+spec fn is_not_past_bookings(feed: Feed, needs: [Need]) -> Bool {
+  every need in needs {
+    every booked in need.booked { Int(feed) <= Int(booked.feed) }
+  }
+}
+
+// No feed is ordered for the days after its own.
 pub spec fn has_no_feed_late(loads: [Load], level: Int, ahead: [Need]) -> Bool {
   every load in loads {
-    level + pounds_through(loads, load.feed) < due_through(ahead, load.feed) + promised_margin
+    stays_in_its_days(load.feed, level + pounds_through(loads, load.feed), ahead)
   }
+}
+
+// With what's in the bins and what's booked, a feed comes to no more than the birds will eat by its
+// last day, rounded up to the mill's step. Or else that feed is booked, so nothing later would be
+// in order, and there's only enough to last until an order can follow a booking.
+spec fn stays_in_its_days(feed: Feed, pounds: Int, ahead: [Need]) -> Bool {
+  pounds + pounds_booked(ahead, feed) < due_through(ahead, feed) + promised_margin
+    or (ahead.any(need => need.has_booked(feed))
+      and pounds < lacking_past_booking(ahead) + promised_margin)
 }
 
 // The other feeds may be medicated, so not a pound of them is ordered for a withdrawal day, or for
@@ -101,8 +164,27 @@ pub spec fn keeps_withdrawal_clear(loads: [Load], level: Int, ahead: [Need]) -> 
   }
 }
 
+// Booked earlier feed counts toward that margin too.
+pub spec fn counts_bookings_in_margin(loads: [Load], level: Int, ahead: [Need]) -> Bool {
+  if loads.any(load => load.feed is not :withdrawal) {
+    leaves_margin_to_bookings(level + pounds_through(loads, :finisher), ahead)
+  }
+}
+
+// The booked feed is eaten in time as well. Or else these pounds only last until a morning before
+// the margin, when such a booking is still to come, and so don't hold it back by as much as a step.
+spec fn leaves_margin_to_bookings(pounds: Int, ahead: [Need]) -> Bool {
+  first = ahead.find_where(need => need.feed is :withdrawal) else return true
+  margin = max(0, first - 1)
+  pounds + pounds_booked(ahead, :finisher) <= ahead[..margin].sum(it => it.eats)
+    or any i, need in ahead {
+      need.has_earlier_feed_booked()
+        and pounds < lacking_for(ahead[..min(i, margin)]) + promised_margin
+    }
+}
+
 // No feed is ordered until there's enough for all the days before its own. That leaves out the days
-// of a feed that the log has already gone past.
+// of a feed that the log or a booking has already gone past.
 pub spec fn has_no_feed_early(loads: [Load], level: Int, ahead: [Need], latest_feed: Feed) -> Bool {
   every feed: Feed {
     every load in loads {
@@ -122,7 +204,19 @@ spec fn head_start(feed: Feed, ahead: [Need]) -> Int {
   promised_margin - 1 + if first > 0 { ahead[first - 1].eats } else { 0 }
 }
 
-// These two count a feed together with those before it.
+// The last feed that's booked for these days, or else the last one delivered.
+pub spec fn feed_reached(needs: [Need], latest_feed: Feed) -> Feed {
+  claim if are_unbooked(needs) { result == latest_feed }
+
+  last = needs.last() else return latest_feed
+  last.booked.last()?.feed else feed_reached(needs[..needs.size - 1], latest_feed)
+}
+
+// These three count a feed together with those before it.
+spec fn pounds_booked(needs: [Need], feed: Feed) -> Int {
+  needs.sum(need => pounds_through(need.booked, feed))
+}
+
 spec fn pounds_through(loads: [Load], feed: Feed) -> Int {
   loads.sum(load => if feed.is_before(load.feed) { 0 } else { load.pounds })
 }
@@ -137,34 +231,87 @@ pub spec fn are_due_in_order(needs: [Need]) -> Bool {
   }
 }
 
-// There's enough to last until the first open day, and the bins can hold enough to last from each
-// open day to the next.
+// There's enough to last until the first open day. From each open day to the next, there's room for
+// enough beside the bookings, both in the bins and before the withdrawal margin.
 pub spec fn can_be_fed(needs: [Need], stock: Int, bin_space: Int) -> Bool {
-  stock >= eaten_while_closed(needs) and every i in 0..needs.size {
-    needs[i].eats + eaten_while_closed(needs[i + 1..]) <= bin_space - promised_margin
+  stock >= lacking_while_closed(needs) and every i, need in needs {
+    if need.is_open() { has_room_for_stretch(needs[i..], bin_space) }
   }
 }
 
-// What's eaten from the first of these days until one that's open.
-spec fn eaten_while_closed(needs: [Need]) -> Int {
+spec fn has_room_for_stretch(ahead: [Need], bin_space: Int) -> Bool {
+  require not ahead.is_empty()
+
+  pounds = ahead[0].eats + lacking_while_closed(ahead[1..]) + promised_margin
+  pounds <= space_beside_bookings(ahead, bin_space)
+    and pounds <= (space_before_margin(ahead) else pounds)
+}
+
+// There's no such limit unless earlier feed is booked, since Withdrawal can be ordered instead.
+spec fn space_before_margin(ahead: [Need]) -> Int? {
+  if not ahead.any(need => need.has_earlier_feed_booked()) { return none }
+  first = try ahead.find_where(need => need.feed is :withdrawal)
+  ahead[..max(0, first - 1)].sum(it => it.eats) - pounds_booked(ahead, :finisher)
+}
+
+spec fn space_beside_bookings(needs: [Need], bin_space: Int) -> Int {
+  claim if bin_space >= 0 { 0 <= result <= bin_space }
+  claim if bin_space >= 0 and are_unbooked(needs) { result == bin_space }
+
+  if needs.is_empty() { return bin_space }
+  for_tomorrow = space_beside_bookings(needs[1..], bin_space)
+  max(0, min(bin_space, for_tomorrow + needs[0].eats) - pounds_in(needs[0].booked))
+}
+
+// What has to be there on the first morning for none of these days to run dry, with their bookings.
+spec fn lacking_for(needs: [Need]) -> Int {
   claim 0 <= result <= needs.sum(need => need.eats)
 
+  if needs.is_empty() { return 0 }
+  max(0, needs[0].eats - pounds_in(needs[0].booked) + lacking_for(needs[1..]))
+}
+
+// The same, until a day that's open.
+spec fn lacking_while_closed(needs: [Need]) -> Int {
+  claim 0 <= result <= lacking_for(needs)
+
   if needs.is_empty() or needs[0].is_open() { return 0 }
-  needs[0].eats + eaten_while_closed(needs[1..])
+  max(0, needs[0].eats - pounds_in(needs[0].booked) + lacking_while_closed(needs[1..]))
+}
+
+// The same, until the first open day after a booking.
+spec fn lacking_past_booking(needs: [Need]) -> Int {
+  claim lacking_while_closed(needs) <= result <= lacking_for(needs)
+
+  if needs.is_empty() or not needs[0].booked.is_empty() { return lacking_while_closed(needs) }
+  needs[0].eats + lacking_past_booking(needs[1..])
 }
 
 pub fn plan(needs: [Need], supply: Supply) -> List<PlannedDay> {
+  proved require are_booked_in_order(needs, supply.latest_feed)
+
   claim result.map(day => day.need) == needs
   claim levels_follow(result, supply.stock)
   claim fits_the_bins(result, supply.bin_space)
+  claim crowds_no_booking(result, needs, supply.stock, supply.bin_space)
   claim keeps_feed_order(result, supply.latest_feed)
+  claim every i, day in result { fits_between_bookings(day.loads, needs[..i], needs[i..]) }
   claim every day in result { day.need.is_open() or day.loads.is_empty() }
 
   claim every i, day in result { has_no_feed_late(day.loads, day.opening, needs[i..]) }
   claim every i, day in result { keeps_withdrawal_clear(day.loads, day.opening, needs[i..]) }
+  claim every i, day in result {
+    counts_bookings_in_margin(day.loads, day.opening, needs[i..])
+  }
+
   claim if are_due_in_order(needs) {
     every i, day in result {
-      has_no_feed_early(day.loads, day.opening, needs[i..], supply.latest_feed)
+      has_no_feed_early(
+        day.loads,
+        day.opening,
+        needs[i..],
+        feed_reached(needs[..i], supply.latest_feed),
+      )
     }
   }
 
@@ -174,7 +321,7 @@ pub fn plan(needs: [Need], supply: Supply) -> List<PlannedDay> {
   }
 
   claim if result.any(day => not day.loads.is_empty()) {
-    result[result.size - 1].closing() < promised_margin
+    result[result.size - 1].closing() < level_unaided(needs, 0) + promised_margin
   }
 
   var days = List<PlannedDay>(), level = supply.stock, latest_feed = supply.latest_feed
@@ -182,33 +329,60 @@ pub fn plan(needs: [Need], supply: Supply) -> List<PlannedDay> {
     invariant keeps_feed_order(days, supply.latest_feed)
     invariant Int(supply.latest_feed) <= Int(latest_feed)
     invariant every load in days.flat_map(day => day.loads) { Int(load.feed) <= Int(latest_feed) }
+    invariant is_past_bookings(latest_feed, needs[..i])
+      and is_not_past_bookings(latest_feed, needs[i..])
+    invariant every j, day in days { fits_between_bookings(day.loads, needs[..j], needs[j..]) }
+
+    invariant crowds_no_booking(days, needs, supply.stock, supply.bin_space)
+    invariant level >= level_unaided(needs[..i], supply.stock)
+    invariant level == level_unaided(needs[..i], supply.stock)
+      or level <= space_beside_bookings(needs[i..], supply.bin_space)
+
     invariant if can_be_fed(needs, supply.stock, supply.bin_space) {
-      level >= eaten_while_closed(needs[i..]) and every day in days { not day.runs_dry() }
+      level >= lacking_while_closed(needs[i..]) and every day in days { not day.runs_dry() }
     }
 
     invariant if days.any(day => not day.loads.is_empty()) {
-      level < needs[i..].sum(it => it.eats) + order_step
+      level < max(lacking_for(needs[i..]), level_unaided(needs[..i], 0)) + order_step
     }
 
     invariant every j, day in days { has_no_feed_late(day.loads, day.opening, needs[j..]) }
     invariant every j, day in days { keeps_withdrawal_clear(day.loads, day.opening, needs[j..]) }
+    invariant every j, day in days {
+      counts_bookings_in_margin(day.loads, day.opening, needs[j..])
+    }
+
     invariant if are_due_in_order(needs) {
       every j, day in days {
-        has_no_feed_early(day.loads, day.opening, needs[j..], supply.latest_feed)
+        has_no_feed_early(
+          day.loads,
+          day.opening,
+          needs[j..],
+          feed_reached(needs[..j], supply.latest_feed),
+        )
       }
     }
 
     // The plan goes past a feed only once the bins have enough for its days.
-    invariant every feed: Feed {
-      if are_due_in_order(needs) and Int(supply.latest_feed) <= Int(feed) < Int(latest_feed) {
-        level + head_start(latest_feed, needs[i..]) >= due_through(needs[i..], feed)
-      }
+    invariant if are_due_in_order(needs) {
+      has_enough_before(
+        latest_feed,
+        feed_reached(needs[..i], supply.latest_feed),
+        level,
+        needs[i..],
+      )
     }
 
     pounds = if need.is_open() { order_size(needs[i..], level, supply, latest_feed) } else { 0 }
     loads = split_by_feed(pounds, needs[i..], level, latest_feed)
     if loads.last() is some(last) { latest_feed = last.feed }
     if need.booked.last() is some(last) { latest_feed = last.feed }
+    spec reached = feed_reached(needs[..i], supply.latest_feed)
+    prove if are_due_in_order(needs) and need.booked.is_empty() {
+      has_enough_before(latest_feed, reached, level + pounds, needs[i..])
+    }
+
+    proof enough_lasts_a_day(latest_feed, reached, level + pounds, needs[i..])
     day = PlannedDay { need, opening: level, loads }
     level = day.closing()
     days.push(day)
@@ -217,9 +391,32 @@ pub fn plan(needs: [Need], supply: Supply) -> List<PlannedDay> {
   days
 }
 
+spec fn has_enough_before(latest_feed: Feed, reached: Feed, level: Int, ahead: [Need]) -> Bool {
+  every feed: Feed {
+    if Int(reached) <= Int(feed) < Int(latest_feed) {
+      level + head_start(latest_feed, ahead) >= due_through(ahead, feed)
+    }
+  }
+}
+
+proof fn enough_lasts_a_day(latest_feed: Feed, reached: Feed, level: Int, ahead: [Need]) {
+  require not ahead.is_empty()
+
+  claim if are_due_in_order(ahead) and has_enough_before(latest_feed, reached, level, ahead) {
+    has_enough_before(latest_feed, reached, max(0, level - ahead[0].eats), ahead[1..])
+  }
+}
+
 // How much to order on an open day, which is the first of `ahead`.
 fn order_size(ahead: [Need], level: Size, supply: Supply, latest_feed: Feed) -> Size {
-  require not ahead.is_empty()
+  require not ahead.is_empty() and ahead[0].is_open()
+
+  claim result == 0 or level + result <= space_beside_bookings(ahead, supply.bin_space)
+  claim result == 0 or level + result < lacking_for(ahead) + order_step
+  claim result == 0 or can_precede_bookings(level + result, ahead)
+  claim if has_room_for_stretch(ahead, supply.bin_space) {
+    level + result >= ahead[0].eats + lacking_while_closed(ahead[1..])
+  }
 
   remaining = level_to_last(ahead)
   until_next_chance = ahead[0].eats + level_to_open_day(ahead[1..])
@@ -248,6 +445,19 @@ fn order_size(ahead: [Need], level: Size, supply: Supply, latest_feed: Feed) -> 
   if is_low or min(pounds, shut_out) > ahead[0].eats { pounds } else { 0 }
 }
 
+// What `split_by_feed` needs to know of an order, which brings the bins to `pounds`.
+spec fn can_precede_bookings(pounds: Int, ahead: [Need]) -> Bool {
+  feed = earliest_booked(ahead)
+  stays_in_its_days(feed, pounds, ahead)
+    and (feed is :withdrawal or can_be_earlier_feed(pounds, ahead))
+}
+
+spec fn can_be_earlier_feed(pounds: Int, ahead: [Need]) -> Bool {
+  leaves_margin_to_bookings(pounds, ahead) and every i, need in ahead {
+    if need.feed is :withdrawal { pounds <= ahead[..max(0, i - 1)].sum(it => it.eats) }
+  }
+}
+
 // Fills the truck, unless that would leave only a dribble for the last one to bring.
 fn usual_order(full_load: Size, to_finish: Size) -> Size {
   smallest_load = rounded_down(full_load / 4)
@@ -270,6 +480,15 @@ fn usual_before_booking(ahead: [Need], level: Size, room: Int) -> Size? {
 // While earlier feed is booked, only earlier feed can come before it. The two together have to be
 // eaten before the margin, but feed that just lasts until the booking doesn't hold that back.
 fn limit_of_earlier_feed(ahead: [Need], level: Size) -> Size? {
+  claim (result is none) == (space_before_margin(ahead) is none)
+  claim if result is some(limit) and space_before_margin(ahead) is some(space) {
+    level + limit > space - order_step
+  }
+
+  claim if result is some(limit) {
+    every pounds in 1..=limit { can_be_earlier_feed(level + pounds, ahead) }
+  }
+
   last = try ahead.find_last_where(need => need.has_earlier_feed_booked())
   margin = max(0, (try ahead.find_where(need => need.feed is :withdrawal)) - 1)
   space = (try eaten_before_margin(ahead)) - level
@@ -291,12 +510,16 @@ fn shut_out_by_booking(ahead: [Need], level: Size, latest_feed: Feed) -> Int {
 
 // The least that the bins can open with, if they and the bookings are to feed all these days.
 fn level_to_last(needs: [Need]) -> Size {
+  claim result == lacking_for(needs)
+
   first = needs.first() else return 0
   max(0, first.eats - total_pounds(first.booked) + level_to_last(needs[1..]))
 }
 
 // The same, but only until the first open day.
 fn level_to_open_day(needs: [Need]) -> Size {
+  claim result == lacking_while_closed(needs)
+
   first = needs.first() else return 0
   if first.is_open() { return 0 }
   max(0, first.eats - total_pounds(first.booked) + level_to_open_day(needs[1..]))
@@ -304,6 +527,8 @@ fn level_to_open_day(needs: [Need]) -> Size {
 
 // The same, but until the first open day that follows a booking.
 fn level_past_booking(needs: [Need]) -> Size {
+  claim result == lacking_past_booking(needs)
+
   first = needs.first() else return 0
   if first.booked.is_empty() {
     first.eats + level_past_booking(needs[1..])
@@ -314,6 +539,8 @@ fn level_past_booking(needs: [Need]) -> Size {
 
 // The most that the bins can open with, and take no space that a booking needs.
 fn highest_level(needs: [Need], bin_space: Size) -> Size {
+  claim result == space_beside_bookings(needs, bin_space)
+
   first = needs.first() else return bin_space
   filled = min(bin_space, first.eats + highest_level(needs[1..], bin_space))
   max(0, filled - total_pounds(first.booked))
@@ -321,6 +548,13 @@ fn highest_level(needs: [Need], bin_space: Size) -> Size {
 
 // No suggestion may go past this feed.
 fn earliest_booked(needs: [Need]) -> Feed {
+  claim is_not_past_bookings(result, needs)
+  claim needs.any(need => need.has_booked(result))
+    or (result is :withdrawal and are_unbooked(needs))
+  claim every feed: Feed {
+    if feed.is_before(result) { pounds_booked(needs, feed) == 0 }
+  }
+
   Feed.all.first_where(feed => needs.any(need => need.has_booked(feed))) else :withdrawal
 }
 
@@ -328,33 +562,63 @@ fn earliest_booked(needs: [Need]) -> Feed {
 // a feed that has been passed gets nothing. The last that's in order with the bookings gets the
 // rest.
 fn split_by_feed(pounds: Size, ahead: [Need], level: Size, latest_feed: Feed) -> List<Load> {
-  claim total_pounds(result) == pounds and result.is_empty() == (pounds == 0)
+  proved require is_not_past_bookings(latest_feed, ahead)
+  proved require pounds == 0 or can_precede_bookings(level + pounds, ahead)
+
+  claim pounds_in(result) == pounds and result.is_empty() == (pounds == 0)
   claim is_in_order(result, latest_feed)
   claim if are_due_in_order(ahead) { has_no_feed_early(result, level, ahead, latest_feed) }
   claim keeps_withdrawal_clear(result, level, ahead)
-  claim if level + pounds < ahead.sum(need => need.eats) + order_step {
-    has_no_feed_late(result, level, ahead)
-  }
+  claim counts_bookings_in_margin(result, level, ahead)
+  claim has_no_feed_late(result, level, ahead)
+  claim every load in result { is_not_past_bookings(load.feed, ahead) }
 
   if pounds == 0 { return [] }
   last_feed = earliest_booked(ahead)
 
   // The other feeds are rounded up, but never into the day before the withdrawal days.
-  most = if eaten_before_margin(ahead) is some(eaten) {
+  most = if last_feed is :withdrawal and eaten_before_margin(ahead) is some(eaten) {
     min(pounds, rounded_down(eaten - level))
   } else {
     pounds
   }
 
+  var loads = earlier_loads(most, ahead, level, latest_feed, last_feed)
+  prove pounds_through(loads, :finisher) == pounds_in(loads)
+  rest = pounds - total_pounds(loads)
+  if rest > 0 { loads.push(Load { feed: last_feed, pounds: rest }) }
+  loads
+}
+
+// Shares up to `most` pounds among the feeds from `first_feed` until the one before `last_feed`.
+fn earlier_loads(
+  most: Size,
+  ahead: [Need],
+  level: Size,
+  first_feed: Feed,
+  last_feed: Feed,
+) -> List<Load> {
+  claim pounds_in(result) <= most and is_in_order(result, first_feed)
+  claim every load in result {
+    load.feed.is_before(last_feed)
+      and level + pounds_through(result, load.feed) < due_through(ahead, load.feed) + order_step
+  }
+
+  claim every feed: Feed {
+    if not feed.is_before(first_feed) and feed.is_before(last_feed) {
+      level + pounds_through(result, feed) >= due_through(ahead, feed)
+        or (pounds_through(result, feed) == most
+          and every load in result { not feed.is_before(load.feed) })
+    }
+  }
+
   var loads = List<Load>(), given: Size = 0
   for feed in [Feed.starter, :grower, :finisher] {
-    if feed.is_before(latest_feed) or not feed.is_before(last_feed) { continue }
+    if feed.is_before(first_feed) or not feed.is_before(last_feed) { continue }
     share = min(most - given, rounded_up(eaten_through(ahead, feed) - level - given))
     if share > 0 { loads.push(Load { feed, pounds: share }) }
     given += share
   }
-
-  if given < pounds { loads.push(Load { feed: last_feed, pounds: pounds - given }) }
 
   loads
 }
@@ -363,6 +627,10 @@ fn split_by_feed(pounds: Size, ahead: [Need], level: Size, latest_feed: Feed) ->
 // birds that eat less than was forecast.
 fn eaten_before_margin(ahead: [Need]) -> Int? {
   claim (result is none) == every need in ahead { need.feed is not :withdrawal }
+  claim if ahead.find_where(need => need.feed is :withdrawal) is some(first) {
+    result == ahead[..max(0, first - 1)].sum(it => it.eats)
+  }
+
   claim every i, need in ahead {
     if need.feed is :withdrawal and result is some(eaten) {
       eaten <= ahead[..max(0, i - 1)].sum(it => it.eats)
@@ -382,11 +650,11 @@ fn eaten_through(needs: [Need], feed: Feed) -> Int {
 }
 
 fn booked_through(needs: [Need], feed: Feed) -> Int {
-  needs.sum(need => need.booked.sum(load => if feed.is_before(load.feed) {
-    0
-  } else {
-    load.pounds
-  }))
+  claim result == pounds_booked(needs, feed)
+
+  needs.sum(need => {
+    need.booked.sum(load => if feed.is_before(load.feed) { 0 } else { load.pounds })
+  })
 }
 
 fn rounded_down(pounds: Int) -> Size { max(0, pounds) / order_step * order_step }

@@ -45,10 +45,26 @@ pub fn Outlook.of(flock: Flock, today: Date) -> Outlook {
     day.loads.is_empty() or day.need.age - flock.setup.age_on(today) >= flock.setup.notice
   }
 
+  claim every day in result.plan { day.loads.is_empty() or day.need.booked.is_empty() }
+  claim orders.crowds_no_booking(result.plan, needs, result.stock, flock.setup.bin_space)
+
+  // A booking that counts is always in the plan, and never on a day whose feed is in the log.
+  claim every age, loads in bookings.counted(flock, today) {
+    loads.is_empty() or age >= result.levels.size
+  }
+
+  claim orders.are_booked_in_order(needs, flock.latest_feed())
   claim orders.keeps_feed_order(result.plan, flock.latest_feed())
   claim every i, day in result.plan {
     orders.has_no_feed_late(day.loads, day.opening, needs[i..])
-      and orders.has_no_feed_early(day.loads, day.opening, needs[i..], flock.latest_feed())
+      and orders.has_no_feed_early(
+        day.loads,
+        day.opening,
+        needs[i..],
+        orders.feed_reached(needs[..i], flock.latest_feed()),
+      )
+      and orders.fits_between_bookings(day.loads, needs[..i], needs[i..])
+      and orders.counts_bookings_in_margin(day.loads, day.opening, needs[i..])
       and orders.keeps_withdrawal_clear(day.loads, day.opening, needs[i..])
   }
 
@@ -57,7 +73,9 @@ pub fn Outlook.of(flock: Flock, today: Date) -> Outlook {
     result.first_dry_day() is none
   }
 
-  claim if result.plan.any(day => not day.loads.is_empty()) { result.leftover() < 500 }
+  claim if result.plan.any(day => not day.loads.is_empty()) {
+    result.leftover() < orders.level_unaided(needs, 0) + 500
+  }
 
   // The plan never goes back before today, or on past pickup.
   claim every day in result.plan {
@@ -100,6 +118,7 @@ spec fn is_need_of(flock: Flock, today: Date, need: Need) -> Bool {
   need.feed == flock.setup.feed_at(need.age)
     and need.is_mill_day == flock.setup.is_mill_day(need.age)
     and need.is_inside_notice == (need.age < flock.setup.age_on(today) + flock.setup.notice)
+    and need.booked == bookings.counted(flock, today).get(need.age)
     and need.eats == bins.eaten_on(flock, need.age, birds_expected(flock, need.age), appetite)
 }
 
@@ -118,6 +137,7 @@ fn needs_from(flock: Flock, today: Date, start: Int) -> List<Need> {
   claim result.size == max(0, flock.setup.pickup_age - start)
   claim every i, need in result { need.age == start + i and is_need_of(flock, today, need) }
   claim orders.are_due_in_order(result)
+  claim orders.are_booked_in_order(result, flock.latest_feed())
 
   setup = flock.setup
   appetite = bins.appetite_by(flock, setup.pickup_age)
