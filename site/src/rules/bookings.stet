@@ -72,7 +72,8 @@ pub fn counted(flock: Flock, today: Date) -> List<Loads> {
   var days = List<Loads>()
   for age in 0..flock.setup.pickup_age {
     loads: Loads = flock.bookings.get(flock.setup.date_at(age)) else []
-    counts = find_obstacle(flock, age, loads, today) is none
+    counts = not loads.is_empty()
+      and find_obstacle(flock, age, loads, today) is none
       and days.all(earlier => are_in_order(earlier, loads))
     days.push(if counts { loads } else { [] })
   }
@@ -90,13 +91,13 @@ spec fn counted_on(flock: Flock, today: Date, age: Age, days_before: [Loads]) ->
 // An open flock's unfilled bookings that don't count, by date.
 pub fn set_aside(flock: Flock, today: Date) -> List<SetAside> {
   if flock.pickup is not none { return [] }
+  days = counted(flock, today)
   var found = List<SetAside>()
   for date, loads in flock.bookings {
     age = flock.setup.age_on(date)
     if find_obstacle(flock, age, loads, today) is some(why) {
       if why is not :filled { found.push(SetAside { date, loads, why }) }
-    } else if counted(flock, today)[..age].find_where(it => not are_in_order(it, loads))
-        is some(other) {
+    } else if days[..age].find_where(earlier => not are_in_order(earlier, loads)) is some(other) {
       found.push(SetAside { date, loads, why: :out_of_order_with(flock.setup.date_at(other)) })
     }
   }

@@ -1,6 +1,7 @@
 import ./day { Day }
 import ./examples { date_of, delivery, load_of, logged, plain_setup, pounds }
 import ./flock { Pickup, Refusal }
+import ./outlook { Outlook }
 import ./setup { Setup }
 
 // Today is day 10. Grower has come, and Finisher is booked for day 13.
@@ -139,4 +140,49 @@ test "a booking before a day that's logged has gone by, even if the clock has be
   var flock = booked_flock()
   flock.record(14, Day { dead: 1 })
   expect counted_days(flock) == [] and reasons(flock) == [:gone_by]
+}
+
+type Soon = Int where 1 <= it <= 8
+
+type Step =
+  | book(Soon, Feed)
+  | move(Soon, Soon, Feed)
+  | cancel(Soon)
+  | deliver(Soon, Feed)
+  | read_bins(Soon)
+  | erase(Soon)
+  | move_pickup(Soon)
+  | move_placement(Soon)
+  | set_clock(Soon)
+
+test "whatever happens, each booking is logged, planned or warned of, and just one of those" (
+  steps: List<Step>,
+) {
+  var flock = logged([]), now = date_of(0)
+  for step in steps {
+    match step {
+      :book(day, feed) => flock.book(date_of(day), load_of(feed, 700), now)
+      :move(from, to, feed) =>
+        flock.book(date_of(to), load_of(feed, 900), now, replacing: date_of(from))
+      :cancel(day) => flock.cancel_booking(date_of(day))
+      :deliver(age, feed) => flock.record(age, delivery(feed, 500))
+      :read_bins(age) => flock.record(age, Day { bin_reading: 3000 })
+      :erase(age) => flock.erase(age)
+      :move_pickup(age) => flock.change_setup(Setup { ..flock.setup, pickup_age: age })
+      :move_placement(day) =>
+        flock.change_setup(Setup { ..flock.setup, placed_on: date_of(day - 4) })
+      :set_clock(day) => now = date_of(day - 3)
+    } catch _ {
+      continue
+    }
+
+    planned = Outlook.of(flock, now).plan.filter(day => day.is_booked())
+    expect planned.all(day => flock.bookings.has(flock.setup.date_at(day.need.age)))
+    for date, loads in flock.bookings {
+      age = flock.setup.age_on(date)
+      in_log = if age >= 0 and (flock.days[age]?.delivered() else 0) > 0 { 1 } else { 0 }
+      in_plan = planned.count(day => day.need.age == age and day.need.booked == loads)
+      expect in_log + in_plan + set_aside(flock, now).count(it => it.date == date) == 1
+    }
+  }
 }

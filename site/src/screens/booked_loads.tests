@@ -6,6 +6,7 @@ import ../pages {
 import ../rules/day { Day }
 import ../rules/examples { delivery, logged }
 import ../rules/flock { Flock }
+import ../rules/setup { Setup }
 
 with test_tabs
 
@@ -179,4 +180,13 @@ test "a booking that will be eaten too early is named" {
   tab = open_with([with_booking(house_on_day(24, :grower, 30_000), 4, :withdrawal, 30_000)])
   expect warnings(tab) == ["The Withdrawal booked for Fri, Mar 5 will be eaten too early."]
   expect names(tab, "Fri, Mar 5") == [true]
+}
+
+test "the largest load can be booked for every day, and each is listed and warned of" {
+  set_time_limit(120s)
+  var flock = Flock(Setup { ..typical_house(0), pickup_age: 70 })
+  for day in 0..70 { flock = with_booking(flock, day, :starter, 1_000_000) }
+  tab = open_with([flock], address: "/feed")
+  expect tab.count(css(".deliveries tbody tr")) == 70
+  expect alerts(tab).count(alert => alert.ends_with("too big.")) == 70
 }
