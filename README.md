@@ -14,14 +14,22 @@ real farm.
 
 Serve site/dist at the top of a site, with index.html for any address that isn't a file.
 
+## An open question
+
+Should the birds go short rather than be suggested Finisher for the day before the withdrawal days?
+It comes up when Finisher is booked for that day or later, since Withdrawal can't come before it.
+For now the margin wins, and she gets the dry warning, even if they'd be only a few pounds short.
+
 ## Using it
 
 It opens on a sample farm, which isn't saved. **Start your own flock** asks for the birds, the bins,
-the mill's days and the company's curve. The curve that's filled in is only a typical one.
+the mill's days and notice, and the company's curve. The curve that's filled in is only a typical
+one.
 
 - **Today** has the day's page, for losses, water, and any sample weight, delivery or bin level.
   The alerts, the forecast and the charts are beside it. Record the pickup here too.
 - **Feed** has the suggested deliveries, to copy for the mill, and the bins' level up to pickup.
+  Book a load here once it's ordered, and change, move or cancel it.
 - **Compare** holds the flock against the six before it, at an age that you pick.
 - **Log** has every page, to correct or to download as CSV.
 - **Flocks** lists the book, and downloads or restores a backup. There's no other copy.
@@ -41,14 +49,29 @@ that the screens use, that each one fits on top of that morning's expected level
 day that's left before pickup, and opens at the level that the log's readings and deliveries give,
 less what the birds are reckoned to have eaten. Each later level follows from the day before.
 
+**A suggestion never crowds out a booked load, and is never inside the notice.** It's proved that
+none falls on the day of a booking that counts, or sooner than the notice from today. Each such
+booking either fits the bins, or finds no more in them than it would if nothing were suggested.
+
+**Only she changes a booking, and no load counts twice.** It's proved that saving or erasing a page,
+dismissing an alert, changing the setup, and closing or reopening a flock all leave its bookings
+alone, and that none of them is refused because of one. Booking, moving or canceling a load changes
+nothing else. A booking is accepted, and counts, just when the rules below say so. One that counts
+is in the plan in full, on a day that has no logged delivery. The bins' past levels and the figures
+that are compared depend only on the setup and the log. That the results do, and that each unfilled
+booking which doesn't count has a warning, is only tested.
+
 **Feeds stay in their proper order:** Starter, Grower, Finisher, Withdrawal. It's proved that the
-log never has a feed on a later day than one that should follow it, and that the suggestions go on
-in order from the last feed delivered. No feed is suggested until there's enough for the days before
-its own, apart from those of a feed that the log has already gone past. Withdrawal alone may start
-early, by a day and less than 500 lb. If the birds eat what's forecast, no suggested feed runs on
-past its own days by as much as 500 lb, and none but Withdrawal is left for the withdrawal days or
-the day before them. The warnings about feed that's already in the bins and will run into the
-withdrawal days, and about a feed that was logged too early, are only tested.
+log never has a feed on a later day than one that should follow it, and that the suggestions and the
+bookings that count go on in order from the last feed delivered. No feed is suggested until there's
+enough for the days before its own, apart from those of a feed that the log or a booking has already
+gone past. Withdrawal alone may start early, by a day and less than 500 lb. If the birds eat what's
+forecast, no suggested feed but Withdrawal is left for the withdrawal days or the day before them.
+With what's booked, a suggestion doesn't take a feed 500 lb past its own days, unless it comes
+before a booking of that feed and only lasts until an order can follow a booking. Nor does it take
+booked earlier feed into the withdrawal margin, unless it only lasts until such a booking. Both
+exceptions are to within 500 lb. The warnings about feed that will run into the withdrawal days, and
+about a feed that was logged or booked too early, are only tested.
 
 **Flocks are compared only at equal ages.** It's proved that the flock's figure, those that it's
 averaged against and the side-by-side rows are all taken at one age, and that a flock which wasn't
@@ -59,9 +82,13 @@ compared. That they're the latest six is only tested, and so is the chart.
 These are proved too:
 
 - If the birds eat what's forecast, the plan never lets the bins run dry, provided that there's
-  enough until the mill's next day, and that the bins hold each stretch between its days with 500 lb
-  to spare. It orders only for the mill's days. Finding those from the calendar is only tested.
-- A plan that orders anything expects less than 500 lb to be left at pickup.
+  enough until the first day that it can order for, and room for each stretch between such days with
+  500 lb to spare. That room is beside the bookings, and before the margin while earlier feed is
+  booked. That no other way of ordering within the limits feeds them longer is only tested, against
+  a search of small houses.
+- It orders only for the mill's days. Finding those from the calendar is only tested.
+- A plan that suggests anything expects less than 500 lb to be left at pickup, beyond what the
+  bookings alone would leave in bins that began empty.
 - A day's feed is the company's figure for that many birds, scaled by the curve's bend and by the
   appetite that the bin readings show. The birds that are forecast are no more than are alive, and
   no fewer than a loss of 2 in 1,000 for each day of age would leave. Their exact number is only
@@ -86,10 +113,10 @@ These are proved too:
 
 It's proved that working out the bins' past levels, a flock's figure or the water alert can't panic.
 The other proofs, including the plan's, say nothing about a call that panics. No proof says that
-real birds will eat or grow as forecast. The pickup forecast, the warning of a level that the bins
-can't hold, the reminder of unsaved pages, saving, backup files, the download of an unreadable book,
-and what the screens pass to the rules and show are only tested, mostly against figures that were
-worked out by hand.
+real birds will eat or grow as forecast. The pickup forecast, the warnings of a level or a booking
+that the bins can't hold, which booking a warning names, the last day to order, the reminder of
+unsaved pages, saving, backup files, the download of an unreadable book, and what the screens pass
+to the rules and show are only tested, mostly against figures that were worked out by hand.
 
 ## Where the brief was silent
 
@@ -98,7 +125,8 @@ worked out by hand.
   its day, and replaces the estimate. Two of them also adjust the flock's appetite, by up to 25%.
   The days next to a level of 0 can raise it but not lower it, since the birds may have gone without.
 - A log that puts more in the bins than they hold gets a warning, until it's corrected or a level is
-  logged. Meanwhile the warnings about too much feed are held back.
+  logged. Meanwhile the warnings about too much feed, including a booking that won't fit, are held
+  back.
 - A sample pulls the curve 70% of the way after a week, and 25% after a day. One on day 0 doesn't
   move it, so a flock has no weight to compare until it's weighed after that.
 - Expected water is the middle of the last three readings, or the higher of two, scaled for the
@@ -113,8 +141,8 @@ worked out by hand.
   estimated. The pickup forecast counts only live birds, even on the day of pickup.
 - The day of pickup is only part of a day, so its water and feed aren't compared.
 - A delivery comes in the morning, in steps of 500 lb, and may have several feeds. It's timed to
-  keep a day's feed spare. It leaves the top twentieth of the bins free and is one truck at most,
-  unless the birds would otherwise go hungry.
+  keep a day's feed spare. It leaves the top twentieth of the bins free, then and when a booking
+  comes, and is one truck at most, unless the birds would otherwise go hungry.
 - Earlier feed may be medicated, so it's ordered to run out a day before the withdrawal days,
   rounded down, and Withdrawal makes up the difference. With no withdrawal days there's no margin.
   The warning of earlier feed in the bins counts from the real first withdrawal day.
@@ -152,19 +180,20 @@ worked out by hand.
   pickup beyond what the bins or the bookings force.
 - A booking is filled just while its own day's page has a saved delivery, of any feed or size. Then
   only the log counts, and Feed doesn't list it. **A delivery on another day doesn't fill it.** So
-  if a load comes early she has to cancel its booking, or the plan expects a second load.
+  if a load comes early she has to cancel its booking, or the plan expects a second load. That goes
+  too for a change to the placement date, which moves the logged pages and not the bookings.
 - An unfilled booking is set aside while its date has gone by, its page has a bin level, it's out of
   order with the log, or it's before day 0 or on or after pickup. It keeps its date and counts for
   nothing, so a suggestion may fall on its day. Today and Feed say why, unless the flock is closed.
 - Two bookings can come to be out of order, if one was made while the other was set aside. Then the
   later one is set aside, as it would be once the earlier one was logged.
 - To last until a booking, Starter or Grower may be suggested past its own days, since nothing later
-  would be in order. But no earlier feed is suggested for the withdrawal days or the day before them,
-  even then. She gets the dry warning instead.
-- Nor does a suggestion push booked earlier feed into those days, except by the part of 500 lb that's
-  rounded up so that the birds last until that booking.
-- On the mill's last day before a booking of a later feed, the earlier feeds are topped up if they're
-  short by more than a day.
+  would be in order. But no earlier feed is suggested for the withdrawal days or the day before
+  them, even then. She gets the dry warning instead.
+- Nor does a suggestion push booked earlier feed into those days, except by the part of 500 lb
+  that's rounded up so that the birds last until that booking.
+- At the last chance before a booking of a later feed, the earlier feeds are topped up if they're
+  short by more than a day, and there's room for more than a day of them.
 - The warning of leftover feed names the last booking, and that of earlier feed in the withdrawal
   days names the last booking of such feed. That of feed eaten too early names the feed's first.
 

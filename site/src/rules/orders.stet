@@ -23,12 +23,16 @@ pub data Need {
 
 // A delivery can be suggested for this day.
 pub fn Need.is_open(self) -> Bool {
+  claim result != (not @is_mill_day or @is_inside_notice or @booked.size > 0)
+
   @is_mill_day and not @is_inside_notice and @booked.is_empty()
 }
 
 pub fn Need.has_booked(self, feed: Feed) -> Bool { @booked.any(load => load.feed == feed) }
 
 pub fn Need.has_earlier_feed_booked(self) -> Bool {
+  claim result == (@has_booked(:starter) or @has_booked(:grower) or @has_booked(:finisher))
+
   @booked.any(load => load.feed is not :withdrawal)
 }
 
