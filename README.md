@@ -14,17 +14,11 @@ real farm.
 
 Serve site/dist at the top of a site, with index.html for any address that isn't a file.
 
-## An open question
-
-Should the birds go short rather than be suggested Finisher for the day before the withdrawal days?
-It comes up when Finisher is booked for that day or later, since Withdrawal can't come before it.
-For now the margin wins, and she gets the dry warning, even if they'd be only a few pounds short.
-
 ## Using it
 
 It opens on a sample farm, which isn't saved. **Start your own flock** asks for the birds, the bins,
-the mill's days and notice, and the company's curve. The curve that's filled in is only a typical
-one.
+the mill's days, notice and smallest load, and the company's curve. The curve that's filled in is
+only a typical one.
 
 - **Today** has the day's page, for losses, water, and any sample weight, delivery or bin level.
   The alerts, the forecast and the charts are beside it. Record the pickup here too.
@@ -177,7 +171,7 @@ to the rules and show are only tested, mostly against figures that were worked o
 - The plan counts each booking in full on its morning. No suggestion falls on its day, takes space
   that it needs or is out of order with it. Booked feed counts toward each feed's days and the
   withdrawal margin. Within those limits the birds are kept fed, and less than 500 lb is left at
-  pickup beyond what the bins or the bookings force.
+  pickup beyond what the bins, the bookings or the smallest load force.
 - A booking is filled just while its own day's page has a saved delivery, of any feed or size. Then
   only the log counts, and Feed doesn't list it. **A delivery on another day doesn't fill it.** So
   if a load comes early she has to cancel its booking, or the plan expects a second load. That goes
@@ -196,6 +190,26 @@ to the rules and show are only tested, mostly against figures that were worked o
   short by more than a day, and there's room for more than a day of them.
 - The warning of leftover feed names the last booking, and that of earlier feed in the withdrawal
   days names the last booking of such feed. That of feed eaten too early names the feed's first.
+
+## The mill's smallest load
+
+- It's a multiple of 500 lb, from 0 up to what a truck holds, and the next flock inherits it. A
+  first flock and older books start with 0. She may book or log a load of any size.
+- No suggestion is under it, counting all of a delivery's feeds together. A plan that has no load
+  under it is left just as it would be with 0.
+- A small load is made up rather than dropped, and the later suggestions shrink to match. If that
+  would leave more at pickup, the suggestion before the last gives up as much of the difference as
+  it can, and then the one before that. The loads after it may then come sooner.
+- The extra is whichever feed is due next, or the program's last. Before a booking it can't be a
+  later feed than the booking's, so a made-up load may take Starter or Grower past its days.
+- Making up never overfills the bins, crowds a booking or breaks the withdrawal margin. A load that
+  doesn't fit yet waits, even if that uses the spare day. It takes the top twentieth of the bins
+  only if the birds would otherwise go hungry.
+- Earlier suggestions are resized so that a later one will fit in time. If none can, she gets the
+  dry warning, which names the day to ask for a short load.
+- When making a load up is why 500 lb or more will be left, the leftover warning gives its date and
+  the pounds that the birds need from it, and says nothing of changing or canceling. If a booking
+  would leave 500 lb or more even with a short load, the warning names them both.
 
 ## The code
 
