@@ -57,6 +57,8 @@ pub fn explain_conflict(conflict: Conflict) -> CallError {
   match conflict {
     :overfull_at_placement =>
       calls.invalid("That's more than the bins hold.", field: "opening_feed")
+    :smallest_load_over_truck =>
+      calls.invalid("The smallest load can't be more than a truck holds.", field: "smallest_load")
     :finisher_before_grower =>
       calls.invalid("Finisher can't start before Grower.", field: "finisher_from")
     :weight_falls(week) =>

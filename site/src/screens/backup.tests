@@ -63,6 +63,21 @@ test "a backup keeps the notice and the bookings, and one from before there were
   expect book.flocks.values() == [if is_older { ten_day_flock() } else { flock }]
 }
 
+test "a backup keeps the smallest load, and one from before there was any has 0" {
+  flock = Flock(Setup { ..placed_days_ago(2), smallest_load: 6000 })
+  tab = open_with([flock], address: "/flocks")
+  tab.click("Download a backup")
+  backup = tab.downloads()[0].body.utf8_lossy()
+  is_older = each(false, true)
+  older = backup.replace(`,"smallest_load":6000`, "")
+  expect not older.contains("smallest")
+
+  phone = open_tab("/flocks", browser: "phone")
+  restore_from(phone, if is_older { older.bytes } else { backup.bytes })
+  phone.visit("/setup")
+  expect phone.value("Smallest load (lb)") == if is_older { "0" } else { "6000" }
+}
+
 test "a book that has flocks is replaced only once that's confirmed" {
   tab = open_with([ten_day_flock()], address: "/flocks")
   other = json.encode(book_of([Flock(placed_days_ago(2, name: "Other"))]))

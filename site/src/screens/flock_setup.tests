@@ -1,5 +1,5 @@
 import test_tabs { css, open_tab }
-import ../pages { figures, open_with, placed_days_ago, ten_day_flock }
+import ../pages { figures, open_with, placed_days_ago, ten_day_flock, typical_house }
 import ../rules/examples { pounds }
 import ../rules/flock { Flock, Pickup }
 import ../rules/target { Target }
@@ -38,6 +38,36 @@ test "the mill's notice holds back the plan, and the next flock inherits it" {
   expect figures(tab)[3].starts_with("Next delivery | Wed, Mar 3")
   tab.visit("/new")
   expect tab.value("Mill's notice (days)") == "2"
+}
+
+test "a smallest load up to a truck is kept, and the next flock inherits it" {
+  tab = open_tab("/new")
+  expect tab.value("Smallest load (lb)") == "0"
+  (typed, kept) = each(("48,000", "48000"), ("12,000", "12000"))
+  tab.type("Smallest load (lb)", typed)
+  tab.click("Start the flock")
+  tab.reload()
+  for address in ["/setup", "/new"] {
+    tab.visit(address)
+    expect tab.value("Smallest load (lb)") == kept
+  }
+}
+
+test "a smallest load that's off the mill's step, or is over a truck, is refused" {
+  off_step = "Enter a multiple of 500 lb, from 0 up to what a truck holds."
+  over_truck = "The smallest load can't be more than a truck holds."
+  (field, typed, message) = each(
+    ("Smallest load (lb)", "12,100", off_step),
+    ("Smallest load (lb)", "-500", off_step),
+    ("Smallest load (lb)", "48,500", over_truck),
+    ("A truck holds (lb)", "10,000", over_truck),
+  )
+  (address, button) = each(("/setup", "Save the setup"), ("/new", "Start the flock"))
+  tab = open_with([Flock(Setup { ..typical_house(0), smallest_load: 12_000 })], address: address)
+  before = tab.stored(:unsent, "book")
+  tab.type(field, typed)
+  tab.click(button)
+  expect tab.has_text(css("form"), message) and tab.stored(:unsent, "book") == before
 }
 
 test "a later pickup and a closed mill day change the forecast and the plan" {

@@ -43,8 +43,14 @@ pub view SetupFields(edit draft: Draft<Setup>) {
     </fieldset>
     <div class="fields">
       <label>"Mill's notice (days)" <input inputmode="numeric" value={edit @draft.notice}/></label>
+      <label>
+        "Smallest load (lb)" <input inputmode="numeric" value={edit @draft.smallest_load}/>
+      </label>
     </div>
-    <p class="muted">"The notice is in calendar days. Nothing is suggested sooner than that."</p>
+    <p class="muted">
+      "The notice is in calendar days. Nothing is suggested sooner than that, or under the mill's "
+      "smallest load."
+    </p>
   </section>
   <TargetFields draft={edit @draft}/>
 }
