@@ -3,6 +3,7 @@
 import ./bookings
 import ./day { Loads }
 import ./feed { Feed, Load, total_pounds }
+import ./setup { SmallestLoad }
 import ./target { Age }
 
 // The mill fills orders in steps of a quarter ton.
@@ -37,7 +38,13 @@ pub fn Need.has_earlier_feed_booked(self) -> Bool {
 }
 
 // `stock` is what's in the bins on the first morning, and `latest_feed` is the last one delivered.
-pub data Supply { bin_space: Size, truck: Size, stock: Size, latest_feed: Feed }
+pub data Supply {
+  bin_space: Size,
+  truck: Size,
+  smallest_load: SmallestLoad = 0,
+  stock: Size,
+  latest_feed: Feed,
+}
 
 // A delivery is taken to come in the morning, before the birds have made any room for it. `loads`
 // has only what's suggested.
@@ -328,6 +335,17 @@ pub fn plan(needs: [Need], supply: Supply) -> List<PlannedDay> {
     result[result.size - 1].closing() < level_unaided(needs, 0) + promised_margin
   }
 
+  usual = lay_out(needs, Supply { ..supply, smallest_load: 0 })
+  if usual.all(day => day.loads.is_empty() or total_pounds(day.loads) >= supply.smallest_load) {
+    return usual
+  }
+
+  lay_out(needs, supply)
+}
+
+fn lay_out(needs: [Need], supply: Supply) -> List<PlannedDay> {
+  proved require are_booked_in_order(needs, supply.latest_feed)
+
   var days = List<PlannedDay>(), level = supply.stock, latest_feed = supply.latest_feed
   for i, need in needs {
     invariant keeps_feed_order(days, supply.latest_feed)
@@ -377,7 +395,8 @@ pub fn plan(needs: [Need], supply: Supply) -> List<PlannedDay> {
       )
     }
 
-    pounds = if need.is_open() { order_size(needs[i..], level, supply, latest_feed) } else { 0 }
+    usual = if need.is_open() { order_size(needs[i..], level, supply, latest_feed) } else { 0 }
+    pounds = size_for_the_mill(usual, needs[i..], level, supply)
     loads = split_by_feed(pounds, needs[i..], level, latest_feed)
     if loads.last() is some(last) { latest_feed = last.feed }
     if need.booked.last() is some(last) { latest_feed = last.feed }
@@ -411,7 +430,7 @@ proof fn enough_lasts_a_day(latest_feed: Feed, reached: Feed, level: Int, ahead:
   }
 }
 
-// How much to order on an open day, which is the first of `ahead`.
+// How much to order on an open day, which is the first of `ahead`, if the mill sends any amount.
 fn order_size(ahead: [Need], level: Size, supply: Supply, latest_feed: Feed) -> Size {
   require not ahead.is_empty() and ahead[0].is_open()
 
@@ -434,8 +453,7 @@ fn order_size(ahead: [Need], level: Size, supply: Supply, latest_feed: Feed) -> 
   to_finish = rounded_up(remaining - level)
   most = min(min(room, to_finish), limit_of_earlier_feed(ahead, level) else room)
 
-  // The top twentieth of the bins is left free, in case the birds eat less than was forecast.
-  headroom = rounded_down(supply.bin_space / 20)
+  headroom = headroom_of(supply.bin_space)
   full_load = rounded_down(min(rounded_down(supply.bin_space - level) - headroom, supply.truck))
   usual = min(
     usual_order(full_load, to_finish),
@@ -447,6 +465,26 @@ fn order_size(ahead: [Need], level: Size, supply: Supply, latest_feed: Feed) -> 
 
   // Less than a day of an earlier feed isn't worth a truck of its own.
   if is_low or min(pounds, shut_out) > ahead[0].eats { pounds } else { 0 }
+}
+
+// The top twentieth of the bins is left free, in case the birds eat less than was forecast.
+fn headroom_of(bin_space: Size) -> Size { rounded_down(bin_space / 20) }
+
+// Makes a small order up to the mill's smallest load, or puts it off if that won't fit yet.
+fn size_for_the_mill(usual: Size, ahead: [Need], level: Size, supply: Supply) -> Size {
+  smallest = supply.smallest_load
+  if usual == 0 or usual >= smallest { return usual }
+  if room_to_order(ahead, level, supply.bin_space) < smallest { return 0 }
+
+  can_wait = level >= ahead[0].eats + level_to_open_day(ahead[1..])
+  space = rounded_down(highest_level(ahead, supply.bin_space) - level)
+  if can_wait and smallest > space - headroom_of(supply.bin_space) { 0 } else { smallest }
+}
+
+// No order is larger than this, even to keep the birds fed.
+fn room_to_order(ahead: [Need], level: Size, bin_space: Size) -> Size {
+  room = rounded_down(highest_level(ahead, bin_space) - level)
+  min(room, limit_of_earlier_feed(ahead, level) else room)
 }
 
 // What `split_by_feed` needs to know of an order, which brings the bins to `pounds`.
@@ -464,12 +502,8 @@ spec fn can_be_earlier_feed(pounds: Int, ahead: [Need]) -> Bool {
 
 // Fills the truck, unless that would leave only a dribble for the last one to bring.
 fn usual_order(full_load: Size, to_finish: Size) -> Size {
-  smallest_load = rounded_down(full_load / 4)
-  if full_load < to_finish < full_load + smallest_load {
-    to_finish - smallest_load
-  } else {
-    full_load
-  }
+  dribble = rounded_down(full_load / 4)
+  if full_load < to_finish < full_load + dribble { to_finish - dribble } else { full_load }
 }
 
 // Ahead of a booking, an order leaves `room` for it and counts it toward its feed's days. But it
@@ -562,6 +596,16 @@ fn earliest_booked(needs: [Need]) -> Feed {
   Feed.all.first_where(feed => needs.any(need => need.has_booked(feed))) else :withdrawal
 }
 
+// A load that's made up never goes on to a feed that the program doesn't have.
+fn last_feed_due(needs: [Need], latest_feed: Feed) -> Feed {
+  var last = latest_feed
+  for need in needs {
+    if last.is_before(need.feed) { last = need.feed }
+  }
+
+  last
+}
+
 // What's in the bins is eaten first. So each feed gets what's still lacking up to its last day, and
 // a feed that has been passed gets nothing. The last that's in order with the bookings gets the
 // rest.
@@ -578,7 +622,8 @@ fn split_by_feed(pounds: Size, ahead: [Need], level: Size, latest_feed: Feed) ->
   claim every load in result { is_not_past_bookings(load.feed, ahead) }
 
   if pounds == 0 { return [] }
-  last_feed = earliest_booked(ahead)
+  (booked, due) = (earliest_booked(ahead), last_feed_due(ahead, latest_feed))
+  last_feed = if due.is_before(booked) { due } else { booked }
 
   // The other feeds are rounded up, but never into the day before the withdrawal days.
   most = if last_feed is :withdrawal and eaten_before_margin(ahead) is some(eaten) {

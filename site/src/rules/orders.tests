@@ -160,3 +160,38 @@ test "an earlier feed is topped up before a later one is booked, if it's over a 
   expect around("gggggff", [(2, :finisher, 4000)], supply) == ["day 1: 4000 grower"]
   expect around("ggggfff", [(2, :finisher, 8000)], supply) == []
 }
+
+fn at_least(smallest_load: SmallestLoad, stock: Size = 0) -> Supply {
+  Supply { ..roomy, smallest_load, stock }
+}
+
+test "a small load is made up, counting all of its feeds together" {
+  expect orders("ss", at_least(5000, stock: 3900)) == ["day 0: 5000 starter"]
+  expect orders("sg", at_least(4000)) == ["day 0: 2000 starter", "day 0: 2000 grower"]
+  expect orders("sss", at_least(5000, stock: 6000)) == []
+}
+
+test "a load is made up with the program's last feed, or a later one that has come" {
+  expect orders("ffw", at_least(8000)) == ["day 0: 2000 finisher", "day 0: 6000 withdrawal"]
+  expect orders("gf", at_least(8000)) == ["day 0: 2000 grower", "day 0: 6000 finisher"]
+  expect orders("ss", Supply { ..at_least(8000), latest_feed: :grower }) == ["day 0: 8000 grower"]
+}
+
+test "a load that's made up waits for room, and takes the headroom only if they'd go hungry" {
+  expect orders("ssssss", at_least(8000, stock: 4500)) == ["day 2: 8000 starter"]
+  expect orders("ssSsss", at_least(8000, stock: 4500)) == ["day 1: 8000 starter"]
+}
+
+test "the birds go short if the smallest load would overfill the bins or crowd a booking" {
+  expect around("sSs", [], at_least(8000, stock: 3000)) == ["day 1: dry", "day 2: 8000 starter"]
+  expect around("sss", [(1, :starter, 6000)], at_least(7000)) == ["day 0: dry"]
+  expect around("ss", [], Supply { ..at_least(8000), bin_space: 7999 })
+    == ["day 0: dry", "day 1: dry"]
+}
+
+test "a load is made up past Grower's days, but never into the withdrawal margin" {
+  expect around("ggfff", [(1, :grower, 2000)], at_least(6000))
+    == ["day 0: 6000 grower", "day 3: 6000 finisher"]
+  expect around("ffffww", [(1, :finisher, 2000)], at_least(4000))[0] == "day 0: 4000 finisher"
+  expect around("ffffww", [(1, :finisher, 2000)], at_least(4500))[0] == "day 0: dry"
+}

@@ -90,6 +90,7 @@ pub fn Outlook.of(flock: Flock, today: Date) -> Outlook {
   supply = Supply {
     bin_space: setup.bin_space,
     truck: setup.truck,
+    smallest_load: setup.smallest_load,
     stock,
     latest_feed: flock.latest_feed(),
   }
