@@ -3,6 +3,7 @@
 import ./bookings
 import ./day { Loads }
 import ./feed { Feed, Load, total_pounds }
+import ./lookahead { Chance }
 import ./setup { SmallestLoad }
 import ./target { Age }
 
@@ -470,21 +471,55 @@ fn order_size(ahead: [Need], level: Size, supply: Supply, latest_feed: Feed) -> 
 // The top twentieth of the bins is left free, in case the birds eat less than was forecast.
 fn headroom_of(bin_space: Size) -> Size { rounded_down(bin_space / 20) }
 
-// Makes a small order up to the mill's smallest load, or puts it off if that won't fit yet.
+// Makes a small order up to the mill's smallest load. It's resized or moved if that feeds the
+// birds longer, or keeps it to one truck and out of the headroom.
 fn size_for_the_mill(usual: Size, ahead: [Need], level: Size, supply: Supply) -> Size {
   smallest = supply.smallest_load
-  if usual == 0 or usual >= smallest { return usual }
-  if room_to_order(ahead, level, supply.bin_space) < smallest { return 0 }
+  if smallest == 0 or not ahead[0].is_open() { return usual }
+  to_finish = rounded_up(level_to_last(ahead) - level)
+  most = min(most_to_order(ahead, level, supply), max(smallest, to_finish))
+  if to_finish == 0 or most < smallest { return 0 }
 
-  can_wait = level >= ahead[0].eats + level_to_open_day(ahead[1..])
-  space = rounded_down(highest_level(ahead, supply.bin_space) - level)
-  if can_wait and smallest > space - headroom_of(supply.bin_space) { 0 } else { smallest }
+  to_next_chance = rounded_up(ahead[0].eats + level_to_open_day(ahead[1..]) - level)
+  least = max(smallest, min(most, to_next_chance))
+  var sizes: List<Size> = if to_next_chance == 0 { [0] } else { [] }
+  for pounds in least..=most by order_step { sizes.push(pounds) }
+
+  room = rounded_down(highest_level(ahead, supply.bin_space) - level)
+  comfortable = max(usual, min(room - headroom_of(supply.bin_space), supply.truck))
+  wanted = if usual == 0 { 0 } else { max(least, usual) }
+  chances = later_chances(ahead, level, supply)
+  reach = lookahead.reaches(chances, smallest / order_step, to_finish / order_step)
+  sizes.min_by(pounds => {
+    fed = reach[min(pounds, to_finish) / order_step]
+    (-fed, pounds > comfortable, pounds < wanted, (pounds - wanted).abs())
+  }) else panic("the smallest load fits")
 }
 
-// No order is larger than this, even to keep the birds fed.
-fn room_to_order(ahead: [Need], level: Size, bin_space: Size) -> Size {
-  room = rounded_down(highest_level(ahead, bin_space) - level)
-  min(room, limit_of_earlier_feed(ahead, level) else room)
+// The open days after the first, each as it is when just enough has been ordered to reach it.
+fn later_chances(ahead: [Need], level: Size, supply: Supply) -> List<Chance> {
+  var chances = List<Chance>(), opening = level, ordered: Size = 0
+  for i, need in ahead {
+    if i > 0 and need.is_open() {
+      most = ordered + most_to_order(ahead[i..], opening, supply)
+      chances.push(Chance { least: ordered / order_step, most: most / order_step })
+    }
+
+    left = opening + total_pounds(need.booked) - need.eats
+    ordered += rounded_up(-left)
+    opening = left + rounded_up(-left)
+  }
+
+  chances
+}
+
+// No order is larger than this, even to keep the birds fed. Ahead of a booking, it may be over the
+// usual order by as much as making that up could add.
+fn most_to_order(ahead: [Need], level: Size, supply: Supply) -> Size {
+  room = rounded_down(highest_level(ahead, supply.bin_space) - level)
+  most = min(room, limit_of_earlier_feed(ahead, level) else room)
+  usual = usual_before_booking(ahead, level, room) else return most
+  min(most, usual + max(0, supply.smallest_load - order_step))
 }
 
 // What `split_by_feed` needs to know of an order, which brings the bins to `pounds`.

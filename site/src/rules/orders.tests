@@ -195,3 +195,24 @@ test "a load is made up past Grower's days, but never into the withdrawal margin
   expect around("ffffww", [(1, :finisher, 2000)], at_least(4000))[0] == "day 0: 4000 finisher"
   expect around("ffffww", [(1, :finisher, 2000)], at_least(4500))[0] == "day 0: dry"
 }
+
+test "an order is cut or enlarged so that the birds don't go short while the mill is closed" {
+  // A usual 8,000 lb would leave too much on day 3 for the smallest load, and too little to last.
+  expect around("ssssSsss", [], at_least(7500, stock: 1500))
+    == ["day 0: 7500 starter", "day 3: 7500 starter"]
+  expect around("ssssSsss", [], at_least(8000, stock: 1000))
+    == ["day 0: 9000 starter", "day 5: 8000 starter"]
+}
+
+test "if they have to go short, it's by as little as can be" {
+  expect around("ssssSSsss", [], at_least(8000, stock: 1000))
+    == ["day 0: 9500 starter", "day 5: dry", "day 6: 8000 starter"]
+}
+
+test "an order comes before the bins are low, if the margin would leave no room for it later" {
+  var needs = booked_days("ggggfffff", [(2, :grower, 150), (7, :grower, 150)])
+  for age, eats in [1400, 300, 1300, 1000, 400, 100, 100, 100, 100] { needs[age].eats = eats }
+  needs[8].feed = :withdrawal
+  supply = Supply { ..at_least(1000, stock: 510), bin_space: 3720, latest_feed: :grower }
+  expect plan(needs, supply).all(day => not day.runs_dry())
+}

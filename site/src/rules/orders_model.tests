@@ -1,7 +1,7 @@
 // Holds the plan against every way of ordering around the same bookings, in small houses. This is
 // written from the rules in README.md, and shares nothing with the planner.
 import ./feed { Feed, Load }
-import ./orders { Need, Supply }
+import ./orders { Need, PlannedDay, Supply }
 
 type Hundreds = Int where 1 <= it <= 20
 type Tenths = Int where 0 <= it <= 10
@@ -71,6 +71,30 @@ fn keeps_margin(level: Int, pounds: Int, ahead: [Need], slack: Int) -> Bool {
     and coast(level + pounds, before) <= coast(level, before) + slack
 }
 
+// Before a booking, an order is less than the smallest load past the booked feed's days, or else
+// past the first chance to order after a booking.
+fn keeps_days(level: Int, pounds: Int, ahead: [Need], smallest: Int) -> Bool {
+  first = ahead.find_where(day => not day.booked.is_empty()) else return true
+  feed = ahead[first].booked[0].feed
+  booked = ahead.flat_map(day => day.booked).filter(it => it.feed == feed).sum(it => it.pounds)
+  due = ahead.filter(day => Int(day.feed) <= Int(feed)).sum(day => day.eats)
+  wait = ahead[first..].find_where(day => day.is_mill_day and day.booked.is_empty())
+  level + pounds + booked < due + smallest
+    or not lasts(level + pounds - smallest, ahead[..first + (wait else ahead.size - first)])
+}
+
+fn lasts(level: Int, days: [Need]) -> Bool {
+  for i, day in days {
+    if coast(level, days[..i]) + booked_on(day) < day.eats { return false }
+  }
+
+  true
+}
+
+fn is_sent(level: Int, pounds: Int, ahead: [Need], smallest: Int) -> Bool {
+  smallest == 0 or (pounds >= smallest and keeps_days(level, pounds, ahead, smallest))
+}
+
 // For each day that the birds can be kept fed through, the lowest level that it can end at.
 fn best_levels(needs: [Need], supply: Supply) -> List<Int> {
   var levels: List<Int> = [supply.stock], lowest = List<Int>()
@@ -84,7 +108,8 @@ fn best_levels(needs: [Need], supply: Supply) -> List<Int> {
             or (need.is_mill_day
               and need.booked.is_empty()
               and leaves_room(level, pounds, needs[i..], supply.bin_space)
-              and keeps_margin(level, pounds, needs[i..], 0)) {
+              and keeps_margin(level, pounds, needs[i..], 0)
+              and is_sent(level, pounds, needs[i..], supply.smallest_load)) {
           next.push(closing)
         }
       }
@@ -95,6 +120,21 @@ fn best_levels(needs: [Need], supply: Supply) -> List<Int> {
   }
 
   lowest
+}
+
+fn expect_limits(days: [PlannedDay], needs: [Need], supply: Supply) {
+  for i, day in days {
+    pounds = day.loads.sum(load => load.pounds)
+    if pounds == 0 { continue }
+    expect day.need.is_mill_day and day.need.booked.is_empty() and pounds % 500 == 0
+    expect leaves_room(day.opening, pounds, needs[i..], supply.bin_space)
+    expect keeps_margin(day.opening, pounds, needs[i..], 499)
+    expect is_sent(day.opening, pounds, needs[i..], supply.smallest_load)
+  }
+
+  feeds = [Int(supply.latest_feed)].list()
+    + days.flat_map(day => day.arriving()).map(load => Int(load.feed))
+  expect feeds == feeds.sorted()
 }
 
 test "the plan keeps every limit, and no other way of ordering feeds them longer or leaves less" (
@@ -108,19 +148,33 @@ test "the plan keeps every limit, and no other way of ordering feeds them longer
   supply = Supply { bin_space: 2000 + 430 * bins, truck: 3000, stock: 170 * stock, latest_feed }
   days = orders.plan(needs, supply)
 
-  for i, day in days {
-    pounds = day.loads.sum(load => load.pounds)
-    if pounds == 0 { continue }
-    expect day.need.is_mill_day and day.need.booked.is_empty() and pounds % 500 == 0
-    expect leaves_room(day.opening, pounds, needs[i..], supply.bin_space)
-    expect keeps_margin(day.opening, pounds, needs[i..], 499)
-  }
-
-  feeds =
-    [Int(latest_feed)].list() + days.flat_map(day => day.arriving()).map(load => Int(load.feed))
-  expect feeds == feeds.sorted()
-
+  expect_limits(days, needs, supply)
   best = best_levels(needs, supply)
   expect (days.find_where(day => day.runs_dry()) else days.size) >= best.size
   if best.size == days.size { expect days[days.size - 1].closing() == best[best.size - 1] }
+}
+
+type Steps = Int where 1 <= it <= 8
+data House { rolls: Rolls, latest_feed: Feed, withdrawal_days: Die, bins: Tenths, stock: Hundreds }
+
+fn House.needs(self) -> List<Need> { needs_of(@rolls, @latest_feed, @withdrawal_days) }
+
+fn House.supply(self, smallest: Steps) -> Supply {
+  Supply {
+    bin_space: 2000 + 430 * @bins,
+    truck: max(3000, 500 * smallest),
+    smallest_load: 500 * smallest,
+    stock: 170 * @stock,
+    latest_feed: @latest_feed,
+  }
+}
+
+test "with a smallest load it keeps every limit too, and no other way feeds them longer" (
+  house: House,
+  smallest: Steps,
+) {
+  (needs, supply) = (house.needs(), house.supply(smallest))
+  days = orders.plan(needs, supply)
+  expect_limits(days, needs, supply)
+  expect (days.find_where(day => day.runs_dry()) else days.size) >= best_levels(needs, supply).size
 }
