@@ -341,10 +341,60 @@ pub fn plan(needs: [Need], supply: Supply) -> List<PlannedDay> {
     return usual
   }
 
-  lay_out(needs, supply)
+  lay_out(needs, supply, caps: shared_sizes(needs, supply))
 }
 
-fn lay_out(needs: [Need], supply: Supply) -> List<PlannedDay> {
+// The last suggestion, where making it up brings `spare` pounds that the birds won't eat.
+pub data MadeUpLoad { age: Age, needed: Int, spare: Int }
+
+pub fn made_up_load(days: [PlannedDay]) -> MadeUpLoad? {
+  last = try days.find_last_where(day => not day.loads.is_empty())
+  needed = level_to_last(days[last..].map(day => day.need)) - days[last].opening
+  spare = total_pounds(days[last].loads) - needed
+  if spare < order_step { none } else { MadeUpLoad { age: days[last].need.age, needed, spare } }
+}
+
+// Caps the suggestions before a made-up load, latest first, so that they give up its spare pounds.
+fn shared_sizes(needs: [Need], supply: Supply) -> List<Size> {
+  proved require are_booked_in_order(needs, supply.latest_feed)
+
+  var days = lay_out(needs, supply), giver = needs.size - 1
+  var caps = sizes_of(days), best = List<Size>()
+  while giver >= 0 {
+    spare = rounded_down(made_up_load(days)?.spare else break)
+    offered = sizes_of(days).sum() - caps.sum()
+    pounds = total_pounds(days[giver].loads)
+    cap = max(pounds - (spare - offered), max(supply.smallest_load, pounds_to_keep(days[giver..])))
+    if cap < pounds {
+      caps[sizes_of(days[..giver]).size] = cap
+      tried = lay_out(needs, supply, caps: caps)
+      if tried[tried.size - 1].closing() < days[days.size - 1].closing() {
+        (days, best, caps) = (tried, caps, sizes_of(tried))
+        giver = needs.size - 1
+        continue
+      }
+    }
+
+    // A cap that didn't help is kept, since with an earlier one it may make room for a load sooner.
+    giver -= 1
+  }
+
+  best
+}
+
+fn sizes_of(days: [PlannedDay]) -> List<Size> {
+  days.filter(day => not day.loads.is_empty()).map(day => total_pounds(day.loads))
+}
+
+// The first day's feed that the last suggestion couldn't replace, as a later feed is booked first.
+fn pounds_to_keep(days: [PlannedDay]) -> Int {
+  last = days.find_last_where(day => not day.loads.is_empty()) else return 0
+  booked = days[..last].flat_map(day => day.need.booked).last() else return 0
+  total_pounds(days[0].loads.filter(load => load.feed.is_before(booked.feed)))
+}
+
+// Each suggestion in turn keeps to its cap, if it has one, unless the birds need more.
+fn lay_out(needs: [Need], supply: Supply, caps: [Size] = []) -> List<PlannedDay> {
   proved require are_booked_in_order(needs, supply.latest_feed)
 
   var days = List<PlannedDay>(), level = supply.stock, latest_feed = supply.latest_feed
@@ -397,7 +447,8 @@ fn lay_out(needs: [Need], supply: Supply) -> List<PlannedDay> {
     }
 
     usual = if need.is_open() { order_size(needs[i..], level, supply, latest_feed) } else { 0 }
-    pounds = size_for_the_mill(usual, needs[i..], level, supply)
+    cap = caps.get(days.count(day => not day.loads.is_empty()))
+    pounds = size_for_the_mill(usual, cap, needs[i..], level, supply)
     loads = split_by_feed(pounds, needs[i..], level, latest_feed)
     if loads.last() is some(last) { latest_feed = last.feed }
     if need.booked.last() is some(last) { latest_feed = last.feed }
@@ -473,7 +524,7 @@ fn headroom_of(bin_space: Size) -> Size { rounded_down(bin_space / 20) }
 
 // Makes a small order up to the mill's smallest load. It's resized or moved if that feeds the
 // birds longer, or keeps it to one truck and out of the headroom.
-fn size_for_the_mill(usual: Size, ahead: [Need], level: Size, supply: Supply) -> Size {
+fn size_for_the_mill(usual: Size, cap: Size?, ahead: [Need], level: Size, supply: Supply) -> Size {
   smallest = supply.smallest_load
   if smallest == 0 or not ahead[0].is_open() { return usual }
   to_finish = rounded_up(level_to_last(ahead) - level)
@@ -487,7 +538,7 @@ fn size_for_the_mill(usual: Size, ahead: [Need], level: Size, supply: Supply) ->
 
   room = rounded_down(highest_level(ahead, supply.bin_space) - level)
   comfortable = max(usual, min(room - headroom_of(supply.bin_space), supply.truck))
-  wanted = if usual == 0 { 0 } else { max(least, usual) }
+  wanted = if usual == 0 { 0 } else { max(least, min(usual, cap else usual)) }
   chances = later_chances(ahead, level, supply)
   reach = lookahead.reaches(chances, smallest / order_step, to_finish / order_step)
   sizes.min_by(pounds => {

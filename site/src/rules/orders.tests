@@ -216,3 +216,28 @@ test "an order comes before the bins are low, if the margin would leave no room 
   supply = Supply { ..at_least(1000, stock: 510), bin_space: 3720, latest_feed: :grower }
   expect plan(needs, supply).all(day => not day.runs_dry())
 }
+
+test "the suggestion before a made-up load gives up the difference, and then the one before that" {
+  expect orders("sssss", at_least(4000)) == ["day 0: 6000 starter", "day 2: 4000 starter"]
+  expect orders("sssssssss", at_least(5500))
+    == ["day 0: 7000 starter", "day 2: 5500 starter", "day 5: 5500 starter"]
+}
+
+test "it gives up only what leaves it the smallest load, and lasts until the next" {
+  expect orders("sssss", at_least(6000)) == ["day 0: 6000 starter", "day 2: 6000 starter"]
+  expect orders("sSSss", at_least(5000)) == ["day 0: 6000 starter", "day 3: 5000 starter"]
+}
+
+test "it doesn't give up a feed that the made-up load couldn't bring instead" {
+  expect around("gggfff", [(1, :finisher, 3000)], Supply { ..at_least(4000), truck: 6000 })
+    == ["day 0: 6000 grower", "day 3: 4000 finisher"]
+}
+
+test "a made-up load is named just when it brings a step more than the birds need" {
+  made_up = [3500, 3501, 1000, 1500, 4000].map(stock => {
+    made_up_load(plan(days_of("ss"), at_least(3000, stock: stock)))?.needed
+  })
+
+  expect made_up == [500, 499, none, 2500, none]
+  expect made_up_load(plan(days_of("ss"), at_least(3000, stock: 1499))) is none
+}

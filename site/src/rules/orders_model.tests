@@ -178,3 +178,45 @@ test "with a smallest load it keeps every limit too, and no other way feeds them
   expect_limits(days, needs, supply)
   expect (days.find_where(day => day.runs_dry()) else days.size) >= best_levels(needs, supply).size
 }
+
+// Whether the smallest load, on some day after these pounds, would feed the birds until pickup.
+fn one_more_will_do(level: Int, ahead: [Need], supply: Supply) -> Bool {
+  smallest = supply.smallest_load
+  for i, day in ahead {
+    opening = coast(level, ahead[..i])
+    if i > 0
+        and day.is_mill_day
+        and day.booked.is_empty()
+        and lasts(level, ahead[..i])
+        and lasts(opening + smallest, ahead[i..])
+        and leaves_room(opening, smallest, ahead[i..], supply.bin_space)
+        and keeps_margin(opening, smallest, ahead[i..], 0)
+        and keeps_days(opening, smallest, ahead[i..], smallest) {
+      return true
+    }
+  }
+
+  false
+}
+
+test "a load has feed to spare only if it's the smallest, and the one before can give up no more" (
+  house: House,
+  smallest: Steps,
+) {
+  (needs, supply) = (house.needs(), house.supply(smallest))
+  days = orders.plan(needs, supply)
+  last = days.find_last_where(day => not day.loads.is_empty()) else return
+  pounds = days[last].delivered()
+  has_spare = lasts(days[last].opening + pounds - 500, needs[last..])
+  expect (orders.made_up_load(days) is not none) == has_spare
+  if not has_spare { return }
+  expect pounds == supply.smallest_load
+
+  before = days[..last].find_last_where(day => not day.loads.is_empty()) else return
+  giver = days[before]
+  feed = giver.loads[giver.loads.size - 1].feed
+  is_passed = needs[before..last].any(day => day.booked.any(it => Int(it.feed) > Int(feed)))
+  expect giver.delivered() == supply.smallest_load
+    or is_passed
+    or not one_more_will_do(giver.opening + giver.delivered() - 500, needs[before..], supply)
+}

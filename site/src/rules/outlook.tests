@@ -107,6 +107,47 @@ test "a grower who books each suggestion on its last day to order is never short
   expect on_day(flock, weekday + 49).leftover() < 500
 }
 
+type Steps = Int where 1 <= it <= 96
+
+test "a grower who books each load that the mill will send is fed, and left no more, as planned" (
+  placed: HouseSize,
+  weekday: DayOfWeek,
+  notice: Notice,
+  steps: Steps,
+) {
+  set_time_limit(120s)
+  smallest_load = 500 * steps
+  typical = Setup.typical("Any", date_of(weekday))
+  var flock = Flock(Setup { ..typical, placed, opening_feed: 5000, notice, smallest_load })
+  first = Outlook.of(flock, date_of(weekday - notice))
+  expect smallest_load > 30_000 or first.first_dry_day() is none
+  for age in -notice..(first.first_dry_day() else 49) {
+    today = date_of(weekday + age)
+    outlook = Outlook.of(flock, today)
+    expect outlook.first_dry_day() == first.first_dry_day()
+    expect outlook.suggestions().all(day => day.delivered() >= smallest_load)
+    expect outlook.plan.all(day => day.opening + day.delivered() <= 60_000)
+    expect outlook.leftover() <= first.leftover() and outlook.late_for_withdrawal(flock) == 0
+    expect early_feed.find_all(flock, outlook, age) == []
+
+    due = outlook.loads_on(age + notice)
+    if not due.is_empty() { flock.book(date_of(weekday + age + notice), due, today) }
+    if age >= 0 {
+      flock.record(age, Day { loads: bookings.unfilled_on(flock, today) })
+    }
+  }
+}
+
+test "a suggestion that can't give anything up alone does so along with the earlier ones" {
+  (placed, weekday, age, level, smallest_load, left) =
+    each((19_105, 1, 20, 7021, 43_500, 20_994), (29_632, 4, 28, 17_215, 34_000, 499))
+  setup = Setup { ..Setup.typical("Any", date_of(weekday)), placed, smallest_load }
+  days = [(0, delivery(:starter, 60_000)), (age - 1, Day { bin_reading: level })]
+  outlook = on_day(logged(days, setup: setup), weekday + age)
+  expect outlook.suggestions().all(day => day.delivered() == smallest_load)
+  expect outlook.first_dry_day() is none and outlook.leftover() == left
+}
+
 test "booking some of the suggestions, in any order, never calls for a warning" (
   placed: HouseSize,
   weekday: DayOfWeek,
