@@ -61,6 +61,15 @@ pub fn open_with(flocks: [Flock], address: Str = "/") -> BrowserTab {
 
 pub fn alerts(tab: BrowserTab) -> List<Text> { tab.texts(css(".notice strong")) }
 
+// Today and Feed have the same warnings. This ends on Feed.
+pub fn warnings(tab: BrowserTab) -> List<Text> {
+  tab.click("Today")
+  on_today = tab.texts(css(".notice:not(.reminder) strong"))
+  tab.click("Feed")
+  expect alerts(tab) == on_today
+  on_today
+}
+
 // Each headline's label, value and detail.
 pub fn figures(tab: BrowserTab) -> List<Text> {
   tab.texts(css(".figures dt, .figures dd")).chunks(3).map(parts => parts.join(" | "))

@@ -5,7 +5,7 @@ import ../refusals
 import ../rules/bookings
 import ../rules/early_feed
 import ../rules/flock { Flock }
-import ../rules/orders
+import ../rules/orders { MadeUpLoad }
 import ../rules/outlook { Outlook }
 import ../rules/target { Age }
 import ../rules/water
@@ -157,6 +157,11 @@ fn change_booking(flock: Flock, age: Age) -> Text {
   "Call the mill, and change the booking for {date_of(flock, age)}."
 }
 
+fn ask_for_short_load(flock: Flock, load: MadeUpLoad) -> Text {
+  "The birds need only {words.pounds(load.needed)} of the load for {date_of(flock, load.age)}, "
+    + "so ask the mill for a short load."
+}
+
 // On a phone, the day's page is out of sight below the alerts.
 view DayLink(age: Int) {
   <a class="button small" href="/?day={age}#day-page">"Open day {age}"</a>
@@ -193,8 +198,14 @@ view SurplusAlerts(flock: Flock, outlook: Outlook) {
       icon={icons.wheat}
       title="About {words.pounds(outlook.leftover())} of feed will be left over."
     >
-      if outlook.last_booking() is some(age) {
+      made_up = orders.made_up_load(outlook.plan)
+      if made_up is some(load) and outlook.leftover() - load.spare < orders.order_step {
+        "That's because of the mill's smallest load. {ask_for_short_load(flock, load)}"
+      } else if outlook.last_booking() is some(age) {
         "That counts what's booked. {change_booking(flock, age)}"
+        if made_up is some(load) {
+          " The mill's smallest load adds to it. {ask_for_short_load(flock, load)}"
+        }
       } else {
         "There's more in the bins than the birds will eat by pickup. Cancel anything that's on order."
       }

@@ -1,7 +1,7 @@
 // What becomes of a booking once it's made.
 import test_tabs { BrowserTab, css, wait }
 import ../pages {
-  alerts, deliveries, figures, house_on_day, open_with, typical_house, with_booking,
+  alerts, deliveries, figures, house_on_day, open_with, typical_house, warnings, with_booking,
 }
 import ../rules/day { Day }
 import ../rules/examples { delivery, logged }
@@ -9,15 +9,6 @@ import ../rules/flock { Flock }
 import ../rules/setup { Setup }
 
 with test_tabs
-
-// Today and Feed have the same warnings. This ends on Feed.
-fn warnings(tab: BrowserTab) -> List<Text> {
-  tab.click("Today")
-  on_today = tab.texts(css(".notice:not(.reminder) strong"))
-  tab.click("Feed")
-  expect alerts(tab) == on_today
-  on_today
-}
 
 fn booked_for_thursday(level: Int) -> Flock {
   with_booking(house_on_day(42, :withdrawal, level, notice: 3), 3, :withdrawal, 34_000)

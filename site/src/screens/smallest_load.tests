@@ -1,0 +1,123 @@
+// What Today and Feed show once the mill has a smallest load.
+import test_tabs { BrowserTab, css }
+import ../pages { deliveries, figures, house_on_day, open_with, warnings, with_booking }
+import ../rules/feed { Feed }
+import ../rules/flock { Flock }
+import ../rules/setup { Setup, SmallestLoad }
+
+with test_tabs
+
+fn open_at_least(smallest_load: SmallestLoad, take flock: Flock) -> BrowserTab {
+  flock.change_setup(Setup { ..flock.setup, smallest_load }) catch _ { panic("it was refused") }
+  open_with([flock], address: "/feed")
+}
+
+// The whole of each warning, which is the same on Today and on Feed. This ends on Feed.
+fn advice(tab: BrowserTab) -> List<Text> {
+  tab.click("Today")
+  on_today = tab.texts(css(".notice:not(.reminder)"))
+  tab.click("Feed")
+  expect tab.texts(css(".notice")) == on_today
+  on_today
+}
+
+fn left_over(left: Str, needed: Str, day: Str) -> Text {
+  "About {left} lb of feed will be left over. That's because of the mill's smallest load. "
+    + "The birds need only {needed} lb of the load for {day}, so ask the mill for a short load."
+}
+
+fn left_at_pickup(tab: BrowserTab) -> Text { figures(tab)[3].split_text(" | ").list()[1] }
+
+test "a load that's large enough stays as it is" {
+  tab = open_at_least(each(0, 19_000), house_on_day(42, :withdrawal, 60_000))
+  expect deliveries(tab) == ["Fri, Mar 5 | 46 | Withdrawal | 19,000 | 44,160 | Suggested"]
+  expect warnings(tab) == []
+}
+
+test "a small load is made up, and the warning says what the birds need of it" {
+  tab = open_at_least(24_000, house_on_day(42, :withdrawal, 60_000))
+  expect deliveries(tab) == ["Fri, Mar 5 | 46 | Withdrawal | 24,000 | 44,160 | Suggested"]
+  expect advice(tab) == [left_over("5,208", "18,792", "Fri, Mar 5")]
+
+  tab.click("Book Fri, Mar 5")
+  tab.type("Withdrawal", "18,792")
+  tab.click("Save the booking")
+  expect deliveries(tab) == ["Fri, Mar 5 | 46 | Withdrawal | 18,792 | 44,160 | Booked"]
+  expect warnings(tab) == []
+}
+
+test "the suggestion before a small load gives up the difference, so that no more is left" {
+  (smallest, first, second) = each(
+    (0, "42,000", "Fri, Mar 5 | 46 | Withdrawal | 22,000 | 47,160"),
+    (30_000, "34,000", "Thu, Mar 4 | 45 | Withdrawal | 30,000 | 43,904"),
+  )
+  tab = open_at_least(smallest, house_on_day(42, :withdrawal, 15_000))
+  expect deliveries(tab)
+    == ["Mon, Mar 1 | 42 | Withdrawal | {first} | 45,000 | Suggested", "{second} | Suggested"]
+  expect left_at_pickup(tab) == "208 lb" and warnings(tab) == []
+}
+
+test "if it can give up only part of the difference, the warning has the rest" {
+  tab = open_at_least(40_000, house_on_day(42, :withdrawal, 15_000))
+  expect advice(tab) == [left_over("16,208", "23,792", "Fri, Mar 5")]
+}
+
+test "a delivery's feeds count together" {
+  tab = open_at_least(20_000, house_on_day(38, :finisher, 15_000))
+  expect deliveries(tab).map(row => row.split_text(" | ").list()[1..4].join(" | ")) == [
+    "38 | 15,500 lb Finisher + 26,500 lb Withdrawal | 42,000",
+    "42 | Withdrawal | 41,000",
+    "46 | Withdrawal | 22,000",
+  ]
+}
+
+fn booked_for_thursday(level: Int, pounds: Int) -> Flock {
+  with_booking(house_on_day(42, :withdrawal, level, notice: 3), 3, :withdrawal, pounds)
+}
+
+test "a booking that's a little short calls for a whole load, until she changes it" {
+  tab = open_at_least(12_000, booked_for_thursday(45_000, 33_700))
+  expect deliveries(tab)[1..]
+    == ["Sat, Mar 6 Order by Wed, Mar 3 | 47 | Withdrawal | 12,000 | 36,860 | Suggested"]
+  expect advice(tab) == [left_over("11,908", "92", "Sat, Mar 6")]
+
+  tab.click("Change Thu, Mar 4")
+  tab.type("Withdrawal", "34,000")
+  tab.click("Save the booking")
+  expect deliveries(tab).size == 1 and warnings(tab) == []
+}
+
+test "she may book or log a load that's under the smallest, with no warning" {
+  tab = open_at_least(12_000, booked_for_thursday(40_000, 34_000))
+  is_logged = each(false, true)
+  if is_logged {
+    tab.click("Today")
+  } else {
+    tab.click("Book a load")
+    tab.type("Arrives on", "2027-03-06")
+  }
+
+  tab.type("Withdrawal", "5,000")
+  tab.click(if is_logged { "Save day 42" } else { "Save the booking" })
+  expect warnings(tab) == [] and left_at_pickup(tab) == "208 lb"
+  expect deliveries(tab).map(row => row.ends_with("Booked"))
+    == List.filled(if is_logged { 1 } else { 2 }, true)
+}
+
+test "feed that a booking or the bins leave over isn't put down to the smallest load" {
+  expect advice(open_at_least(12_000, booked_for_thursday(50_000, 34_000))) == [
+    "About 5,208 lb of feed will be left over. That counts what's booked. "
+      + "Call the mill, and change the booking for Thu, Mar 4.",
+  ]
+  expect advice(open_at_least(12_000, house_on_day(48, :withdrawal, 20_000)))[0]
+    .ends_with("Cancel anything that's on order.")
+}
+
+test "if both a booking and a made-up load leave feed over, the warning names each" {
+  flock = with_booking(house_on_day(42, :withdrawal, 30_000), 3, :withdrawal, 50_000)
+  expect advice(open_at_least(8000, flock)) == [
+    "About 9,208 lb of feed will be left over. That counts what's booked. "
+      + "Call the mill, and change the booking for Thu, Mar 4. The mill's smallest load adds to it. "
+      + "The birds need only 2,904 lb of the load for Tue, Mar 2, so ask the mill for a short load.",
+  ]
+}
