@@ -354,6 +354,16 @@ pub fn made_up_load(days: [PlannedDay]) -> MadeUpLoad? {
   if spare < order_step { none } else { MadeUpLoad { age: days[last].need.age, needed, spare } }
 }
 
+// The last open day before the bins first run dry, if it has room for a load but not the smallest.
+pub fn day_for_short_load(days: [PlannedDay], bin_space: Size, smallest: SmallestLoad) -> Age? {
+  claim if smallest == 0 { result is none }
+
+  dry = try days.find_where(day => day.runs_dry())
+  last = try days[..=dry].find_last_where(day => day.need.is_open())
+  most = most_to_order(days[last..].map(day => day.need), days[last].opening, bin_space, smallest)
+  if 0 < most < smallest { days[last].need.age } else { none }
+}
+
 // Caps the suggestions before a made-up load, latest first, so that they give up its spare pounds.
 fn shared_sizes(needs: [Need], supply: Supply) -> List<Size> {
   proved require are_booked_in_order(needs, supply.latest_feed)
@@ -528,7 +538,7 @@ fn size_for_the_mill(usual: Size, cap: Size?, ahead: [Need], level: Size, supply
   smallest = supply.smallest_load
   if smallest == 0 or not ahead[0].is_open() { return usual }
   to_finish = rounded_up(level_to_last(ahead) - level)
-  most = min(most_to_order(ahead, level, supply), max(smallest, to_finish))
+  most = min(most_to_order(ahead, level, supply.bin_space, smallest), max(smallest, to_finish))
   if to_finish == 0 or most < smallest { return 0 }
 
   to_next_chance = rounded_up(ahead[0].eats + level_to_open_day(ahead[1..]) - level)
@@ -552,7 +562,7 @@ fn later_chances(ahead: [Need], level: Size, supply: Supply) -> List<Chance> {
   var chances = List<Chance>(), opening = level, ordered: Size = 0
   for i, need in ahead {
     if i > 0 and need.is_open() {
-      most = ordered + most_to_order(ahead[i..], opening, supply)
+      most = ordered + most_to_order(ahead[i..], opening, supply.bin_space, supply.smallest_load)
       chances.push(Chance { least: ordered / order_step, most: most / order_step })
     }
 
@@ -566,11 +576,11 @@ fn later_chances(ahead: [Need], level: Size, supply: Supply) -> List<Chance> {
 
 // No order is larger than this, even to keep the birds fed. Ahead of a booking, it may be over the
 // usual order by as much as making that up could add.
-fn most_to_order(ahead: [Need], level: Size, supply: Supply) -> Size {
-  room = rounded_down(highest_level(ahead, supply.bin_space) - level)
+fn most_to_order(ahead: [Need], level: Size, bin_space: Size, smallest: SmallestLoad) -> Size {
+  room = rounded_down(highest_level(ahead, bin_space) - level)
   most = min(room, limit_of_earlier_feed(ahead, level) else room)
   usual = usual_before_booking(ahead, level, room) else return most
-  min(most, usual + max(0, supply.smallest_load - order_step))
+  min(most, usual + max(0, smallest - order_step))
 }
 
 // What `split_by_feed` needs to know of an order, which brings the bins to `pounds`.

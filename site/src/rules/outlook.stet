@@ -218,6 +218,10 @@ pub fn Outlook.runs_dry_inside_notice(self) -> Bool {
   @plan.any(day => day.runs_dry() and day.need.is_inside_notice)
 }
 
+pub fn Outlook.day_for_short_load(self, flock: Flock) -> Age? {
+  orders.day_for_short_load(@plan, flock.setup.bin_space, flock.setup.smallest_load)
+}
+
 // The first day since the last reading that ended with more in the bins than they hold. Every level
 // after it is too high, so the plan orders too little.
 pub fn Outlook.overfull_day(self, flock: Flock) -> Int? {

@@ -78,6 +78,9 @@ pub view FeedAlerts(flock: Flock, outlook: Outlook, age_today: Int) {
       if age_today < 0 and outlook.runs_dry_before_mill_day() {
         "The feed on hand won't last until the mill's first day. Have Starter brought beforehand, "
         "and enter it in Setup as Starter on hand."
+      } else if outlook.day_for_short_load(flock) is some(last_chance) {
+        "The mill's smallest load is too much for {date_of(flock, last_chance)}. Check the bins, "
+        "and ask the mill for a short load that day."
       } else if not outlook.runs_dry_inside_notice() {
         if outlook.last_booking() is none {
           "The mill's usual days can't cover it. Check the bins, and ask for an extra delivery."

@@ -121,3 +121,27 @@ test "if both a booking and a made-up load leave feed over, the warning names ea
       + "The birds need only 2,904 lb of the load for Tue, Mar 2, so ask the mill for a short load.",
   ]
 }
+
+fn runs_dry(day: Str, last_chance: Str) -> Text {
+  "The bins will run dry on {day}. The mill's smallest load is too much for {last_chance}. "
+    + "Check the bins, and ask the mill for a short load that day."
+}
+
+test "if the smallest load won't fit in time, the dry warning gives the day for a short load" {
+  var flock = house_on_day(42, :withdrawal, 30_000)
+  flock.change_setup(Setup { ..flock.setup, mill_days: [:monday, :tuesday, :friday] })
+  expect advice(open_at_least(48_000, flock))[0] == runs_dry("Wed, Mar 3", "Tue, Mar 2")
+}
+
+test "the withdrawal margin wins over making up a load of Finisher" {
+  flock = with_booking(house_on_day(38, :finisher, 5000), 1, :finisher, 15_000)
+  expect warnings(open_at_least(10_500, flock)) == []
+  tab = open_at_least(11_000, flock)
+  expect advice(tab) == [runs_dry("Mon, Mar 1", "Mon, Mar 1")]
+}
+
+test "a dry day that a short load wouldn't help isn't put down to the smallest load" {
+  var flock = house_on_day(42, :withdrawal, 11_000)
+  flock.change_setup(Setup { ..flock.setup, mill_days: [:monday] })
+  expect advice(open_at_least(12_000, flock))[0].ends_with("ask for an extra delivery.")
+}
