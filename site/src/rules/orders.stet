@@ -85,6 +85,22 @@ pub spec fn fits_the_bins(days: [PlannedDay], bin_space: Int) -> Bool {
   }
 }
 
+pub spec fn has_no_small_load(days: [PlannedDay], smallest: Int) -> Bool {
+  every day in days { day.loads.is_empty() or pounds_in(day.loads) >= smallest }
+}
+
+// A load is suggested only if the birds lack something. It's less than a step more than they lack,
+// or else it's just the mill's smallest.
+pub spec fn is_needed(loads: [Load], level: Int, ahead: [Need], smallest: Int) -> Bool {
+  loads.is_empty()
+    or (level < lacking_for(ahead)
+      and (level + pounds_in(loads) < lacking_for(ahead) + promised_margin
+        or pounds_in(loads) == smallest))
+}
+
+// An order can't always come closer than this to what's wanted.
+pub spec fn margin_with(smallest: Int) -> Int { max(promised_margin, smallest) }
+
 pub spec fn keeps_feed_order(days: [PlannedDay], latest_feed: Feed) -> Bool {
   is_in_order(days.flat_map(day => day.loads), latest_feed)
 }
@@ -150,20 +166,26 @@ spec fn is_not_past_bookings(feed: Feed, needs: [Need]) -> Bool {
   }
 }
 
-// No feed is ordered for the days after its own.
-pub spec fn has_no_feed_late(loads: [Load], level: Int, ahead: [Need]) -> Bool {
+// No feed is ordered for the days after its own. The smallest load takes a feed further only if no
+// later one could make it up, because that feed is booked or is the last that's due.
+pub spec fn has_no_feed_late(loads: [Load], level: Int, ahead: [Need], smallest: Int) -> Bool {
   every load in loads {
-    stays_in_its_days(load.feed, level + pounds_through(loads, load.feed), ahead)
+    stays_in_its_days(load.feed, level + pounds_through(loads, load.feed), ahead, promised_margin)
+      or (cannot_be_followed(load.feed, ahead)
+        and stays_in_its_days(load.feed, level + pounds_through(loads, load.feed), ahead, smallest))
   }
 }
 
-// With what's in the bins and what's booked, a feed comes to no more than the birds will eat by its
-// last day, rounded up to the mill's step. Or else that feed is booked, so nothing later would be
-// in order, and there's only enough to last until an order can follow a booking.
-spec fn stays_in_its_days(feed: Feed, pounds: Int, ahead: [Need]) -> Bool {
-  pounds + pounds_booked(ahead, feed) < due_through(ahead, feed) + promised_margin
-    or (ahead.any(need => need.has_booked(feed))
-      and pounds < lacking_past_booking(ahead) + promised_margin)
+spec fn cannot_be_followed(feed: Feed, ahead: [Need]) -> Bool {
+  ahead.any(need => need.has_booked(feed)) or every need in ahead { not feed.is_before(need.feed) }
+}
+
+// With what's in the bins and what's booked, a feed comes to less than `margin` more than the birds
+// will eat by its last day. Or else that feed is booked, so nothing later would be in order, and
+// there's only enough to last until an order can follow a booking.
+spec fn stays_in_its_days(feed: Feed, pounds: Int, ahead: [Need], margin: Int) -> Bool {
+  pounds + pounds_booked(ahead, feed) < due_through(ahead, feed) + margin
+    or (ahead.any(need => need.has_booked(feed)) and pounds < lacking_past_booking(ahead) + margin)
 }
 
 // The other feeds may be medicated, so not a pound of them is ordered for a withdrawal day, or for
@@ -245,16 +267,16 @@ pub spec fn are_due_in_order(needs: [Need]) -> Bool {
 
 // There's enough to last until the first open day. From each open day to the next, there's room for
 // enough beside the bookings, both in the bins and before the withdrawal margin.
-pub spec fn can_be_fed(needs: [Need], stock: Int, bin_space: Int) -> Bool {
+pub spec fn can_be_fed(needs: [Need], stock: Int, bin_space: Int, smallest: Int) -> Bool {
   stock >= lacking_while_closed(needs) and every i, need in needs {
-    if need.is_open() { has_room_for_stretch(needs[i..], bin_space) }
+    if need.is_open() { has_room_for_stretch(needs[i..], bin_space, smallest) }
   }
 }
 
-spec fn has_room_for_stretch(ahead: [Need], bin_space: Int) -> Bool {
+spec fn has_room_for_stretch(ahead: [Need], bin_space: Int, smallest: Int) -> Bool {
   require not ahead.is_empty()
 
-  pounds = ahead[0].eats + lacking_while_closed(ahead[1..]) + promised_margin
+  pounds = ahead[0].eats + lacking_while_closed(ahead[1..]) + margin_with(smallest)
   pounds <= space_beside_bookings(ahead, bin_space)
     and pounds <= (space_before_margin(ahead) else pounds)
 }
@@ -299,42 +321,15 @@ spec fn lacking_past_booking(needs: [Need]) -> Int {
   needs[0].eats + lacking_past_booking(needs[1..])
 }
 
+// The plan always comes from `lay_out`, whose claims have the rest of its rules.
 pub fn plan(needs: [Need], supply: Supply) -> List<PlannedDay> {
   proved require are_booked_in_order(needs, supply.latest_feed)
 
-  claim result.map(day => day.need) == needs
-  claim levels_follow(result, supply.stock)
-  claim fits_the_bins(result, supply.bin_space)
-  claim crowds_no_booking(result, needs, supply.stock, supply.bin_space)
-  claim keeps_feed_order(result, supply.latest_feed)
-  claim every i, day in result { fits_between_bookings(day.loads, needs[..i], needs[i..]) }
-  claim every day in result { day.need.is_open() or day.loads.is_empty() }
+  claim has_no_small_load(result, supply.smallest_load)
 
-  claim every i, day in result { has_no_feed_late(day.loads, day.opening, needs[i..]) }
-  claim every i, day in result { keeps_withdrawal_clear(day.loads, day.opening, needs[i..]) }
-  claim every i, day in result {
-    counts_bookings_in_margin(day.loads, day.opening, needs[i..])
-  }
-
-  claim if are_due_in_order(needs) {
-    every i, day in result {
-      has_no_feed_early(
-        day.loads,
-        day.opening,
-        needs[i..],
-        feed_reached(needs[..i], supply.latest_feed),
-      )
-    }
-  }
-
-  // These are the two harms: birds that go hungry, and feed that's paid for and never eaten.
-  claim if can_be_fed(needs, supply.stock, supply.bin_space) {
-    every day in result { not day.runs_dry() }
-  }
-
-  claim if result.any(day => not day.loads.is_empty()) {
-    result[result.size - 1].closing() < level_unaided(needs, 0) + promised_margin
-  }
+  // A plan that has no load under the smallest stays just as it is.
+  spec with_any_load = lay_out(needs, Supply { ..supply, smallest_load: 0 })
+  claim if has_no_small_load(with_any_load, supply.smallest_load) { result == with_any_load }
 
   usual = lay_out(needs, Supply { ..supply, smallest_load: 0 })
   if usual.all(day => day.loads.is_empty() or total_pounds(day.loads) >= supply.smallest_load) {
@@ -348,6 +343,11 @@ pub fn plan(needs: [Need], supply: Supply) -> List<PlannedDay> {
 pub data MadeUpLoad { age: Age, needed: Int, spare: Int }
 
 pub fn made_up_load(days: [PlannedDay]) -> MadeUpLoad? {
+  spec needs = days.map(day => day.need)
+  claim if every i, day in days { is_needed(day.loads, day.opening, needs[i..], 0) } {
+    result is none
+  }
+
   last = try days.find_last_where(day => not day.loads.is_empty())
   needed = level_to_last(days[last..].map(day => day.need)) - days[last].opening
   spare = total_pounds(days[last].loads) - needed
@@ -407,6 +407,47 @@ fn pounds_to_keep(days: [PlannedDay]) -> Int {
 fn lay_out(needs: [Need], supply: Supply, caps: [Size] = []) -> List<PlannedDay> {
   proved require are_booked_in_order(needs, supply.latest_feed)
 
+  claim result.map(day => day.need) == needs
+  claim levels_follow(result, supply.stock)
+  claim fits_the_bins(result, supply.bin_space)
+  claim crowds_no_booking(result, needs, supply.stock, supply.bin_space)
+  claim keeps_feed_order(result, supply.latest_feed)
+  claim every i, day in result { fits_between_bookings(day.loads, needs[..i], needs[i..]) }
+  claim every day in result { day.need.is_open() or day.loads.is_empty() }
+  claim has_no_small_load(result, supply.smallest_load)
+  claim every i, day in result {
+    is_needed(day.loads, day.opening, needs[i..], supply.smallest_load)
+  }
+
+  claim every i, day in result {
+    has_no_feed_late(day.loads, day.opening, needs[i..], supply.smallest_load)
+  }
+
+  claim every i, day in result { keeps_withdrawal_clear(day.loads, day.opening, needs[i..]) }
+  claim every i, day in result {
+    counts_bookings_in_margin(day.loads, day.opening, needs[i..])
+  }
+
+  claim if are_due_in_order(needs) {
+    every i, day in result {
+      has_no_feed_early(
+        day.loads,
+        day.opening,
+        needs[i..],
+        feed_reached(needs[..i], supply.latest_feed),
+      )
+    }
+  }
+
+  // These are the two harms: birds that go hungry, and feed that's paid for and never eaten.
+  claim if can_be_fed(needs, supply.stock, supply.bin_space, supply.smallest_load) {
+    every day in result { not day.runs_dry() }
+  }
+
+  claim if result.any(day => not day.loads.is_empty()) {
+    result[result.size - 1].closing() < level_unaided(needs, 0) + margin_with(supply.smallest_load)
+  }
+
   var days = List<PlannedDay>(), level = supply.stock, latest_feed = supply.latest_feed
   for i, need in needs {
     invariant keeps_feed_order(days, supply.latest_feed)
@@ -416,20 +457,30 @@ fn lay_out(needs: [Need], supply: Supply, caps: [Size] = []) -> List<PlannedDay>
       and is_not_past_bookings(latest_feed, needs[i..])
     invariant every j, day in days { fits_between_bookings(day.loads, needs[..j], needs[j..]) }
 
+    invariant has_no_small_load(days, supply.smallest_load)
+    invariant every j, day in days {
+      is_needed(day.loads, day.opening, needs[j..], supply.smallest_load)
+    }
+
     invariant crowds_no_booking(days, needs, supply.stock, supply.bin_space)
     invariant level >= level_unaided(needs[..i], supply.stock)
     invariant level == level_unaided(needs[..i], supply.stock)
       or level <= space_beside_bookings(needs[i..], supply.bin_space)
 
-    invariant if can_be_fed(needs, supply.stock, supply.bin_space) {
+    invariant if can_be_fed(needs, supply.stock, supply.bin_space, supply.smallest_load) {
       level >= lacking_while_closed(needs[i..]) and every day in days { not day.runs_dry() }
     }
 
     invariant if days.any(day => not day.loads.is_empty()) {
-      level < max(lacking_for(needs[i..]), level_unaided(needs[..i], 0)) + order_step
+      level
+        < max(lacking_for(needs[i..]), level_unaided(needs[..i], 0))
+          + margin_with(supply.smallest_load)
     }
 
-    invariant every j, day in days { has_no_feed_late(day.loads, day.opening, needs[j..]) }
+    invariant every j, day in days {
+      has_no_feed_late(day.loads, day.opening, needs[j..], supply.smallest_load)
+    }
+
     invariant every j, day in days { keeps_withdrawal_clear(day.loads, day.opening, needs[j..]) }
     invariant every j, day in days {
       counts_bookings_in_margin(day.loads, day.opening, needs[j..])
@@ -459,7 +510,7 @@ fn lay_out(needs: [Need], supply: Supply, caps: [Size] = []) -> List<PlannedDay>
     usual = if need.is_open() { order_size(needs[i..], level, supply, latest_feed) } else { 0 }
     cap = caps.get(days.count(day => not day.loads.is_empty()))
     pounds = size_for_the_mill(usual, cap, needs[i..], level, supply)
-    loads = split_by_feed(pounds, needs[i..], level, latest_feed)
+    loads = split_by_feed(pounds, needs[i..], level, latest_feed, supply.smallest_load)
     if loads.last() is some(last) { latest_feed = last.feed }
     if need.booked.last() is some(last) { latest_feed = last.feed }
     spec reached = feed_reached(needs[..i], supply.latest_feed)
@@ -498,8 +549,8 @@ fn order_size(ahead: [Need], level: Size, supply: Supply, latest_feed: Feed) -> 
 
   claim result == 0 or level + result <= space_beside_bookings(ahead, supply.bin_space)
   claim result == 0 or level + result < lacking_for(ahead) + order_step
-  claim result == 0 or can_precede_bookings(level + result, ahead)
-  claim if has_room_for_stretch(ahead, supply.bin_space) {
+  claim result == 0 or can_precede_bookings(level + result, ahead, 0)
+  claim if has_room_for_stretch(ahead, supply.bin_space, 0) {
     level + result >= ahead[0].eats + lacking_while_closed(ahead[1..])
   }
 
@@ -535,6 +586,24 @@ fn headroom_of(bin_space: Size) -> Size { rounded_down(bin_space / 20) }
 // Makes a small order up to the mill's smallest load. It's resized or moved if that feeds the
 // birds longer, or keeps it to one truck and out of the headroom.
 fn size_for_the_mill(usual: Size, cap: Size?, ahead: [Need], level: Size, supply: Supply) -> Size {
+  require not ahead.is_empty()
+  proved require usual == 0 or ahead[0].is_open()
+
+  claim if supply.smallest_load == 0 { result == usual }
+  claim result == 0 or (ahead[0].is_open() and result >= supply.smallest_load)
+  claim if supply.smallest_load > 0 and result > 0 {
+    level + result <= space_beside_bookings(ahead, supply.bin_space)
+      and can_precede_bookings(level + result, ahead, supply.smallest_load)
+      and level < lacking_for(ahead)
+      and (result == supply.smallest_load or level + result < lacking_for(ahead) + order_step)
+  }
+
+  claim if supply.smallest_load > 0
+      and ahead[0].is_open()
+      and has_room_for_stretch(ahead, supply.bin_space, supply.smallest_load) {
+    level + result >= ahead[0].eats + lacking_while_closed(ahead[1..])
+  }
+
   smallest = supply.smallest_load
   if smallest == 0 or not ahead[0].is_open() { return usual }
   to_finish = rounded_up(level_to_last(ahead) - level)
@@ -544,7 +613,11 @@ fn size_for_the_mill(usual: Size, cap: Size?, ahead: [Need], level: Size, supply
   to_next_chance = rounded_up(ahead[0].eats + level_to_open_day(ahead[1..]) - level)
   least = max(smallest, min(most, to_next_chance))
   var sizes: List<Size> = if to_next_chance == 0 { [0] } else { [] }
-  for pounds in least..=most by order_step { sizes.push(pounds) }
+  for pounds in least..=most by order_step {
+    invariant every size in sizes { least <= size <= most or (size == 0 and to_next_chance == 0) }
+
+    sizes.push(pounds)
+  }
 
   room = rounded_down(highest_level(ahead, supply.bin_space) - level)
   comfortable = max(usual, min(room - headroom_of(supply.bin_space), supply.truck))
@@ -577,6 +650,20 @@ fn later_chances(ahead: [Need], level: Size, supply: Supply) -> List<Chance> {
 // No order is larger than this, even to keep the birds fed. Ahead of a booking, it may be over the
 // usual order by as much as making that up could add.
 fn most_to_order(ahead: [Need], level: Size, bin_space: Size, smallest: SmallestLoad) -> Size {
+  require not ahead.is_empty() and ahead[0].is_open()
+
+  claim result == 0 or level + result <= space_beside_bookings(ahead, bin_space)
+  claim every pounds in max(1, smallest)..=result {
+    if level + pounds < lacking_for(ahead) + margin_with(smallest) {
+      can_precede_bookings(level + pounds, ahead, smallest)
+    }
+  }
+
+  spec short = ahead[0].eats + lacking_while_closed(ahead[1..]) - level
+  claim if short > 0 and has_room_for_stretch(ahead, bin_space, smallest) {
+    result >= max(short, smallest)
+  }
+
   room = rounded_down(highest_level(ahead, bin_space) - level)
   most = min(room, limit_of_earlier_feed(ahead, level) else room)
   usual = usual_before_booking(ahead, level, room) else return most
@@ -584,9 +671,9 @@ fn most_to_order(ahead: [Need], level: Size, bin_space: Size, smallest: Smallest
 }
 
 // What `split_by_feed` needs to know of an order, which brings the bins to `pounds`.
-spec fn can_precede_bookings(pounds: Int, ahead: [Need]) -> Bool {
+spec fn can_precede_bookings(pounds: Int, ahead: [Need], smallest: Int) -> Bool {
   feed = earliest_booked(ahead)
-  stays_in_its_days(feed, pounds, ahead)
+  stays_in_its_days(feed, pounds, ahead, margin_with(smallest))
     and (feed is :withdrawal or can_be_earlier_feed(pounds, ahead))
 }
 
@@ -620,7 +707,8 @@ fn limit_of_earlier_feed(ahead: [Need], level: Size) -> Size? {
   }
 
   claim if result is some(limit) {
-    every pounds in 1..=limit { can_be_earlier_feed(level + pounds, ahead) }
+    limit % order_step == 0
+      and every pounds in 1..=limit { can_be_earlier_feed(level + pounds, ahead) }
   }
 
   last = try ahead.find_last_where(need => need.has_earlier_feed_booked())
@@ -694,6 +782,10 @@ fn earliest_booked(needs: [Need]) -> Feed {
 
 // A load that's made up never goes on to a feed that the program doesn't have.
 fn last_feed_due(needs: [Need], latest_feed: Feed) -> Feed {
+  claim not result.is_before(latest_feed)
+    and every need in needs { not result.is_before(need.feed) }
+  claim result == latest_feed or needs.any(need => need.feed == result)
+
   var last = latest_feed
   for need in needs {
     if last.is_before(need.feed) { last = need.feed }
@@ -705,21 +797,33 @@ fn last_feed_due(needs: [Need], latest_feed: Feed) -> Feed {
 // What's in the bins is eaten first. So each feed gets what's still lacking up to its last day, and
 // a feed that has been passed gets nothing. The last that's in order with the bookings gets the
 // rest.
-fn split_by_feed(pounds: Size, ahead: [Need], level: Size, latest_feed: Feed) -> List<Load> {
+fn split_by_feed(
+  pounds: Size,
+  ahead: [Need],
+  level: Size,
+  latest_feed: Feed,
+  smallest: Size,
+) -> List<Load> {
   proved require is_not_past_bookings(latest_feed, ahead)
-  proved require pounds == 0 or can_precede_bookings(level + pounds, ahead)
+  proved require pounds == 0 or can_precede_bookings(level + pounds, ahead, smallest)
 
   claim pounds_in(result) == pounds and result.is_empty() == (pounds == 0)
   claim is_in_order(result, latest_feed)
   claim if are_due_in_order(ahead) { has_no_feed_early(result, level, ahead, latest_feed) }
   claim keeps_withdrawal_clear(result, level, ahead)
   claim counts_bookings_in_margin(result, level, ahead)
-  claim has_no_feed_late(result, level, ahead)
+  claim has_no_feed_late(result, level, ahead, smallest)
   claim every load in result { is_not_past_bookings(load.feed, ahead) }
 
   if pounds == 0 { return [] }
   (booked, due) = (earliest_booked(ahead), last_feed_due(ahead, latest_feed))
   last_feed = if due.is_before(booked) { due } else { booked }
+  prove if due.is_before(booked) {
+    due_through(ahead, due) == ahead.sum(need => need.eats)
+      and due_through(ahead, booked) == ahead.sum(need => need.eats)
+      and pounds_booked(ahead, due) == 0
+      and pounds_booked(ahead, booked) >= 0
+  }
 
   // The other feeds are rounded up, but never into the day before the withdrawal days.
   most = if last_feed is :withdrawal and eaten_before_margin(ahead) is some(eaten) {

@@ -21,6 +21,7 @@ pub data Outlook {
 
 pub fn Outlook.of(flock: Flock, today: Date) -> Outlook {
   spec needs = result.plan.map(day => day.need)
+  spec smallest = flock.setup.smallest_load
 
   // Each day that's past has a level, and the plan has every other day before pickup, in turn.
   claim every age in 0..=max_age { (age < result.levels.size) == is_past(flock, today, age) }
@@ -37,6 +38,7 @@ pub fn Outlook.of(flock: Flock, today: Date) -> Outlook {
   claim orders.levels_follow(result.plan, result.stock)
 
   claim orders.fits_the_bins(result.plan, flock.setup.bin_space)
+  claim orders.has_no_small_load(result.plan, smallest)
   claim every day in result.plan {
     day.loads.is_empty() or flock.setup.is_mill_day(day.need.age)
   }
@@ -56,7 +58,8 @@ pub fn Outlook.of(flock: Flock, today: Date) -> Outlook {
   claim orders.are_booked_in_order(needs, flock.latest_feed())
   claim orders.keeps_feed_order(result.plan, flock.latest_feed())
   claim every i, day in result.plan {
-    orders.has_no_feed_late(day.loads, day.opening, needs[i..])
+    orders.has_no_feed_late(day.loads, day.opening, needs[i..], smallest)
+      and orders.is_needed(day.loads, day.opening, needs[i..], smallest)
       and orders.has_no_feed_early(
         day.loads,
         day.opening,
@@ -69,13 +72,15 @@ pub fn Outlook.of(flock: Flock, today: Date) -> Outlook {
   }
 
   // These are the two harms, as the screens ask about them.
-  claim if orders.can_be_fed(needs, result.stock, flock.setup.bin_space) {
+  claim if orders.can_be_fed(needs, result.stock, flock.setup.bin_space, smallest) {
     result.first_dry_day() is none
   }
 
   claim if result.plan.any(day => not day.loads.is_empty()) {
-    result.leftover() < orders.level_unaided(needs, 0) + 500
+    result.leftover() < orders.level_unaided(needs, 0) + max(500, smallest)
   }
+
+  claim if smallest == 0 { orders.made_up_load(result.plan) is none }
 
   // The plan never goes back before today, or on past pickup.
   claim every day in result.plan {

@@ -10,9 +10,10 @@ pub type FlockSize = Int where 1 <= it <= 200_000, "Enter from 1 to 200,000 bird
 pub type PickupAge = Int where 1 <= it <= max_age, "Enter an age from 1 to 70 days."
 pub type Volume = Int where 1000 <= it <= 1_000_000, "Enter from 1,000 to 1,000,000 lb."
 pub type Notice = Int where 0 <= it <= 7, "Enter from 0 to 7 days."
+
 pub type SmallestLoad = Int
   where 0 <= it <= 1_000_000 and it % 500 == 0,
-  "Enter a multiple of 500 lb, from 0 up to what a truck holds."
+    "Enter a multiple of 500 lb, from 0 up to what a truck holds."
 
 pub type PlacementDate = Date where 1900 <= it.year <= 2200, "Enter a date from 1900 to 2200."
 
@@ -108,7 +109,11 @@ pub proof fn program_is_in_order(setup: Setup, earlier: Age, later: Age) {
 }
 
 // Figures that are each in range, but can't be right together.
-pub type Conflict = overfull_at_placement | smallest_load_over_truck | finisher_before_grower | weight_falls(week: Int)
+pub type Conflict =
+  | overfull_at_placement
+  | smallest_load_over_truck
+  | finisher_before_grower
+  | weight_falls(week: Int)
 
 pub fn Setup.find_conflict(self) -> Conflict? {
   claim if result is none { @smallest_load <= @truck }
