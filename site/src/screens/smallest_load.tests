@@ -1,9 +1,13 @@
 // What Today and Feed show once the mill has a smallest load.
 import test_tabs { BrowserTab, css }
-import ../pages { deliveries, figures, house_on_day, open_with, warnings, with_booking }
+import ../pages {
+  deliveries, figures, house_on_day, open_with, typical_house, warnings, with_booking,
+}
+import ../rules/examples { pounds }
 import ../rules/feed { Feed }
 import ../rules/flock { Flock }
 import ../rules/setup { Setup, SmallestLoad }
+import ../rules/target { Target, Week }
 
 with test_tabs
 
@@ -71,8 +75,8 @@ test "a delivery's feeds count together" {
   ]
 }
 
-fn booked_for_thursday(level: Int, pounds: Int) -> Flock {
-  with_booking(house_on_day(42, :withdrawal, level, notice: 3), 3, :withdrawal, pounds)
+fn booked_for_thursday(level: Int, amount: Int) -> Flock {
+  with_booking(house_on_day(42, :withdrawal, level, notice: 3), 3, :withdrawal, amount)
 }
 
 test "a booking that's a little short calls for a whole load, until she changes it" {
@@ -144,4 +148,21 @@ test "a dry day that a short load wouldn't help isn't put down to the smallest l
   var flock = house_on_day(42, :withdrawal, 11_000)
   flock.change_setup(Setup { ..flock.setup, mill_days: [:monday] })
   expect advice(open_at_least(12_000, flock))[0].ends_with("ask for an extra delivery.")
+}
+
+test "the largest house gets no small load, even when every suggestion has to give some up" {
+  set_time_limit(120s)
+  (intake, truck, smallest) = each((640, 174_500, 173_500), (2000, 1_000_000, 1_000_000))
+  setup = Setup {
+    ..typical_house(0),
+    placed: 200_000,
+    pickup_age: 70,
+    bin_space: 1_000_000,
+    truck,
+    target: Target { weeks: List.filled(11, Week { weight: pounds(100), intake }) },
+  }
+
+  loads = open_at_least(smallest, Flock(setup)).texts(css(".deliveries tbody strong"))
+  expect loads.size >= 20
+  expect loads.all(load => (load.replace(",", "").to_int() else 0) >= smallest)
 }
