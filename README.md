@@ -47,6 +47,13 @@ less what the birds are reckoned to have eaten. Each later level follows from th
 none falls on the day of a booking that counts, or sooner than the notice from today. Each such
 booking either fits the bins, or finds no more in them than it would if nothing were suggested.
 
+**No suggestion is smaller than the mill's smallest load.** It's proved, counting all of a
+delivery's feeds together, and so is that a plan with no load under it is the one that 0 gives. A
+load is suggested only if the birds lack something, and has 500 lb to spare only if it's just the
+smallest load. With 0, neither warning mentions the smallest load. That the suggestion before a
+made-up load gives up all it can is only tested, against a search of small houses, and so are the
+date and the pounds in those warnings.
+
 **Only she changes a booking, and no load counts twice.** It's proved that saving or erasing a page,
 dismissing an alert, changing the setup, and closing or reopening a flock all leave its bookings
 alone, and that none of them is refused because of one. Booking, moving or canceling a load changes
@@ -64,8 +71,10 @@ forecast, no suggested feed but Withdrawal is left for the withdrawal days or th
 With what's booked, a suggestion doesn't take a feed 500 lb past its own days, unless it comes
 before a booking of that feed and only lasts until an order can follow a booking. Nor does it take
 booked earlier feed into the withdrawal margin, unless it only lasts until such a booking. Both
-exceptions are to within 500 lb. The warnings about feed that will run into the withdrawal days, and
-about a feed that was logged or booked too early, are only tested.
+exceptions are to within 500 lb. With a smallest load, a feed that's booked or is the last one due
+may go past its days by less than that load instead, but no further into the margin. The warnings
+about feed that will run into the withdrawal days, and about a feed that was logged or booked too
+early, are only tested.
 
 **Flocks are compared only at equal ages.** It's proved that the flock's figure, those that it's
 averaged against and the side-by-side rows are all taken at one age, and that a flock which wasn't
@@ -77,12 +86,12 @@ These are proved too:
 
 - If the birds eat what's forecast, the plan never lets the bins run dry, provided that there's
   enough until the first day that it can order for, and room for each stretch between such days with
-  500 lb to spare. That room is beside the bookings, and before the margin while earlier feed is
-  booked. That no other way of ordering within the limits feeds them longer is only tested, against
-  a search of small houses.
+  500 lb to spare, or the smallest load if that's more. That room is beside the bookings, and before
+  the margin while earlier feed is booked. That no other way of ordering within the limits feeds
+  them longer is only tested, against a search of small houses.
 - It orders only for the mill's days. Finding those from the calendar is only tested.
-- A plan that suggests anything expects less than 500 lb to be left at pickup, beyond what the
-  bookings alone would leave in bins that began empty.
+- A plan that suggests anything expects less than 500 lb to be left at pickup, or less than the
+  smallest load if that's more, beyond what the bookings alone would leave in bins that began empty.
 - A day's feed is the company's figure for that many birds, scaled by the curve's bend and by the
   appetite that the bin readings show. The birds that are forecast are no more than are alive, and
   no fewer than a loss of 2 in 1,000 for each day of age would leave. Their exact number is only
@@ -199,17 +208,19 @@ to the rules and show are only tested, mostly against figures that were worked o
   under it is left just as it would be with 0.
 - A small load is made up rather than dropped, and the later suggestions shrink to match. If that
   would leave more at pickup, the suggestion before the last gives up as much of the difference as
-  it can, and then the one before that. The loads after it may then come sooner.
+  it can, and then the one before that. The loads after it may then come sooner. It keeps the
+  smallest load, what the birds need until the next, and any feed that a booking in between passes.
 - The extra is whichever feed is due next, or the program's last. Before a booking it can't be a
   later feed than the booking's, so a made-up load may take Starter or Grower past its days.
 - Making up never overfills the bins, crowds a booking or breaks the withdrawal margin. A load that
   doesn't fit yet waits, even if that uses the spare day. It takes the top twentieth of the bins
   only if the birds would otherwise go hungry.
-- Earlier suggestions are resized so that a later one will fit in time. If none can, she gets the
-  dry warning, which names the day to ask for a short load.
+- Earlier suggestions are resized so that a later one will fit in time. If that can't be done, she
+  gets the dry warning, which names the day to ask for a short load if one would fit.
 - When making a load up is why 500 lb or more will be left, the leftover warning gives its date and
   the pounds that the birds need from it, and says nothing of changing or canceling. If a booking
-  would leave 500 lb or more even with a short load, the warning names them both.
+  would leave 500 lb or more even with a short load, the warning names them both. Once she books
+  a made-up load, it's a booking like any other, and the warning names it as one.
 
 ## The code
 

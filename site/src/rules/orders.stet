@@ -372,6 +372,8 @@ fn shared_sizes(needs: [Need], supply: Supply) -> List<Size> {
   var caps = sizes_of(days), best = List<Size>()
   while giver >= 0 {
     spare = rounded_down(made_up_load(days)?.spare else break)
+
+    // Later suggestions have been capped by this much already, to no avail so far.
     offered = sizes_of(days).sum() - caps.sum()
     pounds = total_pounds(days[giver].loads)
     cap = max(pounds - (spare - offered), max(supply.smallest_load, pounds_to_keep(days[giver..])))
@@ -624,6 +626,9 @@ fn size_for_the_mill(usual: Size, cap: Size?, ahead: [Need], level: Size, supply
   wanted = if usual == 0 { 0 } else { max(least, min(usual, cap else usual)) }
   chances = later_chances(ahead, level, supply)
   reach = lookahead.reaches(chances, smallest / order_step, to_finish / order_step)
+
+  // Feeding the birds comes first. Then an order is enlarged, cut or put off, in that order, before
+  // it takes the headroom or a second truck.
   sizes.min_by(pounds => {
     fed = reach[min(pounds, to_finish) / order_step]
     (-fed, pounds > comfortable, pounds < wanted, (pounds - wanted).abs())
