@@ -50,9 +50,9 @@ booking either fits the bins, or finds no more in them than it would if nothing 
 **No suggestion is smaller than the mill's smallest load.** It's proved, counting all of a
 delivery's feeds together, and so is that a plan with no load under it is the one that 0 gives. A
 load is suggested only if the birds lack something, and has 500 lb to spare only if it's just the
-smallest load. With 0, neither warning mentions the smallest load. That the suggestion before a
-made-up load gives up all it can is only tested, against a search of small houses, and so are the
-date and the pounds in those warnings.
+smallest load. With 0, the rules find nothing for a warning to put down to it. That the suggestion
+before a made-up load gives up all it can is only tested, against a search of small houses. The
+dates and the pounds in the warnings about the smallest load are only tested too.
 
 **Only she changes a booking, and no load counts twice.** It's proved that saving or erasing a page,
 dismissing an alert, changing the setup, and closing or reopening a flock all leave its bookings
@@ -197,8 +197,9 @@ to the rules and show are only tested, mostly against figures that were worked o
   that's rounded up so that the birds last until that booking.
 - At the last chance before a booking of a later feed, the earlier feeds are topped up if they're
   short by more than a day, and there's room for more than a day of them.
-- The warning of leftover feed names the last booking, and that of earlier feed in the withdrawal
-  days names the last booking of such feed. That of feed eaten too early names the feed's first.
+- The warning of leftover feed names the last booking, unless the smallest load is the cause. That
+  of earlier feed in the withdrawal days names the last booking of such feed. That of feed eaten too
+  early names the feed's first.
 
 ## The mill's smallest load
 
