@@ -47,34 +47,43 @@ less what the birds are reckoned to have eaten. Each later level follows from th
 none falls on the day of a booking that counts, or sooner than the notice from today. Each such
 booking either fits the bins, or finds no more in them than it would if nothing were suggested.
 
-**No suggestion is smaller than the mill's smallest load.** It's proved, counting all of a
-delivery's feeds together, and so is that a plan with no load under it is the one that 0 gives. A
-load is suggested only if the birds lack something, and has 500 lb to spare only if it's just the
-smallest load. With 0, the rules find nothing for a warning to put down to it. That the suggestion
-before a made-up load gives up all it can is only tested, against a search of small houses. The
-dates and the pounds in the warnings about the smallest load are only tested too.
+**No suggestion is smaller than the mill's smallest load.** That's proved, counting all of a
+delivery's feeds together. It isn't proved of each truck, so a suggestion that needs two may be too
+small to split between them. It's also proved that:
+
+- If the plan for a smallest load of 0 has no load that's too small, that plan is used unchanged.
+- A load is suggested only if the birds would run out before pickup without more. It brings less
+  than 500 lb beyond what they need, unless it's exactly the smallest load.
+
+That the suggestion before a made-up load gives up all it can is only tested, against a search of
+small houses. So are the dates and the pounds in the warnings about the smallest load.
 
 **Only she changes a booking, and no load counts twice.** It's proved that saving or erasing a page,
 dismissing an alert, changing the setup, and closing or reopening a flock all leave its bookings
 alone, and that none of them is refused because of one. Booking, moving or canceling a load changes
 nothing else. A booking is accepted, and counts, just when the rules below say so. One that counts
-is in the plan in full, on a day that has no logged delivery. The bins' past levels and the figures
-that are compared depend only on the setup and the log. That the results do, and that each unfilled
-booking which doesn't count has a warning, is only tested.
+is in the plan in full, on a day that has no logged delivery. That covers only a load that comes on
+its booked day: one that comes early does count twice, until she cancels the booking or its day goes
+by. It's proved that bookings don't affect the bins' past levels or the comparisons. That they don't
+affect a flock's results, and that each one that's set aside has a warning, is only tested.
 
 **Feeds stay in their proper order:** Starter, Grower, Finisher, Withdrawal. It's proved that the
-log never has a feed on a later day than one that should follow it, and that the suggestions and the
-bookings that count go on in order from the last feed delivered. No feed is suggested until there's
-enough for the days before its own, apart from those of a feed that the log or a booking has already
-gone past. Withdrawal alone may start early, by a day and less than 500 lb. If the birds eat what's
-forecast, no suggested feed but Withdrawal is left for the withdrawal days or the day before them.
-With what's booked, a suggestion doesn't take a feed 500 lb past its own days, unless it comes
-before a booking of that feed and only lasts until an order can follow a booking. Nor does it take
-booked earlier feed into the withdrawal margin, unless it only lasts until such a booking. Both
-exceptions are to within 500 lb. With a smallest load, a feed that's booked or is the last one due
-may go past its days by less than that load instead, but no further into the margin. The warnings
-about feed that will run into the withdrawal days, and about a feed that was logged or booked too
-early, are only tested.
+log never goes back to an earlier feed, and that the suggestions and the bookings that count go on
+in order from the last feed delivered. If the birds eat what's forecast, it's also proved that:
+
+- No feed is suggested too early. There's enough for the earlier feeds' days first, unless the log
+  or a booking has already gone past them. Withdrawal alone may start early, by a day and less than
+  500 lb.
+- No suggested feed but Withdrawal is left for the withdrawal days or the day before them, which is
+  the withdrawal margin. A suggestion doesn't push booked earlier feed into those days either,
+  except by less than 500 lb so that the birds last until that booking.
+- A suggestion takes a feed less than 500 lb past its own days, counting what's booked. There are
+  two exceptions. Before a booking of that feed, it may bring enough to last until she can order
+  again after a booking. And a feed that's booked, or is the program's last, may go over by less
+  than the smallest load, which can be several days' feed.
+
+Feed that she logs or books herself can still be eaten too early, or in the withdrawal days. The
+warnings about that are only tested.
 
 **Flocks are compared only at equal ages.** It's proved that the flock's figure, those that it's
 averaged against and the side-by-side rows are all taken at one age, and that a flock which wasn't
@@ -84,14 +93,17 @@ compared. That they're the latest six is only tested, and so is the chart.
 
 These are proved too:
 
-- If the birds eat what's forecast, the plan never lets the bins run dry, provided that there's
-  enough until the first day that it can order for, and room for each stretch between such days with
-  500 lb to spare, or the smallest load if that's more. That room is beside the bookings, and before
-  the margin while earlier feed is booked. That no other way of ordering within the limits feeds
-  them longer is only tested, against a search of small houses.
+- If the birds eat what's forecast, the plan never lets the bins run dry, on two conditions. There
+  has to be enough until the first day that it can order for. And from each such day to the next,
+  the feed that the birds need has to fit with 500 lb to spare, or the smallest load if that's more.
+  It has to fit in the bins beside the bookings, and before the margin while earlier feed is booked.
+  A large smallest load often fails that condition. The bins may then run dry, with a warning, even
+  where another way of ordering would have fed the birds.
 - It orders only for the mill's days. Finding those from the calendar is only tested.
 - A plan that suggests anything expects less than 500 lb to be left at pickup, or less than the
-  smallest load if that's more, beyond what the bookings alone would leave in bins that began empty.
+  smallest load if that's more. That's on top of what the bookings alone would leave, if the bins
+  were empty now. So with a smallest load it may leave nearly a whole load, even where another plan
+  would leave almost none.
 - A day's feed is the company's figure for that many birds, scaled by the curve's bend and by the
   appetite that the bin readings show. The birds that are forecast are no more than are alive, and
   no fewer than a loss of 2 in 1,000 for each day of age would leave. Their exact number is only
@@ -116,10 +128,15 @@ These are proved too:
 
 It's proved that working out the bins' past levels, a flock's figure or the water alert can't panic.
 The other proofs, including the plan's, say nothing about a call that panics. No proof says that
-real birds will eat or grow as forecast. The pickup forecast, the warnings of a level or a booking
-that the bins can't hold, which booking a warning names, the last day to order, the reminder of
-unsaved pages, saving, backup files, the download of an unreadable book, and what the screens pass
-to the rules and show are only tested, mostly against figures that were worked out by hand.
+real birds will eat or grow as forecast.
+
+No proof keeps a suggestion to one truck, leaves the top of the bins free or keeps a day's feed
+spare. Those are only tested, and REVIEWS.md has cases where a smallest load breaks the first two.
+
+These are only tested too, mostly against figures that were worked out by hand: the pickup forecast,
+the warnings of a level or a booking that the bins can't hold, which booking a warning names, the
+last day to order, the reminder of unsaved pages, saving, backup files, the download of an
+unreadable book, and what the screens pass to the rules and show.
 
 ## Where the brief was silent
 
