@@ -55,7 +55,7 @@ hungry.**
   crowds neither booking and ends the dry warning. It leaves just what a smallest load of 0 does,
   and the ticket says that feed left over is better than hungry birds.
 - Seen: 39,500 lb today, and "The bins will run dry on Sat, Mar 6. The mill's smallest load is too
-  much for Fri, Mar 5." This was rare: one plan in 30,000.
+  much for Fri, Mar 5." It was one of about 15,000 such plans that I searched.
 
 **4. After an unreadable book, a half-filled page turns up in a different flock.**
 
