@@ -73,7 +73,7 @@ test "the feeds that are queried are those that a line of sacks would bring out 
     on_order: List<Load> = flock.bookings.get(date_of(age)) else []
     for load in came { _ = first_days.get_or_insert(load.feed, age) }
     for load in on_order { _ = first_bookings.get_or_insert(load.feed, age) }
-    if age == max(17, outlook.levels.size) {
+    if age == max(17, today) {
       late_sacks = line.count(sack => sack.0 != :withdrawal)
     }
 
@@ -93,9 +93,7 @@ test "the feeds that are queried are those that a line of sacks would bring out 
 
   expect queried(flock, today) == named(first_days, early)
   expect queried_bookings(flock, today) == named(first_bookings, early_booked)
-  if not outlook.plan.is_empty() {
-    expect outlook.late_for_withdrawal(flock) == 500 * late_sacks
-  }
+  expect outlook.late_for_withdrawal(flock) == 500 * late_sacks
 }
 
 fn named(first_days: Map<Feed, Int>, early: Set<Feed>) -> List<Text> {

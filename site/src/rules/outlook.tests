@@ -168,6 +168,34 @@ test "booking some of the suggestions, in any order, never calls for a warning" 
   }
 }
 
+type FedDay = Int where 0 <= it <= 19
+type Binful = Int where 1 <= it <= 10_000
+
+test "saving a delivery that fits never lessens the warning of earlier feed, or holds it back" (
+  past: List<(FedDay, Feed, Binful, Binful?)>,
+  today: FedDay,
+  feed: Feed,
+  amount: Binful,
+  level: Binful?,
+) {
+  var flock = logged([])
+  for (age, kind, came, bin_reading) in past {
+    if age >= today { continue }
+    flock.record(age, Day { ..delivery(kind, came), bin_reading }) catch _ { continue }
+  }
+
+  before = on_day(flock, today)
+  if before.overfull_day(flock) is not none or before.stock >= 10_000 { return }
+  late = before.late_for_withdrawal(flock)
+
+  // Before the withdrawal days, a level may rightly show that the earlier feed will be gone.
+  page = delivery(feed, min(amount, 10_000 - before.stock))
+  bin_reading = if today >= 17 { level } else { none }
+  flock.record(today, Day { ..page, bin_reading }) catch _ { return }
+  after = on_day(flock, today)
+  expect after.late_for_withdrawal(flock) >= late and after.overfull_day(flock) is none
+}
+
 test "any log that's accepted has an outlook, however odd its figures" (
   pages: List<(Age, Entry)>,
   placed: FlockSize,
