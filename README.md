@@ -82,8 +82,11 @@ in order from the last feed delivered. If the birds eat what's forecast, it's al
   again after a booking. And a feed that's booked, or is the program's last, may go over by less
   than the smallest load, which can be several days' feed.
 
-Feed that she logs or books herself can still be eaten too early, or in the withdrawal days. The
-warnings about that are only tested.
+Feed that she logs or books herself can still be eaten too early, or in the withdrawal days. It's
+proved that on a withdrawal day, the pounds to warn of are at least the earlier feed that's reckoned
+to have been there that morning, plus any that came. Nothing on that day's page changes the
+morning's share. Reckoning that share, showing the warning, and the warnings on the days before are
+only tested.
 
 **Flocks are compared only at equal ages.** It's proved that the flock's figure, those that it's
 averaged against and the side-by-side rows are all taken at one age, and that a flock which wasn't
@@ -166,6 +169,13 @@ unreadable book, and what the screens pass to the rules and show.
 - Earlier feed may be medicated, so it's ordered to run out a day before the withdrawal days,
   rounded down, and Withdrawal makes up the difference. With no withdrawal days there's no margin.
   The warning of earlier feed in the bins counts from the real first withdrawal day.
+- Until a withdrawal day is over, that warning counts the earlier feed that was there that morning
+  or came that day, whatever its page has. The morning's level is as it stood the night before. If
+  the page's own level shows more, that counts instead. Saving today's delivery never hides the
+  warning if it fits the bins, though a booking that it fills or sets aside no longer counts.
+- On the last day of feeding, the warnings of empty bins, overfull bins and leftover feed still
+  apply once its page has a delivery or a level. Bins that end that day empty get no warning if, by
+  the book, the birds had all they needed.
 - No delivery is planned before day 0. Until the chicks come, if the feed on hand won't last to the
   mill's first day, the warning says to have Starter brought beforehand and to enter it in Setup.
 - A suggestion counts for nothing until it's booked or its delivery is logged. Today's stays until

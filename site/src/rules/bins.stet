@@ -1,6 +1,6 @@
 // Works out what has been in the bins, from the deliveries, the readings and what the birds eat.
 import ./day { Day }
-import ./feed { Feed, Load, Pounds }
+import ./feed { Feed, Load, Pounds, earlier_feed_in }
 import ./flock { Flock, agree_through }
 import ./growth
 import ./target { Age, max_age }
@@ -123,6 +123,27 @@ spec fn level_by_log(flock: Flock, age: Age, appetite: Appetite) -> Int {
   if flock.days[age]?.bin_reading is some(reading) { return reading }
   before = if age == 0 { flock.setup.opening_feed } else { level_by_log(flock, age - 1, appetite) }
   max(0, before + came_on(flock.days[age]) - eaten_on(flock, age, flock.live_at(age), appetite))
+}
+
+// What a day opened with, as it stood the night before, so that its own page can't change it.
+fn opening_on(flock: Flock, age: Age) -> Size {
+  if age == 0 { flock.setup.opening_feed } else { levels_through(flock, age - 1)[age - 1] }
+}
+
+// By the book, a day's birds needed more than was there that morning or came that day.
+pub fn fell_short_on(flock: Flock, age: Age) -> Bool {
+  eaten = eaten_on(flock, age, flock.live_at(age), appetite_by(flock, age))
+  opening_on(flock, age) + delivered_on(flock, age) < eaten
+}
+
+// The pounds of other feeds than Withdrawal that were there one morning, or came that day.
+pub fn earlier_feed_on(flock: Flock, age: Age) -> Int {
+  withdrawal = flock.days[..age].sum(withdrawal_on)
+  max(0, opening_on(flock, age) - withdrawal) + earlier_feed_in(flock.days[age]?.loads else [])
+}
+
+fn withdrawal_on(day: Day?) -> Int {
+  if day is some(page) { feed.total_of(page.loads, :withdrawal) } else { 0 }
 }
 
 // All the feed that has gone into the bins by the end of a day, less what's still there.

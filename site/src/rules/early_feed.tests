@@ -73,9 +73,7 @@ test "the feeds that are queried are those that a line of sacks would bring out 
     on_order: List<Load> = flock.bookings.get(date_of(age)) else []
     for load in came { _ = first_days.get_or_insert(load.feed, age) }
     for load in on_order { _ = first_bookings.get_or_insert(load.feed, age) }
-    if age == max(17, today) {
-      late_sacks = line.count(sack => sack.0 != :withdrawal)
-    }
+    if age == max(17, today) { late_sacks = line.count(sack => sack.0 != :withdrawal) }
 
     for load in came + on_order + outlook.loads_on(age) {
       line.append(List.filled(load.pounds / 500, (load.feed, first_bookings.has(load.feed))))

@@ -29,5 +29,10 @@ pub fn total_of(loads: [Load], feed: Feed) -> Int {
   loads.sum(load => if load.feed == feed { load.pounds } else { 0 })
 }
 
+// Every feed before Withdrawal may be medicated.
+pub fn earlier_feed_in(loads: [Load]) -> Int {
+  loads.sum(load => if load.feed is :withdrawal { 0 } else { load.pounds })
+}
+
 expect Feed.all == [:starter, :grower, :finisher, :withdrawal]
 expect Feed.grower.is_before(:finisher) and not Feed.grower.is_before(:grower)

@@ -2,7 +2,7 @@
 import time { Date }
 import ./bins
 import ./bookings
-import ./feed { Feed, Load, total_of, total_pounds }
+import ./feed { Feed, Load, earlier_feed_in, total_of, total_pounds }
 import ./flock { Flock }
 import ./growth
 import ./orders { Need, PlannedDay, Supply }
@@ -13,6 +13,10 @@ pub data Outlook {
   levels: List<Size>,
   stock: Size,
   plan: List<PlannedDay>,
+
+  // Today, until the birds have had their last feed. Its own page may take it out of the plan, but
+  // they go on eating, so the warnings still count it.
+  feeding_day: Age?,
 
   // One bird's, in hundredths of a pound.
   pickup_weight: Int,
@@ -28,6 +32,10 @@ pub fn Outlook.of(flock: Flock, today: Date) -> Outlook {
   claim result.plan.size == max(0, flock.setup.pickup_age - result.levels.size)
   claim every i, need in needs {
     need.age == result.levels.size + i and is_need_of(flock, today, need)
+  }
+
+  claim every age in 0..flock.setup.pickup_age {
+    if is_today(flock, today, age) { result.feeding_day == age }
   }
 
   // The levels run unbroken from placement, through the log, and on through the plan.
@@ -104,6 +112,7 @@ pub fn Outlook.of(flock: Flock, today: Date) -> Outlook {
     levels,
     stock,
     plan: orders.plan(needs_from(flock, today, start), supply),
+    feeding_day: feeding_day_of(flock, today),
     pickup_weight: growth.weight_at(flock, setup.pickup_age),
     pickup_birds: birds_expected(flock, setup.pickup_age),
   }
@@ -119,6 +128,12 @@ spec fn is_past(flock: Flock, today: Date, age: Age) -> Bool {
     or (flock.days[age] is some(page) and (page.loads.size > 0 or page.bin_reading is not none))
 }
 
+spec fn is_today(flock: Flock, today: Date, age: Age) -> Bool {
+  flock.pickup is none
+    and age == flock.setup.age_on(today)
+    and every later in age + 1..=max_age { flock.days[later] is none }
+}
+
 spec fn is_need_of(flock: Flock, today: Date, need: Need) -> Bool {
   appetite = bins.appetite_by(flock, flock.setup.pickup_age)
   need.feed == flock.setup.feed_at(need.age)
@@ -132,11 +147,21 @@ spec fn is_need_of(flock: Flock, today: Date, need: Need) -> Bool {
 // morning's losses doesn't cancel the afternoon's truck.
 fn first_day_to_plan(flock: Flock, today: Date) -> Int {
   past_pickup = flock.setup.pickup_age + 1
-  age = max(flock.setup.age_on(today), flock.last_logged() else 0)
+  age = day_reached(flock, today)
   if flock.pickup is not none or age >= past_pickup { return past_pickup }
   is_settled =
     flock.days[age] is some(day) and (day.bin_reading is not none or not day.loads.is_empty())
   if is_settled { age + 1 } else { age }
+}
+
+// The log can be ahead of a clock that has been set back.
+fn day_reached(flock: Flock, today: Date) -> Int {
+  max(flock.setup.age_on(today), flock.last_logged() else 0)
+}
+
+fn feeding_day_of(flock: Flock, today: Date) -> Age? {
+  age = day_reached(flock, today)
+  if flock.pickup is none and age < flock.setup.pickup_age { age } else { none }
 }
 
 fn needs_from(flock: Flock, today: Date, start: Int) -> List<Need> {
@@ -200,8 +225,13 @@ pub fn Outlook.leftover(self) -> Int {
   @plan.last()?.closing() else @stock
 }
 
-// Bins that are empty before the chicks come haven't run out.
-pub fn Outlook.has_run_out(self) -> Bool { @levels.last() == 0 and @days_of_feed() == 0 }
+// Bins that are empty before the chicks come haven't run out, nor have those that the birds just
+// finish on their last day.
+pub fn Outlook.has_run_out(self, flock: Flock) -> Bool {
+  age = @feeding_day else return false
+  if @levels.last() != 0 { return false }
+  if @plan.is_empty() { bins.fell_short_on(flock, age) } else { @days_of_feed() == 0 }
+}
 
 pub fn Outlook.first_dry_day(self) -> Age? {
   claim (result is none) == every day in @plan { not day.runs_dry() }
@@ -230,15 +260,27 @@ pub fn Outlook.day_for_short_load(self, flock: Flock) -> Age? {
 // The first day since the last reading that ended with more in the bins than they hold. Every level
 // after it is too high, so the plan orders too little.
 pub fn Outlook.overfull_day(self, flock: Flock) -> Int? {
-  if @plan.is_empty() { return none }
+  if @feeding_day is none { return none }
   since = flock.days.find_last_where(day => day?.bin_reading is not none) else 0
   since + try @levels[since..].find_where(level => level > flock.setup.bin_space)
 }
 
-// The pounds of other feeds that will still be there on a withdrawal day, or are booked for one.
+// The pounds of other feeds that are there on a withdrawal day that isn't over, or come on one.
 pub fn Outlook.late_for_withdrawal(self, flock: Flock) -> Int {
-  if @plan.all(day => day.need.feed is not :withdrawal) { return 0 }
+  // The harm would be medicated feed that's eaten on a withdrawal day, with nothing said.
+  claim if @feeding_day is some(today)
+      and 0 < flock.setup.pickup_age - today <= flock.setup.withdrawal_days {
+    result >= bins.earlier_feed_on(flock, today)
+  }
+
+  age = @feeding_day else return 0
+  if flock.setup.withdrawal_days == 0 { return 0 }
   var left = earlier_feed_in(bins.contents(flock, @stock))
+  if flock.setup.feed_at(age) is :withdrawal {
+    to_come = @plan.sum(day => earlier_feed_in(day.arriving()))
+    return max(left, bins.earlier_feed_on(flock, age)) + to_come
+  }
+
   for day in @plan {
     left += earlier_feed_in(day.arriving())
     if day.need.feed is not :withdrawal { left = max(0, left - day.need.eats) }
@@ -246,8 +288,6 @@ pub fn Outlook.late_for_withdrawal(self, flock: Flock) -> Int {
 
   left
 }
-
-fn earlier_feed_in(loads: [Load]) -> Int { total_pounds(loads) - total_of(loads, :withdrawal) }
 
 // The newest feed is eaten last, so these are the bookings to cut if there's too much.
 pub fn Outlook.last_booking(self) -> Age? { @plan.last_where(day => day.is_booked())?.need.age }

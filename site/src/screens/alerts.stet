@@ -61,7 +61,7 @@ pub view OrderAlert(flock: Flock, outlook: Outlook, age_today: Int) {
 }
 
 pub view FeedAlerts(flock: Flock, outlook: Outlook, age_today: Int) {
-  if outlook.has_run_out() {
+  if outlook.has_run_out(flock) {
     <Alert tone="danger" icon={icons.triangle_alert} title="By the book, the bins are empty.">
       "If they are, call the mill now. If they aren't, log any missing delivery or today's bin "
       "level before you order."
@@ -195,7 +195,7 @@ view SurplusAlerts(flock: Flock, outlook: Outlook) {
       }
     </Alert>
   }
-  if not outlook.plan.is_empty() and outlook.leftover() >= orders.order_step {
+  if outlook.feeding_day is not none and outlook.leftover() >= orders.order_step {
     <Alert
       tone="warning"
       icon={icons.wheat}

@@ -87,5 +87,5 @@ test "whatever today's page has, she's warned of just what the birds will meet" 
     expected.push("About {left.with_commas()} lb of feed will be left over.")
   }
 
-  expect warnings(open_with([flock])) == expected
+  expect alerts(open_with([flock], address: "/feed")) == expected
 }

@@ -1,4 +1,4 @@
-// Shows that the feed eaten by an age doesn't depend on any later page.
+// Shows that what the bins had at an age doesn't depend on any later page.
 part of bins
 
 pub proof fn eaten_ignores_later_pages(a: Flock, b: Flock, age: Age) {
@@ -8,6 +8,17 @@ pub proof fn eaten_ignores_later_pages(a: Flock, b: Flock, age: Age) {
 
   appetite_ignores_later_pages(a, b, age)
   level_ignores_later_pages(a, b, age, appetite_by(a, age))
+}
+
+// So nothing that's saved on a day's page takes away the earlier feed that was there that morning.
+pub proof fn page_only_adds_earlier_feed(before: Flock, after: Flock, age: Age) {
+  require age > 0 and agree_through(before, after, age - 1) and before.days[age] is none
+
+  claim earlier_feed_on(after, age)
+    == earlier_feed_on(before, age) + earlier_feed_in(after.days[age]?.loads else [])
+
+  appetite_ignores_later_pages(before, after, age - 1)
+  level_ignores_later_pages(before, after, age - 1, appetite_by(before, age - 1))
 }
 
 proof fn appetite_ignores_later_pages(a: Flock, b: Flock, age: Age) {
