@@ -1,0 +1,60 @@
+// How the bin levels move the pounds a day on Feed. It's day 36, and the company's figure is
+// 9,528 lb.
+import test_tabs { BrowserTab, css }
+import ../pages { figures, open_with, typical_house, warnings }
+import ../rules/day { Day }
+import ../rules/examples { delivery, logged }
+import ../rules/flock { Flock }
+import ../rules/setup { Setup }
+
+with test_tabs
+
+fn house_with(days: [(Int, Day)]) -> Flock {
+  logged(days, setup: Setup { ..typical_house(36), opening_feed: 20_000 })
+}
+
+// Days 29 to 35 need 59,640 lb, so the last level is true only if 40,000 lb more has come.
+fn with_a_load_missing() -> Flock {
+  house_with([
+    (24, delivery(:grower, 48_000)),
+    (28, Day { bin_reading: 20_000 }),
+    (29, delivery(:finisher, 30_000)),
+    (35, Day { bin_reading: 30_360 }),
+  ])
+}
+
+// What's eaten a day, and what's still to order.
+fn forecast(tab: BrowserTab) -> List<Text> {
+  tab.click("Feed")
+  figures(tab)[1..3].map(figure => "{figure.split_text(" | ").list()[1]}")
+}
+
+const off_the_log = "The bin levels of days 28 and 35 are 40,000 lb off the log."
+
+test "a load that's forgotten or logged twice is warned of, and doesn't change the forecast" {
+  tab = open_with([with_a_load_missing()])
+  expect forecast(tab) == ["9,528 lb", "109,000 lb"] and warnings(tab) == [off_the_log]
+  expect tab.has_text(
+    css(".notice"),
+    "Check the levels, and look for a missing or doubled delivery.",
+  )
+
+  for (age, is_doubled) in [(33, false), (34, true)] {
+    tab.visit("/?day={age}")
+    tab.type("Finisher", "40,000")
+    tab.click("Save day {age}")
+    expect forecast(tab) == ["9,528 lb", "109,000 lb"]
+    expect warnings(tab).join(" ") == if is_doubled { off_the_log } else { "" }
+  }
+}
+
+test "levels that are only a little off the log pass as appetite" {
+  var flock = with_a_load_missing()
+  flock.record(33, delivery(:finisher, 40_000))
+  is_read_twice = each(false, true)
+  if is_read_twice { flock.record(34, Day { bin_reading: 39_672 }) }
+  flock.record(35, Day { bin_reading: if is_read_twice { 34_360 } else { 36_360 } })
+  tab = open_with([flock])
+  expect forecast(tab)[0] == if is_read_twice { "9,099 lb" } else { "8,890 lb" }
+  expect warnings(tab) == []
+}
