@@ -67,3 +67,31 @@ test "birds that eat just what's expected whenever there's feed have the usual a
 
   expect appetite_by(logged(pages), 20) == 1000
 }
+
+type Slip = Int where -9000 <= it <= 9000
+type Gap = Int where 1 <= it <= 5
+type Gaps = List<Gap> where 1 <= it.size <= 3
+
+// The level is truly 5,000 lb each time, and the birds eat 2,200 lb a day where 2,000 is expected.
+fn read_after(gaps: [Int], last_slip: Int = 0) -> Flock {
+  var pages: List<(Int, Day)> = [(0, Day { bin_reading: 5000 })], age = 0
+  for i, gap in gaps {
+    age += gap
+    came = 2200 * gap + if i == gaps.size - 1 { last_slip } else { 0 }
+    page = if came > 0 { delivery(:starter, came) } else { Day {} }
+    pages.push((age, Day { ..page, bin_reading: 5000 }))
+  }
+
+  logged(pages)
+}
+
+test "a large slip between two levels leaves the appetite as it was without them" (
+  gaps: Gaps,
+  slip: Slip,
+) {
+  last = gaps[gaps.size - 1]
+  off = (max(0, 2200 * last + slip) - 2000 * last).abs()
+  if off <= max(500 * last, 1000) { return }
+  expect appetite_by(read_after(gaps, last_slip: slip), 20)
+    == appetite_by(read_after(gaps[..gaps.size - 1]), 20)
+}
