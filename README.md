@@ -111,6 +111,9 @@ These are proved too:
   appetite that the bin readings show. The birds that are forecast are no more than are alive, and
   no fewer than a loss of 2 in 1,000 for each day of age would leave. Their exact number is only
   tested.
+- The latest two levels are found to disagree with the log just when the rule below says so, and
+  then the later one leaves the appetite as it was. The days and pounds in the warning are only
+  tested.
 - The curve starts on target, and its bend changes only on a day with a sample. One that's taken n
   days after the last, or after placement, closes n parts in n + 3 of the gap. So after day 0 it
   pulls at least a quarter of the way, rounded down, and never past itself. A sample counts as
@@ -147,6 +150,11 @@ unreadable book, and what the screens pass to the rules and show.
 - A house's bins count as one store, whose oldest feed is eaten first. A bin level is for the end of
   its day, and replaces the estimate. Two of them also adjust the flock's appetite, by up to 25%.
   The days next to a level of 0 can raise it but not lower it, since the birds may have gone without.
+- Two levels in a row disagree with the log if the feed that went between them is off what the
+  flock's curve expects by more than a quarter, and also by more than a tenth of what the bins hold.
+  Next to a level of 0, only too much counts. Such a stretch doesn't move the appetite, though its
+  levels still replace the estimate. While an open flock's latest two disagree, Today and Feed say
+  so. **A smaller slip passes as appetite, and a real change this large is taken for a slip.**
 - A log that puts more in the bins than they hold gets a warning, until it's corrected or a level is
   logged. Meanwhile the warnings about too much feed, including a booking that won't fit, are held
   back.

@@ -8,7 +8,7 @@ import ./target { Age, max_age }
 part proofs/bins
 
 // What a flock eats, in thousandths of what its number and its size would suggest. The limits keep
-// a delivery that was never logged from wrecking the forecast.
+// a run of small slips in the log from wrecking the forecast.
 pub type Appetite = Int where 750 <= it <= 1250
 
 const usual_appetite = 1000
@@ -32,7 +32,7 @@ pub fn eaten_on(flock: Flock, age: Age, birds: Int, appetite: Appetite) -> Int {
 }
 
 // Compares the feed that really went, between the first reading and the last one up to `age`, with
-// what was expected to go.
+// what was expected to go. It leaves out a stretch that disagrees with the log.
 pub fn appetite_by(flock: Flock, age: Age) -> Appetite {
   claim result == appetite_by_log(flock, age)
   claim never panics
@@ -46,6 +46,7 @@ pub fn appetite_by(flock: Flock, age: Age) -> Appetite {
     invariant expected == expected_over(flock, readings[..i])
 
     (went, due) = stretch(flock, readings[i - 1], readings[i])
+    if disagrees(went, due, flock.setup.bin_space) { continue }
     really += went
     expected += due
   }
@@ -53,6 +54,35 @@ pub fn appetite_by(flock: Flock, age: Age) -> Appetite {
   // Bins are read by eye. Adding half their size to both sides mutes the error in a short stretch.
   ballast = flock.setup.bin_space / 2
   ((really + ballast) * usual_appetite / (expected + ballast)).clamp(750, 1250)
+}
+
+// A difference this large is more likely a slip in the log than a change in the birds.
+fn disagrees(went: Int, expected: Int, bin_space: Size) -> Bool {
+  (went - expected).abs() > max(expected / 4, bin_space / 10)
+}
+
+// The days of two levels in a row, and how far the feed that went is from what was expected.
+pub data Disagreement { first: Age, last: Age, pounds: Int }
+
+// This is of the latest two levels up to `age`.
+pub fn disagreement_by(flock: Flock, age: Age) -> Disagreement? {
+  spec read = readings_in(flock.days[..age + 1])
+  claim (result is none)
+    == (read.size < 2 or agrees_with_log(flock, read[read.size - 2], read[read.size - 1]))
+
+  readings = readings_by(flock, age)
+  if readings.size < 2 { return none }
+  (from, to) = (readings[readings.size - 2], readings[readings.size - 1])
+  (went, expected) = stretch(flock, from, to)
+  if not disagrees(went, expected, flock.setup.bin_space) { return none }
+  Disagreement { first: from.age, last: to.age, pounds: (went - expected).abs() }
+}
+
+// The harm would be a slip in the log that's taken for the birds' appetite.
+pub proof fn disagreement_leaves_the_appetite(flock: Flock, age: Age) {
+  require age > 0 and disagreement_by(flock, age) is not none
+
+  claim appetite_by(flock, age) == appetite_by(flock, age - 1)
 }
 
 // The feed that went from one reading to the next, and the feed that was expected to.
@@ -197,13 +227,15 @@ spec fn appetite_by_log(flock: Flock, age: Age) -> Int {
   )
 }
 
-// These two add up the stretches from each reading to the next.
+// These two add up the stretches from each reading to the next that agree with the log.
 spec fn went_over(flock: Flock, readings: [Reading]) -> Int {
   claim result.abs() <= 300_000_000 * readings.size
 
   last = readings.size - 1
   if last < 1 { return 0 }
-  went_over(flock, readings[..last]) + went_between(flock, readings[last - 1], readings[last])
+  (from, to) = (readings[last - 1], readings[last])
+  went_over(flock, readings[..last])
+    + if agrees_with_log(flock, from, to) { went_between(flock, from, to) } else { 0 }
 }
 
 spec fn expected_over(flock: Flock, readings: [Reading]) -> Int {
@@ -211,8 +243,16 @@ spec fn expected_over(flock: Flock, readings: [Reading]) -> Int {
 
   last = readings.size - 1
   if last < 1 { return 0 }
+  (from, to) = (readings[last - 1], readings[last])
   expected_over(flock, readings[..last])
-    + expected_between(flock, readings[last - 1].age, readings[last].age)
+    + if agrees_with_log(flock, from, to) { expected_between(flock, from.age, to.age) } else { 0 }
+}
+
+// The feed that went is within a quarter of what was expected, or a tenth of what the bins hold.
+spec fn agrees_with_log(flock: Flock, from: Reading, to: Reading) -> Bool {
+  expected = expected_between(flock, from.age, to.age)
+  off = (went_between(flock, from, to) - expected).abs()
+  4 * off <= expected or 10 * off <= flock.setup.bin_space
 }
 
 // A stretch that begins or ends with the bins empty never counts for less than was expected.

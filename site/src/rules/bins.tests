@@ -22,9 +22,33 @@ test "two readings show that a flock eats more than expected" {
   expect levels_through(flock, 6)[6] == 2300
 }
 
-test "a delivery that was never logged cuts the appetite by no more than a quarter" {
+test "a delivery that was never logged doesn't cut the appetite" {
   flock = logged([(0, Day { bin_reading: 1000 }), (5, Day { bin_reading: 9000 })])
-  expect appetite_by(flock, 5) == 750
+  expect appetite_by(flock, 5) == 1000
+  expect disagreement_by(flock, 5) == Disagreement { first: 0, last: 5, pounds: 18_000 }
+}
+
+test "a run of small slips cuts the appetite by no more than a quarter" {
+  flock = logged(List.filled_by(8, age => (age, Day { bin_reading: 9000 - 1000 * age })))
+  expect appetite_by(flock, 7) == 750 and disagreement_by(flock, 7) is none
+}
+
+// The birds are expected to eat 2,000 lb a day, and a tenth of the bins is 1,000 lb.
+fn off_by(first_level: Int, days: Int, came: Int, last_level: Int) -> Int? {
+  last = Day { ..delivery(:starter, came), bin_reading: last_level }
+  disagreement_by(logged([(0, Day { bin_reading: first_level }), (days, last)]), 20)?.pounds
+}
+
+test "levels disagree only if they're off by over a quarter, and by over a tenth of the bins" {
+  expect [5999, 6000, 10_000, 10_001].map(came => off_by(5000, 4, came, 5000))
+    == [2001, none, none, 2001]
+  expect [999, 1000, 3000, 3001].map(came => off_by(5000, 1, came, 5000))
+    == [1001, none, none, 1001]
+}
+
+test "next to a level of 0, only too much feed disagrees" {
+  expect off_by(0, 4, 2000, 1000) is none and off_by(1000, 4, 1000, 0) is none
+  expect off_by(0, 4, 12_000, 1000) == 3000 and off_by(1000, 4, 10_000, 0) == 3000
 }
 
 test "heavier birds eat more, and none eat on the day of pickup" {

@@ -2,6 +2,7 @@
 import icons { Drawing, Icon }
 import ../calendar
 import ../refusals
+import ../rules/bins
 import ../rules/bookings
 import ../rules/early_feed
 import ../rules/flock { Flock }
@@ -91,6 +92,7 @@ pub view FeedAlerts(flock: Flock, outlook: Outlook, age_today: Int) {
       }
     </Alert>
   }
+  <DisagreementAlert flock={flock}/>
   <SetAsideAlerts flock={flock}/>
   <EarlyFeedAlerts flock={flock} outlook={outlook} age_today={age_today}/>
   if outlook.overfull_day(flock) is some(age) {
@@ -104,6 +106,21 @@ pub view FeedAlerts(flock: Flock, outlook: Outlook, age_today: Int) {
   } else {
     <SurplusAlerts flock={flock} outlook={outlook}/>
   }
+}
+
+view DisagreementAlert(flock: Flock) {
+  if flock.pickup is not none { return }
+
+  off = bins.disagreement_by(flock, flock.setup.pickup_age) else return
+
+  <Alert
+    tone="warning"
+    icon={icons.triangle_alert}
+    title="The bin levels of days {off.first} and {off.last} are {words.pounds(off.pounds)} off the log."
+  >
+    "Check the levels, and look for a missing or doubled delivery. "
+    <DayLink age={off.first}/> " " <DayLink age={off.last}/>
+  </Alert>
 }
 
 view SetAsideAlerts(flock: Flock) {

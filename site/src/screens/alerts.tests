@@ -27,7 +27,8 @@ test "a drop in drinking is flagged as it's logged, and stays until it's dismiss
 
 test "the alert stays while the birds go on drinking too little" {
   readings = [450, 450, 450, 300, 300]
-  pages = List.filled_by(5, age => (age, Day { water: readings[age], bin_reading: 8000 }))
+  fed = Day { ..delivery(:starter, 2000), bin_reading: 8000 }
+  pages = List.filled_by(5, age => (age, Day { ..fed, water: readings[age] }))
   tab = open_with([logged(pages, setup: placed_days_ago(5))])
   tab.type("Water drunk (gal)", "290")
   tab.click("Save day 5")
@@ -197,7 +198,7 @@ test "a delivery that the bins couldn't have held is flagged, until a level is l
   expect alerts(tab) == ["By the book, the bins had more than they hold on day 10."]
   tab.type("Bin level (lb) All bins, at day's end", "9000")
   tab.click("Save day 10")
-  expect alerts(tab) == []
+  expect alerts(tab) == ["The bin levels of days 9 and 10 are 10,074 lb off the log."]
 }
 
 type Truckload = Int where 1 <= it <= 20_000

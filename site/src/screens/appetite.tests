@@ -3,8 +3,8 @@
 import test_tabs { BrowserTab, css }
 import ../pages { figures, open_with, typical_house, warnings }
 import ../rules/day { Day }
-import ../rules/examples { delivery, logged }
-import ../rules/flock { Flock }
+import ../rules/examples { delivery, logged, pounds }
+import ../rules/flock { Flock, Pickup }
 import ../rules/setup { Setup }
 
 with test_tabs
@@ -46,6 +46,17 @@ test "a load that's forgotten or logged twice is warned of, and doesn't change t
     expect forecast(tab) == ["9,528 lb", "109,000 lb"]
     expect warnings(tab).join(" ") == if is_doubled { off_the_log } else { "" }
   }
+}
+
+test "the warning lasts until a later level agrees with the log, or the flock is closed" {
+  var flock = with_a_load_missing()
+  if each(false, true) {
+    flock.record(36, Day { bin_reading: 21_000 })
+  } else {
+    flock.close(36, Pickup { weight: pounds(500), leftover: 30_000 })
+  }
+
+  expect warnings(open_with([flock])) == []
 }
 
 test "levels that are only a little off the log pass as appetite" {
