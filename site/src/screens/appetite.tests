@@ -1,5 +1,5 @@
-// How the bin levels move the pounds a day on Feed. It's day 36, and the company's figure is
-// 9,528 lb.
+// How the bin levels and the samples move the pounds a day on Feed. It's day 36, and the company's
+// figure is 9,528 lb.
 import test_tabs { BrowserTab, css }
 import ../pages { figures, open_with, typical_house, warnings }
 import ../rules/day { Day }
@@ -68,4 +68,22 @@ test "levels that are only a little off the log pass as appetite" {
   tab = open_with([flock])
   expect forecast(tab)[0] == if is_read_twice { "9,099 lb" } else { "8,890 lb" }
   expect warnings(tab) == []
+}
+
+test "levels and a first sample that both say 10% over, or under, count once" {
+  (day_28, day_35, weight, right, pickup_weight) =
+    each((19_180, 13_576, 526, 10_481, "8.35 lb"), (28_420, 34_744, 430, 8575, "6.94 lb"))
+  flock = house_with([
+    (17, delivery(:grower, 48_000)),
+    (21, Day { bin_reading: 30_000 }),
+    (24, delivery(:grower, 40_000)),
+    (28, Day { bin_reading: day_28 }),
+    (29, delivery(:finisher, 30_000)),
+    (32, delivery(:finisher, 30_000)),
+    (35, Day { bin_reading: day_35, sample: pounds(weight) }),
+  ])
+  tab = open_with([flock])
+  expect figures(tab)[2].starts_with("Pickup forecast | {pickup_weight}")
+  eats = forecast(tab)[0].replace(",", "").replace(" lb", "").to_int() else panic("no figure")
+  expect (eats - right).abs() <= right / 50 and warnings(tab) == []
 }
