@@ -252,3 +252,26 @@ test "the largest figures that a book can hold have an outlook" {
   outlook = on_day(logged(List.filled_by(today, age => (age, page)), setup: setup), today)
   expect outlook.levels.size == today and outlook.pickup_birds == 200_000
 }
+
+type Percent = Int where 80 <= it <= 120
+data Checks { is_read: Bool, is_weighed: Bool }
+type CheckedDays = List<(FedDay, Checks)> where it.size <= 8
+
+test "birds that weigh and eat alike are fed between what the samples say and the truth" (
+  pace: Percent,
+  checks: CheckedDays,
+) {
+  setup = Setup { ..plain_setup(), pickup_age: 25, bin_space: 60_000, opening_feed: 60_000 }
+  var flock = Flock(setup)
+  for (age, done) in checks {
+    flock.record(age, Day {
+      bin_reading: if done.is_read { 60_000 - 20 * pace * (age + 1) } else { none },
+      sample: if done.is_weighed { pounds((100 + 10 * age) * pace / 100) } else { none },
+    })
+  }
+
+  // A sample is rounded down by as much as 1%, which is 20 lb a day.
+  eats = on_day(flock, 20).plan[0].need.eats
+  by_samples = 2 * growth.bend_at(flock, 20)
+  expect min(by_samples, 20 * pace) - 20 <= eats <= max(by_samples, 20 * pace) + 20
+}
