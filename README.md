@@ -111,6 +111,8 @@ These are proved too:
   appetite that the bin readings show. The birds that are forecast are no more than are alive, and
   no fewer than a loss of 2 in 1,000 for each day of age would leave. Their exact number is only
   tested.
+- Where the levels and the curve's bend since them point the same way, only the larger counts.
+  Otherwise the appetite counts in full.
 - The latest two levels are found to disagree with the log just when the rule below says so, and
   then the later one leaves the appetite as it was. The days and pounds in the warning are only
   tested.
@@ -155,7 +157,12 @@ unreadable book, and what the screens pass to the rules and show.
   Next to a level of 0, only too much counts. Such a stretch doesn't move the appetite, though its
   levels still replace the estimate. While an open flock's latest two disagree, Today and Feed say
   so. **A smaller slip passes as appetite, and a real change this large is taken for a slip.**
-- A log that puts more in the bins than they hold gets a warning, until it's corrected or a level is
+- If the levels say that the birds eat more, and a sample then bends the curve up, they're fed for
+  the larger of the two and not for both. It's the same for less. The curve is held against its
+  average over the days that the levels cover, and the weight forecast isn't affected. **So birds
+  that had a large appetite, and only then grew heavy, are fed too little until later levels show
+  it,** and the other way round. If the two point opposite ways, both count.
+ than they hold gets a warning, until it's corrected or a level is
   logged. Meanwhile the warnings about too much feed, including a booking that won't fit, are held
   back.
 - A sample pulls the curve 70% of the way after a week, and 25% after a day. One on day 0 doesn't

@@ -2,23 +2,50 @@
 import ./day { Day }
 import ./feed { Feed, Load, Pounds, earlier_feed_in }
 import ./flock { Flock, agree_through }
-import ./growth
+import ./growth { Bend }
 import ./target { Age, max_age }
 
 part proofs/bins
 
 // What a flock eats, in thousandths of what its number and its size would suggest. The limits keep
 // a run of small slips in the log from wrecking the forecast.
-pub type Appetite = Int where 750 <= it <= 1250
+pub type Rate = Int where 750 <= it <= 1250
 
-const usual_appetite = 1000
+// The rate that the bin levels measured, and the curve's average bend on the days that they cover.
+pub data Appetite { rate: Rate = 1000, bend: Bend = growth.on_target }
+
+const usual_appetite = Appetite {}
+
+// The levels can show that birds are heavy before a sample does. So as the curve bends the same
+// way, the rate gives up that much, until it's the usual one.
+pub fn Appetite.rate_at(self, bend: Bend) -> Rate {
+  // The harm would be one story that's counted twice. The birds are fed for just the larger of the
+  // two, to within the rounding of a rate.
+  spec by_levels = @rate * @bend
+  spec by_samples = 1000 * bend
+  claim if @rate >= 1000 and bend >= @bend {
+    0 <= max(by_levels, by_samples) - result * bend < bend
+  }
+
+  claim if @rate <= 1000 and bend <= @bend {
+    0 <= min(by_levels, by_samples) - result * bend < bend
+  }
+
+  // Stories that differ both count.
+  claim if (@rate >= 1000 and bend <= @bend) or (@rate <= 1000 and bend >= @bend) {
+    result == @rate
+  }
+
+  (@rate * @bend / bend).clamp(min(@rate, 1000), max(@rate, 1000))
+}
 
 data Reading { age: Age, level: Pounds }
 
 // The pounds that some birds eat in a day. They're taken off feed for the day of pickup.
 pub fn eaten_on(flock: Flock, age: Age, birds: Int, appetite: Appetite) -> Int {
-  // The intake is for a thousand birds, and the bend and the appetite are in thousandths.
-  spec exact = birds * flock.setup.target.intake_at(age) * growth.bend_at(flock, age) * appetite
+  // The intake is for a thousand birds, and the bend and the rate are in thousandths.
+  spec bent = growth.bend_at(flock, age)
+  spec exact = birds * flock.setup.target.intake_at(age) * bent * appetite.rate_at(bent)
   claim if age >= flock.setup.pickup_age { result == 0 }
   claim if age < flock.setup.pickup_age and birds >= 0 {
     (result * 1_000_000_000 - exact).abs() <= 500_000_000
@@ -28,37 +55,38 @@ pub fn eaten_on(flock: Flock, age: Age, birds: Int, appetite: Appetite) -> Int {
 
   if age >= flock.setup.pickup_age { return 0 }
   by_target = birds * flock.setup.target.intake_at(age)
-  (by_target * growth.bend_at(flock, age) * appetite + 500_000_000) / 1_000_000_000
+  bend = growth.bend_at(flock, age)
+  (by_target * bend * appetite.rate_at(bend) + 500_000_000) / 1_000_000_000
 }
 
 // Compares the feed that really went, between the first reading and the last one up to `age`, with
 // what was expected to go. It leaves out a stretch that disagrees with the log.
 pub fn appetite_by(flock: Flock, age: Age) -> Appetite {
-  claim result == appetite_by_log(flock, age)
+  claim result.rate == rate_by_log(flock, age) and result.bend == bend_by_log(flock, age)
   claim never panics
 
   readings = readings_by(flock, age)
   if readings.size < 2 { return usual_appetite }
 
-  var really = 0, expected = 0
+  var really = 0, expected = 0, bent = 0
   for i in 1..readings.size {
     invariant really == went_over(flock, readings[..i])
     invariant expected == expected_over(flock, readings[..i])
+    invariant bent == bent_over(flock, readings[..i])
 
-    (went, due) = stretch(flock, readings[i - 1], readings[i])
-    if disagrees(went, due, flock.setup.bin_space) { continue }
-    really += went
-    expected += due
+    stretch = stretch_of(flock, readings[i - 1], readings[i])
+    if stretch.disagrees(flock.setup.bin_space) { continue }
+    really += stretch.went
+    expected += stretch.expected
+    bent += stretch.bent
   }
 
   // Bins are read by eye. Adding half their size to both sides mutes the error in a short stretch.
   ballast = flock.setup.bin_space / 2
-  ((really + ballast) * usual_appetite / (expected + ballast)).clamp(750, 1250)
-}
-
-// A difference this large is more likely a slip in the log than a change in the birds.
-fn disagrees(went: Int, expected: Int, bin_space: Size) -> Bool {
-  (went - expected).abs() > max(expected / 4, bin_space / 10)
+  Appetite {
+    rate: ((really + ballast) * 1000 / (expected + ballast)).clamp(750, 1250),
+    bend: if expected > 0 { bent / expected } else { growth.on_target },
+  }
 }
 
 // The days of two levels in a row, and how far the feed that went is from what was expected.
@@ -73,9 +101,9 @@ pub fn disagreement_by(flock: Flock, age: Age) -> Disagreement? {
   readings = readings_by(flock, age)
   if readings.size < 2 { return none }
   (from, to) = (readings[readings.size - 2], readings[readings.size - 1])
-  (went, expected) = stretch(flock, from, to)
-  if not disagrees(went, expected, flock.setup.bin_space) { return none }
-  Disagreement { first: from.age, last: to.age, pounds: (went - expected).abs() }
+  stretch = stretch_of(flock, from, to)
+  if not stretch.disagrees(flock.setup.bin_space) { return none }
+  Disagreement { first: from.age, last: to.age, pounds: stretch.difference() }
 }
 
 // The harm would be a slip in the log that's taken for the birds' appetite.
@@ -85,21 +113,36 @@ pub proof fn disagreement_leaves_the_appetite(flock: Flock, age: Age) {
   claim appetite_by(flock, age) == appetite_by(flock, age - 1)
 }
 
-// The feed that went from one reading to the next, and the feed that was expected to.
-fn stretch(flock: Flock, from: Reading, to: Reading) -> (Int, Int) {
-  claim result == (went_between(flock, from, to), expected_between(flock, from.age, to.age))
+// The feed from one reading to the next. `bent` adds up each day's expected feed times its bend.
+data Stretch { went: Int, expected: Int, bent: Int }
 
-  var went = from.level - to.level, expected = 0
+fn stretch_of(flock: Flock, from: Reading, to: Reading) -> Stretch {
+  claim result.went == went_between(flock, from, to)
+  claim result.expected == expected_between(flock, from.age, to.age)
+  claim result.bent == bent_between(flock, from.age, to.age)
+
+  var went = from.level - to.level, expected = 0, bent = 0
   for day in from.age + 1..to.age + 1 {
     invariant went == from.level - to.level + delivered_between(flock, from.age, day - 1)
     invariant expected == expected_between(flock, from.age, day - 1)
+    invariant bent == bent_between(flock, from.age, day - 1)
 
+    eaten = eaten_on(flock, day, flock.live_at(day), usual_appetite)
     went += delivered_on(flock, day)
-    expected += eaten_on(flock, day, flock.live_at(day), usual_appetite)
+    expected += eaten
+    bent += eaten * growth.bend_at(flock, day)
   }
 
   // Birds that ran out may have wanted more than they got.
-  (if from.level == 0 or to.level == 0 { max(went, expected) } else { went }, expected)
+  if from.level == 0 or to.level == 0 { went = max(went, expected) }
+  Stretch { went, expected, bent }
+}
+
+fn Stretch.difference(self) -> Int { (@went - @expected).abs() }
+
+// A difference this large is more likely a slip in the log than a change in the birds.
+fn Stretch.disagrees(self, bin_space: Size) -> Bool {
+  @difference() > max(@expected / 4, bin_space / 10)
 }
 
 fn readings_by(flock: Flock, age: Age) -> List<Reading> {
@@ -216,8 +259,9 @@ pub fn delivered_of(flock: Flock, kind: Feed) -> Int {
   opening + feed.total_pounds(loads.filter(load => load.feed == kind))
 }
 
-// appetite_by again, without its loops, so that a proof can hold one flock's against another's.
-spec fn appetite_by_log(flock: Flock, age: Age) -> Int {
+// These two are appetite_by again, without its loops, so that a proof can hold one flock's against
+// another's.
+spec fn rate_by_log(flock: Flock, age: Age) -> Int {
   readings = readings_in(flock.days[..age + 1])
   if readings.size < 2 { return 1000 }
   half = flock.setup.bin_space / 2
@@ -227,7 +271,13 @@ spec fn appetite_by_log(flock: Flock, age: Age) -> Int {
   )
 }
 
-// These two add up the stretches from each reading to the next that agree with the log.
+spec fn bend_by_log(flock: Flock, age: Age) -> Int {
+  readings = readings_in(flock.days[..age + 1])
+  expected = expected_over(flock, readings)
+  if expected > 0 { bent_over(flock, readings) / expected } else { 1000 }
+}
+
+// These three add up the stretches from each reading to the next that agree with the log.
 spec fn went_over(flock: Flock, readings: [Reading]) -> Int {
   claim result.abs() <= 300_000_000 * readings.size
 
@@ -246,6 +296,16 @@ spec fn expected_over(flock: Flock, readings: [Reading]) -> Int {
   (from, to) = (readings[last - 1], readings[last])
   expected_over(flock, readings[..last])
     + if agrees_with_log(flock, from, to) { expected_between(flock, from.age, to.age) } else { 0 }
+}
+
+spec fn bent_over(flock: Flock, readings: [Reading]) -> Int {
+  claim 500 * expected_over(flock, readings) <= result <= 1500 * expected_over(flock, readings)
+
+  last = readings.size - 1
+  if last < 1 { return 0 }
+  (from, to) = (readings[last - 1], readings[last])
+  bent_over(flock, readings[..last])
+    + if agrees_with_log(flock, from, to) { bent_between(flock, from.age, to.age) } else { 0 }
 }
 
 // The feed that went is within a quarter of what was expected, or a tenth of what the bins hold.
@@ -272,7 +332,7 @@ spec fn readings_in(days: [Day?]) -> [Reading] {
   readings_in(days[..age]) + [Reading { age, level }]
 }
 
-// These two go from the end of one day to the end of another.
+// These three go from the end of one day to the end of another.
 spec fn delivered_between(flock: Flock, first: Age, last: Age) -> Int {
   claim 0 <= result <= 4_000_000 * last
 
@@ -287,7 +347,17 @@ spec fn expected_between(flock: Flock, first: Age, last: Age) -> Int {
   claim 0 <= result <= 750_000 * last
 
   if last <= first { return 0 }
-  expected_between(flock, first, last - 1) + eaten_on(flock, last, flock.live_at(last), 1000)
+  expected_between(flock, first, last - 1)
+    + eaten_on(flock, last, flock.live_at(last), usual_appetite)
+}
+
+spec fn bent_between(flock: Flock, first: Age, last: Age) -> Int {
+  spec expected = expected_between(flock, first, last)
+  claim 500 * expected <= result <= 1500 * expected
+
+  if last <= first { return 0 }
+  eaten = eaten_on(flock, last, flock.live_at(last), usual_appetite)
+  bent_between(flock, first, last - 1) + eaten * growth.bend_at(flock, last)
 }
 
 spec fn came_on(day: Day?) -> Int {

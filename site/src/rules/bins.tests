@@ -9,7 +9,7 @@ test "the level falls by what's eaten, rises by what's delivered, and stops at e
 
 test "a reading resets the level, but one alone says nothing of appetite" {
   flock = logged([(1, Day { bin_reading: 7000 })])
-  expect levels_through(flock, 2) == [6000, 7000, 5000] and appetite_by(flock, 2) == 1000
+  expect levels_through(flock, 2) == [6000, 7000, 5000] and appetite_by(flock, 2).rate == 1000
 }
 
 test "two readings show that a flock eats more than expected" {
@@ -18,19 +18,19 @@ test "two readings show that a flock eats more than expected" {
     (0, Day { ..delivery(:starter, 1000), bin_reading: 7000 }),
     (5, Day { ..delivery(:starter, 9000), bin_reading: 4500 }),
   ])
-  expect appetite_by(flock, 4) == 1000 and appetite_by(flock, 5) == 1100
+  expect appetite_by(flock, 4).rate == 1000 and appetite_by(flock, 5).rate == 1100
   expect levels_through(flock, 6)[6] == 2300
 }
 
 test "a delivery that was never logged doesn't cut the appetite" {
   flock = logged([(0, Day { bin_reading: 1000 }), (5, Day { bin_reading: 9000 })])
-  expect appetite_by(flock, 5) == 1000
+  expect appetite_by(flock, 5).rate == 1000
   expect disagreement_by(flock, 5) == Disagreement { first: 0, last: 5, pounds: 18_000 }
 }
 
 test "a run of small slips cuts the appetite by no more than a quarter" {
   flock = logged(List.filled_by(8, age => (age, Day { bin_reading: 9000 - 1000 * age })))
-  expect appetite_by(flock, 7) == 750 and disagreement_by(flock, 7) is none
+  expect appetite_by(flock, 7).rate == 750 and disagreement_by(flock, 7) is none
 }
 
 // The birds are expected to eat 2,000 lb a day, and a tenth of the bins is 1,000 lb.
@@ -53,13 +53,41 @@ test "next to a level of 0, only too much feed disagrees" {
 
 test "heavier birds eat more, and none eat on the day of pickup" {
   flock = logged([(7, Day { sample: pounds(187) })])
-  expect [6, 7, 19, 20].map(age => eaten_on(flock, age, 10_000, 1000)) == [2000, 2140, 2140, 0]
+  expect [6, 7, 19, 20].map(age => eaten_on(flock, age, 10_000, usual_appetite))
+    == [2000, 2140, 2140, 0]
+}
+
+// The levels say 10% over by day 5. A sample on day 7 takes the curve 70% of the way to itself.
+fn eaten_after_sample(hundredths: Int) -> List<Int> {
+  flock = logged([
+    (0, Day { bin_reading: 7000 }),
+    (5, Day { ..delivery(:starter, 9000), bin_reading: 4500 }),
+    (7, Day { sample: pounds(hundredths) }),
+  ])
+  [6, 7].map(age => eaten_on(flock, age, 10_000, appetite_by(flock, 7)))
+}
+
+test "a sample that agrees with the levels counts only past them, and from its own day" {
+  expect eaten_after_sample(187) == [2200, 2200] and eaten_after_sample(204) == [2200, 2280]
+}
+
+test "a sample that's on target, or light, doesn't undo levels that say more" {
+  expect eaten_after_sample(170) == [2200, 2200] and eaten_after_sample(153) == [2200, 2046]
+}
+
+test "a large appetite that's measured after a heavy sample is on top of it" {
+  // 12,270 lb went where 10,700 were expected.
+  flock = logged([
+    (7, Day { sample: pounds(187), bin_reading: 7000 }),
+    (12, Day { ..delivery(:starter, 9000), bin_reading: 3730 }),
+  ])
+  expect eaten_on(flock, 13, 10_000, appetite_by(flock, 13)) == 2354
 }
 
 test "birds that had nothing to eat aren't taken to have a small appetite" {
   // The 6,000 lb lasted three of these five days.
   flock = logged([(0, Day { bin_reading: 6000 }), (5, Day { bin_reading: 0 })])
-  expect appetite_by(flock, 5) == 1000
+  expect appetite_by(flock, 5).rate == 1000
 }
 
 test "bins that emptied sooner than expected still show a large appetite" {
@@ -69,7 +97,7 @@ test "bins that emptied sooner than expected still show a large appetite" {
     (3, delivery(:starter, 5500)),
     (5, Day { bin_reading: 0 }),
   ])
-  expect appetite_by(flock, 5) == 1100
+  expect appetite_by(flock, 5).rate == 1100
 }
 
 type Truckload = Int where 1 <= it <= 4000
@@ -89,7 +117,7 @@ test "birds that eat just what's expected whenever there's feed have the usual a
     pages.push((age, Day { ..page, bin_reading: if is_read { level } else { none } }))
   }
 
-  expect appetite_by(logged(pages), 20) == 1000
+  expect appetite_by(logged(pages), 20).rate == 1000
 }
 
 type Slip = Int where -9000 <= it <= 9000

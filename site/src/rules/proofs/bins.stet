@@ -34,6 +34,7 @@ proof fn stretches_ignore_later_pages(a: Flock, b: Flock, age: Age, readings: [R
 
   claim went_over(a, readings) == went_over(b, readings)
   claim expected_over(a, readings) == expected_over(b, readings)
+  claim bent_over(a, readings) == bent_over(b, readings)
 
   spec last = readings.size - 1
   if last >= 1 {
@@ -47,7 +48,9 @@ proof fn stretch_ignores_later_pages(a: Flock, b: Flock, first: Age, last: Age) 
 
   claim delivered_between(a, first, last) == delivered_between(b, first, last)
   claim expected_between(a, first, last) == expected_between(b, first, last)
+  claim bent_between(a, first, last) == bent_between(b, first, last)
 
+  growth.bend_ignores_later_pages(a, b, last)
   meal_ignores_later_pages(a, b, last, usual_appetite)
   if first < last { stretch_ignores_later_pages(a, b, first, last - 1) }
 }
