@@ -150,6 +150,32 @@ test "a dry day that a short load wouldn't help isn't put down to the smallest l
   expect advice(open_at_least(12_000, flock))[0].ends_with("ask for an extra delivery.")
 }
 
+// Each suggestion's date and pounds.
+fn suggested(tab: BrowserTab) -> List<Text> {
+  deliveries(tab).filter(row => row.ends_with("Suggested")).map(row => {
+    cells = row.split_text(" | ").list()
+    "{cells[0]}: {cells[3]}"
+  })
+}
+
+fn without_saturdays(take flock: Flock) -> Flock {
+  setup = Setup { ..flock.setup, mill_days: flock.setup.mill_days[..5] }
+  flock.change_setup(setup) catch _ { panic("it was refused") }
+  flock
+}
+
+test "a load that's too much for one truck and too little for two isn't suggested" {
+  tab = open_at_least(48_000, house_on_day(42, :withdrawal, 25_000))
+  expect suggested(tab) == ["Wed, Mar 3: 48,000"]
+  expect advice(tab) == [runs_dry("Sun, Mar 7", "Sat, Mar 6")]
+}
+
+test "another truck is suggested in place of a load that the mill won't send" {
+  tab = open_at_least(40_000, without_saturdays(house_on_day(35, :finisher, 48_000)))
+  expect suggested(tab) == ["Fri, Mar 5: 40,000", "Tue, Mar 9: 40,000", "Fri, Mar 12: 40,000"]
+  expect advice(tab) == [left_over("19,488", "20,512", "Fri, Mar 12")]
+}
+
 test "the largest house gets no small load, even when every suggestion has to give some up" {
   set_time_limit(120s)
   (intake, truck, smallest) = each((640, 174_500, 173_500), (2000, 1_000_000, 1_000_000))
