@@ -89,6 +89,15 @@ pub spec fn has_no_small_load(days: [PlannedDay], smallest: Int) -> Bool {
   every day in days { day.loads.is_empty() or pounds_in(day.loads) >= smallest }
 }
 
+// Each suggestion splits into trucks that carry from the smallest load up to a full truck.
+pub spec fn can_all_be_sent(days: [PlannedDay], truck: Int, smallest: Int) -> Bool {
+  every day in days { splits_into_trucks(pounds_in(day.loads), truck, smallest) }
+}
+
+spec fn splits_into_trucks(pounds: Int, truck: Int, smallest: Int) -> Bool {
+  any trucks: Int { trucks * smallest <= pounds <= trucks * truck and trucks >= 0 }
+}
+
 // A load is suggested only if the birds lack something. It's less than a step more than they lack,
 // or else it's just the mill's smallest.
 pub spec fn is_needed(loads: [Load], level: Int, ahead: [Need], smallest: Int) -> Bool {

@@ -91,8 +91,20 @@ fn lasts(level: Int, days: [Need]) -> Bool {
   true
 }
 
-fn is_sent(level: Int, pounds: Int, ahead: [Need], smallest: Int) -> Bool {
-  smallest == 0 or (pounds >= smallest and keeps_days(level, pounds, ahead, smallest))
+// The fewest trucks that the mill would send with these pounds, if any number would do.
+fn trucks_with(pounds: Int, supply: Supply) -> Int? {
+  for trucks in 0..=pounds {
+    if trucks * supply.smallest_load > pounds { break }
+    if pounds <= trucks * supply.truck { return trucks }
+  }
+
+  none
+}
+
+fn is_sent(level: Int, pounds: Int, ahead: [Need], supply: Supply) -> Bool {
+  smallest = supply.smallest_load
+  trucks_with(pounds, supply) is not none
+    and (smallest == 0 or keeps_days(level, pounds, ahead, smallest))
 }
 
 // For each day that the birds can be kept fed through, the lowest level that it can end at.
@@ -109,7 +121,7 @@ fn best_levels(needs: [Need], supply: Supply) -> List<Int> {
               and need.booked.is_empty()
               and leaves_room(level, pounds, needs[i..], supply.bin_space)
               and keeps_margin(level, pounds, needs[i..], 0)
-              and is_sent(level, pounds, needs[i..], supply.smallest_load)) {
+              and is_sent(level, pounds, needs[i..], supply)) {
           next.push(closing)
         }
       }
@@ -129,7 +141,7 @@ fn expect_limits(days: [PlannedDay], needs: [Need], supply: Supply) {
     expect day.need.is_mill_day and day.need.booked.is_empty() and pounds % 500 == 0
     expect leaves_room(day.opening, pounds, needs[i..], supply.bin_space)
     expect keeps_margin(day.opening, pounds, needs[i..], 499)
-    expect is_sent(day.opening, pounds, needs[i..], supply.smallest_load)
+    expect is_sent(day.opening, pounds, needs[i..], supply)
   }
 
   feeds = [Int(supply.latest_feed)].list()
@@ -155,14 +167,22 @@ test "the plan keeps every limit, and no other way of ordering feeds them longer
 }
 
 type Steps = Int where 1 <= it <= 8
-data House { rolls: Rolls, latest_feed: Feed, withdrawal_days: Die, bins: Tenths, stock: Hundreds }
+
+data House {
+  rolls: Rolls,
+  latest_feed: Feed,
+  withdrawal_days: Die,
+  bins: Tenths,
+  stock: Hundreds,
+  truck: Steps,
+}
 
 fn House.needs(self) -> List<Need> { needs_of(@rolls, @latest_feed, @withdrawal_days) }
 
 fn House.supply(self, smallest: Steps) -> Supply {
   Supply {
     bin_space: 2000 + 430 * @bins,
-    truck: max(3000, 500 * smallest),
+    truck: 500 * max(2, max(@truck, smallest)),
     smallest_load: 500 * smallest,
     stock: 170 * @stock,
     latest_feed: @latest_feed,

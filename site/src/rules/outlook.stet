@@ -47,6 +47,7 @@ pub fn Outlook.of(flock: Flock, today: Date) -> Outlook {
 
   claim orders.fits_the_bins(result.plan, flock.setup.bin_space)
   claim orders.has_no_small_load(result.plan, smallest)
+  claim orders.can_all_be_sent(result.plan, flock.setup.truck, smallest)
   claim every day in result.plan {
     day.loads.is_empty() or flock.setup.is_mill_day(day.need.age)
   }
