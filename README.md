@@ -47,13 +47,13 @@ less what the birds are reckoned to have eaten. Each later level follows from th
 none falls on the day of a booking that counts, or sooner than the notice from today. Each such
 booking either fits the bins, or finds no more in them than it would if nothing were suggested.
 
-**No suggestion is smaller than the mill's smallest load.** That's proved, counting all of a
-delivery's feeds together. It isn't proved of each truck, so a suggestion that needs two may be too
-small to split between them. It's also proved that:
+**The mill can send every suggestion.** It's proved that each one splits into trucks that carry from
+the smallest load up to a full truck, counting all of its feeds together. It's also proved that:
 
-- If the plan for a smallest load of 0 has no load that's too small, that plan is used unchanged.
+- If the mill can send the plan for a smallest load of 0, that plan is used unchanged.
 - A load is suggested only if the birds would run out before pickup without more. It brings less
-  than 500 lb beyond what they need, unless it's exactly the smallest load.
+  than 500 lb beyond what they need, unless each of its trucks has exactly the smallest load. Then
+  it brings less than one such load beyond it.
 
 That the suggestion before a made-up load gives up all it can is only tested, against a search of
 small houses. So are the dates and the pounds in the warnings about the smallest load.
@@ -101,7 +101,8 @@ These are proved too:
   the feed that the birds need has to fit with 500 lb to spare, or the smallest load if that's more.
   It has to fit in the bins beside the bookings, and before the margin while earlier feed is booked.
   A large smallest load often fails that condition. The bins may then run dry, with a warning, even
-  where another way of ordering would have fed the birds.
+  where another way of ordering would have fed the birds. The proof also takes the smallest load to
+  fit a truck, which Setup checks.
 - It orders only for the mill's days. Finding those from the calendar is only tested.
 - A plan that suggests anything expects less than 500 lb to be left at pickup, or less than the
   smallest load if that's more. That's on top of what the bookings alone would leave, if the bins
@@ -247,9 +248,10 @@ unreadable book, and what the screens pass to the rules and show.
 
 - It's a multiple of 500 lb, from 0 up to what a truck holds, and the next flock inherits it. A
   first flock and older books start with 0. She may book or log a load of any size.
-- No suggestion is under it, counting all of a delivery's feeds together. A plan that has no load
-  under it is left just as it would be with 0.
-- A small load is made up rather than dropped, and the later suggestions shrink to match. If that
+- Every suggestion splits into trucks that each carry from the smallest load up to a full truck,
+  counting all of its feeds together. If the plan for a smallest load of 0 does so, it's left as it
+  is.
+- A load that's too small for its trucks is made up rather than dropped, and the later suggestions shrink to match. If that
   would leave more at pickup, the suggestion before the last gives up as much of the difference as
   it can, and then the one before that. The loads after it may then come sooner. It keeps the
   smallest load, what the birds need until the next, and any feed that a booking in between passes.
@@ -259,7 +261,8 @@ unreadable book, and what the screens pass to the rules and show.
   doesn't fit yet waits, even if that uses the spare day. It takes the top twentieth of the bins
   only if the birds would otherwise go hungry.
 - Earlier suggestions are resized so that a later one will fit in time. If that can't be done, she
-  gets the dry warning, which names the day to ask for a short load if one would fit.
+  gets the dry warning, which names the day to ask for a short load if one would fit. That may be on
+  top of a full truck, if the bins have no room for two.
 - When making a load up is why 500 lb or more will be left, the leftover warning gives its date and
   the pounds that the birds need from it, and says nothing of changing or canceling. If a booking
   would leave 500 lb or more even with a short load, the warning names them both. Once she books

@@ -4,7 +4,7 @@ import ./bookings
 import ./day { Loads }
 import ./feed { Feed, Load, total_pounds }
 import ./lookahead { Chance }
-import ./setup { SmallestLoad }
+import ./setup { SmallestLoad, Volume }
 import ./target { Age }
 
 // The mill fills orders in steps of a quarter ton.
@@ -41,10 +41,33 @@ pub fn Need.has_earlier_feed_booked(self) -> Bool {
 // `stock` is what's in the bins on the first morning, and `latest_feed` is the last one delivered.
 pub data Supply {
   bin_space: Size,
-  truck: Size,
+  truck: Volume,
   smallest_load: SmallestLoad = 0,
   stock: Size,
   latest_feed: Feed,
+}
+
+fn Supply.trucks_for(self, pounds: Size) -> Size { pounds.ceil_div(@truck) }
+
+// Each of a delivery's trucks has to carry the smallest load.
+fn Supply.made_up(self, pounds: Size) -> Size {
+  claim if @smallest_load <= @truck and pounds % order_step == 0 {
+    splits_into_trucks(result, @truck, @smallest_load)
+      and result % order_step == 0
+      and pounds <= result <= pounds + max(0, @smallest_load - order_step)
+  }
+
+  // It's the least that the mill will send.
+  claim every less in pounds..result { not splits_into_trucks(less, @truck, @smallest_load) }
+  claim result == pounds or result == trucks_needed(pounds, @truck) * @smallest_load
+
+  max(pounds, @trucks_for(pounds) * @smallest_load)
+}
+
+fn Supply.can_send(self, pounds: Size) -> Bool {
+  claim result == splits_into_trucks(pounds, @truck, @smallest_load)
+
+  @made_up(pounds) == pounds
 }
 
 // A delivery is taken to come in the morning, before the birds have made any room for it. `loads`
@@ -95,16 +118,23 @@ pub spec fn can_all_be_sent(days: [PlannedDay], truck: Int, smallest: Int) -> Bo
 }
 
 spec fn splits_into_trucks(pounds: Int, truck: Int, smallest: Int) -> Bool {
-  any trucks: Int { trucks * smallest <= pounds <= trucks * truck and trucks >= 0 }
+  trucks = trucks_needed(pounds, truck)
+  trucks * smallest <= pounds <= trucks * truck
 }
 
+spec fn trucks_needed(pounds: Int, truck: Int) -> Int { (pounds + truck - 1) / truck }
+
 // A load is suggested only if the birds lack something. It's less than a step more than they lack,
-// or else it's just the mill's smallest.
-pub spec fn is_needed(loads: [Load], level: Int, ahead: [Need], smallest: Int) -> Bool {
+// or else it's less than the mill's smallest more, and each of its trucks has just that.
+pub spec fn is_needed(loads: [Load], level: Int, ahead: [Need], truck: Int, smallest: Int) -> Bool {
   loads.is_empty()
     or (level < lacking_for(ahead)
-      and (level + pounds_in(loads) < lacking_for(ahead) + promised_margin
-        or pounds_in(loads) == smallest))
+      and is_just_enough(pounds_in(loads), lacking_for(ahead) - level, truck, smallest))
+}
+
+spec fn is_just_enough(pounds: Int, lacking: Int, truck: Int, smallest: Int) -> Bool {
+  pounds < lacking + promised_margin
+    or (pounds < lacking + smallest and pounds == trucks_needed(pounds, truck) * smallest)
 }
 
 // An order can't always come closer than this to what's wanted.
@@ -275,9 +305,16 @@ pub spec fn are_due_in_order(needs: [Need]) -> Bool {
 }
 
 // There's enough to last until the first open day. From each open day to the next, there's room for
-// enough beside the bookings, both in the bins and before the withdrawal margin.
-pub spec fn can_be_fed(needs: [Need], stock: Int, bin_space: Int, smallest: Int) -> Bool {
-  stock >= lacking_while_closed(needs) and every i, need in needs {
+// enough beside the bookings, both in the bins and before the withdrawal margin. Setup refuses a
+// smallest load that's more than a truck holds, but a backup could have one.
+pub spec fn can_be_fed(
+  needs: [Need],
+  stock: Int,
+  bin_space: Int,
+  truck: Int,
+  smallest: Int,
+) -> Bool {
+  smallest <= truck and stock >= lacking_while_closed(needs) and every i, need in needs {
     if need.is_open() { has_room_for_stretch(needs[i..], bin_space, smallest) }
   }
 }
@@ -335,15 +372,16 @@ pub fn plan(needs: [Need], supply: Supply) -> List<PlannedDay> {
   proved require are_booked_in_order(needs, supply.latest_feed)
 
   claim has_no_small_load(result, supply.smallest_load)
+  claim can_all_be_sent(result, supply.truck, supply.smallest_load)
 
-  // A plan that has no load under the smallest stays just as it is.
+  // A plan that the mill can send stays just as it is.
   spec with_any_load = lay_out(needs, Supply { ..supply, smallest_load: 0 })
-  claim if has_no_small_load(with_any_load, supply.smallest_load) { result == with_any_load }
+  claim if can_all_be_sent(with_any_load, supply.truck, supply.smallest_load) {
+    result == with_any_load
+  }
 
   usual = lay_out(needs, Supply { ..supply, smallest_load: 0 })
-  if usual.all(day => day.loads.is_empty() or total_pounds(day.loads) >= supply.smallest_load) {
-    return usual
-  }
+  if usual.all(day => supply.can_send(total_pounds(day.loads))) { return usual }
 
   lay_out(needs, supply, caps: shared_sizes(needs, supply))
 }
@@ -353,7 +391,10 @@ pub data MadeUpLoad { age: Age, needed: Int, spare: Int }
 
 pub fn made_up_load(days: [PlannedDay]) -> MadeUpLoad? {
   spec needs = days.map(day => day.need)
-  claim if every i, day in days { is_needed(day.loads, day.opening, needs[i..], 0) } {
+  claim if every i, day in days {
+    day.loads.is_empty()
+      or day.opening + pounds_in(day.loads) < lacking_for(needs[i..]) + promised_margin
+  } {
     result is none
   }
 
@@ -363,14 +404,15 @@ pub fn made_up_load(days: [PlannedDay]) -> MadeUpLoad? {
   if spare < order_step { none } else { MadeUpLoad { age: days[last].need.age, needed, spare } }
 }
 
-// The last open day before the bins first run dry, if it has room for a load but not the smallest.
-pub fn day_for_short_load(days: [PlannedDay], bin_space: Size, smallest: SmallestLoad) -> Age? {
-  claim if smallest == 0 { result is none }
+// The last open day before the bins first run dry, if it has room for more than the mill will send.
+pub fn day_for_short_load(days: [PlannedDay], supply: Supply) -> Age? {
+  claim if supply.smallest_load == 0 { result is none }
 
   dry = try days.find_where(day => day.runs_dry())
   last = try days[..=dry].find_last_where(day => day.need.is_open())
-  most = most_to_order(days[last..].map(day => day.need), days[last].opening, bin_space, smallest)
-  if 0 < most < smallest { days[last].need.age } else { none }
+  ahead = days[last..].map(day => day.need)
+  most = most_to_order(ahead, days[last].opening, supply.bin_space, supply.smallest_load)
+  if supply.can_send(most) { none } else { days[last].need.age }
 }
 
 // Caps the suggestions before a made-up load, latest first, so that they give up its spare pounds.
@@ -378,19 +420,21 @@ fn shared_sizes(needs: [Need], supply: Supply) -> List<Size> {
   proved require are_booked_in_order(needs, supply.latest_feed)
 
   var days = lay_out(needs, supply), giver = needs.size - 1
-  var caps = sizes_of(days), best = List<Size>()
+  var caps = caps_of(days, supply), best = List<Size>()
+
+  // Later suggestions have been capped by this much already, to no avail so far.
+  var offered = 0
   while giver >= 0 {
     spare = rounded_down(made_up_load(days)?.spare else break)
-
-    // Later suggestions have been capped by this much already, to no avail so far.
-    offered = sizes_of(days).sum() - caps.sum()
     pounds = total_pounds(days[giver].loads)
     cap = max(pounds - (spare - offered), max(supply.smallest_load, pounds_to_keep(days[giver..])))
-    if cap < pounds {
+    is_last = days[giver + 1..].all(day => day.loads.is_empty())
+    if cap < pounds and not is_last {
       caps[sizes_of(days[..giver]).size] = cap
+      offered += pounds - cap
       tried = lay_out(needs, supply, caps: caps)
       if tried[tried.size - 1].closing() < days[days.size - 1].closing() {
-        (days, best, caps) = (tried, caps, sizes_of(tried))
+        (days, best, caps, offered) = (tried, caps, caps_of(tried, supply), 0)
         giver = needs.size - 1
         continue
       }
@@ -401,6 +445,13 @@ fn shared_sizes(needs: [Need], supply: Supply) -> List<Size> {
   }
 
   best
+}
+
+// The made-up load may be several trucks, and none of them should grow if they come apart.
+fn caps_of(days: [PlannedDay], supply: Supply) -> List<Size> {
+  var caps = sizes_of(days)
+  if edit caps.last() is some(last) { last = supply.smallest_load }
+  caps
 }
 
 fn sizes_of(days: [PlannedDay]) -> List<Size> {
@@ -426,8 +477,9 @@ fn lay_out(needs: [Need], supply: Supply, caps: [Size] = []) -> List<PlannedDay>
   claim every i, day in result { fits_between_bookings(day.loads, needs[..i], needs[i..]) }
   claim every day in result { day.need.is_open() or day.loads.is_empty() }
   claim has_no_small_load(result, supply.smallest_load)
+  claim can_all_be_sent(result, supply.truck, supply.smallest_load)
   claim every i, day in result {
-    is_needed(day.loads, day.opening, needs[i..], supply.smallest_load)
+    is_needed(day.loads, day.opening, needs[i..], supply.truck, supply.smallest_load)
   }
 
   claim every i, day in result {
@@ -451,7 +503,7 @@ fn lay_out(needs: [Need], supply: Supply, caps: [Size] = []) -> List<PlannedDay>
   }
 
   // These are the two harms: birds that go hungry, and feed that's paid for and never eaten.
-  claim if can_be_fed(needs, supply.stock, supply.bin_space, supply.smallest_load) {
+  claim if can_be_fed(needs, supply.stock, supply.bin_space, supply.truck, supply.smallest_load) {
     every day in result { not day.runs_dry() }
   }
 
@@ -469,8 +521,9 @@ fn lay_out(needs: [Need], supply: Supply, caps: [Size] = []) -> List<PlannedDay>
     invariant every j, day in days { fits_between_bookings(day.loads, needs[..j], needs[j..]) }
 
     invariant has_no_small_load(days, supply.smallest_load)
+    invariant can_all_be_sent(days, supply.truck, supply.smallest_load)
     invariant every j, day in days {
-      is_needed(day.loads, day.opening, needs[j..], supply.smallest_load)
+      is_needed(day.loads, day.opening, needs[j..], supply.truck, supply.smallest_load)
     }
 
     invariant crowds_no_booking(days, needs, supply.stock, supply.bin_space)
@@ -478,7 +531,9 @@ fn lay_out(needs: [Need], supply: Supply, caps: [Size] = []) -> List<PlannedDay>
     invariant level == level_unaided(needs[..i], supply.stock)
       or level <= space_beside_bookings(needs[i..], supply.bin_space)
 
-    invariant if can_be_fed(needs, supply.stock, supply.bin_space, supply.smallest_load) {
+    invariant if can_be_fed(
+      needs, supply.stock, supply.bin_space, supply.truck, supply.smallest_load,
+    ) {
       level >= lacking_while_closed(needs[i..]) and every day in days { not day.runs_dry() }
     }
 
@@ -594,7 +649,7 @@ fn order_size(ahead: [Need], level: Size, supply: Supply, latest_feed: Feed) -> 
 // The top twentieth of the bins is left free, in case the birds eat less than was forecast.
 fn headroom_of(bin_space: Size) -> Size { rounded_down(bin_space / 20) }
 
-// Makes a small order up to the mill's smallest load. It's resized or moved if that feeds the
+// Makes an order up to a size that the mill will send. It's resized or moved if that feeds the
 // birds longer, or keeps it to one truck and out of the headroom.
 fn size_for_the_mill(usual: Size, cap: Size?, ahead: [Need], level: Size, supply: Supply) -> Size {
   require not ahead.is_empty()
@@ -602,14 +657,15 @@ fn size_for_the_mill(usual: Size, cap: Size?, ahead: [Need], level: Size, supply
 
   claim if supply.smallest_load == 0 { result == usual }
   claim result == 0 or (ahead[0].is_open() and result >= supply.smallest_load)
+  claim splits_into_trucks(result, supply.truck, supply.smallest_load)
   claim if supply.smallest_load > 0 and result > 0 {
     level + result <= space_beside_bookings(ahead, supply.bin_space)
       and can_precede_bookings(level + result, ahead, supply.smallest_load)
       and level < lacking_for(ahead)
-      and (result == supply.smallest_load or level + result < lacking_for(ahead) + order_step)
+      and is_just_enough(result, lacking_for(ahead) - level, supply.truck, supply.smallest_load)
   }
 
-  claim if supply.smallest_load > 0
+  claim if 0 < supply.smallest_load <= supply.truck
       and ahead[0].is_open()
       and has_room_for_stretch(ahead, supply.bin_space, supply.smallest_load) {
     level + result >= ahead[0].eats + lacking_while_closed(ahead[1..])
@@ -618,23 +674,31 @@ fn size_for_the_mill(usual: Size, cap: Size?, ahead: [Need], level: Size, supply
   smallest = supply.smallest_load
   if smallest == 0 or not ahead[0].is_open() { return usual }
   to_finish = rounded_up(level_to_last(ahead) - level)
-  most = min(most_to_order(ahead, level, supply.bin_space, smallest), max(smallest, to_finish))
-  if to_finish == 0 or most < smallest { return 0 }
-
+  most = min(most_to_order(ahead, level, supply.bin_space, smallest), supply.made_up(to_finish))
   to_next_chance = rounded_up(ahead[0].eats + level_to_open_day(ahead[1..]) - level)
-  least = max(smallest, min(most, to_next_chance))
-  var sizes: List<Size> = if to_next_chance == 0 { [0] } else { [] }
-  for pounds in least..=most by order_step {
-    invariant every size in sizes { least <= size <= most or (size == 0 and to_next_chance == 0) }
-
-    sizes.push(pounds)
+  spec enough = supply.made_up(to_next_chance)
+  prove if to_next_chance > 0
+      and smallest <= supply.truck
+      and has_room_for_stretch(ahead, supply.bin_space, smallest) {
+    enough <= most
   }
+
+  sendable = sendable_up_to(most, supply)
+  largest = sendable.last() else return 0
+  least = min(largest, to_next_chance)
+  var sizes: List<Size> = if to_next_chance == 0 { [0] } else { [] }
+  sizes += sendable.filter(pounds => pounds >= least)
 
   room = rounded_down(highest_level(ahead, supply.bin_space) - level)
   comfortable = max(usual, min(room - headroom_of(supply.bin_space), supply.truck))
   wanted = if usual == 0 { 0 } else { max(least, min(usual, cap else usual)) }
   chances = later_chances(ahead, level, supply)
-  reach = lookahead.reaches(chances, smallest / order_step, to_finish / order_step)
+  reach = lookahead.reaches(
+    chances,
+    smallest / order_step,
+    supply.truck / order_step,
+    to_finish / order_step,
+  )
 
   // Feeding the birds comes first. Then an order is enlarged, cut or put off, in that order, before
   // it takes the headroom or a second truck.
@@ -642,6 +706,28 @@ fn size_for_the_mill(usual: Size, cap: Size?, ahead: [Need], level: Size, supply
     fed = reach[min(pounds, to_finish) / order_step]
     (-fed, pounds > comfortable, pounds < wanted, (pounds - wanted).abs())
   }) else panic("the smallest load fits")
+}
+
+// From the smallest to the largest.
+fn sendable_up_to(most: Size, supply: Supply) -> List<Size> {
+  claim every pounds in result {
+    0 < pounds <= most
+      and pounds % order_step == 0
+      and splits_into_trucks(pounds, supply.truck, supply.smallest_load)
+  }
+
+  claim every pounds in 1..=most {
+    if pounds % order_step == 0 and splits_into_trucks(pounds, supply.truck, supply.smallest_load) {
+      result.last() is some(largest) and pounds <= largest
+    }
+  }
+
+  var sizes = List<Size>()
+  for pounds in order_step..=most by order_step {
+    if supply.can_send(pounds) { sizes.push(pounds) }
+  }
+
+  sizes
 }
 
 // The open days after the first, each as it is when just enough has been ordered to reach it.
@@ -675,7 +761,7 @@ fn most_to_order(ahead: [Need], level: Size, bin_space: Size, smallest: Smallest
 
   spec short = ahead[0].eats + lacking_while_closed(ahead[1..]) - level
   claim if short > 0 and has_room_for_stretch(ahead, bin_space, smallest) {
-    result >= max(short, smallest)
+    result >= max(short, smallest) and result + order_step >= short + smallest
   }
 
   room = rounded_down(highest_level(ahead, bin_space) - level)

@@ -200,12 +200,15 @@ test "an order is cut or enlarged so that the birds don't go short while the mil
   // A usual 8,000 lb would leave too much on day 3 for the smallest load, and too little to last.
   expect around("ssssSsss", [], at_least(7500, stock: 1500))
     == ["day 0: 7500 starter", "day 3: 7500 starter"]
-  expect around("ssssSsss", [], at_least(8000, stock: 1000))
-    == ["day 0: 9000 starter", "day 5: 8000 starter"]
+  expect around("ssssSsss", [], Supply {
+    ..at_least(8000, stock: 1000),
+    bin_space: 10_000,
+    truck: 9000,
+  }) == ["day 0: 9000 starter", "day 5: 8000 starter"]
 }
 
 test "if they have to go short, it's by as little as can be" {
-  expect around("ssssSSsss", [], at_least(8000, stock: 1000))
+  expect around("ssssSSsss", [], Supply { ..at_least(8000, stock: 1000), truck: 9500 })
     == ["day 0: 9500 starter", "day 5: dry", "day 6: 8000 starter"]
 }
 
@@ -231,6 +234,26 @@ test "it gives up only what leaves it the smallest load, and lasts until the nex
 test "it doesn't give up a feed that the made-up load couldn't bring instead" {
   expect around("gggfff", [(1, :finisher, 3000)], Supply { ..at_least(4000), truck: 6000 })
     == ["day 0: 6000 grower", "day 3: 4000 finisher"]
+}
+
+test "a load that needs two trucks is made up for both if that fits, and else cut to one" {
+  // The first day's order has to last four days, which is 8,000 lb.
+  supply = Supply { ..at_least(5000), truck: 6000 }
+  expect around("sSSS", [], supply) == ["day 0: 10000 starter"]
+  expect around("sSSS", [], Supply { ..supply, bin_space: 9999 })
+    == ["day 0: 6000 starter", "day 3: dry"]
+  expect around("sSSS", [], Supply { ..supply, smallest_load: 4000 }) == ["day 0: 8000 starter"]
+}
+
+test "the suggestion before two made-up trucks gives up what it can, even if they then come apart" {
+  var needs = days_of("sssS")
+  for age, eats in [500, 900, 1900, 1900] { needs[age].eats = eats }
+  supply = Supply { ..at_least(2000, stock: 170), bin_space: 5440, truck: 2500 }
+  expect plan(needs, supply).sum(day => day.delivered()) == 6000
+}
+
+test "nothing is suggested if a backup's smallest load is more than its truck holds" {
+  expect around("s", [], Supply { ..at_least(5000), truck: 4000 }) == ["day 0: dry"]
 }
 
 test "a made-up load is named just when it brings a step more than the birds need" {

@@ -199,8 +199,8 @@ test "with a smallest load it keeps every limit too, and no other way feeds them
   expect (days.find_where(day => day.runs_dry()) else days.size) >= best_levels(needs, supply).size
 }
 
-// Whether the smallest load, on some day after these pounds, would feed the birds until pickup.
-fn one_more_will_do(level: Int, ahead: [Need], supply: Supply) -> Bool {
+// Whether one load of these pounds, on some later day, would feed the birds until pickup.
+fn one_more_will_do(level: Int, pounds: Int, ahead: [Need], supply: Supply) -> Bool {
   smallest = supply.smallest_load
   for i, day in ahead {
     opening = coast(level, ahead[..i])
@@ -208,10 +208,10 @@ fn one_more_will_do(level: Int, ahead: [Need], supply: Supply) -> Bool {
         and day.is_mill_day
         and day.booked.is_empty()
         and lasts(level, ahead[..i])
-        and lasts(opening + smallest, ahead[i..])
-        and leaves_room(opening, smallest, ahead[i..], supply.bin_space)
-        and keeps_margin(opening, smallest, ahead[i..], 0)
-        and keeps_days(opening, smallest, ahead[i..], smallest) {
+        and lasts(opening + pounds, ahead[i..])
+        and leaves_room(opening, pounds, ahead[i..], supply.bin_space)
+        and keeps_margin(opening, pounds, ahead[i..], 0)
+        and keeps_days(opening, pounds, ahead[i..], smallest) {
       return true
     }
   }
@@ -219,7 +219,7 @@ fn one_more_will_do(level: Int, ahead: [Need], supply: Supply) -> Bool {
   false
 }
 
-test "a load has feed to spare only if it's the smallest, and the one before can give up no more" (
+test "a load has feed to spare only if it's made up, and the one before can give up no more" (
   house: House,
   smallest: Steps,
 ) {
@@ -230,13 +230,20 @@ test "a load has feed to spare only if it's the smallest, and the one before can
   has_spare = lasts(days[last].opening + pounds - 500, needs[last..])
   expect (orders.made_up_load(days) is not none) == has_spare
   if not has_spare { return }
-  expect pounds == supply.smallest_load
+  expect trucks_with(pounds, supply) is some(trucks) and pounds == trucks * supply.smallest_load
+  expect trucks_with(pounds - 500, supply) is none or pounds == 500
 
   before = days[..last].find_last_where(day => not day.loads.is_empty()) else return
   giver = days[before]
   feed = giver.loads[giver.loads.size - 1].feed
   is_passed = needs[before..last].any(day => day.booked.any(it => Int(it.feed) > Int(feed)))
   expect giver.delivered() == supply.smallest_load
+    or trucks_with(giver.delivered() - 500, supply) is none
     or is_passed
-    or not one_more_will_do(giver.opening + giver.delivered() - 500, needs[before..], supply)
+    or not one_more_will_do(
+      giver.opening + giver.delivered() - 500,
+      pounds,
+      needs[before..],
+      supply,
+    )
 }

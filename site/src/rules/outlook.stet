@@ -26,6 +26,7 @@ pub data Outlook {
 pub fn Outlook.of(flock: Flock, today: Date) -> Outlook {
   spec needs = result.plan.map(day => day.need)
   spec smallest = flock.setup.smallest_load
+  spec truck = flock.setup.truck
 
   // Each day that's past has a level, and the plan has every other day before pickup, in turn.
   claim every age in 0..=max_age { (age < result.levels.size) == is_past(flock, today, age) }
@@ -47,7 +48,7 @@ pub fn Outlook.of(flock: Flock, today: Date) -> Outlook {
 
   claim orders.fits_the_bins(result.plan, flock.setup.bin_space)
   claim orders.has_no_small_load(result.plan, smallest)
-  claim orders.can_all_be_sent(result.plan, flock.setup.truck, smallest)
+  claim orders.can_all_be_sent(result.plan, truck, smallest)
   claim every day in result.plan {
     day.loads.is_empty() or flock.setup.is_mill_day(day.need.age)
   }
@@ -68,7 +69,7 @@ pub fn Outlook.of(flock: Flock, today: Date) -> Outlook {
   claim orders.keeps_feed_order(result.plan, flock.latest_feed())
   claim every i, day in result.plan {
     orders.has_no_feed_late(day.loads, day.opening, needs[i..], smallest)
-      and orders.is_needed(day.loads, day.opening, needs[i..], smallest)
+      and orders.is_needed(day.loads, day.opening, needs[i..], truck, smallest)
       and orders.has_no_feed_early(
         day.loads,
         day.opening,
@@ -81,7 +82,7 @@ pub fn Outlook.of(flock: Flock, today: Date) -> Outlook {
   }
 
   // These are the two harms, as the screens ask about them.
-  claim if orders.can_be_fed(needs, result.stock, flock.setup.bin_space, smallest) {
+  claim if orders.can_be_fed(needs, result.stock, flock.setup.bin_space, truck, smallest) {
     result.first_dry_day() is none
   }
 
@@ -101,18 +102,11 @@ pub fn Outlook.of(flock: Flock, today: Date) -> Outlook {
   levels: List<Size> = if start > 0 { bins.levels_through(flock, start - 1) } else { [] }
   estimate = levels.last() else setup.opening_feed
   stock: Size = flock.pickup?.leftover else estimate
-  supply = Supply {
-    bin_space: setup.bin_space,
-    truck: setup.truck,
-    smallest_load: setup.smallest_load,
-    stock,
-    latest_feed: flock.latest_feed(),
-  }
 
   Outlook {
     levels,
     stock,
-    plan: orders.plan(needs_from(flock, today, start), supply),
+    plan: orders.plan(needs_from(flock, today, start), supply_of(flock, stock)),
     feeding_day: feeding_day_of(flock, today),
     pickup_weight: growth.weight_at(flock, setup.pickup_age),
     pickup_birds: birds_expected(flock, setup.pickup_age),
@@ -163,6 +157,16 @@ fn day_reached(flock: Flock, today: Date) -> Int {
 fn feeding_day_of(flock: Flock, today: Date) -> Age? {
   age = day_reached(flock, today)
   if flock.pickup is none and age < flock.setup.pickup_age { age } else { none }
+}
+
+fn supply_of(flock: Flock, stock: Size) -> Supply {
+  Supply {
+    bin_space: flock.setup.bin_space,
+    truck: flock.setup.truck,
+    smallest_load: flock.setup.smallest_load,
+    stock,
+    latest_feed: flock.latest_feed(),
+  }
 }
 
 fn needs_from(flock: Flock, today: Date, start: Int) -> List<Need> {
@@ -255,7 +259,7 @@ pub fn Outlook.runs_dry_inside_notice(self) -> Bool {
 }
 
 pub fn Outlook.day_for_short_load(self, flock: Flock) -> Age? {
-  orders.day_for_short_load(@plan, flock.setup.bin_space, flock.setup.smallest_load)
+  orders.day_for_short_load(@plan, supply_of(flock, @stock))
 }
 
 // The first day since the last reading that ended with more in the bins than they hold. Every level

@@ -82,6 +82,7 @@ pub view FeedAlerts(flock: Flock, outlook: Outlook, age_today: Int) {
       } else if outlook.day_for_short_load(flock) is some(last_chance) {
         "The mill's smallest load is too much for {date_of(flock, last_chance)}. Check the bins, "
         "and ask the mill for a short load that day."
+        if not outlook.loads_on(last_chance).is_empty() { " That's on top of what's suggested." }
       } else if not outlook.runs_dry_inside_notice() {
         if outlook.last_booking() is none {
           "The mill's usual days can't cover it. Check the bins, and ask for an extra delivery."

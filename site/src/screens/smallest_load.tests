@@ -170,6 +170,15 @@ test "a load that's too much for one truck and too little for two isn't suggeste
   expect advice(tab) == [runs_dry("Sun, Mar 7", "Sat, Mar 6")]
 }
 
+test "the short load may be a second truck on the day of a suggestion" {
+  var flock = house_on_day(42, :withdrawal, 3000)
+  flock.change_setup(Setup { ..flock.setup, mill_days: [:monday, :saturday] })
+  tab = open_at_least(30_000, flock)
+  expect suggested(tab)[0] == "Mon, Mar 1: 48,000"
+  expect advice(tab)[0]
+    == runs_dry("Fri, Mar 5", "Mon, Mar 1") + " That's on top of what's suggested."
+}
+
 test "another truck is suggested in place of a load that the mill won't send" {
   tab = open_at_least(40_000, without_saturdays(house_on_day(35, :finisher, 48_000)))
   expect suggested(tab) == ["Fri, Mar 5: 40,000", "Tue, Mar 9: 40,000", "Fri, Mar 12: 40,000"]
