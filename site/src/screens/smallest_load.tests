@@ -185,6 +185,35 @@ test "another truck is suggested in place of a load that the mill won't send" {
   expect advice(tab) == [left_over("19,488", "20,512", "Fri, Mar 12")]
 }
 
+test "one fuller truck is suggested where two of the smallest would leave more" {
+  flock = house_on_day(42, :withdrawal, 44_000)
+  tab = if each(false, true) {
+    open_at_least(30_000, without_saturdays(flock))
+  } else {
+    open_at_least(24_000, flock)
+  }
+
+  // On Wednesday it would keep the spare day, but take the top twentieth of the bins.
+  expect suggested(tab) == ["Thu, Mar 4: 35,000"]
+  expect left_at_pickup(tab) == "208 lb" and warnings(tab) == []
+}
+
+test "booking a later suggestion as it stands adds no truck" {
+  tab = open_at_least(24_000, without_saturdays(house_on_day(40, :finisher, 51_000)))
+  expect suggested(tab) == ["Thu, Mar 4: 25,000", "Fri, Mar 5: 24,000"]
+  tab.click("Book Fri, Mar 5")
+  tab.click("Save the booking")
+  expect suggested(tab) == ["Thu, Mar 4: 25,000"] and left_at_pickup(tab) == "208 lb"
+}
+
+test "booking the short load that a warning asks for adds no truck" {
+  flock = without_saturdays(house_on_day(33, :finisher, 18_000))
+  expect advice(open_at_least(30_000, flock)) == [left_over("1,656", "28,344", "Fri, Mar 12")]
+  tab = open_at_least(30_000, with_booking(flock, 11, :withdrawal, 28_344))
+  expect figures(tab)[2].starts_with("Still to order | 120,000 lb")
+  expect left_at_pickup(tab) == "0 lb" and warnings(tab) == []
+}
+
 test "the largest house gets no small load, even when every suggestion has to give some up" {
   set_time_limit(120s)
   (intake, truck, smallest) = each((640, 174_500, 173_500), (2000, 1_000_000, 1_000_000))
