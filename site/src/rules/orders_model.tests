@@ -1,5 +1,6 @@
 // Holds the plan against every way of ordering around the same bookings, in small houses. This is
 // written from the rules in README.md, and shares nothing with the planner.
+import random
 import ./feed { Feed, Load }
 import ./orders { Need, PlannedDay, Supply }
 
@@ -107,6 +108,14 @@ fn is_sent(level: Int, pounds: Int, ahead: [Need], supply: Supply) -> Bool {
     and (smallest == 0 or keeps_days(level, pounds, ahead, smallest))
 }
 
+fn can_order(level: Int, pounds: Int, ahead: [Need], supply: Supply) -> Bool {
+  ahead[0].is_mill_day
+    and ahead[0].booked.is_empty()
+    and leaves_room(level, pounds, ahead, supply.bin_space)
+    and keeps_margin(level, pounds, ahead, 0)
+    and is_sent(level, pounds, ahead, supply)
+}
+
 // For each day that the birds can be kept fed through, the lowest level that it can end at.
 fn best_levels(needs: [Need], supply: Supply) -> List<Int> {
   var levels: List<Int> = [supply.stock], lowest = List<Int>()
@@ -116,14 +125,7 @@ fn best_levels(needs: [Need], supply: Supply) -> List<Int> {
       for pounds in 0..=supply.bin_space by 500 {
         closing = level + pounds + booked_on(need) - need.eats
         if closing < 0 or next.has(closing) { continue }
-        if pounds == 0
-            or (need.is_mill_day
-              and need.booked.is_empty()
-              and leaves_room(level, pounds, needs[i..], supply.bin_space)
-              and keeps_margin(level, pounds, needs[i..], 0)
-              and is_sent(level, pounds, needs[i..], supply)) {
-          next.push(closing)
-        }
+        if pounds == 0 or can_order(level, pounds, needs[i..], supply) { next.push(closing) }
       }
     }
 
@@ -246,4 +248,85 @@ test "a load has feed to spare only if it's made up, and the one before can give
       needs[before..],
       supply,
     )
+}
+
+// The most of the feeds before a day's booking that the birds could still use.
+fn due_before_booking(ahead: [Need]) -> Int {
+  booked = ahead[0].booked.first() else return 0
+  ahead.filter(day => Int(day.feed) < Int(booked.feed)).sum(day => day.eats)
+}
+
+// What's left at pickup and the trucks that it takes, for each way of feeding the birds with one
+// truck a day at most. None of them has less of the earlier feeds than `days`, when a booking
+// comes.
+fn other_ways(days: [PlannedDay], needs: [Need], supply: Supply) -> Set<(Int, Int)> {
+  var ways = Set<(Int, Int)>()
+  ways.add((supply.stock, 0))
+  for i, need in needs {
+    var next = Set<(Int, Int)>()
+    for (level, trucks) in ways {
+      if level < min(days[i].opening, due_before_booking(needs[i..])) { continue }
+      for pounds in 0..=supply.truck by 500 {
+        closing = level + pounds + booked_on(need) - need.eats
+        if closing >= 0 and (pounds == 0 or can_order(level, pounds, needs[i..], supply)) {
+          next.add((closing, trucks + min(1, pounds)))
+        }
+      }
+    }
+
+    ways = next
+  }
+
+  ways
+}
+
+fn trucks_in(days: [PlannedDay], supply: Supply) -> Int {
+  days.sum(day => trucks_with(day.loads.sum(load => load.pounds), supply) else panic("unsent"))
+}
+
+fn expect_no_needless_truck(needs: [Need], supply: Supply) {
+  days = orders.plan(needs, supply)
+  expect_limits(days, needs, supply)
+  if days.any(day => day.runs_dry()) { return }
+  for (left, trucks) in other_ways(days, needs, supply) {
+    expect trucks >= trucks_in(days, supply) or left >= days[days.size - 1].closing()
+  }
+}
+
+test "no way of ordering feeds the birds with fewer trucks and leaves less" (
+  house: House,
+  smallest: Steps,
+) {
+  expect_no_needless_truck(house.needs(), house.supply(smallest))
+}
+
+// The small houses above seldom have a truck to save. This one is like a real one near its pickup.
+fn usual_house(seed: Int) -> (List<Need>, Supply) {
+  var chance = random.new(seed)
+  (days_left, weekday, mill_days) = (5 + chance.below(12), chance.below(7), 5 + chance.below(2))
+  needs = List.filled_by(days_left, age => {
+    feed: Feed = if days_left - age <= 7 { :withdrawal } else { :finisher }
+    Need { age, eats: 9500 + 144 * age, feed, is_mill_day: (weekday + age) % 7 < mill_days }
+  })
+
+  supply = Supply {
+    bin_space: 60_000,
+    truck: 48_000,
+    smallest_load: 20_000 + 500 * chance.below(57),
+    stock: 10_000 + chance.below(50_000),
+    latest_feed: :finisher,
+  }
+
+  (needs, supply)
+}
+
+test "nor does any in a house of the usual size, even once a suggestion is booked" (seed: Int) {
+  (needs, supply) = usual_house(seed)
+  expect_no_needless_truck(needs, supply)
+  for i, day in orders.plan(needs, supply) {
+    if day.loads.is_empty() { continue }
+    var booked = copy needs
+    booked[i].booked = day.loads
+    expect_no_needless_truck(booked, supply)
+  }
 }
