@@ -55,8 +55,9 @@ the smallest load up to a full truck, counting all of its feeds together. It's a
   than 500 lb beyond what they need, unless each of its trucks has exactly the smallest load. Then
   it brings less than one such load beyond it.
 
-That the suggestion before a made-up load gives up all it can is only tested, against a search of
-small houses. So are the dates and the pounds in the warnings about the smallest load.
+That the suggestion before a made-up load gives up all it can, and that no plan with fewer trucks
+would leave less, are only tested, against a search of the ways to order. So are the dates and the
+pounds in the warnings about the smallest load.
 
 **Only she changes a booking, and no load counts twice.** It's proved that saving or erasing a page,
 dismissing an alert, changing the setup, and closing or reopening a flock all leave its bookings
@@ -106,8 +107,7 @@ These are proved too:
 - It orders only for the mill's days. Finding those from the calendar is only tested.
 - A plan that suggests anything expects less than 500 lb to be left at pickup, or less than the
   smallest load if that's more. That's on top of what the bookings alone would leave, if the bins
-  were empty now. So with a smallest load it may leave nearly a whole load, even where another plan
-  would leave almost none.
+  were empty now. So with a smallest load, the proof allows nearly a whole load to be left.
 - A day's feed is the company's figure for that many birds, scaled by the curve's bend and by the
   appetite that the bin readings show. The birds that are forecast are no more than are alive, and
   no fewer than a loss of 2 in 1,000 for each day of age would leave. Their exact number is only
@@ -140,7 +140,7 @@ The other proofs, including the plan's, say nothing about a call that panics. No
 real birds will eat or grow as forecast.
 
 No proof keeps a suggestion to one truck, leaves the top of the bins free or keeps a day's feed
-spare. Those are only tested, and REVIEWS.md has cases where a smallest load breaks the first two.
+spare. Those are only tested, and bug 8 in REVIEWS.md has a small truck that breaks the first.
 
 These are only tested too, mostly against figures that were worked out by hand: the pickup forecast,
 the warnings of a level or a booking that the bins can't hold, which booking a warning names, the
@@ -181,7 +181,8 @@ unreadable book, and what the screens pass to the rules and show.
 - The day of pickup is only part of a day, so its water and feed aren't compared.
 - A delivery comes in the morning, in steps of 500 lb, and may have several feeds. It's timed to
   keep a day's feed spare. It leaves the top twentieth of the bins free, then and when a booking
-  comes, and is one truck at most, unless the birds would otherwise go hungry.
+  comes, and is one truck at most, unless the birds would otherwise go hungry. The spare day and the
+  twentieth may also give way to save a truck, as described under Needless trucks.
 - Earlier feed may be medicated, so it's ordered to run out a day before the withdrawal days,
   rounded down, and Withdrawal makes up the difference. With no withdrawal days there's no margin.
   The warning of earlier feed in the bins counts from the real first withdrawal day.
@@ -259,7 +260,7 @@ unreadable book, and what the screens pass to the rules and show.
   later feed than the booking's, so a made-up load may take Starter or Grower past its days.
 - Making up never overfills the bins, crowds a booking or breaks the withdrawal margin. A load that
   doesn't fit yet waits, even if that uses the spare day. It takes the top twentieth of the bins
-  only if the birds would otherwise go hungry.
+  only if the birds would otherwise go hungry, or to save a truck.
 - Earlier suggestions are resized so that a later one will fit in time. If that can't be done, she
   gets the dry warning, which names the day to ask for a short load if one would fit. That may be on
   top of a full truck, if the bins have no room for two.
@@ -267,6 +268,25 @@ unreadable book, and what the screens pass to the rules and show.
   the pounds that the birds need from it, and says nothing of changing or canceling. If a booking
   would leave 500 lb or more even with a short load, the warning names them both. Once she books
   a made-up load, it's a booking like any other, and the warning names it as one.
+
+## Needless trucks
+
+Where fewer trucks would feed the birds and leave less, those are suggested. **The spare day gives
+way first, and then the top twentieth of the bins.** Nothing else does, and a delivery on two trucks
+counts as two. The search may also settle on as many trucks, if they leave less and keep the top
+twentieth free.
+
+A truck that could be done without can remain in these kinds of plan:
+
+- Fewer trucks would leave no less, as is always so with a smallest load of 0.
+- It comes before the last day that the bins run dry. Only the days after that are searched.
+- Saving it would take a second truck on a day that has none now, or that could last until the next
+  chance to order without it.
+- Saving it would cut an earlier feed's days by 500 lb or more before a booking of a later feed, or
+  take a booked feed further past its days.
+- It could only be swapped for another truck, which would take the top twentieth. So booking a later
+  suggestion from a plan that fills the bins that far can still leave more at pickup, though with no
+  more trucks. The warning then blames the smallest load.
 
 ## The code
 

@@ -15,10 +15,10 @@ pub fn reaches(chances: [Chance], smallest: Size, truck: Size, goal: Size) -> Li
   var reach: List<Size> = List.filled_by(goal + 1, total => total)
   for chance in reverse chances {
     // The higher totals are done first, so they allow for a second truck on the same day.
-    var loads = Window<Int>(truck - smallest + 1)
+    var loads = Window<Size>(truck - smallest + 1)
     for total in reverse chance.least..=min(chance.most - smallest, goal) {
-      with_order = -loads.slide(-reach[min(total + smallest, goal)])
-      reach[total] = max(reach[total], with_order)
+      shortfall = loads.slide(goal - reach[min(total + smallest, goal)])
+      reach[total] = max(reach[total], goal - shortfall)
     }
   }
 

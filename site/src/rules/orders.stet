@@ -3,6 +3,7 @@
 import ./bookings
 import ./day { Loads }
 import ./feed { Feed, Load, total_pounds }
+import ./fewer_trucks { OpenDay, Problem }
 import ./lookahead { Chance }
 import ./setup { SmallestLoad, Volume }
 import ./target { Age }
@@ -383,7 +384,9 @@ pub fn plan(needs: [Need], supply: Supply) -> List<PlannedDay> {
   usual = lay_out(needs, Supply { ..supply, smallest_load: 0 })
   if usual.all(day => supply.can_send(total_pounds(day.loads))) { return usual }
 
-  lay_out(needs, supply, caps: shared_sizes(needs, supply))
+  shared = lay_out(needs, supply, caps: shared_sizes(needs, supply))
+  better = better_orders(shared, supply) else return shared
+  lay_out(needs, supply, chosen: better)
 }
 
 // The last suggestion, where making it up brings `spare` pounds that the birds won't eat.
@@ -465,8 +468,91 @@ fn pounds_to_keep(days: [PlannedDay]) -> Int {
   total_pounds(days[0].loads.filter(load => load.feed.is_before(booked.feed)))
 }
 
-// Each suggestion in turn keeps to its cap, if it has one, unless the birds need more.
-fn lay_out(needs: [Need], supply: Supply, caps: [Size] = []) -> List<PlannedDay> {
+// Each day's order in a plan that leaves less than this one, if there is one. The days until the
+// bins last run dry stay as they are.
+fn better_orders(days: [PlannedDay], supply: Supply) -> List<Size>? {
+  start = (days.find_last_where(day => day.runs_dry()) else -1) + 1
+  if made_up_load(days[start..]) is none { return none }
+
+  var orders: List<Size> = days.map(day => total_pounds(day.loads))
+  steps = try fewer_trucks.search(Problem {
+    days: open_days(days[start..], supply),
+    smallest: supply.smallest_load / order_step,
+    truck: supply.truck / order_step,
+    total: orders[start..].sum() / order_step,
+    trucks: orders[start..].sum(pounds => supply.trucks_for(pounds)),
+  })
+
+  var next = 0
+  for i in start..days.size {
+    if not days[i].need.is_open() { continue }
+    orders[i] = steps[next] * order_step
+    next += 1
+  }
+
+  orders
+}
+
+// The limits that any other way of ordering has to keep, on days that this plan keeps the birds
+// fed.
+fn open_days(days: [PlannedDay], supply: Supply) -> List<OpenDay> {
+  needs = days.map(day => day.need)
+  goal = rounded_up(level_to_last(needs) - days[0].opening)
+  var open = List<OpenDay>(), ordered: Size = 0, latest_feed = supply.latest_feed
+  for i, day in days {
+    ahead = needs[i..]
+
+    // Each limit is worked out as if no more had been ordered than it takes to reach this day.
+    extra = min(ordered, rounded_down(day.opening))
+    (before, level) = (ordered - extra, day.opening - extra)
+
+    // A booking shuts out the earlier feeds, so they keep what this plan has for their days.
+    if day.need.booked.last() is some(last) and latest_feed.is_before(last.feed) {
+      latest_feed = last.feed
+      lacking = due_before(ahead, last.feed) - (day.delivered() - last.pounds) - level
+      kept = min(before + rounded_down(lacking), min(ordered, goal))
+      if edit open.last() is some(chance) { chance.least = max(chance.least, kept / order_step) }
+    }
+
+    if not day.need.is_open() { continue }
+    until_next_chance = day.need.eats + level_to_open_day(ahead[1..])
+    with_spare_day = min(until_next_chance + day.need.eats, level_to_last(ahead))
+    room = rounded_down(highest_level(ahead, supply.bin_space) - level)
+    most = most_in_its_days(days[i..], level, supply)
+    open.push(OpenDay {
+      least: (before + rounded_up(until_next_chance - level)) / order_step,
+      most: (before + most) / order_step,
+      comfortable: (before + room - headroom_of(supply.bin_space)) / order_step,
+      with_spare_day: (before + rounded_up(with_spare_day - level)) / order_step,
+      most_trucks: max(1, supply.trucks_for(total_pounds(day.loads))),
+    })
+
+    ordered += total_pounds(day.loads)
+  }
+
+  open
+}
+
+// The most to order on top of `level`, if a booked feed is to go no further past its days than it
+// would with no smallest load, or than it does in this plan.
+fn most_in_its_days(days: [PlannedDay], level: Size, supply: Supply) -> Size {
+  ahead = days.map(day => day.need)
+  most = most_to_order(ahead, level, supply.bin_space, supply.smallest_load)
+  feed = earliest_booked(ahead)
+  last = ahead.find_last_where(need => need.has_booked(feed)) else return most
+  if not ahead.any(need => feed.is_before(need.feed)) { return most }
+  planned = days[0].opening - level + sizes_of(days[..last]).sum()
+  min(most, max(planned, most_to_order(ahead, level, supply.bin_space, 0)))
+}
+
+// Each suggestion in turn keeps to its cap, if it has one, unless the birds need more. A day that
+// has a `chosen` order gets just that, if it keeps the rules.
+fn lay_out(
+  needs: [Need],
+  supply: Supply,
+  caps: [Size] = [],
+  chosen: [Size] = [],
+) -> List<PlannedDay> {
   proved require are_booked_in_order(needs, supply.latest_feed)
 
   claim result.map(day => day.need) == needs
@@ -575,7 +661,7 @@ fn lay_out(needs: [Need], supply: Supply, caps: [Size] = []) -> List<PlannedDay>
 
     usual = if need.is_open() { order_size(needs[i..], level, supply, latest_feed) } else { 0 }
     cap = caps.get(days.count(day => not day.loads.is_empty()))
-    pounds = size_for_the_mill(usual, cap, needs[i..], level, supply)
+    pounds = size_for_the_mill(usual, cap, chosen.get(i), needs[i..], level, supply)
     loads = split_by_feed(pounds, needs[i..], level, latest_feed, supply.smallest_load)
     if loads.last() is some(last) { latest_feed = last.feed }
     if need.booked.last() is some(last) { latest_feed = last.feed }
@@ -651,7 +737,14 @@ fn headroom_of(bin_space: Size) -> Size { rounded_down(bin_space / 20) }
 
 // Makes an order up to a size that the mill will send. It's resized or moved if that feeds the
 // birds longer, or keeps it to one truck and out of the headroom.
-fn size_for_the_mill(usual: Size, cap: Size?, ahead: [Need], level: Size, supply: Supply) -> Size {
+fn size_for_the_mill(
+  usual: Size,
+  cap: Size?,
+  chosen: Size?,
+  ahead: [Need],
+  level: Size,
+  supply: Supply,
+) -> Size {
   require not ahead.is_empty()
   proved require usual == 0 or ahead[0].is_open()
 
@@ -688,6 +781,7 @@ fn size_for_the_mill(usual: Size, cap: Size?, ahead: [Need], level: Size, supply
   least = min(largest, to_next_chance)
   var sizes: List<Size> = if to_next_chance == 0 { [0] } else { [] }
   sizes += sendable.filter(pounds => pounds >= least)
+  if chosen is some(pounds) and sizes.has(pounds) { return pounds }
 
   room = rounded_down(highest_level(ahead, supply.bin_space) - level)
   comfortable = max(usual, min(room - headroom_of(supply.bin_space), supply.truck))
@@ -826,8 +920,13 @@ fn shut_out_by_booking(ahead: [Need], level: Size, latest_feed: Feed) -> Int {
   next = ahead[1..].find_where(need => need.is_open() or not need.booked.is_empty()) else return 0
   feed = ahead[1 + next].booked.first()?.feed else return 0
   if not latest_feed.is_before(feed) { return 0 }
+  max(0, due_before(ahead, feed) - level)
+}
+
+// What the birds should eat of the feeds before this one.
+fn due_before(ahead: [Need], feed: Feed) -> Int {
   due = ahead.sum(need => if need.feed.is_before(feed) { need.eats } else { 0 })
-  max(0, min(due, eaten_before_margin(ahead) else due) - level)
+  min(due, eaten_before_margin(ahead) else due)
 }
 
 // The least that the bins can open with, if they and the bookings are to feed all these days.

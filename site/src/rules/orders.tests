@@ -1,3 +1,5 @@
+import ./orders_model { usual_house }
+
 // These bins are usually filled to 10,000 lb at most.
 const roomy = Supply { bin_space: 10_500, truck: 8000, stock: 0, latest_feed: :starter }
 
@@ -263,4 +265,57 @@ test "a made-up load is named just when it brings a step more than the birds nee
 
   expect made_up == [500, 499, none, 2500, none]
   expect made_up_load(plan(days_of("ss"), at_least(3000, stock: 1499))) is none
+}
+
+// Two loads of 5,000 lb would leave 3,200 lb. One of 7,000 lb takes the top of the bins on day 1,
+// and has no day to spare on day 2.
+test "to save a truck the spare day gives way, and only then the top of the bins" {
+  expect orders("ssssss", at_least(5000, stock: 5200)) == ["day 2: 7000 starter"]
+  expect orders("ssSsss", at_least(5000, stock: 5200)) == ["day 1: 7000 starter"]
+}
+
+test "a truck isn't saved by sending two at once" {
+  expect orders("ssssss", Supply { ..at_least(3500, stock: 4200), truck: 3500 })
+    == ["day 1: 3500 starter", "day 2: 3500 starter", "day 4: 3500 starter"]
+}
+
+test "a truck is saved after the bins have run dry" {
+  expect around("Ssssssss", [(1, :starter, 7200)], at_least(5000))
+    == ["day 0: dry", "day 4: 7000 starter"]
+}
+
+fn grower_house(smallest_load: SmallestLoad, stock: Size) -> Supply {
+  Supply { bin_space: 30_000, truck: 20_000, smallest_load, stock, latest_feed: :grower }
+}
+
+test "a truck isn't saved by cutting Grower short before a booking of Finisher" {
+  supply = Supply { ..grower_house(12_000, 6000), bin_space: 18_000 }
+  expect around("ggggggffffff", [(2, :finisher, 2000)], supply)
+    == ["day 1: 6000 grower", "day 1: 6000 finisher", "day 9: 12000 finisher"]
+}
+
+test "a truck isn't saved by taking Grower further past its days" {
+  expect around("ggggfffff", [(1, :grower, 2000)], grower_house(12_000, 0))
+    == ["day 0: 12000 grower", "day 6: 12000 finisher"]
+}
+
+test "a plan that's changed to leave less has no more trucks or dry days, nor a new second truck" (
+  seed: Int,
+) {
+  (needs, usual) = usual_house(seed)
+
+  // With the smaller truck, a weekend may take two.
+  supply =
+    each(usual, Supply { ..usual, truck: 24_000, smallest_load: usual.smallest_load / 1000 * 500 })
+  before = lay_out(needs, supply, caps: shared_sizes(needs, supply))
+  chosen = better_orders(before, supply) else return
+  after = lay_out(needs, supply, chosen: chosen)
+  expect chosen == after.map(day => total_pounds(day.loads))
+  expect after[after.size - 1].closing() < before[before.size - 1].closing()
+  expect after.map(day => day.runs_dry()) == before.map(day => day.runs_dry())
+
+  had = before.map(day => supply.trucks_for(total_pounds(day.loads)))
+  has = chosen.map(pounds => supply.trucks_for(pounds))
+  expect has.sum() <= had.sum()
+  for i, trucks in has { expect trucks <= max(1, had[i]) }
 }

@@ -252,13 +252,20 @@ test "a load has feed to spare only if it's made up, and the one before can give
 
 // The most of the feeds before a day's booking that the birds could still use.
 fn due_before_booking(ahead: [Need]) -> Int {
-  booked = ahead[0].booked.first() else return 0
+  booked = ahead[0].booked.last() else return 0
   ahead.filter(day => Int(day.feed) < Int(booked.feed)).sum(day => day.eats)
 }
 
+// With this much in the bins, the feed that's booked for the day will be eaten when another is due.
+fn runs_past_its_days(level: Int, ahead: [Need]) -> Bool {
+  feed = ahead[0].booked.first()?.feed else return false
+  booked = ahead.flat_map(day => day.booked).filter(it => it.feed == feed).sum(it => it.pounds)
+  due = ahead.filter(day => Int(day.feed) <= Int(feed))
+  due.size < ahead.size and level + booked > due.sum(day => day.eats)
+}
+
 // What's left at pickup and the trucks that it takes, for each way of feeding the birds with one
-// truck a day at most. None of them has less of the earlier feeds than `days`, when a booking
-// comes.
+// truck a day at most. At each booking, they keep to the feeds' days at least as well as `days`.
 fn other_ways(days: [PlannedDay], needs: [Need], supply: Supply) -> Set<(Int, Int)> {
   var ways = Set<(Int, Int)>()
   ways.add((supply.stock, 0))
@@ -266,6 +273,7 @@ fn other_ways(days: [PlannedDay], needs: [Need], supply: Supply) -> Set<(Int, In
     var next = Set<(Int, Int)>()
     for (level, trucks) in ways {
       if level < min(days[i].opening, due_before_booking(needs[i..])) { continue }
+      if level > days[i].opening and runs_past_its_days(level, needs[i..]) { continue }
       for pounds in 0..=supply.truck by 500 {
         closing = level + pounds + booked_on(need) - need.eats
         if closing >= 0 and (pounds == 0 or can_order(level, pounds, needs[i..], supply)) {
@@ -301,7 +309,7 @@ test "no way of ordering feeds the birds with fewer trucks and leaves less" (
 }
 
 // The small houses above seldom have a truck to save. This one is like a real one near its pickup.
-fn usual_house(seed: Int) -> (List<Need>, Supply) {
+pub fn usual_house(seed: Int) -> (List<Need>, Supply) {
   var chance = random.new(seed)
   (days_left, weekday, mill_days) = (5 + chance.below(12), chance.below(7), 5 + chance.below(2))
   needs = List.filled_by(days_left, age => {

@@ -204,9 +204,12 @@ test "any log that's accepted has an outlook, however odd its figures" (
   truck: Volume,
   intake: Intake,
   today: Age,
+  steps: Steps?,
 ) {
+  smallest_load = min(500 * (steps else 0), truck / 500 * 500)
   target = Target { weeks: List.filled(11, Week { weight: pounds(intake), intake }) }
-  var flock = Flock(Setup { ..plain_setup(), placed, pickup_age, bin_space, truck, target })
+  var flock =
+    Flock(Setup { ..plain_setup(), placed, pickup_age, bin_space, truck, smallest_load, target })
   for (age, entry) in pages {
     flock.record(age, entry.day()) catch _ { continue }
   }

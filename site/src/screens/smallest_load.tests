@@ -206,9 +206,8 @@ test "booking a later suggestion as it stands adds no truck" {
   expect suggested(tab) == ["Thu, Mar 4: 25,000"] and left_at_pickup(tab) == "208 lb"
 }
 
-test "booking the short load that a warning asks for adds no truck" {
+test "booking a short load for the last delivery adds no truck" {
   flock = without_saturdays(house_on_day(33, :finisher, 18_000))
-  expect advice(open_at_least(30_000, flock)) == [left_over("1,656", "28,344", "Fri, Mar 12")]
   tab = open_at_least(30_000, with_booking(flock, 11, :withdrawal, 28_344))
   expect figures(tab)[2].starts_with("Still to order | 120,000 lb")
   expect left_at_pickup(tab) == "0 lb" and warnings(tab) == []

@@ -1,0 +1,114 @@
+// Searches every way of ordering for one that leaves less at pickup than a plan does. As in
+// lookahead.stet, each amount counts the mill's steps, of all the orders so far.
+import ./window { Window }
+
+// A day that can be ordered for, and what the total may be once its order is in.
+pub data OpenDay {
+  least: Size,
+  most: Size,
+
+  // An order past this takes the top of the bins, and a total under this has no spare day.
+  comfortable: Int,
+  with_spare_day: Size,
+
+  // As many as the plan has, so that a second truck never comes to save another.
+  most_trucks: Size,
+}
+
+// A way to go on until pickup. The lower is the better, and the first field that differs decides.
+data Way {
+  goes_short: Bool = false,
+
+  // This is the same as `trucks` in a search for the fewest, and otherwise 0.
+  trucks_to_save: Size = 0,
+  total: Size,
+  headroom_taken: Size = 0,
+  spare_day_used: Size = 0,
+  trucks: Size = 0,
+}
+
+Way is Ordered
+
+// The plan to beat has `total` and `trucks`.
+pub data Problem { days: List<OpenDay>, smallest: Size, truck: Size, total: Size, trucks: Size }
+
+// Each open day's order, if there's a better way.
+pub fn search(problem: Problem) -> List<Size>? {
+  // If the way that leaves least and keeps most in hand has too many trucks, try for the fewest.
+  for saves_trucks in [false, true] {
+    (way, orders) = try best_way(problem, saves_trucks)
+    if way.trucks < problem.trucks { return orders }
+
+    // The top of the bins gives way only to save a truck.
+    if way.trucks == problem.trucks and way.headroom_taken == 0 { return orders }
+  }
+
+  none
+}
+
+fn best_way(problem: Problem, saves_trucks: Bool) -> (Way, List<Size>)? {
+  days = problem.days
+
+  // Going back from pickup, these are the best ways on from each total.
+  var ways = List.filled_by(problem.total, total => Way { total })
+  var choices = List<List<Choice>>()
+  for i, day in reverse days {
+    lowest = lowest_before(days[..i])
+    highest = min(problem.total - 1, days[..=i].map(it => it.most).max() else day.most)
+    for total in lowest..=highest {
+      ways[total].goes_short = ways[total].goes_short or total < day.least
+      ways[total].spare_day_used += max(0, day.with_spare_day - total)
+    }
+
+    chosen = choices_on(day, ways[..=highest], lowest, problem, saves_trucks)
+    for above, choice in chosen { ways[lowest + above] = choice.way }
+    choices.push(chosen)
+  }
+
+  if ways[0].goes_short { return none }
+  var orders = List<Size>()
+  for i, chosen in choices.reversed() {
+    orders.push(chosen[orders.sum() - lowest_before(days[..i])].order)
+  }
+
+  (ways[0], orders)
+}
+
+fn lowest_before(days: [OpenDay]) -> Size { days.last()?.least else 0 }
+
+data Choice { way: Way, order: Size }
+
+// The best order from each total, starting at `lowest`. If nothing else decides, it waits, and then
+// fills the truck.
+fn choices_on(
+  day: OpenDay,
+  ways: [Way],
+  lowest: Size,
+  problem: Problem,
+  saves_trucks: Bool,
+) -> List<Choice> {
+  var choices = ways[lowest..].map(way => Choice { way, order: 0 })
+  for trucks in 1..=day.most_trucks {
+    (least_order, most_order) = (trucks * problem.smallest, trucks * problem.truck)
+
+    // From `first`, this many trucks last until the next chance. Past `last`, one fewer would.
+    first = max(lowest, day.least - most_order)
+    last = if trucks == 1 { day.most } else { day.least - most_order + problem.truck - 1 }
+    highest = min(last + most_order, min(day.most, ways.size - 1))
+    var in_reach = Window<(Way, Int)>(most_order - least_order + 1)
+    for total in reverse first + least_order..=highest {
+      var way = ways[total]
+      if saves_trucks { way.trucks_to_save += trucks }
+      way.headroom_taken += max(0, total - day.comfortable)
+      way.trucks += trucks
+
+      (best, fullest) = in_reach.slide((way, -total))
+      before = total - least_order
+      if before <= last and best < choices[before - lowest].way {
+        choices[before - lowest] = Choice { way: best, order: -fullest - before }
+      }
+    }
+  }
+
+  choices
+}
