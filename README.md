@@ -85,7 +85,7 @@ in order from the last feed delivered. If the birds eat what's forecast, it's al
 
 Feed that she logs or books herself can still be eaten too early, or in the withdrawal days. It's
 proved that on a withdrawal day, the pounds to warn of are at least the earlier feed that's reckoned
-to have been there that morning, plus any that came. Nothing on that day's page changes the
+to have been there that morning, plus any that came. Saving that day's page doesn't change the
 morning's share. Reckoning that share, showing the warning, and the warnings on the days before are
 only tested.
 
@@ -163,7 +163,7 @@ unreadable book, and what the screens pass to the rules and show.
   average over the days that the levels cover, and the weight forecast isn't affected. **So birds
   that had a large appetite, and only then grew heavy, are fed too little until later levels show
   it,** and the other way round. If the two point opposite ways, both count.
- than they hold gets a warning, until it's corrected or a level is
+- A log that puts more in the bins than they hold gets a warning, until it's corrected or a level is
   logged. Meanwhile the warnings about too much feed, including a booking that won't fit, are held
   back.
 - A sample pulls the curve 70% of the way after a week, and 25% after a day. One on day 0 doesn't
@@ -189,7 +189,8 @@ unreadable book, and what the screens pass to the rules and show.
 - Until a withdrawal day is over, that warning counts the earlier feed that was there that morning
   or came that day, whatever its page has. The morning's level is as it stood the night before. If
   the page's own level shows more, that counts instead. Saving today's delivery never hides the
-  warning if it fits the bins, though a booking that it fills or sets aside no longer counts.
+  warning if it fits the bins, though a booking that it fills or sets aside no longer counts. Before
+  the withdrawal days the warning is a forecast, so a page's level or its losses can still end it.
 - On the last day of feeding, the warnings of empty bins, overfull bins and leftover feed still
   apply once its page has a delivery or a level. Bins that end that day empty get no warning if, by
   the book, the birds had all they needed.
@@ -252,10 +253,11 @@ unreadable book, and what the screens pass to the rules and show.
 - Every suggestion splits into trucks that each carry from the smallest load up to a full truck,
   counting all of its feeds together. If the plan for a smallest load of 0 does so, it's left as it
   is.
-- A load that's too small for its trucks is made up rather than dropped, and the later suggestions shrink to match. If that
-  would leave more at pickup, the suggestion before the last gives up as much of the difference as
-  it can, and then the one before that. The loads after it may then come sooner. It keeps the
-  smallest load, what the birds need until the next, and any feed that a booking in between passes.
+- A load that's too small for its trucks is made up rather than dropped, and the later suggestions
+  shrink to match. If that would leave more at pickup, the suggestion before the last gives up as
+  much of the difference as it can, and then the one before that. The loads after it may then come
+  sooner. It keeps the smallest load, what the birds need until the next, and any feed that a
+  booking in between passes.
 - The extra is whichever feed is due next, or the program's last. Before a booking it can't be a
   later feed than the booking's, so a made-up load may take Starter or Grower past its days.
 - Making up never overfills the bins, crowds a booking or breaks the withdrawal margin. A load that
