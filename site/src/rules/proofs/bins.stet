@@ -51,7 +51,6 @@ proof fn stretch_ignores_later_pages(a: Flock, b: Flock, first: Age, last: Age) 
   claim bent_between(a, first, last) == bent_between(b, first, last)
 
   growth.bend_ignores_later_pages(a, b, last)
-  meal_ignores_later_pages(a, b, last, usual_appetite)
   if first < last { stretch_ignores_later_pages(a, b, first, last - 1) }
 }
 
