@@ -215,7 +215,8 @@ test "booking a short load for the last delivery adds no truck" {
 
 test "the largest house gets no small load, even when every suggestion has to give some up" {
   set_time_limit(120s)
-  (intake, truck, smallest) = each((640, 174_500, 173_500), (2000, 1_000_000, 1_000_000))
+  (intake, truck, smallest) =
+    each((640, 174_500, 173_500), (2000, 1_000_000, 1_000_000), (1997, 1500, 1500))
   setup = Setup {
     ..typical_house(0),
     placed: 200_000,
