@@ -1,0 +1,110 @@
+// Cases that the owner worked out, in the typical house with 20,000 lb of Starter at placement.
+import test_tabs { css }
+import ../pages {
+  alerts, deliveries, figures, house_on_day, open_with, typical_house, warnings, with_booking,
+}
+import ../rules/day { Day }
+import ../rules/examples { delivery, logged }
+import ../rules/flock { Flock }
+import ../rules/setup { Setup }
+
+with test_tabs
+
+fn house_with(age: Int, days: [(Int, Day)]) -> Flock {
+  logged(days, setup: Setup { ..typical_house(age), opening_feed: 20_000 })
+}
+
+fn house_that_had(level: Int, age: Int, notice: Int = 0, smallest_load: Int = 0) -> Flock {
+  var flock = house_on_day(age, :withdrawal, level)
+  setup = Setup { ..flock.setup, opening_feed: 20_000, notice, smallest_load }
+  flock.change_setup(setup) catch _ { panic("it was refused") }
+  flock
+}
+
+test "a load that saves a truck is ordered today if the notice calls for it" {
+  tab = open_with([house_that_had(44_000, 42, notice: 3, smallest_load: 24_000)])
+  expect tab.texts(css(".notice")) == [
+    "Order 35,000 lb Withdrawal today. It's for Thu, Mar 4, and the mill wants 3 days of notice. "
+      + "Then book it on Feed.",
+  ]
+  expect warnings(tab) == []
+  expect deliveries(tab)
+    == ["Thu, Mar 4 Order by Mon, Mar 1 | 45 | Withdrawal | 35,000 | 48,904 | Suggested"]
+  expect figures(tab)[3] == "Left at pickup | 208 lb | If the forecast holds"
+}
+
+test "a dry day that's the notice's doing isn't put down to the smallest load" {
+  tab = open_with([house_that_had(44_000, 42, notice: 4, smallest_load: 24_000)])
+  expect warnings(tab) == ["The bins will run dry on Thu, Mar 4."]
+  expect tab.texts(css(".notice")) == [
+    "The bins will run dry on Thu, Mar 4. That's inside the mill's notice, so call the mill now.",
+  ]
+  expect deliveries(tab)
+    == ["Fri, Mar 5 Order by Mon, Mar 1 | 46 | Withdrawal | 35,000 | 60,000 | Suggested"]
+  expect figures(tab)[3] == "Left at pickup | 368 lb | If the forecast holds"
+}
+
+// The birds need 11,400 lb today, and 34,632 lb in all.
+test "the days that the feed lasts are counted to the pound" {
+  (level, lasts) = each(
+    (34_632, "Lasts until pickup"),
+    (34_631, "Lasts 2 full days"),
+    (11_400, "Lasts 1 full day"),
+    (11_399, "Less than a day's feed"),
+  )
+  tab = open_with([house_that_had(level, 46)], address: "/feed")
+  expect figures(tab)[0] == "Today, first thing | {level.with_commas()} lb | {lasts}"
+}
+
+test "a pound too little calls for one step of feed, and just enough for none" {
+  expect deliveries(open_with([house_that_had(34_632, 46)], address: "/feed")) == []
+  expect deliveries(open_with([house_that_had(34_631, 46)], address: "/feed"))
+    == ["Wed, Mar 3 | 48 | Withdrawal | 500 | 48,313 | Suggested"]
+}
+
+test "a booking that's too big for the bins and for the birds is named in both warnings" {
+  tab = open_with([with_booking(house_that_had(60_000, 42), 1, :withdrawal, 20_000)])
+  change_it = "Call the mill, and change the booking for Tue, Mar 2."
+  expect tab.texts(css(".notice")) == [
+    "The load booked for Tue, Mar 2 is 9,176 lb too big. "
+      + "It won't fit the space that's expected that morning. {change_it}",
+    "About 1,208 lb of feed will be left over. That counts what's booked. {change_it}",
+  ]
+}
+
+test "the warning that the levels are off the log opens each level's page" {
+  (address, age, level) = each(("/feed", 28, "20000"), ("/", 35, "30360"))
+  flock = house_with(36, [
+    (24, delivery(:grower, 48_000)),
+    (28, Day { bin_reading: 20_000 }),
+    (29, delivery(:finisher, 30_000)),
+    (35, Day { bin_reading: 30_360 }),
+  ])
+  tab = open_with([flock], address: address)
+  expect alerts(tab) == ["The bin levels of days 28 and 35 are 40,000 lb off the log."]
+  tab.click("Open day {age}")
+  expect tab.is_visible("Save day {age}")
+  expect tab.value("Bin level (lb) All bins, at day's end") == level
+}
+
+test "each of a booking's four feeds keeps to its own field, from the booking to the log" {
+  typed = [("Starter", "1000"), ("Grower", "2000"), ("Finisher", "3000"), ("Withdrawal", "4000")]
+  tab = open_with([house_with(10, [])], address: "/feed")
+  tab.click("Book a load")
+  for (feed, pounds) in typed { tab.type(feed, pounds) }
+  tab.click("Save the booking")
+  expect deliveries(tab).filter(row => row.ends_with("Booked")) == [
+    "Mon, Mar 1 | 10 | 1,000 lb Starter + 2,000 lb Grower + 3,000 lb Finisher + 4,000 lb Withdrawal"
+      + " | 10,000 | 54,544 | Booked",
+  ]
+
+  tab.click("Today")
+  tab.click("It came")
+  for (feed, pounds) in typed { expect tab.value(feed) == pounds }
+  tab.click("Save day 10")
+  tab.click("Feed")
+  expect tab.texts(css(".totals .amounts span"))
+    == ["21,000 lb delivered", "2,000 lb delivered", "3,000 lb delivered", "4,000 lb delivered"]
+  expect figures(tab)[0].starts_with("Tomorrow, first thing | 12,816 lb")
+  expect tab.is_visible("Estimated from the deliveries. Log a bin level to correct it.")
+}
