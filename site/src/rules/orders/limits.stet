@@ -31,6 +31,18 @@ fn level_past_booking(needs: [Need]) -> Size {
   }
 }
 
+// What an open day's order has to bring the bins to, for the birds to last until the next open day.
+fn level_to_next_chance(ahead: [Need]) -> Int {
+  require not ahead.is_empty()
+
+  ahead[0].eats + level_to_open_day(ahead[1..])
+}
+
+// The most that fits on top of `level`, and leaves each booking its space.
+fn room_for_order(ahead: [Need], level: Size, bin_space: Size) -> Size {
+  rounded_down(highest_level(ahead, bin_space) - level)
+}
+
 // The most that the bins can open with, and take no space that a booking needs.
 fn highest_level(needs: [Need], bin_space: Size) -> Size {
   claim result == space_beside_bookings(needs, bin_space)
@@ -60,7 +72,7 @@ fn most_to_order(ahead: [Need], level: Size, bin_space: Size, smallest: Smallest
     result >= max(short, smallest) and result + order_step >= short + smallest
   }
 
-  room = rounded_down(highest_level(ahead, bin_space) - level)
+  room = room_for_order(ahead, level, bin_space)
   most = min(room, limit_of_earlier_feed(ahead, level) else room)
   usual = usual_before_booking(ahead, level, room) else return most
   min(most, usual + max(0, smallest - order_step))

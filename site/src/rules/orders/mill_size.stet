@@ -34,7 +34,7 @@ fn size_for_the_mill(
   if smallest == 0 or not ahead[0].is_open() { return usual }
   to_finish = rounded_up(level_to_last(ahead) - level)
   most = min(most_to_order(ahead, level, supply.bin_space, smallest), supply.made_up(to_finish))
-  to_next_chance = rounded_up(ahead[0].eats + level_to_open_day(ahead[1..]) - level)
+  to_next_chance = rounded_up(level_to_next_chance(ahead) - level)
   spec enough = supply.made_up(to_next_chance)
   prove if to_next_chance > 0
       and smallest <= supply.truck
@@ -49,7 +49,7 @@ fn size_for_the_mill(
   sizes += sendable.filter(pounds => pounds >= least)
   if chosen is some(pounds) and sizes.has(pounds) { return pounds }
 
-  room = rounded_down(highest_level(ahead, supply.bin_space) - level)
+  room = room_for_order(ahead, level, supply.bin_space)
   comfortable = max(usual, min(room - headroom_of(supply.bin_space), supply.truck))
   wanted = if usual == 0 { 0 } else { max(least, min(usual, cap else usual)) }
   chances = later_chances(ahead, level, supply)

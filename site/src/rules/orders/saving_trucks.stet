@@ -48,9 +48,9 @@ fn open_days(days: [PlannedDay], supply: Supply) -> List<OpenDay> {
     }
 
     if not day.need.is_open() { continue }
-    until_next_chance = day.need.eats + level_to_open_day(ahead[1..])
+    until_next_chance = level_to_next_chance(ahead)
     with_spare_day = min(until_next_chance + day.need.eats, level_to_last(ahead))
-    room = rounded_down(highest_level(ahead, supply.bin_space) - level)
+    room = room_for_order(ahead, level, supply.bin_space)
     most = most_in_its_days(days[i..], level, supply)
     open.push(OpenDay {
       least: (before + rounded_up(until_next_chance - level)) / order_step,

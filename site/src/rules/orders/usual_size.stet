@@ -13,14 +13,14 @@ fn order_size(ahead: [Need], level: Size, supply: Supply, latest_feed: Feed) -> 
   }
 
   remaining = level_to_last(ahead)
-  until_next_chance = ahead[0].eats + level_to_open_day(ahead[1..])
+  until_next_chance = level_to_next_chance(ahead)
 
   // Waiting leaves room for a fuller truck, but a day's feed is kept spare in case one is late.
   is_low = level < min(until_next_chance + ahead[0].eats, remaining)
   shut_out = shut_out_by_booking(ahead, level, latest_feed)
   if not is_low and shut_out == 0 { return 0 }
 
-  room = rounded_down(highest_level(ahead, supply.bin_space) - level)
+  room = room_for_order(ahead, level, supply.bin_space)
   to_finish = rounded_up(remaining - level)
   most = min(min(room, to_finish), limit_of_earlier_feed(ahead, level) else room)
 
@@ -31,7 +31,7 @@ fn order_size(ahead: [Need], level: Size, supply: Supply, latest_feed: Feed) -> 
     usual_before_booking(ahead, level, room - headroom) else most,
   )
 
-  // An order takes that room, or a second truck, only if the birds would otherwise go hungry.
+  // An order takes the headroom, or a second truck, only if the birds would otherwise go hungry.
   pounds = min(most, max(usual, rounded_up(until_next_chance - level)))
 
   // Less than a day of an earlier feed isn't worth a truck of its own.
