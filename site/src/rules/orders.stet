@@ -17,7 +17,14 @@ part orders/lay_out, orders/limits, orders/usual_size, orders/mill_size, orders/
 // A load that's made up can leave feed over. These lessen that, and report what remains.
 part orders/sharing, orders/saving_trucks, orders/short_loads
 
-// The plan always comes from `lay_out`, whose claims have the rest of its rules.
+// Lays the days out in up to three passes:
+// 1. As if the mill sent any amount. If it can send that plan, nothing more is done.
+// 2. With each small load made up. That may leave feed over, so the suggestions before the last one
+//    are capped, to give up as much of it as they can.
+// 3. If feed is still left over, with the orders that a search finds to leave less, on no more
+//    trucks.
+//
+// So the plan always comes from `lay_out`, whose claims have the rest of its rules.
 pub fn plan(needs: [Need], supply: Supply) -> List<PlannedDay> {
   proved require are_booked_in_order(needs, supply.latest_feed)
 
@@ -33,7 +40,8 @@ pub fn plan(needs: [Need], supply: Supply) -> List<PlannedDay> {
   usual = lay_out(needs, Supply { ..supply, smallest_load: 0 })
   if usual.all(day => supply.can_send(total_pounds(day.loads))) { return usual }
 
-  shared = lay_out(needs, supply, caps: shared_sizes(needs, supply))
+  caps = caps_to_share_spare(needs, supply)
+  shared = lay_out(needs, supply, steering: :caps(caps))
   better = better_orders(shared, supply) else return shared
-  lay_out(needs, supply, chosen: better)
+  lay_out(needs, supply, steering: :orders(better))
 }

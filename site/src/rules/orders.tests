@@ -307,9 +307,9 @@ test "a plan that's changed to leave less has no more trucks or dry days, nor a 
   // With the smaller truck, a weekend may take two.
   supply =
     each(usual, Supply { ..usual, truck: 24_000, smallest_load: usual.smallest_load / 1000 * 500 })
-  before = lay_out(needs, supply, caps: shared_sizes(needs, supply))
+  before = lay_out(needs, supply, steering: :caps(caps_to_share_spare(needs, supply)))
   chosen = better_orders(before, supply) else return
-  after = lay_out(needs, supply, chosen: chosen)
+  after = lay_out(needs, supply, steering: :orders(chosen))
   expect chosen == after.map(day => total_pounds(day.loads))
   expect after[after.size - 1].closing() < before[before.size - 1].closing()
   expect after.map(day => day.runs_dry()) == before.map(day => day.runs_dry())

@@ -2,14 +2,21 @@
 // where the promises are proved.
 part of orders
 
-// Each suggestion in turn keeps to its cap, if it has one, unless the birds need more. A day that
-// has a `chosen` order gets just that, if it keeps the rules.
-fn lay_out(
-  needs: [Need],
-  supply: Supply,
-  caps: [Size] = [],
-  chosen: [Size] = [],
-) -> List<PlannedDay> {
+// How one of `plan`'s passes steers the layout. It only picks among the orders that keep the rules,
+// so no promise depends on it. Caps go by suggestion, since capping one can move the later ones to
+// other days.
+type Steering = unsteered | caps(by_suggestion: [Size]) | orders(by_day: [Size])
+
+// What's asked of the day that follows these.
+fn Steering.request_after(self, days: [PlannedDay]) -> Request? {
+  match self {
+    :unsteered => none
+    :caps(caps) => :at_most(try caps.get(days.count(day => not day.loads.is_empty())))
+    :orders(orders) => :exactly(try orders.get(days.size))
+  }
+}
+
+fn lay_out(needs: [Need], supply: Supply, steering: Steering = :unsteered) -> List<PlannedDay> {
   proved require are_booked_in_order(needs, supply.latest_feed)
 
   claim result.map(day => day.need) == needs
@@ -117,8 +124,7 @@ fn lay_out(
     }
 
     usual = if need.is_open() { order_size(needs[i..], level, supply, latest_feed) } else { 0 }
-    cap = caps.get(days.count(day => not day.loads.is_empty()))
-    pounds = size_for_the_mill(usual, cap, chosen.get(i), needs[i..], level, supply)
+    pounds = size_for_the_mill(usual, steering.request_after(days), needs[i..], level, supply)
     loads = split_by_feed(pounds, needs[i..], level, latest_feed, supply.smallest_load)
     if loads.last() is some(last) { latest_feed = last.feed }
     if need.booked.last() is some(last) { latest_feed = last.feed }

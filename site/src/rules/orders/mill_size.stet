@@ -1,12 +1,14 @@
 // Fits the usual order to the mill's smallest load, with a look ahead at the days that follow.
 part of orders
 
+// A cap gives way if the birds need more, and an exact order if it would break a rule.
+type Request = at_most(Size) | exactly(Size)
+
 // Makes an order up to a size that the mill will send. It's resized or moved if that feeds the
 // birds longer, or keeps it to one truck and out of the headroom.
 fn size_for_the_mill(
   usual: Size,
-  cap: Size?,
-  chosen: Size?,
+  request: Request?,
   ahead: [Need],
   level: Size,
   supply: Supply,
@@ -47,11 +49,12 @@ fn size_for_the_mill(
   least = min(largest, to_next_chance)
   var sizes: List<Size> = if to_next_chance == 0 { [0] } else { [] }
   sizes += sendable.filter(pounds => pounds >= least)
-  if chosen is some(pounds) and sizes.has(pounds) { return pounds }
+  if request is some(:exactly(pounds)) and sizes.has(pounds) { return pounds }
 
   room = room_for_order(ahead, level, supply.bin_space)
   comfortable = max(usual, min(room - headroom_of(supply.bin_space), supply.truck))
-  wanted = if usual == 0 { 0 } else { max(least, min(usual, cap else usual)) }
+  capped = if request is some(:at_most(cap)) { min(usual, cap) } else { usual }
+  wanted = if usual == 0 { 0 } else { max(least, capped) }
   chances = later_chances(ahead, level, supply)
   reach = lookahead.reaches(
     chances,

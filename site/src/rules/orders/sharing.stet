@@ -2,7 +2,7 @@
 part of orders
 
 // Caps the suggestions before a made-up load, latest first, so that they give up its spare pounds.
-fn shared_sizes(needs: [Need], supply: Supply) -> List<Size> {
+fn caps_to_share_spare(needs: [Need], supply: Supply) -> List<Size> {
   proved require are_booked_in_order(needs, supply.latest_feed)
 
   var days = lay_out(needs, supply), giver = needs.size - 1
@@ -18,7 +18,7 @@ fn shared_sizes(needs: [Need], supply: Supply) -> List<Size> {
     if cap < pounds and not is_last {
       caps[sizes_of(days[..giver]).size] = cap
       offered += pounds - cap
-      tried = lay_out(needs, supply, caps: caps)
+      tried = lay_out(needs, supply, steering: :caps(caps))
       if tried[tried.size - 1].closing() < days[days.size - 1].closing() {
         (days, best, caps, offered) = (tried, caps, caps_of(tried, supply), 0)
         giver = needs.size - 1
