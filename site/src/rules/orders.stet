@@ -4,7 +4,7 @@ import ./bookings
 import ./day { Loads }
 import ./feed { Feed, Load, total_pounds }
 import ./orders/fewer_trucks { OpenDay, Problem }
-import ./orders/lookahead { Chance }
+import ./orders/lookahead { LaterOrder }
 import ./setup { SmallestLoad, Volume }
 import ./target { Age }
 

@@ -4,8 +4,9 @@ import ./window { Window }
 
 // A day that can be ordered for, and what the total may be once its order is in.
 pub data OpenDay {
-  least: Size,
-  most: Size,
+  // With less, the birds don't last until the next open day, or an earlier feed is cut short.
+  least_after: Size,
+  most_after: Size,
 
   // An order past this takes the top of the bins, and a total under this has no spare day.
   comfortable: Int,
@@ -54,9 +55,9 @@ fn best_way(problem: Problem, saves_trucks: Bool) -> (Way, List<Size>)? {
   var choices = List<List<Choice>>()
   for i, day in reverse days {
     lowest = lowest_before(days[..i])
-    highest = min(problem.total - 1, days[..=i].map(it => it.most).max() else day.most)
+    highest = min(problem.total - 1, days[..=i].map(it => it.most_after).max() else day.most_after)
     for total in lowest..=highest {
-      ways[total].goes_short = ways[total].goes_short or total < day.least
+      ways[total].goes_short = ways[total].goes_short or total < day.least_after
       ways[total].spare_day_used += max(0, day.with_spare_day - total)
     }
 
@@ -74,7 +75,7 @@ fn best_way(problem: Problem, saves_trucks: Bool) -> (Way, List<Size>)? {
   (ways[0], orders)
 }
 
-fn lowest_before(days: [OpenDay]) -> Size { days.last()?.least else 0 }
+fn lowest_before(days: [OpenDay]) -> Size { days.last()?.least_after else 0 }
 
 data Choice { way: Way, order: Size }
 
@@ -92,9 +93,14 @@ fn choices_on(
     (least_order, most_order) = (trucks * problem.smallest, trucks * problem.truck)
 
     // From `first`, this many trucks last until the next chance. Past `last`, one fewer would.
-    first = max(lowest, day.least - most_order)
-    last = if trucks == 1 { day.most } else { day.least - most_order + problem.truck - 1 }
-    highest = min(last + most_order, min(day.most, ways.size - 1))
+    first = max(lowest, day.least_after - most_order)
+    last = if trucks == 1 {
+      day.most_after
+    } else {
+      day.least_after - most_order + problem.truck - 1
+    }
+
+    highest = min(last + most_order, min(day.most_after, ways.size - 1))
     var in_reach = Window<(Way, Int)>(most_order - least_order + 1)
     for total in reverse first + least_order..=highest {
       var way = ways[total]

@@ -55,9 +55,8 @@ fn size_for_the_mill(
   comfortable = max(usual, min(room - headroom_of(supply.bin_space), supply.truck))
   capped = if request is some(:at_most(cap)) { min(usual, cap) } else { usual }
   wanted = if usual == 0 { 0 } else { max(least, capped) }
-  chances = later_chances(ahead, level, supply)
   reach = lookahead.reaches(
-    chances,
+    later_orders(ahead, level, supply),
     smallest / order_step,
     supply.truck / order_step,
     to_finish / order_step,
@@ -93,13 +92,13 @@ fn sendable_up_to(most: Size, supply: Supply) -> List<Size> {
   sizes
 }
 
-// The open days after the first, each as it is when just enough has been ordered to reach it.
-fn later_chances(ahead: [Need], level: Size, supply: Supply) -> List<Chance> {
-  var chances = List<Chance>(), opening = level, ordered: Size = 0
+// One for each open day after the first, as it is when just enough has been ordered to reach it.
+fn later_orders(ahead: [Need], level: Size, supply: Supply) -> List<LaterOrder> {
+  var later = List<LaterOrder>(), opening = level, ordered: Size = 0
   for i, need in ahead {
     if i > 0 and need.is_open() {
       most = ordered + most_to_order(ahead[i..], opening, supply.bin_space, supply.smallest_load)
-      chances.push(Chance { least: ordered / order_step, most: most / order_step })
+      later.push(LaterOrder { least_before: ordered / order_step, most_after: most / order_step })
     }
 
     left = opening + total_pounds(need.booked) - need.eats
@@ -107,5 +106,5 @@ fn later_chances(ahead: [Need], level: Size, supply: Supply) -> List<Chance> {
     opening = left + rounded_up(-left)
   }
 
-  chances
+  later
 }

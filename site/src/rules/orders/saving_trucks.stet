@@ -44,7 +44,9 @@ fn open_days(days: [PlannedDay], supply: Supply) -> List<OpenDay> {
       latest_feed = last.feed
       lacking = due_before(ahead, last.feed) - (day.delivered() - last.pounds) - level
       kept = min(before + rounded_down(lacking), min(ordered, goal))
-      if edit open.last() is some(chance) { chance.least = max(chance.least, kept / order_step) }
+      if edit open.last() is some(previous) {
+        previous.least_after = max(previous.least_after, kept / order_step)
+      }
     }
 
     if not day.need.is_open() { continue }
@@ -53,8 +55,8 @@ fn open_days(days: [PlannedDay], supply: Supply) -> List<OpenDay> {
     room = room_for_order(ahead, level, supply.bin_space)
     most = most_in_its_days(days[i..], level, supply)
     open.push(OpenDay {
-      least: (before + rounded_up(until_next_chance - level)) / order_step,
-      most: (before + most) / order_step,
+      least_after: (before + rounded_up(until_next_chance - level)) / order_step,
+      most_after: (before + most) / order_step,
       comfortable: (before + room - headroom_of(supply.bin_space)) / order_step,
       with_spare_day: (before + rounded_up(with_spare_day - level)) / order_step,
       most_trucks: max(1, supply.trucks_for(total_pounds(day.loads))),
