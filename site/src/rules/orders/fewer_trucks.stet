@@ -19,9 +19,6 @@ pub data OpenDay {
 // A way to go on until pickup. The lower is the better, and the first field that differs decides.
 data Way {
   goes_short: Bool = false,
-
-  // This is the same as `trucks` in a search for the fewest, and otherwise 0.
-  trucks_to_save: Size = 0,
   total: Size,
   headroom_taken: Size = 0,
   spare_day_used: Size = 0,
@@ -30,14 +27,22 @@ data Way {
 
 Way is Ordered
 
+type Aim = least_left | fewest_trucks
+type Rank = (Bool, Size, Way)
+
+// A search for the fewest trucks puts them ahead of everything but feeding the birds.
+fn Way.rank(self, aim: Aim) -> Rank {
+  (@goes_short, if aim is :fewest_trucks { @trucks } else { 0 }, self)
+}
+
 // The plan to beat has `total` and `trucks`.
 pub data Problem { days: List<OpenDay>, smallest: Size, truck: Size, total: Size, trucks: Size }
 
 // Each open day's order, if there's a better way.
 pub fn search(problem: Problem) -> List<Size>? {
   // If the way that leaves least and keeps most in hand has too many trucks, try for the fewest.
-  for saves_trucks in [false, true] {
-    (way, orders) = try best_way(problem, saves_trucks)
+  for aim in [Aim.least_left, :fewest_trucks] {
+    (way, orders) = try best_way(problem, aim)
     if way.trucks < problem.trucks { return orders }
 
     // The top of the bins gives way only to save a truck.
@@ -47,7 +52,7 @@ pub fn search(problem: Problem) -> List<Size>? {
   none
 }
 
-fn best_way(problem: Problem, saves_trucks: Bool) -> (Way, List<Size>)? {
+fn best_way(problem: Problem, aim: Aim) -> (Way, List<Size>)? {
   days = problem.days
 
   // Going back from pickup, these are the best ways on from each total.
@@ -61,7 +66,7 @@ fn best_way(problem: Problem, saves_trucks: Bool) -> (Way, List<Size>)? {
       ways[total].spare_day_used += max(0, day.with_spare_day - total)
     }
 
-    chosen = choices_on(day, ways[..=highest], lowest, problem, saves_trucks)
+    chosen = choices_on(day, ways[..=highest], lowest, problem, aim)
     for above, choice in chosen { ways[lowest + above] = choice.way }
     choices.push(chosen)
   }
@@ -81,13 +86,7 @@ data Choice { way: Way, order: Size }
 
 // The best order from each total, starting at `lowest`. If nothing else decides, it waits, and then
 // fills the truck.
-fn choices_on(
-  day: OpenDay,
-  ways: [Way],
-  lowest: Size,
-  problem: Problem,
-  saves_trucks: Bool,
-) -> List<Choice> {
+fn choices_on(day: OpenDay, ways: [Way], lowest: Size, problem: Problem, aim: Aim) -> List<Choice> {
   var choices = ways[lowest..].map(way => Choice { way, order: 0 })
   for trucks in 1..=day.most_trucks {
     (least_order, most_order) = (trucks * problem.smallest, trucks * problem.truck)
@@ -101,17 +100,17 @@ fn choices_on(
     }
 
     highest = min(last + most_order, min(day.most_after, ways.size - 1))
-    var in_reach = Window<(Way, Int)>(most_order - least_order + 1)
+    var in_reach = Window<(Rank, Size)>(most_order - least_order + 1)
     for total in reverse first + least_order..=highest {
       var way = ways[total]
-      if saves_trucks { way.trucks_to_save += trucks }
       way.headroom_taken += max(0, total - day.comfortable)
       way.trucks += trucks
 
-      (best, fullest) = in_reach.slide((way, -total))
+      // Of ways that rank alike, the best is the one that falls least short of the highest total.
+      (best, short) = in_reach.slide((way.rank(aim), highest - total))
       before = total - least_order
-      if before <= last and best < choices[before - lowest].way {
-        choices[before - lowest] = Choice { way: best, order: -fullest - before }
+      if before <= last and best < choices[before - lowest].way.rank(aim) {
+        choices[before - lowest] = Choice { way: best.2, order: highest - short - before }
       }
     }
   }
