@@ -28,7 +28,6 @@ part orders/sharing, orders/saving_trucks, orders/short_loads
 pub fn plan(needs: [Need], supply: Supply) -> List<PlannedDay> {
   proved require are_booked_in_order(needs, supply.latest_feed)
 
-  claim has_no_small_load(result, supply.smallest_load)
   claim can_all_be_sent(result, supply.truck, supply.smallest_load)
 
   // A plan that the mill can send stays just as it is.

@@ -47,7 +47,6 @@ pub fn Outlook.of(flock: Flock, today: Date) -> Outlook {
   claim orders.levels_follow(result.plan, result.stock)
 
   claim orders.fits_the_bins(result.plan, flock.setup.bin_space)
-  claim orders.has_no_small_load(result.plan, smallest)
   claim orders.can_all_be_sent(result.plan, truck, smallest)
   claim every day in result.plan {
     day.loads.is_empty() or flock.setup.is_mill_day(day.need.age)

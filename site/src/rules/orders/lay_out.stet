@@ -26,7 +26,6 @@ fn lay_out(needs: [Need], supply: Supply, steering: Steering = :unsteered) -> Li
   claim keeps_feed_order(result, supply.latest_feed)
   claim every i, day in result { fits_between_bookings(day.loads, needs[..i], needs[i..]) }
   claim every day in result { day.need.is_open() or day.loads.is_empty() }
-  claim has_no_small_load(result, supply.smallest_load)
   claim can_all_be_sent(result, supply.truck, supply.smallest_load)
   claim every i, day in result {
     is_needed(day.loads, day.opening, needs[i..], supply.truck, supply.smallest_load)
@@ -70,7 +69,6 @@ fn lay_out(needs: [Need], supply: Supply, steering: Steering = :unsteered) -> Li
       and is_not_past_bookings(latest_feed, needs[i..])
     invariant every j, day in days { fits_between_bookings(day.loads, needs[..j], needs[j..]) }
 
-    invariant has_no_small_load(days, supply.smallest_load)
     invariant can_all_be_sent(days, supply.truck, supply.smallest_load)
     invariant every j, day in days {
       is_needed(day.loads, day.opening, needs[j..], supply.truck, supply.smallest_load)

@@ -20,13 +20,16 @@ pub spec fn fits_the_bins(days: [PlannedDay], bin_space: Int) -> Bool {
   }
 }
 
-pub spec fn has_no_small_load(days: [PlannedDay], smallest: Int) -> Bool {
-  every day in days { day.loads.is_empty() or pounds_in(day.loads) >= smallest }
-}
-
 // Each suggestion splits into trucks that carry from the smallest load up to a full truck.
 pub spec fn can_all_be_sent(days: [PlannedDay], truck: Int, smallest: Int) -> Bool {
   every day in days { splits_into_trucks(pounds_in(day.loads), truck, smallest) }
+}
+
+// So none is under the smallest load.
+pub proof fn has_no_small_load(days: [PlannedDay], truck: Volume, smallest: SmallestLoad) {
+  require can_all_be_sent(days, truck, smallest)
+
+  claim every day in days { day.loads.is_empty() or pounds_in(day.loads) >= smallest }
 }
 
 spec fn splits_into_trucks(pounds: Int, truck: Int, smallest: Int) -> Bool {
