@@ -128,7 +128,7 @@ fn stretch_of(flock: Flock, from: Reading, to: Reading) -> Stretch {
     invariant bent == bent_between(flock, from.age, day - 1)
 
     eaten = eaten_on(flock, day, flock.live_at(day), usual_appetite)
-    went += delivered_on(flock, day)
+    went += flock.delivered_on(day)
     expected += eaten
     bent += eaten * growth.bend_at(flock, day)
   }
@@ -156,8 +156,6 @@ fn readings_by(flock: Flock, age: Age) -> List<Reading> {
   readings
 }
 
-fn delivered_on(flock: Flock, age: Age) -> Int { flock.days[age]?.delivered() else 0 }
-
 // What was in the bins at the end of each day up to `age`.
 pub fn levels_through(flock: Flock, age: Age) -> List<Size> {
   claim result.size == age + 1 and follows_the_log(result, flock)
@@ -177,7 +175,7 @@ pub fn levels_through(flock: Flock, age: Age) -> List<Size> {
     invariant every past, closing in levels { closing == level_by_log(flock, past, appetite) }
 
     eaten = eaten_on(flock, day, flock.live_at(day), appetite)
-    level = flock.days[day]?.bin_reading else max(0, level + delivered_on(flock, day) - eaten)
+    level = flock.days[day]?.bin_reading else max(0, level + flock.delivered_on(day) - eaten)
     levels.push(level)
   }
 
@@ -206,7 +204,7 @@ fn opening_on(flock: Flock, age: Age) -> Size {
 // By the book, a day's birds needed more than was there that morning or came that day.
 pub fn fell_short_on(flock: Flock, age: Age) -> Bool {
   eaten = eaten_on(flock, age, flock.live_at(age), appetite_by(flock, age))
-  opening_on(flock, age) + delivered_on(flock, age) < eaten
+  opening_on(flock, age) + flock.delivered_on(age) < eaten
 }
 
 // The pounds of other feeds than Withdrawal that were there one morning, or came that day.

@@ -29,10 +29,7 @@ pub fn find_obstacle(flock: Flock, age: Int, loads: [Load], today: Date) -> Obst
   if age < 0 { return :before_placement }
   if age >= flock.setup.pickup_age { return :not_before_pickup }
   if flock.days[age]?.bin_reading is not none { return :has_bin_level }
-
-  // The log can be ahead of a clock that has been set back.
-  day_reached = max(flock.setup.age_on(today), flock.last_logged() else 0)
-  if age < day_reached or flock.pickup is not none { return :gone_by }
+  if age < flock.day_reached(today) or flock.pickup is not none { return :gone_by }
 
   latest = flock.latest_feed()
   if loads.any(load => load.feed.is_before(latest)) { :behind_the_log(latest) } else { none }

@@ -58,7 +58,7 @@ fn is_early(setup: Setup, feed: Feed, eaten: [Int], start: Int, end: Int, age_to
 fn eaten_by_each_morning(flock: Flock, outlook: Outlook) -> List<Int> {
   var eaten: List<Int> = [0], came: Int = flock.setup.opening_feed
   for age, level in outlook.levels {
-    came += flock.days[age]?.delivered() else 0
+    came += flock.delivered_on(age)
     eaten.push(came - level)
   }
 

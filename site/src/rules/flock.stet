@@ -93,6 +93,8 @@ pub fn Flock.live(self) -> Int { @live_at(max_age) }
 // The birds that have died or been culled by the end of a day.
 pub fn Flock.lost_by(self, age: Age) -> Int { @days[..age + 1].sum(day => day?.lost() else 0) }
 
+pub fn Flock.delivered_on(self, age: Age) -> Int { @days[age]?.delivered() else 0 }
+
 // Two flocks that differ only in their pages after an age, and in how they turned out.
 pub spec fn agree_through(a: Flock, b: Flock, age: Age) -> Bool {
   a.setup == b.setup and a.days[..age + 1] == b.days[..age + 1]
@@ -103,6 +105,12 @@ pub fn Flock.last_logged(self) -> Age? {
   claim every age in 0..=max_age { @days[age] is none or (result is some(last) and age <= last) }
 
   try @days.find_last_where(day => day is not none)
+}
+
+// The flock's age today, or its last page's, since the log can be ahead of a clock that has been
+// set back. It's 0 until the chicks come.
+pub fn Flock.day_reached(self, today: Date) -> Int {
+  max(@setup.age_on(today), @last_logged() else 0)
 }
 
 // Writes a day's page, in place of any that it had.

@@ -141,20 +141,15 @@ spec fn is_need_of(flock: Flock, today: Date, need: Need) -> Bool {
 // morning's losses doesn't cancel the afternoon's truck.
 fn first_day_to_plan(flock: Flock, today: Date) -> Int {
   past_pickup = flock.setup.pickup_age + 1
-  age = day_reached(flock, today)
+  age = flock.day_reached(today)
   if flock.pickup is not none or age >= past_pickup { return past_pickup }
   is_settled =
     flock.days[age] is some(day) and (day.bin_reading is not none or not day.loads.is_empty())
   if is_settled { age + 1 } else { age }
 }
 
-// The log can be ahead of a clock that has been set back.
-fn day_reached(flock: Flock, today: Date) -> Int {
-  max(flock.setup.age_on(today), flock.last_logged() else 0)
-}
-
 fn feeding_day_of(flock: Flock, today: Date) -> Age? {
-  age = day_reached(flock, today)
+  age = flock.day_reached(today)
   if flock.pickup is none and age < flock.setup.pickup_age { age } else { none }
 }
 

@@ -35,7 +35,7 @@ pub view BinLevels(flock: Flock, outlook: Outlook, age: Age) {
 fn so_far(flock: Flock, outlook: Outlook) -> List<Point> {
   var points = List<Point>(), opening: Int = flock.setup.opening_feed
   for age, closing in outlook.levels {
-    points.append(morning(age, opening, flock.days[age]?.delivered() else 0))
+    points.append(morning(age, opening, flock.delivered_on(age)))
     opening = closing
   }
 
