@@ -37,3 +37,9 @@ pub fn Day.delivered(self) -> Int {
   prove @loads.size <= 4
   total_pounds(@loads)
 }
+
+pub spec fn came_on(day: Day?) -> Int {
+  claim result == (day?.delivered() else 0) and 0 <= result <= 4_000_000
+
+  if day is some(page) { page.loads.sum(load => load.pounds) } else { 0 }
+}

@@ -1,5 +1,6 @@
 // Looks ahead from a flock's log to its pickup.
 import time { Date }
+import ./appetite { appetite_by, eaten_on }
 import ./bins
 import ./bookings
 import ./feed { Feed, Load, earlier_feed_in, total_of, total_pounds }
@@ -129,12 +130,12 @@ spec fn is_today(flock: Flock, today: Date, age: Age) -> Bool {
 }
 
 spec fn is_need_of(flock: Flock, today: Date, need: Need) -> Bool {
-  appetite = bins.appetite_by(flock, flock.setup.pickup_age)
+  appetite = appetite_by(flock, flock.setup.pickup_age)
   need.feed == flock.setup.feed_at(need.age)
     and need.is_mill_day == flock.setup.is_mill_day(need.age)
     and need.is_inside_notice == (need.age < flock.setup.age_on(today) + flock.setup.notice)
     and need.booked == bookings.counted(flock, today).get(need.age)
-    and need.eats == bins.eaten_on(flock, need.age, birds_expected(flock, need.age), appetite)
+    and need.eats == eaten_on(flock, need.age, birds_expected(flock, need.age), appetite)
 }
 
 // Today stays in the plan until its page has a delivery or a bin reading, so that logging the
@@ -170,13 +171,13 @@ fn needs_from(flock: Flock, today: Date, start: Int) -> List<Need> {
   claim orders.are_booked_in_order(result, flock.latest_feed())
 
   setup = flock.setup
-  appetite = bins.appetite_by(flock, setup.pickup_age)
+  appetite = appetite_by(flock, setup.pickup_age)
   booked = bookings.counted(flock, today)
   var needs = List<Need>()
   for age in start..setup.pickup_age {
     needs.push(Need {
       age,
-      eats: bins.eaten_on(flock, age, birds_expected(flock, age), appetite),
+      eats: eaten_on(flock, age, birds_expected(flock, age), appetite),
       feed: setup.feed_at(age),
       is_mill_day: setup.is_mill_day(age),
       is_inside_notice: age - setup.age_on(today) < setup.notice,

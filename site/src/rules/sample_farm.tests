@@ -1,4 +1,4 @@
-import ./bins
+import ./appetite
 import ./early_feed
 import ./outlook { Outlook }
 import ./water
@@ -10,7 +10,7 @@ test "on any day of the week, the sample has one drop in drinking and a plan tha
   expect flock.last_logged() == 30 and book.earlier_than(flock).size == 3
   expect water.current_drop(flock)?.age == 30
   for age in 0..30 { expect water.drop_at(flock, age) is none }
-  for age in 0..=30 { expect bins.disagreement_by(flock, age) is none }
+  for age in 0..=30 { expect appetite.disagreement_by(flock, age) is none }
   outlook = Outlook.of(flock, today)
   expect outlook.first_dry_day() is none and outlook.overfull_day(flock) is none
   expect outlook.late_for_withdrawal(flock) == 0 and early_feed.find_all(flock, outlook, 31) == []

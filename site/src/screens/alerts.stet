@@ -2,7 +2,7 @@
 import icons { Drawing, Icon }
 import ../calendar
 import ../refusals
-import ../rules/bins
+import ../rules/appetite
 import ../rules/bookings
 import ../rules/early_feed
 import ../rules/flock { Flock }
@@ -112,7 +112,7 @@ pub view FeedAlerts(flock: Flock, outlook: Outlook, age_today: Int) {
 view DisagreementAlert(flock: Flock) {
   if flock.pickup is not none { return }
 
-  off = bins.disagreement_by(flock, flock.setup.pickup_age) else return
+  off = appetite.disagreement_by(flock, flock.setup.pickup_age) else return
 
   <Alert
     tone="warning"
