@@ -20,6 +20,9 @@ pub type Obstacle =
 
 pub data SetAside { date: Date, loads: List<Load>, why: Obstacle }
 
+// The truck may have come on its day, and only not been logged.
+pub fn SetAside.may_have_come(self) -> Bool { @why is :gone_by | :has_bin_level }
+
 // This leaves the other bookings out of it.
 pub fn find_obstacle(flock: Flock, age: Int, loads: [Load], today: Date) -> Obstacle? {
   claim (result is some(:filled)) == is_filled(flock, age)

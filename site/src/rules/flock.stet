@@ -199,6 +199,10 @@ spec fn ends_by(days: [Day?], age: Age) -> Bool {
   every later in age + 1..days.size { days[later] is none }
 }
 
+pub fn Flock.is_due_for_pickup(self, age_today: Int) -> Bool {
+  @pickup is none and age_today >= @setup.pickup_age
+}
+
 // Closes the flock, which went to the plant at `age`.
 pub fn Flock.close(edit self, age: PickupAge, pickup: Pickup) {
   claim succeeds == ends_by(old @days, age)

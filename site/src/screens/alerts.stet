@@ -1,19 +1,20 @@
-// What needs her attention today.
+// What needs her attention today. The rules decide when and why, and these put it into words.
 import icons { Drawing, Icon }
 import ../calendar
 import ../refusals
-import ../rules/appetite
+import ../rules/appetite { Disagreement }
 import ../rules/bookings
 import ../rules/early_feed
+import ../rules/feed_warnings { DryCause, FeedWarnings, Leftover, MedicatedFeed, Shortage }
 import ../rules/flock { Flock }
 import ../rules/orders { MadeUpLoad }
-import ../rules/outlook { Outlook }
+import ../rules/outlook { Outlook, Overflow }
 import ../rules/target { Age }
 import ../rules/water
 import ../words
 
-pub view PickupAlert(flock: Flock, age: Int) {
-  if flock.pickup is none and age >= flock.setup.pickup_age {
+pub view PickupAlert(flock: Flock, age_today: Int) {
+  if flock.is_due_for_pickup(age_today) {
     <Alert
       tone="warning"
       icon={icons.truck}
@@ -51,9 +52,9 @@ pub view UnsavedAlert(ages: List<Int>) {
 
 pub view OrderAlert(flock: Flock, outlook: Outlook, age_today: Int) {
   notice = flock.setup.notice
-  loads = outlook.loads_on(age_today + notice)
+  loads = feed_warnings.order_due_today(flock, outlook, age_today)
 
-  if notice == 0 or loads.is_empty() { return }
+  if loads.is_empty() { return }
 
   <Alert tone="reminder" icon={icons.phone} title="Order {words.loads(loads)} today.">
     "It's for {date_of(flock, age_today + notice)}, "
@@ -62,58 +63,63 @@ pub view OrderAlert(flock: Flock, outlook: Outlook, age_today: Int) {
 }
 
 pub view FeedAlerts(flock: Flock, outlook: Outlook, age_today: Int) {
-  if outlook.has_run_out(flock) {
-    <Alert tone="danger" icon={icons.triangle_alert} title="By the book, the bins are empty.">
+  live found = FeedWarnings.of(flock, outlook, age_today)
+
+  if @found.shortage is some(shortage) { <ShortageAlert flock={flock} shortage={shortage}/> }
+  if @found.disagreement is some(off) { <DisagreementAlert off={off}/> }
+  <SetAsideAlerts flock={flock}/>
+  <EarlyFeedAlerts flock={flock} outlook={outlook} age_today={age_today}/>
+
+  // An overfull log takes the place of the three below, since their pounds rest on its level.
+  if @found.overfull_day is some(age) { <OverfullAlert age={age}/> }
+  for overflow in @found.overflows key overflow.age {
+    <OverflowAlert flock={flock} overflow={overflow}/>
+  }
+  if @found.medicated is some(late) { <MedicatedFeedAlert flock={flock} late={late}/> }
+  if @found.leftover is some(left) { <LeftoverAlert flock={flock} left={left}/> }
+}
+
+view ShortageAlert(flock: Flock, shortage: Shortage) {
+  match shortage {
+    :empty_now => <Alert
+      tone="danger"
+      icon={icons.triangle_alert}
+      title="By the book, the bins are empty."
+    >
       "If they are, call the mill now. If they aren't, log any missing delivery or today's bin "
       "level before you order."
     </Alert>
-  } else if outlook.first_dry_day() is some(age) {
-    <Alert
+    :runs_dry(age, is_inside_notice, cause) => <Alert
       tone="danger"
       icon={icons.triangle_alert}
       title="The bins will run dry on {date_of(flock, age)}."
     >
-      if outlook.runs_dry_inside_notice() {
-        "That's inside the mill's notice, so call the mill now. "
-      }
-      if age_today < 0 and outlook.runs_dry_before_mill_day() {
-        "The feed on hand won't last until the mill's first day. Have Starter brought beforehand, "
-        "and enter it in Setup as Starter on hand."
-      } else if outlook.day_for_short_load(flock) is some(last_chance) {
-        "The mill's smallest load is too much for {date_of(flock, last_chance)}. Check the bins, "
-        "and ask the mill for a short load that day."
-        if not outlook.loads_on(last_chance).is_empty() { " That's on top of what's suggested." }
-      } else if not outlook.runs_dry_inside_notice() {
-        if outlook.last_booking() is none {
-          "The mill's usual days can't cover it. Check the bins, and ask for an extra delivery."
-        } else {
-          "No suggestion can cover it around what's booked. Check the bins, and change a booking or "
-          "ask for an extra delivery."
-        }
-      }
+      if is_inside_notice { "That's inside the mill's notice, so call the mill now. " }
+      {advice_for(flock, cause)}
     </Alert>
-  }
-  <DisagreementAlert flock={flock}/>
-  <SetAsideAlerts flock={flock}/>
-  <EarlyFeedAlerts flock={flock} outlook={outlook} age_today={age_today}/>
-  if outlook.overfull_day(flock) is some(age) {
-    <Alert
-      tone="danger"
-      icon={icons.triangle_alert}
-      title="By the book, the bins had more than they hold on day {age}."
-    >
-      "The plan may be short of feed. Check the deliveries in the log, or log today's bin level."
-    </Alert>
-  } else {
-    <SurplusAlerts flock={flock} outlook={outlook}/>
   }
 }
 
-view DisagreementAlert(flock: Flock) {
-  if flock.pickup is not none { return }
+fn advice_for(flock: Flock, cause: DryCause) -> Text {
+  match cause {
+    :too_little_starter =>
+      "The feed on hand won't last until the mill's first day. Have Starter brought beforehand, "
+        + "and enter it in Setup as Starter on hand."
+    :smallest_load(last_chance, has_suggestion) => {
+      "The mill's smallest load is too much for {date_of(flock, last_chance)}. Check the bins, "
+        + "and ask the mill for a short load that day."
+        + if has_suggestion { " That's on top of what's suggested." } else { "" }
+    }
+    :notice => ""
+    :bookings =>
+      "No suggestion can cover it around what's booked. Check the bins, and change a booking or "
+        + "ask for an extra delivery."
+    :mill_days =>
+      "The mill's usual days can't cover it. Check the bins, and ask for an extra delivery."
+  }
+}
 
-  off = appetite.disagreement_by(flock, flock.setup.pickup_age) else return
-
+view DisagreementAlert(off: Disagreement) {
   <Alert
     tone="warning"
     icon={icons.triangle_alert}
@@ -126,7 +132,7 @@ view DisagreementAlert(flock: Flock) {
 
 view SetAsideAlerts(flock: Flock) {
   for booking in bookings.set_aside(flock, calendar.today) key booking.date {
-    may_have_come = booking.why is :gone_by | :has_bin_level
+    may_have_come = booking.may_have_come()
     state = if may_have_come { "hasn't been logged" } else { "is set aside" }
 
     <Alert
@@ -172,6 +178,65 @@ view EarlyFeedAlerts(flock: Flock, outlook: Outlook, age_today: Int) {
   }
 }
 
+view OverfullAlert(age: Int) {
+  <Alert
+    tone="danger"
+    icon={icons.triangle_alert}
+    title="By the book, the bins had more than they hold on day {age}."
+  >
+    "The plan may be short of feed. Check the deliveries in the log, or log today's bin level."
+  </Alert>
+}
+
+view OverflowAlert(flock: Flock, overflow: Overflow) {
+  <Alert
+    tone="warning"
+    icon={icons.truck}
+    title="The load booked for {date_of(flock, overflow.age)} is {words.pounds(overflow.pounds)} too big."
+  >
+    "It won't fit the space that's expected that morning. {change_booking(flock, overflow.age)}"
+  </Alert>
+}
+
+view MedicatedFeedAlert(flock: Flock, late: MedicatedFeed) {
+  <Alert
+    tone="warning"
+    icon={icons.triangle_alert}
+    title="About {words.pounds(late.pounds)} of earlier feed will run into the withdrawal days."
+  >
+    if late.booking is some(age) {
+      "That counts what's booked, and it may be medicated. {change_booking(flock, age)}"
+    } else {
+      "It's already in the bins, and isn't logged as Withdrawal. If it's medicated, call your company."
+    }
+  </Alert>
+}
+
+view LeftoverAlert(flock: Flock, left: Leftover) {
+  <Alert
+    tone="warning"
+    icon={icons.wheat}
+    title="About {words.pounds(left.pounds)} of feed will be left over."
+  >
+    match left.cause {
+      :smallest_load(load) => {
+        "That's because of the mill's smallest load. "
+        {ask_for_short_load(flock, load)}
+      }
+      :booking(age, made_up) => {
+        "That counts what's booked. {change_booking(flock, age)}"
+        if made_up is some(load) {
+          " The mill's smallest load adds to it. {ask_for_short_load(flock, load)}"
+        }
+      }
+      :already_in_bins => {
+        "There's more in the bins than the birds will eat by pickup. "
+        "Cancel anything that's on order."
+      }
+    }
+  </Alert>
+}
+
 fn date_of(flock: Flock, age: Age) -> Text { words.day(flock.setup.date_at(age)) }
 
 fn change_booking(flock: Flock, age: Age) -> Text {
@@ -186,52 +251,6 @@ fn ask_for_short_load(flock: Flock, load: MadeUpLoad) -> Text {
 // On a phone, the day's page is out of sight below the alerts.
 view DayLink(age: Int) {
   <a class="button small" href="/?day={age}#day-page">"Open day {age}"</a>
-}
-
-view SurplusAlerts(flock: Flock, outlook: Outlook) {
-  late = outlook.late_for_withdrawal(flock)
-
-  for overflow in outlook.overflows(flock.setup.bin_space) key overflow.age {
-    <Alert
-      tone="warning"
-      icon={icons.truck}
-      title="The load booked for {date_of(flock, overflow.age)} is {words.pounds(overflow.pounds)} too big."
-    >
-      "It won't fit the space that's expected that morning. {change_booking(flock, overflow.age)}"
-    </Alert>
-  }
-  if late > 0 {
-    <Alert
-      tone="warning"
-      icon={icons.triangle_alert}
-      title="About {words.pounds(late)} of earlier feed will run into the withdrawal days."
-    >
-      if outlook.last_booking_of_earlier_feed() is some(age) {
-        "That counts what's booked, and it may be medicated. {change_booking(flock, age)}"
-      } else {
-        "It's already in the bins, and isn't logged as Withdrawal. If it's medicated, call your company."
-      }
-    </Alert>
-  }
-  if outlook.feeding_day is not none and outlook.leftover() >= orders.order_step {
-    <Alert
-      tone="warning"
-      icon={icons.wheat}
-      title="About {words.pounds(outlook.leftover())} of feed will be left over."
-    >
-      made_up = orders.made_up_load(outlook.plan)
-      if made_up is some(load) and outlook.leftover() - load.spare < orders.order_step {
-        "That's because of the mill's smallest load. {ask_for_short_load(flock, load)}"
-      } else if outlook.last_booking() is some(age) {
-        "That counts what's booked. {change_booking(flock, age)}"
-        if made_up is some(load) {
-          " The mill's smallest load adds to it. {ask_for_short_load(flock, load)}"
-        }
-      } else {
-        "There's more in the bins than the birds will eat by pickup. Cancel anything that's on order."
-      }
-    </Alert>
-  }
 }
 
 view Alert(tone: Literal, icon: Drawing, title: Str, children: view()) {

@@ -31,7 +31,7 @@ pub view Today(edit day: Int? = none) at "/" in Layout {
     </div>
   </header>
   <Timeline flock={flock} age_today={farm.age_today}/>
-  <PickupAlert flock={flock} age={farm.age_today}/>
+  <PickupAlert flock={flock} age_today={farm.age_today}/>
   <WaterAlert
     flock={flock}
     on.dismiss={farm.change_flock(farm.flock_id, it => it.dismiss_drops())}
