@@ -2,7 +2,6 @@ import json
 import test_tabs { BrowserTab, css, open_tab, role, wait }
 import ./pages { book_of, open_with, placed_days_ago, ten_day_flock }
 import ./rules/book { Book }
-import ./rules/examples { pounds }
 import ./rules/flock { Flock, Pickup }
 
 with test_tabs
@@ -40,7 +39,7 @@ fn controls(tab: BrowserTab) -> List<Text> {
 test "no one press of any button changes a flock that's finished" {
   set_time_limit(120s)
   var flock = ten_day_flock()
-  flock.close(9, Pickup { weight: pounds(200), leftover: 3000 })
+  flock.close(9, Pickup { weight: 2.00, leftover: 3000 })
   address = each("/", "/log", "/flocks", "/new", "/setup")
   tab = open_with([flock], address: address)
   buttons = controls(tab)

@@ -4,7 +4,7 @@ import test_tabs { BrowserTab, css, open_tab }
 import time { Date }
 import ./rules/book { Book }
 import ./rules/day { Day }
-import ./rules/examples { date_of, delivery, load_of, logged, monday, plain_setup, pounds }
+import ./rules/examples { date_of, delivery, load_of, logged, monday, plain_setup }
 import ./rules/feed { Feed }
 import ./rules/flock { Flock }
 import ./rules/setup { Setup }
@@ -32,7 +32,7 @@ pub fn ten_day_flock() -> Flock {
     (1, Day { dead: 60, culled: 20 }),
     (2, Day { ..delivery(:starter, 4000), removed: 900 }),
     (5, delivery(:grower, 7000)),
-    (7, Day { dead: 20, sample: pounds(187), water: 450 }),
+    (7, Day { dead: 20, sample: 1.87, water: 450 }),
     (8, Day { water: 450, note: "Fan 2 is noisy" }),
     (9, Day { water: 441, bin_reading: 5000 }),
   ]

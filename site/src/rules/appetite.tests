@@ -1,5 +1,6 @@
 import ./bins { levels_through }
-import ./examples { delivery, logged, pounds }
+import ./examples { delivery, logged }
+import ./target { Weight }
 
 test "two readings show that a flock eats more than expected" {
   // In five days 11,500 lb went where 10,000 were expected, which the ballast makes 16.5 to 15.
@@ -41,33 +42,33 @@ test "next to a level of 0, only too much feed disagrees" {
 }
 
 test "heavier birds eat more, and none eat on the day of pickup" {
-  flock = logged([(7, Day { sample: pounds(187) })])
+  flock = logged([(7, Day { sample: 1.87 })])
   expect [6, 7, 19, 20].map(age => eaten_on(flock, age, 10_000, usual_appetite))
     == [2000, 2140, 2140, 0]
 }
 
 // The levels say 10% over by day 5. A sample on day 7 takes the curve 70% of the way to itself.
-fn eaten_after_sample(hundredths: Int) -> List<Int> {
+fn eaten_after_sample(sample: Weight) -> List<Int> {
   flock = logged([
     (0, Day { bin_reading: 7000 }),
     (5, Day { ..delivery(:starter, 9000), bin_reading: 4500 }),
-    (7, Day { sample: pounds(hundredths) }),
+    (7, Day { sample }),
   ])
   [6, 7].map(age => eaten_on(flock, age, 10_000, appetite_by(flock, 7)))
 }
 
 test "a sample that agrees with the levels counts only past them, and from its own day" {
-  expect eaten_after_sample(187) == [2200, 2200] and eaten_after_sample(204) == [2200, 2280]
+  expect eaten_after_sample(1.87) == [2200, 2200] and eaten_after_sample(2.04) == [2200, 2280]
 }
 
 test "a sample that's on target, or light, doesn't undo levels that say more" {
-  expect eaten_after_sample(170) == [2200, 2200] and eaten_after_sample(153) == [2200, 2046]
+  expect eaten_after_sample(1.70) == [2200, 2200] and eaten_after_sample(1.53) == [2200, 2046]
 }
 
 test "a large appetite that's measured after a heavy sample is on top of it" {
   // 12,270 lb went where 10,700 were expected.
   flock = logged([
-    (7, Day { sample: pounds(187), bin_reading: 7000 }),
+    (7, Day { sample: 1.87, bin_reading: 7000 }),
     (12, Day { ..delivery(:starter, 9000), bin_reading: 3730 }),
   ])
   expect eaten_on(flock, 13, 10_000, appetite_by(flock, 13)) == 2354

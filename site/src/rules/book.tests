@@ -1,5 +1,5 @@
 import ./day { Day }
-import ./examples { delivery, logged, plain_setup, pounds }
+import ./examples { delivery, logged, plain_setup }
 import ./flock { Pickup }
 
 fn placed_in(month: Int) -> Flock {
@@ -22,7 +22,7 @@ test "the book opens at the newest flock that's in the house, and not at one tha
   var book = book_of([3, 5, 1, 7].map(placed_in))
   today = Date { year: 2026, month: 6, day: 1 }
   expect book.current(today) == 2
-  book.change(2, flock => flock.close(20, Pickup { weight: pounds(300), leftover: 0 }))
+  book.change(2, flock => flock.close(20, Pickup { weight: 3.00, leftover: 0 }))
   expect book.current(today) == 1 and Book().current(today) is none
 }
 
@@ -49,7 +49,7 @@ test "closing and reopening a flock leaves its pages and the other flocks alone"
   first = logged([(1, Day { dead: 7 })])
   second = logged([(2, Day { dead: 30 }), (12, Day { removed: 500 })])
   var book = book_of([first, second, first])
-  book.change(2, flock => flock.close(12, Pickup { weight: pounds(200), leftover: 0 }))
+  book.change(2, flock => flock.close(12, Pickup { weight: 2.00, leftover: 0 }))
   expect book.flocks.values().map(flock => flock.live()) == [9993, 9470, 9993]
   expect book.flocks.values().map(flock => flock.pickup is none) == [true, false, true]
   book.change(2, flock => flock.reopen())

@@ -1,5 +1,5 @@
 import ./day { Day }
-import ./examples { date_of, delivery, load_of, logged, plain_setup, pounds }
+import ./examples { date_of, delivery, load_of, logged, plain_setup }
 import ./flock { Pickup, Refusal }
 import ./outlook { Outlook }
 import ./setup { Setup }
@@ -130,7 +130,7 @@ test "one that's set aside keeps its day, but others needn't be in order with it
 
 test "a closed flock's bookings don't count and aren't queried, until it's reopened" {
   var flock = booked_flock()
-  flock.close(10, Pickup { weight: pounds(200), leftover: 0 })
+  flock.close(10, Pickup { weight: 2.00, leftover: 0 })
   expect counted_days(flock) == [] and reasons(flock) == []
   flock.reopen()
   expect reasons(flock) == [:not_before_pickup]

@@ -1,13 +1,14 @@
 import ./day { Day }
-import ./examples { delivery, logged, pounds }
+import ./examples { delivery, logged }
 import ./feed { Load }
 import ./flock { Pickup }
+import ./target { Weight }
 
 test "each measure is taken at the age that's asked for" {
   flock = logged([
     (2, Day { dead: 100, culled: 25, removed: 1875, water: 400 }),
     (3, delivery(:starter, 5000)),
-    (7, Day { dead: 500, sample: pounds(187) }),
+    (7, Day { dead: 500, sample: 1.87 }),
   ])
   expect Measure.all.map(measure => figure(flock, measure, 2)) == [none, 125, 500, 56]
   expect figure(flock, :weight, 7) == 182 and figure(flock, :losses, 7) == 625
@@ -16,7 +17,7 @@ test "each measure is taken at the age that's asked for" {
 
 test "a flock whose log stops sooner has no figure, and isn't in the average" {
   var short = logged([(1, Day { dead: 900 }), (9, Day {})])
-  short.close(12, Pickup { weight: pounds(200), leftover: 0 })
+  short.close(12, Pickup { weight: 2.00, leftover: 0 })
   earlier = [short, logged([(2, Day { dead: 100 }), (15, Day { dead: 700 })])]
   flock = logged([(10, Day { dead: 40 })])
 
@@ -35,7 +36,7 @@ fn page_for(entry: Entry) -> (Int, Day) {
   day = Day {
     dead: entry.amount,
     water: entry.amount,
-    sample: if entry.has_sample { pounds(entry.amount) } else { none },
+    sample: if entry.has_sample { Weight.units(entry.amount) } else { none },
     loads: [Load { feed: :starter, pounds: entry.amount * 10 }],
     bin_reading: if entry.has_reading { entry.amount * 20 } else { none },
   }
@@ -54,13 +55,13 @@ test "nothing that's logged after an age changes a figure for that age" (
 }
 
 test "a flock that was weighed only at placement isn't compared at its target weight" {
-  flock = logged([(0, Day { sample: pounds(60) }), (6, Day {})])
+  flock = logged([(0, Day { sample: 0.60 }), (6, Day {})])
   expect figure(flock, :weight, 6) is none
 }
 
 test "the few hours before a flock left aren't compared with another's whole day" {
   var gone = logged([(3, Day { water: 100 })])
-  gone.close(3, Pickup { weight: pounds(130), leftover: 2000 })
+  gone.close(3, Pickup { weight: 1.30, leftover: 2000 })
   flock = logged([(3, Day { water: 500 })])
   expect compare(flock, [gone], :water, 3).difference() is none
   expect compare(flock, [gone], :feed, 3).difference() is none
@@ -74,13 +75,13 @@ test "two flocks that are alike until one leaves never differ, and are compared 
   last_gallons: Amount,
   measure: Measure,
 ) {
-  page = Day { ..delivery(:starter, 2000), dead: 5, water: 500, sample: pounds(150) }
+  page = Day { ..delivery(:starter, 2000), dead: 5, water: 500, sample: 1.50 }
   stays = logged(List.filled_by(20, age => (age, page)))
   var leaves = logged(
     List.filled_by(leaves_at, age => (age, page))
       + [(Int(leaves_at), Day { ..page, water: last_gallons })]
   )
-  leaves.close(leaves_at, Pickup { weight: pounds(150), leftover: 0 })
+  leaves.close(leaves_at, Pickup { weight: 1.50, leftover: 0 })
 
   for age in 1..20 {
     difference = compare(stays, [leaves], measure, age).difference()

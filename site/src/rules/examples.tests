@@ -11,11 +11,9 @@ pub const monday = Date { year: 2027, month: 3, day: 1 }
 
 // A bird's target is 1 lb at placement and 0.1 lb more each day. It eats 0.2 lb a day throughout.
 pub fn straight_target() -> Target {
-  weeks = List.filled_by(11, i => Week { weight: pounds(100 + 70 * i), intake: 200 })
+  weeks = List.filled_by(11, i => Week { weight: Weight.units(100 + 70 * i), intake: 200 })
   Target { weeks }
 }
-
-pub fn pounds(hundredths: Int) -> Weight { Weight.units(hundredths) }
 
 // 10,000 birds eat 2,000 lb a day, so the bins hold five days' feed and a truck brings four.
 pub fn plain_setup(name: Text = "Plain", placed_on: Date = monday) -> Setup {

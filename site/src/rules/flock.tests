@@ -1,4 +1,4 @@
-import ./examples { delivery, logged, plain_setup, pounds }
+import ./examples { delivery, logged, plain_setup }
 
 test "deaths, culls and removals all come off the live count, but only two are losses" {
   flock = logged([(1, Day { dead: 30, culled: 5 }), (4, Day { dead: 2, removed: 1000 })])
@@ -33,7 +33,7 @@ test "a delivery has to fit between those before it and those after it" {
 test "the setup can't be changed to one that the log doesn't fit" {
   var flock = logged([(12, Day { dead: 40 })])
   expect flock.change_setup(Setup { ..plain_setup(), placed: 39 }) fails :too_few_placed(40)
-  expect flock.close(11, Pickup { weight: pounds(200), leftover: 0 }) fails :pickup_too_early(12)
-  flock.close(12, Pickup { weight: pounds(200), leftover: 0 })
+  expect flock.close(11, Pickup { weight: 2.00, leftover: 0 }) fails :pickup_too_early(12)
+  flock.close(12, Pickup { weight: 2.00, leftover: 0 })
   expect flock.record(13, Day {}) fails :after_pickup
 }

@@ -1,7 +1,8 @@
 import ./day { Day }
-import ./examples { logged, pounds }
+import ./examples { logged }
+import ./target { Weight }
 
-fn weighed(hundredths: Int) -> Day { Day { sample: pounds(hundredths) } }
+fn weighed(hundredths: Int) -> Day { Day { sample: Weight.units(hundredths) } }
 
 test "a flock that hasn't been weighed follows the target" {
   flock = logged([(3, Day { dead: 1 })])

@@ -1,10 +1,10 @@
 import ./day { Day }
-import ./examples { delivery, logged, pounds }
+import ./examples { delivery, logged }
 
 test "the spreadsheet has a row for each logged day, with blanks for what wasn't measured" {
   flock = logged([
     (1, Day { dead: 6, culled: 2, removed: 10, water: 300, note: "Hot, \"very\"" }),
-    (4, Day { ..delivery(:grower, 5000), sample: pounds(140), bin_reading: 0 }),
+    (4, Day { ..delivery(:grower, 5000), sample: 1.40, bin_reading: 0 }),
   ])
   text = spreadsheet(flock).strip_prefix("\u{feff}") else panic("there's no mark")
   expect csv.rows(text, ',').map(cells => cells.join("|")) == [

@@ -1,11 +1,11 @@
 import ./day { Day }
 import ./early_feed
 import ./entry { Entry }
-import ./examples { date_of, delivery, logged, monday, plain_setup, pounds }
+import ./examples { date_of, delivery, logged, monday, plain_setup }
 import ./feed { Feed }
 import ./flock { Pickup }
 import ./setup { FlockSize, Notice, PickupAge, Setup, Volume }
-import ./target { Intake, Target, Week }
+import ./target { Intake, Target, Week, Weight }
 
 fn on_day(flock: Flock, age: Int) -> Outlook {
   Outlook.of(flock, Date.from_day_number(monday.day_number() + age))
@@ -37,7 +37,7 @@ test "a clock that has been set back doesn't plan for days that are logged" {
 test "nothing is planned once pickup has passed, or the flock is closed" {
   expect on_day(logged([]), 20).plan == [] and on_day(logged([]), 9000).plan == []
   var flock = logged([])
-  flock.close(10, Pickup { weight: pounds(200), leftover: 0 })
+  flock.close(10, Pickup { weight: 2.00, leftover: 0 })
   expect on_day(flock, 5).plan == []
 }
 
@@ -45,7 +45,7 @@ test "the pickup forecast bends the weight, and carries the usual losses forward
   flock = logged([
     (5, Day { dead: 90 }),
     (6, Day { dead: 3, culled: 1 }),
-    (7, Day { dead: 2, removed: 904, sample: pounds(187) }),
+    (7, Day { dead: 2, removed: 904, sample: 1.87 }),
   ])
   outlook = on_day(flock, 7)
   expect outlook.pickup_weight == 321 and outlook.pickup_birds == 9000 - 4 * 13
@@ -207,7 +207,7 @@ test "any log that's accepted has an outlook, however odd its figures" (
   steps: Steps?,
 ) {
   smallest_load = min(500 * (steps else 0), truck / 500 * 500)
-  target = Target { weeks: List.filled(11, Week { weight: pounds(intake), intake }) }
+  target = Target { weeks: List.filled(11, Week { weight: Weight.units(intake), intake }) }
   var flock =
     Flock(Setup { ..plain_setup(), placed, pickup_age, bin_space, truck, smallest_load, target })
   for (age, entry) in pages {
@@ -247,11 +247,11 @@ test "the largest figures that a book can hold have an outlook" {
     bin_space: each(1000, 1_000_000),
     opening_feed: 1_000_000,
     truck: 1_000_000,
-    target: Target { weeks: List.filled(11, Week { weight: pounds(1), intake: 2000 }) },
+    target: Target { weeks: List.filled(11, Week { weight: 0.01, intake: 2000 }) },
   }
 
   today = each(0, 35, 71)
-  page = Day { ..delivery(:starter, 1_000_000), sample: pounds(2000) }
+  page = Day { ..delivery(:starter, 1_000_000), sample: 20.00 }
   outlook = on_day(logged(List.filled_by(today, age => (age, page)), setup: setup), today)
   expect outlook.levels.size == today and outlook.pickup_birds == 200_000
 }
@@ -269,7 +269,7 @@ test "birds that weigh and eat alike are fed between what the samples say and th
   for (age, done) in checks {
     flock.record(age, Day {
       bin_reading: if done.is_read { 60_000 - 20 * pace * (age + 1) } else { none },
-      sample: if done.is_weighed { pounds((100 + 10 * age) * pace / 100) } else { none },
+      sample: if done.is_weighed { Weight.units((100 + 10 * age) * pace / 100) } else { none },
     })
   }
 

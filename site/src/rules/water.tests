@@ -1,5 +1,5 @@
 import ./day { Day }
-import ./examples { logged, plain_setup, pounds }
+import ./examples { logged, plain_setup }
 import ./flock { Pickup }
 import ./setup { Setup }
 import ./target { Target }
@@ -79,7 +79,7 @@ test "days without a reading don't end a drop, and nor do birds that leave or th
 
 test "a closed flock has no alert, until it's reopened" {
   var flock = after_a_drop(20, Day { water: 100 })
-  flock.close(20, Pickup { weight: pounds(300), leftover: 0 })
+  flock.close(20, Pickup { weight: 3.00, leftover: 0 })
   expect current_drop(flock) is none
   flock.reopen()
   expect current_drop(flock)?.age == 2

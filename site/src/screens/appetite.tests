@@ -3,9 +3,10 @@
 import test_tabs { BrowserTab, css }
 import ../pages { figures, open_with, typical_house, warnings }
 import ../rules/day { Day }
-import ../rules/examples { delivery, logged, pounds }
+import ../rules/examples { delivery, logged }
 import ../rules/flock { Flock, Pickup }
 import ../rules/setup { Setup }
+import ../rules/target { Weight }
 
 with test_tabs
 
@@ -53,7 +54,7 @@ test "the warning lasts until a later level agrees with the log, or the flock is
   if each(false, true) {
     flock.record(36, Day { bin_reading: 21_000 })
   } else {
-    flock.close(36, Pickup { weight: pounds(500), leftover: 30_000 })
+    flock.close(36, Pickup { weight: 5.00, leftover: 30_000 })
   }
 
   expect warnings(open_with([flock])) == []
@@ -71,8 +72,10 @@ test "levels that are only a little off the log pass as appetite" {
 }
 
 test "levels and a first sample that both say 10% over, or under, count once" {
-  (day_28, day_35, weight, right, pickup_weight) =
-    each((19_180, 13_576, 526, 10_481, "8.35 lb"), (28_420, 34_744, 430, 8575, "6.94 lb"))
+  (day_28, day_35, weight, right, pickup_weight) = each(
+    (19_180, 13_576, Weight(5.26), 10_481, "8.35 lb"),
+    (28_420, 34_744, Weight(4.30), 8575, "6.94 lb"),
+  )
   flock = house_with([
     (17, delivery(:grower, 48_000)),
     (21, Day { bin_reading: 30_000 }),
@@ -80,7 +83,7 @@ test "levels and a first sample that both say 10% over, or under, count once" {
     (28, Day { bin_reading: day_28 }),
     (29, delivery(:finisher, 30_000)),
     (32, delivery(:finisher, 30_000)),
-    (35, Day { bin_reading: day_35, sample: pounds(weight) }),
+    (35, Day { bin_reading: day_35, sample: weight }),
   ])
   tab = open_with([flock])
   expect figures(tab)[2].starts_with("Pickup forecast | {pickup_weight}")

@@ -1,6 +1,5 @@
 import test_tabs { BrowserTab, css, open_tab }
 import ../pages { alerts, deliveries, figures, house_on_day, open_with, with_booking }
-import ../rules/examples { pounds }
 import ../rules/flock { Flock, Pickup }
 import ../rules/setup { Setup }
 
@@ -144,7 +143,7 @@ test "a booking is for its own flock alone" {
 
 test "a closed flock has nothing to book" {
   var flock = booked_for_thursday()
-  flock.close(42, Pickup { weight: pounds(600), leftover: 0 })
+  flock.close(42, Pickup { weight: 6.00, leftover: 0 })
   tab = open_with([flock], address: "/feed")
   expect deliveries(tab) == [] and not tab.is_visible("Book a load")
 }

@@ -1,9 +1,10 @@
 import test_tabs { BrowserTab, css, role }
 import ../pages { figures, line, open_with, placed_days_ago, rows, ten_day_flock }
 import ../rules/day { Day }
-import ../rules/examples { logged, pounds }
+import ../rules/examples { logged }
 import ../rules/flock { Pickup }
 import ../rules/setup { Setup }
+import ../rules/target { Weight }
 
 with test_tabs
 
@@ -12,17 +13,17 @@ fn open_comparison() -> BrowserTab {
   long = logged(
     [
       (3, Day { dead: 300 }),
-      (7, Day { sample: pounds(153), water: 388 }),
+      (7, Day { sample: 1.53, water: 388 }),
       (9, Day { water: 485 }),
-      (15, Day { dead: 2000, sample: pounds(400) }),
+      (15, Day { dead: 2000, sample: 4.00 }),
     ],
     setup: placed_days_ago(60, name: "Long"),
   )
   var short =
     logged([(7, Day { dead: 500, water: 570 })], setup: placed_days_ago(90, name: "Short"))
-  short.close(8, Pickup { weight: pounds(180), leftover: 0 })
+  short.close(8, Pickup { weight: 1.80, leftover: 0 })
   var next = Flock(placed_days_ago(5, name: "Next"))
-  next.close(3, Pickup { weight: pounds(130), leftover: 0 })
+  next.close(3, Pickup { weight: 1.30, leftover: 0 })
   open_with([short, ten_day_flock(), long, next], address: "/compare")
 }
 
@@ -73,7 +74,10 @@ test "with nothing to compare, the screen says why" {
 test "seven flocks of the longest life can be compared by every measure" {
   pages = List.filled_by(
     71,
-    age => (age, Day { water: 500, sample: pounds(100 + 10 * age), bin_reading: 7000 - 100 * age }),
+    age => (
+      age,
+      Day { water: 500, sample: Weight.units(100 + 10 * age), bin_reading: 7000 - 100 * age },
+    ),
   )
   flocks = List.filled_by(8, i => {
     logged(pages, setup: Setup { ..placed_days_ago(70 + 80 * i, name: "F{i}"), pickup_age: 70 })

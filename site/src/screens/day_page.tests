@@ -1,6 +1,5 @@
 import test_tabs { BrowserTab, css, open_tab, role, wait }
 import ../pages { figures, open_with, placed_days_ago, ten_day_flock, typical_house }
-import ../rules/examples { pounds }
 import ../rules/flock { Flock, Pickup }
 
 with test_tabs
@@ -127,7 +126,7 @@ test "a change that's taken back leaves no reminder" {
 
 test "the day of pickup has a reminder too, once it has gone by" {
   var flock = ten_day_flock()
-  flock.close(9, Pickup { weight: pounds(200), leftover: 0 })
+  flock.close(9, Pickup { weight: 2.00, leftover: 0 })
   tab = open_with([flock])
   tab.type("Dead", "4")
   expect reminders(tab) == ["Open day 9"]

@@ -1,6 +1,5 @@
 import test_tabs { css, open_tab }
 import ../pages { figures, open_with, placed_days_ago, ten_day_flock, typical_house }
-import ../rules/examples { pounds }
 import ../rules/flock { Flock, Pickup }
 import ../rules/target { Target }
 
@@ -143,7 +142,7 @@ test "a setup is saved just when all that has happened stays in the past" {
   set_time_limit(120s)
   (days_ago, pickup_age, is_closed) = (each(8..12), each(9..12), each(false, true))
   var flock = ten_day_flock()
-  if is_closed { flock.close(10, Pickup { weight: pounds(200), leftover: 0 }) }
+  if is_closed { flock.close(10, Pickup { weight: 2.00, leftover: 0 }) }
   tab = open_with([flock], address: "/setup")
   tab.type("Placed on", "{placed_days_ago(days_ago).placed_on}")
   tab.type("Pickup age (days)", "{pickup_age}")

@@ -2,14 +2,13 @@ import json
 import test_tabs { BrowserTab, css, open_tab, wait }
 import ../pages { figures, open_with, placed_days_ago, rows, ten_day_flock }
 import ../rules/book { Book }
-import ../rules/examples { pounds }
 import ../rules/flock { Pickup }
 
 with test_tabs
 
 fn open_three(address: Str) -> BrowserTab {
   var winter = Flock(placed_days_ago(60, name: "Winter"))
-  winter.close(19, Pickup { weight: pounds(290), leftover: 1500 })
+  winter.close(19, Pickup { weight: 2.90, leftover: 1500 })
   open_with([winter, Flock(placed_days_ago(3, name: "House 2")), ten_day_flock()], address: address)
 }
 
@@ -64,7 +63,7 @@ test "whatever happens to the book, a tab stays on its flock until she picks ano
   set_time_limit(120s)
   events = (Event.all.map(event => [event].list()) + [Event.all.reversed()])[each(0..6)]
   var newer = Flock(placed_days_ago(4, name: "Newer"))
-  newer.close(3, Pickup { weight: pounds(130), leftover: 0 })
+  newer.close(3, Pickup { weight: 1.30, leftover: 0 })
   others = [Flock(placed_days_ago(12, name: "Older")), Flock(placed_days_ago(-1, name: "Due"))]
   tab = open_with([ten_day_flock(), newer] + others)
   other = open_tab("/")

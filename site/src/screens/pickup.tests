@@ -1,7 +1,7 @@
 import test_tabs { BrowserTab, css }
 import ../pages { figures, open_with, placed_days_ago, ten_day_flock, typical_house }
 import ../rules/day { Day }
-import ../rules/examples { delivery, logged, pounds }
+import ../rules/examples { delivery, logged }
 
 with test_tabs
 
@@ -86,7 +86,7 @@ test "Setup can't move a recorded pickup into the future" {
 fn results_with_birds_removed_on(age: Int) -> List<Text> {
   pages = [(1, Day { ..delivery(:starter, 219_000), dead: 1000 }), (age, Day { removed: 7000 })]
   var flock = logged(pages, setup: typical_house(50))
-  flock.close(49, Pickup { weight: pounds(700), leftover: 0 })
+  flock.close(49, Pickup { weight: 7.00, leftover: 0 })
   figures(open_with([flock]))
 }
 

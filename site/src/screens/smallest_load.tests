@@ -3,8 +3,6 @@ import test_tabs { BrowserTab, css }
 import ../pages {
   deliveries, figures, house_on_day, open_with, typical_house, warnings, with_booking,
 }
-import ../rules/examples { pounds }
-import ../rules/feed { Feed }
 import ../rules/flock { Flock }
 import ../rules/setup { Setup, SmallestLoad }
 import ../rules/target { Target, Week }
@@ -223,7 +221,7 @@ test "the largest house gets no small load, even when every suggestion has to gi
     pickup_age: 70,
     bin_space: 1_000_000,
     truck,
-    target: Target { weeks: List.filled(11, Week { weight: pounds(100), intake }) },
+    target: Target { weeks: List.filled(11, Week { weight: 1.00, intake }) },
   }
 
   loads = open_at_least(smallest, Flock(setup)).texts(css(".deliveries tbody strong"))

@@ -1,6 +1,6 @@
 import test_tabs { css, open_tab, wait }
 import ../rules/day { Day }
-import ../rules/examples { logged, pounds }
+import ../rules/examples { logged }
 import ../rules/flock { Flock }
 import ../pages { figures, open_with, placed_days_ago, ten_day_flock }
 
@@ -43,6 +43,6 @@ test "an empty book shows the sample farm" {
 }
 
 test "chicks that were light at placement aren't said to be on target" {
-  tab = open_with([logged([(0, Day { sample: pounds(60) })], setup: placed_days_ago(6))])
+  tab = open_with([logged([(0, Day { sample: 0.60 })], setup: placed_days_ago(6))])
   expect figures(tab)[1] == "Weight on day 6 | 1.60 lb | The target, until you weigh them again"
 }
