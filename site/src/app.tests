@@ -1,8 +1,9 @@
 import json
 import test_tabs { BrowserTab, css, open_tab, role, wait }
-import ./pages { book_of, open_with, placed_days_ago, ten_day_flock }
+import ./pages { open_with, placed_days_ago, ten_day_flock }
 import ./rules/book { Book }
 import ./rules/flock { Flock, Pickup }
+import ./rules/examples { book_of }
 
 with test_tabs
 

@@ -1,21 +1,26 @@
 // What the page tests share. A test's clock starts on the morning of Monday, March 1, 2027.
 import json
 import test_tabs { BrowserTab, css, open_tab }
-import time { Date }
-import ./rules/book { Book }
 import ./rules/day { Day }
-import ./rules/examples { date_of, delivery, load_of, logged, monday, plain_setup }
+import ./rules/examples { book_of, date_of, delivery, load_of, logged, plain_setup }
 import ./rules/feed { Feed }
 import ./rules/flock { Flock }
 import ./rules/setup { Setup }
 
+pub const level_field = "Bin level (lb) All bins, at day's end"
+
 pub fn placed_days_ago(days: Int, name: Text = "Plain") -> Setup {
-  plain_setup(name: name, placed_on: Date.from_day_number(monday.day_number() - days))
+  plain_setup(name: name, placed_on: date_of(-days))
 }
 
 // A house of the usual size, with 24,000 birds on the typical curve until day 49.
 pub fn typical_house(days_ago: Int) -> Setup {
   Setup.typical("Typical", placed_days_ago(days_ago).placed_on)
+}
+
+// The typical house on Monday, if it had 20,000 lb of Starter at placement and has these pages.
+pub fn house_with(age: Int, days: [(Int, Day)]) -> Flock {
+  logged(days, setup: Setup { ..typical_house(age), opening_feed: 20_000 })
 }
 
 // The typical house on Monday, with one bin level, which is last night's. Days 42 to 44 need
@@ -46,10 +51,9 @@ pub fn with_booking(take flock: Flock, in_days: Int, feed: Feed, amount: Int) ->
   flock
 }
 
-pub fn book_of(flocks: [Flock]) -> Book {
-  var book = Book()
-  for flock in flocks { _ = book.add(flock) }
-  book
+// On day 42, with 3 days of notice. Unless it's changed, the booking leaves 208 lb at pickup.
+pub fn booked_for_thursday(level: Int = 45_000, amount: Int = 34_000) -> Flock {
+  with_booking(house_on_day(42, :withdrawal, level, notice: 3), 3, :withdrawal, amount)
 }
 
 pub fn open_with(flocks: [Flock], address: Str = "/") -> BrowserTab {
@@ -61,12 +65,13 @@ pub fn open_with(flocks: [Flock], address: Str = "/") -> BrowserTab {
 
 pub fn alerts(tab: BrowserTab) -> List<Text> { tab.texts(css(".notice strong")) }
 
-// Today and Feed have the same warnings. This ends on Feed.
-pub fn warnings(tab: BrowserTab) -> List<Text> {
+// Each warning's title, or the whole of it. Today and Feed have the same ones. This ends on Feed.
+pub fn warnings(tab: BrowserTab, in_full: Bool = false) -> List<Text> {
+  within = if in_full { "" } else { " strong" }
   tab.click("Today")
-  on_today = tab.texts(css(".notice:not(.reminder) strong"))
+  on_today = tab.texts(css(".notice:not(.reminder){within}"))
   tab.click("Feed")
-  expect alerts(tab) == on_today
+  expect tab.texts(css(".notice{within}")) == on_today
   on_today
 }
 

@@ -1,15 +1,9 @@
 import ./day { Day }
-import ./examples { delivery, logged, plain_setup }
+import ./examples { book_of, delivery, logged, plain_setup }
 import ./flock { Pickup }
 
 fn placed_in(month: Int) -> Flock {
   Flock(plain_setup(name: "{month}", placed_on: Date { year: 2026, month, day: 1 }))
-}
-
-fn book_of(flocks: [Flock]) -> Book {
-  var book = Book()
-  for flock in flocks { _ = book.add(flock) }
-  book
 }
 
 test "earlier flocks go by the day they were placed, and not by when they were entered" {

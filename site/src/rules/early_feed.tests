@@ -1,12 +1,7 @@
-import time { Date }
 import ./day { Day }
-import ./examples { date_of, delivery, load_of, logged, monday, plain_setup }
+import ./examples { date_of, delivery, load_of, logged, outlook_on, plain_setup }
 import ./feed { Load }
 import ./setup { Setup, Weekday }
-
-fn outlook_on(flock: Flock, today: Int) -> Outlook {
-  Outlook.of(flock, Date.from_day_number(monday.day_number() + today))
-}
 
 fn queried(flock: Flock, today: Int) -> List<Text> {
   found = find_all(flock, outlook_on(flock, today), today)

@@ -1,8 +1,10 @@
 // Flocks for the tests, with figures that are easy to work with by hand.
 import time { Date }
+import ./book { Book }
 import ./day { Day }
 import ./feed { Feed, Load }
 import ./flock { Flock }
+import ./outlook { Outlook }
 import ./setup { Setup }
 import ./target { Target, Week, Weight }
 
@@ -46,3 +48,11 @@ pub fn delivery(feed: Feed, pounds: Int) -> Day { Day { loads: [Load { feed, pou
 pub fn date_of(age: Int) -> Date { Date.from_day_number(monday.day_number() + age) }
 
 pub fn load_of(feed: Feed, pounds: Int) -> List<Load> { [Load { feed, pounds }] }
+
+pub fn book_of(flocks: [Flock]) -> Book {
+  var book = Book()
+  for flock in flocks { _ = book.add(flock) }
+  book
+}
+
+pub fn outlook_on(flock: Flock, age: Int) -> Outlook { Outlook.of(flock, date_of(age)) }

@@ -1,9 +1,9 @@
 import ./day { Day }
-import ./examples { date_of, delivery, load_of, logged, plain_setup }
+import ./examples { date_of, delivery, load_of, logged, outlook_on, plain_setup }
 import ./setup { Setup }
 
 fn found_on(flock: Flock, age: Int) -> FeedWarnings {
-  FeedWarnings.of(flock, Outlook.of(flock, date_of(age)), age)
+  FeedWarnings.of(flock, outlook_on(flock, age), age)
 }
 
 // The birds eat 2,000 lb a day from Monday, and the bins hold 10,000 lb.

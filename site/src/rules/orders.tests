@@ -4,18 +4,27 @@ import ./orders_model { usual_house }
 const roomy = Supply { bin_space: 10_500, truck: 8000, stock: 0, latest_feed: :starter }
 
 // Each letter is a day on which 2,000 lb of that feed is due. The mill is closed on a capital.
-fn days_of(letters: Str) -> List<Need> {
-  List.filled_by(letters.size, age => {
+// Each booking is a day, a feed and its pounds.
+fn days_of(letters: Str, booked: [(Int, Feed, Int)] = []) -> List<Need> {
+  var needs = List.filled_by(letters.size, age => {
     letter = letters[age..age + 1]
     feed =
       Feed.all.first_where(it => it.name.starts_with(letter.lower_ascii())) else panic("no feed")
     Need { age, eats: 2000, feed, is_mill_day: letter == letter.lower_ascii() }
   })
+
+  for (age, feed, pounds) in booked {
+    needs[age].booked = needs[age].booked + [Load { feed, pounds }]
+  }
+
+  needs
 }
 
-fn orders(letters: Str, supply: Supply) -> List<Text> {
-  plan(days_of(letters), supply).flat_map(day => {
+// Each load that's suggested, and each day that runs dry.
+fn orders(letters: Str, supply: Supply, booked: [(Int, Feed, Int)] = []) -> List<Text> {
+  plan(days_of(letters, booked: booked), supply).flat_map(day => {
     day.loads.map(load => "day {day.need.age}: {load.pounds} {load.feed.name}")
+      + if day.runs_dry() { ["day {day.need.age}: dry"].list() } else { [] }
   })
 }
 
@@ -93,74 +102,59 @@ test "a program with no withdrawal days gets no Withdrawal" {
   expect orders("ffff", Supply { ..roomy, stock: 499 }) == ["day 0: 8000 finisher"]
 }
 
-// Each booking is a day, a feed and its pounds.
-fn booked_days(letters: Str, booked: [(Int, Feed, Int)]) -> List<Need> {
-  var needs = days_of(letters)
-  for (age, feed, pounds) in booked {
-    needs[age].booked = needs[age].booked + [Load { feed, pounds }]
-  }
-
-  needs
-}
-
-fn around(letters: Str, booked: [(Int, Feed, Int)], supply: Supply) -> List<Text> {
-  plan(booked_days(letters, booked), supply).flat_map(day => {
-    day.loads.map(load => "day {day.need.age}: {load.pounds} {load.feed.name}")
-      + if day.runs_dry() { ["day {day.need.age}: dry"].list() } else { [] }
-  })
-}
-
 test "a booking counts in full, and nothing is suggested on its day even if it's too small" {
-  expect around("ssss", [(0, :starter, 4300)], roomy) == ["day 1: 4000 starter"]
-  expect around("sss", [(0, :starter, 1000)], roomy) == ["day 0: dry", "day 1: 4000 starter"]
-  expect around("sss", [(1, :starter, 1000)], Supply { ..roomy, stock: 2000 })
+  expect orders("ssss", roomy, booked: [(0, :starter, 4300)]) == ["day 1: 4000 starter"]
+  expect orders("sss", roomy, booked: [(0, :starter, 1000)])
+    == ["day 0: dry", "day 1: 4000 starter"]
+  expect orders("sss", Supply { ..roomy, stock: 2000 }, booked: [(1, :starter, 1000)])
     == ["day 0: 3000 starter"]
 }
 
 test "an order leaves a booking its space, and its headroom unless the birds would go hungry" {
-  expect around("ssssssss", [(2, :starter, 8000)], roomy)[0] == "day 0: 6000 starter"
-  expect around("sssssss", [(2, :starter, 10_400)], roomy) == ["day 0: 4000 starter"]
+  expect orders("ssssssss", roomy, booked: [(2, :starter, 8000)])[0] == "day 0: 6000 starter"
+  expect orders("sssssss", roomy, booked: [(2, :starter, 10_400)]) == ["day 0: 4000 starter"]
 }
 
 test "the birds go a little short before a booking that needs every pound of space" {
-  expect around("sssssss", [(2, :starter, 10_400)], Supply { ..roomy, stock: 300 })
+  expect orders("sssssss", Supply { ..roomy, stock: 300 }, booked: [(2, :starter, 10_400)])
     == ["day 0: 3500 starter", "day 1: dry"]
 }
 
 test "the birds are fed until a booking that's too big, though the total is more than they'll eat" {
-  expect around("ssss", [(3, :starter, 20_000)], roomy) == ["day 0: 6000 starter"]
+  expect orders("ssss", roomy, booked: [(3, :starter, 20_000)]) == ["day 0: 6000 starter"]
 }
 
 test "an order counts the feed that's booked toward its days, and doesn't go past that feed" {
-  expect around("ssgggfff", [(3, :grower, 2000)], roomy)
+  expect orders("ssgggfff", roomy, booked: [(3, :grower, 2000)])
     == ["day 0: 4000 starter", "day 0: 4000 grower", "day 4: 6000 finisher"]
 }
 
 test "Grower runs past its days if only that will last until a booking of it" {
-  expect around("gfff", [(2, :grower, 1000)], Supply { ..roomy, latest_feed: :grower })
+  expect orders("gfff", Supply { ..roomy, latest_feed: :grower }, booked: [(2, :grower, 1000)])
     == ["day 0: 5000 grower", "day 3: 2000 finisher"]
 }
 
 test "booked Finisher counts toward the withdrawal margin" {
-  expect around("fffffww", [(1, :finisher, 3100)], roomy)
+  expect orders("fffffww", roomy, booked: [(1, :finisher, 3100)])
     == ["day 0: 4500 finisher", "day 2: 5000 withdrawal", "day 5: 1500 withdrawal"]
 }
 
 test "the birds are fed until booked Finisher that's late, but not by more Finisher in the margin" {
-  expect around("fffffww", [(2, :finisher, 9000)], roomy)
+  expect orders("fffffww", roomy, booked: [(2, :finisher, 9000)])
     == ["day 0: 4000 finisher", "day 5: 1000 withdrawal"]
-  expect around("fffww", [(3, :finisher, 4000)], roomy) == ["day 0: 4000 finisher", "day 2: dry"]
+  expect orders("fffww", roomy, booked: [(3, :finisher, 4000)])
+    == ["day 0: 4000 finisher", "day 2: dry"]
 }
 
 test "an order doesn't push booked Finisher into the withdrawal days to outlast a closed mill" {
-  expect around("fFFFWw", [(1, :finisher, 2000)], roomy)
+  expect orders("fFFFWw", roomy, booked: [(1, :finisher, 2000)])
     == ["day 0: 4000 finisher", "day 3: dry", "day 4: dry", "day 5: 2000 withdrawal"]
 }
 
 test "an earlier feed is topped up before a later one is booked, if it's over a day short" {
   supply = Supply { ..roomy, bin_space: 20_000, stock: 6000, latest_feed: :grower }
-  expect around("gggggff", [(2, :finisher, 4000)], supply) == ["day 1: 4000 grower"]
-  expect around("ggggfff", [(2, :finisher, 8000)], supply) == []
+  expect orders("gggggff", supply, booked: [(2, :finisher, 4000)]) == ["day 1: 4000 grower"]
+  expect orders("ggggfff", supply, booked: [(2, :finisher, 8000)]) == []
 }
 
 fn at_least(smallest_load: SmallestLoad, stock: Size = 0) -> Supply {
@@ -185,24 +179,24 @@ test "a load that's made up waits for room, and takes the headroom only if they'
 }
 
 test "the birds go short if the smallest load would overfill the bins or crowd a booking" {
-  expect around("sSs", [], at_least(8000, stock: 3000)) == ["day 1: dry", "day 2: 8000 starter"]
-  expect around("sss", [(1, :starter, 6000)], at_least(7000)) == ["day 0: dry"]
-  expect around("ss", [], Supply { ..at_least(8000), bin_space: 7999 })
-    == ["day 0: dry", "day 1: dry"]
+  expect orders("sSs", at_least(8000, stock: 3000)) == ["day 1: dry", "day 2: 8000 starter"]
+  expect orders("sss", at_least(7000), booked: [(1, :starter, 6000)]) == ["day 0: dry"]
+  expect orders("ss", Supply { ..at_least(8000), bin_space: 7999 }) == ["day 0: dry", "day 1: dry"]
 }
 
 test "a load is made up past Grower's days, but never into the withdrawal margin" {
-  expect around("ggfff", [(1, :grower, 2000)], at_least(6000))
+  expect orders("ggfff", at_least(6000), booked: [(1, :grower, 2000)])
     == ["day 0: 6000 grower", "day 3: 6000 finisher"]
-  expect around("ffffww", [(1, :finisher, 2000)], at_least(4000))[0] == "day 0: 4000 finisher"
-  expect around("ffffww", [(1, :finisher, 2000)], at_least(4500))[0] == "day 0: dry"
+  expect orders("ffffww", at_least(4000), booked: [(1, :finisher, 2000)])[0]
+    == "day 0: 4000 finisher"
+  expect orders("ffffww", at_least(4500), booked: [(1, :finisher, 2000)])[0] == "day 0: dry"
 }
 
 test "an order is cut or enlarged so that the birds don't go short while the mill is closed" {
   // A usual 8,000 lb would leave too much on day 3 for the smallest load, and too little to last.
-  expect around("ssssSsss", [], at_least(7500, stock: 1500))
+  expect orders("ssssSsss", at_least(7500, stock: 1500))
     == ["day 0: 7500 starter", "day 3: 7500 starter"]
-  expect around("ssssSsss", [], Supply {
+  expect orders("ssssSsss", Supply {
     ..at_least(8000, stock: 1000),
     bin_space: 10_000,
     truck: 9000,
@@ -210,12 +204,12 @@ test "an order is cut or enlarged so that the birds don't go short while the mil
 }
 
 test "if they have to go short, it's by as little as can be" {
-  expect around("ssssSSsss", [], Supply { ..at_least(8000, stock: 1000), truck: 9500 })
+  expect orders("ssssSSsss", Supply { ..at_least(8000, stock: 1000), truck: 9500 })
     == ["day 0: 9500 starter", "day 5: dry", "day 6: 8000 starter"]
 }
 
 test "an order comes before the bins are low, if the margin would leave no room for it later" {
-  var needs = booked_days("ggggfffff", [(2, :grower, 150), (7, :grower, 150)])
+  var needs = days_of("ggggfffff", booked: [(2, :grower, 150), (7, :grower, 150)])
   for age, eats in [1400, 300, 1300, 1000, 400, 100, 100, 100, 100] { needs[age].eats = eats }
   needs[8].feed = :withdrawal
   supply = Supply { ..at_least(1000, stock: 510), bin_space: 3720, latest_feed: :grower }
@@ -234,17 +228,17 @@ test "it gives up only what leaves it the smallest load, and lasts until the nex
 }
 
 test "it doesn't give up a feed that the made-up load couldn't bring instead" {
-  expect around("gggfff", [(1, :finisher, 3000)], Supply { ..at_least(4000), truck: 6000 })
+  expect orders("gggfff", Supply { ..at_least(4000), truck: 6000 }, booked: [(1, :finisher, 3000)])
     == ["day 0: 6000 grower", "day 3: 4000 finisher"]
 }
 
 test "a load that needs two trucks is made up for both if that fits, and else cut to one" {
   // The first day's order has to last four days, which is 8,000 lb.
   supply = Supply { ..at_least(5000), truck: 6000 }
-  expect around("sSSS", [], supply) == ["day 0: 10000 starter"]
-  expect around("sSSS", [], Supply { ..supply, bin_space: 9999 })
+  expect orders("sSSS", supply) == ["day 0: 10000 starter"]
+  expect orders("sSSS", Supply { ..supply, bin_space: 9999 })
     == ["day 0: 6000 starter", "day 3: dry"]
-  expect around("sSSS", [], Supply { ..supply, smallest_load: 4000 }) == ["day 0: 8000 starter"]
+  expect orders("sSSS", Supply { ..supply, smallest_load: 4000 }) == ["day 0: 8000 starter"]
 }
 
 test "the suggestion before two made-up trucks gives up what it can, even if they then come apart" {
@@ -255,7 +249,7 @@ test "the suggestion before two made-up trucks gives up what it can, even if the
 }
 
 test "nothing is suggested if a backup's smallest load is more than its truck holds" {
-  expect around("s", [], Supply { ..at_least(5000), truck: 4000 }) == ["day 0: dry"]
+  expect orders("s", Supply { ..at_least(5000), truck: 4000 }) == ["day 0: dry"]
 }
 
 test "a made-up load is named just when it brings a step more than the birds need" {
@@ -280,7 +274,7 @@ test "a truck isn't saved by sending two at once" {
 }
 
 test "a truck is saved after the bins have run dry" {
-  expect around("Ssssssss", [(1, :starter, 7200)], at_least(5000))
+  expect orders("Ssssssss", at_least(5000), booked: [(1, :starter, 7200)])
     == ["day 0: dry", "day 4: 7000 starter"]
 }
 
@@ -290,12 +284,12 @@ fn grower_house(smallest_load: SmallestLoad, stock: Size) -> Supply {
 
 test "a truck isn't saved by cutting Grower short before a booking of Finisher" {
   supply = Supply { ..grower_house(12_000, 6000), bin_space: 18_000 }
-  expect around("ggggggffffff", [(2, :finisher, 2000)], supply)
+  expect orders("ggggggffffff", supply, booked: [(2, :finisher, 2000)])
     == ["day 1: 6000 grower", "day 1: 6000 finisher", "day 9: 12000 finisher"]
 }
 
 test "a truck isn't saved by taking Grower further past its days" {
-  expect around("ggggfffff", [(1, :grower, 2000)], grower_house(12_000, 0))
+  expect orders("ggggfffff", grower_house(12_000, 0), booked: [(1, :grower, 2000)])
     == ["day 0: 12000 grower", "day 6: 12000 finisher"]
 }
 

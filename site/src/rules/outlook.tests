@@ -1,44 +1,40 @@
 import ./day { Day }
 import ./early_feed
 import ./entry { Entry }
-import ./examples { date_of, delivery, logged, monday, plain_setup }
+import ./examples { date_of, delivery, logged, outlook_on, plain_setup }
 import ./feed { Feed }
 import ./flock { Pickup }
 import ./setup { FlockSize, Notice, PickupAge, Setup, Volume }
 import ./target { Intake, Target, Week, Weight }
 
-fn on_day(flock: Flock, age: Int) -> Outlook {
-  Outlook.of(flock, Date.from_day_number(monday.day_number() + age))
-}
-
 fn first_planned(outlook: Outlook) -> Int? { outlook.plan.first()?.need.age }
 
 test "a new flock is planned from its first day, even before it's placed" {
-  outlook = on_day(logged([]), -5)
+  outlook = outlook_on(logged([]), -5)
   expect outlook.plan.size == 20 and outlook.stock == 8000
   expect outlook.still_to_order() == 32_000 and outlook.leftover() == 0
   expect outlook.days_of_feed() == 4 and outlook.first_dry_day() is none
 }
 
 test "today stays in the plan until it has a delivery or a reading" {
-  expect first_planned(on_day(logged([(3, Day { dead: 4 })]), 3)) == 3
-  expect first_planned(on_day(logged([(3, delivery(:starter, 500))]), 3)) == 4
-  expect first_planned(on_day(logged([(3, Day { bin_reading: 500 })]), 3)) == 4
+  expect first_planned(outlook_on(logged([(3, Day { dead: 4 })]), 3)) == 3
+  expect first_planned(outlook_on(logged([(3, delivery(:starter, 500))]), 3)) == 4
+  expect first_planned(outlook_on(logged([(3, Day { bin_reading: 500 })]), 3)) == 4
 }
 
 test "the birds go on eating on days that weren't logged" {
-  expect on_day(logged([(0, Day {})]), 3).stock == 2000
+  expect outlook_on(logged([(0, Day {})]), 3).stock == 2000
 }
 
 test "a clock that has been set back doesn't plan for days that are logged" {
-  expect first_planned(on_day(logged([(5, delivery(:starter, 500))]), 2)) == 6
+  expect first_planned(outlook_on(logged([(5, delivery(:starter, 500))]), 2)) == 6
 }
 
 test "nothing is planned once pickup has passed, or the flock is closed" {
-  expect on_day(logged([]), 20).plan == [] and on_day(logged([]), 9000).plan == []
+  expect outlook_on(logged([]), 20).plan == [] and outlook_on(logged([]), 9000).plan == []
   var flock = logged([])
   flock.close(10, Pickup { weight: 2.00, leftover: 0 })
-  expect on_day(flock, 5).plan == []
+  expect outlook_on(flock, 5).plan == []
 }
 
 test "the pickup forecast bends the weight, and carries the usual losses forward" {
@@ -47,17 +43,17 @@ test "the pickup forecast bends the weight, and carries the usual losses forward
     (6, Day { dead: 3, culled: 1 }),
     (7, Day { dead: 2, removed: 904, sample: 1.87 }),
   ])
-  outlook = on_day(flock, 7)
+  outlook = outlook_on(flock, 7)
   expect outlook.pickup_weight == 321 and outlook.pickup_birds == 9000 - 4 * 13
   expect outlook.live_weight() == 28_723
 }
 
 test "one terrible day isn't carried forward" {
-  expect on_day(logged([(0, Day { dead: 5000 })]), 0).pickup_birds == 5000 - 10 * 20
+  expect outlook_on(logged([(0, Day { dead: 5000 })]), 0).pickup_birds == 5000 - 10 * 20
 }
 
 test "bins that are empty on a Sunday are shown to run dry" {
-  expect on_day(logged([(5, Day { bin_reading: 1000 })]), 6).first_dry_day() == 6
+  expect outlook_on(logged([(5, Day { bin_reading: 1000 })]), 6).first_dry_day() == 6
 }
 
 type HouseSize = Int where 5000 <= it <= 30_000
@@ -67,17 +63,16 @@ test "a grower who logs just what's suggested never runs dry, and ends with next
   placed: HouseSize,
   weekday: DayOfWeek,
 ) {
-  placed_on = Date.from_day_number(monday.day_number() + weekday)
-  var flock = Flock(Setup { ..Setup.typical("Any", placed_on), placed, opening_feed: 5000 })
+  var flock = Flock(Setup { ..Setup.typical("Any", date_of(weekday)), placed, opening_feed: 5000 })
   for age in 0..49 {
-    outlook = on_day(flock, weekday + age)
+    outlook = outlook_on(flock, weekday + age)
     expect early_feed.find_all(flock, outlook, age) == []
     today = outlook.plan[0]
     expect not today.runs_dry() and today.opening + today.delivered() <= 60_000
     flock.record(age, Day { loads: today.loads })
   }
 
-  expect on_day(flock, weekday + 49).leftover() < 500
+  expect outlook_on(flock, weekday + 49).leftover() < 500
   expect flock.latest_feed() == Feed.withdrawal
 }
 
@@ -104,7 +99,7 @@ test "a grower who books each suggestion on its last day to order is never short
     }
   }
 
-  expect on_day(flock, weekday + 49).leftover() < 500
+  expect outlook_on(flock, weekday + 49).leftover() < 500
 }
 
 type Steps = Int where 1 <= it <= 96
@@ -119,7 +114,7 @@ test "a grower who books each load that the mill will send is fed, and left no m
   smallest_load = 500 * steps
   typical = Setup.typical("Any", date_of(weekday))
   var flock = Flock(Setup { ..typical, placed, opening_feed: 5000, notice, smallest_load })
-  first = Outlook.of(flock, date_of(weekday - notice))
+  first = outlook_on(flock, weekday - notice)
   expect smallest_load > 30_000 or first.first_dry_day() is none
   for age in -notice..(first.first_dry_day() else 49) {
     today = date_of(weekday + age)
@@ -143,7 +138,7 @@ test "a suggestion that can't give anything up alone does so along with the earl
     each((19_105, 1, 20, 7021, 43_500, 20_994), (29_632, 4, 28, 17_215, 34_000, 499))
   setup = Setup { ..Setup.typical("Any", date_of(weekday)), placed, smallest_load }
   days = [(0, delivery(:starter, 60_000)), (age - 1, Day { bin_reading: level })]
-  outlook = on_day(logged(days, setup: setup), weekday + age)
+  outlook = outlook_on(logged(days, setup: setup), weekday + age)
   expect outlook.suggestions().all(day => day.delivered() == smallest_load)
   expect outlook.first_dry_day() is none and outlook.leftover() == left
 }
@@ -184,7 +179,7 @@ test "saving a delivery that fits never lessens the warning of earlier feed, or 
     flock.record(age, Day { ..delivery(kind, came), bin_reading }) catch _ { continue }
   }
 
-  before = on_day(flock, today)
+  before = outlook_on(flock, today)
   if before.overfull_day(flock) is not none or before.stock >= 10_000 { return }
   late = before.late_for_withdrawal(flock)
 
@@ -192,7 +187,7 @@ test "saving a delivery that fits never lessens the warning of earlier feed, or 
   page = delivery(feed, min(amount, 10_000 - before.stock))
   bin_reading = if today >= 17 { level } else { none }
   flock.record(today, Day { ..page, bin_reading }) catch _ { return }
-  after = on_day(flock, today)
+  after = outlook_on(flock, today)
   expect after.late_for_withdrawal(flock) >= late and after.overfull_day(flock) is none
 }
 
@@ -214,14 +209,15 @@ test "any log that's accepted has an outlook, however odd its figures" (
     flock.record(age, entry.day()) catch _ { continue }
   }
 
-  outlook = on_day(flock, today)
+  outlook = outlook_on(flock, today)
   expect 0 <= outlook.pickup_birds <= flock.live()
   expect outlook.plan.all(day => day.delivered() % 500 == 0)
   expect early_feed.find_all(flock, outlook, today).all(early => early.feed is not :starter)
 }
 
 test "the plan opens at the log's last level, and has each day up to pickup with its own feed" {
-  outlook = on_day(logged([(13, Day { bin_reading: 5000 }), (14, delivery(:finisher, 3000))]), 15)
+  outlook =
+    outlook_on(logged([(13, Day { bin_reading: 5000 }), (14, delivery(:finisher, 3000))]), 15)
   expect outlook.levels[13..] == [5000, 6000] and outlook.stock == 6000
   expect outlook.plan.map(day => "{day.need.age} {day.need.feed.name} {day.opening}") == [
     "15 finisher 6000",
@@ -234,7 +230,7 @@ test "the plan opens at the log's last level, and has each day up to pickup with
 }
 
 test "day-old chicks get Starter first" {
-  outlook = on_day(Flock(Setup { ..plain_setup(), opening_feed: 0 }), 0)
+  outlook = outlook_on(Flock(Setup { ..plain_setup(), opening_feed: 0 }), 0)
   expect outlook.loads_on(0) == [Load { feed: :starter, pounds: 8000 }]
   expect Feed.all.map(feed => outlook.to_order_of(feed)) == [12_000, 12_000, 8000, 8000]
 }
@@ -252,7 +248,7 @@ test "the largest figures that a book can hold have an outlook" {
 
   today = each(0, 35, 71)
   page = Day { ..delivery(:starter, 1_000_000), sample: 20.00 }
-  outlook = on_day(logged(List.filled_by(today, age => (age, page)), setup: setup), today)
+  outlook = outlook_on(logged(List.filled_by(today, age => (age, page)), setup: setup), today)
   expect outlook.levels.size == today and outlook.pickup_birds == 200_000
 }
 
@@ -274,7 +270,7 @@ test "birds that weigh and eat alike are fed between what the samples say and th
   }
 
   // A sample is rounded down by as much as 1%, which is 20 lb a day.
-  eats = on_day(flock, 20).plan[0].need.eats
+  eats = outlook_on(flock, 20).plan[0].need.eats
   by_samples = 2 * growth.bend_at(flock, 20)
   expect min(by_samples, 20 * pace) - 20 <= eats <= max(by_samples, 20 * pace) + 20
 }

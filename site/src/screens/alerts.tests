@@ -1,6 +1,7 @@
 import test_tabs { BrowserTab, css, open_tab, wait }
 import ../pages {
-  alerts, house_on_day, marks, open_with, placed_days_ago, ten_day_flock, typical_house,
+  alerts, house_on_day, level_field, marks, open_with, placed_days_ago, ten_day_flock,
+  typical_house,
 }
 import ../rules/day { Day }
 import ../rules/examples { delivery, logged }
@@ -138,7 +139,7 @@ test "Starter is asked for only before the chicks come, and only for the days be
 test "a book that's started partway through a flock asks for a bin level" {
   tab = open_with([Flock(placed_days_ago(10))])
   expect alerts(tab) == ["By the book, the bins are empty."]
-  tab.type("Bin level (lb) All bins, at day's end", "6000")
+  tab.type(level_field, "6000")
   tab.click("Save day 10")
   expect alerts(tab) == []
 }
@@ -196,7 +197,7 @@ test "a delivery that the bins couldn't have held is flagged, until a level is l
   tab.type("Finisher", "16000")
   tab.click("Save day 10")
   expect alerts(tab) == ["By the book, the bins had more than they hold on day 10."]
-  tab.type("Bin level (lb) All bins, at day's end", "9000")
+  tab.type(level_field, "9000")
   tab.click("Save day 10")
   expect alerts(tab) == ["The bin levels of days 9 and 10 are 10,074 lb off the log."]
 }

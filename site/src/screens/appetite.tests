@@ -1,22 +1,17 @@
 // How the bin levels and the samples move the pounds a day on Feed. It's day 36, and the company's
 // figure is 9,528 lb.
 import test_tabs { BrowserTab, css }
-import ../pages { figures, open_with, typical_house, warnings }
+import ../pages { figures, house_with, open_with, warnings }
 import ../rules/day { Day }
-import ../rules/examples { delivery, logged }
+import ../rules/examples { delivery }
 import ../rules/flock { Flock, Pickup }
-import ../rules/setup { Setup }
 import ../rules/target { Weight }
 
 with test_tabs
 
-fn house_with(days: [(Int, Day)]) -> Flock {
-  logged(days, setup: Setup { ..typical_house(36), opening_feed: 20_000 })
-}
-
 // Days 29 to 35 need 59,640 lb, so the last level is true only if 40,000 lb more has come.
 fn with_a_load_missing() -> Flock {
-  house_with([
+  house_with(36, [
     (24, delivery(:grower, 48_000)),
     (28, Day { bin_reading: 20_000 }),
     (29, delivery(:finisher, 30_000)),
@@ -76,7 +71,7 @@ test "levels and a first sample that both say 10% over, or under, count once" {
     (19_180, 13_576, Weight(5.26), 10_481, "8.35 lb"),
     (28_420, 34_744, Weight(4.30), 8575, "6.94 lb"),
   )
-  flock = house_with([
+  flock = house_with(36, [
     (17, delivery(:grower, 48_000)),
     (21, Day { bin_reading: 30_000 }),
     (24, delivery(:grower, 40_000)),

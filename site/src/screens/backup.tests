@@ -1,9 +1,9 @@
 import test_tabs { BrowserTab, css, open_tab }
 import ../rules/book { Book }
 import ../rules/setup { Setup }
-import ../pages { book_of, figures, open_with, placed_days_ago, ten_day_flock }
+import ../pages { figures, open_with, placed_days_ago, ten_day_flock }
 import ../rules/day { Day }
-import ../rules/examples { date_of, load_of, monday }
+import ../rules/examples { book_of, date_of, load_of, monday }
 import ../rules/flock { Flock }
 
 with test_tabs

@@ -1,7 +1,8 @@
 // What becomes of a booking once it's made.
 import test_tabs { BrowserTab, css, wait }
 import ../pages {
-  alerts, deliveries, figures, house_on_day, open_with, typical_house, warnings, with_booking,
+  alerts, booked_for_thursday, deliveries, figures, house_on_day, level_field, open_with,
+  typical_house, warnings, with_booking,
 }
 import ../rules/day { Day }
 import ../rules/examples { delivery, logged }
@@ -9,10 +10,6 @@ import ../rules/flock { Flock }
 import ../rules/setup { Setup }
 
 with test_tabs
-
-fn booked_for_thursday(level: Int) -> Flock {
-  with_booking(house_on_day(42, :withdrawal, level, notice: 3), 3, :withdrawal, 34_000)
-}
 
 test "once a booked load is logged only the log counts, and erasing the page brings it back" {
   tab = open_with([with_booking(house_on_day(42, :withdrawal, 15_000), 0, :withdrawal, 34_000)])
@@ -72,7 +69,7 @@ test "today's booking is set aside by a bin level, or at midnight" {
   tab = open_with([with_booking(house_on_day(42, :withdrawal, 25_000), 0, :withdrawal, 30_000)])
   is_read = each(false, true)
   if is_read {
-    tab.type("Bin level (lb) All bins, at day's end", "14,000")
+    tab.type(level_field, "14,000")
     tab.click("Save day 42")
   } else {
     wait(16h)
@@ -83,7 +80,7 @@ test "today's booking is set aside by a bin level, or at midnight" {
 }
 
 test "a pickup that's moved before a booking sets it aside, until it's moved back" {
-  tab = open_with([booked_for_thursday(40_000)])
+  tab = open_with([booked_for_thursday(level: 40_000)])
   for (pickup, status) in [("45", "Set aside"), ("49", "Booked")] {
     tab.visit("/setup")
     tab.type("Pickup age (days)", pickup)
@@ -104,7 +101,7 @@ test "a delivery that's out of order with a booking is accepted, and sets it asi
 }
 
 test "a pickup is recorded despite a booking, and then nothing is said of it" {
-  tab = open_with([booked_for_thursday(45_000)])
+  tab = open_with([booked_for_thursday()])
   tab.click("Record pickup")
   tab.type("Average weight (lb)", "6")
   tab.type("Feed left in the bins (lb)", "8,000")
@@ -117,7 +114,7 @@ fn names(tab: BrowserTab, day: Str) -> List<Bool> {
 }
 
 test "a booking keeps its size when the level is corrected, and the warnings name it" {
-  tab = open_with([booked_for_thursday(45_000)])
+  tab = open_with([booked_for_thursday()])
   corrections: List<(Text, List<Text>)> = [
     ("50,000", ["About 5,208 lb of feed will be left over."]),
     ("58,904", ["About 14,112 lb of feed will be left over."]),
@@ -132,7 +129,7 @@ test "a booking keeps its size when the level is corrected, and the warnings nam
   ]
   for (level, expected) in corrections {
     tab.visit("/?day=41")
-    tab.type("Bin level (lb) All bins, at day's end", level)
+    tab.type(level_field, level)
     tab.click("Save day 41")
     expect warnings(tab) == expected and not names(tab, "Thu, Mar 4").has(false)
     expect deliveries(tab)[0].starts_with("Thu, Mar 4 | 45 | Withdrawal | 34,000")

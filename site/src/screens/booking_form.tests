@@ -1,5 +1,7 @@
 import test_tabs { BrowserTab, css, open_tab }
-import ../pages { alerts, deliveries, figures, house_on_day, open_with, with_booking }
+import ../pages {
+  alerts, booked_for_thursday, deliveries, figures, house_on_day, open_with, with_booking,
+}
 import ../rules/flock { Flock, Pickup }
 import ../rules/setup { Setup }
 
@@ -20,10 +22,6 @@ fn refusal(tab: BrowserTab) -> Text {
 }
 
 const thursdays_load = "Thu, Mar 4 | 45 | Withdrawal | 34,000 | 47,904 | Booked"
-
-fn booked_for_thursday() -> Flock {
-  with_booking(house_on_day(42, :withdrawal, 45_000, notice: 3), 3, :withdrawal, 34_000)
-}
 
 test "a suggestion is booked with its figures filled in, and is still booked after a reload" {
   tab = open_with([house_on_day(42, :withdrawal, 45_000, notice: 3)], address: "/feed")

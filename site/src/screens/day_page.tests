@@ -1,5 +1,5 @@
 import test_tabs { BrowserTab, css, open_tab, role, wait }
-import ../pages { figures, open_with, placed_days_ago, ten_day_flock, typical_house }
+import ../pages { figures, level_field, open_with, placed_days_ago, ten_day_flock, typical_house }
 import ../rules/flock { Flock, Pickup }
 
 with test_tabs
@@ -7,7 +7,6 @@ with test_tabs
 fn live_birds(tab: BrowserTab) -> Text { figures(tab)[0] }
 
 const sample_field = "Sample weight (lb) Per bird. Target 2.00 lb"
-const bins_field = "Bin level (lb) All bins, at day's end"
 const untouched = "Live birds | 9,000 | 100 lost (1.00%), 900 removed"
 
 test "a saved day changes the figures, and is there after a reload" {
@@ -138,7 +137,7 @@ test "a mistake is explained, and nothing is saved" {
     ("Culled", "-1", "Enter from 0 to 200,000 birds."),
     ("Starter", "500", "out of order with the delivery on day 5"),
     ("Grower", "65000", "The bins hold only 10,000 lb."),
-    (bins_field, "10001", "The bins hold only 10,000 lb."),
+    (level_field, "10001", "The bins hold only 10,000 lb."),
     (sample_field, "4.01", "far from the target of 2.00 lb"),
     (sample_field, "0.99", "far from the target of 2.00 lb"),
   )

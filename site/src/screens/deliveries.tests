@@ -1,7 +1,7 @@
 import test_tabs { BrowserTab, css }
 import ../pages {
-  figures, line, with_booking, house_on_day, open_with, placed_days_ago, deliveries, ten_day_flock,
-  typical_house,
+  booked_for_thursday, deliveries, figures, house_on_day, line, open_with, placed_days_ago,
+  ten_day_flock, typical_house, with_booking,
 }
 import ../rules/day { Day }
 import ../rules/examples { delivery, logged }
@@ -124,8 +124,7 @@ test "what's still to order leaves the bookings out, and the totals give them ap
 }
 
 test "the chart and the next delivery include a booking, and there's nothing to copy" {
-  flock = with_booking(house_on_day(42, :withdrawal, 45_000, notice: 3), 3, :withdrawal, 34_000)
-  tab = open_with([flock], address: "/feed")
+  tab = open_with([booked_for_thursday()], address: "/feed")
   expect line(tab, "Planned")[3..5] == ["45,-12096", "45,-46096"]
   expect tab.is_disabled("Copy for the mill")
   tab.click("Today")

@@ -1,13 +1,11 @@
 // The warnings about today, once its page has a delivery or a bin level.
 import test_tabs { wait }
-import ../pages { alerts, house_on_day, open_with, placed_days_ago, warnings }
+import ../pages { alerts, house_on_day, level_field, open_with, placed_days_ago, warnings }
 import ../rules/day { Day }
 import ../rules/examples { delivery, logged }
 import ../rules/feed { Load }
 
 with test_tabs
-
-const level_field = "Bin level (lb) All bins, at day's end"
 
 fn runs_late(pounds: Int) -> Text {
   "About {pounds.with_commas()} lb of earlier feed will run into the withdrawal days."

@@ -1,7 +1,8 @@
 // What Today and Feed show once the mill has a smallest load.
 import test_tabs { BrowserTab, css }
 import ../pages {
-  deliveries, figures, house_on_day, open_with, typical_house, warnings, with_booking,
+  booked_for_thursday, deliveries, figures, house_on_day, open_with, typical_house, warnings,
+  with_booking,
 }
 import ../rules/flock { Flock }
 import ../rules/setup { Setup, SmallestLoad }
@@ -12,15 +13,6 @@ with test_tabs
 fn open_at_least(smallest_load: SmallestLoad, take flock: Flock) -> BrowserTab {
   flock.change_setup(Setup { ..flock.setup, smallest_load }) catch _ { panic("it was refused") }
   open_with([flock], address: "/feed")
-}
-
-// The whole of each warning, which is the same on Today and on Feed. This ends on Feed.
-fn advice(tab: BrowserTab) -> List<Text> {
-  tab.click("Today")
-  on_today = tab.texts(css(".notice:not(.reminder)"))
-  tab.click("Feed")
-  expect tab.texts(css(".notice")) == on_today
-  on_today
 }
 
 fn left_over(left: Str, needed: Str, day: Str) -> Text {
@@ -39,7 +31,7 @@ test "a load that's large enough stays as it is" {
 test "a small load is made up, and the warning says what the birds need of it" {
   tab = open_at_least(24_000, house_on_day(42, :withdrawal, 60_000))
   expect deliveries(tab) == ["Fri, Mar 5 | 46 | Withdrawal | 24,000 | 44,160 | Suggested"]
-  expect advice(tab) == [left_over("5,208", "18,792", "Fri, Mar 5")]
+  expect warnings(tab, in_full: true) == [left_over("5,208", "18,792", "Fri, Mar 5")]
 
   tab.click("Book Fri, Mar 5")
   tab.type("Withdrawal", "18,792")
@@ -61,7 +53,7 @@ test "the suggestion before a small load gives up the difference, so that no mor
 
 test "if it can give up only part of the difference, the warning has the rest" {
   tab = open_at_least(40_000, house_on_day(42, :withdrawal, 15_000))
-  expect advice(tab) == [left_over("16,208", "23,792", "Fri, Mar 5")]
+  expect warnings(tab, in_full: true) == [left_over("16,208", "23,792", "Fri, Mar 5")]
 }
 
 test "a delivery's feeds count together" {
@@ -73,15 +65,11 @@ test "a delivery's feeds count together" {
   ]
 }
 
-fn booked_for_thursday(level: Int, amount: Int) -> Flock {
-  with_booking(house_on_day(42, :withdrawal, level, notice: 3), 3, :withdrawal, amount)
-}
-
 test "a booking that's a little short calls for a whole load, until she changes it" {
-  tab = open_at_least(12_000, booked_for_thursday(45_000, 33_700))
+  tab = open_at_least(12_000, booked_for_thursday(amount: 33_700))
   expect deliveries(tab)[1..]
     == ["Sat, Mar 6 Order by Wed, Mar 3 | 47 | Withdrawal | 12,000 | 36,860 | Suggested"]
-  expect advice(tab) == [left_over("11,908", "92", "Sat, Mar 6")]
+  expect warnings(tab, in_full: true) == [left_over("11,908", "92", "Sat, Mar 6")]
 
   tab.click("Change Thu, Mar 4")
   tab.type("Withdrawal", "34,000")
@@ -90,7 +78,7 @@ test "a booking that's a little short calls for a whole load, until she changes 
 }
 
 test "she may book or log a load that's under the smallest, with no warning" {
-  tab = open_at_least(12_000, booked_for_thursday(40_000, 34_000))
+  tab = open_at_least(12_000, booked_for_thursday(level: 40_000))
   is_logged = each(false, true)
   if is_logged {
     tab.click("Today")
@@ -107,17 +95,17 @@ test "she may book or log a load that's under the smallest, with no warning" {
 }
 
 test "feed that a booking or the bins leave over isn't put down to the smallest load" {
-  expect advice(open_at_least(12_000, booked_for_thursday(50_000, 34_000))) == [
+  expect warnings(open_at_least(12_000, booked_for_thursday(level: 50_000)), in_full: true) == [
     "About 5,208 lb of feed will be left over. That counts what's booked. "
       + "Call the mill, and change the booking for Thu, Mar 4.",
   ]
-  expect advice(open_at_least(12_000, house_on_day(48, :withdrawal, 20_000)))[0]
+  expect warnings(open_at_least(12_000, house_on_day(48, :withdrawal, 20_000)), in_full: true)[0]
     .ends_with("Cancel anything that's on order.")
 }
 
 test "if both a booking and a made-up load leave feed over, the warning names each" {
   flock = with_booking(house_on_day(42, :withdrawal, 30_000), 3, :withdrawal, 50_000)
-  expect advice(open_at_least(8000, flock)) == [
+  expect warnings(open_at_least(8000, flock), in_full: true) == [
     "About 9,208 lb of feed will be left over. That counts what's booked. "
       + "Call the mill, and change the booking for Thu, Mar 4. The mill's smallest load adds to it. "
       + "The birds need only 2,904 lb of the load for Tue, Mar 2, so ask the mill for a short load.",
@@ -132,20 +120,22 @@ fn runs_dry(day: Str, last_chance: Str) -> Text {
 test "if the smallest load won't fit in time, the dry warning gives the day for a short load" {
   var flock = house_on_day(42, :withdrawal, 30_000)
   flock.change_setup(Setup { ..flock.setup, mill_days: [:monday, :tuesday, :friday] })
-  expect advice(open_at_least(48_000, flock))[0] == runs_dry("Wed, Mar 3", "Tue, Mar 2")
+  expect warnings(open_at_least(48_000, flock), in_full: true)[0]
+    == runs_dry("Wed, Mar 3", "Tue, Mar 2")
 }
 
 test "the withdrawal margin wins over making up a load of Finisher" {
   flock = with_booking(house_on_day(38, :finisher, 5000), 1, :finisher, 15_000)
   expect warnings(open_at_least(10_500, flock)) == []
   tab = open_at_least(11_000, flock)
-  expect advice(tab) == [runs_dry("Mon, Mar 1", "Mon, Mar 1")]
+  expect warnings(tab, in_full: true) == [runs_dry("Mon, Mar 1", "Mon, Mar 1")]
 }
 
 test "a dry day that a short load wouldn't help isn't put down to the smallest load" {
   var flock = house_on_day(42, :withdrawal, 11_000)
   flock.change_setup(Setup { ..flock.setup, mill_days: [:monday] })
-  expect advice(open_at_least(12_000, flock))[0].ends_with("ask for an extra delivery.")
+  expect warnings(open_at_least(12_000, flock), in_full: true)[0]
+    .ends_with("ask for an extra delivery.")
 }
 
 // Each suggestion's date and pounds.
@@ -165,7 +155,7 @@ fn without_saturdays(take flock: Flock) -> Flock {
 test "a load that's too much for one truck and too little for two isn't suggested" {
   tab = open_at_least(48_000, house_on_day(42, :withdrawal, 25_000))
   expect suggested(tab) == ["Wed, Mar 3: 48,000"]
-  expect advice(tab) == [runs_dry("Sun, Mar 7", "Sat, Mar 6")]
+  expect warnings(tab, in_full: true) == [runs_dry("Sun, Mar 7", "Sat, Mar 6")]
 }
 
 test "the short load may be a second truck on the day of a suggestion" {
@@ -173,14 +163,14 @@ test "the short load may be a second truck on the day of a suggestion" {
   flock.change_setup(Setup { ..flock.setup, mill_days: [:monday, :saturday] })
   tab = open_at_least(30_000, flock)
   expect suggested(tab)[0] == "Mon, Mar 1: 48,000"
-  expect advice(tab)[0]
+  expect warnings(tab, in_full: true)[0]
     == runs_dry("Fri, Mar 5", "Mon, Mar 1") + " That's on top of what's suggested."
 }
 
 test "another truck is suggested in place of a load that the mill won't send" {
   tab = open_at_least(40_000, without_saturdays(house_on_day(35, :finisher, 48_000)))
   expect suggested(tab) == ["Fri, Mar 5: 40,000", "Tue, Mar 9: 40,000", "Fri, Mar 12: 40,000"]
-  expect advice(tab) == [left_over("19,488", "20,512", "Fri, Mar 12")]
+  expect warnings(tab, in_full: true) == [left_over("19,488", "20,512", "Fri, Mar 12")]
 }
 
 test "one fuller truck is suggested where two of the smallest would leave more" {

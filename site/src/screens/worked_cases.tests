@@ -1,18 +1,15 @@
 // Cases that the owner worked out, in the typical house with 20,000 lb of Starter at placement.
 import test_tabs { css }
 import ../pages {
-  alerts, deliveries, figures, house_on_day, open_with, typical_house, warnings, with_booking,
+  alerts, deliveries, figures, house_on_day, house_with, level_field, open_with, warnings,
+  with_booking,
 }
 import ../rules/day { Day }
-import ../rules/examples { delivery, logged }
+import ../rules/examples { delivery }
 import ../rules/flock { Flock }
 import ../rules/setup { Setup }
 
 with test_tabs
-
-fn house_with(age: Int, days: [(Int, Day)]) -> Flock {
-  logged(days, setup: Setup { ..typical_house(age), opening_feed: 20_000 })
-}
 
 fn house_that_had(level: Int, age: Int, notice: Int = 0, smallest_load: Int = 0) -> Flock {
   var flock = house_on_day(age, :withdrawal, level)
@@ -35,8 +32,7 @@ test "a load that saves a truck is ordered today if the notice calls for it" {
 
 test "a dry day that's the notice's doing isn't put down to the smallest load" {
   tab = open_with([house_that_had(44_000, 42, notice: 4, smallest_load: 24_000)])
-  expect warnings(tab) == ["The bins will run dry on Thu, Mar 4."]
-  expect tab.texts(css(".notice")) == [
+  expect warnings(tab, in_full: true) == [
     "The bins will run dry on Thu, Mar 4. That's inside the mill's notice, so call the mill now.",
   ]
   expect deliveries(tab)
@@ -65,7 +61,7 @@ test "a pound too little calls for one step of feed, and just enough for none" {
 test "a booking that's too big for the bins and for the birds is named in both warnings" {
   tab = open_with([with_booking(house_that_had(60_000, 42), 1, :withdrawal, 20_000)])
   change_it = "Call the mill, and change the booking for Tue, Mar 2."
-  expect tab.texts(css(".notice")) == [
+  expect warnings(tab, in_full: true) == [
     "The load booked for Tue, Mar 2 is 9,176 lb too big. "
       + "It won't fit the space that's expected that morning. {change_it}",
     "About 1,208 lb of feed will be left over. That counts what's booked. {change_it}",
@@ -84,7 +80,7 @@ test "the warning that the levels are off the log opens each level's page" {
   expect alerts(tab) == ["The bin levels of days 28 and 35 are 40,000 lb off the log."]
   tab.click("Open day {age}")
   expect tab.is_visible("Save day {age}")
-  expect tab.value("Bin level (lb) All bins, at day's end") == level
+  expect tab.value(level_field) == level
 }
 
 test "each of a booking's four feeds keeps to its own field, from the booking to the log" {
