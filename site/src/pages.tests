@@ -75,9 +75,17 @@ pub fn warnings(tab: BrowserTab, in_full: Bool = false) -> List<Text> {
   on_today
 }
 
-// Each headline's label, value and detail.
-pub fn figures(tab: BrowserTab) -> List<Text> {
-  tab.texts(css(".figures dt, .figures dd")).chunks(3).map(parts => parts.join(" | "))
+// Each headline's label, value and detail, to compare whole.
+pub fn figures(tab: BrowserTab) -> List<Text> { headlines(tab).map(parts => parts.join(" | ")) }
+
+// One headline's value.
+pub fn figure(tab: BrowserTab, label: Str) -> Text {
+  headline = headlines(tab).first_where(parts => parts[0] == label) else panic("no such figure")
+  headline[1]
+}
+
+fn headlines(tab: BrowserTab) -> List<List<Text>> {
+  tab.texts(css(".figures dt, .figures dd")).chunks(3).map(parts => parts.list())
 }
 
 // A line's corners, each as "age,-value".
@@ -96,10 +104,21 @@ pub fn marks(tab: BrowserTab, label: Str) -> List<Text> {
   })
 }
 
-// The rows of Feed's deliveries, without their buttons.
+// A row of Feed's deliveries, without its buttons.
+pub data DeliveryRow { date: Text, day: Text, feeds: Text, pounds: Text, room: Text, status: Text }
+
+pub fn delivery_rows(tab: BrowserTab) -> List<DeliveryRow> {
+  tab.texts(css(".deliveries tbody :is(td, th):not(:last-child)")).chunks(6).map(cells => {
+    [date, day, feeds, pounds, room, status] = cells else panic("a cell is missing")
+    DeliveryRow { date, day, feeds, pounds, room, status }
+  })
+}
+
+// The same rows, to compare whole.
 pub fn deliveries(tab: BrowserTab) -> List<Text> {
-  cells = tab.texts(css(".deliveries tbody :is(td, th):not(:last-child)"))
-  cells.chunks(6).map(row => row.join(" | "))
+  delivery_rows(tab).map(row => {
+    "{row.date} | {row.day} | {row.feeds} | {row.pounds} | {row.room} | {row.status}"
+  })
 }
 
 // A table's rows, with a bar between their cells.

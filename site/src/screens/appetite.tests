@@ -1,7 +1,7 @@
 // How the bin levels and the samples move the pounds a day on Feed. It's day 36, and the company's
 // figure is 9,528 lb.
 import test_tabs { BrowserTab, css }
-import ../pages { figures, house_with, open_with, warnings }
+import ../pages { figure, house_with, open_with, warnings }
 import ../rules/day { Day }
 import ../rules/examples { delivery }
 import ../rules/flock { Flock, Pickup }
@@ -22,7 +22,7 @@ fn with_a_load_missing() -> Flock {
 // What's eaten a day, and what's still to order.
 fn forecast(tab: BrowserTab) -> List<Text> {
   tab.click("Feed")
-  figures(tab)[1..3].map(figure => "{figure.split_text(" | ").list()[1]}")
+  [figure(tab, "Eating a day"), figure(tab, "Still to order")]
 }
 
 const off_the_log = "The bin levels of days 28 and 35 are 40,000 lb off the log."
@@ -81,7 +81,7 @@ test "levels and a first sample that both say 10% over, or under, count once" {
     (35, Day { bin_reading: day_35, sample: weight }),
   ])
   tab = open_with([flock])
-  expect figures(tab)[2].starts_with("Pickup forecast | {pickup_weight}")
+  expect figure(tab, "Pickup forecast") == pickup_weight
   eats = forecast(tab)[0].replace(",", "").replace(" lb", "").to_int() else panic("no figure")
   expect (eats - right).abs() <= right / 50 and warnings(tab) == []
 }

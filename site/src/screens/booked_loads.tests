@@ -1,8 +1,8 @@
 // What becomes of a booking once it's made.
 import test_tabs { BrowserTab, css, wait }
 import ../pages {
-  alerts, booked_for_thursday, deliveries, figures, house_on_day, level_field, open_with,
-  typical_house, warnings, with_booking,
+  alerts, booked_for_thursday, deliveries, delivery_rows, figure, house_on_day, level_field,
+  open_with, typical_house, warnings, with_booking,
 }
 import ../rules/day { Day }
 import ../rules/examples { delivery, logged }
@@ -19,8 +19,8 @@ test "once a booked load is logged only the log counts, and erasing the page bri
   tab.type("Withdrawal", "33,640")
   tab.click("Save day 42")
   expect not tab.is_visible("It came") and warnings(tab) == []
-  expect figures(tab)[0].starts_with("Tomorrow, first thing | 37,816 lb")
-  expect deliveries(tab).all(row => row.ends_with("Suggested"))
+  expect figure(tab, "Tomorrow, first thing") == "37,816 lb"
+  expect delivery_rows(tab).all(row => row.status == "Suggested")
   expect not tab.has_text(css(".totals"), "booked")
 
   tab.click("Today")
@@ -38,7 +38,7 @@ fn missed_on_saturday() -> Flock {
 test "a booking that has gone by unlogged counts for nothing, until it's moved" {
   tab = open_with([missed_on_saturday()])
   expect warnings(tab) == ["The load booked for Sat, Feb 27 hasn't been logged."]
-  expect figures(tab)[0].starts_with("Today, first thing | 4,000 lb")
+  expect figure(tab, "Today, first thing") == "4,000 lb"
   expect deliveries(tab)[..2] == [
     "Sat, Feb 27 | 40 | Withdrawal | 34,000 |  | Set aside",
     "Mon, Mar 1 | 42 | Withdrawal | 48,000 | 56,000 | Suggested",
@@ -62,7 +62,7 @@ test "a booking that has gone by can be logged on its own day, or canceled" {
 
   for button in presses.split_text("; ") { tab.click(button) }
   expect warnings(tab) == []
-  expect figures(tab)[0].contains(if is_logged { "| 38,000 lb" } else { "| 4,000 lb" })
+  expect figure(tab, "Today, first thing") == if is_logged { "38,000 lb" } else { "4,000 lb" }
 }
 
 test "today's booking is set aside by a bin level, or at midnight" {
@@ -87,7 +87,7 @@ test "a pickup that's moved before a booking sets it aside, until it's moved bac
     tab.click("Save the setup")
     expect warnings(tab).has("The load booked for Thu, Mar 4 is set aside.") == (pickup == "45")
     expect tab.has_text(css("main"), "on or after the pickup") == (pickup == "45")
-    expect deliveries(tab)[0].ends_with(status)
+    expect delivery_rows(tab)[0].status == status
   }
 }
 
@@ -106,7 +106,7 @@ test "a pickup is recorded despite a booking, and then nothing is said of it" {
   tab.type("Average weight (lb)", "6")
   tab.type("Feed left in the bins (lb)", "8,000")
   tab.click("Close the flock")
-  expect figures(tab)[2].starts_with("Feed used | 52,000 lb") and warnings(tab) == []
+  expect figure(tab, "Feed used") == "52,000 lb" and warnings(tab) == []
 }
 
 fn names(tab: BrowserTab, day: Str) -> List<Bool> {

@@ -1,6 +1,7 @@
 import test_tabs { BrowserTab, css, open_tab }
 import ../pages {
-  alerts, booked_for_thursday, deliveries, figures, house_on_day, open_with, with_booking,
+  alerts, booked_for_thursday, deliveries, delivery_rows, figures, house_on_day, open_with,
+  with_booking,
 }
 import ../rules/flock { Flock, Pickup }
 import ../rules/setup { Setup }
@@ -91,10 +92,10 @@ test "a booking can be changed and moved, and is canceled once that's confirmed"
   expect deliveries(tab) == ["Wed, Mar 3 | 44 | Withdrawal | 33,999 | 36,792 | Booked"]
   tab.click("Cancel Wed, Mar 3")
   tab.click("Keep it")
-  expect deliveries(tab)[0].ends_with("Booked")
+  expect delivery_rows(tab)[0].status == "Booked"
   tab.click("Cancel Wed, Mar 3")
   tab.click("Cancel it")
-  expect deliveries(tab).size == 1 and deliveries(tab)[0].ends_with("Suggested")
+  expect deliveries(tab).size == 1 and delivery_rows(tab)[0].status == "Suggested"
 }
 
 test "two tabs can't book one day twice" {
@@ -131,12 +132,12 @@ test "a booking is for its own flock alone" {
   tab = open_with([twin, booked_for_thursday()], address: "/feed")
   expect deliveries(tab) == [thursdays_load]
   tab.type("Flock", "Twin")
-  expect deliveries(tab).all(row => row.ends_with("Suggested"))
+  expect delivery_rows(tab).all(row => row.status == "Suggested")
   tab.type("Flock", "Typical")
   tab.visit("/new")
   tab.click("Start the flock")
   tab.click("Feed")
-  expect deliveries(tab).all(row => row.ends_with("Suggested"))
+  expect delivery_rows(tab).all(row => row.status == "Suggested")
 }
 
 test "a closed flock has nothing to book" {

@@ -1,8 +1,8 @@
 // What Today and Feed show once the mill has a smallest load.
 import test_tabs { BrowserTab, css }
 import ../pages {
-  booked_for_thursday, deliveries, figures, house_on_day, open_with, typical_house, warnings,
-  with_booking,
+  booked_for_thursday, deliveries, delivery_rows, figure, house_on_day, open_with, typical_house,
+  warnings, with_booking,
 }
 import ../rules/flock { Flock }
 import ../rules/setup { Setup, SmallestLoad }
@@ -19,8 +19,6 @@ fn left_over(left: Str, needed: Str, day: Str) -> Text {
   "About {left} lb of feed will be left over. That's because of the mill's smallest load. "
     + "The birds need only {needed} lb of the load for {day}, so ask the mill for a short load."
 }
-
-fn left_at_pickup(tab: BrowserTab) -> Text { figures(tab)[3].split_text(" | ").list()[1] }
 
 test "a load that's large enough stays as it is" {
   tab = open_at_least(each(0, 19_000), house_on_day(42, :withdrawal, 60_000))
@@ -48,7 +46,7 @@ test "the suggestion before a small load gives up the difference, so that no mor
   tab = open_at_least(smallest, house_on_day(42, :withdrawal, 15_000))
   expect deliveries(tab)
     == ["Mon, Mar 1 | 42 | Withdrawal | {first} | 45,000 | Suggested", "{second} | Suggested"]
-  expect left_at_pickup(tab) == "208 lb" and warnings(tab) == []
+  expect figure(tab, "Left at pickup") == "208 lb" and warnings(tab) == []
 }
 
 test "if it can give up only part of the difference, the warning has the rest" {
@@ -58,7 +56,7 @@ test "if it can give up only part of the difference, the warning has the rest" {
 
 test "a delivery's feeds count together" {
   tab = open_at_least(20_000, house_on_day(38, :finisher, 15_000))
-  expect deliveries(tab).map(row => row.split_text(" | ").list()[1..4].join(" | ")) == [
+  expect delivery_rows(tab).map(row => "{row.day} | {row.feeds} | {row.pounds}") == [
     "38 | 15,500 lb Finisher + 26,500 lb Withdrawal | 42,000",
     "42 | Withdrawal | 41,000",
     "46 | Withdrawal | 22,000",
@@ -89,8 +87,8 @@ test "she may book or log a load that's under the smallest, with no warning" {
 
   tab.type("Withdrawal", "5,000")
   tab.click(if is_logged { "Save day 42" } else { "Save the booking" })
-  expect warnings(tab) == [] and left_at_pickup(tab) == "208 lb"
-  expect deliveries(tab).map(row => row.ends_with("Booked"))
+  expect warnings(tab) == [] and figure(tab, "Left at pickup") == "208 lb"
+  expect delivery_rows(tab).map(row => row.status == "Booked")
     == List.filled(if is_logged { 1 } else { 2 }, true)
 }
 
@@ -140,10 +138,7 @@ test "a dry day that a short load wouldn't help isn't put down to the smallest l
 
 // Each suggestion's date and pounds.
 fn suggested(tab: BrowserTab) -> List<Text> {
-  deliveries(tab).filter(row => row.ends_with("Suggested")).map(row => {
-    cells = row.split_text(" | ").list()
-    "{cells[0]}: {cells[3]}"
-  })
+  delivery_rows(tab).filter(row => row.status == "Suggested").map(row => "{row.date}: {row.pounds}")
 }
 
 fn without_saturdays(take flock: Flock) -> Flock {
@@ -183,7 +178,7 @@ test "one fuller truck is suggested where two of the smallest would leave more" 
 
   // On Wednesday it would keep the spare day, but take the top twentieth of the bins.
   expect suggested(tab) == ["Thu, Mar 4: 35,000"]
-  expect left_at_pickup(tab) == "208 lb" and warnings(tab) == []
+  expect figure(tab, "Left at pickup") == "208 lb" and warnings(tab) == []
 }
 
 test "booking a later suggestion as it stands adds no truck" {
@@ -191,14 +186,14 @@ test "booking a later suggestion as it stands adds no truck" {
   expect suggested(tab) == ["Thu, Mar 4: 25,000", "Fri, Mar 5: 24,000"]
   tab.click("Book Fri, Mar 5")
   tab.click("Save the booking")
-  expect suggested(tab) == ["Thu, Mar 4: 25,000"] and left_at_pickup(tab) == "208 lb"
+  expect suggested(tab) == ["Thu, Mar 4: 25,000"] and figure(tab, "Left at pickup") == "208 lb"
 }
 
 test "booking a short load for the last delivery adds no truck" {
   flock = without_saturdays(house_on_day(33, :finisher, 18_000))
   tab = open_at_least(30_000, with_booking(flock, 11, :withdrawal, 28_344))
-  expect figures(tab)[2].starts_with("Still to order | 120,000 lb")
-  expect left_at_pickup(tab) == "0 lb" and warnings(tab) == []
+  expect figure(tab, "Still to order") == "120,000 lb"
+  expect figure(tab, "Left at pickup") == "0 lb" and warnings(tab) == []
 }
 
 test "the largest house gets no small load, even when every suggestion has to give some up" {

@@ -1,7 +1,7 @@
 // Cases that the owner worked out, in the typical house with 20,000 lb of Starter at placement.
 import test_tabs { css }
 import ../pages {
-  alerts, deliveries, figures, house_on_day, house_with, level_field, open_with, warnings,
+  alerts, deliveries, figure, figures, house_on_day, house_with, level_field, open_with, warnings,
   with_booking,
 }
 import ../rules/day { Day }
@@ -27,7 +27,7 @@ test "a load that saves a truck is ordered today if the notice calls for it" {
   expect warnings(tab) == []
   expect deliveries(tab)
     == ["Thu, Mar 4 Order by Mon, Mar 1 | 45 | Withdrawal | 35,000 | 48,904 | Suggested"]
-  expect figures(tab)[3] == "Left at pickup | 208 lb | If the forecast holds"
+  expect figure(tab, "Left at pickup") == "208 lb"
 }
 
 test "a dry day that's the notice's doing isn't put down to the smallest load" {
@@ -37,7 +37,7 @@ test "a dry day that's the notice's doing isn't put down to the smallest load" {
   ]
   expect deliveries(tab)
     == ["Fri, Mar 5 Order by Mon, Mar 1 | 46 | Withdrawal | 35,000 | 60,000 | Suggested"]
-  expect figures(tab)[3] == "Left at pickup | 368 lb | If the forecast holds"
+  expect figure(tab, "Left at pickup") == "368 lb"
 }
 
 // The birds need 11,400 lb today, and 34,632 lb in all.
@@ -101,6 +101,6 @@ test "each of a booking's four feeds keeps to its own field, from the booking to
   tab.click("Feed")
   expect tab.texts(css(".totals .amounts span"))
     == ["21,000 lb delivered", "2,000 lb delivered", "3,000 lb delivered", "4,000 lb delivered"]
-  expect figures(tab)[0].starts_with("Tomorrow, first thing | 12,816 lb")
+  expect figure(tab, "Tomorrow, first thing") == "12,816 lb"
   expect tab.is_visible("Estimated from the deliveries. Log a bin level to correct it.")
 }
