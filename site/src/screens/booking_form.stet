@@ -9,6 +9,7 @@ import ../farm
 import ../rules/entry { BookingEntry }
 import ../rules/feed { Load }
 import ../words
+import ./feed_fields { FeedFields }
 
 // What the form opens with. `is_booked` says that it's for the booking that's on that date already.
 pub data Proposal { date: Date, loads: List<Load> = [], is_booked: Bool = false }
@@ -32,24 +33,12 @@ pub view BookingDialog(id: Int, proposal: Proposal, on.close) {
         <p>"Enter what you've ordered, in pounds. This doesn't tell the mill."</p>
       </hgroup>
       <label>"Arrives on" <input type="date" value={edit @draft.date}/></label>
-      <div class="fields two">
-        <label>
-          <span class="feed-name feed-starter">"Starter"</span>
-          <input inputmode="numeric" value={edit @draft.starter}/>
-        </label>
-        <label>
-          <span class="feed-name feed-grower">"Grower"</span>
-          <input inputmode="numeric" value={edit @draft.grower}/>
-        </label>
-        <label>
-          <span class="feed-name feed-finisher">"Finisher"</span>
-          <input inputmode="numeric" value={edit @draft.finisher}/>
-        </label>
-        <label>
-          <span class="feed-name feed-withdrawal">"Withdrawal"</span>
-          <input inputmode="numeric" value={edit @draft.withdrawal}/>
-        </label>
-      </div>
+      <FeedFields
+        starter={edit @draft.starter}
+        grower={edit @draft.grower}
+        finisher={edit @draft.finisher}
+        withdrawal={edit @draft.withdrawal}
+      />
       <footer>
         <button type="button" class="ghost" on.click={on.close()}>"Close"</button>
         <button class="primary">"Save the booking"</button>

@@ -13,6 +13,7 @@ import ../rules/entry { Entry }
 import ../rules/feed { Load }
 import ../rules/target { Age }
 import ../words
+import ./feed_fields { FeedFields }
 
 pub view DayPage(age: Age, on.turn: Int) {
   <section id="day-page" class="panel day-page">
@@ -127,24 +128,12 @@ view DeliveryFields(edit draft: Draft<Entry>, booked: List<Load>, suggested: Lis
         <button type="button" class="small" on.click={fill_in()}>"It came"</button>
       </p>
     }
-    <div class="fields two">
-      <label>
-        <span class="feed-name feed-starter">"Starter"</span>
-        <input inputmode="numeric" value={edit @draft.starter}/>
-      </label>
-      <label>
-        <span class="feed-name feed-grower">"Grower"</span>
-        <input inputmode="numeric" value={edit @draft.grower}/>
-      </label>
-      <label>
-        <span class="feed-name feed-finisher">"Finisher"</span>
-        <input inputmode="numeric" value={edit @draft.finisher}/>
-      </label>
-      <label>
-        <span class="feed-name feed-withdrawal">"Withdrawal"</span>
-        <input inputmode="numeric" value={edit @draft.withdrawal}/>
-      </label>
-    </div>
+    <FeedFields
+      starter={edit @draft.starter}
+      grower={edit @draft.grower}
+      finisher={edit @draft.finisher}
+      withdrawal={edit @draft.withdrawal}
+    />
   </fieldset>
 }
 

@@ -39,20 +39,24 @@ pub view NewFlock() at "/new" in Layout {
   >
     <drafts.Autosave name="new flock"/>
     <SetupFields draft={edit @draft}/>
-    <footer>
-      <button
-        type="button"
-        class="ghost"
-        on.click={
-          form.reset()
-          router.push("/")
-        }
-      >
-        "Cancel"
-      </button>
-      <button class="primary">"Start the flock"</button>
-    </footer>
+    <SetupFooter label="Start the flock"/>
   </form>
+}
+
+view SetupFooter(label: Str) {
+  <footer>
+    <button
+      type="button"
+      class="ghost"
+      on.click={
+        form.reset()
+        router.push("/")
+      }
+    >
+      "Cancel"
+    </button>
+    <button class="primary">{label}</button>
+  </footer>
 }
 
 fn suggested_setup() -> Setup {
@@ -87,19 +91,7 @@ pub view ChangeSetup() at "/setup" in Layout {
   >
     <drafts.Autosave name="{farm.flock_key}, setup"/>
     <SetupFields draft={edit @draft}/>
-    <footer>
-      <button
-        type="button"
-        class="ghost"
-        on.click={
-          form.reset()
-          router.push("/")
-        }
-      >
-        "Cancel"
-      </button>
-      <button class="primary">"Save the setup"</button>
-    </footer>
+    <SetupFooter label="Save the setup"/>
   </form>
 }
 
