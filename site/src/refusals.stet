@@ -1,7 +1,7 @@
 // Says why a change was refused, and what to do about it.
 import calls { CallError }
 import ./rules/bookings { Obstacle }
-import ./rules/entry { Slip }
+import ./rules/entry { PickupSlip, Slip }
 import ./rules/flock { Flock, Refusal }
 import ./rules/setup { Conflict }
 import ./rules/target { Age }
@@ -53,15 +53,32 @@ pub fn explain_slip(slip: Slip, flock: Flock, age: Age) -> CallError {
   }
 }
 
+const more_than_bins = "That's more than the bins hold."
+
+pub fn explain_pickup_slip(slip: PickupSlip) -> CallError {
+  match slip {
+    :in_the_future(age_today) =>
+      calls.invalid("The flock is only {age_today.with_noun("day", "days")} old.", field: "age")
+    :overfull_bins => calls.invalid(more_than_bins, field: "leftover")
+  }
+}
+
 pub fn explain_conflict(conflict: Conflict) -> CallError {
   match conflict {
-    :overfull_at_placement =>
-      calls.invalid("That's more than the bins hold.", field: "opening_feed")
+    :overfull_at_placement => calls.invalid(more_than_bins, field: "opening_feed")
     :smallest_load_over_truck =>
       calls.invalid("The smallest load can't be more than a truck holds.", field: "smallest_load")
     :finisher_before_grower =>
       calls.invalid("Finisher can't start before Grower.", field: "finisher_from")
     :weight_falls(week) =>
       calls.invalid("The target weight for day {week * 7} is less than the week before.")
+    :log_in_the_future(age) => calls.invalid(
+      "Day {age} is logged, and this would put it in the future.",
+      field: "placed_on",
+    )
+    :pickup_in_the_future => calls.invalid(
+      "The flock is closed, and this would put the pickup in the future.",
+      field: "pickup_age",
+    )
   }
 }

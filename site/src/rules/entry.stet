@@ -120,6 +120,14 @@ pub fn find_slip(day: Day, setup: Setup, age: Age) -> Slip? {
   :oversized_load((try day.loads.first_where(load => load.pounds > 2 * setup.bin_space)).feed)
 }
 
+pub type PickupSlip = in_the_future(age_today: Int) | overfull_bins
+
+pub fn find_pickup_slip(age: Age, leftover: Pounds, setup: Setup, today: Date) -> PickupSlip? {
+  age_today = setup.age_on(today)
+  if age > age_today { return :in_the_future(age_today) }
+  if leftover > setup.bin_space { :overfull_bins } else { none }
+}
+
 test "a page that's opened and saved again is unchanged" (entry: Entry) {
   expect Entry.of(entry.day()).day() == entry.day()
 }

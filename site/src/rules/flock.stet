@@ -5,7 +5,7 @@ import time { Date }
 import ./bookings { BookedLoads, Obstacle }
 import ./day { Day, Loads }
 import ./feed { Feed, Pounds }
-import ./setup { PickupAge, Setup }
+import ./setup { Conflict, PickupAge, Setup }
 import ./target { Age, Weight, max_age }
 import ./water
 
@@ -176,6 +176,14 @@ pub fn Flock.dismiss_drops(edit self) {
   claim identical(self, Flock { ..old self, dismissed: @dismissed })
 
   @dismissed += water.undismissed_days(self)
+}
+
+// A new setup has to be right in itself, and to leave in the past all that has happened.
+pub fn Flock.find_conflict(self, setup: Setup, today: Date) -> Conflict? {
+  if setup.find_conflict() is some(conflict) { return conflict }
+  age_today = setup.age_on(today)
+  if @last_logged() is some(last) and last > age_today { return :log_in_the_future(last) }
+  if @pickup is not none and setup.pickup_age > age_today { :pickup_in_the_future } else { none }
 }
 
 pub fn Flock.change_setup(edit self, setup: Setup) {

@@ -108,12 +108,14 @@ pub proof fn program_is_in_order(setup: Setup, earlier: Age, later: Age) {
   claim if earlier <= later { not setup.feed_at(later).is_before(setup.feed_at(earlier)) }
 }
 
-// Figures that are each in range, but can't be right together.
+// Figures that are each in range, but can't be right together, or with what has happened to a flock.
 pub type Conflict =
   | overfull_at_placement
   | smallest_load_over_truck
   | finisher_before_grower
   | weight_falls(week: Int)
+  | log_in_the_future(last_age: Age)
+  | pickup_in_the_future
 
 pub fn Setup.find_conflict(self) -> Conflict? {
   claim if result is none { @smallest_load <= @truck }

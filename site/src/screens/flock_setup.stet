@@ -65,7 +65,7 @@ fn suggested_setup() -> Setup {
 }
 
 fn start(setup: Setup) {
-  refuse_conflicts(setup)
+  if setup.find_conflict() is some(conflict) { fail refusals.explain_conflict(conflict) }
   farm.start_flock(setup)
 }
 
@@ -97,24 +97,9 @@ pub view ChangeSetup() at "/setup" in Layout {
 
 fn save(id: Int, change: Edit<Setup>) {
   setup = form_state.typed(change)
-  refuse_conflicts(setup)
-  if farm.flock.last_logged() is some(last) and last > setup.age_on(calendar.today) {
-    fail calls.invalid(
-      "Day {last} is logged, and this would put it in the future.",
-      field: "placed_on",
-    )
-  }
-
-  if farm.flock.pickup is not none and setup.pickup_age > setup.age_on(calendar.today) {
-    fail calls.invalid(
-      "The flock is closed, and this would put the pickup in the future.",
-      field: "pickup_age",
-    )
+  if farm.flock.find_conflict(setup, calendar.today) is some(conflict) {
+    fail refusals.explain_conflict(conflict)
   }
 
   farm.change_flock(id, flock => flock.change_setup(setup))
-}
-
-fn refuse_conflicts(setup: Setup) {
-  if setup.find_conflict() is some(conflict) { fail refusals.explain_conflict(conflict) }
 }

@@ -1,10 +1,12 @@
 // Closing a flock once it has gone to the plant, and how it turned out.
-import calls
 import icons { Icon }
 import widgets/dialog
+import ../calendar
 import ../farm
 import ../parts/figure { Figure }
+import ../refusals
 import ../rules/bins
+import ../rules/entry
 import ../rules/feed { Feed, Pounds }
 import ../rules/flock { Flock, Pickup }
 import ../rules/growth
@@ -48,15 +50,8 @@ view PickupDialog(id: Int, on.close) {
 }
 
 fn close(id: Int, age: PickupAge, weight: Weight, leftover: Pounds) {
-  if age > farm.age_today {
-    fail calls.invalid(
-      "The flock is only {farm.age_today.with_noun("day", "days")} old.",
-      field: "age",
-    )
-  }
-
-  if leftover > farm.flock.setup.bin_space {
-    fail calls.invalid("That's more than the bins hold.", field: "leftover")
+  if entry.find_pickup_slip(age, leftover, farm.flock.setup, calendar.today) is some(slip) {
+    fail refusals.explain_pickup_slip(slip)
   }
 
   farm.change_flock(id, flock => flock.close(age, Pickup { weight, leftover }))
