@@ -108,7 +108,7 @@ pub proof fn program_is_in_order(setup: Setup, earlier: Age, later: Age) {
   claim if earlier <= later { not setup.feed_at(later).is_before(setup.feed_at(earlier)) }
 }
 
-// Figures that are each in range, but can't be right together, or with what has happened to a flock.
+// Figures that are each in range, but can't be right together, or with a flock's past.
 pub type Conflict =
   | overfull_at_placement
   | smallest_load_over_truck

@@ -1,5 +1,5 @@
-// Cases that the owner worked out, in the typical house with 20,000 lb of Starter at placement.
-import test_tabs { css }
+// README.md's example and the owner's cases, in the typical house with 20,000 lb at placement.
+import test_tabs { css, open_tab }
 import ../pages {
   alerts, deliveries, figure, figures, house_on_day, house_with, level_field, open_with, warnings,
   with_booking,
@@ -10,6 +10,44 @@ import ../rules/flock { Flock }
 import ../rules/setup { Setup }
 
 with test_tabs
+
+// The mill delivers every day, so the figures are the same whatever day it's tried on.
+test "the example in README.md runs as shown" {
+  tab = open_tab("/")
+  tab.click("Start your own flock")
+  tab.type("Placed on", "2027-02-22")
+  tab.type("Starter on hand (lb)", "20,000")
+  tab.click("Sun")
+  tab.type("Mill's notice (days)", "3")
+  tab.click("Start the flock")
+  expect tab.texts(css("h1")) == ["Flock 1, day 7 of 49"]
+
+  tab.type("Dead", "20")
+  tab.type("Water drunk (gal)", "420")
+  tab.type("Sample weight (lb) Per bird. Target 0.44 lb", "0.46")
+  tab.type(level_field, "9,000")
+  tab.click("Save day 7")
+  expect figure(tab, "Live birds") == "23,980" and figure(tab, "Pickup forecast") == "7.89 lb"
+  expect figures(tab)[1] == "Weight on day 7 | 0.45 lb | 3.1% over target"
+  expect alerts(tab) == ["Order 12,000 lb Starter + 36,000 lb Grower today."]
+
+  tab.click("Feed")
+  expect figures(tab) == [
+    "Tomorrow, first thing | 9,000 lb | Lasts 3 full days",
+    "Eating a day | 2,223 lb | Starter is due",
+    "Still to order | 291,500 lb | In 7 deliveries",
+    "Left at pickup | 339 lb | If the forecast holds",
+  ]
+  load = "10 | 12,000 lb Starter + 36,000 lb Grower | 48,000 | 55,691"
+  expect deliveries(tab)[0] == "Thu, Mar 4 Order by Mon, Mar 1 | {load} | Suggested"
+
+  tab.click("Book Thu, Mar 4")
+  tab.click("Save the booking")
+  expect deliveries(tab)[0] == "Thu, Mar 4 | {load} | Booked"
+  expect figures(tab)[2] == "Still to order | 243,500 lb | In 6 deliveries"
+  tab.click("Today")
+  expect alerts(tab) == []
+}
 
 fn house_that_had(level: Int, age: Int, notice: Int = 0, smallest_load: Int = 0) -> Flock {
   var flock = house_on_day(age, :withdrawal, level)
