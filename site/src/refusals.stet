@@ -72,10 +72,8 @@ pub fn explain_conflict(conflict: Conflict) -> CallError {
       calls.invalid("Finisher can't start before Grower.", field: "finisher_from")
     :weight_falls(week) =>
       calls.invalid("The target weight for day {week * 7} is less than the week before.")
-    :log_in_the_future(age) => calls.invalid(
-      "Day {age} is logged, and this would put it in the future.",
-      field: "placed_on",
-    )
+    :log_in_the_future(age) =>
+      calls.invalid("Day {age} is logged, and this would put it in the future.", field: "placed_on")
     :pickup_in_the_future => calls.invalid(
       "The flock is closed, and this would put the pickup in the future.",
       field: "pickup_age",
